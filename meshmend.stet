@@ -1,0 +1,1 @@
+// Mends cracked, inside-out triangle models for printing.
