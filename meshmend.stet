@@ -1,1 +1,30 @@
 // Mends cracked, inside-out triangle models for printing.
+
+import ./src/mesh { Point, Triangle }
+import ./src/report { Report }
+import ./src/outcome { Repaired }
+import ./src/screen
+import ./src/watertight
+
+// The most vertices, and the most triangles, that a model may have. It leaves room in 32 bits to
+// number all that a repair can add.
+export const max_count = 100_000_000
+
+// Why a repair wasn't tried.
+pub type Refusal = too_large
+
+// Repairs a model, and reports each change and each thing that's still wrong. Any numbers are
+// allowed in the two lists.
+export fn repair(vertices: [Point], triangles: [Triangle]) -> Repaired fails Refusal {
+  claim fails == (vertices.size > max_count or triangles.size > max_count)
+  claim if succeeds {
+    result.is_watertight
+      == (result.triangles.size > 0 and watertight.every_edge_is_sealed(result.triangles))
+  }
+
+  if vertices.size > max_count or triangles.size > max_count { fail :too_large }
+
+  var report = Report {}
+  model = screen.usable_model(vertices, triangles, edit report)
+  outcome.finish(model, report)
+}

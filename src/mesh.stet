@@ -6,3 +6,18 @@ pub type Point = Vec3<F64>
 
 // Three positions in a list of vertices, counterclockwise when seen from outside.
 pub type Triangle = [u32; 3]
+
+// Marks a vertex or a triangle that the repair made, and that the input didn't have.
+export const no_source: u32 = 0xffff_ffff
+
+// A triangle of the model that's being repaired.
+pub data Face { corners: Triangle, source: u32 }
+
+// A model partway through its repair. `points` begins with the caller's vertices, in their order,
+// so that each stage can report its changes by the caller's numbers.
+pub data Model {
+  points: List<Point>,
+  // The caller's vertex that each point is, or is a copy of.
+  point_sources: List<u32>,
+  faces: List<Face>,
+}

@@ -1,0 +1,64 @@
+// Turns a repaired model into what the caller gets.
+
+import ./mesh { Model, Point, Triangle, no_source }
+import ./report { Change, Problem, Report }
+import ./watertight
+
+pub data Repaired {
+  vertices: List<Point>,
+  triangles: List<Triangle>,
+  // The input's number for each vertex, or `no_source`. Colors can be carried over by these.
+  vertex_sources: List<u32>,
+  // The input's number for each triangle, or `no_source`.
+  triangle_sources: List<u32>,
+  // Whether there are triangles, and every edge joins exactly two that agree about which side is
+  // out.
+  is_watertight: Bool,
+  changes: List<Change>,
+  problems: List<Problem>,
+}
+
+pub fn finish(model: Model, take report: Report) -> Repaired {
+  claim result.is_watertight
+    == (result.triangles.size > 0 and watertight.every_edge_is_sealed(result.triangles))
+
+  kept = kept_points(model)
+  var numbers = List.filled(model.points.size, no_source)
+  for number, point in kept { numbers[point] = u32(number) }
+
+  for point, number in numbers {
+    if number == no_source { report.changes.push(:dropped_vertex(u32(point))) }
+  }
+
+  triangles = model.faces.map(face => renumbered(face.corners, numbers))
+  if triangles.is_empty() { report.problems.push(:empty) }
+
+  Repaired {
+    is_watertight: watertight.is_watertight(triangles),
+    vertices: kept.map(point => model.points[point]),
+    triangles,
+    vertex_sources: kept.map(point => model.point_sources[point]),
+    triangle_sources: model.faces.map(face => face.source),
+    changes: report.changes,
+    problems: report.problems,
+  }
+}
+
+// Returns the points that some face uses, in order.
+fn kept_points(model: Model) -> List<Int> {
+  var is_used = List.filled(model.points.size, false)
+  for face in model.faces {
+    for corner in face.corners { is_used[corner] = true }
+  }
+
+  var kept = List<Int>()
+  for point, used in is_used {
+    if used { kept.push(point) }
+  }
+
+  kept
+}
+
+fn renumbered(triangle: Triangle, numbers: [u32]) -> Triangle {
+  [numbers[triangle[0]], numbers[triangle[1]], numbers[triangle[2]]]
+}

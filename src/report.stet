@@ -1,0 +1,28 @@
+// What a repair tells its caller.
+
+pub type DropReason =
+  // It names a vertex that isn't in the list.
+  | missing_vertex
+  // It has a coordinate that's not a number, or is too large for a 32-bit float.
+  | bad_coordinate
+  // Two of its corners are at the same place.
+  | collapsed
+
+pub data DroppedTriangle { triangle: u32, reason: DropReason }
+
+// One thing that was changed. Vertices and triangles have their numbers in the input.
+pub type Change =
+  | dropped_triangle(DroppedTriangle)
+  // No triangle that was kept uses this vertex.
+  | dropped_vertex(u32)
+
+// One thing that's still wrong. Vertices and triangles have their numbers in the result.
+pub type Problem =
+  // There are no triangles left.
+  | empty
+
+pub data Report { changes: List<Change> = [], problems: List<Problem> = [] }
+
+pub fn Report.dropped(edit self, triangle: u32, reason: DropReason) {
+  @changes.push(:dropped_triangle(DroppedTriangle { triangle, reason }))
+}

@@ -1,0 +1,36 @@
+// Lets in only the triangles that the later stages can work with.
+
+import ./mesh { Face, Model, Point, Triangle }
+import ./report { DropReason, Report }
+
+// STL and 3MF hold 32-bit floats, so no printable model is larger. Within this range, the products
+// in areas and volumes can't overflow.
+const max_coordinate = F64(F32.max_value())
+
+pub fn usable_model(vertices: [Point], triangles: [Triangle], edit report: Report) -> Model {
+  var faces = List<Face>()
+  for at, corners in triangles {
+    match flaw(vertices, corners) {
+      some(reason) => report.dropped(u32(at), reason)
+      none => faces.push(Face { corners, source: u32(at) })
+    }
+  }
+
+  Model { points: vertices, point_sources: List.filled_by(vertices.size, at => u32(at)), faces }
+}
+
+fn flaw(vertices: [Point], triangle: Triangle) -> DropReason? {
+  if triangle.any(corner => corner >= vertices.size) { return :missing_vertex }
+
+  [a, b, c] = [vertices[triangle[0]], vertices[triangle[1]], vertices[triangle[2]]]
+  if not (is_usable(a) and is_usable(b) and is_usable(c)) { return :bad_coordinate }
+  if a == b or b == c or c == a { return :collapsed }
+  none
+}
+
+// A NaN fails each of these comparisons.
+fn is_usable(point: Point) -> Bool {
+  point.x.abs() <= max_coordinate
+    and point.y.abs() <= max_coordinate
+    and point.z.abs() <= max_coordinate
+}
