@@ -1,0 +1,101 @@
+// The C++ interface of meshmend. It wraps the generated meshmend.h, which documents each kind of
+// change and problem, so that a repair that can't finish is an exception and never an abort.
+#pragma once
+
+#include <array>
+#include <cstdint>
+#include <stdexcept>
+#include <string>
+#include <vector>
+
+// Without this, GCC warns about each class of the application's that holds one of the library's types.
+#ifndef STET_HIDES_NOTHING
+#define STET_HIDES_NOTHING
+#endif
+#include "meshmend.h"
+
+namespace meshmend {
+
+using Point = meshmend_Vec3F64;
+using Triangle = std::array<uint32_t, 3>;  // Counterclockwise, seen from outside.
+using Change = meshmend_Change;
+using Problem = meshmend_Problem;
+
+struct Mesh {
+  std::vector<Point> vertices;
+  std::vector<Triangle> triangles;
+};
+
+struct Options {
+  // The most bytes that the library may allocate for this repair, or 0 for no limit.
+  size_t memory_limit = 0;
+};
+
+struct Repaired {
+  Mesh mesh;
+  // The input's number for each vertex and triangle, or meshmend_no_source for a new one.
+  std::vector<uint32_t> vertex_sources, triangle_sources;
+  bool is_watertight = false;
+  std::vector<Change> changes;
+  std::vector<Problem> problems;
+};
+
+// The repair didn't finish. All of its memory has been freed, and the library can be called again.
+struct Error : std::runtime_error {
+  enum Kind { too_large, out_of_memory, internal } kind;
+  Error(Kind kind, const std::string &message) : std::runtime_error(message), kind(kind) {}
+};
+
+namespace detail {
+
+// Owns all that one call allocates, including its result.
+struct Heap {
+  meshmend_Heap heap{};
+  Heap() = default;
+  Heap(const Heap &) = delete;
+  Heap &operator=(const Heap &) = delete;
+  ~Heap() { meshmend_free_heap(&heap); }
+};
+
+template <class List>
+auto to_vector(const List &list) {
+  return std::vector(list.data, list.data + list.size);
+}
+
+}  // namespace detail
+
+// Repairs a mesh, which may hold any numbers at all. Several threads may call this at once.
+inline Repaired repair(const Mesh &mesh, const Options &options = {}) {
+  static_assert(sizeof(Triangle) == sizeof(meshmend_U32Array3));
+  const auto *triangles = reinterpret_cast<const meshmend_U32Array3 *>(mesh.triangles.data());
+
+  detail::Heap owner;
+  owner.heap.limit = options.memory_limit;
+  meshmend_RepairedOrRefusal answer;
+  const meshmend_TryStatus status =
+      meshmend_try_repair(&owner.heap, {mesh.vertices.data(), mesh.vertices.size()},
+                          {triangles, mesh.triangles.size()}, &answer);
+
+  if (status == meshmend_OUT_OF_MEMORY) throw Error(Error::out_of_memory, "out of memory");
+  if (status != meshmend_RETURNED) throw Error(Error::internal, meshmend_stopped());
+  if (answer.kind == meshmend_RepairedOrRefusal_failed) {
+    throw Error(Error::too_large, "more than meshmend_max_count vertices or triangles");
+  }
+
+  const meshmend_Repaired &made = answer.ok;
+  Repaired repaired;
+  repaired.mesh.vertices = detail::to_vector(made.vertices);
+  repaired.mesh.triangles.reserve(made.triangles.size);
+  for (size_t i = 0; i < made.triangles.size; i++) {
+    const uint32_t *corners = made.triangles.data[i].data;
+    repaired.mesh.triangles.push_back({corners[0], corners[1], corners[2]});
+  }
+  repaired.vertex_sources = detail::to_vector(made.vertex_sources);
+  repaired.triangle_sources = detail::to_vector(made.triangle_sources);
+  repaired.is_watertight = made.is_watertight;
+  repaired.changes = detail::to_vector(made.changes);
+  repaired.problems = detail::to_vector(made.problems);
+  return repaired;
+}
+
+}  // namespace meshmend
