@@ -4,11 +4,12 @@ import ./src/mesh { Point, Triangle }
 import ./src/report { Report }
 import ./src/outcome { Repaired }
 import ./src/screen
+import ./src/surface { Surface }
 import ./src/watertight
 
 // The most vertices, and the most triangles, that a model may have. It leaves room in 32 bits to
 // number all that a repair can add.
-export const max_count = 100_000_000
+export const max_count = 50_000_000
 
 // Why a repair wasn't tried.
 pub type Refusal = too_large
@@ -26,5 +27,5 @@ export fn repair(vertices: [Point], triangles: [Triangle]) -> Repaired fails Ref
 
   var report = Report {}
   model = screen.usable_model(vertices, triangles, edit report)
-  outcome.finish(model, report)
+  outcome.finish(Surface(model), report)
 }

@@ -11,7 +11,7 @@ pub type Triangle = [u32; 3]
 export const no_source: u32 = 0xffff_ffff
 
 // A triangle of the model that's being repaired.
-pub data Face { corners: Triangle, source: u32 }
+pub data Face { corners: Triangle, source: u32, is_flipped: Bool = false }
 
 // A model partway through its repair. `points` begins with the caller's vertices, in their order,
 // so that each stage can report its changes by the caller's numbers.
@@ -20,4 +20,16 @@ pub data Model {
   // The caller's vertex that each point is, or is a copy of.
   point_sources: List<u32>,
   faces: List<Face>,
+}
+
+pub fn Model.corner_points(self, face: Int) -> [Point; 3] {
+  [a, b, c] = @faces[face].corners
+  [@points[a], @points[b], @points[c]]
+}
+
+// Points out of the face's front, and is as long as its area.
+pub fn Model.area_vector(self, face: Int) -> Point { area_vector_of(@corner_points(face)) }
+
+pub fn area_vector_of(corners: [Point; 3]) -> Point {
+  (corners[1] - corners[0]).cross(corners[2] - corners[0]) / 2
 }

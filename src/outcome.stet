@@ -2,11 +2,15 @@
 
 import ./mesh { Model, Point, Triangle, no_source }
 import ./report { Change, Problem, Report }
+import ./surface { Surface }
 import ./watertight
 
 pub data Repaired {
   vertices: List<Point>,
   triangles: List<Triangle>,
+  // Half-edge 3t + k starts at corner k of triangle t. This has the other half-edge on each one's
+  // edge, or `no_twin`.
+  twins: List<u32>,
   // The input's number for each vertex, or `no_source`. Colors can be carried over by these.
   vertex_sources: List<u32>,
   // The input's number for each triangle, or `no_source`.
@@ -18,9 +22,13 @@ pub data Repaired {
   problems: List<Problem>,
 }
 
-pub fn finish(model: Model, take report: Report) -> Repaired {
+pub fn finish(surface: Surface, take report: Report) -> Repaired {
   claim result.is_watertight
     == (result.triangles.size > 0 and watertight.every_edge_is_sealed(result.triangles))
+
+  model = surface.model
+  report_flips(model, edit report)
+  report_tangles(surface, edit report)
 
   kept = kept_points(model)
   var numbers = List.filled(model.points.size, no_source)
@@ -37,10 +45,29 @@ pub fn finish(model: Model, take report: Report) -> Repaired {
     is_watertight: watertight.is_watertight(triangles),
     vertices: kept.map(point => model.points[point]),
     triangles,
+    twins: surface.links.twins,
     vertex_sources: kept.map(point => model.point_sources[point]),
     triangle_sources: model.faces.map(face => face.source),
     changes: report.changes,
     problems: report.problems,
+  }
+}
+
+fn report_flips(model: Model, edit report: Report) {
+  for face in model.faces {
+    if face.is_flipped { report.changes.push(:flipped_triangle(face.source)) }
+  }
+}
+
+fn report_tangles(surface: Surface, edit report: Report) {
+  for shell in surface.shells {
+    if shell.is_one_sided { report.problems.push(:one_sided(shell.faces[0])) }
+  }
+
+  for face in 0..surface.model.faces.size {
+    if surface.links.is_crowded[3 * face..3 * face + 3].has(true) {
+      report.problems.push(:crowded_edge(u32(face)))
+    }
   }
 }
 

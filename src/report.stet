@@ -15,11 +15,17 @@ pub type Change =
   | dropped_triangle(DroppedTriangle)
   // No triangle that was kept uses this vertex.
   | dropped_vertex(u32)
+  // Its last two corners were swapped.
+  | flipped_triangle(u32)
 
 // One thing that's still wrong. Vertices and triangles have their numbers in the result.
 pub type Problem =
   // There are no triangles left.
   | empty
+  // This triangle's shell is like a Möbius strip, so its faces can't agree about which side is out.
+  | one_sided(u32)
+  // This triangle has an edge with more than two faces.
+  | crowded_edge(u32)
 
 pub data Report { changes: List<Change> = [], problems: List<Problem> = [] }
 

@@ -1,5 +1,6 @@
 // Makes shapes, damages them and measures them, with none of the library's code.
 
+import math { tau }
 import vectors { vec3 }
 import /meshmend
 import /src/mesh { Point, Triangle }
@@ -38,6 +39,34 @@ pub fn cube(low: F64, high: F64) -> Shape { block(at(low, low, low), at(high, hi
 pub fn Shape.add_quad(edit self, a: Int, b: Int, c: Int, d: Int) {
   @triangles.push([u32(a), u32(b), u32(c)])
   @triangles.push([u32(a), u32(c), u32(d)])
+}
+
+// A strip of quads round a circle, with a half twist.
+pub fn mobius_strip(steps: Size) -> Shape {
+  var shape = Shape { vertices: [], triangles: [] }
+  for step in 0..steps {
+    angle = tau * F64(step) / F64(steps)
+    for offset in [-1.0, 1.0] {
+      radius = 5.0 + offset * (angle / 2).cos()
+      shape.vertices.push(
+        at(radius * angle.cos(), radius * angle.sin(), offset * (angle / 2).sin())
+      )
+    }
+
+    (low, high) = if step + 1 < steps { (2 * step + 2, 2 * step + 3) } else { (1, 0) }
+    shape.add_quad(2 * step, low, high, 2 * step + 1)
+  }
+
+  shape
+}
+
+// Turns over the triangles that `is_chosen` picks by number.
+pub fn Shape.flipped(take self, is_chosen: fn(Int) -> Bool) -> Shape {
+  for number in 0..@triangles.size {
+    if is_chosen(number) { @triangles[number].swap(1, 2) }
+  }
+
+  self
 }
 
 pub fn Shape.repaired(self) -> Repaired {

@@ -33,6 +33,9 @@ struct Options {
 
 struct Repaired {
   Mesh mesh;
+  // Half-edge 3t + k starts at corner k of triangle t. This has the other half-edge on each one's
+  // edge, or meshmend_no_twin.
+  std::vector<uint32_t> twins;
   // The input's number for each vertex and triangle, or meshmend_no_source for a new one.
   std::vector<uint32_t> vertex_sources, triangle_sources;
   bool is_watertight = false;
@@ -90,6 +93,7 @@ inline Repaired repair(const Mesh &mesh, const Options &options = {}) {
     const uint32_t *corners = made.triangles.data[i].data;
     repaired.mesh.triangles.push_back({corners[0], corners[1], corners[2]});
   }
+  repaired.twins = detail::to_vector(made.twins);
   repaired.vertex_sources = detail::to_vector(made.vertex_sources);
   repaired.triangle_sources = detail::to_vector(made.triangle_sources);
   repaired.is_watertight = made.is_watertight;

@@ -1,0 +1,80 @@
+// A model with its connectivity, divided into shells whose faces agree about which side is out.
+
+import ./half_edges { Links, face_of, no_twin, start }
+import ./mesh { Model }
+
+// A largest set of faces that are joined by their edges.
+pub data Shell {
+  faces: List<u32>,
+  // Whether it's like a Möbius strip, whose faces can't all agree.
+  is_one_sided: Bool,
+}
+
+pub data Surface { model: Model, links: Links, shells: List<Shell> }
+
+// Connects a model's faces, and flips those that disagree with most of their shell, by area. A
+// one-sided shell is left as it is.
+pub fn Surface.new(take model: Model) -> Surface {
+  links = half_edges.connect(model)
+  var surface = Surface { model, links, shells: [] }
+  var is_against_seed = List<Bool?>.filled(surface.model.faces.size, none)
+  for seed in 0..is_against_seed.size {
+    if is_against_seed[seed] is not none { continue }
+
+    shell = surface.explore(seed, edit is_against_seed)
+    if not shell.is_one_sided { surface.flip_minority(shell, is_against_seed) }
+    surface.shells.push(shell)
+  }
+
+  surface
+}
+
+// Finds the seed's shell, and marks each of its faces with whether it's wound against the seed.
+fn Surface.explore(self, seed: Int, edit is_against_seed: [Bool?]) -> Shell {
+  var shell = Shell { faces: [u32(seed)], is_one_sided: false }
+  is_against_seed[seed] = false
+  for done in 0..is_against_seed.size {
+    face: Int = shell.faces.get(done) else break
+    for half_edge in 3 * face..3 * face + 3 {
+      twin = @links.twins[half_edge]
+      if twin == no_twin { continue }
+
+      runs_the_same_way = start(@model, half_edge) == start(@model, twin)
+      is_against = (is_against_seed[face] == true) != runs_the_same_way
+      match is_against_seed[face_of(twin)] {
+        some(marked) => if marked != is_against { shell.is_one_sided = true }
+        none => {
+          is_against_seed[face_of(twin)] = is_against
+          shell.faces.push(u32(face_of(twin)))
+        }
+      }
+    }
+  }
+
+  shell
+}
+
+fn Surface.flip_minority(edit self, shell: Shell, is_against_seed: [Bool?]) {
+  var lead = 0.0
+  for face in shell.faces {
+    area = @model.area_vector(face).length()
+    lead += if is_against_seed[face] == true { -area } else { area }
+  }
+
+  for face in shell.faces {
+    if is_against_seed[face] == (lead >= 0.0) { @flip(face) }
+  }
+}
+
+// Turns a face over, by swapping its last two corners. Its first and last half-edges change places.
+pub fn Surface.flip(edit self, face: Int) {
+  @model.faces[face].corners.swap(1, 2)
+  @model.faces[face].is_flipped = not @model.faces[face].is_flipped
+
+  @links.twins.swap(3 * face, 3 * face + 2)
+  @links.is_crowded.swap(3 * face, 3 * face + 2)
+  for half_edge in [3 * face, 3 * face + 2] {
+    twin = @links.twins[half_edge]
+    if twin != no_twin { @links.twins[twin] = u32(half_edge) }
+  }
+}
