@@ -1,5 +1,6 @@
 // Mends cracked, inside-out triangle models for printing.
 
+import ./src/facing
 import ./src/mesh { Point, Triangle }
 import ./src/report { Report }
 import ./src/outcome { Repaired }
@@ -27,5 +28,7 @@ export fn repair(vertices: [Point], triangles: [Triangle]) -> Repaired fails Ref
 
   var report = Report {}
   model = screen.usable_model(vertices, triangles, edit report)
-  outcome.finish(Surface(model), report)
+  var surface = Surface(model)
+  facing.turn_shells(edit surface, edit report)
+  outcome.finish(surface, report)
 }

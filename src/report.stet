@@ -26,6 +26,8 @@ pub type Problem =
   | one_sided(u32)
   // This triangle has an edge with more than two faces.
   | crowded_edge(u32)
+  // This triangle's shell is closed, but has no thickness.
+  | no_volume(u32)
 
 pub data Report { changes: List<Change> = [], problems: List<Problem> = [] }
 

@@ -66,8 +66,12 @@ fn Surface.flip_minority(edit self, shell: Shell, is_against_seed: [Bool?]) {
   }
 }
 
+pub fn Surface.flip_shell(edit self, number: Int) {
+  for face in copy @shells[number].faces { @flip(face) }
+}
+
 // Turns a face over, by swapping its last two corners. Its first and last half-edges change places.
-pub fn Surface.flip(edit self, face: Int) {
+fn Surface.flip(edit self, face: Int) {
   @model.faces[face].corners.swap(1, 2)
   @model.faces[face].is_flipped = not @model.faces[face].is_flipped
 

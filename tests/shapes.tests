@@ -3,7 +3,7 @@
 import math { tau }
 import vectors { vec3 }
 import /meshmend
-import /src/mesh { Point, Triangle }
+import /src/mesh { Face, Model, Point, Triangle }
 import /src/outcome { Repaired }
 
 pub data Shape { vertices: List<Point>, triangles: List<Triangle> }
@@ -67,6 +67,59 @@ pub fn Shape.flipped(take self, is_chosen: fn(Int) -> Bool) -> Shape {
   }
 
   self
+}
+
+pub fn Shape.inside_out(take self) -> Shape { @flipped(_ => true) }
+
+// Removes the triangles that `is_chosen` picks by number.
+pub fn Shape.without(self, is_chosen: fn(Int) -> Bool) -> Shape {
+  var kept = List<Triangle>()
+  for number, triangle in @triangles {
+    if not is_chosen(number) { kept.push(triangle) }
+  }
+
+  Shape { vertices: @vertices, triangles: kept }
+}
+
+pub fn Shape.moved(self, to: fn(Point) -> Point) -> Shape {
+  Shape { vertices: @vertices.map(to), triangles: @triangles }
+}
+
+pub fn Shape.plus(self, other: Shape) -> Shape {
+  shift = u32(@vertices.size)
+  Shape {
+    vertices: @vertices + other.vertices,
+    triangles: @triangles + other.triangles.map(([a, b, c]) => [a + shift, b + shift, c + shift]),
+  }
+}
+
+pub fn Shape.volume(self) -> F64 {
+  var total = 0.0
+  for [a, b, c] in @triangles {
+    total += @vertices[a].dot(@vertices[b].cross(@vertices[c])) / 6
+  }
+
+  total
+}
+
+pub fn shape_of(repaired: Repaired) -> Shape {
+  Shape { vertices: repaired.vertices, triangles: repaired.triangles }
+}
+
+// Whether a repair left nothing wrong, and its result holds this much material.
+pub fn is_solid(repaired: Repaired, volume: F64, tolerance: F64 = 1e-6) -> Bool {
+  repaired.is_watertight
+    and repaired.problems.is_empty()
+    and (shape_of(repaired).volume() - volume).abs() <= tolerance
+}
+
+// For the tests of a single stage.
+pub fn Shape.model(self) -> Model {
+  Model {
+    points: @vertices,
+    point_sources: List.filled_by(@vertices.size, number => u32(number)),
+    faces: List.filled_by(@triangles.size, n => Face { corners: @triangles[n], source: u32(n) }),
+  }
 }
 
 pub fn Shape.repaired(self) -> Repaired {

@@ -1,0 +1,65 @@
+// Measures how much space a shell encloses, even if it has holes.
+
+import ./mesh { Point, area_vector_of }
+import ./rims { Rim }
+import ./surface { Shell, Surface }
+
+pub type Form =
+  // It has no open edges, and encloses some space.
+  | closed
+  // It has holes, but is curved enough to have an inside.
+  | open
+  // It has open edges and is nearly flat, so closing it would only give it a second skin.
+  | sheet
+  // It has no open edges, but encloses nothing.
+  | flat
+  | one_sided
+
+pub data Bulk {
+  form: Form,
+  // This is negative if the shell faces inward. It counts each hole as capped.
+  volume: F64,
+}
+
+// An open shell is a sheet if its shadow can be this large a share of its area. A bowl's is a half.
+const sheet_shadow = 0.95
+
+// Less volume than this, for a shell whose area is 1, is rounding error.
+const least_volume = 1e-12
+
+pub fn of(surface: Surface, shell: Shell, shell_rims: [Rim]) -> Bulk {
+  // Measuring from a point of the shell keeps the precision of a model that's far from the origin.
+  origin = surface.model.corner_points(shell.faces[0])[0]
+  var area = 0.0, shadow = Point.zero(), volume = 0.0
+  for face in shell.faces {
+    corners = surface.model.corner_points(face)
+    area += area_vector_of(corners).length()
+    shadow += area_vector_of(corners)
+    volume += cone_volume(origin, corners)
+  }
+
+  for rim in shell_rims { volume += cap_volume(origin, rim.points(surface.model)) }
+
+  form: Form = if shell.is_one_sided {
+    :one_sided
+  } else if shell_rims.is_empty() {
+    if volume.abs() > least_volume * area * area.sqrt() { :closed } else { :flat }
+  } else {
+    if shadow.length() < sheet_shadow * area { :open } else { :sheet }
+  }
+
+  Bulk { form, volume }
+}
+
+fn cone_volume(tip: Point, base: [Point; 3]) -> F64 { area_vector_of(base).dot(base[0] - tip) / 3 }
+
+// What a fan of triangles from the middle of a rim would add to its shell's volume.
+fn cap_volume(origin: Point, rim: [Point]) -> F64 {
+  var middle = Point.zero(), volume = 0.0
+  for point in rim { middle += point / F64(rim.size) }
+  for at, point in rim {
+    volume += cone_volume(origin, [middle, rim[(at + 1) % rim.size], point])
+  }
+
+  volume
+}
