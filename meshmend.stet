@@ -7,6 +7,7 @@ import ./src/outcome { Repaired }
 import ./src/screen
 import ./src/surface { Surface }
 import ./src/watertight
+import ./src/weld
 
 // The most vertices, and the most triangles, that a model may have. It leaves room in 32 bits to
 // number all that a repair can add.
@@ -28,7 +29,7 @@ export fn repair(vertices: [Point], triangles: [Triangle]) -> Repaired fails Ref
 
   var report = Report {}
   model = screen.usable_model(vertices, triangles, edit report)
-  var surface = Surface(model)
+  var surface = Surface(weld.weld(model, edit report))
   facing.turn_shells(edit surface, edit report)
-  outcome.finish(surface, report)
+  outcome.finish(surface, vertices.size, report)
 }

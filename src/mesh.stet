@@ -1,6 +1,7 @@
 // The plain values that a model is made of.
 
 import vectors { Vec3 }
+import ./report { DropReason, Report }
 
 pub type Point = Vec3<F64>
 
@@ -20,6 +21,22 @@ pub data Model {
   // The caller's vertex that each point is, or is a copy of.
   point_sources: List<u32>,
   faces: List<Face>,
+}
+
+// Adds a second point at the same place as an existing one, and returns its number.
+pub fn Model.copy_point(edit self, point: u32) -> u32 {
+  @points.push(@points[point])
+  @point_sources.push(@point_sources[point])
+  u32(@points.size - 1)
+}
+
+pub fn Model.drop_faces(edit self, is_dropped: [Bool], reason: DropReason, edit report: Report) {
+  var kept = List<Face>()
+  for at, face in @faces {
+    if is_dropped[at] { report.dropped(face.source, reason) } else { kept.push(face) }
+  }
+
+  @faces = kept
 }
 
 pub fn Model.corner_points(self, face: Int) -> [Point; 3] {

@@ -22,7 +22,7 @@ pub data Repaired {
   problems: List<Problem>,
 }
 
-pub fn finish(surface: Surface, take report: Report) -> Repaired {
+pub fn finish(surface: Surface, vertex_count: Size, take report: Report) -> Repaired {
   claim result.is_watertight
     == (result.triangles.size > 0 and watertight.every_edge_is_sealed(result.triangles))
 
@@ -34,9 +34,8 @@ pub fn finish(surface: Surface, take report: Report) -> Repaired {
   var numbers = List.filled(model.points.size, no_source)
   for number, point in kept { numbers[point] = u32(number) }
 
-  for point, number in numbers {
-    if number == no_source { report.changes.push(:dropped_vertex(u32(point))) }
-  }
+  vertex_sources = kept.map(point => model.point_sources[point])
+  report_unused(vertex_count, vertex_sources, edit report)
 
   triangles = model.faces.map(face => renumbered(face.corners, numbers))
   if triangles.is_empty() { report.problems.push(:empty) }
@@ -46,7 +45,7 @@ pub fn finish(surface: Surface, take report: Report) -> Repaired {
     vertices: kept.map(point => model.points[point]),
     triangles,
     twins: surface.links.twins,
-    vertex_sources: kept.map(point => model.point_sources[point]),
+    vertex_sources,
     triangle_sources: model.faces.map(face => face.source),
     changes: report.changes,
     problems: report.problems,
@@ -56,6 +55,18 @@ pub fn finish(surface: Surface, take report: Report) -> Repaired {
 fn report_flips(model: Model, edit report: Report) {
   for face in model.faces {
     if face.is_flipped { report.changes.push(:flipped_triangle(face.source)) }
+  }
+}
+
+fn report_unused(vertex_count: Size, vertex_sources: [u32], edit report: Report) {
+  var is_accounted_for = List.filled(vertex_count, false)
+  for source in vertex_sources { is_accounted_for[source] = true }
+  for change in report.changes {
+    if change is :welded_vertex(weld) { is_accounted_for[weld.vertex] = true }
+  }
+
+  for vertex, accounted_for in is_accounted_for {
+    if not accounted_for { report.changes.push(:dropped_vertex(u32(vertex))) }
   }
 }
 

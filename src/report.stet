@@ -7,14 +7,21 @@ pub type DropReason =
   | bad_coordinate
   // Two of its corners are at the same place.
   | collapsed
+  // Another triangle has the same three corners.
+  | duplicate
 
 pub data DroppedTriangle { triangle: u32, reason: DropReason }
+pub data WeldedVertex { vertex: u32, into: u32 }
 
 // One thing that was changed. Vertices and triangles have their numbers in the input.
 pub type Change =
   | dropped_triangle(DroppedTriangle)
   // No triangle that was kept uses this vertex.
   | dropped_vertex(u32)
+  // Triangles that used one vertex now use another, at or near the same place.
+  | welded_vertex(WeldedVertex)
+  // This vertex was copied, because surfaces that only touch there each need their own.
+  | split_vertex(u32)
   // Its last two corners were swapped.
   | flipped_triangle(u32)
 

@@ -85,6 +85,18 @@ pub fn Shape.moved(self, to: fn(Point) -> Point) -> Shape {
   Shape { vertices: @vertices.map(to), triangles: @triangles }
 }
 
+// Gives each triangle three vertices of its own, as an STL file does.
+pub fn Shape.soup(self) -> Shape {
+  var soup = Shape { vertices: [], triangles: [] }
+  for triangle in @triangles {
+    first = u32(soup.vertices.size)
+    for corner in triangle { soup.vertices.push(@vertices[corner]) }
+    soup.triangles.push([first, first + 1, first + 2])
+  }
+
+  soup
+}
+
 pub fn Shape.plus(self, other: Shape) -> Shape {
   shift = u32(@vertices.size)
   Shape {

@@ -1,0 +1,129 @@
+// Stitches faces together, edge to edge. Vertices are only ever welded as the ends of a seam, so
+// a part that's already closed has nothing that another part could be welded to.
+//
+// The corners that seams have brought together form a *fan*, which becomes one vertex.
+
+import ./half_edges { face_of, next, point_at, previous, start }
+import ./mesh { Model, Point }
+import ./report { Report, WeldedVertex }
+
+// Each half-edge h has two *ends*: 2h at its start and 2h + 1 at its finish.
+pub fn edge_of(end: Int) -> Int { end / 2 }
+pub fn far_end(end: Int) -> Int { end ^ 1 }
+
+pub fn corner_of(end: Int) -> Int {
+  if end % 2 == 0 { end / 2 } else { next(end / 2) }
+}
+
+pub type Seams {
+  // The model as it was before any welding.
+  pub readonly model: Model,
+  // No corner is moved farther than this.
+  pub readonly max_move: F64,
+  pub readonly is_open: List<Bool>,
+  // Each corner's fan, which is named by the corner whose place it takes.
+  pub readonly fans: List<u32>,
+  // The corners of each fan, as a circular list.
+  next_in_fan: List<u32>,
+  fan_sizes: List<u32>,
+}
+
+// Begins with every face by itself.
+pub fn Seams.new(take model: Model, max_move: F64) -> Seams {
+  corners = 3 * model.faces.size
+  Seams {
+    model,
+    max_move,
+    is_open: List.filled(corners, true),
+    fans: List.filled_by(corners, corner => u32(corner)),
+    next_in_fan: List.filled_by(corners, corner => u32(corner)),
+    fan_sizes: List.filled(corners, u32(1)),
+  }
+}
+
+// Stitches two open edges so that the given ends meet. Returns false, and changes nothing, if that
+// would collapse a face or move a corner too far.
+pub fn Seams.stitch(edit self, one: Int, other: Int) -> ignorable Bool {
+  require @is_open[edge_of(one)] and @is_open[edge_of(other)]
+
+  meetings = [(one, other), (far_end(one), far_end(other))]
+  for (a, b) in meetings {
+    if not @can_merge(corner_of(a), corner_of(b)) { return false }
+  }
+
+  for (a, b) in meetings { @merge(corner_of(a), corner_of(b)) }
+  @is_open[edge_of(one)] = false
+  @is_open[edge_of(other)] = false
+  true
+}
+
+// Returns the fan that stays where it is, and then the one that moves to it. Moving the smaller
+// keeps the total work near linear.
+fn Seams.staying_and_moving(self, one_corner: Int, other_corner: Int) -> (Int, Int) {
+  one: Int = min(@fans[one_corner], @fans[other_corner])
+  other: Int = max(@fans[one_corner], @fans[other_corner])
+  if @fan_sizes[one] >= @fan_sizes[other] { (one, other) } else { (other, one) }
+}
+
+fn Seams.can_merge(self, one_corner: Int, other_corner: Int) -> Bool {
+  (staying, moving) = @staying_and_moving(one_corner, other_corner)
+  if staying == moving { return true }
+
+  target = point_at(@model, staying)
+  var corner = moving
+  for _ in 0..@fan_sizes[moving] {
+    if @fans[next(corner)] == staying or @fans[previous(corner)] == staying { return false }
+    if not is_within(point_at(@model, corner), target, @max_move) { return false }
+    corner = @next_in_fan[corner]
+  }
+
+  true
+}
+
+// The first test is for distances so small that their squares round to 0.
+fn is_within(a: Point, b: Point, distance: F64) -> Bool {
+  (a - b).max_abs_component() <= distance and (a - b).length() <= distance
+}
+
+fn Seams.merge(edit self, one_corner: Int, other_corner: Int) {
+  (staying, moving) = @staying_and_moving(one_corner, other_corner)
+  if staying == moving { return }
+
+  var corner = moving
+  for _ in 0..@fan_sizes[moving] {
+    @fans[corner] = u32(staying)
+    corner = @next_in_fan[corner]
+  }
+
+  @next_in_fan.swap(staying, moving)
+  @fan_sizes[staying] += @fan_sizes[moving]
+}
+
+// Returns the model with one vertex for each fan. A vertex that several fans share is copied.
+pub fn Seams.welded(self, edit report: Report) -> Model {
+  var model = copy @model
+  var is_taken = List.filled(model.points.size, false)
+  var last_fan = List<u32?>.filled(model.points.size, none)
+  for at, fan in @fans {
+    if at != fan { continue }
+
+    kept = start(@model, fan)
+    vertex = if is_taken[kept] { model.copy_point(kept) } else { kept }
+    if is_taken[kept] { report.changes.push(:split_vertex(kept)) }
+    is_taken[kept] = true
+
+    var corner = at
+    for _ in 0..@fan_sizes[fan] {
+      given = start(@model, corner)
+      if given != kept and last_fan[given] != fan {
+        report.changes.push(:welded_vertex(WeldedVertex { vertex: given, into: kept }))
+        last_fan[given] = fan
+      }
+
+      model.faces[face_of(corner)].corners[corner % 3] = vertex
+      corner = @next_in_fan[corner]
+    }
+  }
+
+  model
+}

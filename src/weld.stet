@@ -1,0 +1,79 @@
+// Joins a model's faces up, going from the surest evidence to the least sure.
+
+import ./half_edges { Keyed, end, keyed, start }
+import ./mesh { Model, Point, Triangle }
+import ./report { Report }
+import ./seams { Seams }
+
+pub fn weld(take model: Model, edit report: Report) -> Model {
+  places = places_of(model.points)
+  drop_duplicates(edit model, places, edit report)
+
+  // The caller's own numbering comes first, since it tells parts apart even where they touch.
+  var stitched = Seams(model, 0.0)
+  stitch_pairs(edit stitched, vertex => vertex)
+  stitch_pairs(edit stitched, vertex => places[vertex])
+  stitched.welded(edit report)
+}
+
+// Returns, for each point, the first one that's at exactly the same place.
+fn places_of(points: [Point]) -> List<u32> {
+  var firsts = Map<[u64; 3], u32>(), places = List<u32>()
+  for at, point in points {
+    // Adding 0 turns -0 into 0.
+    key = [(point.x + 0.0).bits(), (point.y + 0.0).bits(), (point.z + 0.0).bits()]
+    places.push(firsts.get_or_insert(key, u32(at)))
+  }
+
+  places
+}
+
+// Drops each face that repeats another, whichever way it's wound. Two faces that are only at the
+// same place both stay if they have neighbors of their own, since they're then two parts' walls.
+fn drop_duplicates(edit model: Model, places: [u32], edit report: Report) {
+  var uses = List.filled(model.points.size, u32(0))
+  for face in model.faces {
+    for corner in face.corners { uses[corner] += 1 }
+  }
+
+  var is_duplicate = List.filled(model.faces.size, false), alone = List<Int>()
+  var seen_vertices = Set<Triangle>(), seen_places = Set<Triangle>()
+  for at, face in model.faces {
+    if face.corners.all(corner => uses[corner] == 1) {
+      alone.push(at)
+    } else {
+      is_duplicate[at] = not seen_vertices.add(sorted_names(face.corners, vertex => vertex))
+      seen_places.add(sorted_names(face.corners, vertex => places[vertex]))
+    }
+  }
+
+  for at in alone {
+    key = sorted_names(model.faces[at].corners, vertex => places[vertex])
+    is_duplicate[at] = not seen_places.add(key)
+  }
+
+  model.drop_faces(is_duplicate, :duplicate, edit report)
+}
+
+fn sorted_names(corners: Triangle, name: fn(u32) -> u32) -> Triangle {
+  var names = [name(corners[0]), name(corners[1]), name(corners[2])]
+  names.sort()
+  names
+}
+
+// Stitches each two open edges whose vertices have the same names, unless a third has them too.
+fn stitch_pairs(edit stitched: Seams, name: fn(u32) -> u32) {
+  var open = List<Keyed>()
+  for half_edge, is_open in stitched.is_open {
+    if not is_open { continue }
+    (from, to) = (start(stitched.model, half_edge), end(stitched.model, half_edge))
+    open.push(keyed(half_edge, name(from), name(to)))
+  }
+
+  half_edges.each_edge(open, edge => {
+    [one, other] = edge else return
+    starts_meet =
+      name(start(stitched.model, one.half_edge)) == name(start(stitched.model, other.half_edge))
+    stitched.stitch(2 * Int(one.half_edge), 2 * Int(other.half_edge) + Int(not starts_meet))
+  })
+}
