@@ -1,0 +1,22 @@
+// Limits the searches that a hostile model could make quadratic. It counts steps and not seconds,
+// so a model gets the same repair on every machine.
+
+pub type Budget { steps_left: Int }
+pub data Exhausted {}
+
+// A step takes a few nanoseconds. Ordinary models need a small part of this.
+const steps_per_face = 2_000
+const spare_steps = 200_000_000
+
+pub fn Budget.new(steps: Int) -> Budget { Budget { steps_left: steps } }
+
+pub fn for_faces(count: u32) -> Budget { Budget(spare_steps + steps_per_face * Int(count)) }
+
+pub fn Budget.spend(edit self, steps: Size) fails Exhausted {
+  if steps > @steps_left {
+    @steps_left = 0
+    fail Exhausted {}
+  }
+
+  @steps_left -= steps
+}
