@@ -1,5 +1,6 @@
 // Mends cracked, inside-out triangle models for printing.
 
+import ./src/budget
 import ./src/facing
 import ./src/mesh { Point, Triangle }
 import ./src/report { Report }
@@ -27,9 +28,11 @@ export fn repair(vertices: [Point], triangles: [Triangle]) -> Repaired fails Ref
 
   if vertices.size > max_count or triangles.size > max_count { fail :too_large }
 
+  // Each stage gets its own copy of this, so one that gives up doesn't stop the rest.
+  allowed = budget.for_faces(u32(triangles.size))
   var report = Report {}
   model = screen.usable_model(vertices, triangles, edit report)
   var surface = Surface(weld.weld(model, edit report))
-  facing.turn_shells(edit surface, edit report)
+  facing.turn_shells(edit surface, allowed, edit report)
   outcome.finish(surface, vertices.size, report)
 }

@@ -53,7 +53,7 @@ pub type BoxTree {
 const leaf_size = 8
 
 // Items that are spaced in a geometric series would be split off one at a time. Below this depth
-// they're halved by count instead.
+// they're halved by count instead, which takes fewer than 32 more levels.
 const max_spatial_depth = 64
 
 // What a search is charged for each item that it's shown, where a box costs 1.
@@ -66,8 +66,7 @@ pub fn BoxTree.new(take items: List<Item>) -> BoxTree {
 }
 
 fn BoxTree.add_node(edit self, from: Size, to: Size, depth: Int) {
-  // Halving any list by count takes fewer than 32 more levels.
-  max_depth max_spatial_depth + 32
+  decreases to - from
 
   var bounds = Bounds.empty(), centers = Bounds.empty()
   for item in @items[from..to] {

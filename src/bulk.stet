@@ -1,5 +1,6 @@
 // Measures how much space a shell encloses, even if it has holes.
 
+import ./box_tree { Bounds }
 import ./mesh { Point, area_vector_of }
 import ./rims { Rim }
 import ./surface { Shell, Surface }
@@ -19,7 +20,11 @@ pub data Bulk {
   form: Form,
   // This is negative if the shell faces inward. It counts each hole as capped.
   volume: F64,
+  // The diagonal of its bounding box. A shell can only be inside one whose size is greater.
+  size: F64,
 }
+
+pub fn Bulk.has_an_inside(self) -> Bool { @form is :closed | :open | :one_sided }
 
 // An open shell is a sheet if its shadow can be this large a share of its area. A bowl's is a half.
 const sheet_shadow = 0.95
@@ -30,12 +35,13 @@ const least_volume = 1e-12
 pub fn of(surface: Surface, shell: Shell, shell_rims: [Rim]) -> Bulk {
   // Measuring from a point of the shell keeps the precision of a model that's far from the origin.
   origin = surface.model.corner_points(shell.faces[0])[0]
-  var area = 0.0, shadow = Point.zero(), volume = 0.0
+  var area = 0.0, shadow = Point.zero(), volume = 0.0, bounds = Bounds.empty()
   for face in shell.faces {
     corners = surface.model.corner_points(face)
     area += area_vector_of(corners).length()
     shadow += area_vector_of(corners)
     volume += cone_volume(origin, corners)
+    bounds.include(Bounds.of(corners))
   }
 
   for rim in shell_rims { volume += cap_volume(origin, rim.points(surface.model)) }
@@ -48,7 +54,7 @@ pub fn of(surface: Surface, shell: Shell, shell_rims: [Rim]) -> Bulk {
     if shadow.length() < sheet_shadow * area { :open } else { :sheet }
   }
 
-  Bulk { form, volume }
+  Bulk { form, volume, size: bounds.diagonal() }
 }
 
 fn cone_volume(tip: Point, base: [Point; 3]) -> F64 { area_vector_of(base).dot(base[0] - tip) / 3 }

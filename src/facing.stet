@@ -1,17 +1,55 @@
-// Turns each shell to face away from the material.
+// Turns each shell to face away from the material: outward for a solid, and inward for a hollow.
 
-import ./bulk
+import ./budget { Budget }
+import ./bulk { Bulk }
+import ./nesting { Nesting, Placement }
 import ./report { Report }
 import ./rims
 import ./surface { Surface }
 
-pub fn turn_shells(edit surface: Surface, edit report: Report) {
+pub fn turn_shells(edit surface: Surface, take allowed: Budget, edit report: Report) {
   bulks = surface.shells.map(shell => bulk.of(surface, shell, rims.of(surface, shell)))
-  for number, measured in bulks {
-    match measured.form {
-      :closed | :open => if measured.volume < 0.0 { surface.flip_shell(number) }
-      :flat => report.problems.push(:no_volume(surface.shells[number].faces[0]))
-      :sheet | :one_sided => {}
+  var must_turn = List.filled(bulks.size, false)
+  for (shell, placement) in placements(surface, bulks, allowed) {
+    faces_inward = bulks[shell].volume < 0.0
+    if bulks[shell].form is :one_sided { continue }
+
+    must_turn[shell] = match placement {
+      :exposed => faces_inward
+      // What's inside a solid is a hollow, and what's inside a hollow is a solid.
+      :nested(parent) => faces_inward == ((bulks[parent].volume < 0.0) != must_turn[parent])
+      // It could be either, so it goes on being what it was to the shell around it.
+      :entangled(outer) => must_turn[outer]
+    }
+
+    if placement is :entangled(_) {
+      report.problems.push(:unsure_if_hollow(surface.shells[shell].faces[0]))
     }
   }
+
+  for shell, measured in bulks {
+    if must_turn[shell] { surface.flip_shell(shell) }
+    if measured.form is :flat {
+      report.problems.push(:no_volume(surface.shells[shell].faces[0]))
+    }
+  }
+}
+
+// Places each shell that has an inside, largest first. Any that the budget doesn't reach count as
+// entangled with the largest.
+fn placements(surface: Surface, bulks: [Bulk], take allowed: Budget) -> List<(Int, Placement)> {
+  var order = List.filled_by(bulks.size, shell => shell)
+  order.retain(shell => bulks[shell].has_an_inside())
+  order.sort_by(shell => -bulks[shell].size)
+
+  largest = order.first() else return []
+  var placed: List<(Int, Placement)> = [(largest, :exposed)]
+  if order.size == 1 { return placed }
+
+  nested = Nesting(surface, bulks)
+  for shell in order[1..] {
+    placed.push((shell, nested.placement(shell, edit allowed) catch _ { :entangled(largest) }))
+  }
+
+  placed
 }

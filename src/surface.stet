@@ -66,6 +66,15 @@ fn Surface.flip_minority(edit self, shell: Shell, is_against_seed: [Bool?]) {
   }
 }
 
+pub fn Surface.shell_of_each_face(self) -> List<u32> {
+  var numbers = List.filled(@model.faces.size, u32(0))
+  for number, shell in @shells {
+    for face in shell.faces { numbers[face] = u32(number) }
+  }
+
+  numbers
+}
+
 pub fn Surface.flip_shell(edit self, number: Int) {
   for face in copy @shells[number].faces { @flip(face) }
 }

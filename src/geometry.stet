@@ -1,0 +1,74 @@
+// Where rays and segments meet triangles.
+
+import ./box_tree { Bounds }
+import ./mesh { Point, area_vector_of }
+
+// Lengths that differ by less than this share are taken to be equal.
+const rounding = 1e-9
+
+// A triangle, with what's needed to measure from its plane.
+pub type Facet { pub readonly corners: [Point; 3], area_vector: Point, pub readonly normal: Point }
+
+// Returns none for a triangle with no area, which has no plane and blocks nothing.
+pub fn Facet.of(corners: [Point; 3]) -> Facet? {
+  area_vector = area_vector_of(corners)
+  Facet { corners, area_vector, normal: try area_vector.normalize() }
+}
+
+// How far a point is in front of the plane.
+pub fn Facet.height_of(self, point: Point) -> F64 { (point - @corners[0]).dot(@normal) }
+
+// The least barycentric coordinate of a point's shadow on the plane. That's positive inside the
+// triangle, and negative outside.
+fn Facet.insideness(self, point: Point) -> F64 {
+  [a, b, c] = @corners
+  least = min(
+    area_vector_of([point, a, b]).dot(@normal),
+    min(area_vector_of([point, b, c]).dot(@normal), area_vector_of([point, c, a]).dot(@normal)),
+  )
+
+  least / @area_vector.length()
+}
+
+// Whether a segment passes through the triangle or touches it. One that lies in its plane doesn't.
+pub fn Facet.meets(self, from: Point, to: Point) -> Bool {
+  (first, last) = (@height_of(from), @height_of(to))
+  if first == last { return false }
+
+  share = first / (first - last)
+  -rounding <= share <= 1.0 + rounding and @insideness(from.mix(to, share)) >= -rounding
+}
+
+pub fn Facet.touches(self, other: Facet) -> Bool {
+  @meets_a_side(other) or other.meets_a_side(self)
+}
+
+fn Facet.meets_a_side(self, other: Facet) -> Bool {
+  [a, b, c] = other.corners
+  @meets(a, b) or @meets(b, c) or @meets(c, a)
+}
+
+// No component of `direction` may be 0.
+pub data Ray { origin: Point, direction: Point }
+
+// A ray grazes a triangle if it starts on it or passes through its border, where rounding decides
+// between a hit and a miss.
+pub type Hit = misses | grazes | crosses
+
+pub fn Ray.hit(self, facet: Facet) -> Hit {
+  approach = @direction.dot(facet.normal)
+  if approach == 0.0 { return :misses }
+
+  distance = -facet.height_of(@origin) / approach
+  insideness = facet.insideness(@origin + @direction * distance)
+  margin = rounding * (facet.corners[0] - @origin).length()
+  if distance < -margin or not (insideness >= -rounding) { return :misses }
+  if distance <= margin or insideness <= rounding { :grazes } else { :crosses }
+}
+
+pub fn Ray.may_hit(self, bounds: Bounds) -> Bool {
+  (one, other) = ((bounds.low - @origin) / @direction, (bounds.high - @origin) / @direction)
+  (entries, exits) = (one.min(other), one.max(other))
+  entry = max(max(entries.x, entries.y), max(entries.z, 0.0))
+  entry <= min(min(exits.x, exits.y), exits.z) * (1.0 + rounding)
+}

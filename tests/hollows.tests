@@ -1,0 +1,66 @@
+import random
+import /src/budget { Budget }
+import /src/facing
+import /src/report { Report }
+import /src/surface { Surface }
+import ./shapes { Shape, at, block, cube, is_solid }
+
+fn hollow_cube() -> Shape { cube(0, 10).plus(cube(2, 8).inside_out()) }
+
+test "a sound hollow is left as it is" {
+  repaired = hollow_cube().repaired()
+  expect is_solid(repaired, 1000 - 216) and repaired.changes.is_empty()
+}
+
+test "a hollow stays hollow, whichever of its walls is inside out" {
+  (outer, inner) = (each(false, true), each(false, true))
+  damaged = hollow_cube().flipped(number => if number < 12 { outer } else { inner })
+  expect damaged.repaired().triangles == hollow_cube().triangles
+}
+
+test "a solid in a hollow in a solid keeps all three, however it's wound" (seed: u32) {
+  var rng = random.new(seed)
+  rattle = cube(4, 6).plus(hollow_cube()).flipped(_ => rng.chance(0.5)).soup()
+  expect is_solid(rattle.repaired(), 1000 - 216 + 8)
+}
+
+test "a part that overlaps another, or copies it, isn't taken for a hollow" {
+  (part, volume) = each((cube(5, 11), 216.0), (cube(0, 10), 1000.0))
+  expect is_solid(cube(0, 10).plus(part.inside_out()).repaired(), 1000.0 + volume)
+}
+
+test "a part that just pokes out of another isn't taken for a hollow" {
+  var spiked = cube(2, 8)
+  spiked.vertices[7] = at(10.01, 8, 8)
+  repaired = cube(0, 10).plus(spiked).repaired()
+  expect repaired.changes.is_empty() and repaired.problems == [:unsure_if_hollow(12)]
+}
+
+test "a hollow that's shared by two overlapping solids stays hollow" {
+  shape = hollow_cube().plus(block(at(1, 1, 1), at(15, 9, 9)))
+  expect shape.inside_out().repaired().triangles == shape.triangles
+}
+
+test "a hollow with a strut across it keeps both" {
+  shape = hollow_cube().plus(block(at(1, 4, 4), at(9, 5, 5)))
+  repaired = each(shape, shape.inside_out()).repaired()
+  expect repaired.triangles == shape.triangles
+  expect repaired.problems == [:unsure_if_hollow(12), :unsure_if_hollow(24)]
+}
+
+fn turned(shape: Shape, steps: Int) -> (Shape, Report) {
+  var surface = Surface(shape.model()), report = Report {}
+  facing.turn_shells(edit surface, Budget(steps), edit report)
+  (Shape { ..shape, triangles: surface.model.faces.map(face => face.corners) }, report)
+}
+
+test "a hollow stays hollow inside a shell that leaks" {
+  leaking = hollow_cube().without(number => number < 2)
+  (shape, report) = turned(each(leaking, leaking.inside_out()), 1_000_000)
+  expect shape == leaking and report.problems == [:unsure_if_hollow(10)]
+}
+
+test "a hollow stays hollow when the budget runs out" {
+  (shape, report) = turned(each(hollow_cube(), hollow_cube().inside_out()), 0)
+  expect shape == hollow_cube() and report.problems == [:unsure_if_hollow(12)]
+}
