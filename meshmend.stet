@@ -2,6 +2,7 @@
 
 import ./src/budget
 import ./src/facing
+import ./src/holes
 import ./src/mesh { Point, Triangle }
 import ./src/report { Report }
 import ./src/outcome { Repaired }
@@ -33,6 +34,7 @@ export fn repair(vertices: [Point], triangles: [Triangle]) -> Repaired fails Ref
   var report = Report {}
   model = screen.usable_model(vertices, triangles, edit report)
   var surface = Surface(weld.weld(model, edit report))
+  surface = holes.patch_all(surface, allowed, edit report)
   facing.turn_shells(edit surface, allowed, edit report)
   outcome.finish(surface, vertices.size, report)
 }

@@ -54,7 +54,9 @@ pub fn finish(surface: Surface, vertex_count: Size, take report: Report) -> Repa
 
 fn report_flips(model: Model, edit report: Report) {
   for face in model.faces {
-    if face.is_flipped { report.changes.push(:flipped_triangle(face.source)) }
+    if face.is_flipped and face.source != no_source {
+      report.changes.push(:flipped_triangle(face.source))
+    }
   }
 }
 

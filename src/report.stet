@@ -13,6 +13,9 @@ pub type DropReason =
 pub data DroppedTriangle { triangle: u32, reason: DropReason }
 pub data WeldedVertex { vertex: u32, into: u32 }
 
+// A run of new triangles, by their numbers in the result.
+pub data PatchedHole { first_triangle: u32, triangle_count: u32 }
+
 // One thing that was changed. Vertices and triangles have their numbers in the input.
 pub type Change =
   | dropped_triangle(DroppedTriangle)
@@ -24,11 +27,24 @@ pub type Change =
   | split_vertex(u32)
   // Its last two corners were swapped.
   | flipped_triangle(u32)
+  | patched_hole(PatchedHole)
+
+pub type HoleReason =
+  // Its rim is too twisted to span, or a patch would give some edge a third face.
+  | tangled
+  // Patching it would have taken too long.
+  | too_complex
+
+// A hole that was left open, and a triangle on its rim.
+pub data Hole { triangle: u32, edge_count: u32, reason: HoleReason }
 
 // One thing that's still wrong. Vertices and triangles have their numbers in the result.
 pub type Problem =
   // There are no triangles left.
   | empty
+  | hole(Hole)
+  // This triangle's shell is open and nearly flat, so it has no inside to seal.
+  | open_sheet(u32)
   // This triangle's shell is like a Möbius strip, so its faces can't agree about which side is out.
   | one_sided(u32)
   // This triangle has an edge with more than two faces.

@@ -41,6 +41,39 @@ pub fn Shape.add_quad(edit self, a: Int, b: Int, c: Int, d: Int) {
   @triangles.push([u32(a), u32(c), u32(d)])
 }
 
+// An upright prism on an outline that runs counterclockwise, with no top or bottom.
+pub fn wall(outline: [(F64, F64)], bottom: F64, top: F64) -> Shape {
+  var shape = Shape { vertices: [], triangles: [] }
+  for step, (x, y) in outline {
+    shape.vertices.extend([at(x, y, bottom), at(x, y, top)])
+    following = (step + 1) % outline.size
+    shape.add_quad(2 * step, 2 * following, 2 * following + 1, 2 * step + 1)
+  }
+
+  shape
+}
+
+pub fn circle(radius: F64, steps: Size) -> List<(F64, F64)> {
+  List.filled_by(steps, step => {
+    angle = tau * F64(step) / F64(steps)
+    (radius * angle.cos(), radius * angle.sin())
+  })
+}
+
+// A ring about the z axis, of 2 * steps * steps triangles.
+pub fn torus(radius: F64, thickness: F64, steps: Size) -> Shape {
+  var shape = Shape { vertices: [], triangles: [] }
+  for i, (x, y) in circle(1, steps) {
+    for j, (out, up) in circle(thickness, steps) {
+      shape.vertices.push(at(x * (radius + out), y * (radius + out), up))
+      (row, next_row, next_j) = (i * steps, (i + 1) % steps * steps, (j + 1) % steps)
+      shape.add_quad(row + j, next_row + j, next_row + next_j, row + next_j)
+    }
+  }
+
+  shape
+}
+
 // A strip of quads round a circle, with a half twist.
 pub fn mobius_strip(steps: Size) -> Shape {
   var shape = Shape { vertices: [], triangles: [] }
@@ -113,6 +146,14 @@ pub fn Shape.volume(self) -> F64 {
 
   total
 }
+
+pub fn Shape.areas(self) -> List<F64> {
+  @triangles.map(([a, b, c]) => {
+    (@vertices[b] - @vertices[a]).cross(@vertices[c] - @vertices[a]).length() / 2
+  })
+}
+
+pub fn Shape.area(self) -> F64 { math.sum(@areas()) }
 
 pub fn shape_of(repaired: Repaired) -> Shape {
   Shape { vertices: repaired.vertices, triangles: repaired.triangles }

@@ -1,0 +1,81 @@
+// Spans a loop of points with triangles, adding no points of its own.
+
+import ./budget { Budget, Exhausted }
+import ./mesh { Point, area_vector_of }
+
+// One point of a loop, which runs the way that a patch's own faces do.
+pub data Post {
+  vertex: u32,
+  point: Point,
+  // The normal of the face beyond the side that leads to the next post, or zero if there's none.
+  beyond: Point,
+}
+
+// The pairs of vertices that have an edge, lower number first. A patch mustn't give them another.
+pub type Joined = Set<(u32, u32)>
+
+pub fn pair(a: u32, b: u32) -> (u32, u32) { (min(a, b), max(a, b)) }
+
+// Returns the triangles of the smoothest small span, or none if each would repeat an edge.
+pub fn span(posts: [Post], joined: Joined, edit budget: Budget) -> List<[u32; 3]>? fails Exhausted {
+  require posts.size >= 3
+
+  // At `first * count + last` is the cheapest span of the posts from first to last.
+  count = posts.size
+  budget.spend(count * count)
+  var best = List.filled(count * count, Choice { cost: 0.0, apex: 0 })
+  for length in 2..count {
+    budget.spend(steps_per_triangle * length * (count - length))
+    for first in 0..count - length {
+      last = first + length
+      var choice = Choice { cost: F64.infinity(), apex: 0 }
+      if length == count - 1 or not joined.has(pair(posts[first].vertex, posts[last].vertex)) {
+        for apex in first + 1..last {
+          cost = best[first * count + apex].cost
+            + best[apex * count + last].cost
+            + triangle_cost(posts, first, apex, last)
+          if cost < choice.cost { choice = Choice { cost, apex } }
+        }
+      }
+
+      best[first * count + last] = choice
+    }
+  }
+
+  if not best[count - 1].cost.is_finite() { return none }
+
+  var triangles = List<[u32; 3]>(), chords: List<(Int, Int)> = [(0, count - 1)]
+  for _ in 2..count {
+    (first, last) = chords.pop() else panic("n posts are spanned by n - 2 triangles")
+    apex = best[first * count + last].apex
+    triangles.push([posts[first].vertex, posts[apex].vertex, posts[last].vertex])
+    if apex - first > 1 { chords.push((first, apex)) }
+    if last - apex > 1 { chords.push((apex, last)) }
+  }
+
+  triangles
+}
+
+data Choice { cost: F64, apex: Int }
+
+const steps_per_triangle = 4
+
+// The cost is mostly area, since a span that overlaps itself has more. The rest keeps a patch from
+// folding back over the faces beside it, and chooses against slivers where areas are equal.
+fn triangle_cost(posts: [Post], first: Int, apex: Int, last: Int) -> F64 {
+  corners = [first, apex, last]
+  area_vector = area_vector_of([posts[first].point, posts[apex].point, posts[last].point])
+  area = area_vector.length()
+
+  var cost = area, longest = 0.0
+  for side in 0..3 {
+    (from, to) = (corners[side], corners[(side + 1) % 3])
+    squared = (posts[to].point - posts[from].point).length_squared()
+    longest = max(longest, squared)
+    if to == from + 1 or (to == 0 and from == posts.size - 1) {
+      cost += squared * (1.0 - area_vector.normalize_or_zero().dot(posts[from].beyond)) / 4
+    }
+  }
+
+  if longest > 0.0 { cost + 1e-5 * longest / (area / longest + 1e-4) } else { cost }
+}

@@ -1,0 +1,61 @@
+import /src/budget { Budget }
+import /src/holes
+import /src/report { PatchedHole, Report }
+import /src/surface { Surface }
+import ./shapes { Shape, at, circle, cube, is_solid, shape_of, torus, wall }
+
+test "a missing side is patched, and the patch is reported" {
+  side = each(0..6)
+  repaired = cube(0, 10).without(number => number / 2 == side).repaired()
+  expect is_solid(repaired, 1000)
+  expect repaired.changes == [:patched_hole(PatchedHole { first_triangle: 10, triangle_count: 2 })]
+}
+
+test "a hole that bends round an edge gets the edge back" {
+  expect is_solid(cube(0, 10).without(number => number == 0 or number == 5).repaired(), 1000)
+}
+
+test "a patch follows a concave outline, with no overlaps and no slivers" {
+  ell = [
+    (0.0, 0.0),
+    (2.0, 0.0),
+    (4.0, 0.0),
+    (6.0, 0.0),
+    (6.0, 1.0),
+    (1.0, 1.0),
+    (1.0, 6.0),
+    (0.0, 6.0),
+  ]
+  repaired = wall(ell, 0, 2).repaired()
+  expect is_solid(repaired, 22) and shape_of(repaired).area().is_near(48 + 22, 1e-9)
+  expect shape_of(repaired).areas().all(area => area > 0.1)
+}
+
+test "an uneven hole in a curved surface is patched" {
+  whole = torus(10, 3, 12)
+  holed = whole.without(number => number / 24 < 2 and number % 24 < 5)
+  expect is_solid(holed.inside_out().repaired(), whole.volume(), tolerance: 0.02 * whole.volume())
+}
+
+test "a hollow whose walls both have holes stays hollow" {
+  holed = cube(0, 10).plus(cube(2, 8)).without(number => number % 12 < 2)
+  expect is_solid(holed.repaired(), 1000 - 216)
+}
+
+test "a flat sheet isn't given a second skin" {
+  repaired = cube(0, 10).without(number => number >= 2).repaired()
+  expect repaired.triangles.size == 2 and repaired.problems == [:open_sheet(0)]
+}
+
+test "a patch doesn't repeat an edge that the model has" {
+  // Two faces of a tetrahedron. The shorter way across their hole is the edge that they share.
+  vertices = [at(0, 0, 0), at(1, 0, 0), at(0, 5, 0), at(0, 0, 6)]
+  expect is_solid(Shape { vertices, triangles: [[0, 2, 1], [0, 1, 3]] }.repaired(), 5)
+}
+
+test "a hole that the budget doesn't cover is reported" {
+  var report = Report {}
+  _ = holes.patch_all(Surface(wall(circle(5, 20), 0, 5).model()), Budget(100), edit report)
+  expect report.problems.size == 2 and report.changes.is_empty()
+  expect report.problems.all(problem => problem is :hole(hole) and hole.reason is :too_complex)
+}
