@@ -2,6 +2,7 @@
 
 import ./budget { Budget }
 import ./bulk
+import ./ears
 import ./half_edges { end, face_of, start }
 import ./mesh { Face, Model, Triangle, no_source }
 import ./report { Hole, HoleReason, PatchedHole, Report }
@@ -77,7 +78,7 @@ fn verdict_on(surface: Surface, rim: Rim, joined: Joined, edit allowed: Budget) 
     beyond: surface.model.area_vector(face_of(half_edge)).normalize_or_zero(),
   })
 
-  :patch(triangulate.span(posts, joined, edit allowed) else return :leave(:tangled))
+  :patch(ears.fill(posts, joined, edit allowed) else return :leave(:tangled))
 }
 
 fn carry_out(plan: Plan, edit model: Model, edit report: Report) {

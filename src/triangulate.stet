@@ -1,5 +1,6 @@
 // Spans a loop of points with triangles, adding no points of its own.
 
+import ./box_tree { Bounds }
 import ./budget { Budget, Exhausted }
 import ./mesh { Point, area_vector_of }
 
@@ -20,9 +21,11 @@ pub fn pair(a: u32, b: u32) -> (u32, u32) { (min(a, b), max(a, b)) }
 pub fn span(posts: [Post], joined: Joined, edit budget: Budget) -> List<[u32; 3]>? fails Exhausted {
   require posts.size >= 3
 
-  // At `first * count + last` is the cheapest span of the posts from first to last.
   count = posts.size
+  size = Bounds.of(posts.map(post => post.point)).diagonal()
   budget.spend(count * count)
+
+  // At `first * count + last` is the cheapest span of the posts from first to last.
   var best = List.filled(count * count, Choice { cost: 0.0, apex: 0 })
   for length in 2..count {
     budget.spend(steps_per_triangle * length * (count - length))
@@ -33,7 +36,7 @@ pub fn span(posts: [Post], joined: Joined, edit budget: Budget) -> List<[u32; 3]
         for apex in first + 1..last {
           cost = best[first * count + apex].cost
             + best[apex * count + last].cost
-            + triangle_cost(posts, first, apex, last)
+            + triangle_cost(posts, [first, apex, last], size)
           if cost < choice.cost { choice = Choice { cost, apex } }
         }
       }
@@ -62,8 +65,8 @@ const steps_per_triangle = 4
 
 // The cost is mostly area, since a span that overlaps itself has more. The rest keeps a patch from
 // folding back over the faces beside it, and chooses against slivers where areas are equal.
-fn triangle_cost(posts: [Post], first: Int, apex: Int, last: Int) -> F64 {
-  corners = [first, apex, last]
+fn triangle_cost(posts: [Post], corners: [Int; 3], loop_size: F64) -> F64 {
+  [first, apex, last] = corners
   area_vector = area_vector_of([posts[first].point, posts[apex].point, posts[last].point])
   area = area_vector.length()
 
@@ -77,5 +80,7 @@ fn triangle_cost(posts: [Post], first: Int, apex: Int, last: Int) -> F64 {
     }
   }
 
-  if longest > 0.0 { cost + 1e-5 * longest / (area / longest + 1e-4) } else { cost }
+  // A sliver is charged by the loop's size, or a tiny one with no area would beat a long, thin one.
+  fatness = if longest > 0.0 { area / longest } else { 0.0 }
+  cost + 1e-9 * loop_size * loop_size / (fatness + 1e-7)
 }

@@ -1,3 +1,4 @@
+import random
 import /src/budget { Budget }
 import /src/holes
 import /src/report { PatchedHole, Report }
@@ -58,4 +59,47 @@ test "a hole that the budget doesn't cover is reported" {
   _ = holes.patch_all(Surface(wall(circle(5, 20), 0, 5).model()), Budget(100), edit report)
   expect report.problems.size == 2 and report.changes.is_empty()
   expect report.problems.all(problem => problem is :hole(hole) and hole.reason is :too_complex)
+}
+
+fn area_inside(outline: [(F64, F64)]) -> F64 {
+  var area = 0.0
+  for step, (x, y) in outline {
+    (next_x, next_y) = outline[(step + 1) % outline.size]
+    area += (x * next_y - next_x * y) / 2
+  }
+
+  area
+}
+
+// Returns whether both ends of a prism are capped exactly, with no overlaps and no empty triangles.
+fn is_capped_exactly(outline: [(F64, F64)]) -> Bool {
+  sides = wall(outline, 0, 1)
+  repaired = sides.repaired()
+  is_solid(repaired, area_inside(outline))
+    and (shape_of(repaired).area() - sides.area() - 2.0 * area_inside(outline)).abs() < 1e-6
+    and shape_of(repaired).areas().all(area => area > 1e-9)
+}
+
+test "a long, round rim is capped" { expect is_capped_exactly(circle(10, 2000)) }
+
+test "a long, jagged rim is capped" (seed: u32) {
+  var rng = random.new(seed)
+  expect is_capped_exactly(circle(10, 100).map(((x, y)) => {
+    stretch = 1.0 + 2.0 * rng.float()
+    (x * stretch, y * stretch)
+  }))
+}
+
+test "a long rim with straight sides is capped" {
+  var outline = List<(F64, F64)>()
+  for (x, y, dx, dy) in [(0, 0, 1, 0), (200, 0, 0, 1), (200, 200, -1, 0), (0, 200, 0, -1)] {
+    for step in 0..200 { outline.push((F64(x + dx * step), F64(y + dy * step))) }
+  }
+
+  expect is_capped_exactly(outline)
+}
+
+test "a long, wavy rim is capped" {
+  wavy = wall(circle(10, 600), 0, 10).moved(p => at(p.x, p.y, p.z + (p.x / 2).sin()))
+  expect is_solid(wavy.repaired(), 3141, tolerance: 100)
 }
