@@ -16,25 +16,44 @@ import ./src/weld
 export const max_count = 50_000_000
 
 // Why a repair wasn't tried.
-pub type Refusal = too_large
+pub type Refusal =
+  // There are more than `max_count` vertices or triangles.
+  | too_large
+  // The welding distance is negative, infinite or not a number.
+  | bad_weld_distance
+
+pub data Options {
+  // The widest crack to weld, in the model's units. Keep it below the narrowest gap in the design.
+  // If it's none, it's chosen from the model's size.
+  weld_distance: F64? = none,
+}
+
+fn Options.are_valid(self) -> Bool {
+  distance = @weld_distance else return true
+  0.0 <= distance < F64.infinity()
+}
 
 // Repairs a model, and reports each change and each thing that's still wrong. Any numbers are
 // allowed in the two lists.
-export fn repair(vertices: [Point], triangles: [Triangle]) -> Repaired fails Refusal {
-  claim fails == (vertices.size > max_count or triangles.size > max_count)
+export fn repair(vertices: [Point], triangles: [Triangle], options: Options) -> Repaired
+    fails Refusal {
+  claim fails
+    == (vertices.size > max_count or triangles.size > max_count or not options.are_valid())
   claim if succeeds {
     result.is_watertight
       == (result.triangles.size > 0 and watertight.every_edge_is_sealed(result.triangles))
   }
 
   if vertices.size > max_count or triangles.size > max_count { fail :too_large }
+  if not options.are_valid() { fail :bad_weld_distance }
 
   // Each stage gets its own copy of this, so one that gives up doesn't stop the rest.
   allowed = budget.for_faces(u32(triangles.size))
   var report = Report {}
   model = screen.usable_model(vertices, triangles, edit report)
-  var surface = Surface(weld.weld(model, edit report))
+  distance = options.weld_distance else weld.default_distance(model)
+  var surface = Surface(weld.weld(model, distance, allowed, edit report))
   surface = holes.patch_all(surface, allowed, edit report)
   facing.turn_shells(edit surface, allowed, edit report)
-  outcome.finish(surface, vertices.size, report)
+  outcome.finish(surface, vertices.size, distance, report)
 }

@@ -32,7 +32,7 @@ pub fn keyed(half_edge: Int, from: u32, to: u32) -> Keyed {
 }
 
 // Calls `visit` with the half-edges of each edge in turn.
-pub fn each_edge(take half_edges: List<Keyed>, visit: fn([Keyed])) {
+pub fn each_edge<E>(take half_edges: List<Keyed>, visit: fn([Keyed]) fails E) fails E {
   half_edges.sort_by_int(each_one => each_one.key)
 
   var first = 0

@@ -18,11 +18,18 @@ pub data Repaired {
   // Whether there are triangles, and every edge joins exactly two that agree about which side is
   // out.
   is_watertight: Bool,
+  // The welding distance that was used. No corner was moved farther.
+  weld_distance: F64,
   changes: List<Change>,
   problems: List<Problem>,
 }
 
-pub fn finish(surface: Surface, vertex_count: Size, take report: Report) -> Repaired {
+pub fn finish(
+  surface: Surface,
+  vertex_count: Size,
+  weld_distance: F64,
+  take report: Report,
+) -> Repaired {
   claim result.is_watertight
     == (result.triangles.size > 0 and watertight.every_edge_is_sealed(result.triangles))
 
@@ -47,6 +54,7 @@ pub fn finish(surface: Surface, vertex_count: Size, take report: Report) -> Repa
     twins: surface.links.twins,
     vertex_sources,
     triangle_sources: model.faces.map(face => face.source),
+    weld_distance,
     changes: report.changes,
     problems: report.problems,
   }

@@ -3,6 +3,8 @@
 //
 // The corners that seams have brought together form a *fan*, which becomes one vertex.
 
+import graph { UnionFind }
+import ./budget { Budget, Exhausted }
 import ./half_edges { face_of, next, point_at, previous, start }
 import ./mesh { Model, Point }
 import ./report { Report, WeldedVertex }
@@ -21,11 +23,16 @@ pub type Seams {
   // No corner is moved farther than this.
   pub readonly max_move: F64,
   pub readonly is_open: List<Bool>,
+  // A fan that isn't closed is bounded by two ends of open edges. This leads from each to the
+  // other.
+  pub readonly across: List<u32>,
   // Each corner's fan, which is named by the corner whose place it takes.
   pub readonly fans: List<u32>,
   // The corners of each fan, as a circular list.
   next_in_fan: List<u32>,
   fan_sizes: List<u32>,
+  // The sets of faces that seams hold together.
+  pieces: UnionFind,
 }
 
 // Begins with every face by itself.
@@ -35,23 +42,46 @@ pub fn Seams.new(take model: Model, max_move: F64) -> Seams {
     model,
     max_move,
     is_open: List.filled(corners, true),
+    across: List.filled_by(2 * corners, end => {
+      u32(if end % 2 == 0 { 2 * previous(edge_of(end)) + 1 } else { 2 * next(edge_of(end)) })
+    }),
     fans: List.filled_by(corners, corner => u32(corner)),
     next_in_fan: List.filled_by(corners, corner => u32(corner)),
     fan_sizes: List.filled(corners, u32(1)),
+    pieces: UnionFind(),
   }
+}
+
+// Where an end was before any welding.
+pub fn Seams.point_of(self, end: Int) -> Point { point_at(@model, corner_of(end)) }
+
+// Returns, for each face, the area of the piece that it's in.
+pub fn Seams.piece_areas(self) -> List<F64> {
+  labels = @pieces.labels(@model.faces.size)
+  var areas = List.filled(labels.size, 0.0)
+  for face, label in labels { areas[label] += @model.area_vector(face).length() }
+  labels.map(label => areas[label])
 }
 
 // Stitches two open edges so that the given ends meet. Returns false, and changes nothing, if that
 // would collapse a face or move a corner too far.
-pub fn Seams.stitch(edit self, one: Int, other: Int) -> ignorable Bool {
+pub fn Seams.stitch(edit self, one: Int, other: Int, edit budget: Budget) -> ignorable Bool
+    fails Exhausted {
   require @is_open[edge_of(one)] and @is_open[edge_of(other)]
 
   meetings = [(one, other), (far_end(one), far_end(other))]
   for (a, b) in meetings {
-    if not @can_merge(corner_of(a), corner_of(b)) { return false }
+    if not @can_merge(corner_of(a), corner_of(b), edit budget) { return false }
   }
 
-  for (a, b) in meetings { @merge(corner_of(a), corner_of(b)) }
+  for (a, b) in meetings {
+    @merge(corner_of(a), corner_of(b))
+    (past_a, past_b) = (@across[a], @across[b])
+    @across[past_a] = past_b
+    @across[past_b] = past_a
+  }
+
+  _ = @pieces.union(face_of(edge_of(one)), face_of(edge_of(other)))
   @is_open[edge_of(one)] = false
   @is_open[edge_of(other)] = false
   true
@@ -65,10 +95,11 @@ fn Seams.staying_and_moving(self, one_corner: Int, other_corner: Int) -> (Int, I
   if @fan_sizes[one] >= @fan_sizes[other] { (one, other) } else { (other, one) }
 }
 
-fn Seams.can_merge(self, one_corner: Int, other_corner: Int) -> Bool {
+fn Seams.can_merge(self, one_corner: Int, other_corner: Int, edit budget: Budget) -> Bool {
   (staying, moving) = @staying_and_moving(one_corner, other_corner)
   if staying == moving { return true }
 
+  budget.spend(@fan_sizes[moving])
   target = point_at(@model, staying)
   var corner = moving
   for _ in 0..@fan_sizes[moving] {

@@ -1,19 +1,40 @@
 // Joins a model's faces up, going from the surest evidence to the least sure.
 
+import ./box_tree { Bounds }
+import ./budget { Budget }
+import ./cracks
 import ./half_edges { Keyed, end, keyed, start }
 import ./mesh { Model, Point, Triangle }
 import ./report { Report }
 import ./seams { Seams }
 
-pub fn weld(take model: Model, edit report: Report) -> Model {
+// The default welding distance is this share of the model's diagonal, so that it suits any unit.
+// It's capped at a width, in millimeters, that no printer can leave open.
+const default_share = 1e-4
+const widest_default = 0.02
+
+pub fn default_distance(model: Model) -> F64 {
+  if model.faces.is_empty() { return 0.0 }
+
+  var bounds = Bounds.empty()
+  for face in 0..model.faces.size { bounds.include(Bounds.of(model.corner_points(face))) }
+  min(default_share * bounds.diagonal(), widest_default)
+}
+
+pub fn weld(take model: Model, distance: F64, take allowed: Budget, edit report: Report) -> Model {
   places = places_of(model.points)
   drop_duplicates(edit model, places, edit report)
 
-  // The caller's own numbering comes first, since it tells parts apart even where they touch.
-  var stitched = Seams(model, 0.0)
-  stitch_pairs(edit stitched, vertex => vertex)
-  stitch_pairs(edit stitched, vertex => places[vertex])
+  var stitched = Seams(model, distance)
+  stitch_all(edit stitched, places, edit allowed) catch _ { report.problems.push(:welding_gave_up) }
   stitched.welded(edit report)
+}
+
+fn stitch_all(edit stitched: Seams, places: [u32], edit allowed: Budget) {
+  // The caller's own numbering comes first, since it tells parts apart even where they touch.
+  stitch_pairs(edit stitched, vertex => vertex, edit allowed)
+  stitch_pairs(edit stitched, vertex => places[vertex], edit allowed)
+  cracks.weld_clear(edit stitched, edit allowed)
 }
 
 // Returns, for each point, the first one that's at exactly the same place.
@@ -62,7 +83,7 @@ fn sorted_names(corners: Triangle, name: fn(u32) -> u32) -> Triangle {
 }
 
 // Stitches each two open edges whose vertices have the same names, unless a third has them too.
-fn stitch_pairs(edit stitched: Seams, name: fn(u32) -> u32) {
+fn stitch_pairs(edit stitched: Seams, name: fn(u32) -> u32, edit allowed: Budget) {
   var open = List<Keyed>()
   for half_edge, is_open in stitched.is_open {
     if not is_open { continue }
@@ -74,6 +95,7 @@ fn stitch_pairs(edit stitched: Seams, name: fn(u32) -> u32) {
     [one, other] = edge else return
     starts_meet =
       name(start(stitched.model, one.half_edge)) == name(start(stitched.model, other.half_edge))
-    stitched.stitch(2 * Int(one.half_edge), 2 * Int(other.half_edge) + Int(not starts_meet))
+    meeting_end = 2 * Int(other.half_edge) + Int(not starts_meet)
+    stitched.stitch(2 * Int(one.half_edge), meeting_end, edit allowed)
   })
 }

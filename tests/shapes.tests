@@ -1,6 +1,7 @@
 // Makes shapes, damages them and measures them, with none of the library's code.
 
 import math { tau }
+import random { Rng }
 import vectors { vec3 }
 import /meshmend
 import /src/mesh { Face, Model, Point, Triangle }
@@ -130,6 +131,13 @@ pub fn Shape.soup(self) -> Shape {
   soup
 }
 
+// Makes a soup, and moves its vertices at random so that every edge is a crack up to `width` wide.
+pub fn Shape.cracked(self, width: F64, edit rng: Rng) -> Shape {
+  @soup().moved(point => {
+    point + (at(rng.float(), rng.float(), rng.float()) - 0.5) * (width / F64(3).sqrt())
+  })
+}
+
 pub fn Shape.plus(self, other: Shape) -> Shape {
   shift = u32(@vertices.size)
   Shape {
@@ -175,6 +183,8 @@ pub fn Shape.model(self) -> Model {
   }
 }
 
-pub fn Shape.repaired(self) -> Repaired {
-  meshmend.repair(@vertices, @triangles) catch _ { panic("the repair was refused") }
+pub fn Shape.repaired(self, weld_distance: F64? = none) -> Repaired {
+  meshmend.repair(@vertices, @triangles, meshmend.Options { weld_distance }) catch _ {
+    panic("the repair was refused")
+  }
 }

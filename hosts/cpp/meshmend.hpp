@@ -4,6 +4,7 @@
 
 #include <array>
 #include <cstdint>
+#include <optional>
 #include <stdexcept>
 #include <string>
 #include <vector>
@@ -27,6 +28,9 @@ struct Mesh {
 };
 
 struct Options {
+  // The widest crack to weld, in the model's units. Keep it below the narrowest gap in the design.
+  // By default it's chosen from the model's size.
+  std::optional<double> weld_distance;
   // The most bytes that the library may allocate for this repair, or 0 for no limit.
   size_t memory_limit = 0;
 };
@@ -39,13 +43,14 @@ struct Repaired {
   // The input's number for each vertex and triangle, or meshmend_no_source for a new one.
   std::vector<uint32_t> vertex_sources, triangle_sources;
   bool is_watertight = false;
+  double weld_distance = 0;  // The one that was used. No corner was moved farther.
   std::vector<Change> changes;
   std::vector<Problem> problems;
 };
 
 // The repair didn't finish. All of its memory has been freed, and the library can be called again.
 struct Error : std::runtime_error {
-  enum Kind { too_large, out_of_memory, internal } kind;
+  enum Kind { too_large, bad_weld_distance, out_of_memory, internal } kind;
   Error(Kind kind, const std::string &message) : std::runtime_error(message), kind(kind) {}
 };
 
@@ -72,16 +77,22 @@ inline Repaired repair(const Mesh &mesh, const Options &options = {}) {
   static_assert(sizeof(Triangle) == sizeof(meshmend_U32Array3));
   const auto *triangles = reinterpret_cast<const meshmend_U32Array3 *>(mesh.triangles.data());
 
+  meshmend_Options settings{};
+  settings.weld_distance = {options.weld_distance.has_value(), options.weld_distance.value_or(0)};
+
   detail::Heap owner;
   owner.heap.limit = options.memory_limit;
   meshmend_RepairedOrRefusal answer;
   const meshmend_TryStatus status =
       meshmend_try_repair(&owner.heap, {mesh.vertices.data(), mesh.vertices.size()},
-                          {triangles, mesh.triangles.size()}, &answer);
+                          {triangles, mesh.triangles.size()}, &settings, &answer);
 
   if (status == meshmend_OUT_OF_MEMORY) throw Error(Error::out_of_memory, "out of memory");
   if (status != meshmend_RETURNED) throw Error(Error::internal, meshmend_stopped());
   if (answer.kind == meshmend_RepairedOrRefusal_failed) {
+    if (answer.failed == meshmend_Refusal_bad_weld_distance) {
+      throw Error(Error::bad_weld_distance, "the welding distance must be finite, and not negative");
+    }
     throw Error(Error::too_large, "more than meshmend_max_count vertices or triangles");
   }
 
@@ -97,6 +108,7 @@ inline Repaired repair(const Mesh &mesh, const Options &options = {}) {
   repaired.vertex_sources = detail::to_vector(made.vertex_sources);
   repaired.triangle_sources = detail::to_vector(made.triangle_sources);
   repaired.is_watertight = made.is_watertight;
+  repaired.weld_distance = made.weld_distance;
   repaired.changes = detail::to_vector(made.changes);
   repaired.problems = detail::to_vector(made.problems);
   return repaired;

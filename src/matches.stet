@@ -1,0 +1,101 @@
+// Finds pairs of open edges that lie along each other, and so may be the two sides of a crack.
+
+import ./box_tree { Bounds, BoxTree, Item }
+import ./budget { Budget, Exhausted }
+import ./half_edges { next, point_at, previous }
+import ./mesh { Model, Point }
+import ./seams { Seams, edge_of, far_end }
+
+// `one` and `other` are ends that would meet, and `width` is the wider of the gaps at the two ends.
+pub data Match { one: u32, other: u32, width: F64 }
+
+// A match is clear if each edge's next best is more than this many times as wide.
+const clear_lead = 3.0
+
+// An edge with more neighbors than this is in a heap of them, and is given no matches.
+const max_neighbors = 64
+
+// Returns the match in which these ends meet, if the edges are near enough to be welded. That's
+// also limited by their length, so that a generous welding distance doesn't blur fine detail.
+pub fn between(stitched: Seams, one: Int, other: Int) -> Match? {
+  (a, b) = (stitched.point_of(one), stitched.point_of(far_end(one)))
+  (c, d) = (stitched.point_of(other), stitched.point_of(far_end(other)))
+  width = max((a - c).length(), (b - d).length())
+  if width > min(reach(stitched, a, b), reach(stitched, c, d)) { return none }
+  Match { one: u32(one), other: u32(other), width }
+}
+
+fn reach(stitched: Seams, from: Point, to: Point) -> F64 {
+  min(stitched.max_move, (to - from).length() / 4)
+}
+
+// Calls `visit` with each open edge's matches, narrowest first. The edge's start is their `one`.
+pub fn of_each_edge(stitched: Seams, edit budget: Budget, visit: fn([Match])) fails Exhausted {
+  var middles = List<Item>()
+  for edge, is_open in stitched.is_open {
+    if not is_open { continue }
+    middle = (stitched.point_of(2 * edge) + stitched.point_of(2 * edge + 1)) / 2
+    middles.push(Item { bounds: Bounds.of([middle]), id: edge })
+  }
+
+  tree = BoxTree(middles)
+  var found = List<Match>()
+  for item in tree.items {
+    (from, to) = (stitched.point_of(2 * item.id), stitched.point_of(2 * item.id + 1))
+    near = item.bounds.widened(reach(stitched, from, to))
+    var neighbors = 0
+    found.clear()
+    tree.search(
+      edit budget,
+      bounds => bounds.overlaps(near),
+      other => {
+        if half_edges.face_of(other) == half_edges.face_of(item.id) { return true }
+        matched = between(stitched, 2 * item.id, 2 * other)
+          else between(stitched, 2 * item.id, 2 * other + 1)
+        if matched is some(one_more) { found.push(one_more) }
+        neighbors += 1
+        neighbors <= max_neighbors
+      },
+    )
+
+    found.sort_by(each_one => each_one.width)
+    if neighbors <= max_neighbors { visit(found) }
+  }
+}
+
+// Returns the pairs of edges that are each other's best match by far. No edge is in two of them.
+pub fn clear_ones(stitched: Seams, edit budget: Budget) -> List<Match> fails Exhausted {
+  var favorites = List<u32?>.filled(stitched.is_open.size, none), clear = List<Match>()
+  of_each_edge(stitched, edit budget, found => {
+    best = found.first() else return
+    if found.get(1) is some(second) and second.width <= clear_lead * best.width { return }
+
+    favorites[edge_of(best.one)] = u32(edge_of(best.other))
+    if favorites[edge_of(best.other)] == u32(edge_of(best.one)) { clear.push(best) }
+  })
+
+  clear
+}
+
+pub fn Match.is_open(self, stitched: Seams) -> Bool {
+  stitched.is_open[edge_of(@one)] and stitched.is_open[edge_of(@other)]
+}
+
+// Whether the two faces lie one over the other and stay about as far apart as their edges are, as
+// the walls of a gap do. The two sides of a blade draw apart, however sharp it is.
+pub fn Match.is_face_to_face(self, model: Model) -> Bool {
+  (one, other) = (rise(model, edge_of(@one)), rise(model, edge_of(@other)))
+  one_way = one.normalize() else return false
+  other_way = other.normalize() else return false
+
+  height = min(one.length(), other.length())
+  parting = (one_way - other_way).length() * height
+  one_way.dot(other_way) > 0.9 and parting <= 3.0 * @width + 1e-6 * height
+}
+
+// From an edge, at right angles, to the third corner of its face.
+fn rise(model: Model, edge: Int) -> Point {
+  along = (point_at(model, next(edge)) - point_at(model, edge)).normalize_or_zero()
+  to_apex = point_at(model, previous(edge)) - point_at(model, edge)
+  to_apex - along * to_apex.dot(along)
+}

@@ -1,0 +1,41 @@
+import random
+import /meshmend { Options }
+import ./shapes { Shape, at, circle, cube, is_solid, torus, wall }
+
+test "a model that's cracked along every edge is welded whole" (seed: u32) {
+  var rng = random.new(seed)
+  whole = torus(10, 3, 8)
+  repaired = whole.flipped(_ => rng.chance(0.5)).cracked(0.002, edit rng).repaired()
+  expect is_solid(repaired, whole.volume(), tolerance: 1)
+  expect repaired.vertices.size == 64 and repaired.triangles.size == 128
+}
+
+test "the default welding distance follows the model's size, up to a limit" {
+  expect cube(0, 1).repaired().weld_distance.is_near(0.000173, 1e-6)
+  expect cube(0, 1000).repaired().weld_distance == 0.02
+}
+
+test "a wider crack is welded only if the caller asks" {
+  var rng = random.new(1)
+  cracked = cube(0, 10).cracked(0.3, edit rng)
+  expect cracked.repaired().problems.size == 12 and cracked.repaired().changes.is_empty()
+  expect is_solid(cracked.repaired(weld_distance: 0.3), 1000, tolerance: 50)
+}
+
+test "a bar that has snapped is welded back into one" {
+  halves = wall(circle(5, 8), 0, 20).plus(wall(circle(5, 8), 20.001, 40))
+  repaired = halves.repaired()
+  expect repaired.is_watertight and repaired.vertices.size == 24
+}
+
+test "the sides of a sharp blade are welded" {
+  var rng = random.new(1)
+  vertices = [at(0, 0, 0), at(10, 0, 0), at(0, 10, 0), at(3, 3, 0.1)]
+  blade = Shape { vertices, triangles: [[0, 2, 1], [0, 1, 3], [1, 2, 3], [2, 0, 3]] }
+  expect is_solid(blade.cracked(0.001, edit rng).repaired(), 5.0 / 3.0, tolerance: 0.05)
+}
+
+test "a welding distance that's no distance is refused" {
+  options = Options { weld_distance: each(-1.0, F64.nan(), F64.infinity()) }
+  expect meshmend.repair([], [], options) fails :bad_weld_distance
+}

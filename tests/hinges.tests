@@ -1,0 +1,49 @@
+import random
+import /src/outcome { Repaired }
+import ./shapes { Shape, at, block, is_solid, torus }
+
+// Two blocks, 10 long in x. The walls of their gap are triangles 2 and 3, and 12 and 13.
+fn hinge(gap: F64, width: F64 = 10, height: F64 = 10) -> Shape {
+  block(at(-10, 0, 0), at(-gap / 2, width, height))
+    .plus(block(at(gap / 2, 0, 0), at(10, width, height)))
+}
+
+fn has_a_gap_at_zero(repaired: Repaired) -> Bool {
+  repaired.triangles.all(triangle => {
+    triangle.count(corner => repaired.vertices[corner].x < 0.0) is 0 | 3
+  })
+}
+
+test "the halves of a hinge stay apart, however narrow the gap is and however wide the weld" {
+  gap = each(0.2, 1e-3, 1e-9)
+  shape = each(hinge(gap), hinge(gap).soup())
+  repaired = shape.repaired(weld_distance: each(none, 1.0))
+  expect is_solid(repaired, 2000.0 - 100.0 * gap) and has_a_gap_at_zero(repaired)
+}
+
+test "they stay apart when every edge of both is cracked" (seed: u32) {
+  var rng = random.new(seed)
+  repaired =
+    hinge(0.2).flipped(_ => rng.chance(0.5)).cracked(0.04, edit rng).repaired(weld_distance: 1.0)
+  expect is_solid(repaired, 1980, tolerance: 20) and has_a_gap_at_zero(repaired)
+}
+
+test "they stay apart when the walls of the gap have holes, unless both walls are gone" {
+  var rng = random.new(1)
+  (width, height) = each((10.0, 10.0), (100.0, 2.0))
+  missing = each([2], [2, 3], [3], List<Int>()) + each([12], [13], List<Int>())
+  holed = hinge(0.2, width, height).without(number => missing.has(number))
+  repaired = each(holed, holed.cracked(0.04, edit rng)).repaired(weld_distance: 1.0)
+  expect is_solid(repaired, 19.8 * width * height, tolerance: 80) and has_a_gap_at_zero(repaired)
+}
+
+test "two rings with holes across a gap stay apart" (seed: u32) {
+  var rng = random.new(seed)
+
+  // A ring of six sides has a flat top and bottom.
+  ring =
+    torus(10, 3, 6).moved(point => at(point.z + 3.0 * F64(3).sqrt() / 2 + 0.05, point.x, point.y))
+  pair = ring.plus(ring.moved(point => at(-point.x, point.y, point.z)))
+  holed = pair.without(number => number % 12 / 2 == 4 and rng.chance(0.3))
+  expect has_a_gap_at_zero(holed.cracked(0.02, edit rng).repaired(weld_distance: 0.5))
+}
