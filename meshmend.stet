@@ -47,13 +47,12 @@ export fn repair(vertices: [Point], triangles: [Triangle], options: Options) -> 
   if vertices.size > max_count or triangles.size > max_count { fail :too_large }
   if not options.are_valid() { fail :bad_weld_distance }
 
-  // Each stage gets its own copy of this, so one that gives up doesn't stop the rest.
-  allowed = budget.for_faces(u32(triangles.size))
+  max_steps = budget.steps_for(u32(triangles.size))
   var report = Report {}
   model = screen.usable_model(vertices, triangles, edit report)
   distance = options.weld_distance else weld.default_distance(model)
-  var surface = Surface(weld.weld(model, distance, allowed, edit report))
-  surface = holes.patch_all(surface, allowed, edit report)
-  facing.turn_shells(edit surface, allowed, edit report)
+  var surface = Surface(weld.weld(model, distance, max_steps, edit report))
+  surface = holes.patch_all(surface, max_steps, edit report)
+  facing.turn_shells(edit surface, max_steps, edit report)
   outcome.finish(surface, vertices.size, distance, report)
 }

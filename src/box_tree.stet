@@ -81,6 +81,8 @@ fn BoxTree.add_node(edit self, from: Size, to: Size, depth: Int) {
     below = partition(edit @items[from..to], axis, centers.center().component(axis))
     is_useful = 0 < below < to - from and depth < max_spatial_depth
     middle = if is_useful { from + below } else { (from + to) / 2 }
+
+    // allow(deep-input): `max_spatial_depth` keeps this under 100 levels.
     @add_node(from, middle, depth + 1)
     @add_node(middle, to, depth + 1)
   }

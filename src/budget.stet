@@ -10,7 +10,8 @@ const spare_steps = 200_000_000
 
 pub fn Budget.new(steps: Int) -> Budget { Budget { steps_left: steps } }
 
-pub fn for_faces(count: u32) -> Budget { Budget(spare_steps + steps_per_face * Int(count)) }
+// How many steps each stage of a repair may take. One that gives up doesn't stop the rest.
+pub fn steps_for(faces: u32) -> Int { spare_steps + steps_per_face * Int(faces) }
 
 pub fn Budget.spend(edit self, steps: Size) fails Exhausted {
   if steps > @steps_left {

@@ -7,10 +7,10 @@ import ./report { Report }
 import ./rims
 import ./surface { Surface }
 
-pub fn turn_shells(edit surface: Surface, take allowed: Budget, edit report: Report) {
+pub fn turn_shells(edit surface: Surface, max_steps: Int, edit report: Report) {
   bulks = surface.shells.map(shell => bulk.of(surface, shell, rims.of(surface, shell)))
   var must_turn = List.filled(bulks.size, false)
-  for (shell, placement) in placements(surface, bulks, allowed) {
+  for (shell, placement) in placements(surface, bulks, max_steps) {
     faces_inward = bulks[shell].volume < 0.0
     if bulks[shell].form is :one_sided { continue }
 
@@ -37,7 +37,7 @@ pub fn turn_shells(edit surface: Surface, take allowed: Budget, edit report: Rep
 
 // Places each shell that has an inside, largest first. Any that the budget doesn't reach count as
 // entangled with the largest.
-fn placements(surface: Surface, bulks: [Bulk], take allowed: Budget) -> List<(Int, Placement)> {
+fn placements(surface: Surface, bulks: [Bulk], max_steps: Int) -> List<(Int, Placement)> {
   var order = List.filled_by(bulks.size, shell => shell)
   order.retain(shell => bulks[shell].has_an_inside())
   order.sort_by(shell => -bulks[shell].size)
@@ -47,6 +47,7 @@ fn placements(surface: Surface, bulks: [Bulk], take allowed: Budget) -> List<(In
   if order.size == 1 { return placed }
 
   nested = Nesting(surface, bulks)
+  var allowed = Budget(max_steps)
   for shell in order[1..] {
     placed.push((shell, nested.placement(shell, edit allowed) catch _ { :entangled(largest) }))
   }

@@ -14,7 +14,7 @@ import ./triangulate { Joined, Post, pair }
 pub data Plan { rim: Rim, verdict: Verdict }
 pub type Verdict = patch(List<Triangle>) | leave(HoleReason)
 
-pub fn patch_all(take surface: Surface, take allowed: Budget, edit report: Report) -> Surface {
+pub fn patch_all(take surface: Surface, max_steps: Int, edit report: Report) -> Surface {
   var open_rims = List<Rim>()
   for shell in surface.shells {
     shell_rims = rims.of(surface, shell)
@@ -29,6 +29,7 @@ pub fn patch_all(take surface: Surface, take allowed: Budget, edit report: Repor
 
   if open_rims.is_empty() { return surface }
 
+  var allowed = Budget(max_steps)
   plans = plan_patches(surface, open_rims, edit allowed)
   var model = take surface.model
   for plan in plans { carry_out(plan, edit model, edit report) }

@@ -18,15 +18,14 @@ const max_neighbors = 64
 // Returns the match in which these ends meet, if the edges are near enough to be welded. That's
 // also limited by their length, so that a generous welding distance doesn't blur fine detail.
 pub fn between(stitched: Seams, one: Int, other: Int) -> Match? {
-  (a, b) = (stitched.point_of(one), stitched.point_of(far_end(one)))
-  (c, d) = (stitched.point_of(other), stitched.point_of(far_end(other)))
-  width = max((a - c).length(), (b - d).length())
-  if width > min(reach(stitched, a, b), reach(stitched, c, d)) { return none }
+  width = stitched.width_between(one, other)
+  if width > reach(stitched, one) or width > reach(stitched, other) { return none }
   Match { one: u32(one), other: u32(other), width }
 }
 
-fn reach(stitched: Seams, from: Point, to: Point) -> F64 {
-  min(stitched.max_move, (to - from).length() / 4)
+// How far an end's edge may be from one that it's welded to.
+pub fn reach(stitched: Seams, end: Int) -> F64 {
+  min(stitched.max_move, (stitched.point_of(end) - stitched.point_of(far_end(end))).length() / 4)
 }
 
 // Calls `visit` with each open edge's matches, narrowest first. The edge's start is their `one`.
@@ -41,8 +40,7 @@ pub fn of_each_edge(stitched: Seams, edit budget: Budget, visit: fn([Match])) fa
   tree = BoxTree(middles)
   var found = List<Match>()
   for item in tree.items {
-    (from, to) = (stitched.point_of(2 * item.id), stitched.point_of(2 * item.id + 1))
-    near = item.bounds.widened(reach(stitched, from, to))
+    near = item.bounds.widened(reach(stitched, 2 * item.id))
     var neighbors = 0
     found.clear()
     tree.search(
@@ -63,18 +61,32 @@ pub fn of_each_edge(stitched: Seams, edit budget: Budget, visit: fn([Match])) fa
   }
 }
 
+// Two edges that are each other's best match, and the width of the next best that either has.
+data Mutual { best: Match, runner_up: F64 }
+
 // Returns the pairs of edges that are each other's best match by far. No edge is in two of them.
 pub fn clear_ones(stitched: Seams, edit budget: Budget) -> List<Match> fails Exhausted {
-  var favorites = List<u32?>.filled(stitched.is_open.size, none), clear = List<Match>()
+  var favorites = List<u32?>.filled(stitched.is_open.size, none), mutuals = List<Mutual>()
+  var runners_up = List.filled(stitched.is_open.size, F64.infinity())
   of_each_edge(stitched, edit budget, found => {
     best = found.first() else return
-    if found.get(1) is some(second) and second.width <= clear_lead * best.width { return }
-
-    favorites[edge_of(best.one)] = u32(edge_of(best.other))
-    if favorites[edge_of(best.other)] == u32(edge_of(best.one)) { clear.push(best) }
+    (edge, favorite) = (edge_of(best.one), edge_of(best.other))
+    favorites[edge] = u32(favorite)
+    if found.get(1) is some(second) { runners_up[edge] = second.width }
+    if favorites[favorite] == u32(edge) {
+      mutuals.push(Mutual { best, runner_up: min(runners_up[edge], runners_up[favorite]) })
+    }
   })
 
-  clear
+  // Where parts touch, the wrong two edges can be very close by chance. So the runner-up also has
+  // to be well beyond the model's usual crack.
+  usual = median_width(mutuals) else return []
+  mutuals.retain(mutual => mutual.runner_up > clear_lead * max(mutual.best.width, usual))
+  mutuals.map(mutual => mutual.best)
+}
+
+fn median_width(mutuals: [Mutual]) -> F64? {
+  mutuals.map(mutual => mutual.best.width).sorted_by(width => width).get(mutuals.size / 2)
 }
 
 pub fn Match.is_open(self, stitched: Seams) -> Bool {

@@ -31,8 +31,9 @@ pub type Seams {
   // The corners of each fan, as a circular list.
   next_in_fan: List<u32>,
   fan_sizes: List<u32>,
-  // The sets of faces that seams hold together.
   pieces: UnionFind,
+  // Each seam's width is recorded on one of its faces, which keeps the widest.
+  widest_seams: List<F64>,
 }
 
 // Begins with every face by itself.
@@ -49,18 +50,34 @@ pub fn Seams.new(take model: Model, max_move: F64) -> Seams {
     next_in_fan: List.filled_by(corners, corner => u32(corner)),
     fan_sizes: List.filled(corners, u32(1)),
     pieces: UnionFind(),
+    widest_seams: List.filled(corners / 3, 0.0),
   }
 }
 
 // Where an end was before any welding.
 pub fn Seams.point_of(self, end: Int) -> Point { point_at(@model, corner_of(end)) }
 
-// Returns, for each face, the area of the piece that it's in.
-pub fn Seams.piece_areas(self) -> List<F64> {
+// How far apart two edges are, at the worse of their ends, if the given ends are to meet.
+pub fn Seams.width_between(self, one: Int, other: Int) -> F64 {
+  max(
+    (@point_of(one) - @point_of(other)).length(),
+    (@point_of(far_end(one)) - @point_of(far_end(other))).length(),
+  )
+}
+
+// A set of faces that seams hold together.
+pub data Piece { area: F64 = 0.0, widest_seam: F64 = 0.0 }
+
+pub fn Seams.piece_of_each_face(self) -> List<Piece> {
   labels = @pieces.labels(@model.faces.size)
-  var areas = List.filled(labels.size, 0.0)
-  for face, label in labels { areas[label] += @model.area_vector(face).length() }
-  labels.map(label => areas[label])
+  var measured = List.filled(labels.size, Piece {})
+  for face, label in labels {
+    edit piece = measured[label]
+    piece.area += @model.area_vector(face).length()
+    piece.widest_seam = max(piece.widest_seam, @widest_seams[face])
+  }
+
+  labels.map(label => measured[label])
 }
 
 // Stitches two open edges so that the given ends meet. Returns false, and changes nothing, if that
@@ -81,7 +98,9 @@ pub fn Seams.stitch(edit self, one: Int, other: Int, edit budget: Budget) -> ign
     @across[past_b] = past_a
   }
 
-  _ = @pieces.union(face_of(edge_of(one)), face_of(edge_of(other)))
+  face = face_of(edge_of(one))
+  _ = @pieces.union(face, face_of(edge_of(other)))
+  @widest_seams[face] = max(@widest_seams[face], @width_between(one, other))
   @is_open[edge_of(one)] = false
   @is_open[edge_of(other)] = false
   true

@@ -21,11 +21,11 @@ pub fn default_distance(model: Model) -> F64 {
   min(default_share * bounds.diagonal(), widest_default)
 }
 
-pub fn weld(take model: Model, distance: F64, take allowed: Budget, edit report: Report) -> Model {
+pub fn weld(take model: Model, distance: F64, max_steps: Int, edit report: Report) -> Model {
   places = places_of(model.points)
   drop_duplicates(edit model, places, edit report)
 
-  var stitched = Seams(model, distance)
+  var stitched = Seams(model, distance), allowed = Budget(max_steps)
   stitch_all(edit stitched, places, edit allowed) catch _ { report.problems.push(:welding_gave_up) }
   stitched.welded(edit report)
 }
@@ -35,6 +35,8 @@ fn stitch_all(edit stitched: Seams, places: [u32], edit allowed: Budget) {
   stitch_pairs(edit stitched, vertex => vertex, edit allowed)
   stitch_pairs(edit stitched, vertex => places[vertex], edit allowed)
   cracks.weld_clear(edit stitched, edit allowed)
+  cracks.zip_all(edit stitched, edit allowed)
+  cracks.weld_contested(edit stitched, edit allowed)
 }
 
 // Returns, for each point, the first one that's at exactly the same place.

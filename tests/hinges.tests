@@ -1,6 +1,6 @@
 import random
 import /src/outcome { Repaired }
-import ./shapes { Shape, at, block, is_solid, torus }
+import ./shapes { Shape, at, block, is_solid, shape_of, torus }
 
 // Two blocks, 10 long in x. The walls of their gap are triangles 2 and 3, and 12 and 13.
 fn hinge(gap: F64, width: F64 = 10, height: F64 = 10) -> Shape {
@@ -26,6 +26,18 @@ test "they stay apart when every edge of both is cracked" (seed: u32) {
   repaired =
     hinge(0.2).flipped(_ => rng.chance(0.5)).cracked(0.04, edit rng).repaired(weld_distance: 1.0)
   expect is_solid(repaired, 1980, tolerance: 20) and has_a_gap_at_zero(repaired)
+}
+
+test "they stay apart when their cracks are nearly as wide as the gap" (seed: u32) {
+  var rng = random.new(seed)
+  repaired = hinge(0.2).cracked(0.15, edit rng).repaired(weld_distance: 1.0)
+  expect shape_of(repaired).solid_parts() == 2
+}
+
+test "a half whose narrowest cracks all lie together is still made whole" {
+  var rng = random.new(3514741059)
+  repaired = hinge(0.2).cracked(0.15, edit rng).repaired(weld_distance: 1.0)
+  expect shape_of(repaired).solid_parts() == 2
 }
 
 test "they stay apart when the walls of the gap have holes, unless both walls are gone" {

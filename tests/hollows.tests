@@ -1,5 +1,4 @@
 import random
-import /src/budget { Budget }
 import /src/facing
 import /src/report { Report }
 import /src/surface { Surface }
@@ -50,7 +49,7 @@ test "a hollow with a strut across it keeps both" {
 
 fn turned(shape: Shape, steps: Int) -> (Shape, Report) {
   var surface = Surface(shape.model()), report = Report {}
-  facing.turn_shells(edit surface, Budget(steps), edit report)
+  facing.turn_shells(edit surface, steps, edit report)
   (Shape { ..shape, triangles: surface.model.faces.map(face => face.corners) }, report)
 }
 

@@ -1,5 +1,6 @@
 // Makes shapes, damages them and measures them, with none of the library's code.
 
+import graph
 import math { tau }
 import random { Rng }
 import vectors { vec3 }
@@ -162,6 +163,18 @@ pub fn Shape.areas(self) -> List<F64> {
 }
 
 pub fn Shape.area(self) -> F64 { math.sum(@areas()) }
+
+// How many sets of more than four triangles are held together by their vertices.
+pub fn Shape.solid_parts(self) -> Int {
+  var parts = graph.UnionFind(), sizes = Map<Int, Int>()
+  for [a, b, c] in @triangles {
+    _ = parts.union(a, b)
+    _ = parts.union(a, c)
+  }
+
+  for triangle in @triangles { sizes.increment(parts.find(triangle[0])) }
+  sizes.count((_, size) => size > 4)
+}
 
 pub fn shape_of(repaired: Repaired) -> Shape {
   Shape { vertices: repaired.vertices, triangles: repaired.triangles }
