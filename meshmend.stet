@@ -6,6 +6,7 @@ import ./src/holes
 import ./src/mesh { Point, Triangle }
 import ./src/report { Report }
 import ./src/outcome { Repaired }
+import ./src/scraps
 import ./src/screen
 import ./src/surface { Surface }
 import ./src/watertight
@@ -52,6 +53,7 @@ export fn repair(vertices: [Point], triangles: [Triangle], options: Options) -> 
   model = screen.usable_model(vertices, triangles, edit report)
   distance = options.weld_distance else weld.default_distance(model)
   var surface = Surface(weld.weld(model, distance, max_steps, edit report))
+  surface = scraps.drop_all(surface, distance, max_steps, edit report)
   surface = holes.patch_all(surface, max_steps, edit report)
   facing.turn_shells(edit surface, max_steps, edit report)
   outcome.finish(surface, vertices.size, distance, report)

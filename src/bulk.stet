@@ -22,15 +22,21 @@ pub data Bulk {
   volume: F64,
   // The diagonal of its bounding box. A shell can only be inside one whose size is greater.
   size: F64,
+  // Its largest shadow as a share of its area: 0 if it's closed, a half for a bowl and 1 if it's
+  // flat.
+  openness: F64,
 }
 
 pub fn Bulk.has_an_inside(self) -> Bool { @form is :closed | :open | :one_sided }
 
-// An open shell is a sheet if its shadow can be this large a share of its area. A bowl's is a half.
-const sheet_shadow = 0.95
+const sheet_openness = 0.95
 
 // Less volume than this, for a shell whose area is 1, is rounding error.
 const least_volume = 1e-12
+
+pub fn of_each(surface: Surface) -> List<Bulk> {
+  surface.shells.map(shell => of(surface, shell, rims.of(surface, shell)))
+}
 
 pub fn of(surface: Surface, shell: Shell, shell_rims: [Rim]) -> Bulk {
   // Measuring from a point of the shell keeps the precision of a model that's far from the origin.
@@ -46,15 +52,16 @@ pub fn of(surface: Surface, shell: Shell, shell_rims: [Rim]) -> Bulk {
 
   for rim in shell_rims { volume += cap_volume(origin, rim.points(surface.model)) }
 
+  openness = if area > 0.0 { shadow.length() / area } else { 1.0 }
   form: Form = if shell.is_one_sided {
     :one_sided
   } else if shell_rims.is_empty() {
     if volume.abs() > least_volume * area * area.sqrt() { :closed } else { :flat }
   } else {
-    if shadow.length() < sheet_shadow * area { :open } else { :sheet }
+    if openness < sheet_openness { :open } else { :sheet }
   }
 
-  Bulk { form, volume, size: bounds.diagonal() }
+  Bulk { form, volume, size: bounds.diagonal(), openness }
 }
 
 fn cone_volume(tip: Point, base: [Point; 3]) -> F64 { area_vector_of(base).dot(base[0] - tip) / 3 }

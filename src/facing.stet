@@ -4,11 +4,10 @@ import ./budget { Budget }
 import ./bulk { Bulk }
 import ./nesting { Nesting, Placement }
 import ./report { Report }
-import ./rims
 import ./surface { Surface }
 
 pub fn turn_shells(edit surface: Surface, max_steps: Int, edit report: Report) {
-  bulks = surface.shells.map(shell => bulk.of(surface, shell, rims.of(surface, shell)))
+  bulks = bulk.of_each(surface)
   var must_turn = List.filled(bulks.size, false)
   for (shell, placement) in placements(surface, bulks, max_steps) {
     faces_inward = bulks[shell].volume < 0.0

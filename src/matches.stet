@@ -13,7 +13,7 @@ pub data Match { one: u32, other: u32, width: F64 }
 const clear_lead = 3.0
 
 // An edge with more neighbors than this is in a heap of them, and is given no matches.
-const max_neighbors = 64
+pub const max_neighbors = 64
 
 // Returns the match in which these ends meet, if the edges are near enough to be welded. That's
 // also limited by their length, so that a generous welding distance doesn't blur fine detail.

@@ -9,6 +9,8 @@ pub type DropReason =
   | collapsed
   // Another triangle has the same three corners.
   | duplicate
+  // It's in a scrap that was left over from welding, with every corner at a solid's vertex.
+  | scrap
 
 pub data DroppedTriangle { triangle: u32, reason: DropReason }
 pub data WeldedVertex { vertex: u32, into: u32 }

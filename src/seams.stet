@@ -1,5 +1,5 @@
-// Stitches faces together, edge to edge. Vertices are only ever welded as the ends of a seam, so
-// a part that's already closed has nothing that another part could be welded to.
+// Stitches faces together, edge to edge. Vertices are only ever welded as the ends of open edges,
+// so a part that's already closed has nothing that another part could be welded to.
 //
 // The corners that seams have brought together form a *fan*, which becomes one vertex.
 
@@ -104,6 +104,14 @@ pub fn Seams.stitch(edit self, one: Int, other: Int, edit budget: Budget) -> ign
   @is_open[edge_of(one)] = false
   @is_open[edge_of(other)] = false
   true
+}
+
+// Welds the vertices at two ends without stitching their edges, if `stitch` would allow that. It
+// leaves a fan with more than two open ends, so no stitching may follow.
+pub fn Seams.pinch(edit self, one: Int, other: Int, edit budget: Budget) fails Exhausted {
+  if @can_merge(corner_of(one), corner_of(other), edit budget) {
+    @merge(corner_of(one), corner_of(other))
+  }
 }
 
 // Returns the fan that stays where it is, and then the one that moves to it. Moving the smaller

@@ -5,6 +5,7 @@ import ./budget { Budget }
 import ./cracks
 import ./half_edges { Keyed, end, keyed, start }
 import ./mesh { Model, Point, Triangle }
+import ./pinches
 import ./report { Report }
 import ./seams { Seams }
 
@@ -37,6 +38,7 @@ fn stitch_all(edit stitched: Seams, places: [u32], edit allowed: Budget) {
   cracks.weld_clear(edit stitched, edit allowed)
   cracks.zip_all(edit stitched, edit allowed)
   cracks.weld_contested(edit stitched, edit allowed)
+  pinches.weld(edit stitched, edit allowed)
 }
 
 // Returns, for each point, the first one that's at exactly the same place.

@@ -1,0 +1,82 @@
+// Drops the scraps that welding leaves lying on a solid: near copies of its triangles, slivers
+// from its cracks, walls between parts that touch, and islands in its holes. A sheet that reaches
+// anywhere else is part of the design, and is kept.
+
+import ./box_tree { Bounds, BoxTree, Item }
+import ./budget { Budget }
+import ./bulk { Bulk }
+import ./report { Report }
+import ./surface { Shell, Surface }
+
+// A patch of surface is still this open if it's folded at a right angle.
+const patch_openness = 0.7
+
+fn is_patch(measured: Bulk) -> Bool {
+  measured.form is :sheet | :open and measured.openness > patch_openness
+}
+
+pub fn drop_all(
+  take surface: Surface,
+  distance: F64,
+  max_steps: Int,
+  edit report: Report,
+) -> Surface {
+  bulks = bulk.of_each(surface)
+  if not bulks.any(is_patch) { return surface }
+
+  var is_solid = List.filled(surface.model.points.size, false), solid_points = List<Item>()
+  for number, shell in surface.shells {
+    if is_patch(bulks[number]) or not bulks[number].has_an_inside() { continue }
+    for face in shell.faces {
+      for corner in surface.model.faces[face].corners { is_solid[corner] = true }
+    }
+  }
+
+  for id, point in surface.model.points {
+    if is_solid[id] { solid_points.push(Item { bounds: Bounds.of([point]), id }) }
+  }
+
+  // If the budget runs out, the rest are kept, to be closed or reported as any other shell is.
+  tree = BoxTree(solid_points)
+  var is_scrap = List.filled(surface.model.faces.size, false), allowed = Budget(max_steps)
+  for number, shell in surface.shells {
+    if not is_patch(bulks[number]) { continue }
+    if (lies_on(tree, surface, shell, distance, edit allowed) catch _ { false }) {
+      for face in shell.faces { is_scrap[face] = true }
+    }
+  }
+
+  if not is_scrap.has(true) { return surface }
+
+  var model = take surface.model
+  model.drop_faces(is_scrap, :scrap, edit report)
+  Surface(model)
+}
+
+// Whether each of a shell's vertices is near one of the tree's points.
+fn lies_on(
+  tree: BoxTree,
+  surface: Surface,
+  shell: Shell,
+  distance: F64,
+  edit allowed: Budget,
+) -> Bool {
+  for face in shell.faces {
+    for point in surface.model.corner_points(face) {
+      near = Bounds.of([point]).widened(distance)
+      var is_found = false
+      tree.search(
+        edit allowed,
+        bounds => bounds.overlaps(near),
+        _ => {
+          is_found = true
+          false
+        },
+      )
+
+      if not is_found { return false }
+    }
+  }
+
+  true
+}
