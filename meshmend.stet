@@ -54,7 +54,7 @@ export fn repair(vertices: [Point], triangles: [Triangle], options: Options) -> 
   distance = options.weld_distance else weld.default_distance(model)
   var surface = Surface(weld.weld(model, distance, max_steps, edit report))
   surface = scraps.drop_all(surface, distance, max_steps, edit report)
-  surface = holes.patch_all(surface, max_steps, edit report)
+  surface = holes.patch_all(surface, distance, max_steps, edit report)
   facing.turn_shells(edit surface, max_steps, edit report)
   outcome.finish(surface, vertices.size, distance, report)
 }

@@ -48,6 +48,25 @@ fn Facet.meets_a_side(self, other: Facet) -> Bool {
   @meets(a, b) or @meets(b, c) or @meets(c, a)
 }
 
+// Whether two triangles pass through each other by more than the tolerance.
+pub fn Facet.cuts(self, other: Facet, tolerance: F64) -> Bool {
+  @plane_divides(other, tolerance) and other.plane_divides(self, tolerance) and @touches(other)
+}
+
+fn Facet.plane_divides(self, other: Facet, tolerance: F64) -> Bool {
+  other.corners.any(corner => @height_of(corner) > tolerance)
+    and other.corners.any(corner => @height_of(corner) < -tolerance)
+}
+
+pub fn Facet.plane_meets(self, bounds: Bounds) -> Bool {
+  @height_of(bounds.center()).abs() <= @normal.abs().dot(bounds.high - bounds.low) / 2
+}
+
+// Whether a point is on the triangle, or no more than the tolerance above or below it.
+pub fn Facet.holds(self, point: Point, tolerance: F64) -> Bool {
+  @height_of(point).abs() <= tolerance and @insideness(point) >= -rounding
+}
+
 // No component of `direction` may be 0.
 pub data Ray { origin: Point, direction: Point }
 

@@ -24,6 +24,13 @@ pub fn end(model: Model, half_edge: Int) -> u32 { start(model, next(half_edge)) 
 
 pub fn point_at(model: Model, corner: Int) -> Point { model.points[start(model, corner)] }
 
+// From an edge, at right angles, to the third corner of its face.
+pub fn rise(model: Model, edge: Int) -> Point {
+  along = (point_at(model, next(edge)) - point_at(model, edge)).normalize_or_zero()
+  to_apex = point_at(model, previous(edge)) - point_at(model, edge)
+  to_apex - along * to_apex.dot(along)
+}
+
 // A half-edge, with a key that's the same for all that join the same two vertices.
 pub data Keyed { key: Int, half_edge: u32 }
 

@@ -2,6 +2,7 @@
 
 import ./budget { Budget }
 import ./bulk
+import ./clearance
 import ./ears
 import ./half_edges { end, face_of, start }
 import ./mesh { Face, Model, Triangle, no_source }
@@ -14,7 +15,12 @@ import ./triangulate { Joined, Post, pair }
 pub data Plan { rim: Rim, verdict: Verdict }
 pub type Verdict = patch(List<Triangle>) | leave(HoleReason)
 
-pub fn patch_all(take surface: Surface, max_steps: Int, edit report: Report) -> Surface {
+pub fn patch_all(
+  take surface: Surface,
+  distance: F64,
+  max_steps: Int,
+  edit report: Report,
+) -> Surface {
   var open_rims = List<Rim>()
   for shell in surface.shells {
     shell_rims = rims.of(surface, shell)
@@ -30,7 +36,12 @@ pub fn patch_all(take surface: Surface, max_steps: Int, edit report: Report) -> 
   if open_rims.is_empty() { return surface }
 
   var allowed = Budget(max_steps)
-  plans = plan_patches(surface, open_rims, edit allowed)
+  var plans = plan_patches(surface, open_rims, edit allowed)
+
+  // The check has a budget of its own, so that it can pass the patches that were found.
+  allowed = Budget(max_steps)
+  clearance.veto(edit plans, surface, distance, edit allowed)
+
   var model = take surface.model
   for plan in plans { carry_out(plan, edit model, edit report) }
   Surface(model)

@@ -2,8 +2,8 @@
 
 import ./box_tree { Bounds, BoxTree, Item }
 import ./budget { Budget, Exhausted }
-import ./half_edges { next, point_at, previous }
-import ./mesh { Model, Point }
+import ./half_edges { rise }
+import ./mesh { Model }
 import ./seams { Seams, edge_of, far_end }
 
 // `one` and `other` are ends that would meet, and `width` is the wider of the gaps at the two ends.
@@ -103,11 +103,4 @@ pub fn Match.is_face_to_face(self, model: Model) -> Bool {
   height = min(one.length(), other.length())
   parting = (one_way - other_way).length() * height
   one_way.dot(other_way) > 0.9 and parting <= 3.0 * @width + 1e-6 * height
-}
-
-// From an edge, at right angles, to the third corner of its face.
-fn rise(model: Model, edge: Int) -> Point {
-  along = (point_at(model, next(edge)) - point_at(model, edge)).normalize_or_zero()
-  to_apex = point_at(model, previous(edge)) - point_at(model, edge)
-  to_apex - along * to_apex.dot(along)
 }

@@ -39,10 +39,11 @@ pub fn Model.drop_faces(edit self, is_dropped: [Bool], reason: DropReason, edit 
   @faces = kept
 }
 
-pub fn Model.corner_points(self, face: Int) -> [Point; 3] {
-  [a, b, c] = @faces[face].corners
-  [@points[a], @points[b], @points[c]]
+pub fn Model.points_of(self, corners: Triangle) -> [Point; 3] {
+  [@points[corners[0]], @points[corners[1]], @points[corners[2]]]
 }
+
+pub fn Model.corner_points(self, face: Int) -> [Point; 3] { @points_of(@faces[face].corners) }
 
 // Points out of the face's front, and is as long as its area.
 pub fn Model.area_vector(self, face: Int) -> Point { area_vector_of(@corner_points(face)) }

@@ -34,6 +34,10 @@ pub type Change =
 pub type HoleReason =
   // Its rim is too twisted to span, or a patch would give some edge a third face.
   | tangled
+  // A patch would cut through another surface, such as the other half of a hinge.
+  | blocked
+  // It's the inner or outer edge of a flat ring, and a patch across it would plug the bore.
+  | ring_shaped
   // Patching it would have taken too long.
   | too_complex
 

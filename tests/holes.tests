@@ -55,7 +55,7 @@ test "a patch doesn't repeat an edge that the model has" {
 
 test "a hole that the budget doesn't cover is reported" {
   var report = Report {}
-  _ = holes.patch_all(Surface(wall(circle(5, 20), 0, 5).model()), 100, edit report)
+  _ = holes.patch_all(Surface(wall(circle(5, 20), 0, 5).model()), 0.0, 100, edit report)
   expect report.problems.size == 2 and report.changes.is_empty()
   expect report.problems.all(problem => problem is :hole(hole) and hole.reason is :too_complex)
 }

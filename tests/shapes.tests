@@ -62,6 +62,21 @@ pub fn circle(radius: F64, steps: Size) -> List<(F64, F64)> {
   })
 }
 
+// A pipe about the z axis. The ring at its top is its last 2 * steps triangles.
+pub fn pipe(inner: F64, outer: F64, height: F64, steps: Size) -> Shape {
+  var shape =
+    wall(circle(outer, steps), 0, height).plus(wall(circle(inner, steps), 0, height).inside_out())
+  for level in 0..2 {
+    for step in 0..steps {
+      (here, there) = (2 * step + level, 2 * ((step + 1) % steps) + level)
+      (from, to) = if level == 1 { (here, there) } else { (there, here) }
+      shape.add_quad(from, to, to + 2 * steps, from + 2 * steps)
+    }
+  }
+
+  shape
+}
+
 // A ring about the z axis, of 2 * steps * steps triangles.
 pub fn torus(radius: F64, thickness: F64, steps: Size) -> Shape {
   var shape = Shape { vertices: [], triangles: [] }

@@ -1,0 +1,46 @@
+import random
+import /src/outcome { Repaired }
+import /src/report { HoleReason }
+import ./shapes { Shape, at, block, circle, cube, is_solid, pipe, shape_of, wall }
+
+fn reasons(repaired: Repaired) -> List<HoleReason> {
+  repaired.problems.filter_map(problem => if problem is :hole(hole) { hole.reason } else { none })
+}
+
+// A pin that stands in a pipe, 0.2 from its bore. Triangles 32 to 63 are the bore.
+fn knuckle() -> Shape {
+  pin = shape_of(wall(circle(2.8, 16), -2, 12).repaired())
+  pipe(3, 5, 10, 16).plus(pin)
+}
+
+test "a small hole in the bore of a hinge is patched" {
+  expect is_solid(knuckle().without(number => number is 32..=33).repaired(), knuckle().volume())
+}
+
+test "a hole whose patch would cut through the pin of a hinge is left open" {
+  repaired = knuckle().without(number => number is 32..=41).repaired()
+  expect not repaired.is_watertight and reasons(repaired) == [:blocked]
+}
+
+test "a patch doesn't cut into a hollow, which stays hollow" {
+  // The hole takes a corner off the outer wall.
+  holed =
+    cube(0, 10).plus(cube(1, 9).inside_out()).without(number => number is 0 | 1 | 4 | 5 | 8 | 9)
+  repaired = holed.repaired()
+  expect reasons(repaired) == [:blocked] and repaired.triangles.size == 18
+  expect not repaired.changes.any(change => change is :flipped_triangle(_))
+}
+
+test "a part that already overlaps another is patched" {
+  horn = block(at(8, 2, 2), at(14, 4, 14)).without(number => number is 8 | 9)
+  expect is_solid(cube(0, 10).plus(horn).repaired(), 1000 + 144)
+}
+
+test "a pipe that has lost the ring at its end isn't plugged" {
+  var rng = random.new(1)
+  kept = each(96, 64)  // Without the top ring, or without both.
+  holed = pipe(3, 5, 10, 16).without(number => number >= kept)
+  repaired = each(holed, holed.cracked(0.001, edit rng)).repaired()
+  expect not repaired.changes.any(change => change is :patched_hole(_))
+  expect not repaired.is_watertight and reasons(repaired).all(reason => reason is :ring_shaped)
+}
