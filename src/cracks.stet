@@ -12,8 +12,9 @@ const widening = 4.0
 const rounds = 12
 
 // Welds the edges that plainly belong together.
-pub fn weld_clear(edit stitched: Seams, edit budget: Budget) fails Exhausted {
-  var pending = matches.clear_ones(stitched, edit budget), last_limit = -1.0
+pub fn weld_clear(edit stitched: Seams, take pending: List<Match>, edit budget: Budget)
+    fails Exhausted {
+  var last_limit = -1.0
   for round in reverse 0..rounds {
     limit = stitched.max_move / F64(widening).powi(round)
     if pending.any(found => last_limit < found.width <= limit) {

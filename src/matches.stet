@@ -10,7 +10,7 @@ import ./seams { Seams, edge_of, far_end }
 pub data Match { one: u32, other: u32, width: F64 }
 
 // A match is clear if each edge's next best is more than this many times as wide.
-const clear_lead = 3.0
+pub const clear_lead = 3.0
 
 // An edge with more neighbors than this is in a heap of them, and is given no matches.
 pub const max_neighbors = 64
@@ -64,14 +64,22 @@ pub fn of_each_edge(stitched: Seams, edit budget: Budget, visit: fn([Match])) fa
 // Two edges that are each other's best match, and the width of the next best that either has.
 data Mutual { best: Match, runner_up: F64 }
 
-// Returns the pairs of edges that are each other's best match by far. No edge is in two of them.
-pub fn clear_ones(stitched: Seams, edit budget: Budget) -> List<Match> fails Exhausted {
+pub data Survey {
+  // The pairs of edges that are each other's best match by far. No edge is in two of them.
+  clear: List<Match>,
+  // The width of each edge's best match, or infinity.
+  best_widths: List<F64>,
+}
+
+pub fn survey(stitched: Seams, edit budget: Budget) -> Survey fails Exhausted {
   var favorites = List<u32?>.filled(stitched.is_open.size, none), mutuals = List<Mutual>()
+  var best_widths = List.filled(stitched.is_open.size, F64.infinity())
   var runners_up = List.filled(stitched.is_open.size, F64.infinity())
   of_each_edge(stitched, edit budget, found => {
     best = found.first() else return
     (edge, favorite) = (edge_of(best.one), edge_of(best.other))
     favorites[edge] = u32(favorite)
+    best_widths[edge] = best.width
     if found.get(1) is some(second) { runners_up[edge] = second.width }
     if favorites[favorite] == u32(edge) {
       mutuals.push(Mutual { best, runner_up: min(runners_up[edge], runners_up[favorite]) })
@@ -80,13 +88,16 @@ pub fn clear_ones(stitched: Seams, edit budget: Budget) -> List<Match> fails Exh
 
   // Where parts touch, the wrong two edges can be very close by chance. So the runner-up also has
   // to be well beyond the model's usual crack.
-  usual = median_width(mutuals) else return []
-  mutuals.retain(mutual => mutual.runner_up > clear_lead * max(mutual.best.width, usual))
-  mutuals.map(mutual => mutual.best)
+  if median(mutuals.map(mutual => mutual.best.width)) is some(usual) {
+    mutuals.retain(mutual => mutual.runner_up > clear_lead * max(mutual.best.width, usual))
+  }
+
+  Survey { clear: mutuals.map(mutual => mutual.best), best_widths }
 }
 
-fn median_width(mutuals: [Mutual]) -> F64? {
-  mutuals.map(mutual => mutual.best.width).sorted_by(width => width).get(mutuals.size / 2)
+pub fn median(take widths: List<F64>) -> F64? {
+  widths.sort_by(width => width)
+  widths.get(widths.size / 2)
 }
 
 pub fn Match.is_open(self, stitched: Seams) -> Bool {

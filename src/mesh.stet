@@ -18,10 +18,19 @@ pub data Face { corners: Triangle, source: u32, is_flipped: Bool = false }
 // so that each stage can report its changes by the caller's numbers.
 pub data Model {
   points: List<Point>,
-  // The caller's vertex that each point is, or is a copy of.
+  // The caller's vertex that each point is, or is a copy of, or `no_source`.
   point_sources: List<u32>,
   faces: List<Face>,
 }
+
+// Adds a point that the input didn't have, and returns its number.
+pub fn Model.add_point(edit self, point: Point) -> u32 {
+  @points.push(point)
+  @point_sources.push(no_source)
+  u32(@points.size - 1)
+}
+
+pub fn Model.is_added(self, point: u32) -> Bool { @point_sources[point] == no_source }
 
 // Adds a second point at the same place as an existing one, and returns its number.
 pub fn Model.copy_point(edit self, point: u32) -> u32 {

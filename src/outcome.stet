@@ -60,9 +60,12 @@ pub fn finish(
   }
 }
 
+// The pieces of a cut triangle are next to each other, and are reported once.
 fn report_flips(model: Model, edit report: Report) {
+  var last = no_source
   for face in model.faces {
-    if face.is_flipped and face.source != no_source {
+    if face.is_flipped and face.source != no_source and face.source != last {
+      last = face.source
       report.changes.push(:flipped_triangle(face.source))
     }
   }
@@ -70,7 +73,10 @@ fn report_flips(model: Model, edit report: Report) {
 
 fn report_unused(vertex_count: Size, vertex_sources: [u32], edit report: Report) {
   var is_accounted_for = List.filled(vertex_count, false)
-  for source in vertex_sources { is_accounted_for[source] = true }
+  for source in vertex_sources {
+    if source != no_source { is_accounted_for[source] = true }
+  }
+
   for change in report.changes {
     if change is :welded_vertex(weld) { is_accounted_for[weld.vertex] = true }
   }

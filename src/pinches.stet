@@ -2,24 +2,16 @@
 // This welds the two sides, so that each hole can be patched by itself.
 
 import ./borders { Borders }
-import ./box_tree { Bounds, BoxTree, Item }
 import ./budget { Budget, Exhausted }
 import ./matches
-import ./seams { Seams, edge_of }
+import ./seams { Seams }
 
 // Welds the vertices where one border comes back to a place that it has passed.
 pub fn weld(edit stitched: Seams, edit budget: Budget) fails Exhausted {
-  var open_fans = List<Item>()
-  for end, other_end in stitched.across {
-    if stitched.is_open[edge_of(end)] and end < other_end {
-      open_fans.push(Item { bounds: Bounds.of([stitched.point_of(end)]), id: end })
-    }
-  }
-
-  if open_fans.is_empty() { return }
+  if not stitched.is_open.has(true) { return }
 
   traced = Borders(stitched, [])
-  tree = BoxTree(open_fans)
+  tree = stitched.open_fans()
   var nearby = List<Int>()
   for item in tree.items {
     near = item.bounds.widened(matches.reach(stitched, item.id))

@@ -27,6 +27,8 @@ pub type Change =
   | welded_vertex(WeldedVertex)
   // This vertex was copied, because surfaces that only touch there each need their own.
   | split_vertex(u32)
+  // It was cut into pieces, at vertices that lay along its edges. Each piece has it as its source.
+  | cut_triangle(u32)
   // Its last two corners were swapped.
   | flipped_triangle(u32)
   | patched_hole(PatchedHole)

@@ -4,6 +4,7 @@
 // The corners that seams have brought together form a *fan*, which becomes one vertex.
 
 import graph { UnionFind }
+import ./box_tree { Bounds, BoxTree, Item }
 import ./budget { Budget, Exhausted }
 import ./half_edges { face_of, next, point_at, previous, start }
 import ./mesh { Model, Point }
@@ -56,6 +57,18 @@ pub fn Seams.new(take model: Model, max_move: F64) -> Seams {
 
 // Where an end was before any welding.
 pub fn Seams.point_of(self, end: Int) -> Point { point_at(@model, corner_of(end)) }
+
+// Returns a tree of the fans that aren't closed. Each one's id is the lower of its two open ends.
+pub fn Seams.open_fans(self) -> BoxTree {
+  var items = List<Item>()
+  for end, other_end in @across {
+    if @is_open[edge_of(end)] and end < other_end {
+      items.push(Item { bounds: Bounds.of([@point_of(end)]), id: end })
+    }
+  }
+
+  BoxTree(items)
+}
 
 // How far apart two edges are, at the worse of their ends, if the given ends are to meet.
 pub fn Seams.width_between(self, one: Int, other: Int) -> F64 {
@@ -115,11 +128,16 @@ pub fn Seams.pinch(edit self, one: Int, other: Int, edit budget: Budget) fails E
 }
 
 // Returns the fan that stays where it is, and then the one that moves to it. Moving the smaller
-// keeps the total work near linear.
+// keeps the total work near linear. But a point that the repair added always gives way to one of
+// the caller's, so that a weld can be reported by the caller's numbers.
 fn Seams.staying_and_moving(self, one_corner: Int, other_corner: Int) -> (Int, Int) {
   one: Int = min(@fans[one_corner], @fans[other_corner])
   other: Int = max(@fans[one_corner], @fans[other_corner])
-  if @fan_sizes[one] >= @fan_sizes[other] { (one, other) } else { (other, one) }
+  if @standing(one) >= @standing(other) { (one, other) } else { (other, one) }
+}
+
+fn Seams.standing(self, fan: Int) -> (Bool, u32) {
+  (not @model.is_added(start(@model, fan)), @fan_sizes[fan])
 }
 
 fn Seams.can_merge(self, one_corner: Int, other_corner: Int, edit budget: Budget) -> Bool {
@@ -173,7 +191,7 @@ pub fn Seams.welded(self, edit report: Report) -> Model {
     var corner = at
     for _ in 0..@fan_sizes[fan] {
       given = start(@model, corner)
-      if given != kept and last_fan[given] != fan {
+      if given != kept and not model.is_added(given) and last_fan[given] != fan {
         report.changes.push(:welded_vertex(WeldedVertex { vertex: given, into: kept }))
         last_fan[given] = fan
       }

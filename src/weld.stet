@@ -4,6 +4,8 @@ import ./box_tree { Bounds }
 import ./budget { Budget }
 import ./cracks
 import ./half_edges { Keyed, end, keyed, start }
+import ./junctions
+import ./matches
 import ./mesh { Model, Point, Triangle }
 import ./pinches
 import ./report { Report }
@@ -26,19 +28,40 @@ pub fn weld(take model: Model, distance: F64, max_steps: Int, edit report: Repor
   places = places_of(model.points)
   drop_duplicates(edit model, places, edit report)
 
-  var stitched = Seams(model, distance), allowed = Budget(max_steps)
-  stitch_all(edit stitched, places, edit allowed) catch _ { report.problems.push(:welding_gave_up) }
+  var stitched = Seams(model, distance)
+  close_cracks(edit stitched, places, max_steps, edit report) catch _ {
+    report.problems.push(:welding_gave_up)
+  }
+
   stitched.welded(edit report)
 }
 
-fn stitch_all(edit stitched: Seams, places: [u32], edit allowed: Budget) {
-  // The caller's own numbering comes first, since it tells parts apart even where they touch.
-  stitch_pairs(edit stitched, vertex => vertex, edit allowed)
-  stitch_pairs(edit stitched, vertex => places[vertex], edit allowed)
-  cracks.weld_clear(edit stitched, edit allowed)
+fn close_cracks(edit stitched: Seams, places: [u32], max_steps: Int, edit report: Report) {
+  var allowed = Budget(max_steps)
+  stitch_exact(edit stitched, places, edit allowed)
+  if not stitched.is_open.has(true) { return }
+
+  // T-junctions are cut before any crack is welded. Until then, an edge's best match could be
+  // across a gap.
+  var survey = matches.survey(stitched, edit allowed)
+  cuts = junctions.find(stitched, survey.best_widths, edit allowed)
+  if not cuts.is_empty() {
+    stitched = Seams(junctions.cut_faces(stitched.model, cuts, edit report), stitched.max_move)
+    allowed = Budget(max_steps)
+    stitch_exact(edit stitched, places_of(stitched.model.points), edit allowed)
+    survey = matches.survey(stitched, edit allowed)
+  }
+
+  cracks.weld_clear(edit stitched, survey.clear, edit allowed)
   cracks.zip_all(edit stitched, edit allowed)
   cracks.weld_contested(edit stitched, edit allowed)
   pinches.weld(edit stitched, edit allowed)
+}
+
+fn stitch_exact(edit stitched: Seams, places: [u32], edit allowed: Budget) {
+  // The caller's own numbering comes first, since it tells parts apart even where they touch.
+  stitch_pairs(edit stitched, vertex => vertex, edit allowed)
+  stitch_pairs(edit stitched, vertex => places[vertex], edit allowed)
 }
 
 // Returns, for each point, the first one that's at exactly the same place.

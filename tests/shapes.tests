@@ -43,6 +43,27 @@ pub fn Shape.add_quad(edit self, a: Int, b: Int, c: Int, d: Int) {
   @triangles.push([u32(a), u32(c), u32(d)])
 }
 
+// A block whose sides share no vertices. Side n is a grid of `steps[n]` by `steps[n]` quads.
+pub fn gridded_block(low: Point, high: Point, steps: [Int; 6]) -> Shape {
+  plain = block(low, high)
+  var shape = Shape { vertices: [], triangles: [] }
+  for side, count in steps {
+    [a, b, c] = plain.triangles[2 * side]
+    (across, up) = (plain.vertices[b] - plain.vertices[a], plain.vertices[c] - plain.vertices[b])
+    for i in 0..=count {
+      for j in 0..=count {
+        here = shape.vertices.size
+        shape.vertices.push(plain.vertices[a] + (across * F64(i) + up * F64(j)) / F64(count))
+        if i < count and j < count {
+          shape.add_quad(here, here + count + 1, here + count + 2, here + 1)
+        }
+      }
+    }
+  }
+
+  shape
+}
+
 // An upright prism on an outline that runs counterclockwise, with no top or bottom.
 pub fn wall(outline: [(F64, F64)], bottom: F64, top: F64) -> Shape {
   var shape = Shape { vertices: [], triangles: [] }

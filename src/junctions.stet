@@ -1,0 +1,149 @@
+// Mends T-junctions, where one side of a crack has a vertex partway along an edge of the other.
+// Cutting that edge there gives the two sides edges that match, which can then be welded.
+
+import ./box_tree { Bounds }
+import ./budget { Budget, Exhausted }
+import ./half_edges { next, point_at, previous }
+import ./matches { clear_lead, reach }
+import ./mesh { Face, Model, Triangle }
+import ./report { Report }
+import ./seams { Seams, corner_of, edge_of, far_end }
+
+pub data Cut {
+  edge: Int,
+  // The edge that runs along it, and has the vertex at one end.
+  cutter: Int,
+  // How far the vertex is along the edge.
+  along: F64,
+  // How far the cutter is from the edge's line, at its worse end.
+  width: F64,
+  // A cut that's nearer than this to another, or to an end of the edge, would be the same vertex.
+  margin: F64,
+}
+
+// A cut comes from across a gap if it's more than this many times as wide as the model's usual cut
+// and as another on the same edges.
+const widest_kin = 4.0
+
+// Returns the cuts in order of their edges, and along each. `best_widths` is from a Survey.
+pub fn find(stitched: Seams, best_widths: [F64], edit budget: Budget) -> List<Cut> fails Exhausted {
+  var candidates = nearest_cuts(stitched, best_widths, edit budget), narrowest = Map<Int, F64>()
+  for cut in candidates {
+    for edge in [cut.edge, cut.cutter] {
+      edit width = narrowest.get_or_insert(edge, cut.width)
+      width = min(width, cut.width)
+    }
+  }
+
+  usual = matches.median(candidates.map(cut => cut.width)) else return []
+  candidates.retain(cut => {
+    cut.width <= widest_kin * max(min(narrowest[cut.edge], narrowest[cut.cutter]), usual)
+  })
+
+  candidates.sort_by(cut => (cut.edge, cut.along))
+
+  var cuts = List<Cut>()
+  for cut in candidates {
+    is_repeat =
+      cuts.last() is some(last) and last.edge == cut.edge and cut.along - last.along <= cut.margin
+    if not is_repeat { cuts.push(cut) }
+  }
+
+  cuts
+}
+
+// Returns each vertex's narrowest cut, if that's far narrower than any match of the edges as they
+// are.
+fn nearest_cuts(stitched: Seams, best_widths: [F64], edit budget: Budget) -> List<Cut> {
+  tree = stitched.open_fans()
+  var nearest = Map<Int, Cut>()
+  for edge, is_open in stitched.is_open {
+    if not is_open or best_widths[edge] == 0.0 { continue }
+
+    (from, to) = (stitched.point_of(2 * edge), stitched.point_of(2 * edge + 1))
+    near =
+      Bounds.of([from, to]).widened(min(reach(stitched, 2 * edge), best_widths[edge] / clear_lead))
+    tree.search(
+      edit budget,
+      bounds => bounds.overlaps(near),
+      fan => {
+        for end in [fan, stitched.across[fan]] {
+          cut = cut_by(stitched, edge, end) else continue
+          if clear_lead * cut.width >= min(best_widths[edge], best_widths[cut.cutter]) { continue }
+
+          edit best = nearest.get_or_insert(fan, cut)
+          if cut.width < best.width { best = cut }
+        }
+
+        true
+      },
+    )
+  }
+
+  nearest.values()
+}
+
+// Narrower cracks than this share of an edge's length differ only by rounding.
+const least_width = 1e-9
+
+// Returns the cut that an end makes in an edge, if it's beside that edge and its own runs along it.
+fn cut_by(stitched: Seams, edge: Int, end: Int) -> Cut? {
+  if stitched.fans[corner_of(end)] == stitched.fans[previous(edge)] { return none }
+
+  from = point_at(stitched.model, edge)
+  line = point_at(stitched.model, next(edge)) - from
+  (to_end, to_far_end) = (stitched.point_of(end) - from, stitched.point_of(far_end(end)) - from)
+  length = line.length()
+  width = max(to_end.cross(line).length(), to_far_end.cross(line).length()) / length
+  limit = min(reach(stitched, 2 * edge), reach(stitched, end))
+  along = to_end.dot(line) / length
+  if not (width <= limit and 2.0 * limit < along < length - 2.0 * limit) { return none }
+
+  Cut {
+    edge,
+    cutter: edge_of(end),
+    along,
+    width: max(width, least_width * length),
+    margin: 2.0 * limit,
+  }
+}
+
+// Returns the model with a new point at each cut, and each cut face replaced by its pieces.
+pub fn cut_faces(take model: Model, cuts: [Cut], edit report: Report) -> Model {
+  var added = Map<Int, List<u32>>()
+  for cut in cuts {
+    (from, to) = (point_at(model, cut.edge), point_at(model, next(cut.edge)))
+    point = model.add_point(from.mix(to, cut.along / (to - from).length()))
+    added.get_or_insert(cut.edge, []).push(point)
+  }
+
+  var faces = List<Face>(), pieces = List<Triangle>()
+  for number, face in model.faces {
+    pieces.clear()
+    pieces.push(face.corners)
+    for side in 0..3 {
+      points = added.get(3 * number + side) else continue
+      cut_side(edit pieces, face.corners[side], points, face.corners[(side + 1) % 3])
+    }
+
+    if pieces.size > 1 { report.changes.push(:cut_triangle(face.source)) }
+    for corners in pieces { faces.push(Face { ..face, corners }) }
+  }
+
+  model.faces = faces
+  model
+}
+
+// Replaces the piece that has this side with a fan from its third corner.
+fn cut_side(edit pieces: List<Triangle>, from: u32, points: [u32], to: u32) {
+  holder = pieces.find_where(piece => piece.has(from) and piece.has(to))
+    else panic("one piece has each side that's uncut")
+  apex = pieces.swap_remove(holder).first_where(corner => corner != from and corner != to)
+    else panic("a face has three different corners")
+
+  var last = from
+  for point in points + [to] {
+    pieces.push([last, point, apex])
+    last = point
+  }
+}
