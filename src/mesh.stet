@@ -39,10 +39,17 @@ pub fn Model.copy_point(edit self, point: u32) -> u32 {
   u32(@points.size - 1)
 }
 
+// The pieces of a cut triangle are dropped together or not at all, since the report names it whole.
 pub fn Model.drop_faces(edit self, is_dropped: [Bool], reason: DropReason, edit report: Report) {
-  var kept = List<Face>()
-  for at, face in @faces {
-    if is_dropped[at] { report.dropped(face.source, reason) } else { kept.push(face) }
+  var kept = List<Face>(), done = 0
+  for pieces in @faces.chunks_by(face => face.source) {
+    if is_dropped[done..done + pieces.size].has(false) {
+      kept.extend(pieces)
+    } else {
+      report.dropped(pieces[0].source, reason)
+    }
+
+    done += pieces.size
   }
 
   @faces = kept
