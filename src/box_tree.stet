@@ -56,9 +56,6 @@ const leaf_size = 8
 // they're halved by count instead, which takes fewer than 32 more levels.
 const max_spatial_depth = 64
 
-// What a search is charged for each item that it's shown, where a box costs 1.
-const steps_per_visit = 8
-
 pub fn BoxTree.new(take items: List<Item>) -> BoxTree {
   var tree = BoxTree { items, nodes: [] }
   tree.add_node(0, tree.items.size, 0)
@@ -104,12 +101,14 @@ fn partition(edit items: [Item], axis: Axis, cut: F64) -> Size {
 }
 
 // Calls `visit` with the id of each item whose box passes `may_hold`, until it returns false.
-// `may_hold` has to pass any box that contains one that it passes.
+// `may_hold` has to pass any box that contains one that it passes. Each box costs a step, and each
+// visit costs `visit_steps`.
 pub fn BoxTree.search(
   self,
   edit budget: Budget,
   may_hold: fn(Bounds) -> Bool,
   visit: fn(Int) -> Bool,
+  visit_steps: Size = 8,
 ) fails Exhausted {
   var at = 0
   for _ in @nodes {
@@ -126,7 +125,7 @@ pub fn BoxTree.search(
     budget.spend(leaf_size)
     for item in @items[node.from..node.to] {
       if not may_hold(item.bounds) { continue }
-      budget.spend(steps_per_visit)
+      budget.spend(visit_steps)
       if not visit(item.id) { return }
     }
   }

@@ -4,9 +4,9 @@
 pub type Budget { steps_left: Int }
 pub data Exhausted {}
 
-// A step takes a few nanoseconds. Ordinary models need a small part of this.
+// A step takes about ten nanoseconds. Ordinary models need a small part of this.
 const steps_per_face = 2_000
-const spare_steps = 200_000_000
+const spare_steps = 100_000_000
 
 pub fn Budget.new(steps: Int) -> Budget { Budget { steps_left: steps } }
 

@@ -98,7 +98,7 @@ fn Scene.cuts_a_new_shell(
     reach = Bounds.of(own.corners)
     @tree.search(
       edit allowed,
-      bounds => bounds.overlaps(reach) and own.plane_meets(bounds),
+      bounds => bounds.overlaps(reach) and own.plane_divides_box(bounds, tolerance),
       id => {
         obstacle = @obstacles[id]
         if obstacle.plan == number or obstacle.corners.any(corner => rim_edges.has(corner)) {
@@ -116,6 +116,7 @@ fn Scene.cuts_a_new_shell(
 
         true
       },
+      visit_steps: 64,
     )
   }
 
@@ -154,6 +155,7 @@ fn Scene.patch_under(self, point: Point, inner: Int, edit allowed: Budget) -> In
       if shared_lean > least_shared_lean and facet.holds(point, own.tolerance) { found = outer }
       found is none
     },
+    visit_steps: 16,
   )
 
   found

@@ -58,8 +58,9 @@ fn Facet.plane_divides(self, other: Facet, tolerance: F64) -> Bool {
     and other.corners.any(corner => @height_of(corner) < -tolerance)
 }
 
-pub fn Facet.plane_meets(self, bounds: Bounds) -> Bool {
-  @height_of(bounds.center()).abs() <= @normal.abs().dot(bounds.high - bounds.low) / 2
+// Whether a box reaches more than the tolerance to each side of the plane.
+pub fn Facet.plane_divides_box(self, bounds: Bounds, tolerance: F64) -> Bool {
+  @height_of(bounds.center()).abs() + tolerance < @normal.abs().dot(bounds.high - bounds.low) / 2
 }
 
 // Whether a point is on the triangle, or no more than the tolerance above or below it.
@@ -67,8 +68,30 @@ pub fn Facet.holds(self, point: Point, tolerance: F64) -> Bool {
   @height_of(point).abs() <= tolerance and @insideness(point) >= -rounding
 }
 
+// A segment with a thickness.
+pub type Rod { middle: Point, half: Point, radius: F64 }
+
+pub fn Rod.new(from: Point, to: Point, radius: F64) -> Rod {
+  Rod { middle: (from + to) / 2, half: (to - from) / 2, radius }
+}
+
+// A box misses a segment if they're apart along an axis, or at right angles to an axis and to it.
+pub fn Rod.may_hit(self, bounds: Bounds) -> Bool {
+  wide = bounds.widened(@radius)
+  (size, offset, span) = ((wide.high - wide.low) / 2, wide.center() - @middle, @half.abs())
+  (apart, across) = (offset.abs() - span, offset.cross(@half).abs())
+  (apart.x <= size.x) & (apart.y <= size.y) & (apart.z <= size.z)
+    and across.x <= size.y * span.z + size.z * span.y
+    and across.y <= size.z * span.x + size.x * span.z
+    and across.z <= size.x * span.y + size.y * span.x
+}
+
+pub type Ray { origin: Point, direction: Point, inverse: Point }
+
 // No component of `direction` may be 0.
-pub data Ray { origin: Point, direction: Point }
+pub fn Ray.new(origin: Point, direction: Point) -> Ray {
+  Ray { origin, direction, inverse: direction.map(component => 1.0 / component) }
+}
 
 // A ray grazes a triangle if it starts on it or passes through its border, where rounding decides
 // between a hit and a miss.
@@ -86,7 +109,7 @@ pub fn Ray.hit(self, facet: Facet) -> Hit {
 }
 
 pub fn Ray.may_hit(self, bounds: Bounds) -> Bool {
-  (one, other) = ((bounds.low - @origin) / @direction, (bounds.high - @origin) / @direction)
+  (one, other) = ((bounds.low - @origin) * @inverse, (bounds.high - @origin) * @inverse)
   (entries, exits) = (one.min(other), one.max(other))
   entry = max(max(entries.x, entries.y), max(entries.z, 0.0))
   entry <= min(min(exits.x, exits.y), exits.z) * (1.0 + rounding)

@@ -1,8 +1,8 @@
 // Mends T-junctions, where one side of a crack has a vertex partway along an edge of the other.
 // Cutting that edge there gives the two sides edges that match, which can then be welded.
 
-import ./box_tree { Bounds }
 import ./budget { Budget, Exhausted }
+import ./geometry { Rod }
 import ./half_edges { next, point_at, previous }
 import ./matches { clear_lead, reach }
 import ./mesh { Face, Model, Triangle }
@@ -52,6 +52,9 @@ pub fn find(stitched: Seams, best_widths: [F64], edit budget: Budget) -> List<Cu
   cuts
 }
 
+// No more than this share of an edge, at each end, goes unsearched.
+const end_share = 1e-3
+
 // Returns each vertex's narrowest cut, if that's far narrower than any match of the edges as they
 // are.
 fn nearest_cuts(stitched: Seams, best_widths: [F64], edit budget: Budget) -> List<Cut> {
@@ -61,11 +64,16 @@ fn nearest_cuts(stitched: Seams, best_widths: [F64], edit budget: Budget) -> Lis
     if not is_open or best_widths[edge] == 0.0 { continue }
 
     (from, to) = (stitched.point_of(2 * edge), stitched.point_of(2 * edge + 1))
-    near =
-      Bounds.of([from, to]).widened(min(reach(stitched, 2 * edge), best_widths[edge] / clear_lead))
+    length = (to - from).length()
+    limit = reach(stitched, 2 * edge)
+
+    // The ends are left out, since thousands of edges may meet at one.
+    inset = min(2.0 * limit / length, end_share)
+    radius = min(limit, best_widths[edge] / clear_lead) + least_width * length
+    near = Rod(from.mix(to, inset), to.mix(from, inset), radius)
     tree.search(
       edit budget,
-      bounds => bounds.overlaps(near),
+      bounds => near.may_hit(bounds),
       fan => {
         for end in [fan, stitched.across[fan]] {
           cut = cut_by(stitched, edge, end) else continue
@@ -77,6 +85,7 @@ fn nearest_cuts(stitched: Seams, best_widths: [F64], edit budget: Budget) -> Lis
 
         true
       },
+      visit_steps: 64,
     )
   }
 

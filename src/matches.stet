@@ -54,6 +54,7 @@ pub fn of_each_edge(stitched: Seams, edit budget: Budget, visit: fn([Match])) fa
         neighbors += 1
         neighbors <= max_neighbors
       },
+      visit_steps: 32,
     )
 
     found.sort_by(each_one => each_one.width)

@@ -28,6 +28,9 @@ const directions: List<Point> = [
   vec3(0.13, 0.67, 0.91),
 ]
 
+// What it costs to test a face against a ray or another face.
+const steps_per_test = 32
+
 pub type Nesting { surface: read Surface, bulks: [Bulk], shell_of_face: List<u32>, faces: BoxTree }
 
 pub fn Nesting.new(surface: Surface, bulks: [Bulk]) -> Nesting {
@@ -47,7 +50,7 @@ pub fn Nesting.placement(self, shell: Int, edit budget: Budget) -> Placement fai
   faces = @surface.shells[shell].faces
   for at, direction in directions {
     [a, b, c] = @surface.model.corner_points(faces[at * faces.size / directions.size])
-    ray = Ray { origin: a + (b - a) * 0.31 + (c - a) * 0.37, direction }
+    ray = Ray(a + (b - a) * 0.31 + (c - a) * 0.37, direction)
     around = @shells_around(ray, @bulks[shell].size, edit budget) else continue
     rays += 1
     if around.any(other => @is_closed(other)) { sealed_rays += 1 }
@@ -70,7 +73,7 @@ fn Nesting.is_closed(self, shell: Int) -> Bool { @bulks[shell].form is :closed }
 // Returns the shells larger than `size` that the ray crosses an odd number of times, or none if it
 // grazes one of them.
 fn Nesting.shells_around(self, ray: Ray, size: F64, edit budget: Budget) -> List<Int>? {
-  var around = Set<Int>(), is_grazing = false
+  var around = Set<Int>(), is_grazing = false, tested = 0
   @faces.search(
     edit budget,
     bounds => ray.may_hit(bounds),
@@ -78,6 +81,7 @@ fn Nesting.shells_around(self, ray: Ray, size: F64, edit budget: Budget) -> List
       shell: Int = @shell_of_face[face]
       if @bulks[shell].size <= size { return true }
 
+      tested += 1
       facet = Facet.of(@surface.model.corner_points(face)) else return true
       match ray.hit(facet) {
         :misses => {}
@@ -89,6 +93,7 @@ fn Nesting.shells_around(self, ray: Ray, size: F64, edit budget: Budget) -> List
     },
   )
 
+  budget.spend(steps_per_test * tested)
   if is_grazing { none } else { around.keys() }
 }
 
@@ -106,6 +111,7 @@ fn Nesting.touches_another(self, shell: Int, edit budget: Budget) -> Bool {
         is_touching = own.touches(facet)
         not is_touching
       },
+      visit_steps: steps_per_test,
     )
 
     if is_touching { return true }

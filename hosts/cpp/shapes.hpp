@@ -39,6 +39,61 @@ inline Mesh ball(Point center, double radius, uint32_t steps) {
   return mesh;
 }
 
+inline Mesh tetrahedron(Point c, double size) {
+  return {{{c.x + size, c.y + size, c.z + size}, {c.x + size, c.y - size, c.z - size},
+           {c.x - size, c.y + size, c.z - size}, {c.x - size, c.y - size, c.z + size}},
+          {{0, 1, 2}, {0, 3, 1}, {0, 2, 3}, {1, 3, 2}}};
+}
+
+// The side of a cone on an outline, with no base.
+inline Mesh cone(Point tip, const std::vector<Point> &outline) {
+  Mesh mesh{outline, {}};
+  const auto count = uint32_t(outline.size());
+  mesh.vertices.push_back(tip);
+  for (uint32_t i = 0; i < count; i++) mesh.triangles.push_back({i, (i + 1) % count, count});
+  return mesh;
+}
+
+inline std::vector<Point> circle(Point center, double radius, uint32_t steps) {
+  std::vector<Point> points;
+  for (uint32_t i = 0; i < steps; i++) {
+    const double angle = 2 * M_PI * i / steps;
+    points.push_back({center.x + radius * std::cos(angle), center.y + radius * std::sin(angle), center.z});
+  }
+  return points;
+}
+
+inline void add(Mesh &mesh, const Mesh &part) {
+  const auto shift = uint32_t(mesh.vertices.size());
+  mesh.vertices.insert(mesh.vertices.end(), part.vertices.begin(), part.vertices.end());
+  for (const auto &t : part.triangles) mesh.triangles.push_back({t[0] + shift, t[1] + shift, t[2] + shift});
+}
+
+// A number from 0 to 1, which is the same with every standard library.
+inline double draw(std::mt19937 &rng) { return rng() / 4294967296.0; }
+
+struct Damage {
+  double crack_width = 0, flipped_share = 0, missing_share = 0;
+};
+
+// Gives each triangle vertices of its own, as an STL file does, and then damages it at random.
+inline Mesh damaged(const Mesh &mesh, Damage damage, std::mt19937 &rng) {
+  Mesh soup;
+  auto nudge = [&] { return (draw(rng) - 0.5) * damage.crack_width / std::sqrt(3); };
+  for (auto triangle : mesh.triangles) {
+    if (draw(rng) < damage.missing_share) continue;
+    if (draw(rng) < damage.flipped_share) std::swap(triangle[1], triangle[2]);
+
+    const auto first = uint32_t(soup.vertices.size());
+    for (uint32_t corner : triangle) {
+      const Point p = mesh.vertices[corner];
+      soup.vertices.push_back({p.x + nudge(), p.y + nudge(), p.z + nudge()});
+    }
+    soup.triangles.push_back({first, first + 1, first + 2});
+  }
+  return soup;
+}
+
 inline double volume(const Mesh &mesh) {
   double total = 0;
   for (const auto &triangle : mesh.triangles) {

@@ -1,0 +1,106 @@
+// Repairs large models and hostile ones, and fails if one throws, hangs or comes out wrong.
+// Its argument is about how many triangles each model has.
+#include <unistd.h>
+
+#include <chrono>
+#include <cstdio>
+#include <cstdlib>
+
+#include "meshmend.hpp"
+#include "shapes.hpp"
+
+using namespace shapes;
+
+static std::mt19937 rng(1);
+static uint32_t size;
+
+static Point anywhere() { return {100 * draw(rng), 100 * draw(rng), 100 * draw(rng)}; }
+
+static meshmend::Repaired run(const char *name, const Mesh &mesh, std::optional<double> weld = {}) {
+  std::printf("%-34s %8zu triangles ", name, mesh.triangles.size());
+  std::fflush(stdout);
+
+  // The limits are many times what's needed, and far below what quadratic work would take.
+  alarm(60 + size / 5'000);
+  meshmend::Options options{weld, 50'000'000 + 4'000 * mesh.triangles.size()};
+  const auto start = std::chrono::steady_clock::now();
+  auto repaired = meshmend::repair(mesh, options);
+  const std::chrono::duration<double> took = std::chrono::steady_clock::now() - start;
+  alarm(0);
+
+  std::printf("%6.2f s  %s, %zu problems\n", took.count(),
+              repaired.is_watertight ? "watertight" : "leaking", repaired.problems.size());
+  if (!repaired.is_watertight && repaired.problems.empty()) std::exit(1);
+  return repaired;
+}
+
+static void expect_solid(const char *name, const Mesh &mesh, double expected) {
+  const auto repaired = run(name, mesh);
+  const double found = volume(repaired.mesh);
+  if (repaired.is_watertight && repaired.problems.empty() && std::abs(found / expected - 1) < 1e-3) return;
+  std::printf("FAILED: expected a solid of volume %g, and got %g\n", expected, found);
+  std::exit(1);
+}
+
+static void large_models() {
+  const auto steps = uint32_t(std::sqrt(size / 4));
+  const Mesh outer = ball({0, 0, 0}, 50, steps), inner = ball({0, 0, 0}, 45, steps);
+  Mesh hollow = outer;
+  add(hollow, inner);
+  const double wall = volume(outer) - volume(inner);
+  expect_solid("hollow ball", hollow, wall);
+  expect_solid("  as a soup, flipped and holed", damaged(hollow, {0, 0.5, 0.01}, rng), wall);
+  expect_solid("  and cracked on every edge", damaged(hollow, {0.0002, 0.5, 0.01}, rng), wall);
+
+  Mesh foam = tetrahedron({0, 0, 0}, 1000);
+  for (uint32_t i = 0; i < size / 4; i++) {
+    add(foam, tetrahedron({double(i % 100), double(i / 100 % 100), double(i / 10'000)}, 0.25));
+  }
+  expect_solid("foam", foam, 8e9 / 3 - size / 4 / 24.0);
+  expect_solid("cone with no base", cone({0, 0, 900}, circle({0, 0, 0}, 900, size / 10)), M_PI * 243e6);
+}
+
+static void hostile_models() {
+  Mesh copies = tetrahedron({0, 0, 0}, 1);
+  copies.triangles.assign(size, {0, 1, 2});
+  run("one triangle, repeated", copies);
+  run("  and nudged", damaged(copies, {1e-5, 0.5, 0}, rng));
+
+  Mesh book{circle({0, 0, 0}, 10, size), {}};
+  add(book, {{{0, 0, -5}, {0, 0, 5}}, {}});
+  for (uint32_t i = 0; i < size; i++) book.triangles.push_back({size, size + 1, i});
+  run("every face on one edge", book);
+
+  Mesh tangle;
+  for (uint32_t i = 0; i < 1000; i++) tangle.vertices.push_back(anywhere());
+  auto corner = [] { return uint32_t(rng() % 1000); };
+  for (uint32_t i = 0; i < size; i++) tangle.triangles.push_back({corner(), corner(), corner()});
+  run("random triangles", tangle);
+  run("  nudged, with a huge weld", damaged(tangle, {1, 0, 0}, rng), 1e9);
+
+  Mesh onion, pile, cups;
+  for (uint32_t i = 0; i < size / 4; i++) add(onion, tetrahedron({0, 0, 0}, 1 + i));
+  for (uint32_t i = 0; i < size / 4; i++) add(pile, tetrahedron(anywhere(), 50 + 50 * draw(rng)));
+  for (uint32_t i = 0; i < size / 64; i++) add(cups, cone(anywhere(), circle(anywhere(), 20, 64)));
+  run("shells within shells", onion);
+  run("overlapping shells", pile);
+  run("overlapping holes", cups);
+
+  std::vector<Point> scribble;
+  for (uint32_t i = 0; i < size; i++) scribble.push_back(anywhere());
+  run("a scribble for a rim", cone({0, 0, 900}, scribble));
+  run("one vertex in every face, cracked", damaged(cone({0, 0, 900}, circle({0, 0, 0}, 900, size)), {1e-3, 0.5, 0}, rng));
+
+  Mesh needles;
+  for (uint32_t i = 0; i < size; i++) {
+    const double from = 100 * draw(rng), to = 100 * draw(rng);
+    add(needles, {{{from, 0, 0}, {to, 0, 0}, {(from + to) / 2, 1e-3 * draw(rng), 0}}, {{0, 1, 2}}});
+  }
+  run("T-junctions all on one line", needles);
+}
+
+int main(int count, char **arguments) {
+  size = count > 1 ? uint32_t(std::atol(arguments[1])) : 100'000;
+  large_models();
+  hostile_models();
+}
