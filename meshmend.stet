@@ -38,6 +38,7 @@ fn Options.are_valid(self) -> Bool {
 // allowed in the two lists.
 export fn repair(vertices: [Point], triangles: [Triangle], options: Options) -> Repaired
     fails Refusal {
+  claim terminates
   claim fails
     == (vertices.size > max_count or triangles.size > max_count or not options.are_valid())
   claim if succeeds {
