@@ -1,18 +1,25 @@
 // The loops of open edges partway through welding, and what they say about which matches are cracks
 // and which reach across a gap between two parts.
 
+import ./bulk
 import ./half_edges { face_of }
 import ./matches { Match }
 import ./mesh { Point, area_vector_of }
 import ./seams { Piece, Seams, edge_of, far_end }
 
 pub data Border {
-  // Whether it's an opening in something that has an inside, and not the outline of a patch.
-  is_mouth: Bool,
-  // The widest crack that has been welded in its piece.
-  widest_seam: F64,
+  // The area that it spans, as a share of its piece's. That's 1 for the outline of a flat patch.
+  openness: F64,
+  // The mean width of what has been welded in its piece.
+  usual_crack: F64,
   unmatched_edges: Int,
 }
+
+// Whether it's an opening in something that's more closed than a bowl.
+pub fn Border.is_mouth(self) -> Bool { @openness < 0.5 }
+
+// Whether its piece could be a part by itself, if only a shallow one.
+fn Border.has_depth(self) -> Bool { @openness < bulk.sheet_openness }
 
 pub type Borders {
   pub readonly all: List<Border>,
@@ -21,11 +28,8 @@ pub type Borders {
   opposed: Set<(Int, Int)> = Set(),
 }
 
-// A border is a mouth if it spans less than this share of its piece's area.
-const mouth_share = 0.5
-
 // A match stands out from a piece's own cracks if it's more than this many times as wide.
-const stands_out = 3.0
+const stands_out = 4.0
 
 // `pending` is the matches that may yet be welded.
 pub fn Borders.new(stitched: Seams, pending: [Match]) -> Borders {
@@ -37,10 +41,14 @@ pub fn Borders.new(stitched: Seams, pending: [Match]) -> Borders {
     }
   }
 
+  var is_matched = List.filled(stitched.is_open.size, false)
   for found in pending {
+    for end in [found.one, found.other] {
+      if not is_matched[edge_of(end)] { borders.all[borders.border_at(end)].unmatched_edges -= 1 }
+      is_matched[edge_of(end)] = true
+    }
+
     (one, other) = borders.sides_of(found)
-    borders.all[one].unmatched_edges -= 1
-    borders.all[other].unmatched_edges -= 1
     if one != other and found.is_face_to_face(stitched.model) {
       borders.opposed.extend([(one, other), (other, one)])
     }
@@ -62,8 +70,8 @@ fn Borders.trace(edit self, stitched: Seams, first_edge: Int, piece: Piece) {
   }
 
   @all.push(Border {
-    is_mouth: span.length() < mouth_share * piece.area,
-    widest_seam: piece.widest_seam,
+    openness: if piece.area > 0.0 { span.length() / piece.area } else { 1.0 },
+    usual_crack: piece.usual_crack(),
     unmatched_edges: edges,
   })
 }
@@ -77,19 +85,20 @@ pub fn Borders.border_at(self, end: Int) -> Int {
   @of_edge[edge_of(end)] else panic("the edge was open when the borders were traced")
 }
 
-pub fn Borders.are_opposed(self, found: Match) -> Bool { @opposed.has(@sides_of(found)) }
-
-// Two parts may each have a hole in the wall that faces the other. Then either some of the two
-// walls lies face to face, or the holes don't match edge for edge. Neither is so of a part that has
-// snapped. A part that's cracked all over may be in two such halves for a while, but then what's
-// between them is no wider than its other cracks.
-pub fn Borders.spans_a_gap(self, found: Match) -> Bool {
+// Whether a match joins two parts that each have a hole in the wall that faces the other, and not
+// one part that has snapped. `hairline` is a width that's too narrow to have been designed.
+pub fn Borders.spans_a_gap(self, found: Match, hairline: F64) -> Bool {
   (one, other) = @sides_of(found)
   if one == other { return false }
-  if @are_opposed(found) { return true }
+  if @opposed.has((one, other)) { return true }
 
+  // A part that's cracked all over may be in two halves for a while, but then what's between them
+  // is much like its other cracks.
   both = [@all[one], @all[other]]
-  both.all(border => border.is_mouth)
-    and both.any(border => border.unmatched_edges > 0)
-    and both.any(border => found.width > stands_out * border.widest_seam)
+  if both.any(border => found.width <= stands_out * border.usual_crack) { return false }
+
+  are_mouths = both.all(border => border.is_mouth())
+  are_unlike = both.any(border => border.unmatched_edges > 0)
+  if found.width <= hairline { return are_mouths and are_unlike }
+  are_mouths or (are_unlike and both.all(border => border.has_depth()))
 }

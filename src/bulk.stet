@@ -29,7 +29,8 @@ pub data Bulk {
 
 pub fn Bulk.has_an_inside(self) -> Bool { @form is :closed | :open | :one_sided }
 
-const sheet_openness = 0.95
+// A shell with holes is a sheet if it's at least this open.
+pub const sheet_openness = 0.95
 
 // Less volume than this, for a shell whose area is 1, is rounding error.
 const least_volume = 1e-12

@@ -12,15 +12,19 @@ const widening = 4.0
 const rounds = 12
 
 // Welds the edges that plainly belong together.
-pub fn weld_clear(edit stitched: Seams, take pending: List<Match>, edit budget: Budget)
-    fails Exhausted {
+pub fn weld_clear(
+  edit stitched: Seams,
+  take pending: List<Match>,
+  hairline: F64,
+  edit budget: Budget,
+) fails Exhausted {
   var last_limit = -1.0
   for round in reverse 0..rounds {
     limit = stitched.max_move / F64(widening).powi(round)
     if pending.any(found => last_limit < found.width <= limit) {
       traced = Borders(stitched, pending)
       for found in pending {
-        if found.width <= limit and not traced.spans_a_gap(found) {
+        if found.width <= limit and not traced.spans_a_gap(found, hairline) {
           stitched.stitch(found.one, found.other, edit budget)
         }
       }
@@ -55,7 +59,7 @@ const max_rivals = 4
 // Welds edges that have rival matches, as they do where parts touch. A loose patch may go to
 // whichever part is nearest, but no space between two parts is closed on such evidence, even
 // through a patch.
-pub fn weld_contested(edit stitched: Seams, edit budget: Budget) fails Exhausted {
+pub fn weld_contested(edit stitched: Seams, hairline: F64, edit budget: Budget) fails Exhausted {
   var rivals = List<Match>()
   matches.of_each_edge(stitched, edit budget, found => rivals.extend(found.first_items(max_rivals)))
   if rivals.is_empty() { return }
@@ -64,9 +68,9 @@ pub fn weld_contested(edit stitched: Seams, edit budget: Budget) fails Exhausted
   rivals.sort_by(found => (found.width, found.one % 2 == found.other % 2))
 
   traced = Borders(stitched, rivals)
-  var groups = UnionFind(), has_mouth = traced.all.map(border => border.is_mouth)
+  var groups = UnionFind(), has_mouth = traced.all.map(border => border.is_mouth())
   for found in rivals {
-    if not found.is_open(stitched) or traced.are_opposed(found) { continue }
+    if not found.is_open(stitched) or traced.spans_a_gap(found, hairline) { continue }
 
     (one_border, other_border) = traced.sides_of(found)
     (one, other) = (groups.find(one_border), groups.find(other_border))

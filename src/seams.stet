@@ -33,8 +33,8 @@ pub type Seams {
   next_in_fan: List<u32>,
   fan_sizes: List<u32>,
   pieces: UnionFind,
-  // Each seam's width is recorded on one of its faces, which keeps the widest.
-  widest_seams: List<F64>,
+  // Each seam's width is added to the total of one of its faces.
+  seam_widths: List<F64>,
 }
 
 // Begins with every face by itself.
@@ -51,7 +51,7 @@ pub fn Seams.new(take model: Model, max_move: F64) -> Seams {
     next_in_fan: List.filled_by(corners, corner => u32(corner)),
     fan_sizes: List.filled(corners, u32(1)),
     pieces: UnionFind(),
-    widest_seams: List.filled(corners / 3, 0.0),
+    seam_widths: List.filled(corners / 3, 0.0),
   }
 }
 
@@ -79,7 +79,12 @@ pub fn Seams.width_between(self, one: Int, other: Int) -> F64 {
 }
 
 // A set of faces that seams hold together.
-pub data Piece { area: F64 = 0.0, widest_seam: F64 = 0.0 }
+pub data Piece { area: F64 = 0.0, seams: F64 = 0.0, total_width: F64 = 0.0 }
+
+// The mean width of its seams, including those that were never cracks.
+pub fn Piece.usual_crack(self) -> F64 {
+  if @seams > 0.0 { @total_width / @seams } else { 0.0 }
+}
 
 pub fn Seams.piece_of_each_face(self) -> List<Piece> {
   labels = @pieces.labels(@model.faces.size)
@@ -87,7 +92,8 @@ pub fn Seams.piece_of_each_face(self) -> List<Piece> {
   for face, label in labels {
     edit piece = measured[label]
     piece.area += @model.area_vector(face).length()
-    piece.widest_seam = max(piece.widest_seam, @widest_seams[face])
+    piece.seams += F64(@is_open[3 * face..3 * face + 3].count(is_open => not is_open)) / 2
+    piece.total_width += @seam_widths[face]
   }
 
   labels.map(label => measured[label])
@@ -113,7 +119,7 @@ pub fn Seams.stitch(edit self, one: Int, other: Int, edit budget: Budget) -> ign
 
   face = face_of(edge_of(one))
   _ = @pieces.union(face, face_of(edge_of(other)))
-  @widest_seams[face] = max(@widest_seams[face], @width_between(one, other))
+  @seam_widths[face] += @width_between(one, other)
   @is_open[edge_of(one)] = false
   @is_open[edge_of(other)] = false
   true

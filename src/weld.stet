@@ -52,9 +52,10 @@ fn close_cracks(edit stitched: Seams, places: [u32], max_steps: Int, edit report
     survey = matches.survey(stitched, edit allowed)
   }
 
-  cracks.weld_clear(edit stitched, survey.clear, edit allowed)
+  hairline = default_distance(stitched.model)
+  cracks.weld_clear(edit stitched, survey.clear, hairline, edit allowed)
   cracks.zip_all(edit stitched, edit allowed)
-  cracks.weld_contested(edit stitched, edit allowed)
+  cracks.weld_contested(edit stitched, hairline, edit allowed)
   pinches.weld(edit stitched, edit allowed)
 }
 

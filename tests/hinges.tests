@@ -1,6 +1,6 @@
 import random
 import /src/outcome { Repaired }
-import ./shapes { Shape, at, block, is_solid, shape_of, torus }
+import ./shapes { Shape, at, block, is_solid, pipe, shape_of, torus }
 
 // Two blocks, 10 long in x. The walls of their gap are triangles 2 and 3, and 12 and 13.
 fn hinge(gap: F64, width: F64 = 10, height: F64 = 10) -> Shape {
@@ -40,13 +40,41 @@ test "a half whose narrowest cracks all lie together is still made whole" {
   expect shape_of(repaired).solid_parts() == 2
 }
 
-test "they stay apart when the walls of the gap have holes, unless both walls are gone" {
-  var rng = random.new(1)
-  (width, height) = each((10.0, 10.0), (100.0, 2.0))
-  missing = each([2], [2, 3], [3], List<Int>()) + each([12], [13], List<Int>())
-  holed = hinge(0.2, width, height).without(number => missing.has(number))
+fn expect_holed_walls_stay_apart(seed: u32) {
+  var rng = random.new(seed)
+  (width, height) = [(10.0, 10.0), (100.0, 2.0)][rng.below(2)]
+  holed = hinge(0.2, width, height).without(number => number is 2 | 3 | 12 | 13 and rng.chance(0.6))
   repaired = each(holed, holed.cracked(0.04, edit rng)).repaired(weld_distance: 1.0)
   expect is_solid(repaired, 19.8 * width * height, tolerance: 80) and has_a_gap_at_zero(repaired)
+}
+
+test "they stay apart whichever triangles the walls of the gap have lost" (seed: u32) {
+  expect_holed_walls_stay_apart(seed)
+}
+
+test "a patch with one narrow crack isn't taken for a part" {
+  expect_holed_walls_stay_apart(1761957501)
+}
+
+test "they stay apart across a hairline gap, if any of its walls is left" {
+  missing = each([2], [2, 3], [3], List<Int>()) + each([12], [13], List<Int>())
+  repaired = hinge(0.001).without(number => missing.has(number)).repaired()
+  expect is_solid(repaired, 1999.9) and has_a_gap_at_zero(repaired)
+}
+
+test "two thin leaves stay apart when one has lost its whole wall" {
+  leaves = hinge(0.2, 100, 100).without(number => number is 2 | 3 | 12)
+  repaired = leaves.repaired(weld_distance: 1.0)
+  expect is_solid(repaired, 198_000) and has_a_gap_at_zero(repaired)
+}
+
+test "a pin stays free in its knuckle when both are cracked and flipped" (seed: u32) {
+  var rng = random.new(seed)
+  knuckle = pipe(3, 5, 10, 8).plus(pipe(1, 2.9, 10, 8))
+  damaged = knuckle.flipped(_ => rng.chance(0.5)).cracked(0.02, edit rng)
+  repaired = damaged.repaired(weld_distance: 0.5)
+  expect is_solid(repaired, knuckle.volume(), tolerance: 5)
+    and shape_of(repaired).solid_parts() == 2
 }
 
 test "two rings with holes across a gap stay apart" (seed: u32) {
