@@ -69,6 +69,29 @@ inline void add(Mesh &mesh, const Mesh &part) {
   for (const auto &t : part.triangles) mesh.triangles.push_back({t[0] + shift, t[1] + shift, t[2] + shift});
 }
 
+inline Mesh block(Point low, Point high) {
+  Mesh mesh;
+  for (int i = 0; i < 8; i++) {
+    mesh.vertices.push_back({i & 1 ? high.x : low.x, i & 2 ? high.y : low.y, i & 4 ? high.z : low.z});
+  }
+  const uint32_t sides[6][4] = {{0, 4, 6, 2}, {1, 3, 7, 5}, {0, 1, 5, 4},
+                                {2, 6, 7, 3}, {0, 2, 3, 1}, {4, 5, 7, 6}};
+  for (const auto &side : sides) add_quad(mesh, side[0], side[1], side[2], side[3]);
+  return mesh;
+}
+
+// Two cubes of 10, with a gap at x = 0.
+inline Mesh hinge(double gap) {
+  Mesh mesh = block({-10 - gap / 2, 0, 0}, {-gap / 2, 10, 10});
+  add(mesh, block({gap / 2, 0, 0}, {10 + gap / 2, 10, 10}));
+  return mesh;
+}
+
+inline Mesh inside_out(Mesh mesh) {
+  for (auto &triangle : mesh.triangles) std::swap(triangle[1], triangle[2]);
+  return mesh;
+}
+
 // A number from 0 to 1, which is the same with every standard library.
 inline double draw(std::mt19937 &rng) { return rng() / 4294967296.0; }
 

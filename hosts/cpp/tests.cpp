@@ -1,6 +1,8 @@
 // Calls the built library as a printing application would.
 #include <cstdio>
 #include <cstdlib>
+#include <map>
+#include <thread>
 
 #include "meshmend.hpp"
 #include "shapes.hpp"
@@ -16,6 +18,18 @@ using meshmend::repair;
       std::exit(1);                                                   \
     }                                                                 \
   } while (false)
+
+// The spec's rule, counted plainly.
+static bool is_watertight(const Mesh &mesh) {
+  std::map<std::pair<uint32_t, uint32_t>, int> uses;
+  for (const auto &t : mesh.triangles) {
+    for (int side = 0; side < 3; side++) uses[{t[side], t[(side + 1) % 3]}]++;
+  }
+  for (const auto &[edge, count] : uses) {
+    if (count != 1 || edge.first == edge.second || !uses.count({edge.second, edge.first})) return false;
+  }
+  return !uses.empty();
+}
 
 static void a_sound_model_comes_back_as_it_was() {
   const Mesh mesh = ball({0, 0, 0}, 10, 20);
@@ -44,9 +58,66 @@ static void running_out_of_memory_is_an_exception() {
   EXPECT(repair(mesh).is_watertight);
 }
 
+static void a_bad_welding_distance_is_an_exception() {
+  try {
+    repair({}, {NAN, 0});
+    EXPECT(false);
+  } catch (const Error &error) {
+    EXPECT(error.kind == Error::bad_weld_distance);
+  }
+}
+
+static void a_damaged_hollow_stays_hollow(std::mt19937 &rng) {
+  Mesh hollow = ball({0, 0, 0}, 20, 24);
+  add(hollow, inside_out(ball({0, 0, 0}, 18, 24)));
+  const auto repaired = repair(damaged(hollow, {0.002, 0.5, 0.02}, rng));
+  EXPECT(repaired.is_watertight && is_watertight(repaired.mesh) && repaired.problems.empty());
+  EXPECT(std::abs(volume(repaired.mesh) / volume(hollow) - 1) < 0.01);
+}
+
+static void a_damaged_hinge_keeps_its_gap(std::mt19937 &rng) {
+  const auto repaired = repair(damaged(hinge(0.2), {0.02, 0.5, 0}, rng), {1.0, 0});
+  EXPECT(repaired.is_watertight && repaired.weld_distance == 1.0);
+  for (const auto &t : repaired.mesh.triangles) {
+    auto is_left = [&](int corner) { return repaired.mesh.vertices[t[corner]].x < 0; };
+    EXPECT(is_left(0) == is_left(1) && is_left(1) == is_left(2));
+  }
+}
+
+static void flip_a_bit(void *data, size_t size, std::mt19937 &rng) {
+  static_cast<unsigned char *>(data)[rng() % size] ^= 1 << rng() % 8;
+}
+
+static void corrupt_bytes_get_a_true_verdict(std::mt19937 &rng) {
+  Mesh mesh = damaged(ball({0, 0, 0}, 20, 6), {0.001 * (rng() % 2), 0.5, 0.05}, rng);
+  for (auto flips = rng() % 20; flips > 0; flips--) {
+    flip_a_bit(mesh.vertices.data(), mesh.vertices.size() * sizeof(Point), rng);
+    flip_a_bit(mesh.triangles.data(), mesh.triangles.size() * sizeof(meshmend::Triangle), rng);
+  }
+  const auto repaired = repair(mesh);
+  EXPECT(repaired.is_watertight == is_watertight(repaired.mesh));
+  EXPECT(repaired.is_watertight || !repaired.problems.empty());
+}
+
+static void threads_get_the_same_answer(std::mt19937 &rng) {
+  const Mesh mesh = damaged(ball({0, 0, 0}, 20, 60), {0.002, 0.5, 0.02}, rng);
+  const auto expected = repair(mesh);
+  std::vector<std::thread> threads;
+  for (int i = 0; i < 4; i++) {
+    threads.emplace_back([&] { EXPECT(repair(mesh).mesh.triangles == expected.mesh.triangles); });
+  }
+  for (auto &thread : threads) thread.join();
+}
+
 int main() {
+  std::mt19937 rng(1);
   a_sound_model_comes_back_as_it_was();
   the_report_reaches_the_caller();
   running_out_of_memory_is_an_exception();
+  a_bad_welding_distance_is_an_exception();
+  for (int i = 0; i < 20; i++) a_damaged_hollow_stays_hollow(rng);
+  for (int i = 0; i < 200; i++) a_damaged_hinge_keeps_its_gap(rng);
+  for (int i = 0; i < 2000; i++) corrupt_bytes_get_a_true_verdict(rng);
+  threads_get_the_same_answer(rng);
   std::puts("The C++ tests passed.");
 }
