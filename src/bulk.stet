@@ -20,7 +20,7 @@ pub data Bulk {
   form: Form,
   // This is negative if the shell faces inward. It counts each hole as capped.
   volume: F64,
-  // The diagonal of its bounding box. A shell can only be inside one whose size is greater.
+  // The diagonal of its bounding box. A closed shell can only hold one whose size is less.
   size: F64,
   // Its largest shadow as a share of its area: 0 if it's closed, a half for a bowl and 1 if it's
   // flat.

@@ -8,7 +8,10 @@ import ./surface { Surface }
 
 pub fn turn_shells(edit surface: Surface, max_steps: Int, edit report: Report) {
   bulks = bulk.of_each(surface)
-  var must_turn = List.filled(bulks.size, false)
+
+  // A piece of a broken wall can be smaller than what it encloses, and so be placed after it. Until
+  // then it's taken to be exposed.
+  var must_turn = bulks.map(measured => measured.form is :open and measured.volume < 0.0)
   for (shell, placement) in placements(surface, bulks, max_steps) {
     faces_inward = bulks[shell].volume < 0.0
     if bulks[shell].form is :one_sided { continue }
@@ -42,13 +45,13 @@ fn placements(surface: Surface, bulks: [Bulk], max_steps: Int) -> List<(Int, Pla
   order.sort_by(shell => -bulks[shell].size)
 
   largest = order.first() else return []
-  var placed: List<(Int, Placement)> = [(largest, :exposed)]
-  if order.size == 1 { return placed }
+  if bulks.size == 1 { return [(largest, :exposed)] }
 
   nested = Nesting(surface, bulks)
-  var allowed = Budget(max_steps)
-  for shell in order[1..] {
-    placed.push((shell, nested.placement(shell, edit allowed) catch _ { :entangled(largest) }))
+  var placed = List<(Int, Placement)>(), allowed = Budget(max_steps)
+  for shell in order {
+    fallback: Placement = if shell == largest { :exposed } else { :entangled(largest) }
+    placed.push((shell, nested.placement(shell, edit allowed) catch _ { fallback }))
   }
 
   placed

@@ -8,24 +8,23 @@ import ./geometry { Facet, Ray }
 import ./mesh { Point }
 import ./surface { Surface }
 
-// Where a shell lies among the larger ones. Each case holds a shell's number.
+// Where a shell lies among the others. Each case holds a shell's number.
 pub type Placement =
   // Some of it is outside them all.
   | exposed
   // It's inside closed shells, of which this is the innermost, and it touches nothing.
   | nested(Int)
-  // It's enclosed, but touches another shell or lies in one that leaks. This is the outermost.
+  // It's enclosed, but touches another shell or has leaks around it. This is the largest
+  // of the shells that enclose it.
   | entangled(Int)
 
-// One ray is cast along each of these. They're askew, so as to miss the edges of a regular model.
-const directions: List<Point> = [
+// A ray is cast each way along each of these, so a plane that passes a shell stops only half of
+// them. They're askew, so as to miss the edges of a regular model.
+const axes: List<Point> = [
   vec3(0.83, 0.41, 0.37),
-  vec3(-0.79, -0.47, -0.31),
   vec3(-0.29, 0.89, -0.43),
-  vec3(0.23, -0.97, 0.53),
   vec3(0.59, -0.19, -0.73),
-  vec3(-0.61, 0.17, 0.71),
-  vec3(0.13, 0.67, 0.91),
+  vec3(-0.31, -0.47, -0.91),
 ]
 
 // What it costs to test a face against a ray or another face.
@@ -36,7 +35,7 @@ pub type Nesting { surface: read Surface, bulks: [Bulk], shell_of_face: List<u32
 pub fn Nesting.new(surface: Surface, bulks: [Bulk]) -> Nesting {
   var items = List<Item>()
   for number, shell in surface.shells {
-    if not bulks[number].has_an_inside() { continue }
+    if bulks[number].form is :flat { continue }
     for face in shell.faces {
       items.push(Item { bounds: Bounds.of(surface.model.corner_points(face)), id: face })
     }
@@ -46,40 +45,48 @@ pub fn Nesting.new(surface: Surface, bulks: [Bulk]) -> Nesting {
 }
 
 pub fn Nesting.placement(self, shell: Int, edit budget: Budget) -> Placement fails Exhausted {
-  var votes = Map<Int, Int>(), rays = 0, sealed_rays = 0
+  var crossed = Set<Int>(), rays = 0, sealed_rays = 0, leaky_rays = 0, cupped_rays = 0
   faces = @surface.shells[shell].faces
-  for at, direction in directions {
-    [a, b, c] = @surface.model.corner_points(faces[at * faces.size / directions.size])
+  for at in 0..2 * axes.size {
+    [a, b, c] = @surface.model.corner_points(faces[at * faces.size / (2 * axes.size)])
+    direction = if at < axes.size { axes[at] } else { -axes[at - axes.size] }
     ray = Ray(a + (b - a) * 0.31 + (c - a) * 0.37, direction)
-    around = @shells_around(ray, @bulks[shell].size, edit budget) else continue
+    around = @shells_around(ray, shell, edit budget) else continue
     rays += 1
     if around.any(other => @is_closed(other)) { sealed_rays += 1 }
-    for other in around { votes.increment(other) }
+    if around.count(other => not @is_closed(other)) % 2 == 1 { leaky_rays += 1 }
+    if around.any(other => @could_cup(other, shell)) { cupped_rays += 1 }
+    crossed.extend(around)
   }
 
-  // A ray can leave a shell through a hole, so one that has holes is judged by most of the rays.
-  containers = votes.keys().filter(other => {
-    if @is_closed(other) { sealed_rays == rays } else { 2 * votes[other] > rays }
-  })
+  // A wall that leaks may be in many pieces, and lets some rays out. So its pieces are counted
+  // together, and most of the rays are enough. If it's one large piece, a quarter of them are.
+  outermost = crossed.keys().max_by(other => @bulks[other].size) else return :exposed
+  if 2 * leaky_rays > rays or 4 * cupped_rays >= rays { return :entangled(outermost) }
+  if sealed_rays < rays { return :exposed }
+  if @touches_another(shell, edit budget) { return :entangled(outermost) }
 
-  innermost = containers.min_by(other => @bulks[other].size) else return :exposed
-  outermost = containers.max_by(other => @bulks[other].size) else return :exposed
-  is_clear = @is_closed(innermost) and not @touches_another(shell, edit budget)
-  if is_clear { :nested(innermost) } else { :entangled(outermost) }
+  innermost = crossed.keys().filter(other => @is_closed(other)).min_by(other => @bulks[other].size)
+  :nested(innermost else panic("each ray crossed a closed shell"))
 }
 
 fn Nesting.is_closed(self, shell: Int) -> Bool { @bulks[shell].form is :closed }
 
-// Returns the shells larger than `size` that the ray crosses an odd number of times, or none if it
-// grazes one of them.
-fn Nesting.shells_around(self, ray: Ray, size: F64, edit budget: Budget) -> List<Int>? {
+fn Nesting.could_cup(self, outer: Int, inner: Int) -> Bool {
+  @bulks[outer].form is :open | :one_sided and @bulks[outer].size > @bulks[inner].size
+}
+
+// Returns the shells that could help to enclose this one, and that the ray crosses an odd number of
+// times. Returns none if it grazes one of them.
+fn Nesting.shells_around(self, ray: Ray, inner: Int, edit budget: Budget) -> List<Int>? {
   var around = Set<Int>(), is_grazing = false, tested = 0
   @faces.search(
     edit budget,
     bounds => ray.may_hit(bounds),
     face => {
       shell: Int = @shell_of_face[face]
-      if @bulks[shell].size <= size { return true }
+      is_too_small = @is_closed(shell) and @bulks[shell].size <= @bulks[inner].size
+      if shell == inner or is_too_small { return true }
 
       tested += 1
       facet = Facet.of(@surface.model.corner_points(face)) else return true
@@ -106,7 +113,9 @@ fn Nesting.touches_another(self, shell: Int, edit budget: Budget) -> Bool {
       edit budget,
       bounds => bounds.overlaps(reach),
       other => {
-        if @shell_of_face[other] == shell { return true }
+        other_shell = @shell_of_face[other]
+        if other_shell == shell or not @bulks[other_shell].has_an_inside() { return true }
+
         facet = Facet.of(@surface.model.corner_points(other)) else return true
         is_touching = own.touches(facet)
         not is_touching

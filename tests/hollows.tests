@@ -63,3 +63,26 @@ test "a hollow stays hollow when the budget runs out" {
   (shape, report) = turned(each(hollow_cube(), hollow_cube().inside_out()), 0)
   expect shape == hollow_cube() and report.problems == [:unsure_if_hollow(12)]
 }
+
+test "a hollow stays hollow when the wall around it has fallen to pieces" {
+  var rng = random.new(1)
+  shattered = cube(0, 10).cracked(0.3, edit rng).plus(cube(2, 8).inside_out())
+  repaired = shattered.repaired()
+  expect repaired.changes.is_empty() and repaired.problems.has(:unsure_if_hollow(12))
+}
+
+test "a hollow stays hollow when the wall around it has snapped in two" {
+  halves = block(at(0, 0, 0), at(4.9, 10, 10))
+    .plus(block(at(5.1, 0, 0), at(10, 10, 10)))
+    .without(number => number is 2 | 3 | 12 | 13)
+  snapped = halves.plus(cube(0.5, 9.5).inside_out())
+  repaired = each(snapped, snapped.inside_out()).repaired()
+  expect repaired.triangles == snapped.triangles and repaired.problems.has(:unsure_if_hollow(20))
+}
+
+test "a part that stands over a sheet is still turned outward" {
+  ground = cube(-1000, 1000).without(number => number / 2 != 4).moved(p => at(p.x, p.y, -1))
+  repaired = cube(0, 10).inside_out().plus(ground).repaired()
+  expect repaired.changes.count(change => change is :flipped_triangle(_)) == 12
+  expect repaired.problems == [:open_sheet(12)]
+}
