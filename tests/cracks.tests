@@ -1,5 +1,7 @@
 import random
 import /meshmend { Options }
+import /src/report { Report }
+import /src/weld
 import ./shapes { Shape, at, circle, cube, is_solid, torus, wall }
 
 test "a model that's cracked along every edge is welded whole" (seed: u32) {
@@ -38,4 +40,19 @@ test "the sides of a sharp blade are welded" {
 test "a welding distance that's no distance is refused" {
   options = Options { weld_distance: each(-1.0, F64.nan(), F64.infinity()) }
   expect meshmend.repair([], [], options) fails :bad_weld_distance
+}
+
+test "welding says so if it gives up" {
+  var rng = random.new(1), report = Report {}
+  welded = weld.weld(cube(0, 10).cracked(0.001, edit rng).model(), 0.001, 100, edit report)
+  expect report.problems == [:welding_gave_up] and welded.faces.size == 12
+}
+
+test "a closed model with an edge of no length stays closed" (seed: u32) {
+  var rng = random.new(seed), shape = torus(10, 3, 6)
+  [from, to, _] = shape.triangles[rng.below(72)]
+  shape.vertices[from] = shape.vertices[to]
+
+  repaired = each(shape, shape.soup()).repaired()
+  expect is_solid(repaired, shape.volume()) and repaired.triangles.size == 70
 }

@@ -102,3 +102,11 @@ test "a long, wavy rim is capped" {
   wavy = wall(circle(10, 600), 0, 10).moved(p => at(p.x, p.y, p.z + (p.x / 2).sin()))
   expect is_solid(wavy.repaired(), 3141, tolerance: 100)
 }
+
+test "a long rim that keeps crossing itself is left open" {
+  var rng = random.new(1)
+  scribble = List.filled_by(1000, _ => (100.0 * rng.float(), 100.0 * rng.float()))
+  repaired = wall(scribble, 0, 1).repaired(weld_distance: 0.0)
+  expect repaired.problems.size == 2
+  expect repaired.problems.all(problem => problem is :hole(hole) and hole.reason is :tangled)
+}
