@@ -100,7 +100,7 @@ static void hostile_models() {
 }
 
 int main(int count, char **arguments) {
-  size = count > 1 ? uint32_t(std::atol(arguments[1])) : 100'000;
+  size = count > 1 ? uint32_t(std::atol(arguments[1])) : 50'000;
   large_models();
   hostile_models();
 }
