@@ -29,7 +29,7 @@ pub type Borders {
 }
 
 // A match stands out from a piece's own cracks if it's more than this many times as wide.
-const stands_out = 4.0
+pub const stands_out = 4.0
 
 // `pending` is the matches that may yet be welded.
 pub fn Borders.new(stitched: Seams, pending: [Match]) -> Borders {

@@ -6,7 +6,7 @@ import ./budget { Budget, Exhausted }
 import ./geometry { Facet }
 import ./half_edges { end, face_of, rise, start }
 import ./holes { Plan }
-import ./mesh { Model, Point, Triangle }
+import ./mesh { Model, Point, Triangle, area_vector_of_loop }
 import ./surface { Surface }
 
 // A face of the model, or of a patch that's planned.
@@ -126,8 +126,14 @@ fn Scene.cuts_a_new_shell(
 // Returns a larger hole whose patch this one's rim lies in, with the walls of both leading away on
 // the same side. They're then the two edges of one missing ring, such as the end of a pipe.
 fn Scene.ring_around(self, inner: Int, plan: Plan, edit allowed: Budget) -> Int? {
+  // A slit is no bore.
+  points = plan.rim.points(@model)
+  if area_vector_of_loop(points).length() <= @outlines[inner].tolerance * @outlines[inner].size {
+    return none
+  }
+
   var around: Int? = none
-  for point in plan.rim.points(@model) {
+  for point in points {
     outer = try @patch_under(point, inner, edit allowed)
     if around is some(earlier) and earlier != outer { return none }
     around = outer

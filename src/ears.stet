@@ -4,7 +4,7 @@
 import vectors
 import ./box_tree { Bounds, BoxTree, Item }
 import ./budget { Budget, Exhausted }
-import ./mesh { Point, Triangle, area_vector_of }
+import ./mesh { Point, Triangle, area_vector_of, area_vector_of_loop }
 import ./triangulate { Joined, Post, pair }
 
 // A loop this short is spanned whole.
@@ -36,10 +36,7 @@ type Outline { corners: List<Corner> }
 
 fn Outline.new(posts: [Post]) -> Outline {
   origin = posts[0].point
-  var facing = Point.zero()
-  for at in 2..posts.size {
-    facing += area_vector_of([origin, posts[at - 1].point, posts[at].point])
-  }
+  facing = area_vector_of_loop(posts.map(post => post.point))
 
   // A loop that faces nowhere gets a shadow with no size, and so has no ears.
   across = facing.unit_perpendicular() else Point.zero()

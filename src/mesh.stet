@@ -67,3 +67,13 @@ pub fn Model.area_vector(self, face: Int) -> Point { area_vector_of(@corner_poin
 pub fn area_vector_of(corners: [Point; 3]) -> Point {
   (corners[1] - corners[0]).cross(corners[2] - corners[0]) / 2
 }
+
+// The same for any surface that spans a loop.
+pub fn area_vector_of_loop(points: [Point]) -> Point {
+  var total = Point.zero()
+  for at in 2..points.size {
+    total += area_vector_of([points[0], points[at - 1], points[at]])
+  }
+
+  total
+}

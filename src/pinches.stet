@@ -14,7 +14,9 @@ pub fn weld(edit stitched: Seams, edit budget: Budget) fails Exhausted {
   tree = stitched.open_fans()
   var nearby = List<Int>()
   for item in tree.items {
-    near = item.bounds.widened(matches.reach(stitched, item.id))
+    // Vertices that are farther apart than the piece's own cracks are the corners of a thin hole.
+    noise = borders.stands_out * traced.all[traced.border_at(item.id)].usual_crack
+    near = item.bounds.widened(min(matches.reach(stitched, item.id), noise))
     nearby.clear()
     tree.search(
       edit budget,

@@ -24,23 +24,18 @@ pub fn drop_all(
   bulks = bulk.of_each(surface)
   if not bulks.any(is_patch) { return surface }
 
-  var is_solid = List.filled(surface.model.points.size, false), solid_points = List<Item>()
-  for number, shell in surface.shells {
-    if is_patch(bulks[number]) or not bulks[number].has_an_inside() { continue }
-    for face in shell.faces {
-      for corner in surface.model.faces[face].corners { is_solid[corner] = true }
-    }
-  }
-
-  for id, point in surface.model.points {
-    if is_solid[id] { solid_points.push(Item { bounds: Bounds.of([point]), id }) }
-  }
+  // A sheet may lie on a curved patch, but two curved patches mustn't each count as lying on the
+  // other.
+  under_sheets = points_of(surface, shell => bulks[shell].has_an_inside())
+  under_patches =
+    points_of(surface, shell => bulks[shell].has_an_inside() and not is_patch(bulks[shell]))
 
   // If the budget runs out, the rest are kept, to be closed or reported as any other shell is.
-  tree = BoxTree(solid_points)
   var is_scrap = List.filled(surface.model.faces.size, false), allowed = Budget(max_steps)
   for number, shell in surface.shells {
     if not is_patch(bulks[number]) { continue }
+
+    tree = if bulks[number].form is :sheet { under_sheets } else { under_patches }
     if (lies_on(tree, surface, shell, distance, edit allowed) catch _ { false }) {
       for face in shell.faces { is_scrap[face] = true }
     }
@@ -51,6 +46,23 @@ pub fn drop_all(
   var model = take surface.model
   model.drop_faces(is_scrap, :scrap, edit report)
   Surface(model)
+}
+
+// Returns a tree of the vertices of the shells that `is_wanted` picks by number.
+fn points_of(surface: Surface, is_wanted: fn(Int) -> Bool) -> BoxTree {
+  var is_used = List.filled(surface.model.points.size, false), items = List<Item>()
+  for number, shell in surface.shells {
+    if not is_wanted(number) { continue }
+    for face in shell.faces {
+      for corner in surface.model.faces[face].corners { is_used[corner] = true }
+    }
+  }
+
+  for id, point in surface.model.points {
+    if is_used[id] { items.push(Item { bounds: Bounds.of([point]), id }) }
+  }
+
+  BoxTree(items)
 }
 
 // Whether each of a shell's vertices is near one of the tree's points.

@@ -32,7 +32,8 @@ pub type Seams {
   // The corners of each fan, as a circular list.
   next_in_fan: List<u32>,
   fan_sizes: List<u32>,
-  pieces: UnionFind,
+  // The sets of faces' sides that seams hold together. Face f has a front, 2f, and a back, 2f + 1.
+  sides: UnionFind,
   // Each seam's width is added to the total of one of its faces.
   seam_widths: List<F64>,
 }
@@ -50,7 +51,7 @@ pub fn Seams.new(take model: Model, max_move: F64) -> Seams {
     fans: List.filled_by(corners, corner => u32(corner)),
     next_in_fan: List.filled_by(corners, corner => u32(corner)),
     fan_sizes: List.filled(corners, u32(1)),
-    pieces: UnionFind(),
+    sides: UnionFind(),
     seam_widths: List.filled(corners / 3, 0.0),
   }
 }
@@ -87,7 +88,9 @@ pub fn Piece.usual_crack(self) -> F64 {
 }
 
 pub fn Seams.piece_of_each_face(self) -> List<Piece> {
-  labels = @pieces.labels(@model.faces.size)
+  of_side = @sides.labels(2 * @model.faces.size)
+  labels =
+    List.filled_by(@model.faces.size, face => min(of_side[2 * face], of_side[2 * face + 1]) / 2)
   var measured = List.filled(labels.size, Piece {})
   for face, label in labels {
     edit piece = measured[label]
@@ -100,7 +103,8 @@ pub fn Seams.piece_of_each_face(self) -> List<Piece> {
 }
 
 // Stitches two open edges so that the given ends meet. Returns false, and changes nothing, if that
-// would collapse a face or move a corner too far.
+// would collapse a face, move a corner too far, bring a third face onto an edge, or put a half
+// twist in the surface to close a crack.
 pub fn Seams.stitch(edit self, one: Int, other: Int, edit budget: Budget) -> ignorable Bool
     fails Exhausted {
   require @is_open[edge_of(one)] and @is_open[edge_of(other)]
@@ -110,6 +114,22 @@ pub fn Seams.stitch(edit self, one: Int, other: Int, edit budget: Budget) -> ign
     if not @can_merge(corner_of(a), corner_of(b), edit budget) { return false }
   }
 
+  // If a start meets a finish, the faces agree, and the front of one leads to the front of the
+  // other.
+  face = face_of(edge_of(one))
+  (front, beyond) = (2 * face, 2 * face_of(edge_of(other)) + Int(one % 2 == other % 2))
+
+  // Edges that are exactly together are joined as they were given, for better or worse.
+  width = @width_between(one, other)
+  if width > 0.0 {
+    if @sides.find(front) != @sides.find(beyond) and @sides.find(front) == @sides.find(beyond ^ 1) {
+      return false
+    }
+
+    (near, far) = (@fans_at(one, other), @fans_at(far_end(one), far_end(other)))
+    if @would_crowd(near, far, edit budget) or @would_crowd(far, near, edit budget) { return false }
+  }
+
   for (a, b) in meetings {
     @merge(corner_of(a), corner_of(b))
     (past_a, past_b) = (@across[a], @across[b])
@@ -117,9 +137,9 @@ pub fn Seams.stitch(edit self, one: Int, other: Int, edit budget: Budget) -> ign
     @across[past_b] = past_a
   }
 
-  face = face_of(edge_of(one))
-  _ = @pieces.union(face, face_of(edge_of(other)))
-  @seam_widths[face] += @width_between(one, other)
+  _ = @sides.union(front, beyond)
+  _ = @sides.union(front ^ 1, beyond ^ 1)
+  @seam_widths[face] += width
   @is_open[edge_of(one)] = false
   @is_open[edge_of(other)] = false
   true
@@ -128,9 +148,53 @@ pub fn Seams.stitch(edit self, one: Int, other: Int, edit budget: Budget) -> ign
 // Welds the vertices at two ends without stitching their edges, if `stitch` would allow that. It
 // leaves a fan with more than two open ends, so no stitching may follow.
 pub fn Seams.pinch(edit self, one: Int, other: Int, edit budget: Budget) fails Exhausted {
-  if @can_merge(corner_of(one), corner_of(other), edit budget) {
+  fans = @fans_at(one, other)
+  if @can_merge(corner_of(one), corner_of(other), edit budget)
+      and not @would_crowd(fans, fans, edit budget) {
     @merge(corner_of(one), corner_of(other))
   }
+}
+
+fn Seams.fans_at(self, one: Int, other: Int) -> (Int, Int) {
+  @staying_and_moving(corner_of(one), corner_of(other))
+}
+
+// Whether merging two fans would give some edge a third face, as it can among slivers that are
+// narrower than the welding distance. `also` is two more that are merged at the same time.
+fn Seams.would_crowd(self, merged: (Int, Int), also: (Int, Int), edit budget: Budget) -> Bool {
+  (staying, moving) = merged
+  if staying == moving { return false }
+
+  var corner = moving
+  for _ in 0..@fan_sizes[moving] {
+    for neighbor in [Int(@fans[next(corner)]), Int(@fans[previous(corner)])] {
+      ends = if neighbor == also.0 or neighbor == also.1 { also } else { (neighbor, neighbor) }
+      var faces = 0
+      for fan in [staying, moving] {
+        faces += @faces_between(fan, ends.0, edit budget)
+        if ends.1 != ends.0 { faces += @faces_between(fan, ends.1, edit budget) }
+      }
+
+      if faces > 2 { return true }
+    }
+
+    corner = @next_in_fan[corner]
+  }
+
+  false
+}
+
+fn Seams.faces_between(self, one: Int, other: Int, edit budget: Budget) -> Int {
+  (smaller, larger) = if @fan_sizes[one] <= @fan_sizes[other] { (one, other) } else { (other, one) }
+  budget.spend(@fan_sizes[smaller])
+
+  var corner = smaller, faces = 0
+  for _ in 0..@fan_sizes[smaller] {
+    if @fans[next(corner)] == larger or @fans[previous(corner)] == larger { faces += 1 }
+    corner = @next_in_fan[corner]
+  }
+
+  faces
 }
 
 // Returns the fan that stays where it is, and then the one that moves to it. Moving the smaller

@@ -56,3 +56,26 @@ test "a closed model with an edge of no length stays closed" (seed: u32) {
   repaired = each(shape, shape.soup()).repaired()
   expect is_solid(repaired, shape.volume()) and repaired.triangles.size == 70
 }
+
+// A spindle of 400 needles, each far narrower than the welding distance.
+fn spindle() -> Shape {
+  var shape = Shape { vertices: [at(0, 0, 10), at(0, 0, -10)], triangles: [] }
+  for step, (x, y) in circle(0.1, 200) {
+    shape.vertices.push(at(x, y, 0))
+    (here, there) = (u32(2 + step), u32(2 + (step + 1) % 200))
+    shape.triangles.extend([[here, there, 0], [there, here, 1]])
+  }
+
+  shape
+}
+
+test "holes between slivers are closed without crowding an edge" (seed: u32) {
+  var rng = random.new(seed)
+  repaired = spindle().without(_ => rng.chance(0.05)).soup().repaired(weld_distance: 0.02)
+  expect repaired.is_watertight
+}
+
+test "a sliver between two curved pieces is dropped, and a slit isn't taken for a bore" {
+  var rng = random.new(each(14, 2576415205))
+  expect spindle().without(_ => rng.chance(0.05)).soup().repaired(weld_distance: 0.02).is_watertight
+}
