@@ -12,8 +12,10 @@ pub data Match { one: u32, other: u32, width: F64 }
 // A match is clear if each edge's next best is more than this many times as wide.
 pub const clear_lead = 3.0
 
-// An edge with more neighbors than this is in a heap of them, and is given no matches.
+// If an edge has more neighbors than this, as in a fan of slivers, it's searched for again with the
+// next share of its reach. If it's in a heap even then, it's given no matches.
 pub const max_neighbors = 64
+const search_shares = [1.0, 0.1, 0.01]
 
 // Returns the match in which these ends meet, if the edges are near enough to be welded. That's
 // also limited by their length, so that a generous welding distance doesn't blur fine detail.
@@ -40,26 +42,45 @@ pub fn of_each_edge(stitched: Seams, edit budget: Budget, visit: fn([Match])) fa
   tree = BoxTree(middles)
   var found = List<Match>()
   for item in tree.items {
-    near = item.bounds.widened(reach(stitched, 2 * item.id))
-    var neighbors = 0
-    found.clear()
-    tree.search(
-      edit budget,
-      bounds => bounds.overlaps(near),
-      other => {
-        if half_edges.face_of(other) == half_edges.face_of(item.id) { return true }
-        matched = between(stitched, 2 * item.id, 2 * other)
-          else between(stitched, 2 * item.id, 2 * other + 1)
-        if matched is some(one_more) { found.push(one_more) }
-        neighbors += 1
-        neighbors <= max_neighbors
-      },
-      visit_steps: 32,
-    )
-
-    found.sort_by(each_one => each_one.width)
-    if neighbors <= max_neighbors { visit(found) }
+    for share in search_shares {
+      radius = share * reach(stitched, 2 * item.id)
+      if collect(stitched, tree, item, radius, edit found, edit budget) {
+        found.sort_by(each_one => each_one.width)
+        visit(found)
+        break
+      }
+    }
   }
+}
+
+// Puts an edge's matches within the radius in `found`. Returns false if there are too many to try.
+fn collect(
+  stitched: Seams,
+  tree: BoxTree,
+  edge: Item,
+  radius: F64,
+  edit found: List<Match>,
+  edit budget: Budget,
+) -> Bool {
+  near = edge.bounds.widened(radius)
+  var neighbors = 0
+  found.clear()
+  tree.search(
+    edit budget,
+    bounds => bounds.overlaps(near),
+    other => {
+      if half_edges.face_of(other) == half_edges.face_of(edge.id) { return true }
+
+      matched =
+        between(stitched, 2 * edge.id, 2 * other) else between(stitched, 2 * edge.id, 2 * other + 1)
+      if matched is some(one_more) and one_more.width <= radius { found.push(one_more) }
+      neighbors += 1
+      neighbors <= max_neighbors
+    },
+    visit_steps: 32,
+  )
+
+  neighbors <= max_neighbors
 }
 
 // Two edges that are each other's best match, and the width of the next best that either has.

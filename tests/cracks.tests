@@ -79,3 +79,9 @@ test "a sliver between two curved pieces is dropped, and a slit isn't taken for 
   var rng = random.new(each(14, 2576415205))
   expect spindle().without(_ => rng.chance(0.05)).soup().repaired(weld_distance: 0.02).is_watertight
 }
+
+test "cracks are welded in a fan of slivers, with hundreds of edges in reach" {
+  var rng = random.new(1)
+  repaired = spindle().cracked(0.0002, edit rng).repaired(weld_distance: 0.2)
+  expect repaired.is_watertight and repaired.vertices.size == 202 and repaired.triangles.size == 400
+}
