@@ -5,9 +5,12 @@
   that was turned inside out, or a solid part that was buried on purpose. The spec protects hollows,
   so it's made a hollow, and its flipped triangles are in the report.
 - **When is a gap a crack?** Two open ends that match edge for edge, with no wall left between them,
-  look the same whether they're a snapped bar or a hinge that lost both of its facing walls. They're
-  welded if they're within the welding distance, which by default is finer than a printer can leave
-  open.
+  could be a snapped bar or a hinge that has lost both of its facing walls. They're welded if the gap
+  is within the default welding distance, which is finer than a printer can leave open. Otherwise each
+  is capped, even if the caller allows a wider weld. The exception is a piece that's shallower than a
+  bowl, which is taken for a patch of surface and is welded.
+- **What if a hinge's own cracks are as wide as its gap?** Then they can't be told from it. Rule 3 is
+  meant for cracks up to a fifth of the gap. Parts that touch have no gap, and may be joined.
 
 ## Rules that must always hold
 1. A mesh is called watertight only if every edge joins exactly two faces that agree about which
@@ -18,3 +21,23 @@
 5. Every change is in the report, and a mesh that isn't watertight comes with a reason.
 6. No corner of the model moves farther than the welding distance.
 7. A sound model comes back exactly as it was.
+
+## Other rules
+- Only open edges are welded, so a closed part is never joined to anything.
+- A welded vertex takes the place of one of the caller's. Nothing is averaged or smoothed.
+- An edge isn't welded across more than a quarter of its length, whatever the welding distance is.
+- Slivers that are no wider than the cracks between them may be left unmended, and reported.
+- Parts that only touch at a vertex or along an edge each get their own copies of the vertices.
+- Kept vertices and triangles stay in order, and new ones come after them. A cut triangle's pieces
+  take its place.
+- A patch adds no vertices, so it's flat across a hole in a curved surface.
+- A hole is left open if its patch would cut a surface that its rim doesn't already cut.
+- A missing flat ring, such as the end of a pipe, is reported and not patched. A missing sloped ring
+  isn't recognized, so its two edges are treated as two holes.
+- A nearly flat open sheet is kept and reported. It's dropped only if each of its vertices is at one
+  of a solid's, within the welding distance.
+- If holes cut a model into pieces that touch only at vertices, each piece is closed by itself.
+- A shell that's partly outside the others is a solid. One that's buried but touches another, or
+  that has a leaking wall around it, keeps its facing relative to that wall, and is reported.
+- Each stage gives up after a number of steps in proportion to the triangles, and says so. The same
+  model always gets the same repair.
