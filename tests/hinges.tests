@@ -87,3 +87,17 @@ test "two rings with holes across a gap stay apart" (seed: u32) {
   holed = pair.without(number => number % 12 / 2 == 4 and rng.chance(0.3))
   expect has_a_gap_at_zero(holed.cracked(0.02, edit rng).repaired(weld_distance: 0.5))
 }
+
+test "two ends with no wall left are welded across a hairline, and otherwise capped" {
+  (gap, parts) = each((0.001, 1), (0.2, 2))
+  ends = hinge(gap).without(number => number is 2 | 3 | 12 | 13)
+  repaired = ends.repaired(weld_distance: each(none, 1.0))
+  expect is_solid(repaired, 2000.0 - 100.0 * gap, tolerance: 0.2)
+  expect shape_of(repaired).solid_parts() == parts
+}
+
+test "two thin leaves with no wall left are joined only by a weld that's wider than their gap" {
+  leaves = hinge(0.2, 100, 100).without(number => number is 2 | 3 | 12 | 13)
+  expect has_a_gap_at_zero(leaves.repaired())
+  expect shape_of(leaves.repaired(weld_distance: 1.0)).solid_parts() == 1
+}
