@@ -1,7 +1,8 @@
 // Shells that run through several parts.
 
+import random
 import /src/outcome { Repaired }
-import ./shapes { Shape, at, block, is_solid, shape_of }
+import ./shapes { Brick, Shape, at, block, bricks, is_solid, shape_of }
 
 // Two boxes along x, from 0 to `left_end` and from `right_start` to 40.
 fn walls(left_end: F64, right_start: F64) -> Shape {
@@ -37,4 +38,79 @@ test "a shell that's out in the open between two parts is a solid" {
   expect is_solid(repaired, 5096)
   expect repaired.changes.size == 12
   expect repaired.changes.all(change => change is :flipped_triangle(24..=35))
+}
+
+// Between each two neighboring planes of the bricks along an axis, and beyond them all.
+fn slab_middles(all: [Brick], axis: Int) -> List<F64> {
+  var planes = all.map(brick => brick.low[axis]) + all.map(brick => brick.high[axis]) + [-9.0, 99.0]
+  planes.sort_by(plane => plane)
+  planes.dedup()
+  List.filled_by(planes.size - 1, slab => (planes[slab] + planes[slab + 1]) / 2)
+}
+
+fn Brick.has(self, point: [F64; 3]) -> Bool {
+  [0, 1, 2].all(axis => @low[axis] < point[axis] < @high[axis])
+}
+
+// Returns the least number of sides, from 0 to 2, on which the parts cover a spot of the shell. The
+// bricks' planes divide space into cells that are wholly covered or not, and this visits them all.
+fn fewest_covered_sides(shell: Brick, parts: [Brick]) -> Int {
+  middles = [0, 1, 2].map(axis => slab_middles(parts + [shell], axis))
+  var fewest = 2
+  for axis in 0..3 {
+    (across, up) = ((axis + 1) % 3, (axis + 2) % 3)
+    for plane in [shell.low[axis], shell.high[axis]] {
+      for u in middles[across].filter(u => shell.low[across] < u < shell.high[across]) {
+        for v in middles[up].filter(v => shell.low[up] < v < shell.high[up]) {
+          covered = [-1e-3, 1e-3].count(step => {
+            var point = [plane + step; 3]
+            point[across] = u
+            point[up] = v
+            parts.any(part => part.has(point))
+          })
+
+          fewest = min(fewest, covered)
+        }
+      }
+    }
+  }
+
+  fewest
+}
+
+fn expect_cover_decides(seed: u32) {
+  var rng = random.new(seed), parts = bricks(rng.below(16), edit rng)
+  for edit part in parts {
+    if rng.chance(0.3) { part.low[rng.below(3)] -= 1.0 }
+    if rng.chance(0.1) { part.high[rng.below(3)] -= [0.01, 1.0][rng.below(2)] }
+  }
+
+  var shell = Brick { low: [0.0; 3], high: [0.0; 3] }
+  for axis in 0..3 {
+    shell.low[axis] = [0.5, 1.5, 3.0, 4.5][rng.below(4)]
+    shell.high[axis] = [6.0, 7.5, 10.5, 11.5][rng.below(4)]
+  }
+
+  // An outward shell that's in one part, and touches none, would be made a hollow.
+  may_be_nested = parts.any(part => part.has(shell.low) and part.has(shell.high))
+  is_hollow = may_be_nested or rng.chance(0.7)
+  var design = shell.shape().flipped(_ => is_hollow)
+  for part in parts { design = design.plus(part.shape()) }
+  if rng.chance(0.5) { design = design.askew(edit rng) }
+
+  is_reversed = rng.chance(0.5)
+  repaired = design.flipped(_ => is_reversed).repaired()
+  expect repaired.is_watertight
+
+  // A shell that's only covered on one side somewhere is flush with the parts, and may be either.
+  sides = fewest_covered_sides(shell, parts)
+  if sides == 0 { expect repaired.triangles[..12] == shell.shape().triangles }
+  if sides == 2 {
+    expect repaired.triangles == design.triangles
+    expect may_be_nested or repaired.problems.has(:unsure_if_hollow(0))
+  }
+}
+
+test "a shell is buried just when the parts cover it, however they meet" (seed: u32) {
+  expect_cover_decides(seed)
 }

@@ -38,6 +38,28 @@ pub fn block(low: Point, high: Point) -> Shape {
 
 pub fn cube(low: F64, high: F64) -> Shape { block(at(low, low, low), at(high, high, high)) }
 
+pub data Brick { low: [F64; 3], high: [F64; 3] }
+
+pub fn Brick.shape(self) -> Shape {
+  block(at(@low[0], @low[1], @low[2]), at(@high[0], @high[1], @high[2]))
+}
+
+// Cuts the cube from 0 to 12 into bricks whose sides are multiples of 3.
+pub fn bricks(cuts: Int, edit rng: Rng) -> List<Brick> {
+  var pieces: List<Brick> = [Brick { low: [0.0; 3], high: [12.0; 3] }]
+  for _ in 0..cuts {
+    (chosen, axis, cut) = (rng.below(pieces.size), rng.below(3), F64(3 * rng.between(1, 3)))
+    var upper = pieces[chosen]
+    if not (upper.low[axis] < cut < upper.high[axis]) { continue }
+
+    upper.low[axis] = cut
+    pieces[chosen].high[axis] = cut
+    pieces.push(upper)
+  }
+
+  pieces
+}
+
 pub fn Shape.add_quad(edit self, a: Int, b: Int, c: Int, d: Int) {
   @triangles.push([u32(a), u32(b), u32(c)])
   @triangles.push([u32(a), u32(c), u32(d)])
@@ -154,6 +176,16 @@ pub fn Shape.without(self, is_chosen: fn(Int) -> Bool) -> Shape {
 
 pub fn Shape.moved(self, to: fn(Point) -> Point) -> Shape {
   Shape { vertices: @vertices.map(to), triangles: @triangles }
+}
+
+// Turns it about a random axis, and rounds it to 32-bit floats as a file would.
+pub fn Shape.askew(self, edit rng: Rng) -> Shape {
+  axis = at(rng.normal(), rng.normal(), rng.normal()).normalize_or_zero()
+  angle = tau * rng.float()
+  @moved(point => {
+    along = axis * axis.dot(point)
+    (along + (point - along) * angle.cos() + axis.cross(point) * angle.sin()).to_f32().to_f64()
+  })
 }
 
 // Gives each triangle three vertices of its own, as an STL file does.
