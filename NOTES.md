@@ -3,7 +3,7 @@
 ## Rules that must always hold
 1. A mesh is called watertight only if every edge joins exactly two faces that agree about which
    side is out.
-2. A sealed hollow stays hollow.
+2. A sealed hollow stays hollow, however many parts make up the wall around it.
 3. The halves of a hinge are never joined across their gap, by a weld or by a patch, within the
    limits that README.md gives.
 4. No input crashes or hangs the application.
@@ -26,7 +26,13 @@
 - A nearly flat open sheet is kept and reported. It's dropped only if each of its vertices is at one
   of a solid's, within the welding distance.
 - If holes cut a model into pieces that touch only at vertices, each piece is closed by itself.
-- A shell that's partly outside the others is a solid. One that's buried but touches another, or
-  that has a leaking wall around it, keeps its facing relative to that wall, and is reported.
+- A shell that has a leaking wall around it keeps its facing relative to that wall, and is reported.
+- A shell whose tip just pokes out of a larger one is a solid, but may be reported as unsure.
+- A shell that's flush with the outside of one larger part counts as buried. One that takes several
+  parts to cover has to be covered on both sides.
+- If only some of those parts are inside out, a shell that faces inward is left so, and one that
+  faces outward is turned if at least half of the parts that were sampled are.
+- A gap between parts doesn't uncover a shell if 32-bit rounding or the model's own cracks could
+  have made it.
 - Each stage gives up after a number of steps in proportion to the triangles, and says so. The same
   model always gets the same repair.

@@ -1,7 +1,7 @@
 // Limits the searches that a hostile model could make quadratic. It counts steps and not seconds,
 // so a model gets the same repair on every machine.
 
-pub type Budget { steps_left: Int }
+pub type Budget { pub readonly steps_left: Int }
 pub data Exhausted {}
 
 // A step takes about ten nanoseconds. Ordinary models need a small part of this.

@@ -29,6 +29,9 @@ pub data Bulk {
 
 pub fn Bulk.has_an_inside(self) -> Bool { @form is :closed | :open | :one_sided }
 
+// Whether it has an inside, but may leak.
+pub fn Bulk.is_cup(self) -> Bool { @form is :open | :one_sided }
+
 // A shell with holes is a sheet if it's at least this open.
 pub const sheet_openness = 0.95
 

@@ -2,31 +2,18 @@
 
 import ./budget { Budget }
 import ./bulk { Bulk }
+import ./cover { Cover }
 import ./nesting { Nesting, Placement }
 import ./report { Report }
 import ./surface { Surface }
+import ./weld
 
 pub fn turn_shells(edit surface: Surface, max_steps: Int, edit report: Report) {
   bulks = bulk.of_each(surface)
-
-  // A piece of a broken wall can be smaller than what it encloses, and so be placed after it. Until
-  // then it's taken to be exposed.
-  var must_turn = bulks.map(measured => measured.form is :open and measured.volume < 0.0)
-  for (shell, placement) in placements(surface, bulks, max_steps) {
-    faces_inward = bulks[shell].volume < 0.0
-    if bulks[shell].form is :one_sided { continue }
-
-    must_turn[shell] = match placement {
-      :exposed => faces_inward
-      // What's inside a solid is a hollow, and what's inside a hollow is a solid.
-      :nested(parent) => faces_inward == ((bulks[parent].volume < 0.0) != must_turn[parent])
-      // It could be either, so it goes on being what it was to the shell around it.
-      :entangled(outer) => must_turn[outer]
-    }
-
-    if placement is :entangled(_) {
-      report.problems.push(:unsure_if_hollow(surface.shells[shell].faces[0]))
-    }
+  must_turn = if bulks.size > 1 and bulks.any(measured => measured.has_an_inside()) {
+    decide(Nesting(surface, bulks), max_steps, edit report)
+  } else {
+    bulks.map(would_turn_if_exposed)
   }
 
   for shell, measured in bulks {
@@ -37,21 +24,84 @@ pub fn turn_shells(edit surface: Surface, max_steps: Int, edit report: Report) {
   }
 }
 
-// Places each shell that has an inside, largest first. Any that the budget doesn't reach count as
-// entangled with the largest.
-fn placements(surface: Surface, bulks: [Bulk], max_steps: Int) -> List<(Int, Placement)> {
+fn would_turn_if_exposed(measured: Bulk) -> Bool {
+  measured.form is :open | :closed and measured.volume < 0.0
+}
+
+// Returns whether to turn each shell.
+fn decide(nested: Nesting, max_steps: Int, edit report: Report) -> List<Bool> {
+  bulks = nested.bulks
   var order = List.filled_by(bulks.size, shell => shell)
   order.retain(shell => bulks[shell].has_an_inside())
   order.sort_by(shell => -bulks[shell].size)
 
-  largest = order.first() else return []
-  if bulks.size == 1 { return [(largest, :exposed)] }
+  widest_move = weld.widest_move(nested.surface.model, report)
+  placed = placements(nested, order, widest_move, max_steps)
 
-  nested = Nesting(surface, bulks)
-  var placed = List<(Int, Placement)>(), allowed = Budget(max_steps)
+  // A wall can be smaller than what it encloses, and so be decided after it. Until then it's taken
+  // to be exposed.
+  var must_turn = bulks.map(would_turn_if_exposed), allowed = Budget(max_steps)
   for shell in order {
-    fallback: Placement = if shell == largest { :exposed } else { :entangled(largest) }
-    placed.push((shell, nested.placement(shell, edit allowed) catch _ { fallback }))
+    faces_inward = bulks[shell].volume < 0.0
+    if bulks[shell].form is :one_sided { continue }
+
+    must_turn[shell] = match placed[shell] {
+      :exposed => faces_inward
+      // What's inside a solid is a hollow, and what's inside a hollow is a solid.
+      :nested(parent) => faces_inward == ((bulks[parent].volume < 0.0) != must_turn[parent])
+      // The rest could be either, so each goes on being what it was to the walls around it.
+      :entangled(outer) => must_turn[outer]
+      :buried(walls) => {
+        outer_walls = walls.filter(wall => placed[wall] is :exposed)
+        turns_with(
+          if outer_walls.is_empty() { walls } else { outer_walls },
+          must_turn,
+          faces_inward,
+        )
+      }
+      :touching(outer) => {
+        // Its tip may have been missed. That only matters if it would be a hollow.
+        is_solid = faces_inward == must_turn[outer]
+          or (Cover(nested, shell, widest_move).pokes_out(edit allowed) catch _ { false })
+        if is_solid { faces_inward } else { must_turn[outer] }
+      }
+    }
+
+    if placed[shell] is :entangled(_) | :buried(_) | :touching(_) {
+      report.problems.push(:unsure_if_hollow(nested.surface.shells[shell].faces[0]))
+    }
+  }
+
+  must_turn
+}
+
+// Where the walls disagree, this leans toward a hollow.
+fn turns_with(walls: [Int], must_turn: [Bool], faces_inward: Bool) -> Bool {
+  turned = walls.count(wall => must_turn[wall])
+  if faces_inward { turned == walls.size } else { 2 * turned >= walls.size }
+}
+
+// Places the shells in `order`, which has the largest first. Any that the budget doesn't reach
+// count as entangled with the largest.
+fn placements(nested: Nesting, order: [Int], widest_move: F64, max_steps: Int) -> List<Placement> {
+  var placed = List<Placement>.filled(nested.bulks.size, :exposed)
+
+  // The full test of a cover has a budget of its own, so that one shell can't use up the others'.
+  var allowed = Budget(max_steps), allowed_for_covers = Budget(max_steps)
+  for shell in order {
+    fallback: Placement = if shell == order[0] { :exposed } else { :entangled(order[0]) }
+    placed[shell] = nested.placement(shell, edit allowed) catch _ { fallback }
+    if placed[shell] is not :exposed or nested.bulks[shell].form is not :closed { continue }
+
+    around = Cover(nested, shell, widest_move)
+    walls = around.sampled_walls(edit allowed) catch _ {
+      placed[shell] = fallback
+      continue
+    }
+
+    if not walls.is_empty() and (around.is_buried(edit allowed_for_covers) catch _ { true }) {
+      placed[shell] = :buried(walls)
+    }
   }
 
   placed

@@ -1,10 +1,14 @@
 // Where rays and segments meet triangles.
 
+import arrays
 import ./box_tree { Bounds }
 import ./mesh { Point, area_vector_of }
 
 // Lengths that differ by less than this share are taken to be equal.
 const rounding = 1e-9
+
+// A file's 32-bit floats, or its seven digits, can move a point by this share of its coordinates.
+pub const file_rounding = 1e-6
 
 // A triangle, with what's needed to measure from its plane.
 pub type Facet { pub readonly corners: [Point; 3], area_vector: Point, pub readonly normal: Point }
@@ -53,7 +57,7 @@ pub fn Facet.cuts(self, other: Facet, tolerance: F64) -> Bool {
   @plane_divides(other, tolerance) and other.plane_divides(self, tolerance) and @touches(other)
 }
 
-fn Facet.plane_divides(self, other: Facet, tolerance: F64) -> Bool {
+pub fn Facet.plane_divides(self, other: Facet, tolerance: F64) -> Bool {
   other.corners.any(corner => @height_of(corner) > tolerance)
     and other.corners.any(corner => @height_of(corner) < -tolerance)
 }
@@ -66,6 +70,42 @@ pub fn Facet.plane_divides_box(self, bounds: Bounds, tolerance: F64) -> Bool {
 // Whether a point is on the triangle, or no more than the tolerance above or below it.
 pub fn Facet.holds(self, point: Point, tolerance: F64) -> Bool {
   @height_of(point).abs() <= tolerance and @insideness(point) >= -rounding
+}
+
+// Whether a point is within about the tolerance of the triangle, in any direction.
+pub fn Facet.is_beside(self, point: Point, tolerance: F64) -> Bool {
+  @height_of(point).abs() <= tolerance and [0, 1, 2].all(side => {
+    (from, to) = (@corners[side], @corners[(side + 1) % 3])
+    (to - from).cross(point - from).dot(@normal) >= -tolerance * (to - from).length()
+  })
+}
+
+pub fn Facet.middle(self) -> Point { (@corners[0] + @corners[1] + @corners[2]) / 3 }
+
+pub fn Facet.lifted(self, height: F64) -> Facet {
+  Facet { ..self, corners: arrays.map(@corners, corner => corner + @normal * height) }
+}
+
+// Returns triangles that make up this one, each of which is on one side of the other's plane.
+pub fn Facet.split_by(self, other: Facet) -> List<Facet> {
+  var pieces = List<Facet>()
+  for sign in [1.0, -1.0] {
+    var outline = List<Point>()
+    for at, from in @corners {
+      to = @corners[(at + 1) % 3]
+      (first, last) = (sign * other.height_of(from), sign * other.height_of(to))
+      if first >= 0.0 { outline.push(from) }
+      if min(first, last) < 0.0 < max(first, last) {
+        outline.push(from.mix(to, first / (first - last)))
+      }
+    }
+
+    for at in 2..outline.size {
+      pieces.push(Facet.of([outline[0], outline[at - 1], outline[at]]) else continue)
+    }
+  }
+
+  pieces
 }
 
 // A segment with a thickness.

@@ -14,8 +14,11 @@ pub type Placement =
   | exposed
   // It's inside closed shells, of which this is the innermost, and it touches nothing.
   | nested(Int)
-  // It's enclosed, but touches another shell or has leaks around it. This is the largest
-  // of the shells that enclose it.
+  // Larger closed shells seem to enclose it, but it touches another. This is the largest of them.
+  | touching(Int)
+  // It takes smaller shells to cover it. These are some of the shells that do.
+  | buried(List<Int>)
+  // It has leaks around it, or couldn't be tested. This is the largest of the shells around it.
   | entangled(Int)
 
 // A ray is cast each way along each of these, so a plane that passes a shell stops only half of
@@ -27,10 +30,22 @@ const axes: List<Point> = [
   vec3(-0.31, -0.47, -0.91),
 ]
 
+pub const sample_count = 2 * axes.size
+
+fn direction_of(sample: Int) -> Point {
+  if sample < axes.size { axes[sample] } else { -axes[sample - axes.size] }
+}
+
 // What it costs to test a face against a ray or another face.
 const steps_per_test = 32
 
-pub type Nesting { surface: read Surface, bulks: [Bulk], shell_of_face: List<u32>, faces: BoxTree }
+pub type Nesting {
+  pub readonly surface: read Surface,
+  pub readonly bulks: [Bulk],
+  shell_of_face: List<u32>,
+  faces: BoxTree,
+  has_cups: Bool,
+}
 
 pub fn Nesting.new(surface: Surface, bulks: [Bulk]) -> Nesting {
   var items = List<Item>()
@@ -41,17 +56,28 @@ pub fn Nesting.new(surface: Surface, bulks: [Bulk]) -> Nesting {
     }
   }
 
-  Nesting { surface, bulks, shell_of_face: surface.shell_of_each_face(), faces: BoxTree(items) }
+  Nesting {
+    surface,
+    bulks,
+    shell_of_face: surface.shell_of_each_face(),
+    faces: BoxTree(items),
+    has_cups: bulks.any(measured => measured.is_cup()),
+  }
 }
 
+// The samples are spread over the shell.
+pub fn Nesting.sampled_face(self, shell: Int, sample: Int) -> [Point; 3] {
+  faces = @surface.shells[shell].faces
+  @surface.model.corner_points(faces[sample * faces.size / sample_count])
+}
+
+// Places a shell among those that are larger or that leak, so it's never found to be `buried`.
 pub fn Nesting.placement(self, shell: Int, edit budget: Budget) -> Placement fails Exhausted {
   var crossed = Set<Int>(), rays = 0, sealed_rays = 0, leaky_rays = 0, cupped_rays = 0
-  faces = @surface.shells[shell].faces
-  for at in 0..2 * axes.size {
-    [a, b, c] = @surface.model.corner_points(faces[at * faces.size / (2 * axes.size)])
-    direction = if at < axes.size { axes[at] } else { -axes[at - axes.size] }
-    ray = Ray(a + (b - a) * 0.31 + (c - a) * 0.37, direction)
-    around = @shells_around(ray, shell, edit budget) else continue
+  for sample in 0..sample_count {
+    [a, b, c] = @sampled_face(shell, sample)
+    ray = Ray(a + (b - a) * 0.31 + (c - a) * 0.37, direction_of(sample))
+    around = @shells_around(ray, shell, @bulks[shell].size, edit budget) else continue
     rays += 1
     if around.any(other => @is_closed(other)) { sealed_rays += 1 }
     if around.count(other => not @is_closed(other)) % 2 == 1 { leaky_rays += 1 }
@@ -64,7 +90,7 @@ pub fn Nesting.placement(self, shell: Int, edit budget: Budget) -> Placement fai
   outermost = crossed.keys().max_by(other => @bulks[other].size) else return :exposed
   if 2 * leaky_rays > rays or 4 * cupped_rays >= rays { return :entangled(outermost) }
   if sealed_rays < rays { return :exposed }
-  if @touches_another(shell, edit budget) { return :entangled(outermost) }
+  if @touches_another(shell, edit budget) { return :touching(outermost) }
 
   innermost = crossed.keys().filter(other => @is_closed(other)).min_by(other => @bulks[other].size)
   :nested(innermost else panic("each ray crossed a closed shell"))
@@ -73,19 +99,38 @@ pub fn Nesting.placement(self, shell: Int, edit budget: Budget) -> Placement fai
 fn Nesting.is_closed(self, shell: Int) -> Bool { @bulks[shell].form is :closed }
 
 fn Nesting.could_cup(self, outer: Int, inner: Int) -> Bool {
-  @bulks[outer].form is :open | :one_sided and @bulks[outer].size > @bulks[inner].size
+  @bulks[outer].is_cup() and @bulks[outer].size > @bulks[inner].size
 }
 
-// Returns the shells that could help to enclose this one, and that the ray crosses an odd number of
-// times. Returns none if it grazes one of them.
-fn Nesting.shells_around(self, ray: Ray, inner: Int, edit budget: Budget) -> List<Int>? {
+// Returns the shells that a point is inside, whatever their size, apart from `inner`. Walls that
+// leak count if they stop a quarter of the rays.
+pub fn Nesting.shells_holding(self, point: Point, inner: Int, edit budget: Budget) -> List<Int>
+    fails Exhausted {
+  var cups = Set<Int>(), rays = 0, cupped_rays = 0
+  for sample in 0..sample_count {
+    around = @shells_around(Ray(point, direction_of(sample)), inner, 0.0, edit budget) else continue
+    closed = around.filter(other => @is_closed(other))
+    if not closed.is_empty() or not @has_cups { return closed }
+
+    rays += 1
+    crossed = around.filter(other => @bulks[other].is_cup())
+    if not crossed.is_empty() { cupped_rays += 1 }
+    cups.extend(crossed)
+  }
+
+  if 4 * cupped_rays >= rays { cups.keys() } else { [] }
+}
+
+// Returns the other shells that the ray crosses an odd number of times, leaving out closed ones
+// that are no larger than `size`. Returns none if it grazes one of them.
+fn Nesting.shells_around(self, ray: Ray, inner: Int, size: F64, edit budget: Budget) -> List<Int>? {
   var around = Set<Int>(), is_grazing = false, tested = 0
   @faces.search(
     edit budget,
     bounds => ray.may_hit(bounds),
     face => {
       shell: Int = @shell_of_face[face]
-      is_too_small = @is_closed(shell) and @bulks[shell].size <= @bulks[inner].size
+      is_too_small = @is_closed(shell) and @bulks[shell].size <= size
       if shell == inner or is_too_small { return true }
 
       tested += 1
@@ -105,26 +150,37 @@ fn Nesting.shells_around(self, ray: Ray, inner: Int, edit budget: Budget) -> Lis
 }
 
 fn Nesting.touches_another(self, shell: Int, edit budget: Budget) -> Bool {
-  var is_touching = false
   for face in @surface.shells[shell].faces {
     own = Facet.of(@surface.model.corner_points(face)) else continue
-    reach = Bounds.of(own.corners)
-    @faces.search(
-      edit budget,
-      bounds => bounds.overlaps(reach),
-      other => {
-        other_shell = @shell_of_face[other]
-        if other_shell == shell or not @bulks[other_shell].has_an_inside() { return true }
-
-        facet = Facet.of(@surface.model.corner_points(other)) else return true
-        is_touching = own.touches(facet)
-        not is_touching
-      },
-      visit_steps: steps_per_test,
-    )
-
-    if is_touching { return true }
+    touched = @first_facet(shell, Bounds.of(own.corners), other => own.touches(other), edit budget)
+    if touched is not none { return true }
   }
 
   false
+}
+
+// Returns a face that reaches the box and is wanted, of some other shell that has an inside.
+pub fn Nesting.first_facet(
+  self,
+  shell: Int,
+  reach: Bounds,
+  is_wanted: fn(Facet) -> Bool,
+  edit budget: Budget,
+) -> Facet? fails Exhausted {
+  var found: Facet? = none
+  @faces.search(
+    edit budget,
+    bounds => bounds.overlaps(reach),
+    other => {
+      other_shell = @shell_of_face[other]
+      if other_shell == shell or not @bulks[other_shell].has_an_inside() { return true }
+
+      facet = Facet.of(@surface.model.corner_points(other)) else return true
+      if is_wanted(facet) { found = facet }
+      found is none
+    },
+    visit_steps: steps_per_test,
+  )
+
+  found
 }

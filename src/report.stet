@@ -62,8 +62,8 @@ pub type Problem =
   // This triangle's shell is closed, but has no thickness.
   | no_volume(u32)
   // This triangle's shell could be a hollow or a solid, so it was left as whichever it seemed to
-  // be. It's inside a shell that leaks, it's buried and touches another, or there were too many to
-  // test.
+  // be. It's inside a shell that leaks, it's buried and touches another, it only just pokes out, or
+  // there were too many to test.
   | unsure_if_hollow(u32)
 
 pub data Report { changes: List<Change> = [], problems: List<Problem> = [] }

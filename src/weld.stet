@@ -24,6 +24,17 @@ pub fn default_distance(model: Model) -> F64 {
   min(default_share * bounds.diagonal(), widest_default)
 }
 
+// The farthest that any corner was moved, which says how rough the model is.
+pub fn widest_move(model: Model, report: Report) -> F64 {
+  var widest = 0.0
+  for change in report.changes {
+    :welded_vertex(moved) = change else continue
+    widest = max(widest, (model.points[moved.vertex] - model.points[moved.into]).length())
+  }
+
+  widest
+}
+
 pub fn weld(take model: Model, distance: F64, max_steps: Int, edit report: Report) -> Model {
   places = places_of(model.points)
   drop_duplicates(edit model, places, edit report)

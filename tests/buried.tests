@@ -1,8 +1,9 @@
 // Shells that run through several parts.
 
+import arrays
 import random
 import /src/outcome { Repaired }
-import ./shapes { Brick, Shape, at, block, bricks, is_solid, shape_of }
+import ./shapes { Brick, Shape, at, block, bricks, gridded_block, is_solid, shape_of }
 
 // Two boxes along x, from 0 to `left_end` and from `right_start` to 40.
 fn walls(left_end: F64, right_start: F64) -> Shape {
@@ -38,6 +39,49 @@ test "a shell that's out in the open between two parts is a solid" {
   expect is_solid(repaired, 5096)
   expect repaired.changes.size == 12
   expect repaired.changes.all(change => change is :flipped_triangle(24..=35))
+}
+
+test "a narrow gap or a small window is enough to leave it in the open" {
+  windowed = walls(19, 21)
+    .plus(block(at(19, 0, 0), at(21, 7, 10)))
+    .plus(block(at(19, 7, 0), at(21, 10, 4)))
+    .plus(block(at(19, 7, 4.01), at(21, 10, 10)))
+  around = each(walls(19.999, 20), walls(2.5, 2.501), windowed)
+  expect holds(around.plus(rod().inside_out()).repaired(), around.volume() + 1296.0)
+}
+
+test "a hollow stays hollow when cracks have parted the walls around it" (seed: u32) {
+  var rng = random.new(seed)
+  around = block(at(0, 0, 0), at(20, 10, 10)).plus(block(at(20, -1, -1), at(40, 11, 11)))
+  repaired = around.plus(rod().inside_out()).cracked(0.002, edit rng).repaired()
+  expect repaired.is_watertight and shape_of(repaired).volume().is_near(4880 - 1296, 2)
+}
+
+test "a hollow stays hollow when only one of its walls is inside out" {
+  joint = each(10.0, 20.0, 30.0)
+  shape = walls(joint + 1.0, joint).plus(rod().inside_out())
+  wrong = each(0, 1)
+  expect shape.flipped(number => number / 12 == wrong).repaired().triangles == shape.triangles
+}
+
+test "a hollow stays hollow when one of its walls leaks" {
+  // A patch across the missing corner would cut the hollow.
+  leaking = walls(21, 19).without(number => number is 0 | 1 | 4 | 5 | 8 | 9)
+  repaired = leaking.plus(rod().inside_out()).repaired()
+  expect not repaired.changes.any(change => change is :flipped_triangle(_))
+  expect repaired.problems.has(:unsure_if_hollow(18))
+}
+
+test "a snowman keeps the cavity through its body and head" {
+  snowman = ball(10).plus(ball(7).moved(point => point + at(0, 0, 12)))
+  cavity = ball(1).moved(point => point * at(4, 4, 12) + at(0, 0, 4.5))
+  shape = snowman.plus(cavity.inside_out())
+  expect each(shape, shape.inside_out()).repaired().triangles == shape.triangles
+}
+
+fn ball(radius: F64) -> Shape {
+  gridded = gridded_block(at(-1, -1, -1), at(1, 1, 1), [8; 6])
+  shape_of(gridded.moved(point => point.normalize_or_zero() * radius).repaired())
 }
 
 // Between each two neighboring planes of the bricks along an axis, and beyond them all.
@@ -91,8 +135,13 @@ fn expect_cover_decides(seed: u32) {
     shell.high[axis] = [6.0, 7.5, 10.5, 11.5][rng.below(4)]
   }
 
-  // An outward shell that's in one part, and touches none, would be made a hollow.
-  may_be_nested = parts.any(part => part.has(shell.low) and part.has(shell.high))
+  // An outward shell that's in one part, and touches none, would be made a hollow. Rounding can
+  // part it from a wall that it only touches.
+  may_be_nested = parts.any(part => {
+    part.has(arrays.map(shell.low, x => x + 1e-3))
+      and part.has(arrays.map(shell.high, x => x - 1e-3))
+  })
+
   is_hollow = may_be_nested or rng.chance(0.7)
   var design = shell.shape().flipped(_ => is_hollow)
   for part in parts { design = design.plus(part.shape()) }

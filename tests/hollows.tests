@@ -33,6 +33,7 @@ test "a part that just pokes out of another isn't taken for a hollow" {
   spiked.vertices[7] = at(10.01, 8, 8)
   repaired = cube(0, 10).plus(spiked).repaired()
   expect repaired.changes.is_empty() and repaired.problems == [:unsure_if_hollow(12)]
+  expect cube(0, 10).plus(spiked.inside_out()).repaired().triangles == repaired.triangles
 }
 
 test "a hollow that's shared by two overlapping solids stays hollow" {
