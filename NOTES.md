@@ -32,6 +32,8 @@
   parts to cover has to be covered on both sides.
 - If only some of those parts are inside out, a shell that faces inward is left so, and one that
   faces outward is turned if at least half of the parts that were sampled are.
+- A loose shell in a hollow that runs through several parts is a solid. Where two of those parts
+  overlap it could also be a bubble, so there it keeps its facing relative to them, and is reported.
 - A gap between parts doesn't uncover a shell if 32-bit rounding or the model's own cracks could
   have made it.
 - Each stage gives up after a number of steps in proportion to the triangles, and says so. The same

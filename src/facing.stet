@@ -45,10 +45,20 @@ fn decide(nested: Nesting, max_steps: Int, edit report: Report) -> List<Bool> {
     faces_inward = bulks[shell].volume < 0.0
     if bulks[shell].form is :one_sided { continue }
 
+    var is_unsure = placed[shell] is :entangled(_) | :buried(_) | :touching(_)
     must_turn[shell] = match placed[shell] {
       :exposed => faces_inward
       // What's inside a solid is a hollow, and what's inside a hollow is a solid.
-      :nested(parent) => faces_inward == ((bulks[parent].volume < 0.0) != must_turn[parent])
+      :nested(around) => {
+        hollows = around.filter(outer => (bulks[outer].volume < 0.0) != must_turn[outer])
+        in_material = is_material(around, hollows, placed)
+        is_unsure = in_material is none
+        if in_material is some(is_hollow) {
+          faces_inward != is_hollow
+        } else {
+          must_turn[around[0]]
+        }
+      }
       // The rest could be either, so each goes on being what it was to the walls around it.
       :entangled(outer) => must_turn[outer]
       :buried(walls) => {
@@ -67,12 +77,22 @@ fn decide(nested: Nesting, max_steps: Int, edit report: Report) -> List<Bool> {
       }
     }
 
-    if placed[shell] is :entangled(_) | :buried(_) | :touching(_) {
+    if is_unsure {
       report.problems.push(:unsure_if_hollow(nested.surface.shells[shell].faces[0]))
     }
   }
 
   must_turn
+}
+
+// Whether the space inside all the shells `around` is filled, or none if they don't settle it. The
+// smallest decides, unless it's part of a larger hollow's wall.
+fn is_material(around: [Int], hollows: [Int], placed: [Placement]) -> Bool? {
+  if placed[around[0]] is not :exposed { return not hollows.has(around[0]) }
+  if 2 * hollows.size >= around.size { return false }
+
+  // A second part could be more of that wall, or could reach into the hollow.
+  if hollows.any(hollow => placed[hollow] is :buried(_)) { none } else { true }
 }
 
 // Where the walls disagree, this leans toward a hollow.

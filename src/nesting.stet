@@ -8,12 +8,12 @@ import ./geometry { Facet, Ray }
 import ./mesh { Point }
 import ./surface { Surface }
 
-// Where a shell lies among the others. Each case holds a shell's number.
+// Where a shell lies among the others. Shells are given by their numbers.
 pub type Placement =
   // Some of it is outside them all.
   | exposed
-  // It's inside closed shells, of which this is the innermost, and it touches nothing.
-  | nested(Int)
+  // It's inside these closed shells, smallest first, and it touches nothing.
+  | nested(List<Int>)
   // Larger closed shells seem to enclose it, but it touches another. This is the largest of them.
   | touching(Int)
   // It takes smaller shells to cover it. These are some of the shells that do.
@@ -92,8 +92,7 @@ pub fn Nesting.placement(self, shell: Int, edit budget: Budget) -> Placement fai
   if sealed_rays < rays { return :exposed }
   if @touches_another(shell, edit budget) { return :touching(outermost) }
 
-  innermost = crossed.keys().filter(other => @is_closed(other)).min_by(other => @bulks[other].size)
-  :nested(innermost else panic("each ray crossed a closed shell"))
+  :nested(crossed.keys().filter(other => @is_closed(other)).sorted_by(other => @bulks[other].size))
 }
 
 fn Nesting.is_closed(self, shell: Int) -> Bool { @bulks[shell].form is :closed }

@@ -3,7 +3,7 @@
 import arrays
 import random
 import /src/outcome { Repaired }
-import ./shapes { Brick, Shape, at, block, bricks, gridded_block, is_solid, shape_of }
+import ./shapes { Brick, Shape, at, block, bricks, cube, gridded_block, is_solid, shape_of }
 
 // Two boxes along x, from 0 to `left_end` and from `right_start` to 40.
 fn walls(left_end: F64, right_start: F64) -> Shape {
@@ -70,6 +70,27 @@ test "a hollow stays hollow when one of its walls leaks" {
   repaired = leaking.plus(rod().inside_out()).repaired()
   expect not repaired.changes.any(change => change is :flipped_triangle(_))
   expect repaired.problems.has(:unsure_if_hollow(18))
+}
+
+test "a loose piece in such a hollow is a solid, whichever way it faces" {
+  shape = walls(21, 19).plus(rod().inside_out()).plus(cube(4, 6))
+  (is_reversed, is_piece_reversed) = (each(false, true), each(false, true))
+  damaged = shape.flipped(number => if number < 36 { is_reversed } else { is_piece_reversed })
+  repaired = damaged.repaired()
+  expect repaired.triangles == shape.triangles and repaired.problems == [:unsure_if_hollow(24)]
+}
+
+test "a piece where two parts and the hollow overlap is left as it is, and reported" {
+  // It could be loose in the hollow, or a bubble in a part that reaches into the hollow.
+  piece = block(at(19.5, 4, 4), at(20.5, 6, 6))
+  shape = walls(21, 19).plus(rod().inside_out()).plus(each(piece, piece.inside_out()))
+  repaired = each(shape, shape.inside_out()).repaired()
+  expect repaired.triangles == shape.triangles and repaired.problems.has(:unsure_if_hollow(36))
+}
+
+test "a bubble in the wall beside such a hollow is a hollow" {
+  shape = walls(21, 19).plus(rod().inside_out())
+  expect holds(shape.plus(cube(0.5, 1.5)).repaired(), 2903)
 }
 
 test "a snowman keeps the cavity through its body and head" {
