@@ -1,5 +1,6 @@
 // Makes shapes, damages them and measures them, with none of the library's code.
 
+import arrays
 import graph
 import math { tau }
 import random { Rng }
@@ -200,6 +201,32 @@ pub fn Shape.soup(self) -> Shape {
   soup
 }
 
+// Gives all the triangles one vertex for each place.
+pub fn Shape.shared_by_place(self) -> Shape {
+  var joined = Shape { vertices: [], triangles: [] }, numbers = Map<[u64; 3], u32>()
+  for triangle in @triangles {
+    joined.triangles.push(arrays.map(triangle, corner => {
+      point = @vertices[corner]
+      key = [point.x.bits(), point.y.bits(), point.z.bits()]
+      number = numbers.get_or_insert(key, u32(joined.vertices.size))
+      if number == joined.vertices.size { joined.vertices.push(point) }
+      number
+    }))
+  }
+
+  joined
+}
+
+// Puts the triangles in a random order, and starts each at a random corner.
+pub fn Shape.shuffled(take self, edit rng: Rng) -> Shape {
+  rng.shuffle(edit @triangles)
+  for edit triangle in @triangles {
+    for _ in 0..rng.below(3) { triangle = [triangle[1], triangle[2], triangle[0]] }
+  }
+
+  self
+}
+
 // Makes a soup, and moves its vertices at random so that every edge is a crack up to `width` wide.
 pub fn Shape.cracked(self, width: F64, edit rng: Rng) -> Shape {
   @soup().moved(point => {
@@ -222,6 +249,17 @@ pub fn Shape.volume(self) -> F64 {
   }
 
   total
+}
+
+// How many times the surface wraps round a point: 1 in a solid, and 0 in empty space.
+pub fn Shape.depth_at(self, point: Point) -> F64 {
+  var total = 0.0
+  for triangle in @triangles {
+    [a, b, c] = arrays.map(triangle, corner => (@vertices[corner] - point).normalize_or_zero())
+    total += a.dot(b.cross(c)).atan2(1.0 + a.dot(b) + b.dot(c) + c.dot(a))
+  }
+
+  (total / tau).round()
 }
 
 pub fn Shape.areas(self) -> List<F64> {
