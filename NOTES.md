@@ -10,13 +10,17 @@
 5. Every change is in the report, and a mesh that isn't watertight comes with a reason.
 6. No corner of the model moves farther than the welding distance.
 7. A sound model comes back exactly as it was.
+8. Undamaged parts come back as the same solid, however they touch and in whatever order their
+   triangles come.
 
 ## Other rules
 - Only open edges are welded, so a closed part is never joined to anything.
 - A welded vertex takes the place of one of the caller's. Nothing is averaged or smoothed.
 - An edge isn't welded across more than a quarter of its length, whatever the welding distance is.
 - Slivers that are no wider than the cracks between them may be left unmended, and reported.
-- Parts that only touch at a vertex or along an edge each get their own copies of the vertices.
+- Closed parts that touch keep their walls, and each gets its own copies of the vertices. Parts that
+  also overlap may be joined.
+- A set of touching parts that's wholly inside out is told apart as if it weren't.
 - Kept vertices and triangles stay in order, and new ones come after them. A cut triangle's pieces
   take its place.
 - A patch adds no vertices, so it's flat across a hole in a curved surface.

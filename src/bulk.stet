@@ -68,7 +68,9 @@ pub fn of(surface: Surface, shell: Shell, shell_rims: [Rim]) -> Bulk {
   Bulk { form, volume, size: bounds.diagonal(), openness }
 }
 
-fn cone_volume(tip: Point, base: [Point; 3]) -> F64 { area_vector_of(base).dot(base[0] - tip) / 3 }
+pub fn cone_volume(tip: Point, base: [Point; 3]) -> F64 {
+  area_vector_of(base).dot(base[0] - tip) / 3
+}
 
 // What a fan of triangles from the middle of a rim would add to its shell's volume.
 fn cap_volume(origin: Point, rim: [Point]) -> F64 {

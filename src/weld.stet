@@ -3,10 +3,11 @@
 import ./box_tree { Bounds }
 import ./budget { Budget }
 import ./cracks
-import ./half_edges { Keyed, end, keyed, start }
+import ./half_edges { Keyed, keyed, next, start }
 import ./junctions
 import ./matches
 import ./mesh { Model, Point, Triangle }
+import ./parts { Parts, Role }
 import ./pinches
 import ./report { Report }
 import ./seams { Seams }
@@ -37,19 +38,30 @@ pub fn widest_move(model: Model, report: Report) -> F64 {
 
 pub fn weld(take model: Model, distance: F64, max_steps: Int, edit report: Report) -> Model {
   places = places_of(model.points)
-  drop_duplicates(edit model, places, edit report)
-
-  var stitched = Seams(model, distance)
-  close_cracks(edit stitched, places, max_steps, edit report) catch _ {
-    report.problems.push(:welding_gave_up)
+  is_alone = faces_alone(model)
+  var allowed = Budget(max_steps), gave_up = false
+  touching = parts.find(model, places, is_alone, edit allowed) catch _ {
+    gave_up = true
+    Parts.unsettled(model)
   }
 
+  drop_duplicates(edit model, places, is_alone, touching.roles, edit report)
+
+  var stitched = Seams(model, distance)
+  close_cracks(edit stitched, places, touching, max_steps, edit report) catch _ { gave_up = true }
+  if gave_up { report.problems.push(:welding_gave_up) }
   stitched.welded(edit report)
 }
 
-fn close_cracks(edit stitched: Seams, places: [u32], max_steps: Int, edit report: Report) {
+fn close_cracks(
+  edit stitched: Seams,
+  places: [u32],
+  touching: Parts,
+  max_steps: Int,
+  edit report: Report,
+) {
   var allowed = Budget(max_steps)
-  stitch_exact(edit stitched, places, edit allowed)
+  stitch_exact(edit stitched, places, touching, edit allowed)
   if not stitched.is_open.has(true) { return }
 
   // T-junctions are cut before any crack is welded. Until then, an edge's best match could be
@@ -59,7 +71,7 @@ fn close_cracks(edit stitched: Seams, places: [u32], max_steps: Int, edit report
   if not cuts.is_empty() {
     stitched = Seams(junctions.cut_faces(stitched.model, cuts, edit report), stitched.max_move)
     allowed = Budget(max_steps)
-    stitch_exact(edit stitched, places_of(stitched.model.points), edit allowed)
+    stitch_exact(edit stitched, places_of(stitched.model.points), touching, edit allowed)
     survey = matches.survey(stitched, edit allowed)
   }
 
@@ -70,10 +82,14 @@ fn close_cracks(edit stitched: Seams, places: [u32], max_steps: Int, edit report
   pinches.weld(edit stitched, edit allowed)
 }
 
-fn stitch_exact(edit stitched: Seams, places: [u32], edit allowed: Budget) {
-  // The caller's own numbering comes first, since it tells parts apart even where they touch.
-  stitch_pairs(edit stitched, vertex => vertex, edit allowed)
-  stitch_pairs(edit stitched, vertex => places[vertex], edit allowed)
+fn stitch_exact(edit stitched: Seams, places: [u32], touching: Parts, edit allowed: Budget) {
+  if not touching.fans.is_empty() {
+    stitch_pairs(edit stitched, (model, corner) => touching.fan_at(model, corner), edit allowed)
+  }
+
+  // The caller's own numbering comes before places, since it tells parts apart where they touch.
+  stitch_pairs(edit stitched, (model, corner) => start(model, corner), edit allowed)
+  stitch_pairs(edit stitched, (model, corner) => places[start(model, corner)], edit allowed)
 }
 
 // Returns, for each point, the first one that's at exactly the same place.
@@ -88,28 +104,38 @@ fn places_of(points: [Point]) -> List<u32> {
   places
 }
 
-// Drops each face that repeats another, whichever way it's wound. Two faces that are only at the
-// same place both stay if they have neighbors of their own, since they're then two parts' walls.
-fn drop_duplicates(edit model: Model, places: [u32], edit report: Report) {
+// Returns whether each face has its three vertices to itself.
+fn faces_alone(model: Model) -> List<Bool> {
   var uses = List.filled(model.points.size, u32(0))
   for face in model.faces {
     for corner in face.corners { uses[corner] += 1 }
   }
 
-  var is_duplicate = List.filled(model.faces.size, false), alone = List<Int>()
-  var seen_vertices = Set<Triangle>(), seen_places = Set<Triangle>()
-  for at, face in model.faces {
-    if face.corners.all(corner => uses[corner] == 1) {
-      alone.push(at)
-    } else {
-      is_duplicate[at] = not seen_vertices.add(sorted_names(face.corners, vertex => vertex))
-      seen_places.add(sorted_names(face.corners, vertex => places[vertex]))
-    }
-  }
+  model.faces.map(face => face.corners.all(corner => uses[corner] == 1))
+}
 
-  for at in alone {
-    key = sorted_names(model.faces[at].corners, vertex => places[vertex])
-    is_duplicate[at] = not seen_places.add(key)
+// Drops each face that repeats another, whichever way it's wound. Two faces that are only at the
+// same place both stay if they have neighbors of their own, since they're then two parts' walls.
+fn drop_duplicates(
+  edit model: Model,
+  places: [u32],
+  is_alone: [Bool],
+  roles: [Role],
+  edit report: Report,
+) {
+  var order = List.filled_by(model.faces.size, at => at)
+  order.sort_by_int(at => 2 * Int(roles[at]) + Int(is_alone[at]))
+
+  var is_duplicate = List.filled(model.faces.size, false)
+  var seen_vertices = Set<Triangle>(), seen_places = Set<Triangle>()
+  for at in order {
+    corners = model.faces[at].corners
+    var is_new = seen_places.add(sorted_names(corners, vertex => places[vertex]))
+    if not is_alone[at] {
+      is_new = seen_vertices.add(sorted_names(corners, vertex => vertex))
+    }
+
+    is_duplicate[at] = not is_new and roles[at] is not :whole
   }
 
   model.drop_faces(is_duplicate, :duplicate, edit report)
@@ -121,19 +147,19 @@ fn sorted_names(corners: Triangle, name: fn(u32) -> u32) -> Triangle {
   names
 }
 
-// Stitches each two open edges whose vertices have the same names, unless a third has them too.
-fn stitch_pairs(edit stitched: Seams, name: fn(u32) -> u32, edit allowed: Budget) {
+// Stitches each two open edges whose corners have the same names, unless a third has them too.
+fn stitch_pairs(edit stitched: Seams, name: fn(Model, Int) -> u32?, edit allowed: Budget) {
   var open = List<Keyed>()
   for half_edge, is_open in stitched.is_open {
     if not is_open { continue }
-    (from, to) = (start(stitched.model, half_edge), end(stitched.model, half_edge))
-    open.push(keyed(half_edge, name(from), name(to)))
+    from = name(stitched.model, half_edge) else continue
+    to = name(stitched.model, next(half_edge)) else continue
+    open.push(keyed(half_edge, from, to))
   }
 
   half_edges.each_edge(open, edge => {
     [one, other] = edge else return
-    starts_meet =
-      name(start(stitched.model, one.half_edge)) == name(start(stitched.model, other.half_edge))
+    starts_meet = name(stitched.model, one.half_edge) == name(stitched.model, other.half_edge)
     meeting_end = 2 * Int(other.half_edge) + Int(not starts_meet)
     stitched.stitch(2 * Int(one.half_edge), meeting_end, edit allowed)
   })

@@ -3,7 +3,10 @@
 import random { Rng }
 import /src/mesh { Point }
 import /src/outcome { Repaired }
-import ./shapes { Shape, at, bricks, cube, is_solid, shape_of }
+import /src/report { Report }
+import /src/surface { Surface }
+import /src/weld
+import ./shapes { Shape, at, block, bricks, circle, cube, is_solid, shape_of }
 
 // How the two squares are split where cubes touch.
 type Diagonals = same | crossing | random
@@ -167,4 +170,87 @@ fn expect_the_same_solid(seed: u32) {
 
 test "undamaged parts come back as the same solid, however they touch" (seed: u32) {
   expect_the_same_solid(seed)
+}
+
+fn expect_overlaps_are_kept(seed: u32) {
+  var rng = random.new(seed), design = cube(20, 21), seen = Set<List<Int>>()
+  for _ in 0..rng.between(2, 8) {
+    lows = List.filled_by(3, _ => rng.below(2))
+    highs = lows.map(low => rng.between(low + 1, 2))
+    if not seen.add(lows + highs) { continue }
+
+    [low, high] = [lows, highs].map(ends => at(F64(ends[0]), F64(ends[1]), F64(ends[2]))) else never
+    design = design.plus(block(low, high))
+  }
+
+  given = design.shuffled(edit rng)
+  repaired = (if rng.chance(0.5) { given.soup() } else { given.shared_by_place() }).repaired()
+  expect is_intact(repaired, design.volume())
+}
+
+test "parts that overlap, and share faces or edges too, keep all their faces" (seed: u32) {
+  expect_overlaps_are_kept(seed)
+}
+
+// Where its two squares are split differently, a warped wall has a sliver of overlap or of space.
+fn expect_warped_walls_are_kept(seed: u32) {
+  var rng = random.new(seed)
+  warp = [1e-9, 1e-5, 1e-3, 0.1, 1.0][rng.below(5)]
+  warped = stack(3, :random, edit rng)
+    .shared_by_place()
+    .moved(point => { point + at(rng.float(), rng.float(), rng.float()) * warp })
+
+  expect is_intact(warped.shuffled(edit rng).soup().repaired(), warped.volume())
+}
+
+test "cubes come back whole when their walls are warped" (seed: u32) {
+  expect_warped_walls_are_kept(seed)
+}
+
+test "thin slices round one edge come back whole" {
+  var pie = Shape { vertices: [at(0, 0, 0), at(0, 0, 1)], triangles: [] }
+  for step, (x, y) in circle(10, 7000) {
+    pie.vertices.push(at(x, y, 0))
+    (here, there) = (u32(2 + step), u32(2 + (step + 1) % 7000))
+    pie.triangles.extend([[0, there, here], [0, here, 1], [here, there, 1], [0, 1, there]])
+  }
+
+  var rng = random.new(1), report = Report {}
+  model = pie.shuffled(edit rng).model()
+  expect Surface(weld.weld(model, 0.0, 1_000_000, edit report)).shells.size == 7000
+}
+
+test "a stack that's wholly inside out is turned, and keeps its hollow" {
+  var rng = random.new(1)
+  shape = stack(3, each(Diagonals.all), edit rng).plus(cube(2, 28).inside_out())
+  repaired = shape.inside_out().shuffled(edit rng).soup().repaired()
+  expect repaired.is_watertight and shape_of(repaired).volume().is_near(27_000 - 17_576, 1e-6)
+}
+
+test "cubes of a stack that are given twice come back once" (seed: u32) {
+  var rng = random.new(seed)
+  (shape, share) = (stack(3, Diagonals.all[rng.below(3)], edit rng), [0.1, 0.5, 1.0][rng.below(3)])
+  is_repeated = List.filled_by(27, _ => rng.chance(share))
+  given = shape.plus(shape.without(number => not is_repeated[number / 12])).shuffled(edit rng)
+  repaired = each(given.soup(), given.shared_by_place()).repaired()
+  expect is_intact(repaired, 27_000) and repaired.triangles.size == 27 * 12
+}
+
+fn expect_one_fault_is_mended(seed: u32) {
+  var rng = random.new(seed)
+  shape = stack(3, Diagonals.all[rng.below(3)], edit rng)
+  chosen = rng.below(27 * 12)
+  damaged = match rng.below(4) {
+    0 => shape.without(number => number == chosen)
+    1 => shape.flipped(number => number == chosen)
+    2 => shape.plus(shape.without(number => number != chosen))
+    else => shape.plus(shape.without(number => number != chosen).inside_out())
+  }
+
+  repaired = damaged.shuffled(edit rng).soup().repaired()
+  expect repaired.is_watertight and shape_of(repaired).volume().is_near(27_000, 1e-6)
+}
+
+test "one missing, flipped or repeated triangle doesn't spoil a stack" (seed: u32) {
+  expect_one_fault_is_mended(seed)
 }

@@ -1,0 +1,209 @@
+// Tells apart closed parts that touch, where vertex numbers don't. Their walls lie on each other,
+// so they'd otherwise be taken for duplicates, and their shared edges would be welded by guesswork.
+
+import graph { UnionFind }
+import ./budget { Budget, Exhausted }
+import ./bulk
+import ./half_edges { Keyed, end, face_of, keyed, next, no_twin, previous, start }
+import ./mesh { Model }
+import ./walls { Walls }
+import ./wedges
+
+// Duplicates are looked for in this order, so an unsettled face isn't lost to a whole part's wall.
+pub type Role =
+  // It's left to the rest of the repair.
+  | unsettled
+  // It's in a closed part that touches another, and so is never a duplicate.
+  | whole
+  // It's in a shell that only repeats others.
+  | spare
+
+pub data Parts {
+  roles: List<Role>,
+  // The corners of whole parts that should become one vertex have the same number here. It's
+  // indexed by the input's corners, so it stays right when other faces are dropped or cut.
+  fans: List<u32?>,
+}
+
+pub fn Parts.unsettled(model: Model) -> Parts {
+  Parts { roles: List.filled(model.faces.size, :unsettled), fans: [] }
+}
+
+pub fn Parts.fan_at(self, model: Model, corner: Int) -> u32? {
+  try @fans.get(3 * Int(model.faces[face_of(corner)].source) + corner % 3)
+}
+
+// `places` has a number for each point, which is the same for all at one place. `is_alone` has
+// whether each face has its vertices to itself.
+pub fn find(model: Model, places: [u32], is_alone: [Bool], edit budget: Budget) -> Parts
+    fails Exhausted {
+  var edges = Edges(model, places)
+  if edges.forks.is_empty() or edges.unpaired.is_empty() { return Parts.unsettled(model) }
+
+  stacked = Walls(model, places, is_alone)
+  clumps = groups_of(edges.twins, edges.crowded)
+  sheets = groups_of(edges.twins, [])
+  clump_volumes = volumes(model, clumps)
+  for edge in edges.unpaired {
+    is_inside_out = clump_volumes[clumps[face_of(edge[0])]] < 0.0
+    wedges.pair(
+      model,
+      edge,
+      is_inside_out,
+      half_edge => (stacked.repeats[face_of(half_edge)], sheets[face_of(half_edge)]),
+      edit edges.twins,
+    )
+  }
+
+  shells = groups_of(edges.twins, [])
+  var is_forked = List.filled(clumps.size, false)
+  for face in edges.forks { is_forked[clumps[face]] = true }
+
+  var is_open = List.filled(shells.size, false), is_needed = List.filled(shells.size, false)
+  for face, shell in shells {
+    if edges.twins[3 * face..3 * face + 3].has(no_twin) { is_open[shell] = true }
+    if stacked.repeats[face] == 0 { is_needed[shell] = true }
+  }
+
+  roles = List<Role>.filled_by(shells.size, face => {
+    role(is_forked[clumps[face]], is_needed[shells[face]], is_open[shells[face]])
+  })
+
+  Parts { fans: fans_of(model, roles, edit edges.twins, edit budget), roles }
+}
+
+table role(is_forked: Bool, is_needed: Bool, is_open: Bool) -> Role {
+  true | false | _     => :spare
+  true | true  | false => :whole
+  _    | _     | _     => :unsettled
+}
+
+// A model's edges, by the places of their ends.
+data Edges {
+  // Only faces that agree about which side is out are twins.
+  twins: List<u32>,
+  // The half-edges of each edge that has more than two.
+  crowded: List<List<u32>> = [],
+  // Those of them that the caller's numbering doesn't pair.
+  unpaired: List<List<u32>> = [],
+  // A face at each edge where more than two meet, not counting those that repeat another.
+  forks: List<Int> = [],
+}
+
+fn Edges.new(model: Model, places: [u32]) -> Edges {
+  var edges = Edges { twins: List.filled(3 * model.faces.size, no_twin) }
+  all = List.filled_by(edges.twins.size, at => {
+    keyed(at, places[start(model, at)], places[end(model, at)])
+  })
+
+  half_edges.each_edge(all, edge => {
+    if edge.size == 2 { edges.join(model, places, edge) }
+    if edge.size > 2 {
+      edges.add_crowded(model, places, edge.map(side => side.half_edge))
+    }
+  })
+
+  edges
+}
+
+fn Edges.join(edit self, model: Model, places: [u32], pair: [Keyed]) {
+  (one, other) = (pair[0].half_edge, pair[1].half_edge)
+  if places[start(model, one)] != places[start(model, other)] {
+    wedges.join(one, other, edit @twins)
+  }
+}
+
+fn Edges.add_crowded(edit self, model: Model, places: [u32], take edge: List<u32>) {
+  var rest = List<u32>()
+  half_edges.each_edge(edge.map(at => keyed(at, start(model, at), end(model, at))), numbered => {
+    if numbered.size == 2 {
+      @join(model, places, numbered)
+    } else {
+      for side in numbered { rest.push(side.half_edge) }
+    }
+  })
+
+  var apexes = edge.map(at => places[start(model, previous(at))])
+  apexes.sort()
+  apexes.dedup()
+  if apexes.size > 2 { @forks.push(face_of(edge[0])) }
+  if not rest.is_empty() { @unpaired.push(rest) }
+  @crowded.push(edge)
+}
+
+// Returns, for each face, the first one that it's joined to through twins and these edges.
+fn groups_of(twins: [u32], edges: [List<u32>]) -> List<Size> {
+  var groups = UnionFind()
+  for half_edge, twin in twins {
+    if twin < half_edge { _ = groups.union(face_of(half_edge), face_of(twin)) }
+  }
+
+  for edge in edges {
+    for half_edge in edge { _ = groups.union(face_of(edge[0]), face_of(half_edge)) }
+  }
+
+  groups.labels(twins.size / 3)
+}
+
+// Returns each group's signed volume, by its first face.
+fn volumes(model: Model, groups: [Size]) -> List<F64> {
+  var totals = List.filled(groups.size, 0.0)
+  for face, first in groups {
+    totals[first] += bulk.cone_volume(model.corner_points(first)[0], model.corner_points(face))
+  }
+
+  totals
+}
+
+// Where a part touches itself along an edge, two pairs of faces can have the same fan at each end,
+// which would give that edge four faces. Changing their partners splits both fans.
+fn fans_of(model: Model, roles: [Role], edit twins: [u32], edit budget: Budget) -> List<u32?> {
+  var fans = List.filled(twins.size, no_twin), rising = List<Keyed>()
+  for corner in 0..twins.size {
+    if roles[face_of(corner)] is :whole and fans[corner] == no_twin {
+      name_fan(corner, twins, edit fans, edit budget)
+    }
+  }
+
+  for at, fan in fans {
+    if fan < fans[next(at)] { rising.push(keyed(at, fan, fans[next(at)])) }
+  }
+
+  half_edges.each_edge(rising, edge => {
+    for at, later in edge {
+      budget.spend(at)
+      for earlier in edge[..at] {
+        (one, other) = (earlier.half_edge, later.half_edge)
+        if fans[one] != fans[other] or fans[next(one)] != fans[next(other)] { continue }
+
+        (one_twin, other_twin) = (twins[one], twins[other])
+        wedges.join(one, other_twin, edit twins)
+        wedges.join(other, one_twin, edit twins)
+        for corner in [Int(one), Int(other), next(one), next(other)] {
+          name_fan(corner, twins, edit fans, edit budget)
+        }
+      }
+    }
+  })
+
+  var by_source = List<u32?>()
+  for at, face in model.faces {
+    by_source.grow_to(3 * Int(face.source), none)
+    for fan in fans[3 * at..3 * at + 3] {
+      by_source.push(if fan == no_twin { none } else { fan })
+    }
+  }
+
+  by_source
+}
+
+// Names all the corners of a closed fan after one of them.
+fn name_fan(first: Int, twins: [u32], edit fans: [u32], edit budget: Budget) {
+  var corner = first
+  for _ in twins {
+    budget.spend(1)
+    fans[corner] = u32(first)
+    corner = next(twins[corner])
+    if corner == first { return }
+  }
+}
