@@ -1,5 +1,12 @@
 # Notes
 
+## Open questions about the spec
+- **Is a core that exactly fills a hollow a part, or the hollow's second side?** If one core has the
+  very same triangles as the hollow, and they're loose or share its vertices, the input is also that
+  of a buried shell with both sides of every face. Rule 8 would keep the core. But such a shell has
+  to come back once, and then it's a hollow, which rule 2 protects. So the core is dropped as
+  duplicates, as it always was. A core that's split differently, or is several parts, is kept.
+
 ## Rules that must always hold
 1. A mesh is called watertight only if every edge joins exactly two faces that agree about which
    side is out.

@@ -5,7 +5,8 @@ import graph { UnionFind }
 import ./budget { Budget, Exhausted }
 import ./bulk
 import ./half_edges { Keyed, end, face_of, keyed, next, no_twin, previous, start }
-import ./mesh { Model }
+import ./mesh { Model, Point }
+import ./spares { Candidate }
 import ./walls { Walls }
 import ./wedges
 
@@ -40,33 +41,33 @@ pub fn find(model: Model, places: [u32], is_alone: [Bool], edit budget: Budget) 
   var edges = Edges(model, places)
   if edges.forks.is_empty() or edges.unpaired.is_empty() { return Parts.unsettled(model) }
 
+  // A clump is all the parts that share edges, and a sheet ends where parts meet.
   stacked = Walls(model, places, is_alone)
-  clumps = groups_of(edges.twins, edges.crowded)
-  sheets = groups_of(edges.twins, [])
-  clump_volumes = volumes(model, clumps)
+  clumps = groups_of(edges.twins, edges.repeated + edges.forks)
+  sheets = groups_of(edges.twins, edges.repeated)
+
+  // Faces that cancel are left out, so that rounding can't give a clump with both sides a sign.
+  clump_volumes = volumes(model, clumps, face => not stacked.cancels_out(face))
+  is_inside_out = clumps.map(clump => clump_volumes[clump] < 0.0)
   for edge in edges.unpaired {
-    is_inside_out = clump_volumes[clumps[face_of(edge[0])]] < 0.0
     wedges.pair(
       model,
       edge,
-      is_inside_out,
-      half_edge => (stacked.repeats[face_of(half_edge)], sheets[face_of(half_edge)]),
+      is_inside_out[face_of(edge[0])],
+      half_edge => stacked.rank(model, face_of(half_edge), sheets[face_of(half_edge)]),
       edit edges.twins,
     )
   }
 
-  shells = groups_of(edges.twins, [])
+  shell_of = groups_of(edges.twins, [])
+  shells = candidates(model, shell_of, edges.twins, is_inside_out)
+  is_needed = spares.needed(shells, shell_of, stacked, edges.forks)
+
   var is_forked = List.filled(clumps.size, false)
-  for face in edges.forks { is_forked[clumps[face]] = true }
+  for edge in edges.forks { is_forked[clumps[face_of(edge[0])]] = true }
 
-  var is_open = List.filled(shells.size, false), is_needed = List.filled(shells.size, false)
-  for face, shell in shells {
-    if edges.twins[3 * face..3 * face + 3].has(no_twin) { is_open[shell] = true }
-    if stacked.repeats[face] == 0 { is_needed[shell] = true }
-  }
-
-  roles = List<Role>.filled_by(shells.size, face => {
-    role(is_forked[clumps[face]], is_needed[shells[face]], is_open[shells[face]])
+  roles = List<Role>.filled_by(shell_of.size, face => {
+    role(is_forked[clumps[face]], is_needed[shell_of[face]], shells[shell_of[face]].is_open)
   })
 
   Parts { fans: fans_of(model, roles, edit edges.twins, edit budget), roles }
@@ -82,12 +83,12 @@ table role(is_forked: Bool, is_needed: Bool, is_open: Bool) -> Role {
 data Edges {
   // Only faces that agree about which side is out are twins.
   twins: List<u32>,
-  // The half-edges of each edge that has more than two.
-  crowded: List<List<u32>> = [],
-  // Those of them that the caller's numbering doesn't pair.
+  // The half-edges of each edge where more than two walls meet.
+  forks: List<List<u32>> = [],
+  // The same for each other edge that has more than two faces.
+  repeated: List<List<u32>> = [],
+  // Those at each of these edges that the caller's numbering doesn't pair.
   unpaired: List<List<u32>> = [],
-  // A face at each edge where more than two meet, not counting those that repeat another.
-  forks: List<Int> = [],
 }
 
 fn Edges.new(model: Model, places: [u32]) -> Edges {
@@ -126,12 +127,11 @@ fn Edges.add_crowded(edit self, model: Model, places: [u32], take edge: List<u32
   var apexes = edge.map(at => places[start(model, previous(at))])
   apexes.sort()
   apexes.dedup()
-  if apexes.size > 2 { @forks.push(face_of(edge[0])) }
+  if apexes.size > 2 { @forks.push(edge) } else { @repeated.push(edge) }
   if not rest.is_empty() { @unpaired.push(rest) }
-  @crowded.push(edge)
 }
 
-// Returns, for each face, the first one that it's joined to through twins and these edges.
+// Returns, for each face, the number of the group that twins and these edges join it to.
 fn groups_of(twins: [u32], edges: [List<u32>]) -> List<Size> {
   var groups = UnionFind()
   for half_edge, twin in twins {
@@ -142,17 +142,40 @@ fn groups_of(twins: [u32], edges: [List<u32>]) -> List<Size> {
     for half_edge in edge { _ = groups.union(face_of(edge[0]), face_of(half_edge)) }
   }
 
-  groups.labels(twins.size / 3)
+  var numbers = Map<Size, Size>()
+  groups.labels(twins.size / 3).map(label => numbers.get_or_insert(label, numbers.size))
 }
 
-// Returns each group's signed volume, by its first face.
-fn volumes(model: Model, groups: [Size]) -> List<F64> {
-  var totals = List.filled(groups.size, 0.0)
-  for face, first in groups {
-    totals[first] += bulk.cone_volume(model.corner_points(first)[0], model.corner_points(face))
+// Returns each group's signed volume, from the faces that count.
+fn volumes(model: Model, groups: [Size], counts: fn(Int) -> Bool) -> List<F64> {
+  var totals = List<F64>(), origins = List<Point>()
+  for face, group in groups {
+    totals.grow_to(group + 1, 0.0)
+    origins.grow_to(group + 1, model.corner_points(face)[0])
+    if counts(face) {
+      totals[group] += bulk.cone_volume(origins[group], model.corner_points(face))
+    }
   }
 
   totals
+}
+
+fn candidates(
+  model: Model,
+  shell_of: [Size],
+  twins: [u32],
+  is_inside_out: [Bool],
+) -> List<Candidate> {
+  shell_volumes = volumes(model, shell_of, _ => true)
+  var shells = List.filled(shell_volumes.size, Candidate {})
+  for face, number in shell_of {
+    edit shell = shells[number]
+    shell.faces.push(u32(face))
+    if twins[3 * face..3 * face + 3].has(no_twin) { shell.is_open = true }
+    shell.is_outward = shell_volumes[number] * (if is_inside_out[face] { -1.0 } else { 1.0 }) > 0.0
+  }
+
+  shells
 }
 
 // Where a part touches itself along an edge, two pairs of faces can have the same fan at each end,

@@ -1,28 +1,61 @@
 // Finds the faces that are at the same three places. Together they're a *wall*, which has two
-// sides.
+// sides. Faces on opposite sides *mirror* each other.
 
 import arrays
+import vectors { vec3 }
 import ./mesh { Model, Triangle }
 
 pub type Walls {
-  // How many faces come before each one on its side of its wall.
+  // Each face's side. Those of one wall are 2n and 2n + 1.
+  pub readonly sides: List<u32>,
+  // How many faces come before each one on its side.
   pub readonly repeats: List<u32>,
+  // How many faces each side has, and the first of them if it has any.
+  pub readonly counts: List<u32> = [],
+  firsts: List<u32?> = [],
 }
 
 // A face that has its vertices to itself is the likelier to be a copy, so those come last.
 pub fn Walls.new(model: Model, places: [u32], is_alone: [Bool]) -> Walls {
-  var walls = Walls { repeats: List.filled(model.faces.size, u32(0)) }
-  var counts = Map<Triangle, u32>()
+  zeros = List.filled(model.faces.size, u32(0))
+  var walls = Walls { sides: zeros, repeats: zeros }, numbers = Map<Triangle, u32>()
   for are_alone in [false, true] {
     for at, face in model.faces {
       if is_alone[at] != are_alone { continue }
 
       [a, b, c] = arrays.map(face.corners, corner => places[corner])
-      edit count = counts.get_or_insert(min([a, b, c], min([b, c, a], [c, a, b])), 0)
-      walls.repeats[at] = count
-      count += 1
+      (front, back) = (least_turn(a, b, c), least_turn(a, c, b))
+      side = 2 * numbers.get_or_insert(min(front, back), u32(numbers.size)) + u32(Int(back < front))
+      walls.counts.grow_to(2 * numbers.size, 0)
+      walls.firsts.grow_to(2 * numbers.size, none)
+
+      walls.sides[at] = side
+      walls.repeats[at] = walls.counts[side]
+      walls.counts[side] += 1
+      if walls.firsts[side] is none { walls.firsts[side] = u32(at) }
     }
   }
 
   walls
+}
+
+fn least_turn(a: u32, b: u32, c: u32) -> Triangle { min([a, b, c], min([b, c, a], [c, a, b])) }
+
+pub fn Walls.mirror_of(self, face: Int) -> u32? { @firsts[@sides[face] ^ 1] }
+
+// Whether a face's wall has as many faces on each side.
+pub fn Walls.cancels_out(self, face: Int) -> Bool {
+  @counts[@sides[face]] == @counts[@sides[face] ^ 1]
+}
+
+// Few faces of a regular model are edge-on to this.
+const askew = vec3(0.83, 0.41, 0.37)
+
+// Orders faces that lie on each other and face the same way, so that a part takes its own at every
+// edge. `sheet` numbers the stretch of surface that a face is in. Of two sheets that each have both
+// sides, the parts on either hand take different ones.
+pub fn Walls.rank(self, model: Model, face: Int, sheet: Int) -> (u32, Bool, Int) {
+  is_mirrored = @mirror_of(face) is not none
+  is_reversed = is_mirrored and model.area_vector(face).dot(askew) < 0.0
+  (@repeats[face], is_mirrored, if is_reversed { -sheet } else { sheet })
 }

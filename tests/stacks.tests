@@ -254,3 +254,38 @@ fn expect_one_fault_is_mended(seed: u32) {
 test "one missing, flipped or repeated triangle doesn't spoil a stack" (seed: u32) {
   expect_one_fault_is_mended(seed)
 }
+
+fn expect_both_sides_count_once(seed: u32) {
+  var rng = random.new(seed)
+  (count, share) = (rng.between(2, 5), [0.1, 0.5, 1.0][rng.below(3)])
+  is_missing = List.filled_by(count * count * count, n => n > 1 and rng.chance(0.1))
+  is_doubled = is_missing.map(_ => rng.chance(share))
+  whole = stack(count, Diagonals.all[rng.below(3)], edit rng)
+  design = whole.without(number => is_missing[number / 12])
+  backs = whole.without(number => is_missing[number / 12] or not is_doubled[number / 12])
+
+  repaired = design.plus(backs.inside_out()).shuffled(edit rng).soup().repaired()
+  expect is_solid(repaired, design.volume()) and repaired.triangles.size == design.triangles.size
+}
+
+test "cubes of a stack that have both sides of each face come back once" (seed: u32) {
+  expect_both_sides_count_once(seed)
+}
+
+test "the back of half a part isn't made into another part" {
+  pair = cube(0, 10).plus(block(at(10, 0, 0), at(20, 10, 10)))
+  backs = cube(0, 10).without(number => number / 2 is 1 | 3 | 5).inside_out()
+  expect is_solid(pair.plus(backs).soup().repaired(), 2000)
+}
+
+test "cubes that exactly fill another part's hollow aren't taken to have both sides" {
+  var rng = random.new(1)
+  core = stack(2, :same, edit rng)
+  skin = core.without(number => {
+    middle = middle_of(core.triangles[number].map(corner => core.vertices[corner]))
+    (middle - at(10, 10, 10)).max_abs_component() < 9.0
+  })
+
+  coat = cube(-5, 25).plus(skin.inside_out())
+  expect is_intact(coat.plus(core).shuffled(edit rng).soup().repaired(), 27_000)
+}
