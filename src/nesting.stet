@@ -44,7 +44,7 @@ pub type Nesting {
   pub readonly bulks: [Bulk],
   shell_of_face: List<u32>,
   faces: BoxTree,
-  has_cups: Bool,
+  has_leaks: Bool,
 }
 
 pub fn Nesting.new(surface: Surface, bulks: [Bulk]) -> Nesting {
@@ -61,7 +61,7 @@ pub fn Nesting.new(surface: Surface, bulks: [Bulk]) -> Nesting {
     bulks,
     shell_of_face: surface.shell_of_each_face(),
     faces: BoxTree(items),
-    has_cups: bulks.any(measured => measured.is_cup()),
+    has_leaks: bulks.any(measured => measured.form is not :closed | :flat),
   }
 }
 
@@ -78,6 +78,8 @@ pub fn Nesting.placement(self, shell: Int, edit budget: Budget) -> Placement fai
     [a, b, c] = @sampled_face(shell, sample)
     ray = Ray(a + (b - a) * 0.31 + (c - a) * 0.37, direction_of(sample))
     around = @shells_around(ray, shell, @bulks[shell].size, edit budget) else continue
+    if around.is_empty() and not @has_leaks { return :exposed }
+
     rays += 1
     if around.any(other => @is_closed(other)) { sealed_rays += 1 }
     if around.count(other => not @is_closed(other)) % 2 == 1 { leaky_rays += 1 }
@@ -109,7 +111,7 @@ pub fn Nesting.shells_holding(self, point: Point, inner: Int, edit budget: Budge
   for sample in 0..sample_count {
     around = @shells_around(Ray(point, direction_of(sample)), inner, 0.0, edit budget) else continue
     closed = around.filter(other => @is_closed(other))
-    if not closed.is_empty() or not @has_cups { return closed }
+    if not closed.is_empty() or not @has_leaks { return closed }
 
     rays += 1
     crossed = around.filter(other => @bulks[other].is_cup())

@@ -2,6 +2,7 @@
 // Its argument is about how many triangles each model has.
 #include <unistd.h>
 
+#include <algorithm>
 #include <chrono>
 #include <cstdio>
 #include <cstdlib>
@@ -42,6 +43,13 @@ static void expect_solid(const char *name, const Mesh &mesh, double expected) {
   std::exit(1);
 }
 
+static void expect_same_volume(const char *name, const Mesh &mesh) {
+  const auto repaired = run(name, mesh);
+  if (repaired.is_watertight && std::abs(volume(repaired.mesh) / volume(mesh) - 1) < 1e-6) return;
+  std::printf("FAILED: expected a volume of %g, and got %g\n", volume(mesh), volume(repaired.mesh));
+  std::exit(1);
+}
+
 static void large_models() {
   const auto steps = uint32_t(std::sqrt(size / 4));
   const Mesh outer = ball({0, 0, 0}, 50, steps), inner = ball({0, 0, 0}, 45, steps);
@@ -58,6 +66,35 @@ static void large_models() {
   }
   expect_solid("foam", foam, 8e9 / 3 - size / 4 / 24.0);
   expect_solid("cone with no base", cone({0, 0, 900}, circle({0, 0, 0}, 900, size / 10)), M_PI * 243e6);
+}
+
+static void models_of_many_parts() {
+  const auto count = uint32_t(std::cbrt(size / 12));
+  Mesh stack;
+  for (uint32_t i = 0; i < count * count * count; i++) {
+    const Point low{double(i % count), double(i / count % count), double(i / count / count)};
+    add(stack, block(low, {low.x + 1, low.y + 1, low.z + 1}));
+  }
+  expect_solid("stacked cubes", stack, volume(stack));
+  std::shuffle(stack.triangles.begin(), stack.triangles.end(), rng);
+  expect_solid("  as a shuffled soup", damaged(stack, {}, rng), volume(stack));
+  add(stack, inside_out(block({0.5, 0.5, 0.5}, {count - 0.5, count - 0.5, count - 0.5})));
+  expect_same_volume("  with a hollow through them", damaged(stack, {}, rng));
+
+  const auto steps = uint32_t(std::sqrt(size / 6));
+  Mesh snowman = ball({0, 0, 0}, 10, steps), cavity = ball({0, 0, 0}, 4, steps);
+  for (auto &point : cavity.vertices) point.z = 3 * point.z + 4.5;
+  add(snowman, ball({0, 0, 12}, 7, steps));
+  add(snowman, inside_out(cavity));
+  expect_same_volume("hollow snowman", snowman);
+
+  Mesh lobes{circle({0, 0, 0}, 10, size / 2), {}};
+  add(lobes, {{{0, 0, -5}, {0, 0, 5}}, {}});
+  for (uint32_t i = 0, low = size / 2, high = low + 1; i + 1 < size / 2; i += 2) {
+    lobes.triangles.insert(lobes.triangles.end(),
+                           {{low, i + 1, i}, {low, i, high}, {i, i + 1, high}, {low, high, i + 1}});
+  }
+  expect_same_volume("every part on one edge", lobes);
 }
 
 static void hostile_models() {
@@ -103,4 +140,5 @@ int main(int count, char **arguments) {
   size = count > 1 ? uint32_t(std::atol(arguments[1])) : 50'000;
   large_models();
   hostile_models();
+  models_of_many_parts();
 }
