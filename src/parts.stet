@@ -46,9 +46,15 @@ pub fn find(model: Model, places: [u32], is_alone: [Bool], edit budget: Budget) 
   clumps = groups_of(edges.twins, edges.repeated + edges.forks)
   sheets = groups_of(edges.twins, edges.repeated)
 
-  // Faces that cancel are left out, so that rounding can't give a clump with both sides a sign.
-  clump_volumes = volumes(model, clumps, face => not stacked.cancels_out(face))
-  is_inside_out = clumps.map(clump => clump_volumes[clump] < 0.0)
+  // A clump with a negative volume may be inside out, or may be a hollow with parts in it.
+  clump_volumes = volumes(model, clumps)
+  var votes = List.filled(clump_volumes.size, 0)
+  for edge in edges.unpaired {
+    clump = clumps[face_of(edge[0])]
+    if clump_volumes[clump] < 0.0 { votes[clump] += wedges.inside_out_vote(model, edge) }
+  }
+
+  is_inside_out = clumps.map(clump => votes[clump] > 0)
   for edge in edges.unpaired {
     wedges.pair(
       model,
@@ -146,15 +152,13 @@ fn groups_of(twins: [u32], edges: [List<u32>]) -> List<Size> {
   groups.labels(twins.size / 3).map(label => numbers.get_or_insert(label, numbers.size))
 }
 
-// Returns each group's signed volume, from the faces that count.
-fn volumes(model: Model, groups: [Size], counts: fn(Int) -> Bool) -> List<F64> {
+// Returns each group's signed volume.
+fn volumes(model: Model, groups: [Size]) -> List<F64> {
   var totals = List<F64>(), origins = List<Point>()
   for face, group in groups {
     totals.grow_to(group + 1, 0.0)
     origins.grow_to(group + 1, model.corner_points(face)[0])
-    if counts(face) {
-      totals[group] += bulk.cone_volume(origins[group], model.corner_points(face))
-    }
+    totals[group] += bulk.cone_volume(origins[group], model.corner_points(face))
   }
 
   totals
@@ -166,13 +170,13 @@ fn candidates(
   twins: [u32],
   is_inside_out: [Bool],
 ) -> List<Candidate> {
-  shell_volumes = volumes(model, shell_of, _ => true)
+  shell_volumes = volumes(model, shell_of)
   var shells = List.filled(shell_volumes.size, Candidate {})
   for face, number in shell_of {
     edit shell = shells[number]
     shell.faces.push(u32(face))
     if twins[3 * face..3 * face + 3].has(no_twin) { shell.is_open = true }
-    shell.is_outward = shell_volumes[number] * (if is_inside_out[face] { -1.0 } else { 1.0 }) > 0.0
+    shell.volume = if is_inside_out[face] { -shell_volumes[number] } else { shell_volumes[number] }
   }
 
   shells

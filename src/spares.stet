@@ -9,8 +9,8 @@ import ./walls { Walls }
 pub data Candidate {
   faces: List<u32> = [],
   is_open: Bool = false,
-  // Whether it faces away from some volume, as the parts around it do.
-  is_outward: Bool = false,
+  // This is negative if it faces the other way from the parts around it.
+  volume: F64 = 0.0,
 }
 
 // Returns whether each shell is needed. `shell_of` has each face's shell, and `forks` has the
@@ -27,7 +27,7 @@ pub fn needed(
 
   // What's left has both sides throughout, and the way into it is by its outer back.
   is_inward =
-    List.filled_by(shells.size, shell => not is_sure[shell] and not shells[shell].is_outward)
+    List.filled_by(shells.size, shell => not is_sure[shell] and shells[shell].volume <= 0.0)
   is_back = List.filled_by(shells.size, shell => {
     is_inward[shell] and (shells[shell].is_open or not walk.is_met[shell])
   })

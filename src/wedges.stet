@@ -43,6 +43,23 @@ pub fn join(one: u32, other: u32, edit twins: [u32]) {
   twins[other] = one
 }
 
+// Returns 1 if the wedges at an edge would overlap less with every face turned over, -1 if they'd
+// overlap more, and otherwise 0. Sound parts don't overlap at all.
+pub fn inside_out_vote(model: Model, half_edges: [u32]) -> Int {
+  var depth = 0, depths: List<Int> = [0], dips = List<Int>(), peaks = List<Int>()
+  for tied in in_turn(model, half_edges, false) {
+    openers = tied.count(blade => blade.opens)
+    dips.push(depth - (tied.size - openers))
+    peaks.push(depth + openers)
+    depth += openers - (tied.size - openers)
+    depths.push(depth)
+  }
+
+  if depth != 0 { 0 } else { (spread(depths + dips) - spread(depths + peaks)).sign() }
+}
+
+fn spread(depths: [Int]) -> Int { (depths.max() else 0) - (depths.min() else 0) }
+
 // Returns the faces in their order round the edge, in groups that lie on each other.
 fn in_turn(model: Model, half_edges: [u32], is_inside_out: Bool) -> List<List<Blade>> {
   (from, to) = (point_at(model, half_edges[0]), point_at(model, next(half_edges[0])))

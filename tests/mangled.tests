@@ -5,7 +5,7 @@ import /src/half_edges { no_twin }
 import /src/mesh { Point, Triangle, no_source }
 import /src/outcome { Repaired }
 import /src/report { WeldedVertex }
-import ./shapes { Shape, at, cube, gridded_block, mobius_strip, pipe, torus }
+import ./shapes { Shape, at, bricks, cube, gridded_block, mobius_strip, pipe, torus }
 
 fn expect_rules_hold(given: Shape, weld_distance: F64?) {
   repaired = given.repaired(weld_distance)
@@ -126,11 +126,16 @@ fn mangle(edit shape: Shape, edit rng: Rng) {
 
 test "a mangled model is handled" (seed: u32) {
   var rng = random.new(seed)
-  var shape = match rng.below(5) {
+  var shape = match rng.below(6) {
     0 => cube(0, 10).plus(cube(2, 8))
     1 => torus(10, 3, 5)
     2 => pipe(3, 5, 10, 4)
     3 => mobius_strip(8)
+    4 => {
+      var parts = cube(1, 11).inside_out()
+      for brick in bricks(6, edit rng) { parts = parts.plus(brick.shape()) }
+      parts.shared_by_place()
+    }
     else => gridded_block(at(0, 0, 0), at(9, 9, 9), [1, 2, 3, 1, 2, 1])
   }
 

@@ -6,7 +6,7 @@ import /src/outcome { Repaired }
 import /src/report { Report }
 import /src/surface { Surface }
 import /src/weld
-import ./shapes { Shape, at, block, bricks, circle, cube, is_solid, shape_of }
+import ./shapes { Brick, Shape, at, block, bricks, circle, cube, is_solid, shape_of }
 
 // How the two squares are split where cubes touch.
 type Diagonals = same | crossing | random
@@ -152,7 +152,16 @@ fn touching_parts(edit rng: Rng) -> List<Shape> {
 fn expect_the_same_solid(seed: u32) {
   var rng = random.new(seed), design = cube(20, 21)
   loose_share = [0.0, 0.5, 1.0][rng.below(3)]
-  for part in touching_parts(edit rng) {
+  var parts = touching_parts(edit rng)
+
+  // They may lie in another part's hollow, against its walls. One core could be the hollow's second
+  // side.
+  if parts.size > 1 and rng.chance(0.3) {
+    hollow = if rng.chance(0.5) { cube(0, 12) } else { outside_of(lattice(false), edit rng) }
+    parts.push(cube(-3, 15).plus(hollow.inside_out()))
+  }
+
+  for part in parts {
     design = design.plus(if rng.chance(loose_share) { part.soup() } else { part })
   }
 
@@ -170,6 +179,10 @@ fn expect_the_same_solid(seed: u32) {
 
 test "undamaged parts come back as the same solid, however they touch" (seed: u32) {
   expect_the_same_solid(seed)
+}
+
+test "parts in a hollow aren't taken to be inside out because the hollow is larger" {
+  expect_the_same_solid(each(310, 633, 6824, 8640))
 }
 
 fn expect_overlaps_are_kept(seed: u32) {
@@ -288,4 +301,44 @@ test "cubes that exactly fill another part's hollow aren't taken to have both si
 
   coat = cube(-5, 25).plus(skin.inside_out())
   expect is_intact(coat.plus(core).shuffled(edit rng).soup().repaired(), 27_000)
+}
+
+fn expect_hollow_along_walls_is_kept(seed: u32) {
+  var rng = random.new(seed), hollow = Brick { low: [3.0; 3], high: [9.0; 3] }
+  for axis in 0..3 {
+    if rng.chance(0.3) { hollow.low[axis] = 6 } else if rng.chance(0.3) { hollow.high[axis] = 6 }
+  }
+
+  // A hollow that's just where a part is would be that part's second side.
+  parts = bricks(rng.below(300), edit rng)
+  if parts.has(hollow) { return }
+
+  var design = hollow.shape().inside_out()
+  for part in parts { design = design.plus(part.shape()) }
+  expect is_intact(design.shuffled(edit rng).soup().repaired(), design.volume())
+}
+
+test "a hollow stays hollow where it shares faces and edges with the parts" (seed: u32) {
+  expect_hollow_along_walls_is_kept(seed)
+}
+
+test "hollows that touch each other stay hollow" {
+  var rng = random.new(1)
+  shape = cube(-5, 35).plus(stack(each(2, 3), each(Diagonals.all), edit rng).inside_out())
+  expect is_intact(shape.shuffled(edit rng).soup().repaired(), shape.volume())
+}
+
+test "a hinge whose halves are stacks keeps its gap" {
+  var rng = random.new(1)
+  half = stack(2, each(Diagonals.all), edit rng)
+  gap = each(0.2, 1e-3)
+  hinge = half.plus(half.moved(point => point + at(20.0 + gap, 0, 0)))
+  repaired = hinge.shuffled(edit rng).soup().repaired(weld_distance: 1.0)
+  expect is_solid(repaired, 16_000) and shape_of(repaired).solid_parts() == 16
+}
+
+test "telling parts apart says so if it gives up" {
+  var rng = random.new(1), report = Report {}
+  _ = weld.weld(stack(2, :same, edit rng).soup().model(), 0.0, 10, edit report)
+  expect report.problems == [:welding_gave_up]
 }
