@@ -50,7 +50,7 @@ pub data Hole { triangle: u32, edge_count: u32, reason: HoleReason }
 pub type Problem =
   // There are no triangles left.
   | empty
-  // Looking for cracks would have taken too long, so some may be left.
+  // Telling parts apart or looking for cracks would have taken too long, so cracks may be left.
   | welding_gave_up
   | hole(Hole)
   // This triangle's shell is open and nearly flat, so it has no inside to seal.
