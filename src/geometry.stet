@@ -1,6 +1,5 @@
 // Where rays and segments meet triangles.
 
-import arrays
 import ./box_tree { Bounds }
 import ./mesh { Point, area_vector_of }
 
@@ -83,7 +82,8 @@ pub fn Facet.is_beside(self, point: Point, tolerance: F64) -> Bool {
 pub fn Facet.middle(self) -> Point { (@corners[0] + @corners[1] + @corners[2]) / 3 }
 
 pub fn Facet.lifted(self, height: F64) -> Facet {
-  Facet { ..self, corners: arrays.map(@corners, corner => corner + @normal * height) }
+  ([a, b, c], step) = (@corners, @normal * height)
+  Facet { ..self, corners: [a + step, b + step, c + step] }
 }
 
 // Returns triangles that make up this one, each of which is on one side of the other's plane.

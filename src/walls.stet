@@ -1,7 +1,6 @@
 // Finds the faces that are at the same three places. Together they're a *wall*, which has two
 // sides. Faces on opposite sides *mirror* each other.
 
-import arrays
 import vectors { vec3 }
 import ./mesh { Model, Triangle }
 
@@ -23,7 +22,7 @@ pub fn Walls.new(model: Model, places: [u32], is_alone: [Bool]) -> Walls {
     for at, face in model.faces {
       if is_alone[at] != are_alone { continue }
 
-      [a, b, c] = arrays.map(face.corners, corner => places[corner])
+      (a, b, c) = (places[face.corners[0]], places[face.corners[1]], places[face.corners[2]])
       (front, back) = (least_turn(a, b, c), least_turn(a, c, b))
       side = 2 * numbers.get_or_insert(min(front, back), u32(numbers.size)) + u32(Int(back < front))
       walls.counts.grow_to(2 * numbers.size, 0)

@@ -1,6 +1,5 @@
 // Shells that run through several parts.
 
-import arrays
 import random
 import /src/outcome { Repaired }
 import ./shapes { Brick, Shape, at, block, bricks, cube, gridded_block, is_solid, shape_of }
@@ -113,7 +112,7 @@ fn slab_middles(all: [Brick], axis: Int) -> List<F64> {
   List.filled_by(planes.size - 1, slab => (planes[slab] + planes[slab + 1]) / 2)
 }
 
-fn Brick.has(self, point: [F64; 3]) -> Bool {
+fn Brick.has(self, point: [F64]) -> Bool {
   [0, 1, 2].all(axis => @low[axis] < point[axis] < @high[axis])
 }
 
@@ -159,8 +158,7 @@ fn expect_cover_decides(seed: u32) {
   // An outward shell that's in one part, and touches none, would be made a hollow. Rounding can
   // part it from a wall that it only touches.
   may_be_nested = parts.any(part => {
-    part.has(arrays.map(shell.low, x => x + 1e-3))
-      and part.has(arrays.map(shell.high, x => x - 1e-3))
+    part.has(shell.low.map(x => x + 1e-3)) and part.has(shell.high.map(x => x - 1e-3))
   })
 
   is_hollow = may_be_nested or rng.chance(0.7)

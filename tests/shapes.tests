@@ -1,6 +1,5 @@
 // Makes shapes, damages them and measures them, with none of the library's code.
 
-import arrays
 import graph
 import math { tau }
 import random { Rng }
@@ -203,15 +202,14 @@ pub fn Shape.soup(self) -> Shape {
 
 // Gives all the triangles one vertex for each place.
 pub fn Shape.shared_by_place(self) -> Shape {
-  var joined = Shape { vertices: [], triangles: [] }, numbers = Map<[u64; 3], u32>()
-  for triangle in @triangles {
-    joined.triangles.push(arrays.map(triangle, corner => {
+  var joined = Shape { vertices: [], triangles: @triangles }, numbers = Map<[u64; 3], u32>()
+  for edit triangle in joined.triangles {
+    for edit corner in triangle {
       point = @vertices[corner]
       key = [point.x.bits(), point.y.bits(), point.z.bits()]
-      number = numbers.get_or_insert(key, u32(joined.vertices.size))
-      if number == joined.vertices.size { joined.vertices.push(point) }
-      number
-    }))
+      corner = numbers.get_or_insert(key, u32(joined.vertices.size))
+      if corner == joined.vertices.size { joined.vertices.push(point) }
+    }
   }
 
   joined
@@ -255,7 +253,7 @@ pub fn Shape.volume(self) -> F64 {
 pub fn Shape.depth_at(self, point: Point) -> F64 {
   var total = 0.0
   for triangle in @triangles {
-    [a, b, c] = arrays.map(triangle, corner => (@vertices[corner] - point).normalize_or_zero())
+    [a, b, c] = triangle.map(corner => (@vertices[corner] - point).normalize_or_zero()) else never
     total += a.dot(b.cross(c)).atan2(1.0 + a.dot(b) + b.dot(c) + c.dot(a))
   }
 
