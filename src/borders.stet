@@ -1,7 +1,9 @@
 // The loops of open edges partway through welding, and what they say about which matches are cracks
 // and which reach across a gap between two parts.
 
+import ./budget { Budget, Exhausted }
 import ./bulk
+import ./contacts
 import ./half_edges { face_of }
 import ./matches { Match }
 import ./mesh { Point, area_vector_of }
@@ -10,13 +12,16 @@ import ./seams { Piece, Seams, edge_of, far_end }
 pub data Border {
   // The area that it spans, as a share of its piece's. That's 1 for the outline of a flat patch.
   openness: F64,
-  // The mean width of what has been welded in its piece.
-  usual_crack: F64,
+  piece: Piece,
+  first_edge: Int,
+  edges: Int,
   unmatched_edges: Int,
 }
 
+pub const bowl_openness = 0.5
+
 // Whether it's an opening in something that's more closed than a bowl.
-pub fn Border.is_mouth(self) -> Bool { @openness < 0.5 }
+pub fn Border.is_mouth(self) -> Bool { @openness < bowl_openness }
 
 // Whether its piece could be a part by itself, if only a shallow one.
 fn Border.has_depth(self) -> Bool { @openness < bulk.sheet_openness }
@@ -26,13 +31,16 @@ pub type Borders {
   of_edge: List<u32?>,
   // The pairs of borders that have walls face to face somewhere, in both orders.
   opposed: Set<(Int, Int)> = Set(),
+  // The pairs that are holes in two parts that touch, in both orders.
+  touching: Set<(Int, Int)> = Set(),
 }
 
 // A match stands out from a piece's own cracks if it's more than this many times as wide.
 pub const stands_out = 4.0
 
 // `pending` is the matches that may yet be welded.
-pub fn Borders.new(stitched: Seams, pending: [Match]) -> Borders {
+pub fn Borders.new(stitched: Seams, pending: [Match], edit budget: Budget) -> Borders
+    fails Exhausted {
   pieces = stitched.piece_of_each_face()
   var borders = Borders { all: [], of_edge: List.filled(stitched.is_open.size, none) }
   for edge, is_open in stitched.is_open {
@@ -54,6 +62,7 @@ pub fn Borders.new(stitched: Seams, pending: [Match]) -> Borders {
     }
   }
 
+  borders.touching = contacts.find(stitched, borders, pending, edit budget)
   borders
 }
 
@@ -71,7 +80,9 @@ fn Borders.trace(edit self, stitched: Seams, first_edge: Int, piece: Piece) {
 
   @all.push(Border {
     openness: if piece.area > 0.0 { span.length() / piece.area } else { 1.0 },
-    usual_crack: piece.usual_crack(),
+    piece,
+    first_edge,
+    edges,
     unmatched_edges: edges,
   })
 }
@@ -85,17 +96,20 @@ pub fn Borders.border_at(self, end: Int) -> Int {
   @of_edge[edge_of(end)] else panic("the edge was open when the borders were traced")
 }
 
+// Whether a match is between holes in two parts that touch, each of which should get its own patch.
+pub fn Borders.only_touch(self, found: Match) -> Bool { @touching.has(@sides_of(found)) }
+
 // Whether a match joins two parts that each have a hole in the wall that faces the other, and not
 // one part that has snapped. `hairline` is a width that's too narrow to have been designed.
 pub fn Borders.spans_a_gap(self, found: Match, hairline: F64) -> Bool {
   (one, other) = @sides_of(found)
   if one == other { return false }
-  if @opposed.has((one, other)) { return true }
+  if @opposed.has((one, other)) or @only_touch(found) { return true }
 
   // A part that's cracked all over may be in two halves for a while, but then what's between them
   // is much like its other cracks.
   both = [@all[one], @all[other]]
-  if both.any(border => found.width <= stands_out * border.usual_crack) { return false }
+  if both.any(border => found.width <= stands_out * border.piece.usual_crack()) { return false }
 
   are_mouths = both.all(border => border.is_mouth())
   are_unlike = both.any(border => border.unmatched_edges > 0)

@@ -157,6 +157,10 @@ fn Scene.patch_under(self, point: Point, inner: Int, edit allowed: Budget) -> In
       if @outlines[outer].size <= own.size + 2.0 * own.tolerance { return true }
 
       facet = Facet.of(@model.points_of(@obstacles[id].corners)) else return true
+
+      // The two edges of a ring don't meet, as those of holes in parts that touch may.
+      if facet.corners.has(point) { return true }
+
       shared_lean = own.lean.dot(facet.normal) * @outlines[outer].lean.dot(facet.normal)
       if shared_lean > least_shared_lean and facet.holds(point, own.tolerance) { found = outer }
       found is none

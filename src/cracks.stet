@@ -22,7 +22,7 @@ pub fn weld_clear(
   for round in reverse 0..rounds {
     limit = stitched.max_move / F64(widening).powi(round)
     if pending.any(found => last_limit < found.width <= limit) {
-      traced = Borders(stitched, pending)
+      traced = Borders(stitched, pending, edit budget)
       for found in pending {
         if found.width <= limit and not traced.spans_a_gap(found, hairline) {
           stitched.stitch(found.one, found.other, edit budget)
@@ -67,7 +67,7 @@ pub fn weld_contested(edit stitched: Seams, hairline: F64, edit budget: Budget) 
   // Of equal matches, those whose faces already agree about which side is out come first.
   rivals.sort_by(found => (found.width, found.one % 2 == found.other % 2))
 
-  traced = Borders(stitched, rivals)
+  traced = Borders(stitched, rivals, edit budget)
   var groups = UnionFind(), has_mouth = traced.all.map(border => border.is_mouth())
   for found in rivals {
     if not found.is_open(stitched) or traced.spans_a_gap(found, hairline) { continue }

@@ -51,9 +51,22 @@ fn Facet.meets_a_side(self, other: Facet) -> Bool {
   @meets(a, b) or @meets(b, c) or @meets(c, a)
 }
 
-// Whether two triangles pass through each other by more than the tolerance.
+// Whether two triangles pass through each other by more than the tolerance. Two that only meet at
+// a point of their borders don't, though each one's plane may divide the other.
 pub fn Facet.cuts(self, other: Facet, tolerance: F64) -> Bool {
-  @plane_divides(other, tolerance) and other.plane_divides(self, tolerance) and @touches(other)
+  @plane_divides(other, tolerance)
+    and other.plane_divides(self, tolerance)
+    and @shrunk(tolerance).touches(other)
+}
+
+// Moves each corner this far toward the middle, but no more than halfway.
+fn Facet.shrunk(self, distance: F64) -> Facet {
+  var corners = @corners
+  for edit corner in corners {
+    corner = corner.mix(@middle(), min(distance / (@middle() - corner).length(), 0.5))
+  }
+
+  Facet { ..self, corners, area_vector: area_vector_of(corners) }
 }
 
 pub fn Facet.plane_divides(self, other: Facet, tolerance: F64) -> Bool {

@@ -1,10 +1,11 @@
 // Mends T-junctions, where one side of a crack has a vertex partway along an edge of the other.
 // Cutting that edge there gives the two sides edges that match, which can then be welded.
 
+import ./borders { Borders }
 import ./budget { Budget, Exhausted }
 import ./geometry { Rod }
 import ./half_edges { next, point_at, previous }
-import ./matches { clear_lead, reach }
+import ./matches { Match, Survey, clear_lead, reach }
 import ./mesh { Face, Model, Triangle }
 import ./report { Report }
 import ./seams { Seams, corner_of, edge_of, far_end }
@@ -21,13 +22,19 @@ pub data Cut {
   margin: F64,
 }
 
+// The two edges that a cut would let be welded. It doesn't say which of their ends would meet.
+pub fn Cut.as_match(self) -> Match {
+  Match { one: u32(2 * @edge), other: u32(2 * @cutter), width: @width }
+}
+
 // A cut comes from across a gap if it's more than this many times as wide as the model's usual cut
 // and as another on the same edges.
 const widest_kin = 4.0
 
-// Returns the cuts in order of their edges, and along each. `best_widths` is from a Survey.
-pub fn find(stitched: Seams, best_widths: [F64], edit budget: Budget) -> List<Cut> fails Exhausted {
-  var candidates = nearest_cuts(stitched, best_widths, edit budget), narrowest = Map<Int, F64>()
+// Returns the cuts in order of their edges, and along each.
+pub fn find(stitched: Seams, survey: Survey, edit budget: Budget) -> List<Cut> fails Exhausted {
+  var candidates = nearest_cuts(stitched, survey.best_widths, edit budget)
+  var narrowest = Map<Int, F64>()
   for cut in candidates {
     for edge in [cut.edge, cut.cutter] {
       edit width = narrowest.get_or_insert(edge, cut.width)
@@ -40,6 +47,8 @@ pub fn find(stitched: Seams, best_widths: [F64], edit budget: Budget) -> List<Cu
     cut.width <= widest_kin * max(min(narrowest[cut.edge], narrowest[cut.cutter]), usual)
   })
 
+  traced = Borders(stitched, survey.clear + candidates.map(cut => cut.as_match()), edit budget)
+  candidates.retain(cut => not traced.only_touch(cut.as_match()))
   candidates.sort_by(cut => (cut.edge, cut.along))
 
   var cuts = List<Cut>()

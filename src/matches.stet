@@ -110,9 +110,10 @@ pub fn survey(stitched: Seams, edit budget: Budget) -> Survey fails Exhausted {
 
   // Where parts touch, the wrong two edges can be very close by chance. So the runner-up also has
   // to be well beyond the model's usual crack.
-  if median(mutuals.map(mutual => mutual.best.width)) is some(usual) {
-    mutuals.retain(mutual => mutual.runner_up > clear_lead * max(mutual.best.width, usual))
-  }
+  // An exact pair with no rival is still open only if it's where parts touch, so it isn't a crack.
+  cracks = mutuals.filter(mutual => mutual.best.width > 0.0 or mutual.runner_up == 0.0)
+  usual = median(cracks.map(mutual => mutual.best.width)) else 0.0
+  mutuals.retain(mutual => mutual.runner_up > clear_lead * max(mutual.best.width, usual))
 
   Survey { clear: mutuals.map(mutual => mutual.best), best_widths }
 }

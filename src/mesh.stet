@@ -5,6 +5,14 @@ import ./report { DropReason, Report }
 
 pub type Point = Vec3<F64>
 
+// A key that's the same for points at exactly the same place.
+pub type Place = [u64; 3]
+
+// Adding 0 turns -0 into 0.
+pub fn place_of(point: Point) -> Place {
+  [(point.x + 0.0).bits(), (point.y + 0.0).bits(), (point.z + 0.0).bits()]
+}
+
 // Three positions in a list of vertices, counterclockwise when seen from outside.
 pub type Triangle = [u32; 3]
 

@@ -10,12 +10,12 @@ import ./seams { Seams }
 pub fn weld(edit stitched: Seams, edit budget: Budget) fails Exhausted {
   if not stitched.is_open.has(true) { return }
 
-  traced = Borders(stitched, [])
+  traced = Borders(stitched, [], edit budget)
   tree = stitched.open_fans()
   var nearby = List<Int>()
   for item in tree.items {
     // Vertices that are farther apart than the piece's own cracks are the corners of a thin hole.
-    noise = borders.stands_out * traced.all[traced.border_at(item.id)].usual_crack
+    noise = borders.stands_out * traced.all[traced.border_at(item.id)].piece.usual_crack()
     near = item.bounds.widened(min(matches.reach(stitched, item.id), noise))
     nearby.clear()
     tree.search(

@@ -7,7 +7,7 @@ import graph { UnionFind }
 import ./box_tree { Bounds, BoxTree, Item }
 import ./budget { Budget, Exhausted }
 import ./half_edges { face_of, next, point_at, previous, start }
-import ./mesh { Model, Point }
+import ./mesh { Model, Place, Point, place_of }
 import ./report { Report, WeldedVertex }
 
 // Each half-edge h has two *ends*: 2h at its start and 2h + 1 at its finish.
@@ -79,8 +79,29 @@ pub fn Seams.width_between(self, one: Int, other: Int) -> F64 {
   )
 }
 
+// Whether two ends are at one place, and their fans have more than two faces on some edge from it.
+pub fn Seams.fans_overlap(self, one: Int, other: Int, edit budget: Budget) -> Bool fails Exhausted {
+  if @point_of(one) != @point_of(other) { return false }
+
+  var faces = Map<Place, Int>()
+  for end in [one, other] {
+    var corner = corner_of(end)
+    size = @fan_sizes[@fans[corner]]
+    budget.spend(steps_per_corner * Int(size))
+    for _ in 0..size {
+      faces.increment(place_of(point_at(@model, next(corner))))
+      faces.increment(place_of(point_at(@model, previous(corner))))
+      corner = @next_in_fan[corner]
+    }
+  }
+
+  faces.any((_, count) => count > 2)
+}
+
+const steps_per_corner = 8
+
 // A set of faces that seams hold together.
-pub data Piece { area: F64 = 0.0, seams: F64 = 0.0, total_width: F64 = 0.0 }
+pub data Piece { number: Int, area: F64 = 0.0, seams: F64 = 0.0, total_width: F64 = 0.0 }
 
 // The mean width of its seams, including those that were never cracks.
 pub fn Piece.usual_crack(self) -> F64 {
@@ -91,7 +112,7 @@ pub fn Seams.piece_of_each_face(self) -> List<Piece> {
   of_side = @sides.labels(2 * @model.faces.size)
   labels =
     List.filled_by(@model.faces.size, face => min(of_side[2 * face], of_side[2 * face + 1]) / 2)
-  var measured = List.filled(labels.size, Piece {})
+  var measured = List.filled_by(labels.size, number => Piece { number })
   for face, label in labels {
     edit piece = measured[label]
     piece.area += @model.area_vector(face).length()

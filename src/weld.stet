@@ -1,12 +1,13 @@
 // Joins a model's faces up, going from the surest evidence to the least sure.
 
+import ./borders { Borders }
 import ./box_tree { Bounds }
 import ./budget { Budget }
 import ./cracks
 import ./half_edges { Keyed, keyed, next, start }
 import ./junctions
-import ./matches
-import ./mesh { Model, Point, Triangle }
+import ./matches { Match }
+import ./mesh { Model, Place, Point, Triangle, place_of }
 import ./parts { Parts, Role }
 import ./pinches
 import ./report { Report }
@@ -67,7 +68,7 @@ fn close_cracks(
   // T-junctions are cut before any crack is welded. Until then, an edge's best match could be
   // across a gap.
   var survey = matches.survey(stitched, edit allowed)
-  cuts = junctions.find(stitched, survey.best_widths, edit allowed)
+  cuts = junctions.find(stitched, survey, edit allowed)
   if not cuts.is_empty() {
     stitched = Seams(junctions.cut_faces(stitched.model, cuts, edit report), stitched.max_move)
     allowed = Budget(max_steps)
@@ -84,23 +85,28 @@ fn close_cracks(
 
 fn stitch_exact(edit stitched: Seams, places: [u32], touching: Parts, edit allowed: Budget) {
   if not touching.fans.is_empty() {
-    stitch_pairs(edit stitched, (model, corner) => touching.fan_at(model, corner), edit allowed)
+    in_whole_parts = exact_matches(stitched, (model, corner) => touching.fan_at(model, corner))
+    for found in in_whole_parts { stitched.stitch(found.one, found.other, edit allowed) }
   }
 
   // The caller's own numbering comes before places, since it tells parts apart where they touch.
-  stitch_pairs(edit stitched, (model, corner) => start(model, corner), edit allowed)
-  stitch_pairs(edit stitched, (model, corner) => places[start(model, corner)], edit allowed)
+  by_number = exact_matches(stitched, (model, corner) => start(model, corner))
+  for found in by_number { stitched.stitch(found.one, found.other, edit allowed) }
+
+  var by_place = exact_matches(stitched, (model, corner) => places[start(model, corner)])
+  has_pieces = stitched.is_open.has(false)
+  if has_pieces and not by_place.is_empty() {
+    traced = Borders(stitched, by_place, edit allowed)
+    by_place.retain(found => not traced.only_touch(found))
+  }
+
+  for found in by_place { stitched.stitch(found.one, found.other, edit allowed) }
 }
 
 // Returns, for each point, the first one that's at exactly the same place.
 fn places_of(points: [Point]) -> List<u32> {
-  var firsts = Map<[u64; 3], u32>(), places = List<u32>()
-  for at, point in points {
-    // Adding 0 turns -0 into 0.
-    key = [(point.x + 0.0).bits(), (point.y + 0.0).bits(), (point.z + 0.0).bits()]
-    places.push(firsts.get_or_insert(key, u32(at)))
-  }
-
+  var firsts = Map<Place, u32>(), places = List<u32>()
+  for at, point in points { places.push(firsts.get_or_insert(place_of(point), u32(at))) }
   places
 }
 
@@ -147,9 +153,9 @@ fn sorted_names(corners: Triangle, name: fn(u32) -> u32) -> Triangle {
   names
 }
 
-// Stitches each two open edges whose corners have the same names, unless a third has them too.
-fn stitch_pairs(edit stitched: Seams, name: fn(Model, Int) -> u32?, edit allowed: Budget) {
-  var open = List<Keyed>()
+// Matches each two open edges whose corners have the same names, unless a third has them too.
+fn exact_matches(stitched: Seams, name: fn(Model, Int) -> u32?) -> List<Match> {
+  var open = List<Keyed>(), found = List<Match>()
   for half_edge, is_open in stitched.is_open {
     if not is_open { continue }
     from = name(stitched.model, half_edge) else continue
@@ -160,7 +166,9 @@ fn stitch_pairs(edit stitched: Seams, name: fn(Model, Int) -> u32?, edit allowed
   half_edges.each_edge(open, edge => {
     [one, other] = edge else return
     starts_meet = name(stitched.model, one.half_edge) == name(stitched.model, other.half_edge)
-    meeting_end = 2 * Int(other.half_edge) + Int(not starts_meet)
-    stitched.stitch(2 * Int(one.half_edge), meeting_end, edit allowed)
+    meeting_end = 2 * other.half_edge + u32(Int(not starts_meet))
+    found.push(Match { one: 2 * one.half_edge, other: meeting_end, width: 0.0 })
   })
+
+  found
 }

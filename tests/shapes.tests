@@ -240,6 +240,11 @@ pub fn Shape.plus(self, other: Shape) -> Shape {
   }
 }
 
+pub fn Shape.corner_points(self, triangle: Int) -> [Point; 3] {
+  [a, b, c] = @triangles[triangle]
+  [@vertices[a], @vertices[b], @vertices[c]]
+}
+
 pub fn Shape.volume(self) -> F64 {
   var total = 0.0
   for [a, b, c] in @triangles {

@@ -1,11 +1,11 @@
 // Parts that touch face to face, and whose vertex numbers don't say which wall is whose.
 
 import random { Rng }
-import /src/mesh { Point }
 import /src/outcome { Repaired }
 import /src/report { Report }
 import /src/surface { Surface }
 import /src/weld
+import ./cells { lattice, middle_of, outside_of, touching_parts }
 import ./shapes { Brick, Shape, at, block, bricks, circle, cube, is_solid, shape_of }
 
 // How the two squares are split where cubes touch.
@@ -72,81 +72,6 @@ test "a part that's given twice, or with both sides, comes back once" {
   again = each(cube(0, 10), cube(0, 10).inside_out())
   repaired = cube(0, 10).plus(again).soup().repaired()
   expect is_solid(repaired, 1000) and repaired.triangles.size == 12
-}
-
-// A cell's faces, each of which runs counterclockwise from outside.
-type Cell = List<List<Point>>
-
-const cube_faces = [
-  [0, 4, 6, 2],
-  [1, 3, 7, 5],
-  [0, 1, 5, 4],
-  [2, 6, 7, 3],
-  [0, 2, 3, 1],
-  [4, 5, 7, 6],
-]
-
-// Divides the cube from 0 to 12 into 27 cubes, or into six times as many tetrahedra.
-fn lattice(has_tetrahedra: Bool) -> List<Cell> {
-  var cells = List<Cell>()
-  for n in 0..27 {
-    low = at(F64(n % 3), F64(n / 3 % 3), F64(n / 9)) * 4
-    corners = cube(0, 4).vertices.map(point => point + low)
-    if not has_tetrahedra {
-      cells.push(cube_faces.map(face => face.map(corner => corners[corner])))
-      continue
-    }
-
-    for (second, third) in [(1, 3), (3, 2), (2, 6), (6, 4), (4, 5), (5, 1)] {
-      (a, b, c, d) = (corners[0], corners[second], corners[third], corners[7])
-      cells.push([[a, c, b], [a, b, d], [b, c, d], [a, d, c]])
-    }
-  }
-
-  cells
-}
-
-fn middle_of(face: [Point]) -> Point {
-  var total = Point.zero()
-  for point in face { total += point }
-  total / F64(face.size)
-}
-
-// The outside of some cells. Each face is a fan from any of its corners, or from its middle.
-fn outside_of(cells: [Cell], edit rng: Rng) -> Shape {
-  faces = cells.flat_map(cell => cell)
-  middles = faces.map(face => middle_of(face))
-  var shape = Shape { vertices: [], triangles: [] }
-  for number, face in faces {
-    if middles.count(middle => middle == middles[number]) > 1 { continue }
-
-    hub = face.get(rng.below(face.size + 1)) else middles[number]
-    for side, from in face {
-      to = face[(side + 1) % face.size]
-      if from == hub or to == hub { continue }
-
-      first = u32(shape.vertices.size)
-      shape.vertices.extend([hub, from, to])
-      shape.triangles.push([first, first + 1, first + 2])
-    }
-  }
-
-  shape.shared_by_place()
-}
-
-// Closed parts that touch each other, and themselves, at faces, edges and corners.
-fn touching_parts(edit rng: Rng) -> List<Shape> {
-  emptiness = [0.0, 0.1, 0.5][rng.below(3)]
-  if rng.chance(0.25) {
-    return bricks(30, edit rng).filter(_ => not rng.chance(emptiness)).map(brick => brick.shape())
-  }
-
-  var members = List<List<Cell>>.filled([1, 4, 10, 1000][rng.below(4)], [])
-  for cell in lattice(rng.chance(0.3)) {
-    if not rng.chance(emptiness) { members[rng.below(members.size)].push(cell) }
-  }
-
-  members.filter(cells => not cells.is_empty()).map(cells => outside_of(cells, edit rng))
 }
 
 fn expect_the_same_solid(seed: u32) {
