@@ -1,16 +1,10 @@
 // Mends cracked, inside-out triangle models for printing.
 
 import ./src/budget
-import ./src/facing
-import ./src/holes
 import ./src/mesh { Point, Triangle }
-import ./src/report { Report }
 import ./src/outcome { Repaired }
-import ./src/scraps
-import ./src/screen
-import ./src/surface { Surface }
+import ./src/stages
 import ./src/watertight
-import ./src/weld
 
 // The most vertices, and the most triangles, that a model may have. It leaves room in 32 bits to
 // number all that a repair can add.
@@ -49,13 +43,5 @@ export fn repair(vertices: [Point], triangles: [Triangle], options: Options) -> 
   if vertices.size > max_count or triangles.size > max_count { fail :too_large }
   if not options.are_valid() { fail :bad_weld_distance }
 
-  max_steps = budget.steps_for(u32(triangles.size))
-  var report = Report {}
-  model = screen.usable_model(vertices, triangles, edit report)
-  distance = options.weld_distance else weld.default_distance(model)
-  var surface = Surface(weld.weld(model, distance, max_steps, edit report))
-  surface = scraps.drop_all(surface, distance, max_steps, edit report)
-  surface = holes.patch_all(surface, distance, max_steps, edit report)
-  facing.turn_shells(edit surface, max_steps, edit report)
-  outcome.finish(surface, vertices.size, distance, report)
+  stages.run(vertices, triangles, options.weld_distance, budget.steps_for(u32(triangles.size)))
 }

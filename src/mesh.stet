@@ -47,6 +47,12 @@ pub fn Model.copy_point(edit self, point: u32) -> u32 {
   u32(@points.size - 1)
 }
 
+// Whether a face is one of the pieces of a cut triangle, which are next to each other.
+pub fn Model.is_piece(self, face: Int) -> Bool {
+  source = @faces[face].source
+  @faces.get(face - 1)?.source == source or @faces.get(face + 1)?.source == source
+}
+
 // The pieces of a cut triangle are dropped together or not at all, since the report names it whole.
 pub fn Model.drop_faces(edit self, is_dropped: [Bool], reason: DropReason, edit report: Report) {
   var kept = List<Face>(), done = 0

@@ -32,6 +32,8 @@ pub type Seams {
   // The corners of each fan, as a circular list.
   next_in_fan: List<u32>,
   fan_sizes: List<u32>,
+  // Whether each fan has a corner of a cut triangle's piece.
+  is_at_a_cut: List<Bool>,
   // The sets of faces' sides that seams hold together. Face f has a front, 2f, and a back, 2f + 1.
   sides: UnionFind,
   // Each seam's width is added to the total of one of its faces.
@@ -41,6 +43,7 @@ pub type Seams {
 // Begins with every face by itself.
 pub fn Seams.new(take model: Model, max_move: F64) -> Seams {
   corners = 3 * model.faces.size
+  is_at_a_cut = List.filled_by(corners, corner => model.is_piece(face_of(corner)))
   Seams {
     model,
     max_move,
@@ -51,6 +54,7 @@ pub fn Seams.new(take model: Model, max_move: F64) -> Seams {
     fans: List.filled_by(corners, corner => u32(corner)),
     next_in_fan: List.filled_by(corners, corner => u32(corner)),
     fan_sizes: List.filled(corners, u32(1)),
+    is_at_a_cut,
     sides: UnionFind(),
     seam_widths: List.filled(corners / 3, 0.0),
   }
@@ -140,13 +144,16 @@ pub fn Seams.stitch(edit self, one: Int, other: Int, edit budget: Budget) -> ign
   face = face_of(edge_of(one))
   (front, beyond) = (2 * face, 2 * face_of(edge_of(other)) + Int(one % 2 == other % 2))
 
-  // Edges that are exactly together are joined as they were given, for better or worse.
   width = @width_between(one, other)
   if width > 0.0 {
     if @sides.find(front) != @sides.find(beyond) and @sides.find(front) == @sides.find(beyond ^ 1) {
       return false
     }
+  }
 
+  // Edges that are exactly together are joined as they were given, for better or worse. But a
+  // crowded edge between a triangle's pieces would let one be turned over without the other.
+  if width > 0.0 or @is_beside_a_cut(edge_of(one), edge_of(other)) {
     (near, far) = (@fans_at(one, other), @fans_at(far_end(one), far_end(other)))
     if @would_crowd(near, far, edit budget) or @would_crowd(far, near, edit budget) { return false }
   }
@@ -164,6 +171,12 @@ pub fn Seams.stitch(edit self, one: Int, other: Int, edit budget: Budget) -> ign
   @is_open[edge_of(one)] = false
   @is_open[edge_of(other)] = false
   true
+}
+
+// Whether two triangles' edges have an end at a piece. The edges within a triangle don't count.
+fn Seams.is_beside_a_cut(self, one: Int, other: Int) -> Bool {
+  [one, next(one), other, next(other)].any(corner => @is_at_a_cut[@fans[corner]])
+    and @model.faces[face_of(one)].source != @model.faces[face_of(other)].source
 }
 
 // Welds the vertices at two ends without stitching their edges, if `stitch` would allow that. It
@@ -264,6 +277,7 @@ fn Seams.merge(edit self, one_corner: Int, other_corner: Int) {
 
   @next_in_fan.swap(staying, moving)
   @fan_sizes[staying] += @fan_sizes[moving]
+  if @is_at_a_cut[moving] { @is_at_a_cut[staying] = true }
 }
 
 // Returns the model with one vertex for each fan. A vertex that several fans share is copied.

@@ -1,74 +1,10 @@
-// Holds every repair, of any input, to the rules in NOTES.md that don't depend on the design.
+// Inputs with no design to respect, which are held only to the rules that every repair is.
 
 import random { Rng }
-import /src/half_edges { no_twin }
-import /src/mesh { Point, Triangle, no_source }
-import /src/outcome { Repaired }
-import /src/report { WeldedVertex }
-import ./shapes { Shape, at, bricks, cube, gridded_block, mobius_strip, pipe, torus }
-
-fn expect_rules_hold(given: Shape, weld_distance: F64?) {
-  repaired = given.repaired(weld_distance)
-  expect repaired.is_watertight or not repaired.problems.is_empty()
-  expect repaired.is_watertight == (not repaired.twins.is_empty() and twins_all_agree(repaired))
-  expect repaired.vertices.all(point => point.is_finite())
-  expect_vertices_are_reported(given, repaired)
-  expect_triangles_are_reported(given, repaired)
-  expect_patches_are_reported(repaired)
-}
-
-fn twins_all_agree(repaired: Repaired) -> Bool {
-  for half_edge, twin in repaired.twins {
-    if twin == no_twin { return false }
-    (own, other) = (repaired.triangles[half_edge / 3], repaired.triangles[twin / 3])
-    if own[half_edge % 3] != other[(twin + 1) % 3] { return false }
-  }
-
-  true
-}
-
-fn expect_vertices_are_reported(given: Shape, repaired: Repaired) {
-  for number, source in repaired.vertex_sources {
-    if source != no_source { expect repaired.vertices[number] == given.vertices[source] }
-  }
-
-  for vertex in 0..given.vertices.size {
-    copies = repaired.vertex_sources.count(source => source == vertex)
-    is_welded =
-      repaired.changes.any(change => change is :welded_vertex(weld) and weld.vertex == vertex)
-    expect repaired.changes.has(:dropped_vertex(u32(vertex))) == (copies == 0 and not is_welded)
-    expect copies <= 1 + repaired.changes.count(change => change == :split_vertex(u32(vertex)))
-  }
-}
-
-fn expect_triangles_are_reported(given: Shape, repaired: Repaired) {
-  for number, triangle in given.triangles {
-    pieces = repaired.triangle_sources.count(source => source == number)
-    drops =
-      repaired.changes.count(change => change is :dropped_triangle(d) and d.triangle == number)
-    expect drops == Int(pieces == 0)
-    if repaired.changes.has(:cut_triangle(u32(number))) or pieces == 0 { continue }
-
-    expect pieces == 1
-    var corners = repaired.triangles[repaired.triangle_sources.find(u32(number)) else never]
-    if repaired.changes.has(:flipped_triangle(u32(number))) { corners.swap(1, 2) }
-    for side, vertex in triangle {
-      into = repaired.vertex_sources[corners[side]]
-      expect into == vertex or repaired.changes.has(:welded_vertex(WeldedVertex { vertex, into }))
-      expect (given.vertices[into] - given.vertices[vertex]).length() <= repaired.weld_distance
-    }
-  }
-}
-
-fn expect_patches_are_reported(repaired: Repaired) {
-  var patched = List.filled(repaired.triangles.size, false)
-  for change in repaired.changes {
-    :patched_hole(patch) = change else continue
-    patched[patch.first_triangle..patch.first_triangle + patch.triangle_count].fill(true)
-  }
-
-  expect patched == repaired.triangle_sources.map(source => source == no_source)
-}
+import /src/mesh { Point, Triangle }
+import /src/stages
+import ./rules { expect_rules_hold }
+import ./shapes { Shape, at, bricks, circle, cube, gridded_block, mobius_strip, pipe, torus, wall }
 
 type Small = u32 where it < 12
 
@@ -79,7 +15,7 @@ test "any numbers at all are handled" (
 ) {
   triangles: List<Triangle> = corners.map(([a, b, c]) => [u32(a), u32(b), u32(c)])
   weld_distance = if distance.is_finite() { distance.abs() } else { none }
-  expect_rules_hold(Shape { vertices, triangles }, weld_distance)
+  _ = Shape { vertices, triangles }.repaired(weld_distance)
 }
 
 const distances: List<F64?> = [none, 0.0, 0.05, 1.0, 1e300]
@@ -97,7 +33,7 @@ fn try_a_heap(seed: u32) {
   }
 
   if rng.chance(0.5) { heap = heap.cracked(F64(rng.below(3)) / 50, edit rng) }
-  expect_rules_hold(heap, distances[rng.below(distances.size)])
+  _ = heap.repaired(distances[rng.below(distances.size)])
 }
 
 test "a heap of triangles on a small grid is handled" (seed: u32) { try_a_heap(seed) }
@@ -124,9 +60,8 @@ fn mangle(edit shape: Shape, edit rng: Rng) {
   }
 }
 
-test "a mangled model is handled" (seed: u32) {
-  var rng = random.new(seed)
-  var shape = match rng.below(6) {
+fn mangled_model(edit rng: Rng) -> Shape {
+  var shape = match rng.below(7) {
     0 => cube(0, 10).plus(cube(2, 8))
     1 => torus(10, 3, 5)
     2 => pipe(3, 5, 10, 4)
@@ -136,9 +71,48 @@ test "a mangled model is handled" (seed: u32) {
       for brick in bricks(6, edit rng) { parts = parts.plus(brick.shape()) }
       parts.shared_by_place()
     }
+    5 => wall(circle(10, 70), 0, 20)
     else => gridded_block(at(0, 0, 0), at(9, 9, 9), [1, 2, 3, 1, 2, 1])
   }
 
   for _ in 0..rng.below(6) { mangle(edit shape, edit rng) }
-  expect_rules_hold(shape, distances[rng.below(distances.size)])
+  shape
 }
+
+fn try_a_mangled_model(seed: u32) {
+  var rng = random.new(seed)
+  _ = mangled_model(edit rng).repaired(distances[rng.below(distances.size)])
+}
+
+test "a mangled model is handled" (seed: u32) { try_a_mangled_model(seed) }
+
+test "a cut triangle isn't flipped in part" {
+  try_a_heap(1854419391)
+  try_a_mangled_model(1398232)
+}
+
+test "a wide weld may take a cut to another side of its triangle, or to a corner's place" {
+  try_a_heap(each(4188486883, 9116, 34801))
+}
+
+// Nearly every triangle along the block's edges is cut.
+fn try_mangled_junctions(seed: u32) {
+  var rng = random.new(seed), shape = gridded_block(at(0, 0, 0), at(9, 9, 9), [1, 2, 3, 1, 2, 4])
+  shape =
+    shape.flipped(_ => rng.chance(0.5)).cracked([0.0, 0.001, 0.05, 0.1][rng.below(4)], edit rng)
+  for _ in 0..rng.below(3) { mangle(edit shape, edit rng) }
+  _ = shape.repaired(distances[rng.below(distances.size)])
+}
+
+test "triangles that are cut, moved and flipped are all accounted for" (seed: u32) {
+  try_mangled_junctions(seed)
+}
+
+fn try_giving_up(seed: u32) {
+  var rng = random.new(seed)
+  shape = mangled_model(edit rng)
+  (distance, max_steps) = (distances[rng.below(distances.size)], rng.below(1 << rng.between(6, 17)))
+  expect_rules_hold(shape, stages.run(shape.vertices, shape.triangles, distance, max_steps))
+}
+
+test "the rules hold wherever the stages give up" (seed: u32) { try_giving_up(seed) }

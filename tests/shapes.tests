@@ -7,6 +7,7 @@ import vectors { vec3 }
 import /meshmend
 import /src/mesh { Face, Model, Point, Triangle }
 import /src/outcome { Repaired }
+import ./rules
 
 pub data Shape { vertices: List<Point>, triangles: List<Triangle> }
 
@@ -305,8 +306,13 @@ pub fn Shape.model(self) -> Model {
   }
 }
 
+// Repairs it, and expects the rules that hold for any input.
 pub fn Shape.repaired(self, weld_distance: F64? = none) -> Repaired {
-  meshmend.repair(@vertices, @triangles, meshmend.Options { weld_distance }) catch _ {
+  repaired = meshmend.repair(@vertices, @triangles, meshmend.Options { weld_distance }) catch _ {
     panic("the repair was refused")
   }
+
+  expect weld_distance is none or weld_distance == repaired.weld_distance
+  rules.expect_rules_hold(self, repaired)
+  repaired
 }

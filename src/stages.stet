@@ -1,0 +1,29 @@
+// Takes a model through each stage of a repair.
+
+import ./facing
+import ./holes
+import ./mesh { Point, Triangle }
+import ./outcome { Repaired }
+import ./report { Report }
+import ./scraps
+import ./screen
+import ./surface { Surface }
+import ./watertight
+import ./weld
+
+// Each stage gives up after `max_steps`.
+pub fn run(
+  vertices: [Point],
+  triangles: [Triangle],
+  weld_distance: F64?,
+  max_steps: Int,
+) -> Repaired {
+  var report = Report {}
+  model = screen.usable_model(vertices, triangles, edit report)
+  distance = weld_distance else weld.default_distance(model)
+  var surface = Surface(weld.weld(model, distance, max_steps, edit report))
+  surface = scraps.drop_all(surface, distance, max_steps, edit report)
+  surface = holes.patch_all(surface, distance, max_steps, edit report)
+  facing.turn_shells(edit surface, max_steps, edit report)
+  outcome.finish(surface, vertices.size, distance, report)
+}
