@@ -21,8 +21,7 @@ pub fn find(
   var touching = Set<(Int, Int)>()
   doubtful = pending.filter(found => {
     (one, other) = traced.sides_of(found)
-    traced.all[one].is_mouth()
-      and traced.all[other].is_mouth()
+    [one, other].all(side => traced.all[side].is_mouth() and traced.all[side].piece.is_numbered())
       and traced.all[one].piece.number != traced.all[other].piece.number
   })
 

@@ -38,6 +38,8 @@ pub type Seams {
   sides: UnionFind,
   // Each seam's width is added to the total of one of its faces.
   seam_widths: List<F64>,
+  // The same for a count of the seams whose two edges have the same vertex numbers.
+  numbered_seams: List<u8>,
 }
 
 // Begins with every face by itself.
@@ -57,6 +59,7 @@ pub fn Seams.new(take model: Model, max_move: F64) -> Seams {
     is_at_a_cut,
     sides: UnionFind(),
     seam_widths: List.filled(corners / 3, 0.0),
+    numbered_seams: List.filled(corners / 3, u8(0)),
   }
 }
 
@@ -105,7 +108,16 @@ pub fn Seams.fans_overlap(self, one: Int, other: Int, edit budget: Budget) -> Bo
 const steps_per_corner = 8
 
 // A set of faces that seams hold together.
-pub data Piece { number: Int, area: F64 = 0.0, seams: F64 = 0.0, total_width: F64 = 0.0 }
+pub data Piece {
+  number: Int,
+  area: F64 = 0.0,
+  seams: F64 = 0.0,
+  numbered_seams: F64 = 0.0,
+  total_width: F64 = 0.0,
+}
+
+// Whether it's mostly the caller's vertex numbers that hold it together.
+pub fn Piece.is_numbered(self) -> Bool { 2.0 * @numbered_seams >= @seams }
 
 // The mean width of its seams, including those that were never cracks.
 pub fn Piece.usual_crack(self) -> F64 {
@@ -121,6 +133,7 @@ pub fn Seams.piece_of_each_face(self) -> List<Piece> {
     edit piece = measured[label]
     piece.area += @model.area_vector(face).length()
     piece.seams += F64(@is_open[3 * face..3 * face + 3].count(is_open => not is_open)) / 2
+    piece.numbered_seams += F64(@numbered_seams[face])
     piece.total_width += @seam_widths[face]
   }
 
@@ -168,6 +181,10 @@ pub fn Seams.stitch(edit self, one: Int, other: Int, edit budget: Budget) -> ign
   _ = @sides.union(front, beyond)
   _ = @sides.union(front ^ 1, beyond ^ 1)
   @seam_widths[face] += width
+  if meetings.all(((a, b)) => start(@model, corner_of(a)) == start(@model, corner_of(b))) {
+    @numbered_seams[face] += 1
+  }
+
   @is_open[edge_of(one)] = false
   @is_open[edge_of(other)] = false
   true
