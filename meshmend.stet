@@ -1,8 +1,10 @@
 // Mends cracked, inside-out triangle models for printing.
 
 import ./src/budget
+import ./src/half_edges { no_twin }
 import ./src/mesh { Point, Triangle }
 import ./src/outcome { Repaired }
+import ./src/pairing
 import ./src/stages
 import ./src/watertight
 
@@ -39,6 +41,12 @@ export fn repair(vertices: [Point], triangles: [Triangle], options: Options) -> 
     result.is_watertight
       == (result.triangles.size > 0 and watertight.every_edge_is_sealed(result.triangles))
   }
+
+  claim if succeeds {
+    pairing.are_twins(pairing.edges_of(result.triangles), result.twins)
+  }
+
+  claim if succeeds { not (result.is_watertight and result.twins.has(no_twin)) }
 
   if vertices.size > max_count or triangles.size > max_count { fail :too_large }
   if not options.are_valid() { fail :bad_weld_distance }

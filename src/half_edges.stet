@@ -1,7 +1,10 @@
 // Half-edge connectivity. Half-edge 3f + k is the side of face f that starts at its corner k, and
 // that corner goes by the same number.
 
+part proofs/half_edges
+
 import ./mesh { Model, Point }
+import ./pairing { Edge, are_a_pair, are_twins, edges_of }
 
 // The twin of a half-edge whose edge doesn't have exactly two faces.
 export const no_twin: u32 = 0xffff_ffff
@@ -35,7 +38,9 @@ pub fn rise(model: Model, edge: Int) -> Point {
 pub data Keyed { key: Int, half_edge: u32 }
 
 pub fn keyed(half_edge: Int, from: u32, to: u32) -> Keyed {
-  Keyed { key: (Int(min(from, to)) << 31) | Int(max(from, to)), half_edge: u32(half_edge) }
+  require max(from, to) < 1 << 31
+
+  Keyed { key: Int(min(from, to)) * (1 << 31) + Int(max(from, to)), half_edge: u32(half_edge) }
 }
 
 // Calls `visit` with the half-edges of each edge in turn.
@@ -58,19 +63,59 @@ pub data Links {
   is_crowded: List<Bool>,
 }
 
-pub fn connect(model: Model) -> Links {
-  count = 3 * model.faces.size
-  var links = Links { twins: List.filled(count, no_twin), is_crowded: List.filled(count, false) }
-  each_edge(List.filled_by(count, at => keyed(at, start(model, at), end(model, at))), edge => {
-    match edge {
-      [_] => {}
-      [one, other] => {
-        links.twins[one.half_edge] = other.half_edge
-        links.twins[other.half_edge] = one.half_edge
-      }
-      else => for side in edge { links.is_crowded[side.half_edge] = true }
-    }
-  })
+// Has two half-edges change numbers. `edges` is what each half-edge joined before.
+pub fn Links.swap(edit self, one: Int, other: Int, edges: ProofOnly<List<Edge>>) {
+  proved require are_twins(edges, @twins) and one != other
+  claim 0 <= one < edges.size and 0 <= other < edges.size
+  claim are_twins(pairing.swapped(edges, one, other), @twins)
 
+  (one_twin, other_twin) = (@twins[one], @twins[other])
+  if one_twin != no_twin { @twins[one_twin] = u32(other) }
+  if other_twin != no_twin { @twins[other_twin] = u32(one) }
+  @twins.swap(one, other)
+  @is_crowded.swap(one, other)
+
+  proof pairing.swap_keeps_twins(edges, old @twins, @twins, one, other)
+}
+
+pub fn connect(model: Model) -> Links {
+  require 3 * model.faces.size <= no_twin
+  claim are_twins(edges_of(model.triangles()), result.twins)
+
+  count = 3 * model.faces.size
+  spec edges = edges_of(model.triangles())
+  var all = List.filled_by(count, at => keyed(at, start(model, at), end(model, at)))
+  prove every at in 0..count {
+    all[at].half_edge == at and all[at].key == key_of(edges[at]) and edges[at].1 < 1 << 31
+  }
+
+  spec unsorted = all
+  all.sort_by_int(each_one => each_one.key)
+  proof sorting_keeps_each(edges, unsorted, all)
+
+  var links = Links { twins: List.filled(count, no_twin), is_crowded: List.filled(count, false) }
+  for at, own in all {
+    invariant links.twins.size == count
+    invariant every done in 0..at { links.twins[all[done].half_edge] == twin_at(all, done) }
+
+    links.twins[own.half_edge] = twin_at(all, at)
+    if run_from(all, at - 2, 3) or run_from(all, at - 1, 3) or run_from(all, at, 3) {
+      links.is_crowded[own.half_edge] = true
+    }
+  }
+
+  proof neighbors_are_twins(edges, all, links.twins)
   links
+}
+
+// Whether this many in a row of the sorted half-edges are on one edge.
+fn run_from(all: [Keyed], first: Int, length: u8) -> Bool {
+  length > 0 and 0 <= first <= all.size - length and all[first].key == all[first + length - 1].key
+}
+
+fn twin_at(all: [Keyed], at: Size) -> u32 {
+  (before, after) = (run_from(all, at - 1, 2), run_from(all, at, 2))
+  if after and not before and not run_from(all, at + 1, 2) { return all[at + 1].half_edge }
+  if before and not after and not run_from(all, at - 2, 2) { return all[at - 1].half_edge }
+  no_twin
 }

@@ -42,7 +42,7 @@ pub fn patch_all(
   allowed = Budget(max_steps)
   clearance.veto(edit plans, surface, distance, edit allowed)
 
-  var model = take surface.model
+  var model = surface.into_model()
   for plan in plans { carry_out(plan, edit model, edit report) }
   Surface(model)
 }

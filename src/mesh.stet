@@ -31,6 +31,8 @@ pub data Model {
   faces: List<Face>,
 }
 
+pub spec fn Model.triangles(self) -> [Triangle] { @faces.map(face => face.corners) }
+
 // Adds a point that the input didn't have, and returns its number.
 pub fn Model.add_point(edit self, point: Point) -> u32 {
   @points.push(point)

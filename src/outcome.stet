@@ -1,6 +1,10 @@
 // Turns a repaired model into what the caller gets.
 
+part proofs/outcome
+
+import ./half_edges { no_twin }
 import ./mesh { Model, Point, Triangle, no_source }
+import ./pairing { are_twins, edges_of }
 import ./report { Change, Problem, Report }
 import ./surface { Surface }
 import ./watertight
@@ -32,19 +36,25 @@ pub fn finish(
 ) -> Repaired {
   claim result.is_watertight
     == (result.triangles.size > 0 and watertight.every_edge_is_sealed(result.triangles))
+  claim are_twins(edges_of(result.triangles), result.twins)
+  claim if result.is_watertight { not result.twins.has(no_twin) }
 
   model = surface.model
   report_flips(model, edit report)
   report_tangles(surface, edit report)
 
-  kept = kept_points(model)
-  var numbers = List.filled(model.points.size, no_source)
-  for number, point in kept { numbers[point] = u32(number) }
+  (kept, triangles) = compacted(model)
+  proof renumbering_keeps_edges(model.triangles(), triangles, kept)
+  proof pairing.renumbering_keeps_twins(
+    edges_of(model.triangles()),
+    edges_of(triangles),
+    surface.links.twins,
+  )
+  proof watertight.sealed_edges_have_twins(triangles, surface.links.twins)
 
   vertex_sources = kept.map(point => model.point_sources[point])
   report_unused(vertex_count, vertex_sources, edit report)
 
-  triangles = model.faces.map(face => renumbered(face.corners, numbers))
   if triangles.is_empty() { report.problems.push(:empty) }
 
   Repaired {
@@ -98,19 +108,57 @@ fn report_tangles(surface: Surface, edit report: Report) {
   }
 }
 
-// Returns the points that some face uses, in order.
-fn kept_points(model: Model) -> List<Int> {
+// Whether `after` is `before` with each vertex numbered by its one position in `kept`.
+spec fn is_renumbered(before: [Triangle], after: [Triangle], kept: [Size]) -> Bool {
+  after.size == before.size
+    and every j in 0..kept.size {
+      every i in 0..j { kept[i] < kept[j] }
+    }
+    and every at in 0..after.size { stands_for(after[at], before[at], kept) }
+}
+
+spec fn stands_for(after: Triangle, before: Triangle, kept: [Size]) -> Bool {
+  [a, b, c] = after
+  max(a, max(b, c)) < kept.size
+    and kept[a] == before[0]
+    and kept[b] == before[1]
+    and kept[c] == before[2]
+}
+
+// Returns the points that some face uses, in order, and the faces by those points' positions.
+fn compacted(model: Model) -> (List<Size>, List<Triangle>) {
+  claim is_renumbered(model.triangles(), result.1, result.0)
+
   var is_used = List.filled(model.points.size, false)
-  for face in model.faces {
+  for at, face in model.faces {
+    invariant is_used.size == model.points.size
+    invariant every done in 0..at { are_used(model.faces[done].corners, is_used) }
+
     for corner in face.corners { is_used[corner] = true }
   }
 
-  var kept = List<Int>()
+  var kept = List<Size>(), numbers = List<u32>()
   for point, used in is_used {
+    invariant numbers.size == point
+    invariant every earlier in kept { earlier < point }
+    invariant every j in 0..kept.size {
+      every i in 0..j { kept[i] < kept[j] }
+    }
+
+    invariant every done in 0..point {
+      not is_used[done] or (numbers[done] < kept.size and kept[numbers[done]] == done)
+    }
+
+    numbers.push(u32(kept.size))
     if used { kept.push(point) }
   }
 
-  kept
+  (kept, model.faces.map(face => renumbered(face.corners, numbers)))
+}
+
+spec fn are_used(corners: Triangle, is_used: [Bool]) -> Bool {
+  [a, b, c] = corners
+  max(a, max(b, c)) < is_used.size and is_used[a] and is_used[b] and is_used[c]
 }
 
 fn renumbered(triangle: Triangle, numbers: [u32]) -> Triangle {

@@ -43,7 +43,7 @@ pub fn drop_all(
 
   if not is_scrap.has(true) { return surface }
 
-  var model = take surface.model
+  var model = surface.into_model()
   model.drop_faces(is_scrap, :scrap, edit report)
   Surface(model)
 }

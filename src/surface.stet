@@ -2,6 +2,7 @@
 
 import ./half_edges { Links, face_of, no_twin, start }
 import ./mesh { Model }
+import ./pairing { are_twins, edges_of }
 
 // A largest set of faces that are joined by their edges.
 pub data Shell {
@@ -10,7 +11,12 @@ pub data Shell {
   is_one_sided: Bool,
 }
 
-pub data Surface { model: Model, links: Links, shells: List<Shell> }
+pub type Surface {
+  pub readonly model: Model,
+  pub readonly links: Links,
+  pub readonly shells: List<Shell>,
+}
+  claim are_twins(edges_of(@model.triangles()), @links.twins)
 
 // Connects a model's faces, and flips those that disagree with most of their shell, by area. A
 // one-sided shell is left as it is.
@@ -66,6 +72,8 @@ fn Surface.flip_minority(edit self, shell: Shell, is_against_seed: [Bool?]) {
   }
 }
 
+pub fn Surface.into_model(take self) -> Model { @model }
+
 pub fn Surface.shell_of_each_face(self) -> List<u32> {
   var numbers = List.filled(@model.faces.size, u32(0))
   for number, shell in @shells {
@@ -81,13 +89,10 @@ pub fn Surface.flip_shell(edit self, number: Int) {
 
 // Turns a face over, by swapping its last two corners. Its first and last half-edges change places.
 fn Surface.flip(edit self, face: Int) {
+  spec before = self
   @model.faces[face].corners.swap(1, 2)
   @model.faces[face].is_flipped = not @model.faces[face].is_flipped
 
-  @links.twins.swap(3 * face, 3 * face + 2)
-  @links.is_crowded.swap(3 * face, 3 * face + 2)
-  for half_edge in [3 * face, 3 * face + 2] {
-    twin = @links.twins[half_edge]
-    if twin != no_twin { @links.twins[twin] = u32(half_edge) }
-  }
+  proof pairing.flip_swaps_edges(before.model.triangles(), @model.triangles(), face)
+  @links.swap(3 * face, 3 * face + 2, proof_only(edges_of(before.model.triangles())))
 }

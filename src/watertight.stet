@@ -1,7 +1,11 @@
 // Decides whether a mesh is watertight. It looks only at the finished triangles, so no mistake in
 // a repair can make it say yes.
 
+part proofs/watertight
+
+import ./half_edges { no_twin }
 import ./mesh { Triangle }
+import ./pairing { are_a_pair, are_twins, edges_of }
 
 spec fn runs_along(triangle: Triangle, from: u32, to: u32) -> Bool {
   (triangle[0] == from and triangle[1] == to)

@@ -1,0 +1,60 @@
+// Why sorting the half-edges by their keys brings each pair together.
+
+part of half_edges
+
+spec fn key_of(edge: Edge) -> Int { Int(edge.0) * (1 << 31) + Int(edge.1) }
+
+// Whether `all` has each half-edge once, in the order of their edges.
+spec fn is_in_order(edges: [Edge], all: [Keyed]) -> Bool {
+  all.size == edges.size
+    and every own in all {
+      own.half_edge < edges.size
+        and own.key == key_of(edges[own.half_edge])
+        and edges[own.half_edge].1 < 1 << 31
+    }
+    and every at in 0..edges.size {
+      any own in all { own.half_edge == at }
+    }
+    and every j in 0..all.size {
+      every i in 0..j {
+        all[i].key <= all[j].key and all[i].half_edge != all[j].half_edge
+      }
+    }
+}
+
+proof fn sorting_keeps_each(edges: [Edge], unsorted: [Keyed], all: [Keyed]) {
+  require unsorted.size == edges.size,
+    is_permutation(all, unsorted),
+    all.sorted((a, b) => a.key < b.key)
+  require every at in 0..edges.size {
+    unsorted[at].half_edge == at and unsorted[at].key == key_of(edges[at]) and edges[at].1 < 1 << 31
+  }
+
+  claim is_in_order(edges, all)
+
+  prove every at in 0..edges.size {
+    any own in all { own.half_edge == at }
+  } by {
+    prove all.has(unsorted[at])
+  }
+}
+
+proof fn twin_is_found(edges: [Edge], all: [Keyed], i: Size, j: Size) {
+  require is_in_order(edges, all), edges.size <= no_twin, i < all.size, j < all.size
+  claim are_a_pair(edges, all[i].half_edge, all[j].half_edge)
+    == (twin_at(all, i) == all[j].half_edge)
+}
+
+proof fn neighbors_are_twins(edges: [Edge], all: [Keyed], twins: [u32]) {
+  require is_in_order(edges, all), twins.size == edges.size, edges.size <= no_twin
+  require every at in 0..all.size { twins[all[at].half_edge] == twin_at(all, at) }
+  claim are_twins(edges, twins)
+
+  prove every i in 0..all.size {
+    every j in 0..all.size {
+      are_a_pair(edges, all[i].half_edge, all[j].half_edge) == (twin_at(all, i) == all[j].half_edge)
+    }
+  } by {
+    twin_is_found(edges, all, i, j)
+  }
+}
