@@ -5,6 +5,7 @@ import ./src/half_edges { no_twin }
 import ./src/mesh { Point, Triangle }
 import ./src/outcome { Repaired }
 import ./src/pairing
+import ./src/report { Input }
 import ./src/stages
 import ./src/watertight
 
@@ -47,6 +48,7 @@ export fn repair(vertices: [Point], triangles: [Triangle], options: Options) -> 
   }
 
   claim if succeeds { not (result.is_watertight and result.twins.has(no_twin)) }
+  claim if succeeds { result.is_in_range(Input { vertices, triangles }) }
 
   if vertices.size > max_count or triangles.size > max_count { fail :too_large }
   if not options.are_valid() { fail :bad_weld_distance }

@@ -4,11 +4,15 @@ import ./budget { Budget }
 import ./bulk { Bulk }
 import ./cover { Cover }
 import ./nesting { Nesting, Placement }
+import ./ranges
 import ./report { Report }
 import ./surface { Surface }
 import ./weld
 
 pub fn turn_shells(edit surface: Surface, max_steps: Int, edit report: Report) {
+  proved require ranges.all_fit(surface.model, report)
+  claim ranges.all_fit(surface.model, report)
+
   bulks = bulk.of_each(surface)
   must_turn = if bulks.size > 1 and bulks.any(measured => measured.has_an_inside()) {
     decide(Nesting(surface, bulks), max_steps, edit report)
@@ -30,6 +34,9 @@ fn would_turn_if_exposed(measured: Bulk) -> Bool {
 
 // Returns whether to turn each shell.
 fn decide(nested: Nesting, max_steps: Int, edit report: Report) -> List<Bool> {
+  proved require ranges.report_fits(report, nested.surface.model.faces.size)
+  claim ranges.report_fits(report, nested.surface.model.faces.size)
+
   bulks = nested.bulks
   var order = List.filled_by(bulks.size, shell => shell)
   order.retain(shell => bulks[shell].has_an_inside())

@@ -6,6 +6,7 @@ import ./clearance
 import ./ears
 import ./half_edges { end, face_of, start }
 import ./mesh { Face, Model, Triangle, no_source }
+import ./ranges
 import ./report { Hole, HoleReason, PatchedHole, Report }
 import ./rims { Rim }
 import ./surface { Surface }
@@ -21,6 +22,9 @@ pub fn patch_all(
   max_steps: Int,
   edit report: Report,
 ) -> Surface {
+  proved require ranges.all_fit(surface.model, report)
+  claim ranges.all_fit(result.model, report)
+
   var open_rims = List<Rim>()
   for shell in surface.shells {
     shell_rims = rims.of(surface, shell)
@@ -94,6 +98,10 @@ fn verdict_on(surface: Surface, rim: Rim, joined: Joined, edit allowed: Budget) 
 }
 
 fn carry_out(plan: Plan, edit model: Model, edit report: Report) {
+  require face_of(plan.rim.half_edges[0]) < model.faces.size
+  proved require ranges.all_fit(model, report)
+  claim ranges.all_fit(model, report)
+
   match plan.verdict {
     :patch(triangles) => {
       report.changes.push(:patched_hole(PatchedHole {

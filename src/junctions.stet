@@ -7,6 +7,7 @@ import ./geometry { Rod }
 import ./half_edges { next, point_at, previous }
 import ./matches { Match, Survey, clear_lead, reach }
 import ./mesh { Face, Model, Triangle }
+import ./ranges
 import ./report { Report }
 import ./seams { Seams, corner_of, edge_of, far_end }
 
@@ -128,6 +129,9 @@ fn cut_by(stitched: Seams, edge: Int, end: Int) -> Cut? {
 
 // Returns the model with a new point at each cut, and each cut face replaced by its pieces.
 pub fn cut_faces(take model: Model, cuts: [Cut], edit report: Report) -> Model {
+  proved require ranges.all_fit_early(model, report)
+  claim ranges.all_fit_early(result, report)
+
   var added = Map<Int, List<u32>>()
   for cut in cuts {
     (from, to) = (point_at(model, cut.edge), point_at(model, next(cut.edge)))

@@ -1,6 +1,7 @@
 // The plain values that a model is made of.
 
 import vectors { Vec3 }
+import ./ranges
 import ./report { DropReason, Report }
 
 pub type Point = Vec3<F64>
@@ -22,6 +23,11 @@ export const no_source: u32 = 0xffff_ffff
 // A triangle of the model that's being repaired.
 pub data Face { corners: Triangle, source: u32, is_flipped: Bool = false }
 
+pub spec fn Face.unflipped(self) -> Face {
+  [a, b, c] = @corners
+  Face { ..self, corners: if @is_flipped { [a, c, b] } else { [a, b, c] }, is_flipped: false }
+}
+
 // A model partway through its repair. `points` begins with the caller's vertices, in their order,
 // so that each stage can report its changes by the caller's numbers.
 pub data Model {
@@ -33,6 +39,14 @@ pub data Model {
 
 pub spec fn Model.triangles(self) -> [Triangle] { @faces.map(face => face.corners) }
 
+// Whether the only difference is that some faces have been turned over.
+pub spec fn Model.is_turned_from(self, before: Model) -> Bool {
+  identical(@points, before.points)
+    and @point_sources == before.point_sources
+    and @faces.size == before.faces.size
+    and every at in 0..@faces.size { @faces[at].unflipped() == before.faces[at].unflipped() }
+}
+
 // Adds a point that the input didn't have, and returns its number.
 pub fn Model.add_point(edit self, point: Point) -> u32 {
   @points.push(point)
@@ -41,6 +55,10 @@ pub fn Model.add_point(edit self, point: Point) -> u32 {
 }
 
 pub fn Model.is_added(self, point: u32) -> Bool { @point_sources[point] == no_source }
+
+pub fn Model.source_of(self, point: u32) -> u32? {
+  if @is_added(point) { none } else { @point_sources[point] }
+}
 
 // Adds a second point at the same place as an existing one, and returns its number.
 pub fn Model.copy_point(edit self, point: u32) -> u32 {
@@ -57,8 +75,15 @@ pub fn Model.is_piece(self, face: Int) -> Bool {
 
 // The pieces of a cut triangle are dropped together or not at all, since the report names it whole.
 pub fn Model.drop_faces(edit self, is_dropped: [Bool], reason: DropReason, edit report: Report) {
+  proved require ranges.all_fit_early(self, report)
+  claim ranges.all_fit_early(self, report)
+
   var kept = List<Face>(), done = 0
   for pieces in @faces.chunks_by(face => face.source) {
+    invariant ranges.report_fits(report, 0)
+    invariant every face in kept { @faces.has(face) }
+
+    prove every face in pieces { @faces.has(face) }
     if is_dropped[done..done + pieces.size].has(false) {
       kept.extend(pieces)
     } else {

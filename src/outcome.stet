@@ -5,7 +5,8 @@ part proofs/outcome
 import ./half_edges { no_twin }
 import ./mesh { Model, Point, Triangle, no_source }
 import ./pairing { are_twins, edges_of }
-import ./report { Change, Problem, Report }
+import ./ranges
+import ./report { Change, Input, Problem, Report }
 import ./surface { Surface }
 import ./watertight
 
@@ -28,12 +29,29 @@ pub data Repaired {
   problems: List<Problem>,
 }
 
+// Whether each number in it can be used as an index into the list that it refers to. The twins have
+// a claim of their own.
+pub spec fn Repaired.is_in_range(self, input: Input) -> Bool {
+  every corners in @triangles {
+    max(corners[0], max(corners[1], corners[2])) < @vertices.size
+  }
+    and @vertex_sources.size == @vertices.size
+    and every source in @vertex_sources { ranges.source_fits(source, input.vertices.size) }
+    and @triangle_sources.size == @triangles.size
+    and every source in @triangle_sources { ranges.source_fits(source, input.triangles.size) }
+    and every change in @changes { ranges.change_fits(change, input, @triangles.size) }
+    and every problem in @problems { ranges.problem_fits(problem, @triangles.size) }
+}
+
 pub fn finish(
   surface: Surface,
   vertex_count: Size,
   weld_distance: F64,
   take report: Report,
 ) -> Repaired {
+  proved require ranges.all_fit(surface.model, report)
+    and vertex_count == report.input.vertices.size
+  claim result.is_in_range(report.input)
   claim result.is_watertight
     == (result.triangles.size > 0 and watertight.every_edge_is_sealed(result.triangles))
   claim are_twins(edges_of(result.triangles), result.twins)
@@ -72,6 +90,9 @@ pub fn finish(
 
 // The pieces of a cut triangle are next to each other, and are reported once.
 fn report_flips(model: Model, edit report: Report) {
+  proved require ranges.all_fit(model, report)
+  claim ranges.all_fit(model, report)
+
   var last = no_source
   for face in model.faces {
     if face.is_flipped and face.source != no_source and face.source != last {
@@ -82,6 +103,11 @@ fn report_flips(model: Model, edit report: Report) {
 }
 
 fn report_unused(vertex_count: Size, vertex_sources: [u32], edit report: Report) {
+  claim every change in report.changes {
+    (old report.changes).has(change)
+      or (change is :dropped_vertex(vertex) and vertex < vertex_count)
+  }
+
   var is_accounted_for = List.filled(vertex_count, false)
   for source in vertex_sources {
     if source != no_source { is_accounted_for[source] = true }
@@ -97,6 +123,9 @@ fn report_unused(vertex_count: Size, vertex_sources: [u32], edit report: Report)
 }
 
 fn report_tangles(surface: Surface, edit report: Report) {
+  proved require ranges.all_fit(surface.model, report)
+  claim ranges.all_fit(surface.model, report)
+
   for shell in surface.shells {
     if shell.is_one_sided { report.problems.push(:one_sided(shell.faces[0])) }
   }

@@ -1,5 +1,7 @@
 // What a repair tells its caller.
 
+import ./mesh { Point, Triangle }
+
 pub type DropReason =
   // It names a vertex that isn't in the list.
   | missing_vertex
@@ -66,7 +68,14 @@ pub type Problem =
   // there were too many to test.
   | unsure_if_hollow(u32)
 
-pub data Report { changes: List<Change> = [], problems: List<Problem> = [] }
+// What the caller gave.
+pub spec data Input { vertices: List<Point>, triangles: List<Triangle> }
+
+pub data Report {
+  input: ProofOnly<Input> = proof_only(Input { vertices: [], triangles: [] }),
+  changes: List<Change> = [],
+  problems: List<Problem> = [],
+}
 
 pub fn Report.dropped(edit self, triangle: u32, reason: DropReason) {
   @changes.push(:dropped_triangle(DroppedTriangle { triangle, reason }))

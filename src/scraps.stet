@@ -5,6 +5,7 @@
 import ./box_tree { Bounds, BoxTree, Item }
 import ./budget { Budget }
 import ./bulk { Bulk }
+import ./ranges
 import ./report { Report }
 import ./surface { Shell, Surface }
 
@@ -21,6 +22,9 @@ pub fn drop_all(
   max_steps: Int,
   edit report: Report,
 ) -> Surface {
+  proved require ranges.all_fit_early(surface.model, report)
+  claim ranges.all_fit(result.model, report)
+
   bulks = bulk.of_each(surface)
   if not bulks.any(is_patch) { return surface }
 

@@ -1,6 +1,7 @@
 // Lets in only the triangles that the later stages can work with.
 
 import ./mesh { Face, Model, Point, Triangle }
+import ./ranges
 import ./report { DropReason, Report }
 
 // STL and 3MF hold 32-bit floats, so no printable model is larger. Within this range, the products
@@ -8,6 +9,10 @@ import ./report { DropReason, Report }
 const max_coordinate = F64(F32.max_value())
 
 pub fn usable_model(vertices: [Point], triangles: [Triangle], edit report: Report) -> Model {
+  proved require identical(report.input.vertices, vertices) and report.input.triangles == triangles
+  proved require ranges.report_fits(report, 0)
+  claim ranges.all_fit_early(result, report)
+
   var faces = List<Face>()
   for at, corners in triangles {
     match flaw(vertices, corners) {

@@ -8,6 +8,7 @@ import ./box_tree { Bounds, BoxTree, Item }
 import ./budget { Budget, Exhausted }
 import ./half_edges { face_of, next, point_at, previous, start }
 import ./mesh { Model, Place, Point, place_of }
+import ./ranges
 import ./report { Report, WeldedVertex }
 
 // Each half-edge h has two *ends*: 2h at its start and 2h + 1 at its finish.
@@ -299,6 +300,9 @@ fn Seams.merge(edit self, one_corner: Int, other_corner: Int) {
 
 // Returns the model with one vertex for each fan. A vertex that several fans share is copied.
 pub fn Seams.welded(self, edit report: Report) -> Model {
+  proved require ranges.all_fit_early(@model, report)
+  claim ranges.all_fit_early(result, report)
+
   var model = copy @model
   var is_taken = List.filled(model.points.size, false)
   var last_fan = List<u32?>.filled(model.points.size, none)
@@ -307,14 +311,18 @@ pub fn Seams.welded(self, edit report: Report) -> Model {
 
     kept = start(@model, fan)
     vertex = if is_taken[kept] { model.copy_point(kept) } else { kept }
-    if is_taken[kept] { report.changes.push(:split_vertex(kept)) }
+    if is_taken[kept] and @model.source_of(kept) is some(source) {
+      report.changes.push(:split_vertex(source))
+    }
+
     is_taken[kept] = true
 
     var corner = at
     for _ in 0..@fan_sizes[fan] {
       given = start(@model, corner)
-      if given != kept and not model.is_added(given) and last_fan[given] != fan {
-        report.changes.push(:welded_vertex(WeldedVertex { vertex: given, into: kept }))
+      if given != kept and last_fan[given] != fan and @model.source_of(given) is some(source) {
+        into = @model.source_of(kept) else panic("an added point gives way to one of the caller's")
+        report.changes.push(:welded_vertex(WeldedVertex { vertex: source, into }))
         last_fan[given] = fan
       }
 

@@ -4,7 +4,7 @@ import ./facing
 import ./holes
 import ./mesh { Point, Triangle }
 import ./outcome { Repaired }
-import ./report { Report }
+import ./report { Input, Report }
 import ./scraps
 import ./screen
 import ./surface { Surface }
@@ -18,7 +18,7 @@ pub fn run(
   weld_distance: F64?,
   max_steps: Int,
 ) -> Repaired {
-  var report = Report {}
+  var report = Report { input: proof_only(Input { vertices, triangles }) }
   model = screen.usable_model(vertices, triangles, edit report)
   distance = weld_distance else weld.default_distance(model)
   var surface = Surface(weld.weld(model, distance, max_steps, edit report))

@@ -17,10 +17,15 @@ pub type Surface {
   pub readonly shells: List<Shell>,
 }
   claim are_twins(edges_of(@model.triangles()), @links.twins)
+  claim every shell in @shells {
+    every face in shell.faces { face < @model.faces.size }
+  }
 
 // Connects a model's faces, and flips those that disagree with most of their shell, by area. A
 // one-sided shell is left as it is.
 pub fn Surface.new(take model: Model) -> Surface {
+  claim result.model.is_turned_from(model)
+
   links = half_edges.connect(model)
   var surface = Surface { model, links, shells: [] }
   var is_against_seed = List<Bool?>.filled(surface.model.faces.size, none)
@@ -37,6 +42,8 @@ pub fn Surface.new(take model: Model) -> Surface {
 
 // Finds the seed's shell, and marks each of its faces with whether it's wound against the seed.
 fn Surface.explore(self, seed: Int, edit is_against_seed: [Bool?]) -> Shell {
+  claim every face in result.faces { face < is_against_seed.size }
+
   var shell = Shell { faces: [u32(seed)], is_one_sided: false }
   is_against_seed[seed] = false
   for done in 0..is_against_seed.size {
@@ -61,6 +68,8 @@ fn Surface.explore(self, seed: Int, edit is_against_seed: [Bool?]) -> Shell {
 }
 
 fn Surface.flip_minority(edit self, shell: Shell, is_against_seed: [Bool?]) {
+  claim @model.is_turned_from(old @model)
+
   var lead = 0.0
   for face in shell.faces {
     area = @model.area_vector(face).length()
@@ -84,11 +93,15 @@ pub fn Surface.shell_of_each_face(self) -> List<u32> {
 }
 
 pub fn Surface.flip_shell(edit self, number: Int) {
+  claim @model.is_turned_from(old @model)
+
   for face in copy @shells[number].faces { @flip(face) }
 }
 
 // Turns a face over, by swapping its last two corners. Its first and last half-edges change places.
 fn Surface.flip(edit self, face: Int) {
+  claim @model.is_turned_from(old @model)
+
   spec before = self
   @model.faces[face].corners.swap(1, 2)
   @model.faces[face].is_flipped = not @model.faces[face].is_flipped

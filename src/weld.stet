@@ -10,6 +10,7 @@ import ./matches { Match }
 import ./mesh { Model, Place, Point, Triangle, place_of }
 import ./parts { Parts, Role }
 import ./pinches
+import ./ranges
 import ./report { Report }
 import ./seams { Seams }
 
@@ -38,6 +39,9 @@ pub fn widest_move(model: Model, report: Report) -> F64 {
 }
 
 pub fn weld(take model: Model, distance: F64, max_steps: Int, edit report: Report) -> Model {
+  proved require ranges.all_fit_early(model, report)
+  claim ranges.all_fit_early(result, report)
+
   places = places_of(model.points)
   is_alone = faces_alone(model)
   var allowed = Budget(max_steps), gave_up = false
@@ -61,6 +65,9 @@ fn close_cracks(
   max_steps: Int,
   edit report: Report,
 ) {
+  proved require ranges.all_fit_early(stitched.model, report)
+  claim ranges.all_fit_early(stitched.model, report)
+
   var allowed = Budget(max_steps)
   stitch_exact(edit stitched, places, touching, edit allowed)
   if not stitched.is_open.has(true) { return }
@@ -129,6 +136,9 @@ fn drop_duplicates(
   roles: [Role],
   edit report: Report,
 ) {
+  proved require ranges.all_fit_early(model, report)
+  claim ranges.all_fit_early(model, report)
+
   var order = List.filled_by(model.faces.size, at => at)
   order.sort_by_int(at => 2 * Int(roles[at]) + Int(is_alone[at]))
 
