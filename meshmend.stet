@@ -49,6 +49,9 @@ export fn repair(vertices: [Point], triangles: [Triangle], options: Options) -> 
 
   claim if succeeds { not (result.is_watertight and result.twins.has(no_twin)) }
   claim if succeeds { result.is_in_range(Input { vertices, triangles }) }
+  claim if succeeds {
+    result.is_watertight or result.problems.any(problem => problem.is_a_leak())
+  }
 
   if vertices.size > max_count or triangles.size > max_count { fail :too_large }
   if not options.are_valid() { fail :bad_weld_distance }

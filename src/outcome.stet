@@ -54,6 +54,7 @@ pub fn finish(
   claim result.is_in_range(report.input)
   claim result.is_watertight
     == (result.triangles.size > 0 and watertight.every_edge_is_sealed(result.triangles))
+  claim result.is_watertight or result.problems.any(problem => problem.is_a_leak())
   claim are_twins(edges_of(result.triangles), result.twins)
   claim if result.is_watertight { not result.twins.has(no_twin) }
 
@@ -75,8 +76,13 @@ pub fn finish(
 
   if triangles.is_empty() { report.problems.push(:empty) }
 
+  is_watertight = watertight.is_watertight(triangles)
+  if not is_watertight and not report.problems.any(problem => problem.is_a_leak()) {
+    panic("each hole is either patched or reported")
+  }
+
   Repaired {
-    is_watertight: watertight.is_watertight(triangles),
+    is_watertight,
     vertices: kept.map(point => model.points[point]),
     triangles,
     twins: surface.links.twins,

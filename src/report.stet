@@ -68,6 +68,14 @@ pub type Problem =
   // there were too many to test.
   | unsure_if_hollow(u32)
 
+// Whether it's a reason for a mesh not to be watertight.
+pub fn Problem.is_a_leak(self) -> Bool {
+  match self {
+    :empty | :hole(_) | :open_sheet(_) | :one_sided(_) | :crowded_edge(_) => true
+    :welding_gave_up | :no_volume(_) | :unsure_if_hollow(_) => false
+  }
+}
+
 // What the caller gave.
 pub spec data Input { vertices: List<Point>, triangles: List<Triangle> }
 

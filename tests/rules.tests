@@ -69,6 +69,7 @@ fn expect_leaks_are_explained(repaired: Repaired) {
   is_empty = repaired.triangles.is_empty()
   expect repaired.problems.has(:empty) == is_empty
   expect repaired.is_watertight == (not is_empty and open_edges.is_empty() and one_sided.is_empty())
+  expect repaired.is_watertight != repaired.problems.any(problem => problem.is_a_leak())
   for problem in repaired.problems {
     match problem {
       :hole(hole) => open_edges[shell_of[hole.triangle]] -= hole.edge_count
