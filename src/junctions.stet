@@ -107,7 +107,7 @@ const least_width = 1e-9
 
 // Returns the cut that an end makes in an edge, if it's beside that edge and its own runs along it.
 fn cut_by(stitched: Seams, edge: Int, end: Int) -> Cut? {
-  if stitched.fans[corner_of(end)] == stitched.fans[previous(edge)] { return none }
+  if stitched.fans.of[corner_of(end)] == stitched.fans.of[previous(edge)] { return none }
 
   from = point_at(stitched.model, edge)
   line = point_at(stitched.model, next(edge)) - from

@@ -1,13 +1,13 @@
 // Stitches faces together, edge to edge. Vertices are only ever welded as the ends of open edges,
 // so a part that's already closed has nothing that another part could be welded to.
-//
-// The corners that seams have brought together form a *fan*, which becomes one vertex.
 
 import graph { UnionFind }
 import ./box_tree { Bounds, BoxTree, Item }
 import ./budget { Budget, Exhausted }
+import ./fans { Fans }
 import ./half_edges { face_of, next, point_at, previous, start }
-import ./mesh { Model, Place, Point, place_of }
+import ./mesh { Face, Model, Place, Point, place_of }
+import ./moves
 import ./ranges
 import ./report { Report, WeldedVertex }
 
@@ -28,11 +28,7 @@ pub type Seams {
   // A fan that isn't closed is bounded by two ends of open edges. This leads from each to the
   // other.
   pub readonly across: List<u32>,
-  // Each corner's fan, which is named by the corner whose place it takes.
-  pub readonly fans: List<u32>,
-  // The corners of each fan, as a circular list.
-  next_in_fan: List<u32>,
-  fan_sizes: List<u32>,
+  pub readonly fans: Fans,
   // Whether each fan has a corner of a cut triangle's piece.
   is_at_a_cut: List<Bool>,
   // The sets of faces' sides that seams hold together. Face f has a front, 2f, and a back, 2f + 1.
@@ -41,6 +37,23 @@ pub type Seams {
   seam_widths: List<F64>,
   // The same for a count of the seams whose two edges have the same vertex numbers.
   numbered_seams: List<u8>,
+}
+  claim @fans.of.size == 3 * @model.faces.size
+  // No corner is moved too far, however many welds it goes through.
+  claim every corner, fan in @fans.of { may_move(@model, corner, fan, @max_move) }
+  // No face collapses.
+  claim every corner, fan in @fans.of { not is_beside(@fans, corner, fan) }
+
+spec fn may_move(model: Model, corner: Int, to: Int, distance: F64) -> Bool {
+  corner == to
+    or moves.is_near(moves.corner_point(model, corner), moves.corner_point(model, to), distance)
+}
+
+// Whether another corner of this one's face is in the fan.
+spec fn is_beside(all: Fans, corner: Int, fan: Int) -> Bool {
+  after = if corner % 3 == 2 { corner - 2 } else { corner + 1 }
+  before = if corner % 3 == 0 { corner + 2 } else { corner - 1 }
+  0 <= corner < all.of.size / 3 * 3 and (all.of[after] == fan or all.of[before] == fan)
 }
 
 // Begins with every face by itself.
@@ -54,9 +67,7 @@ pub fn Seams.new(take model: Model, max_move: F64) -> Seams {
     across: List.filled_by(2 * corners, end => {
       u32(if end % 2 == 0 { 2 * previous(edge_of(end)) + 1 } else { 2 * next(edge_of(end)) })
     }),
-    fans: List.filled_by(corners, corner => u32(corner)),
-    next_in_fan: List.filled_by(corners, corner => u32(corner)),
-    fan_sizes: List.filled(corners, u32(1)),
+    fans: Fans(corners),
     is_at_a_cut,
     sides: UnionFind(),
     seam_widths: List.filled(corners / 3, 0.0),
@@ -94,12 +105,12 @@ pub fn Seams.fans_overlap(self, one: Int, other: Int, edit budget: Budget) -> Bo
   var faces = Map<Place, Int>()
   for end in [one, other] {
     var corner = corner_of(end)
-    size = @fan_sizes[@fans[corner]]
+    size = @fans.sizes[@fans.of[corner]]
     budget.spend(steps_per_corner * Int(size))
     for _ in 0..size {
       faces.increment(place_of(point_at(@model, next(corner))))
       faces.increment(place_of(point_at(@model, previous(corner))))
-      corner = @next_in_fan[corner]
+      corner = @fans.next[corner]
     }
   }
 
@@ -146,12 +157,16 @@ pub fn Seams.piece_of_each_face(self) -> List<Piece> {
 // twist in the surface to close a crack.
 pub fn Seams.stitch(edit self, one: Int, other: Int, edit budget: Budget) -> ignorable Bool
     fails Exhausted {
+  require one >= 0 and other >= 0
   require @is_open[edge_of(one)] and @is_open[edge_of(other)]
 
-  meetings = [(one, other), (far_end(one), far_end(other))]
-  for (a, b) in meetings {
-    if not @can_merge(corner_of(a), corner_of(b), edit budget) { return false }
-  }
+  (near, far) = (@fans_at(one, other), @fans_at(far_end(one), far_end(other)))
+  if not (@can_merge(near, edit budget) and @can_merge(far, edit budget)) { return false }
+
+  // No fan is at both ends, so the first merge doesn't change what was checked for the second.
+  proof far_end_is_beside(one)
+  proof far_end_is_beside(other)
+  prove near.0 != far.0 and near.0 != far.1 and near.1 != far.0 and near.1 != far.1
 
   // If a start meets a finish, the faces agree, and the front of one leads to the front of the
   // other.
@@ -168,12 +183,14 @@ pub fn Seams.stitch(edit self, one: Int, other: Int, edit budget: Budget) -> ign
   // Edges that are exactly together are joined as they were given, for better or worse. But a
   // crowded edge between a triangle's pieces would let one be turned over without the other.
   if width > 0.0 or @is_beside_a_cut(edge_of(one), edge_of(other)) {
-    (near, far) = (@fans_at(one, other), @fans_at(far_end(one), far_end(other)))
     if @would_crowd(near, far, edit budget) or @would_crowd(far, near, edit budget) { return false }
   }
 
+  @merge(near)
+  @merge(far)
+
+  meetings = [(one, other), (far_end(one), far_end(other))]
   for (a, b) in meetings {
-    @merge(corner_of(a), corner_of(b))
     (past_a, past_b) = (@across[a], @across[b])
     @across[past_a] = past_b
     @across[past_b] = past_a
@@ -193,17 +210,16 @@ pub fn Seams.stitch(edit self, one: Int, other: Int, edit budget: Budget) -> ign
 
 // Whether two triangles' edges have an end at a piece. The edges within a triangle don't count.
 fn Seams.is_beside_a_cut(self, one: Int, other: Int) -> Bool {
-  [one, next(one), other, next(other)].any(corner => @is_at_a_cut[@fans[corner]])
+  [one, next(one), other, next(other)].any(corner => @is_at_a_cut[@fans.of[corner]])
     and @model.faces[face_of(one)].source != @model.faces[face_of(other)].source
 }
 
 // Welds the vertices at two ends without stitching their edges, if `stitch` would allow that. It
 // leaves a fan with more than two open ends, so no stitching may follow.
 pub fn Seams.pinch(edit self, one: Int, other: Int, edit budget: Budget) fails Exhausted {
-  fans = @fans_at(one, other)
-  if @can_merge(corner_of(one), corner_of(other), edit budget)
-      and not @would_crowd(fans, fans, edit budget) {
-    @merge(corner_of(one), corner_of(other))
+  merged = @fans_at(one, other)
+  if @can_merge(merged, edit budget) and not @would_crowd(merged, merged, edit budget) {
+    @merge(merged)
   }
 }
 
@@ -218,8 +234,8 @@ fn Seams.would_crowd(self, merged: (Int, Int), also: (Int, Int), edit budget: Bu
   if staying == moving { return false }
 
   var corner = moving
-  for _ in 0..@fan_sizes[moving] {
-    for neighbor in [Int(@fans[next(corner)]), Int(@fans[previous(corner)])] {
+  for _ in 0..@fans.sizes[moving] {
+    for neighbor in [Int(@fans.of[next(corner)]), Int(@fans.of[previous(corner)])] {
       ends = if neighbor == also.0 or neighbor == also.1 { also } else { (neighbor, neighbor) }
       var faces = 0
       for fan in [staying, moving] {
@@ -230,20 +246,25 @@ fn Seams.would_crowd(self, merged: (Int, Int), also: (Int, Int), edit budget: Bu
       if faces > 2 { return true }
     }
 
-    corner = @next_in_fan[corner]
+    corner = @fans.next[corner]
   }
 
   false
 }
 
 fn Seams.faces_between(self, one: Int, other: Int, edit budget: Budget) -> Int {
-  (smaller, larger) = if @fan_sizes[one] <= @fan_sizes[other] { (one, other) } else { (other, one) }
-  budget.spend(@fan_sizes[smaller])
+  (smaller, larger) = if @fans.sizes[one] <= @fans.sizes[other] {
+    (one, other)
+  } else {
+    (other, one)
+  }
+
+  budget.spend(@fans.sizes[smaller])
 
   var corner = smaller, faces = 0
-  for _ in 0..@fan_sizes[smaller] {
-    if @fans[next(corner)] == larger or @fans[previous(corner)] == larger { faces += 1 }
-    corner = @next_in_fan[corner]
+  for _ in 0..@fans.sizes[smaller] {
+    if @fans.of[next(corner)] == larger or @fans.of[previous(corner)] == larger { faces += 1 }
+    corner = @fans.next[corner]
   }
 
   faces
@@ -253,26 +274,43 @@ fn Seams.faces_between(self, one: Int, other: Int, edit budget: Budget) -> Int {
 // keeps the total work near linear. But a point that the repair added always gives way to one of
 // the caller's, so that a weld can be reported by the caller's numbers.
 fn Seams.staying_and_moving(self, one_corner: Int, other_corner: Int) -> (Int, Int) {
-  one: Int = min(@fans[one_corner], @fans[other_corner])
-  other: Int = max(@fans[one_corner], @fans[other_corner])
+  one: Int = min(@fans.of[one_corner], @fans.of[other_corner])
+  other: Int = max(@fans.of[one_corner], @fans.of[other_corner])
   if @standing(one) >= @standing(other) { (one, other) } else { (other, one) }
 }
 
 fn Seams.standing(self, fan: Int) -> (Bool, u32) {
-  (not @model.is_added(start(@model, fan)), @fan_sizes[fan])
+  (not @model.is_added(start(@model, fan)), @fans.sizes[fan])
 }
 
-fn Seams.can_merge(self, one_corner: Int, other_corner: Int, edit budget: Budget) -> Bool {
-  (staying, moving) = @staying_and_moving(one_corner, other_corner)
+spec fn Seams.may_merge(self, staying: Int, moving: Int) -> Bool {
+  staying == moving or every corner, fan in @fans.of { fan != moving or @may_join(corner, staying) }
+}
+
+spec fn Seams.may_join(self, corner: Int, fan: Int) -> Bool {
+  may_move(@model, corner, fan, @max_move) and not is_beside(@fans, corner, fan)
+}
+
+fn Seams.can_merge(self, merged: (Int, Int), edit budget: Budget) -> Bool {
+  proved require @fans.has(merged.0) and @fans.has(merged.1)
+  claim if succeeds { not result or @may_merge(merged.0, merged.1) }
+
+  (staying, moving) = merged
   if staying == moving { return true }
 
-  budget.spend(@fan_sizes[moving])
+  budget.spend(@fans.sizes[moving])
   target = point_at(@model, staying)
   var corner = moving
-  for _ in 0..@fan_sizes[moving] {
-    if @fans[next(corner)] == staying or @fans[previous(corner)] == staying { return false }
+  for step in 0..@fans.sizes[moving] {
+    invariant 0 <= corner < @fans.of.size and @fans.of[corner] == moving
+    invariant step == @fans.sizes[moving] or @fans.steps[corner] == step
+    invariant every at, fan in @fans.of {
+      fan != moving or @fans.steps[at] >= step or @may_join(at, staying)
+    }
+
+    if @fans.of[next(corner)] == staying or @fans.of[previous(corner)] == staying { return false }
     if not is_within(point_at(@model, corner), target, @max_move) { return false }
-    corner = @next_in_fan[corner]
+    corner = @fans.next[corner]
   }
 
   true
@@ -283,18 +321,16 @@ fn is_within(a: Point, b: Point, distance: F64) -> Bool {
   (a - b).max_abs_component() <= distance and (a - b).length() <= distance
 }
 
-fn Seams.merge(edit self, one_corner: Int, other_corner: Int) {
-  (staying, moving) = @staying_and_moving(one_corner, other_corner)
-  if staying == moving { return }
-
-  var corner = moving
-  for _ in 0..@fan_sizes[moving] {
-    @fans[corner] = u32(staying)
-    corner = @next_in_fan[corner]
+fn Seams.merge(edit self, merged: (Int, Int)) {
+  proved require @fans.has(merged.0) and @fans.has(merged.1) and @may_merge(merged.0, merged.1)
+  claim every corner, fan in old @fans.of {
+    @fans.of[corner] == if fan == merged.1 { merged.0 } else { fan }
   }
 
-  @next_in_fan.swap(staying, moving)
-  @fan_sizes[staying] += @fan_sizes[moving]
+  (staying, moving) = merged
+  if staying == moving { return }
+
+  @fans.merge(staying, moving)
   if @is_at_a_cut[moving] { @is_at_a_cut[staying] = true }
 }
 
@@ -302,34 +338,69 @@ fn Seams.merge(edit self, one_corner: Int, other_corner: Int) {
 pub fn Seams.welded(self, edit report: Report) -> Model {
   proved require ranges.all_fit_early(@model, report)
   claim ranges.all_fit_early(result, report)
+  claim moves.is_welded_from(result, @model, @max_move)
 
   var model = copy @model
   var is_taken = List.filled(model.points.size, false)
   var last_fan = List<u32?>.filled(model.points.size, none)
-  for at, fan in @fans {
+  var vertices = List.filled(@fans.of.size, u32(0))
+  for at, fan in @fans.of {
+    invariant ranges.all_fit_early(model, report) and vertices.size == @fans.of.size
+    invariant model.faces == @model.faces and moves.keeps_points(model, @model)
+    invariant every done in 0..at {
+      not @fans.has(done) or is_at(model, vertices[done], @model, done)
+    }
+
     if at != fan { continue }
 
     kept = start(@model, fan)
-    vertex = if is_taken[kept] { model.copy_point(kept) } else { kept }
+    vertices[fan] = if is_taken[kept] { model.copy_point(kept) } else { kept }
     if is_taken[kept] and @model.source_of(kept) is some(source) {
       report.changes.push(:split_vertex(source))
     }
 
     is_taken[kept] = true
-
-    var corner = at
-    for _ in 0..@fan_sizes[fan] {
-      given = start(@model, corner)
-      if given != kept and last_fan[given] != fan and @model.source_of(given) is some(source) {
-        into = @model.source_of(kept) else panic("an added point gives way to one of the caller's")
-        report.changes.push(:welded_vertex(WeldedVertex { vertex: source, into }))
-        last_fan[given] = fan
-      }
-
-      model.faces[face_of(corner)].corners[corner % 3] = vertex
-      corner = @next_in_fan[corner]
-    }
+    @report_welds(fan, edit last_fan, edit report)
   }
 
+  prove every corner, fan in @fans.of {
+    moves.is_near(moves.corner_point(@model, corner), model.points.get(vertices[fan]), @max_move)
+  }
+
+  model.faces = List.filled_by(@model.faces.size, at => {
+    (a, b, c) = (@fans.of[3 * at], @fans.of[3 * at + 1], @fans.of[3 * at + 2])
+    Face { ..@model.faces[at], corners: [vertices[a], vertices[b], vertices[c]] }
+  })
+
   model
+}
+
+spec fn is_at(model: Model, vertex: u32, before: Model, corner: Int) -> Bool {
+  vertex < model.points.size
+    and identical(model.points.get(vertex), moves.corner_point(before, corner))
+}
+
+// `last_fan` has the fan that each vertex was last reported in.
+fn Seams.report_welds(self, fan: u32, edit last_fan: [u32?], edit report: Report) {
+  proved require ranges.all_fit_early(@model, report)
+  claim ranges.all_fit_early(@model, report)
+
+  kept = start(@model, fan)
+  var corner = fan
+  for _ in 0..@fans.sizes[fan] {
+    given = start(@model, corner)
+    if given != kept and last_fan[given] != fan and @model.source_of(given) is some(source) {
+      into = @model.source_of(kept) else panic("an added point gives way to one of the caller's")
+      report.changes.push(:welded_vertex(WeldedVertex { vertex: source, into }))
+      last_fan[given] = fan
+    }
+
+    corner = @fans.next[corner]
+  }
+}
+
+proof fn far_end_is_beside(end: Int) {
+  require 0 <= end < 1 << 60
+  claim corner_of(far_end(end))
+    == if end % 2 == 0 { next(corner_of(end)) } else { previous(corner_of(end)) }
 }
