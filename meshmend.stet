@@ -53,6 +53,11 @@ export fn repair(vertices: [Point], triangles: [Triangle], options: Options) -> 
     result.is_watertight or result.problems.any(problem => problem.is_a_leak())
   }
 
+  claim if succeeds { result.stays_near(Input { vertices, triangles }) }
+  claim if succeeds {
+    options.weld_distance is none or options.weld_distance == result.weld_distance
+  }
+
   if vertices.size > max_count or triangles.size > max_count { fail :too_large }
   if not options.are_valid() { fail :bad_weld_distance }
 

@@ -6,6 +6,7 @@ import ./clearance
 import ./ears
 import ./half_edges { end, face_of, start }
 import ./mesh { Face, Model, Triangle, no_source }
+import ./moves
 import ./ranges
 import ./report { Hole, HoleReason, PatchedHole, Report }
 import ./rims { Rim }
@@ -23,7 +24,9 @@ pub fn patch_all(
   edit report: Report,
 ) -> Surface {
   proved require ranges.all_fit(surface.model, report)
+  proved require moves.stays_near(surface.model, report)
   claim ranges.all_fit(result.model, report)
+  claim moves.stays_near(result.model, report)
 
   var open_rims = List<Rim>()
   for shell in surface.shells {
@@ -100,7 +103,9 @@ fn verdict_on(surface: Surface, rim: Rim, joined: Joined, edit allowed: Budget) 
 fn carry_out(plan: Plan, edit model: Model, edit report: Report) {
   require face_of(plan.rim.half_edges[0]) < model.faces.size
   proved require ranges.all_fit(model, report)
+  proved require moves.stays_near(model, report)
   claim ranges.all_fit(model, report)
+  claim moves.stays_near(model, report)
 
   match plan.verdict {
     :patch(triangles) => {

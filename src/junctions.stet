@@ -7,6 +7,7 @@ import ./geometry { Rod }
 import ./half_edges { next, point_at, previous }
 import ./matches { Match, Survey, clear_lead, reach }
 import ./mesh { Face, Model, Triangle }
+import ./moves
 import ./ranges
 import ./report { Report }
 import ./seams { Seams, corner_of, edge_of, far_end }
@@ -130,7 +131,9 @@ fn cut_by(stitched: Seams, edge: Int, end: Int) -> Cut? {
 // Returns the model with a new point at each cut, and each cut face replaced by its pieces.
 pub fn cut_faces(take model: Model, cuts: [Cut], edit report: Report) -> Model {
   proved require ranges.all_fit_early(model, report)
+  proved require moves.is_unmoved(model, report)
   claim ranges.all_fit_early(result, report)
+  claim moves.is_unmoved(result, report)
 
   var added = Map<Int, List<u32>>()
   for cut in cuts {
@@ -143,12 +146,16 @@ pub fn cut_faces(take model: Model, cuts: [Cut], edit report: Report) -> Model {
   for number, face in model.faces {
     pieces.clear()
     pieces.push(face.corners)
+    var is_cut = false
     for side in 0..3 {
+      invariant is_cut or pieces == [face.corners]
+
       points = added.get(3 * number + side) else continue
       cut_side(edit pieces, face.corners[side], points, face.corners[(side + 1) % 3])
+      is_cut = true
     }
 
-    if pieces.size > 1 { report.changes.push(:cut_triangle(face.source)) }
+    if is_cut { report.changes.push(:cut_triangle(face.source)) }
     for corners in pieces { faces.push(Face { ..face, corners }) }
   }
 

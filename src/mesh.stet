@@ -77,6 +77,7 @@ pub fn Model.is_piece(self, face: Int) -> Bool {
 pub fn Model.drop_faces(edit self, is_dropped: [Bool], reason: DropReason, edit report: Report) {
   proved require ranges.all_fit_early(self, report)
   claim ranges.all_fit_early(self, report)
+  claim report.adds_to(old report) and every face in @faces { (old @faces).has(face) }
 
   var kept = List<Face>(), done = 0
   for pieces in @faces.chunks_by(face => face.source) {

@@ -1,6 +1,7 @@
 // Says how far a model's corners may have moved, for the claims about them.
 
-import ./mesh { Face, Model, Point, Triangle }
+import ./mesh { Face, Model, Point, Triangle, no_source }
+import ./report { Report }
 
 // The distance is as 64-bit floats work it out.
 pub spec fn is_near(from: Point?, to: Point?, distance: F64) -> Bool {
@@ -25,14 +26,43 @@ pub spec fn are_near(
     and is_near(from_points.get(from[2]), to_points.get(to[2]), distance)
 }
 
-pub spec fn keeps_points(model: Model, before: Model) -> Bool {
-  model.points.size >= before.points.size
-    and every at in 0..before.points.size { identical(model.points[at], before.points[at]) }
+pub spec fn begins_with(points: [Point], first: [Point]) -> Bool {
+  points.size >= first.size and every at, point in first { identical(points[at], point) }
 }
 
 pub spec fn is_welded_from(model: Model, before: Model, distance: F64) -> Bool {
   model.faces.size == before.faces.size and every at, face in model.faces {
     face == Face { ..before.faces[at], corners: face.corners }
       and are_near(before.points, before.faces[at].corners, model.points, face.corners, distance)
+  }
+}
+
+// Until the welds are made, each face that hasn't been cut is just as it was given.
+pub spec fn is_unmoved(model: Model, report: Report) -> Bool {
+  every face in model.faces {
+    report.changes.has(:cut_triangle(face.source)) or is_as_given(face, report)
+  } and begins_with(model.points, report.input.vertices)
+}
+
+spec fn is_as_given(face: Face, report: Report) -> Bool {
+  [a, b, c] = face.corners
+  not face.is_flipped
+    and report.input.triangles.get(face.source) == face.corners
+    and max(a, max(b, c)) < report.input.vertices.size
+}
+
+// From then on, its corners are within the welding distance of where they were given.
+pub spec fn stays_near(model: Model, report: Report) -> Bool {
+  every face in model.faces {
+    face.source == no_source
+      or report.changes.has(:cut_triangle(face.source))
+      or (report.input.triangles.get(face.source) is some(given)
+        and are_near(
+          report.input.vertices,
+          given,
+          model.points,
+          face.unflipped().corners,
+          report.weld_distance,
+        ))
   }
 }

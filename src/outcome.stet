@@ -4,6 +4,7 @@ part proofs/outcome
 
 import ./half_edges { no_twin }
 import ./mesh { Model, Point, Triangle, no_source }
+import ./moves
 import ./pairing { are_twins, edges_of }
 import ./ranges
 import ./report { Change, Input, Problem, Report }
@@ -43,15 +44,27 @@ pub spec fn Repaired.is_in_range(self, input: Input) -> Bool {
     and every problem in @problems { ranges.problem_fits(problem, @triangles.size) }
 }
 
-pub fn finish(
-  surface: Surface,
-  vertex_count: Size,
-  weld_distance: F64,
-  take report: Report,
-) -> Repaired {
+// Whether each corner of each triangle is within the welding distance of where it was given,
+// leaving out the patches and the triangles that are reported as cut.
+pub spec fn Repaired.stays_near(self, input: Input) -> Bool {
+  every at, source in @triangle_sources {
+    source == no_source or @changes.has(:cut_triangle(source)) or @is_near(at, input, source)
+  }
+}
+
+spec fn Repaired.is_near(self, at: Int, input: Input, source: Int) -> Bool {
+  given = input.triangles.get(source) else return false
+  [a, b, c] = @triangles.get(at) else return false
+  moves.are_near(input.vertices, given, @vertices, [a, b, c], @weld_distance)
+    or moves.are_near(input.vertices, given, @vertices, [a, c, b], @weld_distance)
+}
+
+pub fn finish(surface: Surface, vertex_count: Size, take report: Report) -> Repaired {
   proved require ranges.all_fit(surface.model, report)
     and vertex_count == report.input.vertices.size
+  proved require moves.stays_near(surface.model, report)
   claim result.is_in_range(report.input)
+  claim result.stays_near(report.input) and identical(result.weld_distance, report.weld_distance)
   claim result.is_watertight
     == (result.triangles.size > 0 and watertight.every_edge_is_sealed(result.triangles))
   claim result.is_watertight or result.problems.any(problem => problem.is_a_leak())
@@ -88,7 +101,7 @@ pub fn finish(
     twins: surface.links.twins,
     vertex_sources,
     triangle_sources: model.faces.map(face => face.source),
-    weld_distance,
+    weld_distance: report.weld_distance,
     changes: report.changes,
     problems: report.problems,
   }
@@ -98,6 +111,7 @@ pub fn finish(
 fn report_flips(model: Model, edit report: Report) {
   proved require ranges.all_fit(model, report)
   claim ranges.all_fit(model, report)
+  claim report.adds_to(old report)
 
   var last = no_source
   for face in model.faces {
@@ -109,6 +123,7 @@ fn report_flips(model: Model, edit report: Report) {
 }
 
 fn report_unused(vertex_count: Size, vertex_sources: [u32], edit report: Report) {
+  claim report.adds_to(old report)
   claim every change in report.changes {
     (old report.changes).has(change)
       or (change is :dropped_vertex(vertex) and vertex < vertex_count)

@@ -81,8 +81,13 @@ pub spec data Input { vertices: List<Point>, triangles: List<Triangle> }
 
 pub data Report {
   input: ProofOnly<Input> = proof_only(Input { vertices: [], triangles: [] }),
+  weld_distance: F64 = 0.0,
   changes: List<Change> = [],
   problems: List<Problem> = [],
+}
+
+pub spec fn Report.adds_to(self, before: Report) -> Bool {
+  every change in before.changes { @changes.has(change) }
 }
 
 pub fn Report.dropped(edit self, triangle: u32, reason: DropReason) {

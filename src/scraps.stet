@@ -5,6 +5,7 @@
 import ./box_tree { Bounds, BoxTree, Item }
 import ./budget { Budget }
 import ./bulk { Bulk }
+import ./moves
 import ./ranges
 import ./report { Report }
 import ./surface { Shell, Surface }
@@ -23,7 +24,9 @@ pub fn drop_all(
   edit report: Report,
 ) -> Surface {
   proved require ranges.all_fit_early(surface.model, report)
+  proved require moves.stays_near(surface.model, report)
   claim ranges.all_fit(result.model, report)
+  claim moves.stays_near(result.model, report)
 
   bulks = bulk.of_each(surface)
   if not bulks.any(is_patch) { return surface }

@@ -338,6 +338,7 @@ fn Seams.merge(edit self, merged: (Int, Int)) {
 pub fn Seams.welded(self, edit report: Report) -> Model {
   proved require ranges.all_fit_early(@model, report)
   claim ranges.all_fit_early(result, report)
+  claim report.adds_to(old report)
   claim moves.is_welded_from(result, @model, @max_move)
 
   var model = copy @model
@@ -346,7 +347,7 @@ pub fn Seams.welded(self, edit report: Report) -> Model {
   var vertices = List.filled(@fans.of.size, u32(0))
   for at, fan in @fans.of {
     invariant ranges.all_fit_early(model, report) and vertices.size == @fans.of.size
-    invariant model.faces == @model.faces and moves.keeps_points(model, @model)
+    invariant model.faces == @model.faces and moves.begins_with(model.points, @model.points)
     invariant every done in 0..at {
       not @fans.has(done) or is_at(model, vertices[done], @model, done)
     }
@@ -384,6 +385,7 @@ spec fn is_at(model: Model, vertex: u32, before: Model, corner: Int) -> Bool {
 fn Seams.report_welds(self, fan: u32, edit last_fan: [u32?], edit report: Report) {
   proved require ranges.all_fit_early(@model, report)
   claim ranges.all_fit_early(@model, report)
+  claim report.adds_to(old report)
 
   kept = start(@model, fan)
   var corner = fan

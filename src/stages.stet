@@ -25,5 +25,5 @@ pub fn run(
   surface = scraps.drop_all(surface, distance, max_steps, edit report)
   surface = holes.patch_all(surface, distance, max_steps, edit report)
   facing.turn_shells(edit surface, max_steps, edit report)
-  outcome.finish(surface, vertices.size, distance, report)
+  outcome.finish(surface, vertices.size, report)
 }

@@ -8,6 +8,7 @@ import ./half_edges { Keyed, keyed, next, start }
 import ./junctions
 import ./matches { Match }
 import ./mesh { Model, Place, Point, Triangle, place_of }
+import ./moves
 import ./parts { Parts, Role }
 import ./pinches
 import ./ranges
@@ -40,8 +41,11 @@ pub fn widest_move(model: Model, report: Report) -> F64 {
 
 pub fn weld(take model: Model, distance: F64, max_steps: Int, edit report: Report) -> Model {
   proved require ranges.all_fit_early(model, report)
+  proved require moves.is_unmoved(model, report)
   claim ranges.all_fit_early(result, report)
+  claim moves.stays_near(result, report) and identical(report.weld_distance, distance)
 
+  report.weld_distance = distance
   places = places_of(model.points)
   is_alone = faces_alone(model)
   var allowed = Budget(max_steps), gave_up = false
@@ -66,7 +70,10 @@ fn close_cracks(
   edit report: Report,
 ) {
   proved require ranges.all_fit_early(stitched.model, report)
+  proved require moves.is_unmoved(stitched.model, report)
   claim ranges.all_fit_early(stitched.model, report)
+  claim moves.is_unmoved(stitched.model, report)
+    and identical(stitched.max_move, old stitched.max_move)
 
   var allowed = Budget(max_steps)
   stitch_exact(edit stitched, places, touching, edit allowed)
@@ -137,7 +144,9 @@ fn drop_duplicates(
   edit report: Report,
 ) {
   proved require ranges.all_fit_early(model, report)
+  proved require moves.is_unmoved(model, report)
   claim ranges.all_fit_early(model, report)
+  claim moves.is_unmoved(model, report)
 
   var order = List.filled_by(model.faces.size, at => at)
   order.sort_by_int(at => 2 * Int(roles[at]) + Int(is_alone[at]))
