@@ -58,6 +58,8 @@ export fn repair(vertices: [Point], triangles: [Triangle], options: Options) -> 
     options.weld_distance is none or options.weld_distance == result.weld_distance
   }
 
+  claim if succeeds { result.accounts_for(triangles.size) }
+
   if vertices.size > max_count or triangles.size > max_count { fail :too_large }
   if not options.are_valid() { fail :bad_weld_distance }
 

@@ -3,18 +3,16 @@
 import ./budget { Budget }
 import ./bulk { Bulk }
 import ./cover { Cover }
-import ./moves
 import ./nesting { Nesting, Placement }
+import ./progress
 import ./ranges
 import ./report { Report }
 import ./surface { Surface }
 import ./weld
 
 pub fn turn_shells(edit surface: Surface, max_steps: Int, edit report: Report) {
-  proved require ranges.all_fit(surface.model, report)
-  proved require moves.stays_near(surface.model, report)
-  claim ranges.all_fit(surface.model, report)
-  claim moves.stays_near(surface.model, report)
+  proved require progress.is_settled(surface.model, report)
+  claim progress.is_settled(surface.model, report)
 
   bulks = bulk.of_each(surface)
   must_turn = if bulks.size > 1 and bulks.any(measured => measured.has_an_inside()) {

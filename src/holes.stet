@@ -6,8 +6,7 @@ import ./clearance
 import ./ears
 import ./half_edges { end, face_of, start }
 import ./mesh { Face, Model, Triangle, no_source }
-import ./moves
-import ./ranges
+import ./progress
 import ./report { Hole, HoleReason, PatchedHole, Report }
 import ./rims { Rim }
 import ./surface { Surface }
@@ -23,10 +22,8 @@ pub fn patch_all(
   max_steps: Int,
   edit report: Report,
 ) -> Surface {
-  proved require ranges.all_fit(surface.model, report)
-  proved require moves.stays_near(surface.model, report)
-  claim ranges.all_fit(result.model, report)
-  claim moves.stays_near(result.model, report)
+  proved require progress.is_settled(surface.model, report)
+  claim progress.is_settled(result.model, report)
 
   var open_rims = List<Rim>()
   for shell in surface.shells {
@@ -102,10 +99,8 @@ fn verdict_on(surface: Surface, rim: Rim, joined: Joined, edit allowed: Budget) 
 
 fn carry_out(plan: Plan, edit model: Model, edit report: Report) {
   require face_of(plan.rim.half_edges[0]) < model.faces.size
-  proved require ranges.all_fit(model, report)
-  proved require moves.stays_near(model, report)
-  claim ranges.all_fit(model, report)
-  claim moves.stays_near(model, report)
+  proved require progress.is_settled(model, report)
+  claim progress.is_settled(model, report)
 
   match plan.verdict {
     :patch(triangles) => {

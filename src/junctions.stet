@@ -7,8 +7,7 @@ import ./geometry { Rod }
 import ./half_edges { next, point_at, previous }
 import ./matches { Match, Survey, clear_lead, reach }
 import ./mesh { Face, Model, Triangle }
-import ./moves
-import ./ranges
+import ./progress
 import ./report { Report }
 import ./seams { Seams, corner_of, edge_of, far_end }
 
@@ -130,10 +129,8 @@ fn cut_by(stitched: Seams, edge: Int, end: Int) -> Cut? {
 
 // Returns the model with a new point at each cut, and each cut face replaced by its pieces.
 pub fn cut_faces(take model: Model, cuts: [Cut], edit report: Report) -> Model {
-  proved require ranges.all_fit_early(model, report)
-  proved require moves.is_unmoved(model, report)
-  claim ranges.all_fit_early(result, report)
-  claim moves.is_unmoved(result, report)
+  proved require progress.is_screened(model, report)
+  claim progress.is_screened(result, report)
 
   var added = Map<Int, List<u32>>()
   for cut in cuts {
@@ -144,11 +141,15 @@ pub fn cut_faces(take model: Model, cuts: [Cut], edit report: Report) -> Model {
 
   var faces = List<Face>(), pieces = List<Triangle>()
   for number, face in model.faces {
+    invariant every done in 0..number {
+      any piece in faces { piece.source == model.faces[done].source }
+    }
+
     pieces.clear()
     pieces.push(face.corners)
     var is_cut = false
     for side in 0..3 {
-      invariant is_cut or pieces == [face.corners]
+      invariant pieces.size > 0 and (is_cut or pieces == [face.corners])
 
       points = added.get(3 * number + side) else continue
       cut_side(edit pieces, face.corners[side], points, face.corners[(side + 1) % 3])
@@ -157,6 +158,7 @@ pub fn cut_faces(take model: Model, cuts: [Cut], edit report: Report) -> Model {
 
     if is_cut { report.changes.push(:cut_triangle(face.source)) }
     for corners in pieces { faces.push(Face { ..face, corners }) }
+    prove faces[faces.size - 1].source == face.source
   }
 
   model.faces = faces

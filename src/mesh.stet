@@ -1,6 +1,7 @@
 // The plain values that a model is made of.
 
 import vectors { Vec3 }
+import ./progress
 import ./ranges
 import ./report { DropReason, Report }
 
@@ -78,20 +79,29 @@ pub fn Model.drop_faces(edit self, is_dropped: [Bool], reason: DropReason, edit 
   proved require ranges.all_fit_early(self, report)
   claim ranges.all_fit_early(self, report)
   claim report.adds_to(old report) and every face in @faces { (old @faces).has(face) }
+  claim every face in old @faces { progress.is_accounted_for(face.source, @faces, report) }
 
-  var kept = List<Face>(), done = 0
-  for pieces in @faces.chunks_by(face => face.source) {
-    invariant ranges.report_fits(report, 0)
-    invariant every face in kept { @faces.has(face) }
-
-    prove every face in pieces { @faces.has(face) }
-    if is_dropped[done..done + pieces.size].has(false) {
-      kept.extend(pieces)
-    } else {
-      report.dropped(pieces[0].source, reason)
+  var kept = List<Face>(), first = 0
+  for at, face in @faces {
+    invariant 0 <= first <= at and (first == at or at < @faces.size)
+    invariant every piece in first..at { @faces[piece].source == @faces[at].source }
+    invariant every done in 0..first {
+      progress.is_accounted_for(@faces[done].source, kept, report)
     }
 
-    done += pieces.size
+    invariant ranges.report_fits(report, 0)
+    invariant every piece in kept { @faces.has(piece) }
+
+    if @faces.get(at + 1)?.source == face.source { continue }
+
+    if is_dropped[first..at + 1].has(false) {
+      kept.extend(@faces[first..at + 1])
+      prove kept[kept.size - 1] == face
+    } else {
+      report.dropped(face.source, reason)
+    }
+
+    first = at + 1
   }
 
   @faces = kept

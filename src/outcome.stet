@@ -6,6 +6,7 @@ import ./half_edges { no_twin }
 import ./mesh { Model, Point, Triangle, no_source }
 import ./moves
 import ./pairing { are_twins, edges_of }
+import ./progress
 import ./ranges
 import ./report { Change, Input, Problem, Report }
 import ./surface { Surface }
@@ -59,10 +60,18 @@ spec fn Repaired.is_near(self, at: Int, input: Input, source: Int) -> Bool {
     or moves.are_near(input.vertices, given, @vertices, [a, c, b], @weld_distance)
 }
 
+// Whether each of this many triangles is either in the result, or reported as dropped.
+pub spec fn Repaired.accounts_for(self, count: Int) -> Bool {
+  every triangle in 0..count {
+    any source in @triangle_sources { source == triangle }
+      or progress.was_dropped(triangle, @changes)
+  }
+}
+
 pub fn finish(surface: Surface, vertex_count: Size, take report: Report) -> Repaired {
-  proved require ranges.all_fit(surface.model, report)
-    and vertex_count == report.input.vertices.size
-  proved require moves.stays_near(surface.model, report)
+  proved require progress.is_settled(surface.model, report)
+  proved require vertex_count == report.input.vertices.size
+  claim result.accounts_for(report.input.triangles.size)
   claim result.is_in_range(report.input)
   claim result.stays_near(report.input) and identical(result.weld_distance, report.weld_distance)
   claim result.is_watertight

@@ -5,8 +5,7 @@
 import ./box_tree { Bounds, BoxTree, Item }
 import ./budget { Budget }
 import ./bulk { Bulk }
-import ./moves
-import ./ranges
+import ./progress
 import ./report { Report }
 import ./surface { Shell, Surface }
 
@@ -23,10 +22,8 @@ pub fn drop_all(
   max_steps: Int,
   edit report: Report,
 ) -> Surface {
-  proved require ranges.all_fit_early(surface.model, report)
-  proved require moves.stays_near(surface.model, report)
-  claim ranges.all_fit(result.model, report)
-  claim moves.stays_near(result.model, report)
+  proved require progress.is_welded(surface.model, report)
+  claim progress.is_settled(result.model, report)
 
   bulks = bulk.of_each(surface)
   if not bulks.any(is_patch) { return surface }

@@ -1,7 +1,7 @@
 // Lets in only the triangles that the later stages can work with.
 
 import ./mesh { Face, Model, Point, Triangle }
-import ./moves
+import ./progress
 import ./ranges
 import ./report { DropReason, Report }
 
@@ -12,8 +12,7 @@ const max_coordinate = F64(F32.max_value())
 pub fn usable_model(vertices: [Point], triangles: [Triangle], edit report: Report) -> Model {
   proved require identical(report.input.vertices, vertices) and report.input.triangles == triangles
   proved require ranges.report_fits(report, 0)
-  claim ranges.all_fit_early(result, report)
-  claim moves.is_unmoved(result, report)
+  claim progress.is_screened(result, report)
 
   var faces = List<Face>()
   for at, corners in triangles {

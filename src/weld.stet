@@ -8,10 +8,9 @@ import ./half_edges { Keyed, keyed, next, start }
 import ./junctions
 import ./matches { Match }
 import ./mesh { Model, Place, Point, Triangle, place_of }
-import ./moves
 import ./parts { Parts, Role }
 import ./pinches
-import ./ranges
+import ./progress
 import ./report { Report }
 import ./seams { Seams }
 
@@ -40,10 +39,8 @@ pub fn widest_move(model: Model, report: Report) -> F64 {
 }
 
 pub fn weld(take model: Model, distance: F64, max_steps: Int, edit report: Report) -> Model {
-  proved require ranges.all_fit_early(model, report)
-  proved require moves.is_unmoved(model, report)
-  claim ranges.all_fit_early(result, report)
-  claim moves.stays_near(result, report) and identical(report.weld_distance, distance)
+  proved require progress.is_screened(model, report)
+  claim progress.is_welded(result, report) and identical(report.weld_distance, distance)
 
   report.weld_distance = distance
   places = places_of(model.points)
@@ -69,10 +66,8 @@ fn close_cracks(
   max_steps: Int,
   edit report: Report,
 ) {
-  proved require ranges.all_fit_early(stitched.model, report)
-  proved require moves.is_unmoved(stitched.model, report)
-  claim ranges.all_fit_early(stitched.model, report)
-  claim moves.is_unmoved(stitched.model, report)
+  proved require progress.is_screened(stitched.model, report)
+  claim progress.is_screened(stitched.model, report)
     and identical(stitched.max_move, old stitched.max_move)
 
   var allowed = Budget(max_steps)
@@ -143,10 +138,8 @@ fn drop_duplicates(
   roles: [Role],
   edit report: Report,
 ) {
-  proved require ranges.all_fit_early(model, report)
-  proved require moves.is_unmoved(model, report)
-  claim ranges.all_fit_early(model, report)
-  claim moves.is_unmoved(model, report)
+  proved require progress.is_screened(model, report)
+  claim progress.is_screened(model, report)
 
   var order = List.filled_by(model.faces.size, at => at)
   order.sort_by_int(at => 2 * Int(roles[at]) + Int(is_alone[at]))
