@@ -1,6 +1,6 @@
 // Lets in only the triangles that the later stages can work with.
 
-import ./mesh { Face, Model, Point, Triangle }
+import ./mesh { Face, Model, Point, Triangle, no_source }
 import ./progress
 import ./ranges
 import ./report { DropReason, Report }
@@ -12,7 +12,12 @@ const max_coordinate = F64(F32.max_value())
 pub fn usable_model(vertices: [Point], triangles: [Triangle], edit report: Report) -> Model {
   proved require identical(report.input.vertices, vertices) and report.input.triangles == triangles
   proved require ranges.report_fits(report, 0)
+  proved require max(vertices.size, triangles.size) < no_source
+  claim never panics
   claim progress.is_screened(result, report)
+  claim every face in result.faces {
+    face.corners.all(corner => is_a_real_point(vertices, corner))
+  }
 
   var faces = List<Face>()
   for at, corners in triangles {
@@ -23,6 +28,13 @@ pub fn usable_model(vertices: [Point], triangles: [Triangle], edit report: Repor
   }
 
   Model { points: vertices, point_sources: List.filled_by(vertices.size, at => u32(at)), faces }
+}
+
+spec fn is_a_real_point(vertices: [Point], corner: u32) -> Bool {
+  vertices.get(corner) is some(point)
+    and point.x.is_finite()
+    and point.y.is_finite()
+    and point.z.is_finite()
 }
 
 fn flaw(vertices: [Point], triangle: Triangle) -> DropReason? {

@@ -2,13 +2,12 @@
 
 import ./facing
 import ./holes
-import ./mesh { Point, Triangle }
+import ./mesh { Point, Triangle, no_source }
 import ./outcome { Repaired }
 import ./report { Input, Report }
 import ./scraps
 import ./screen
 import ./surface { Surface }
-import ./watertight
 import ./weld
 
 // Each stage gives up after `max_steps`.
@@ -18,6 +17,8 @@ pub fn run(
   weld_distance: F64?,
   max_steps: Int,
 ) -> Repaired {
+  require max(vertices.size, triangles.size) < no_source
+
   var report = Report { input: proof_only(Input { vertices, triangles }) }
   model = screen.usable_model(vertices, triangles, edit report)
   distance = weld_distance else weld.default_distance(model)

@@ -43,10 +43,11 @@ static void expect_solid(const char *name, const Mesh &mesh, double expected) {
   std::exit(1);
 }
 
-static void expect_same_volume(const char *name, const Mesh &mesh) {
+static void expect_same_volume(const char *name, const Mesh &mesh, std::optional<double> designed = {}) {
   const auto repaired = run(name, mesh);
-  if (repaired.is_watertight && std::abs(volume(repaired.mesh) / volume(mesh) - 1) < 1e-6) return;
-  std::printf("FAILED: expected a volume of %g, and got %g\n", volume(mesh), volume(repaired.mesh));
+  const double expected = designed.value_or(volume(mesh)), found = volume(repaired.mesh);
+  if (repaired.is_watertight && std::abs(found / expected - 1) < 1e-6) return;
+  std::printf("FAILED: expected a volume of %g, and got %g\n", expected, found);
   std::exit(1);
 }
 
@@ -76,6 +77,12 @@ static void models_of_many_parts() {
     add(stack, block(low, {low.x + 1, low.y + 1, low.z + 1}));
   }
   expect_solid("stacked cubes", stack, volume(stack));
+  Mesh holed{stack.vertices, {}};
+  for (size_t i = 0, lost = 0; i < stack.triangles.size(); i++) {
+    if (i % 12 == 0) lost = i + rng() % 12;
+    if (i != lost) holed.triangles.push_back(stack.triangles[i]);
+  }
+  expect_same_volume("  each with a hole", holed, volume(stack));
   std::shuffle(stack.triangles.begin(), stack.triangles.end(), rng);
   expect_solid("  as a shuffled soup", damaged(stack, {}, rng), volume(stack));
   add(stack, inside_out(block({0.5, 0.5, 0.5}, {count - 0.5, count - 0.5, count - 0.5})));

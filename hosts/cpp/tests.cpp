@@ -31,6 +31,25 @@ static bool is_watertight(const Mesh &mesh) {
   return !uses.empty();
 }
 
+// Indexes by the result's numbers as an application would. `at` throws if one is out of range.
+static void follow_the_numbers(const Mesh &given, const meshmend::Repaired &repaired) {
+  const Mesh &mesh = repaired.mesh;
+  EXPECT(repaired.twins.size() == 3 * mesh.triangles.size());
+  for (uint32_t edge = 0; edge < repaired.twins.size(); edge++) {
+    const uint32_t twin = repaired.twins[edge], vertex = mesh.triangles[edge / 3][edge % 3];
+    EXPECT(twin == meshmend_no_twin || repaired.twins.at(twin) == edge);
+    EXPECT(!repaired.is_watertight || mesh.triangles.at(twin / 3)[(twin + 1) % 3] == vertex);
+
+    const uint32_t face_source = repaired.triangle_sources.at(edge / 3);
+    EXPECT(face_source == meshmend_no_source || face_source < given.triangles.size());
+
+    const uint32_t source = repaired.vertex_sources.at(vertex);
+    if (source == meshmend_no_source) continue;
+    const Point now = mesh.vertices.at(vertex), before = given.vertices.at(source);
+    EXPECT(now.x == before.x && now.y == before.y && now.z == before.z);
+  }
+}
+
 static void a_sound_model_comes_back_as_it_was() {
   const Mesh mesh = ball({0, 0, 0}, 10, 20);
   const auto repaired = repair(mesh);
@@ -97,6 +116,7 @@ static void corrupt_bytes_get_a_true_verdict(std::mt19937 &rng) {
   const auto repaired = repair(mesh);
   EXPECT(repaired.is_watertight == is_watertight(repaired.mesh));
   EXPECT(repaired.is_watertight || !repaired.problems.empty());
+  follow_the_numbers(mesh, repaired);
 }
 
 static void threads_get_the_same_answer(std::mt19937 &rng) {
