@@ -4,7 +4,7 @@ import ./src/budget
 import ./src/half_edges { no_twin }
 import ./src/mesh { Point, Triangle }
 import ./src/outcome { Repaired }
-import ./src/pairing
+import ./src/pairing { are_twins, edges_of }
 import ./src/report { Input }
 import ./src/stages
 import ./src/watertight
@@ -43,22 +43,23 @@ export fn repair(vertices: [Point], triangles: [Triangle], options: Options) -> 
       == (result.triangles.size > 0 and watertight.every_edge_is_sealed(result.triangles))
   }
 
-  claim if succeeds {
-    pairing.are_twins(pairing.edges_of(result.triangles), result.twins)
-  }
-
+  // The caller can follow the twins, and index by any other number.
+  claim if succeeds { are_twins(edges_of(result.triangles), result.twins) }
   claim if succeeds { not (result.is_watertight and result.twins.has(no_twin)) }
   claim if succeeds { result.is_in_range(Input { vertices, triangles }) }
+
+  // No leak and no lost triangle goes unreported.
   claim if succeeds {
     result.is_watertight or result.problems.any(problem => problem.is_a_leak())
   }
 
+  claim if succeeds { result.accounts_for(triangles.size) }
+
+  // The corners of an uncut triangle move no farther than the caller allows.
   claim if succeeds { result.stays_near(Input { vertices, triangles }) }
   claim if succeeds {
     options.weld_distance is none or options.weld_distance == result.weld_distance
   }
-
-  claim if succeeds { result.accounts_for(triangles.size) }
 
   if vertices.size > max_count or triangles.size > max_count { fail :too_large }
   if not options.are_valid() { fail :bad_weld_distance }

@@ -85,9 +85,6 @@ pub fn connect(model: Model) -> Links {
   count = 3 * model.faces.size
   spec edges = edges_of(model.triangles())
   var all = List.filled_by(count, at => keyed(at, start(model, at), end(model, at)))
-  prove every at in 0..count {
-    all[at].half_edge == at and all[at].key == key_of(edges[at]) and edges[at].1 < 1 << 31
-  }
 
   spec unsorted = all
   all.sort_by_int(each_one => each_one.key)
@@ -95,7 +92,7 @@ pub fn connect(model: Model) -> Links {
 
   var links = Links { twins: List.filled(count, no_twin), is_crowded: List.filled(count, false) }
   for at, own in all {
-    invariant links.twins.size == count
+    // Each half-edge comes up once, so no twin is overwritten.
     invariant every done in 0..at { links.twins[all[done].half_edge] == twin_at(all, done) }
 
     links.twins[own.half_edge] = twin_at(all, at)

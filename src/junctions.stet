@@ -141,10 +141,6 @@ pub fn cut_faces(take model: Model, cuts: [Cut], edit report: Report) -> Model {
 
   var faces = List<Face>(), pieces = List<Triangle>()
   for number, face in model.faces {
-    invariant every done in 0..number {
-      any piece in faces { piece.source == model.faces[done].source }
-    }
-
     pieces.clear()
     pieces.push(face.corners)
     var is_cut = false

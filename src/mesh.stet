@@ -83,20 +83,15 @@ pub fn Model.drop_faces(edit self, is_dropped: [Bool], reason: DropReason, edit 
 
   var kept = List<Face>(), first = 0
   for at, face in @faces {
-    invariant 0 <= first <= at and (first == at or at < @faces.size)
     invariant every piece in first..at { @faces[piece].source == @faces[at].source }
     invariant every done in 0..first {
       progress.is_accounted_for(@faces[done].source, kept, report)
     }
 
-    invariant ranges.report_fits(report, 0)
-    invariant every piece in kept { @faces.has(piece) }
-
     if @faces.get(at + 1)?.source == face.source { continue }
 
     if is_dropped[first..at + 1].has(false) {
       kept.extend(@faces[first..at + 1])
-      prove kept[kept.size - 1] == face
     } else {
       report.dropped(face.source, reason)
     }

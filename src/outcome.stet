@@ -190,7 +190,6 @@ fn compacted(model: Model) -> (List<Size>, List<Triangle>) {
 
   var is_used = List.filled(model.points.size, false)
   for at, face in model.faces {
-    invariant is_used.size == model.points.size
     invariant every done in 0..at { are_used(model.faces[done].corners, is_used) }
 
     for corner in face.corners { is_used[corner] = true }
@@ -199,10 +198,6 @@ fn compacted(model: Model) -> (List<Size>, List<Triangle>) {
   var kept = List<Size>(), numbers = List<u32>()
   for point, used in is_used {
     invariant numbers.size == point
-    invariant every earlier in kept { earlier < point }
-    invariant every j in 0..kept.size {
-      every i in 0..j { kept[i] < kept[j] }
-    }
 
     invariant every done in 0..point {
       not is_used[done] or (numbers[done] < kept.size and kept[numbers[done]] == done)

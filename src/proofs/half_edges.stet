@@ -31,18 +31,6 @@ proof fn sorting_keeps_each(edges: [Edge], unsorted: [Keyed], all: [Keyed]) {
   }
 
   claim is_in_order(edges, all)
-
-  prove every at in 0..edges.size {
-    any own in all { own.half_edge == at }
-  } by {
-    prove all.has(unsorted[at])
-  }
-}
-
-proof fn twin_is_found(edges: [Edge], all: [Keyed], i: Size, j: Size) {
-  require is_in_order(edges, all), edges.size <= no_twin, i < all.size, j < all.size
-  claim are_a_pair(edges, all[i].half_edge, all[j].half_edge)
-    == (twin_at(all, i) == all[j].half_edge)
 }
 
 proof fn neighbors_are_twins(edges: [Edge], all: [Keyed], twins: [u32]) {
@@ -54,7 +42,5 @@ proof fn neighbors_are_twins(edges: [Edge], all: [Keyed], twins: [u32]) {
     every j in 0..all.size {
       are_a_pair(edges, all[i].half_edge, all[j].half_edge) == (twin_at(all, i) == all[j].half_edge)
     }
-  } by {
-    twin_is_found(edges, all, i, j)
   }
 }

@@ -23,9 +23,6 @@ proof fn swap_keeps_pair(edges: [Edge], one: Int, other: Int, a: Int, b: Int) {
   require 0 <= one < edges.size, 0 <= other < edges.size
   claim are_a_pair(swapped(edges, one, other), a, b)
     == are_a_pair(edges, after_swap(a, one, other), after_swap(b, one, other))
-
-  prove swapped(edges, one, other)[one] == edges[other]
-    and swapped(edges, one, other)[other] == edges[one]
 }
 
 pub proof fn swap_keeps_twins(edges: [Edge], before: [u32], after: [u32], one: Int, other: Int) {
@@ -54,8 +51,4 @@ pub proof fn renumbering_keeps_twins(before: [Edge], after: [Edge], twins: [u32]
   }
 
   claim are_twins(after, twins)
-
-  prove every a in 0..before.size {
-    every b in 0..before.size { are_a_pair(before, a, b) == are_a_pair(after, a, b) }
-  }
 }

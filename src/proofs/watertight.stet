@@ -17,10 +17,6 @@ proof fn one_face_runs_along(triangles: [Triangle], from: u32, to: u32, face: In
   require faces_along(triangles, from, to) == 1
   require 0 <= face < triangles.size, runs_along(triangles[face], from, to)
   claim every at in 0..triangles.size { at == face or not runs_along(triangles[at], from, to) }
-
-  prove triangles == triangles[..face] + [triangles[face]] + triangles[face + 1..]
-  prove faces_along(triangles[..face], from, to) == 0
-    and faces_along(triangles[face + 1..], from, to) == 0
 }
 
 proof fn sealed_edge_is_a_pair(triangles: [Triangle], at: Int) {
@@ -35,7 +31,6 @@ proof fn sealed_edge_is_a_pair(triangles: [Triangle], at: Int) {
   twin = 3 * face + if other[0] == to { 0 } else if other[1] == to { 1 } else { 2 }
   one_face_runs_along(triangles, from, to, at / 3)
   one_face_runs_along(triangles, to, from, face)
-  prove is_sealed(triangles, other)
   prove every third in 0..3 * triangles.size {
     (pairing.edge_at(triangles, third) == (min(from, to), max(from, to)))
       == (third == at or third == twin)
