@@ -6,6 +6,8 @@
   of a buried shell with both sides of every face. Rule 8 would keep the core. But such a shell has
   to come back once, and then it's a hollow, which rule 2 protects. So the core is dropped as
   duplicates, as it always was. A core that's split differently, or is several parts, is kept.
+- **How much damage should touching parts survive?** A part that has lost about a third of its
+  surface looks like a patch of a larger one, so it's welded to what it meets.
 
 ## Rules that must always hold
 1. A mesh is called watertight only if every edge joins exactly two faces that agree about which
@@ -18,10 +20,16 @@
 6. No corner of the model moves farther than the welding distance.
 7. A sound model comes back exactly as it was.
 8. Undamaged parts come back as the same solid, however they touch and in whatever order their
-   triangles come.
+   triangles come. README.md gives a known bug in this.
+9. Damaged parts that are held together by their own vertex numbers keep their own walls, within the
+   limits that README.md gives.
+10. The twins are right, and every number in the result is safe to index by.
 
 ## Other rules
 - Only open edges are welded, so a closed part is never joined to anything.
+- Holes in two numbered parts aren't welded if a wall is left between them, or if they have three
+  edges or fewer in common and much of their rims is unmatched.
+- A cut triangle's pieces are flipped together, so no weld may crowd an edge at their corners.
 - A welded vertex takes the place of one of the caller's. Nothing is averaged or smoothed.
 - An edge isn't welded across more than a quarter of its length, whatever the welding distance is.
 - Slivers that are no wider than the cracks between them may be left unmended, and reported.
