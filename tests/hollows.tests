@@ -2,7 +2,7 @@ import random
 import /src/facing
 import /src/report { Report }
 import /src/surface { Surface }
-import ./shapes { Shape, at, block, cube, is_solid }
+import ./shapes { Shape, at, block, coil, cube, is_solid }
 
 fn hollow_cube() -> Shape { cube(0, 10).plus(cube(2, 8).inside_out()) }
 
@@ -39,6 +39,12 @@ test "a part that just pokes out of another isn't taken for a hollow" {
 test "a hollow that's shared by two overlapping solids stays hollow" {
   shape = hollow_cube().plus(block(at(1, 1, 1), at(15, 9, 9)))
   expect shape.inside_out().repaired().triangles == shape.triangles
+}
+
+test "a hollow stays hollow where the wall around it passes through itself" {
+  shape = coil(1.25, 20).plus(block(at(6, 6, -1), at(8, 8, 1)).inside_out())
+  repaired = shape.repaired()
+  expect is_solid(repaired, shape.volume()) and repaired.changes.is_empty()
 }
 
 test "a hollow with a strut across it keeps both" {

@@ -135,6 +135,25 @@ pub fn torus(radius: F64, thickness: F64, steps: Size) -> Shape {
   shape
 }
 
+// A bar 6 wide and 6 high, bent round the z axis at a radius of 10. It drifts out and up by a half
+// on each turn, so after the first it passes through itself, as a curled tail may.
+pub fn coil(turns: F64, steps: Size) -> Shape {
+  var shape = Shape { vertices: [], triangles: [] }
+  for step in 0..=steps {
+    turn = turns * F64(step) / F64(steps)
+    for side, (out, up) in [(7.0, -3.0), (13.0, -3.0), (13.0, 3.0), (7.0, 3.0)] {
+      (radius, angle) = (out + turn / 2, tau * turn)
+      shape.vertices.push(at(radius * angle.cos(), radius * angle.sin(), up + turn / 2))
+      (here, beside) = (4 * step + side, 4 * step + (side + 1) % 4)
+      if step < steps { shape.add_quad(here, here + 4, beside + 4, beside) }
+    }
+  }
+
+  shape.add_quad(0, 1, 2, 3)
+  shape.add_quad(4 * steps, 4 * steps + 3, 4 * steps + 2, 4 * steps + 1)
+  shape
+}
+
 // A strip of quads round a circle, with a half twist.
 pub fn mobius_strip(steps: Size) -> Shape {
   var shape = Shape { vertices: [], triangles: [] }
