@@ -1,10 +1,11 @@
 // Hollows and hinges that are curved, lumpy and turned any way, drawn at random.
 
 import graph { UnionFind }
+import math { tau }
 import random { Rng }
 import /src/mesh { no_source }
 import /src/outcome { Repaired }
-import ./shapes { Shape, at, gridded_block, is_solid, pipe, shape_of, torus }
+import ./shapes { Shape, at, coil, gridded_block, is_solid, pipe, shape_of, torus }
 
 // It lies between the balls of radius 0.6 and 1.
 fn lump(edit rng: Rng) -> Shape {
@@ -103,6 +104,28 @@ fn Shape.part_of_each_vertex(self) -> List<Size> {
 
 test "each hollow stays hollow and each solid stays solid, however they nest" (seed: u32) {
   expect_hollows_are_kept(seed)
+}
+
+fn expect_coils_hold_what_they_did(seed: u32) {
+  var rng = random.new(seed)
+  (bar, angle) = (coil(1.0 + 2.0 * rng.float(), 40), tau * rng.float())
+  middle = at(10.5 * angle.cos(), 10.5 * angle.sin(), 0.5)
+  contents = nest(rng.below(2), edit rng).moved(point => point + middle)
+  var design = bar.plus(contents.inside_out())
+
+  // The coil may itself be a hollow, with something loose in it.
+  if rng.chance(0.5) {
+    design = lump(edit rng).moved(point => point * 40).plus(design.inside_out())
+  }
+
+  design = design.askew(edit rng)
+
+  is_reversed = rng.chance(0.5)
+  expect design.flipped(_ => is_reversed).repaired().triangles == design.triangles
+}
+
+test "hollows and solids are kept, however many times one shell wraps them" (seed: u32) {
+  expect_coils_hold_what_they_did(seed)
 }
 
 // Two halves that are at least `gap` apart, and not much more. That has to be 0.2 or less.
