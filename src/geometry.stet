@@ -147,8 +147,8 @@ pub fn Ray.new(origin: Point, direction: Point) -> Ray {
 }
 
 // A ray grazes a triangle if it starts on it or passes through its border, where rounding decides
-// between a hit and a miss.
-pub type Hit = misses | grazes | crosses
+// between a hit and a miss. It enters if it hits the front, and leaves if it hits the back.
+pub type Hit = misses | grazes | enters | leaves
 
 pub fn Ray.hit(self, facet: Facet) -> Hit {
   approach = @direction.dot(facet.normal)
@@ -158,7 +158,8 @@ pub fn Ray.hit(self, facet: Facet) -> Hit {
   insideness = facet.insideness(@origin + @direction * distance)
   margin = rounding * (facet.corners[0] - @origin).length()
   if distance < -margin or not (insideness >= -rounding) { return :misses }
-  if distance <= margin or insideness <= rounding { :grazes } else { :crosses }
+  if distance <= margin or insideness <= rounding { return :grazes }
+  if approach < 0.0 { :enters } else { :leaves }
 }
 
 pub fn Ray.may_hit(self, bounds: Bounds) -> Bool {

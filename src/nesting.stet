@@ -122,10 +122,10 @@ pub fn Nesting.shells_holding(self, point: Point, inner: Int, edit budget: Budge
   if 4 * cupped_rays >= rays { cups.keys() } else { [] }
 }
 
-// Returns the other shells that the ray crosses an odd number of times, leaving out closed ones
-// that are no larger than `size`. Returns none if it grazes one of them.
+// Returns the other shells that the ray starts inside, leaving out closed ones that are no larger
+// than `size`. Returns none if it grazes one of them.
 fn Nesting.shells_around(self, ray: Ray, inner: Int, size: F64, edit budget: Budget) -> List<Int>? {
-  var around = Set<Int>(), is_grazing = false, tested = 0
+  var depths = Map<Int, Int>(), is_grazing = false, tested = 0
   @faces.search(
     edit budget,
     bounds => ray.may_hit(bounds),
@@ -139,7 +139,8 @@ fn Nesting.shells_around(self, ray: Ray, inner: Int, size: F64, edit budget: Bud
       match ray.hit(facet) {
         :misses => {}
         :grazes => is_grazing = true
-        :crosses => if not around.swap_remove(shell) { around.add(shell) }
+        :enters => depths.get_or_insert(shell, 0) -= 1
+        :leaves => depths.get_or_insert(shell, 0) += 1
       }
 
       not is_grazing
@@ -147,7 +148,15 @@ fn Nesting.shells_around(self, ray: Ray, inner: Int, size: F64, edit budget: Bud
   )
 
   budget.spend(steps_per_test * tested)
-  if is_grazing { none } else { around.keys() }
+  if is_grazing { return none }
+
+  // A shell that passes through itself wraps some points twice. A one-sided shell has no front or
+  // back, so there the crossings can only be counted.
+  depths.retain((shell, depth) => {
+    if @bulks[shell].form is :one_sided { depth % 2 != 0 } else { depth != 0 }
+  })
+
+  depths.keys()
 }
 
 fn Nesting.touches_another(self, shell: Int, edit budget: Budget) -> Bool {
