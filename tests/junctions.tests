@@ -31,6 +31,27 @@ test "a cut that's wide by chance is still made" {
   expect repaired.is_watertight and not repaired.changes.any(change => change is :patched_hole(_))
 }
 
+fn is_cleanly_joined(given: Shape) -> Bool {
+  repaired = given.repaired()
+  is_solid(repaired, 1000, tolerance: 1)
+    and not repaired.changes.any(change => change is :patched_hole(_))
+}
+
+test "a cut that's only wider than the others by a file's rounding is made" {
+  var rng = random.new(0)
+  shape = gridded_block(at(0, 0, 0), at(10, 10, 10), [2, 5, 2, 2, 5, 5])
+  expect is_cleanly_joined(shape.askew(edit rng))
+}
+
+test "a short edge that's slightly tilted is cut by a long one" {
+  var shape = gridded_block(at(0, 0, 0), at(10, 10, 10), [25, 2, 2, 2, 2, 2])
+  for number in 0..26 * 26 {
+    shape.vertices[number].x = if number % 2 == 0 { 1e-4 } else { -1e-4 }
+  }
+
+  expect is_cleanly_joined(shape)
+}
+
 test "the halves of a hinge stay apart when their sides have different grids" (seed: u32) {
   var rng = random.new(seed)
   left = gridded_block(at(-10, 0, 0), at(-0.1, 10, 10), random_steps(edit rng))
