@@ -1,9 +1,9 @@
 import random { Rng }
 import ./shapes { Shape, at, gridded_block, is_solid, shape_of }
 
-fn random_steps(edit rng: Rng) -> [Int; 6] {
+fn random_steps(edit rng: Rng, most: Int = 4) -> [Int; 6] {
   var steps = [0; 6]
-  for edit count in steps { count = 1 + rng.below(4) }
+  for edit count in steps { count = 1 + rng.below(most) }
   steps
 }
 
@@ -50,6 +50,21 @@ test "a short edge that's slightly tilted is cut by a long one" {
   }
 
   expect is_cleanly_joined(shape)
+}
+
+fn are_rough_sides_joined(seed: u32) -> Bool {
+  var rng = random.new(seed)
+  steps = random_steps(edit rng, most: [5, 12][rng.below(2)])
+  (roughness, shift) = ([0.0, 1e-5, 5e-4][rng.below(3)], at([0.0, 100.0][rng.below(2)], 0, 0))
+  rough = gridded_block(at(0, 0, 0), at(10, 10, 10), steps).moved(point => {
+    point + at(rng.float(), rng.float(), rng.float()) * roughness + shift
+  })
+
+  is_cleanly_joined(rough.askew(edit rng).shuffled(edit rng))
+}
+
+test "sides are joined whatever their grids, however they're turned and rounded" (seed: u32) {
+  expect are_rough_sides_joined(seed)
 }
 
 test "the halves of a hinge stay apart when their sides have different grids" (seed: u32) {
