@@ -9,6 +9,11 @@ const rounding = 1e-9
 // A file's 32-bit floats, or its seven digits, can move a point by this share of its coordinates.
 pub const file_rounding = 1e-6
 
+// How far that can move a point of a segment.
+pub fn blur_of(from: Point, to: Point) -> F64 {
+  file_rounding * max(from.max_abs_component(), to.max_abs_component())
+}
+
 // A triangle, with what's needed to measure from its plane.
 pub type Facet { pub readonly corners: [Point; 3], area_vector: Point, pub readonly normal: Point }
 

@@ -17,7 +17,7 @@ pub data Cut {
   cutter: Int,
   // How far the vertex is along the edge.
   along: F64,
-  // How far the cutter is from the edge's line, at its worse end.
+  // The farthest that the cutter is from the edge, while they run side by side.
   width: F64,
   // A cut that's nearer than this to another, or to an end of the edge, would be the same vertex.
   margin: F64,
@@ -26,6 +26,10 @@ pub data Cut {
 // The two edges that a cut would let be welded. It doesn't say which of their ends would meet.
 pub fn Cut.as_match(self) -> Match {
   Match { one: u32(2 * @edge), other: u32(2 * @cutter), width: @width }
+}
+
+fn Cut.could_be_rounding(self, model: Model) -> Bool {
+  @width <= geometry.blur_of(point_at(model, @edge), point_at(model, next(@edge)))
 }
 
 // A cut comes from across a gap if it's more than this many times as wide as the model's usual cut
@@ -46,6 +50,7 @@ pub fn find(stitched: Seams, survey: Survey, edit budget: Budget) -> List<Cut> f
   usual = matches.median(candidates.map(cut => cut.width)) else return []
   candidates.retain(cut => {
     cut.width <= widest_kin * max(min(narrowest[cut.edge], narrowest[cut.cutter]), usual)
+      or cut.could_be_rounding(stitched.model)
   })
 
   traced = Borders(stitched, survey.clear + candidates.map(cut => cut.as_match()), edit budget)
@@ -113,10 +118,16 @@ fn cut_by(stitched: Seams, edge: Int, end: Int) -> Cut? {
   line = point_at(stitched.model, next(edge)) - from
   (to_end, to_far_end) = (stitched.point_of(end) - from, stitched.point_of(far_end(end)) - from)
   length = line.length()
-  width = max(to_end.cross(line).length(), to_far_end.cross(line).length()) / length
   limit = min(reach(stitched, 2 * edge), reach(stitched, end))
-  along = to_end.dot(line) / length
-  if not (width <= limit and 2.0 * limit < along < length - 2.0 * limit) { return none }
+  (along, far_along) = (to_end.dot(line) / length, to_far_end.dot(line) / length)
+  if not (2.0 * limit < along < length - 2.0 * limit) { return none }
+
+  // Past the edge's end, the slightest tilt would take its line far from a long cutter.
+  last = far_along.clamp(0.0, length)
+  share = if last == far_along { 1.0 } else { (last - along) / (far_along - along) }
+  to_last = to_end.mix(to_far_end, share)
+  width = max(to_end.cross(line).length(), to_last.cross(line).length()) / length
+  if not (width <= limit) { return none }
 
   Cut {
     edge,

@@ -79,7 +79,7 @@ fn in_turn(model: Model, half_edges: [u32], is_inside_out: Bool) -> List<List<Bl
 
   blades.sort_by(blade => blade.angle)
 
-  blur = geometry.file_rounding * max(from.max_abs_component(), to.max_abs_component())
+  blur = geometry.blur_of(from, to)
   var groups = List<List<Blade>>()
   for at, blade in blades {
     if at == 0 or not are_tied(blades[at - 1], blade, blur, (to - from).length()) {
