@@ -74,6 +74,15 @@ test "a part that's given twice, or with both sides, comes back once" {
   expect is_solid(repaired, 1000) and repaired.triangles.size == 12
 }
 
+test "cubes come back whole when one patch has a face of each at an edge that they share" {
+  pair = cube(0, 10).plus(block(at(10, 10, 0), at(20, 20, 10)))
+  (one, other) = (each(0..64), each(1, 4, 5))
+  is_in_first = List.filled_by(24, number => ((one + 64 * other) >> (number / 2)) % 2 == 1)
+  first = pair.without(number => not is_in_first[number]).shared_by_place()
+  second = pair.without(number => is_in_first[number]).shared_by_place()
+  expect is_intact(first.plus(second).repaired(), 2000)
+}
+
 fn expect_the_same_solid(seed: u32) {
   var rng = random.new(seed), design = cube(20, 21)
   loose_share = [0.0, 0.5, 1.0][rng.below(3)]
