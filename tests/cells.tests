@@ -78,3 +78,18 @@ pub fn touching_parts(edit rng: Rng) -> List<Shape> {
 
   members.filter(cells => not cells.is_empty()).map(cells => outside_of(cells, edit rng))
 }
+
+// Divides a shape into patches that share no vertices, as a texture's seams do.
+pub fn in_patches(shape: Shape, count: Size, edit rng: Rng) -> Shape {
+  hubs = List.filled_by(count, _ => shape.vertices[rng.below(shape.vertices.size)])
+  nearest = List.filled_by(shape.triangles.size, number => {
+    hubs.find_min_by(hub => (hub - middle_of(shape.corner_points(number))).length())
+  })
+
+  var patches = Shape { vertices: [], triangles: [] }
+  for hub in 0..count {
+    patches = patches.plus(shape.without(number => nearest[number] != hub))
+  }
+
+  patches
+}

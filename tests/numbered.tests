@@ -2,7 +2,7 @@
 // be parts, which have to stay apart, or patches of one surface, which have to be welded.
 
 import random { Rng }
-import ./cells { lattice, middle_of, outside_of }
+import ./cells { in_patches, lattice, outside_of }
 import ./shapes { Shape, at, block, bricks, cube, is_solid, pipe, shape_of, torus }
 
 fn two_cubes() -> Shape { cube(0, 10).plus(block(at(10, 0, 0), at(20, 10, 10))) }
@@ -86,21 +86,6 @@ test "parts aren't joined when their holes or cracks match all round by chance" 
   expect are_parts_mended(each(6769, 15065, 9593, 13834, 23261))
 }
 
-// Divides a shape into patches that share no vertices, as a texture's seams do.
-fn Shape.in_patches(self, count: Size, edit rng: Rng) -> Shape {
-  hubs = List.filled_by(count, _ => @vertices[rng.below(@vertices.size)])
-  nearest = List.filled_by(@triangles.size, number => {
-    hubs.find_min_by(hub => (hub - middle_of(@corner_points(number))).length())
-  })
-
-  var patches = Shape { vertices: [], triangles: [] }
-  for hub in 0..count {
-    patches = patches.plus(@without(number => nearest[number] != hub))
-  }
-
-  patches
-}
-
 fn are_patches_welded(seed: u32) -> Bool {
   var rng = random.new(seed)
   whole = if rng.chance(0.5) {
@@ -110,7 +95,7 @@ fn are_patches_welded(seed: u32) -> Bool {
   }
 
   lost = rng.below(whole.triangles.size)
-  given = whole.without(number => number == lost).in_patches(rng.between(2, 6), edit rng)
+  given = in_patches(whole.without(number => number == lost), rng.between(2, 6), edit rng)
   repaired = given.flipped(_ => rng.chance(0.3)).repaired()
   is_solid(repaired, whole.volume()) and repaired.vertices.size == whole.vertices.size
 }

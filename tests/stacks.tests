@@ -5,7 +5,7 @@ import /src/outcome { Repaired }
 import /src/report { Report }
 import /src/surface { Surface }
 import /src/weld
-import ./cells { lattice, middle_of, outside_of, touching_parts }
+import ./cells { in_patches, lattice, middle_of, outside_of, touching_parts }
 import ./shapes { Brick, Shape, at, block, bricks, circle, cube, is_solid, shape_of }
 
 // How the two squares are split where cubes touch.
@@ -117,6 +117,49 @@ test "undamaged parts come back as the same solid, however they touch" (seed: u3
 
 test "parts in a hollow aren't taken to be inside out because the hollow is larger" {
   expect_the_same_solid(each(310, 633, 6824, 8640))
+}
+
+// Triangles share vertices only if they face the same way, as in a file that has normals.
+fn Shape.shared_by_normal(self) -> Shape {
+  by_normal = @triangles.group_by(([a, b, c]) => {
+    normal = (@vertices[b] - @vertices[a]).cross(@vertices[c] - @vertices[a])
+    [normal.x, normal.y, normal.z].map(component => (component < 0.0, component > 0.0))
+  })
+
+  var shape = Shape { vertices: [], triangles: [] }
+  for _, triangles in by_normal {
+    shape = shape.plus(Shape { vertices: @vertices, triangles }.shared_by_place())
+  }
+
+  shape
+}
+
+fn are_patches_the_same_solid(seed: u32) -> Bool {
+  var rng = random.new(seed), design = cube(20, 21)
+  for part in touching_parts(edit rng) {
+    design = design.plus(in_patches(part, rng.between(1, 6), edit rng))
+  }
+
+  if rng.chance(0.3) { design = design.shared_by_normal() }
+  if rng.chance(0.5) { design = design.askew(edit rng) }
+  is_intact(design.shuffled(edit rng).repaired(), design.volume())
+}
+
+test "undamaged parts come back as the same solid, however they're divided up" (seed: u32) {
+  expect are_patches_the_same_solid(seed)
+}
+
+test "two walls that share vertices only with each other aren't taken for a part" (seed: u32) {
+  var rng = random.new(seed)
+  whole = stack(2, :random, edit rng)
+  is_inside = List.filled_by(whole.triangles.size, number => {
+    middle_of(whole.corner_points(number)).x == 10.0
+  })
+
+  walls = whole.without(number => not is_inside[number]).shared_by_place()
+  given = whole.without(number => is_inside[number]).shared_by_place().plus(walls).askew(edit rng)
+  repaired = given.repaired()
+  expect is_intact(repaired, given.volume()) and repaired.problems.is_empty()
 }
 
 fn expect_overlaps_are_kept(seed: u32) {
