@@ -4,6 +4,7 @@
 import graph { UnionFind }
 import ./budget { Budget, Exhausted }
 import ./bulk
+import ./geometry
 import ./half_edges { Keyed, end, face_of, keyed, next, no_twin, previous, start }
 import ./mesh { Model, Point }
 import ./spares { Candidate }
@@ -39,23 +40,30 @@ pub fn Parts.fan_at(self, model: Model, corner: Int) -> u32? {
 pub fn find(model: Model, places: [u32], is_alone: [Bool], edit budget: Budget) -> Parts
     fails Exhausted {
   var edges = Edges(model, places)
-  if edges.forks.is_empty() or edges.unpaired.is_empty() { return Parts.unsettled(model) }
+  if edges.forks.is_empty() { return Parts.unsettled(model) }
 
-  // A clump is all the parts that share edges, and a sheet ends where parts meet.
+  // A clump is all the parts that share edges.
+  crowded = edges.repeated + edges.forks
+  clumps = groups_of(edges.twins, crowded)
+  is_in_a_patch = faces_in_patches(model, places, clumps, edges.uneven)
+  var unpaired = crowded.map(edge => edges.pair_by_number(model, places, edge, is_in_a_patch))
+  unpaired.retain(edge => not edge.is_empty())
+  if unpaired.is_empty() { return Parts.unsettled(model) }
+
+  // A sheet ends where parts meet.
   stacked = Walls(model, places, is_alone)
-  clumps = groups_of(edges.twins, edges.repeated + edges.forks)
   sheets = groups_of(edges.twins, edges.repeated)
 
   // A clump with a negative volume may be inside out, or may be a hollow with parts in it.
   clump_volumes = volumes(model, clumps)
   var votes = List.filled(clump_volumes.size, 0)
-  for edge in edges.unpaired {
+  for edge in unpaired {
     clump = clumps[face_of(edge[0])]
     if clump_volumes[clump] < 0.0 { votes[clump] += wedges.inside_out_vote(model, edge) }
   }
 
   is_inside_out = clumps.map(clump => votes[clump] > 0)
-  for edge in edges.unpaired {
+  for edge in unpaired {
     wedges.pair(
       model,
       edge,
@@ -93,8 +101,8 @@ data Edges {
   forks: List<List<u32>> = [],
   // The same for each other edge that has more than two faces.
   repeated: List<List<u32>> = [],
-  // Those at each of these edges that the caller's numbering doesn't pair.
-  unpaired: List<List<u32>> = [],
+  // A half-edge of each edge that has more of them one way than the other, which shows damage.
+  uneven: List<u32> = [],
 }
 
 fn Edges.new(model: Model, places: [u32]) -> Edges {
@@ -104,6 +112,11 @@ fn Edges.new(model: Model, places: [u32]) -> Edges {
   })
 
   half_edges.each_edge(all, edge => {
+    from = places[start(model, edge[0].half_edge)]
+    if 2 * edge.count(side => places[start(model, side.half_edge)] == from) != edge.size {
+      edges.uneven.push(edge[0].half_edge)
+    }
+
     if edge.size == 2 { edges.join(model, places, edge) }
     if edge.size > 2 {
       edges.add_crowded(model, places, edge.map(side => side.half_edge))
@@ -121,20 +134,73 @@ fn Edges.join(edit self, model: Model, places: [u32], pair: [Keyed]) {
 }
 
 fn Edges.add_crowded(edit self, model: Model, places: [u32], take edge: List<u32>) {
-  var rest = List<u32>()
-  half_edges.each_edge(edge.map(at => keyed(at, start(model, at), end(model, at))), numbered => {
-    if numbered.size == 2 {
-      @join(model, places, numbered)
-    } else {
-      for side in numbered { rest.push(side.half_edge) }
-    }
-  })
-
   var apexes = edge.map(at => places[start(model, previous(at))])
   apexes.sort()
   apexes.dedup()
   if apexes.size > 2 { @forks.push(edge) } else { @repeated.push(edge) }
-  if not rest.is_empty() { @unpaired.push(rest) }
+}
+
+// Joins the half-edges of a crowded edge that the caller's numbering pairs, and returns the rest.
+fn Edges.pair_by_number(
+  edit self,
+  model: Model,
+  places: [u32],
+  edge: [u32],
+  is_in_a_patch: [Bool],
+) -> List<u32> {
+  var rest = edge.filter(at => is_in_a_patch[face_of(at)])
+  in_parts = edge.filter(at => not is_in_a_patch[face_of(at)])
+  half_edges.each_edge(in_parts.map(at => keyed(at, start(model, at), end(model, at))), same => {
+    if same.size == 2 {
+      @join(model, places, same)
+    } else {
+      for side in same { rest.push(side.half_edge) }
+    }
+  })
+
+  rest
+}
+
+// Returns whether each face is in a patch, whose numbers don't say which part it belongs to. That's
+// a piece that numbers hold together, and that encloses nothing though its clump is undamaged.
+fn faces_in_patches(model: Model, places: [u32], clumps: [Size], uneven: [u32]) -> List<Bool> {
+  twins = half_edges.connect(model).twins
+  pieces = groups_of(twins, [])
+  (is_open, is_flat) = (open_groups(model, places, twins, pieces), flat_groups(model, pieces))
+  damaged = Set.of(uneven.map(at => clumps[face_of(at)]))
+  List.filled_by(pieces.size, face => {
+    (is_flat[pieces[face]] or is_open[pieces[face]]) and not damaged.has(clumps[face])
+  })
+}
+
+// Returns whether each group has an edge that's open even when its own cracks are closed.
+fn open_groups(model: Model, places: [u32], twins: [u32], groups: [Size]) -> List<Bool> {
+  var loose = List<Keyed>(), is_open = List.filled(groups.size, false)
+  for at, twin in twins {
+    if twin == no_twin {
+      loose.push(keyed(at, places[start(model, at)], places[end(model, at)]))
+    }
+  }
+
+  half_edges.each_edge(loose, edge => {
+    owners = edge.map(side => groups[face_of(side.half_edge)]).sorted()
+    for own in owners.chunks_by(group => group) {
+      if own.size % 2 == 1 { is_open[own[0]] = true }
+    }
+  })
+
+  is_open
+}
+
+// Returns whether each group has no more volume than rounding could have given it.
+fn flat_groups(model: Model, groups: [Size]) -> List<Bool> {
+  var sure_volumes = volumes(model, groups).map(volume => volume.abs())
+  for face, group in groups {
+    [a, b, _] = model.corner_points(face)
+    sure_volumes[group] -= model.area_vector(face).length() * geometry.blur_of(a, b)
+  }
+
+  sure_volumes.map(volume => volume <= 0.0)
 }
 
 // Returns, for each face, the number of the group that twins and these edges join it to.
