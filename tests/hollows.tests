@@ -47,6 +47,11 @@ test "a hollow stays hollow where the wall around it passes through itself" {
   expect is_solid(repaired, shape.volume()) and repaired.changes.is_empty()
 }
 
+test "a hollow stays hollow when each face has a back with vertices of its own" {
+  repaired = hollow_cube().plus(hollow_cube().inside_out()).repaired()
+  expect is_solid(repaired, 1000 - 216) and repaired.triangles == hollow_cube().triangles
+}
+
 test "a hollow with a strut across it keeps both" {
   shape = hollow_cube().plus(block(at(1, 4, 4), at(9, 5, 5)))
   repaired = each(shape, shape.inside_out()).repaired()
