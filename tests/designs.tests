@@ -5,6 +5,7 @@ import math { tau }
 import random { Rng }
 import /src/mesh { no_source }
 import /src/outcome { Repaired }
+import ./cells { in_patches }
 import ./shapes { Shape, at, coil, gridded_block, is_solid, pipe, shape_of, torus }
 
 // It lies between the balls of radius 0.6 and 1.
@@ -126,6 +127,24 @@ fn expect_coils_hold_what_they_did(seed: u32) {
 
 test "hollows and solids are kept, however many times one shell wraps them" (seed: u32) {
   expect_coils_hold_what_they_did(seed)
+}
+
+fn Shape.renumbered(self, edit rng: Rng) -> Shape {
+  if rng.chance(0.2) { @soup() } else { in_patches(self, rng.between(1, 4), edit rng) }
+}
+
+fn do_both_sides_count_once(seed: u32) -> Bool {
+  var rng = random.new(seed)
+  design = hollow_design(edit rng)
+  var given = design.renumbered(edit rng).plus(design.inside_out().renumbered(edit rng))
+  if rng.chance(0.5) { given = given.shuffled(edit rng) }
+
+  repaired = given.repaired()
+  is_solid(repaired, design.volume()) and repaired.triangles.size == design.triangles.size
+}
+
+test "a model with both sides of every face comes back once, however it's numbered" (seed: u32) {
+  expect do_both_sides_count_once(seed)
 }
 
 // Two halves that are at least `gap` apart, and not much more. That has to be 0.2 or less.
