@@ -36,7 +36,7 @@ pub fn Parts.fan_at(self, model: Model, corner: Int) -> u32? {
 }
 
 // `places` has a number for each point, which is the same for all at one place. `is_alone` has
-// whether each face has its vertices to itself.
+// whether each face's numbers are known not to tie it to a part.
 pub fn find(model: Model, places: [u32], is_alone: [Bool], edit budget: Budget) -> Parts
     fails Exhausted {
   var edges = Edges(model, places)
@@ -46,7 +46,8 @@ pub fn find(model: Model, places: [u32], is_alone: [Bool], edit budget: Budget) 
   crowded = edges.repeated + edges.forks
   clumps = groups_of(edges.twins, crowded)
   is_in_a_patch = faces_in_patches(model, places, clumps, edges.uneven)
-  var unpaired = crowded.map(edge => edges.pair_by_number(model, places, edge, is_in_a_patch))
+  is_free = List.filled_by(clumps.size, face => is_alone[face] or is_in_a_patch[face])
+  var unpaired = crowded.map(edge => edges.pair_by_number(model, places, edge, is_free))
   unpaired.retain(edge => not edge.is_empty())
   if unpaired.is_empty() { return Parts.unsettled(model) }
 
@@ -141,15 +142,16 @@ fn Edges.add_crowded(edit self, model: Model, places: [u32], take edge: List<u32
 }
 
 // Joins the half-edges of a crowded edge that the caller's numbering pairs, and returns the rest.
+// It pairs no face that `is_free`.
 fn Edges.pair_by_number(
   edit self,
   model: Model,
   places: [u32],
   edge: [u32],
-  is_in_a_patch: [Bool],
+  is_free: [Bool],
 ) -> List<u32> {
-  var rest = edge.filter(at => is_in_a_patch[face_of(at)])
-  in_parts = edge.filter(at => not is_in_a_patch[face_of(at)])
+  var rest = edge.filter(at => is_free[face_of(at)])
+  in_parts = edge.filter(at => not is_free[face_of(at)])
   half_edges.each_edge(in_parts.map(at => keyed(at, start(model, at), end(model, at))), same => {
     if same.size == 2 {
       @join(model, places, same)

@@ -22,8 +22,7 @@ pub fn Walls.new(model: Model, places: [u32], is_alone: [Bool]) -> Walls {
     for at, face in model.faces {
       if is_alone[at] != are_alone { continue }
 
-      (a, b, c) = (places[face.corners[0]], places[face.corners[1]], places[face.corners[2]])
-      (front, back) = (least_turn(a, b, c), least_turn(a, c, b))
+      (front, back) = sides_of(face.corners, places)
       side = 2 * numbers.get_or_insert(min(front, back), u32(numbers.size)) + u32(Int(back < front))
       walls.counts.grow_to(2 * numbers.size, 0)
       walls.firsts.grow_to(2 * numbers.size, none)
@@ -38,6 +37,12 @@ pub fn Walls.new(model: Model, places: [u32], is_alone: [Bool]) -> Walls {
   walls
 }
 
+// Returns keys for a face's front and back, which don't depend on its first corner.
+fn sides_of(corners: Triangle, places: [u32]) -> (Triangle, Triangle) {
+  (a, b, c) = (places[corners[0]], places[corners[1]], places[corners[2]])
+  (least_turn(a, b, c), least_turn(a, c, b))
+}
+
 fn least_turn(a: u32, b: u32, c: u32) -> Triangle { min([a, b, c], min([b, c, a], [c, a, b])) }
 
 pub fn Walls.mirror_of(self, face: Int) -> u32? { @firsts[@sides[face] ^ 1] }
@@ -45,6 +50,17 @@ pub fn Walls.mirror_of(self, face: Int) -> u32? { @firsts[@sides[face] ^ 1] }
 // Whether a face's wall has as many faces on each side.
 pub fn Walls.cancels_out(self, face: Int) -> Bool {
   @counts[@sides[face]] == @counts[@sides[face] ^ 1]
+}
+
+// Whether every face has a mirror. No solid's outside does, so each face was given with its back.
+pub fn are_all_mirrored(model: Model, places: [u32]) -> Bool {
+  first = model.faces.first() else return false
+
+  // One face rules out most models, without a table of all their walls.
+  (_, back) = sides_of(first.corners, places)
+  if not model.faces.any(face => sides_of(face.corners, places).0 == back) { return false }
+
+  not Walls(model, places, model.faces.map(_ => false)).counts.has(0)
 }
 
 // Few faces of a regular model are edge-on to this.

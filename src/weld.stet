@@ -13,6 +13,7 @@ import ./pinches
 import ./progress
 import ./report { Report }
 import ./seams { Seams }
+import ./walls
 
 // The default welding distance is this share of the model's diagonal, so that it suits any unit.
 // It's capped at a width, in millimeters, that no printer can leave open.
@@ -44,7 +45,7 @@ pub fn weld(take model: Model, distance: F64, max_steps: Int, edit report: Repor
 
   report.weld_distance = distance
   places = places_of(model.points)
-  is_alone = faces_alone(model)
+  is_alone = faces_alone(model, places)
   var allowed = Budget(max_steps), gave_up = false
   touching = parts.find(model, places, is_alone, edit allowed) catch _ {
     gave_up = true
@@ -119,8 +120,12 @@ fn places_of(points: [Point]) -> List<u32> {
   places
 }
 
-// Returns whether each face has its three vertices to itself.
-fn faces_alone(model: Model) -> List<Bool> {
+// Returns whether each face is alone, in that its vertex numbers don't tie it to a part. It is if
+// it has them to itself. In a model that has both sides, all are, or the backs would pass for
+// parts.
+fn faces_alone(model: Model, places: [u32]) -> List<Bool> {
+  if walls.are_all_mirrored(model, places) { return model.faces.map(_ => true) }
+
   var uses = List.filled(model.points.size, u32(0))
   for face in model.faces {
     for corner in face.corners { uses[corner] += 1 }

@@ -25,7 +25,10 @@ test "a solid in a hollow in a solid keeps all three, however it's wound" (seed:
 
 test "a part that overlaps another, or copies it, isn't taken for a hollow" {
   (part, volume) = each((cube(5, 11), 216.0), (cube(0, 10), 1000.0))
-  expect is_solid(cube(0, 10).plus(part.inside_out()).repaired(), 1000.0 + volume)
+
+  // Without the small cube, the copy would only be the back of a model that has both sides.
+  given = cube(0, 10).plus(part.inside_out()).plus(cube(20, 21))
+  expect is_solid(given.repaired(), 1001.0 + volume)
 }
 
 test "a part that just pokes out of another isn't taken for a hollow" {
