@@ -1,7 +1,7 @@
 import random
 import /src/outcome { Repaired }
 import /src/report { HoleReason }
-import ./shapes { Shape, at, block, circle, cube, is_solid, pipe, shape_of, wall }
+import ./shapes { Shape, at, block, circle, cube, is_solid, lathed, pipe, shape_of, wall }
 
 fn reasons(repaired: Repaired) -> List<HoleReason> {
   repaired.problems.filter_map(problem => if problem is :hole(hole) { hole.reason } else { none })
@@ -43,4 +43,10 @@ test "a pipe that has lost the ring at its end isn't plugged" {
   repaired = each(holed, holed.cracked(0.001, edit rng)).repaired()
   expect not repaired.changes.any(change => change is :patched_hole(_))
   expect not repaired.is_watertight and reasons(repaired).all(reason => reason is :ring_shaped)
+}
+
+test "a bore isn't sealed when the flat face around it has lost a ring" {
+  plate = lathed([(3, 0), (8, 0), (8, 10), (5, 10), (3, 10)], 16)
+  repaired = plate.without(number => number / 32 == 3).repaired()
+  expect repaired.changes.is_empty() and reasons(repaired) == [:ring_shaped, :ring_shaped]
 }

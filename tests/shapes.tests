@@ -121,6 +121,22 @@ pub fn pipe(inner: F64, outer: F64, height: F64, steps: Size) -> Shape {
   shape
 }
 
+// Turns a counterclockwise outline of radii and heights about the z axis. Each side of the outline
+// makes a band of 2 * steps triangles.
+pub fn lathed(outline: [(F64, F64)], steps: Size) -> Shape {
+  var shape = Shape { vertices: [], triangles: [] }
+  for band, (radius, height) in outline {
+    (row, next_row) = (band * steps, (band + 1) % outline.size * steps)
+    for step, (x, y) in circle(radius, steps) {
+      shape.vertices.push(at(x, y, height))
+      following = (step + 1) % steps
+      shape.add_quad(row + step, row + following, next_row + following, next_row + step)
+    }
+  }
+
+  shape
+}
+
 // A ring about the z axis, of 2 * steps * steps triangles.
 pub fn torus(radius: F64, thickness: F64, steps: Size) -> Shape {
   var shape = Shape { vertices: [], triangles: [] }
