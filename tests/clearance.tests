@@ -50,3 +50,31 @@ test "a bore isn't sealed when the flat face around it has lost a ring" {
   repaired = plate.without(number => number / 32 == 3).repaired()
   expect repaired.changes.is_empty() and reasons(repaired) == [:ring_shaped, :ring_shaped]
 }
+
+fn is_the_bore_left_open(seed: u32) -> Bool {
+  // The top has three flat rings, each of which is level with the last, or a step up or down.
+  var rng = random.new(seed), outline: List<(F64, F64)> = [(2, 0), (8, 0)], rings: List<Int> = [0]
+  for radius in [8.0, 6.0, 4.0] {
+    height = F64(4 * rng.between(1, 3))
+    outline.push_unique((radius, height))
+    rings.push(outline.size - 1)
+    outline.push((radius - 2.0, height))
+  }
+
+  (steps, lost) = (rng.between(4, 24), rings[rng.below(4)])
+  flipped_share = [0.0, 0.5, 1.0][rng.below(3)]
+  holed = lathed(outline, steps).without(number => number / (2 * steps) == lost)
+  repaired = holed.flipped(_ => rng.chance(flipped_share)).askew(edit rng).soup().repaired()
+  not repaired.changes.any(change => change is :patched_hole(_)) and reasons(repaired).size == 2
+}
+
+test "no patch goes across a bore, whichever flat ring around it is missing" (seed: u32) {
+  expect is_the_bore_left_open(seed)
+}
+
+test "a pocket that a missing ring has cut loose isn't sealed" {
+  dish = lathed([(0, 0), (8, 0), (8, 9), (6, 9), (4, 9), (2, 9), (2, 3), (0, 3)], 16)
+  lost = each(3, 4)
+  holed = dish.without(number => number / 32 == lost)
+  expect reasons(each(holed, holed.inside_out()).repaired()) == [:ring_shaped, :ring_shaped]
+}
