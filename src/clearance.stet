@@ -3,10 +3,12 @@
 
 import ./box_tree { Bounds, BoxTree, Item }
 import ./budget { Budget, Exhausted }
+import ./bulk
 import ./geometry { Facet }
 import ./half_edges { end, face_of, rise, start }
 import ./holes { Plan }
 import ./mesh { Model, Point, Triangle, area_vector_of_loop }
+import ./rims { Rim }
 import ./surface { Surface }
 
 // A face of the model, or of a patch that's planned.
@@ -20,6 +22,26 @@ data Outline {
   tolerance: F64,
   // The mean direction in which the faces along it lead away.
   lean: Point,
+  // Whether its shell faces inward, as its patch then does.
+  is_inside_out: Bool,
+  // Whether the faces along it lie flat within it, so that its patch would lie back on them.
+  is_a_flange: Bool,
+}
+
+// `volume` is the shell's, and `distance` is the welding distance.
+fn Outline.new(model: Model, rim: Rim, shell: u32, volume: F64, distance: F64) -> Outline {
+  points = rim.points(model)
+  size = Bounds.of(points).diagonal()
+  var lean = Point.zero(), facing = Point.zero()
+  for half_edge in rim.half_edges {
+    lean += rise(model, half_edge).normalize_or_zero() / F64(points.size)
+    facing += model.area_vector(face_of(half_edge)).normalize_or_zero() / F64(points.size)
+  }
+
+  // It has to cover rounding even if nothing is welded, and stay small if much is.
+  tolerance = distance.clamp(1e-9 * size, 1e-3 * size)
+  is_a_flange = facing.dot(area_vector_of_loop(points).normalize_or_zero()) > 0.999
+  Outline { shell, size, tolerance, lean, is_inside_out: volume < 0.0, is_a_flange }
 }
 
 type Scene { model: read Model, outlines: List<Outline>, obstacles: List<Obstacle>, tree: BoxTree }
@@ -52,7 +74,7 @@ pub fn veto(edit plans: [Plan], surface: Surface, distance: F64, edit allowed: B
 fn Scene.new(surface: Surface, plans: [Plan], distance: F64) -> Scene {
   from surface
 
-  shells = surface.shell_of_each_face()
+  (shells, bulks) = (surface.shell_of_each_face(), bulk.of_each(surface))
   var obstacles = List<Obstacle>(), outlines = List<Outline>()
   for number, face in surface.model.faces {
     obstacles.push(Obstacle { corners: face.corners, shell: shells[number] })
@@ -60,15 +82,7 @@ fn Scene.new(surface: Surface, plans: [Plan], distance: F64) -> Scene {
 
   for number, plan in plans {
     shell = shells[face_of(plan.rim.half_edges[0])]
-    size = Bounds.of(plan.rim.points(surface.model)).diagonal()
-    var lean = Point.zero()
-    for half_edge in plan.rim.half_edges {
-      lean += rise(surface.model, half_edge).normalize_or_zero() / F64(plan.rim.half_edges.size)
-    }
-
-    // It has to cover rounding even if nothing is welded, and stay small if much is.
-    tolerance = distance.clamp(1e-9 * size, 1e-3 * size)
-    outlines.push(Outline { shell, size, tolerance, lean })
+    outlines.push(Outline(surface.model, plan.rim, shell, bulks[shell].volume, distance))
     if plan.verdict is :patch(triangles) {
       for corners in triangles { obstacles.push(Obstacle { corners, shell, plan: number }) }
     }
@@ -123,8 +137,8 @@ fn Scene.cuts_a_new_shell(
   not cut_by_rim.has_all(cut_by_patch)
 }
 
-// Returns a larger hole whose patch this one's rim lies in, with the walls of both leading away on
-// the same side. They're then the two edges of one missing ring, such as the end of a pipe.
+// Returns a larger hole whose patch this one's rim lies in, as the mouth of a bore. They're then
+// the two edges of one missing ring, such as the end of a pipe.
 fn Scene.ring_around(self, inner: Int, plan: Plan, edit allowed: Budget) -> Int? {
   // A slit is no bore.
   points = plan.rim.points(@model)
@@ -142,8 +156,19 @@ fn Scene.ring_around(self, inner: Int, plan: Plan, edit allowed: Budget) -> Int?
   around
 }
 
-// Walls lead away on the same side if the product of their slopes from a patch is more than this.
-const least_shared_lean = 0.05
+// A slope from a patch, or the product of two, counts as level unless it's more than this.
+const least_slope = 0.05
+
+// Whether a rim that lies in a larger hole's patch is the inner edge of a ring, and not a hole in a
+// part that stands on that patch.
+fn Outline.makes_a_ring(self, outer: Outline, patch: Facet) -> Bool {
+  if @shell == outer.shell or @is_a_flange { return true }
+
+  // Its walls have to lead into the outer shell, or the way that the outer walls do.
+  slope = @lean.dot(patch.normal)
+  inward_slope = if outer.is_inside_out { slope } else { -slope }
+  max(inward_slope, slope * outer.lean.dot(patch.normal)) > least_slope
+}
 
 fn Scene.patch_under(self, point: Point, inner: Int, edit allowed: Budget) -> Int? {
   own = @outlines[inner]
@@ -161,8 +186,10 @@ fn Scene.patch_under(self, point: Point, inner: Int, edit allowed: Budget) -> In
       // The two edges of a ring don't meet, as those of holes in parts that touch may.
       if facet.corners.has(point) { return true }
 
-      shared_lean = own.lean.dot(facet.normal) * @outlines[outer].lean.dot(facet.normal)
-      if shared_lean > least_shared_lean and facet.holds(point, own.tolerance) { found = outer }
+      if own.makes_a_ring(@outlines[outer], facet) and facet.holds(point, own.tolerance) {
+        found = outer
+      }
+
       found is none
     },
     visit_steps: 16,
