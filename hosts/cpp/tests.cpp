@@ -2,6 +2,7 @@
 #include <cstdio>
 #include <cstdlib>
 #include <map>
+#include <new>
 #include <thread>
 
 #include "meshmend.hpp"
@@ -18,6 +19,19 @@ using meshmend::repair;
       std::exit(1);                                                   \
     }                                                                 \
   } while (false)
+
+// How many more of this thread's allocations succeed before one fails. None fails if it's negative.
+static thread_local int allocations_left = -1;
+
+void *operator new(size_t size) {
+  const bool must_fail = allocations_left >= 0 && allocations_left-- == 0;
+  if (void *memory = must_fail ? nullptr : std::malloc(size ? size : 1)) return memory;
+  throw std::bad_alloc();
+}
+
+// If these were inlined, GCC would take them for a mismatch with `new`.
+[[gnu::noinline]] void operator delete(void *memory) noexcept { std::free(memory); }
+[[gnu::noinline]] void operator delete(void *memory, size_t) noexcept { std::free(memory); }
 
 // The spec's rule, counted plainly.
 static bool is_watertight(const Mesh &mesh) {
@@ -77,6 +91,22 @@ static void running_out_of_memory_is_an_exception() {
   EXPECT(repair(mesh).is_watertight);
 }
 
+// Each of the wrapper's own allocations fails in turn, until there are none left to fail.
+static void any_failed_allocation_is_the_same_exception() {
+  const Mesh mesh{{{0, 0, 0}, {1, 0, 0}, {0, 1, 0}}, {{0, 1, 2}, {0, 1, 2}}};
+  for (int allowed = 0;; allowed++) {
+    try {
+      allocations_left = allowed;
+      const auto repaired = repair(mesh);
+      allocations_left = -1;
+      EXPECT(allowed > 0 && repaired.changes.size() == 1 && repaired.problems.size() == 1);
+      return;
+    } catch (const Error &error) {
+      EXPECT(error.kind == Error::out_of_memory);
+    }
+  }
+}
+
 static void a_bad_welding_distance_is_an_exception() {
   try {
     repair({}, {NAN, 0});
@@ -134,6 +164,7 @@ int main() {
   a_sound_model_comes_back_as_it_was();
   the_report_reaches_the_caller();
   running_out_of_memory_is_an_exception();
+  any_failed_allocation_is_the_same_exception();
   a_bad_welding_distance_is_an_exception();
   for (int i = 0; i < 20; i++) a_damaged_hollow_stays_hollow(rng);
   for (int i = 0; i < 200; i++) a_damaged_hinge_keeps_its_gap(rng);
