@@ -4,6 +4,7 @@
 
 #include <array>
 #include <cstdint>
+#include <new>
 #include <optional>
 #include <stdexcept>
 #include <string>
@@ -73,7 +74,7 @@ auto to_vector(const List &list) {
 }  // namespace detail
 
 // Repairs a mesh, which may hold any numbers at all. Several threads may call this at once.
-inline Repaired repair(const Mesh &mesh, const Options &options = {}) {
+inline Repaired repair(const Mesh &mesh, const Options &options = {}) try {
   static_assert(sizeof(Triangle) == sizeof(meshmend_U32Array3));
   const auto *triangles = reinterpret_cast<const meshmend_U32Array3 *>(mesh.triangles.data());
 
@@ -87,7 +88,7 @@ inline Repaired repair(const Mesh &mesh, const Options &options = {}) {
       meshmend_try_repair(&owner.heap, {mesh.vertices.data(), mesh.vertices.size()},
                           {triangles, mesh.triangles.size()}, &settings, &answer);
 
-  if (status == meshmend_OUT_OF_MEMORY) throw Error(Error::out_of_memory, "out of memory");
+  if (status == meshmend_OUT_OF_MEMORY) throw std::bad_alloc();
   if (status != meshmend_RETURNED) throw Error(Error::internal, meshmend_stopped());
   if (answer.kind == meshmend_RepairedOrRefusal_failed) {
     if (answer.failed == meshmend_Refusal_bad_weld_distance) {
@@ -112,6 +113,9 @@ inline Repaired repair(const Mesh &mesh, const Options &options = {}) {
   repaired.changes = detail::to_vector(made.changes);
   repaired.problems = detail::to_vector(made.problems);
   return repaired;
+} catch (const std::bad_alloc &) {
+  // The heap has been freed by now, which leaves room for the message.
+  throw Error(Error::out_of_memory, "out of memory");
 }
 
 }  // namespace meshmend
