@@ -68,6 +68,12 @@ test "two thin leaves stay apart when one has lost its whole wall" {
   expect is_solid(repaired, 198_000) and has_a_gap_at_zero(repaired)
 }
 
+test "thin leaves stay apart across a hairline, when one has lost its wall and the other a side" {
+  leaves = hinge(0.01, 100, 100)
+  repaired = leaves.without(number => number is 2 | 3 | 17).repaired()
+  expect is_solid(repaired, leaves.volume()) and has_a_gap_at_zero(repaired)
+}
+
 test "a pin stays free in its knuckle when both are cracked and flipped" (seed: u32) {
   var rng = random.new(seed)
   knuckle = pipe(3, 5, 10, 8).plus(pipe(1, 2.9, 10, 8))
