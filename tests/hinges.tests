@@ -74,6 +74,18 @@ test "thin leaves stay apart across a hairline, when one has lost its wall and t
   expect is_solid(repaired, leaves.volume()) and has_a_gap_at_zero(repaired)
 }
 
+test "the halves stay apart whichever triangle the one with a wall has lost, at any thickness" {
+  (gap, width, height) = (each(0.2, 1e-3), each(10.0, 40.0, 100.0), each(10.0, 100.0))
+  whole = hinge(gap, width, height)
+  for lost in 12..24 {
+    holed = whole.without(number => number is 2 | 3 or number == lost)
+    for given in [holed, holed.soup()] {
+      repaired = given.repaired(weld_distance: 2.0 * gap)
+      expect is_solid(repaired, whole.volume()) and has_a_gap_at_zero(repaired)
+    }
+  }
+}
+
 test "a pin stays free in its knuckle when both are cracked and flipped" (seed: u32) {
   var rng = random.new(seed)
   knuckle = pipe(3, 5, 10, 8).plus(pipe(1, 2.9, 10, 8))
