@@ -31,6 +31,9 @@ pub type Borders {
   of_edge: List<u32?>,
   // The pairs of borders that have walls face to face somewhere, in both orders.
   opposed: Set<(Int, Int)> = Set(),
+  // The pairs where one runs on beside a closed edge of the other's piece, in both orders. That
+  // piece already has a wall there, so the two can't be the sides of one crack.
+  walled: Set<(Int, Int)> = Set(),
   // The pairs that are holes in two parts that touch, in both orders.
   touching: Set<(Int, Int)> = Set(),
 }
@@ -59,6 +62,11 @@ pub fn Borders.new(stitched: Seams, pending: [Match], edit budget: Budget) -> Bo
     (one, other) = borders.sides_of(found)
     if one != other and found.is_face_to_face(stitched.model) {
       borders.opposed.extend([(one, other), (other, one)])
+    }
+
+    could_be_parts = one != other and [one, other].all(side => borders.all[side].has_depth())
+    if could_be_parts and found.width > 0.0 and found.passes_a_wall(stitched, edit budget) {
+      borders.walled.extend([(one, other), (other, one)])
     }
   }
 
@@ -113,6 +121,9 @@ pub fn Borders.spans_a_gap(self, found: Match, hairline: F64) -> Bool {
 
   are_mouths = both.all(border => border.is_mouth())
   are_unlike = both.any(border => border.unmatched_edges > 0)
-  if found.width <= hairline { return are_mouths and are_unlike }
+  if found.width <= hairline {
+    return are_unlike and (are_mouths or @walled.has((one, other)))
+  }
+
   are_mouths or (are_unlike and both.all(border => border.has_depth()))
 }

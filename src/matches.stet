@@ -138,3 +138,15 @@ pub fn Match.is_face_to_face(self, model: Model) -> Bool {
   parting = (one_way - other_way).length() * height
   one_way.dot(other_way) > 0.9 and parting <= 3.0 * @width + 1e-6 * height
 }
+
+// Whether, at either end, one side's border goes on beside an edge that the other has already
+// closed.
+pub fn Match.passes_a_wall(self, stitched: Seams, edit budget: Budget) -> Bool fails Exhausted {
+  for (a, b) in [(Int(@one), Int(@other)), (far_end(@one), far_end(@other))] {
+    for (one, other) in [(a, b), (b, a)] {
+      if stitched.runs_beside_a_seam(one, other, @width, edit budget) { return true }
+    }
+  }
+
+  false
+}

@@ -117,6 +117,33 @@ pub fn Seams.fans_overlap(self, one: Int, other: Int, edit budget: Budget) -> Bo
   faces.any((_, count) => count > 2)
 }
 
+// Whether the other open edge at the end `one` runs beside a seam at the end `other`.
+pub fn Seams.runs_beside_a_seam(
+  self,
+  one: Int,
+  other: Int,
+  distance: F64,
+  edit budget: Budget,
+) -> Bool fails Exhausted {
+  onward = @point_of(far_end(@across[one])) - @point_of(@across[one])
+  var corner = corner_of(other)
+  size = @fans.sizes[@fans.of[corner]]
+  budget.spend(steps_per_corner * Int(size))
+  for _ in 0..size {
+    for end in [2 * corner, 2 * previous(corner) + 1] {
+      spoke = @point_of(far_end(end)) - @point_of(end)
+      if @is_open[edge_of(end)] or spoke.dot(onward) <= 0.0 { continue }
+
+      longer = max(spoke.length(), onward.length())
+      if spoke.cross(onward).length() <= distance * longer { return true }
+    }
+
+    corner = @fans.next[corner]
+  }
+
+  false
+}
+
 const steps_per_corner = 8
 
 // A set of faces that seams hold together.
