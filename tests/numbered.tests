@@ -104,6 +104,13 @@ test "the patches of one surface are still welded, with a hole at a seam or not"
   expect are_patches_welded(seed)
 }
 
+test "a hairline crack is welded though a triangle beside it is missing" {
+  whole = pipe(3, 5, 10, 16)
+  bore = whole.without(number => number is not 33..=63).moved(point => point + at(1e-4, 0, 0))
+  given = whole.without(number => number is 32..=63).plus(bore)
+  expect is_solid(given.repaired(), whole.volume(), tolerance: 0.1)
+}
+
 test "six pipes that meet are welded, though each two have only one edge in common" {
   var cross = Shape { vertices: [], triangles: [] }
   steps = [at(1, 0, 0), at(-1, 0, 0), at(0, 1, 0), at(0, -1, 0), at(0, 0, 1), at(0, 0, -1)]
