@@ -86,7 +86,8 @@ test "parts aren't joined when their holes or cracks match all round by chance" 
   expect are_parts_mended(each(6769, 15065, 9593, 13834, 23261))
 }
 
-fn are_patches_welded(seed: u32) -> Bool {
+// Each vertex is moved by up to `roughness` along each axis.
+fn are_patches_welded(seed: u32, roughness: F64) -> Bool {
   var rng = random.new(seed)
   whole = if rng.chance(0.5) {
     torus(10, 3, rng.between(4, 9))
@@ -96,12 +97,15 @@ fn are_patches_welded(seed: u32) -> Bool {
 
   lost = rng.below(whole.triangles.size)
   given = in_patches(whole.without(number => number == lost), rng.between(2, 6), edit rng)
-  repaired = given.flipped(_ => rng.chance(0.3)).repaired()
-  is_solid(repaired, whole.volume()) and repaired.vertices.size == whole.vertices.size
+  flipped = given.flipped(_ => rng.chance(0.3))
+  rough = flipped.moved(point => point + at(rng.float(), rng.float(), rng.float()) * roughness)
+  repaired = rough.repaired()
+  is_solid(repaired, whole.volume(), tolerance: 1e-6 + roughness * whole.area())
+    and repaired.vertices.size == whole.vertices.size
 }
 
 test "the patches of one surface are still welded, with a hole at a seam or not" (seed: u32) {
-  expect are_patches_welded(seed)
+  expect are_patches_welded(seed, roughness: each(0.0, 1e-7, 3e-4))
 }
 
 test "a hairline crack is welded though a triangle beside it is missing" {
