@@ -121,9 +121,11 @@ pub fn Borders.spans_a_gap(self, found: Match, hairline: F64) -> Bool {
 
   are_mouths = both.all(border => border.is_mouth())
   are_unlike = both.any(border => border.unmatched_edges > 0)
-  if found.width <= hairline {
-    return are_unlike and (are_mouths or @walled.has((one, other)))
+  if found.width > hairline {
+    return are_mouths or (are_unlike and both.all(border => border.has_depth()))
   }
 
-  are_mouths or (are_unlike and both.all(border => border.has_depth()))
+  // A hole beside a crack leaves a few edges unmatched, so a hairline needs more evidence.
+  barely_meet = both.all(border => 2 * border.unmatched_edges > border.edges)
+  (are_mouths and barely_meet) or (are_unlike and @walled.has((one, other)))
 }
