@@ -37,7 +37,8 @@ export fn repair(vertices: [Point], triangles: [Triangle], options: Options) -> 
     fails Refusal {
   claim terminates
   claim fails
-    == (vertices.size > max_count or triangles.size > max_count or not options.are_valid())
+    == (max(vertices.size, triangles.size) > 50_000_000
+      or (options.weld_distance is some(distance) and (distance < 0.0 or not distance.is_finite())))
   claim if succeeds {
     result.is_watertight
       == (result.triangles.size > 0 and watertight.every_edge_is_sealed(result.triangles))
