@@ -22,6 +22,12 @@ test "a hole whose patch would cut through the pin of a hinge is left open" {
   expect not repaired.is_watertight and reasons(repaired) == [:blocked]
 }
 
+test "a patch doesn't pass through a pin along the pin's own edges" {
+  pin = lathed([(1, -2), (2.8, -2), (2.8, 0), (2.8, 10), (2.8, 12), (1, 12), (1, 10), (1, 0)], 16)
+  repaired = pipe(3, 5, 10, 16).without(number => number is 32..=63).plus(pin).repaired()
+  expect repaired.changes.is_empty() and reasons(repaired) == [:blocked, :blocked]
+}
+
 test "a patch doesn't cut into a hollow, which stays hollow" {
   // The hole takes a corner off the outer wall.
   holed =
