@@ -28,6 +28,24 @@ test "a patch doesn't pass through a pin along the pin's own edges" {
   expect repaired.changes.is_empty() and reasons(repaired) == [:blocked, :blocked]
 }
 
+fn is_the_pin_left_free(seed: u32) -> Bool {
+  var rng = random.new(seed)
+  rings = [0.0, 1e-4, 5.0, 10.0].filter(_ => rng.chance(0.6))
+  heights = [-2.0] + rings + [12.0]
+  outline = [(0.0, -2.0)] + heights.map(height => (2.0, height)) + [(0.0, 12.0)]
+  pin = lathed(outline, rng.between(3, 16)).shared_by_place()
+
+  steps = rng.between(5, 16)
+  boreless = pipe(3, 5, 10, steps).without(number => number / (2 * steps) == 1)
+  given = boreless.plus(pin)
+  repaired = (if rng.chance(0.5) { given.askew(edit rng) } else { given }).repaired()
+  reasons(repaired) == [:blocked, :blocked]
+}
+
+test "no patch passes through a pin, however it's divided into triangles" (seed: u32) {
+  expect is_the_pin_left_free(seed)
+}
+
 test "a patch doesn't cut into a hollow, which stays hollow" {
   // The hole takes a corner off the outer wall.
   holed =
