@@ -4,8 +4,8 @@
 import ./box_tree { Bounds, BoxTree, Item }
 import ./budget { Budget, Exhausted }
 import ./bulk
-import ./geometry { Facet }
-import ./half_edges { end, face_of, rise, start }
+import ./geometry { Facet, Rod }
+import ./half_edges { end, face_of, next, point_at, rise, start }
 import ./holes { Plan }
 import ./mesh { Model, Point, Triangle, area_vector_of_loop }
 import ./rims { Rim }
@@ -44,13 +44,21 @@ fn Outline.new(model: Model, rim: Rim, shell: u32, volume: F64, distance: F64) -
   Outline { shell, size, tolerance, lean, is_inside_out: volume < 0.0, is_a_flange }
 }
 
-type Scene { model: read Model, outlines: List<Outline>, obstacles: List<Obstacle>, tree: BoxTree }
+type Scene {
+  model: read Model,
+  outlines: List<Outline>,
+  // The model's faces come first, in their order.
+  obstacles: List<Obstacle>,
+  tree: BoxTree,
+  // The model's vertices. Each one's id is a corner that's at it.
+  vertices: BoxTree,
+}
 
 pub fn veto(edit plans: [Plan], surface: Surface, distance: F64, edit allowed: Budget) {
   scene = Scene(surface, plans, distance)
   for number, edit plan in plans {
     :patch(triangles) = plan.verdict else continue
-    cuts = scene.cuts_a_new_shell(number, plan, triangles, edit allowed) catch _ {
+    cuts = scene.blocks(number, plan, triangles, edit allowed) catch _ {
       plan.verdict = :leave(:too_complex)
       continue
     }
@@ -92,7 +100,104 @@ fn Scene.new(surface: Surface, plans: [Plan], distance: F64) -> Scene {
     Item { bounds: Bounds.of(surface.model.points_of(obstacles[id].corners)), id }
   }))
 
-  Scene { model: surface.model, outlines, obstacles, tree }
+  Scene { model: surface.model, outlines, obstacles, tree, vertices: vertex_tree(surface.model) }
+}
+
+fn vertex_tree(model: Model) -> BoxTree {
+  var is_seen = List.filled(model.points.size, false), items = List<Item>()
+  for corner in 0..3 * model.faces.size {
+    if replace(edit is_seen[start(model, corner)], true) { continue }
+    items.push(Item { bounds: Bounds.of([point_at(model, corner)]), id: corner })
+  }
+
+  BoxTree(items)
+}
+
+fn Scene.blocks(self, number: Int, plan: Plan, patch: [Triangle], edit allowed: Budget) -> Bool {
+  if @cuts_a_new_shell(number, plan, patch, edit allowed) { return true }
+
+  outline = @outlines[number]
+  piercing = @shells_through_vertices(outline, patch, edit allowed)
+  not (piercing.is_empty() or @shells_at_rim(outline, plan.rim, edit allowed).has_all(piercing))
+}
+
+// Returns the other shells that have vertices on a patch, and go on from them to both sides of it.
+// Such a shell passes through the patch, though none of its triangles may be cut.
+fn Scene.shells_through_vertices(
+  self,
+  outline: Outline,
+  patch: [Triangle],
+  edit allowed: Budget,
+) -> Set<u32> {
+  var above = Set<u32>(), below = Set<u32>()
+  for corners in patch {
+    own = Facet.of(@model.points_of(corners)) else continue
+    for vertex in @vertices_on(own, outline, edit allowed) {
+      spot = Bounds.of([@model.points[vertex]])
+      @tree.search(
+        edit allowed,
+        bounds => bounds.overlaps(spot),
+        id => {
+          obstacle = @obstacles[id]
+          if not obstacle.corners.has(vertex) { return true }
+
+          for point in @model.points_of(obstacle.corners) {
+            if own.height_of(point) > outline.tolerance { above.add(obstacle.shell) }
+            if own.height_of(point) < -outline.tolerance { below.add(obstacle.shell) }
+          }
+
+          true
+        },
+      )
+    }
+  }
+
+  above.intersection(below)
+}
+
+// Returns the other shells' vertices that lie on a triangle of a hole's patch.
+fn Scene.vertices_on(self, own: Facet, outline: Outline, edit allowed: Budget) -> List<u32> {
+  reach = Bounds.of(own.corners).widened(outline.tolerance)
+  var found = List<u32>()
+  @vertices.search(
+    edit allowed,
+    bounds => bounds.overlaps(reach)
+      and own.plane_divides_box(bounds.widened(outline.tolerance), 0.0),
+    corner => {
+      is_foreign = @obstacles[face_of(corner)].shell != outline.shell
+      if is_foreign and own.holds(point_at(@model, corner), outline.tolerance) {
+        found.push(start(@model, corner))
+      }
+
+      true
+    },
+  )
+
+  found
+}
+
+// Returns the shells that a rim touches or passes through.
+fn Scene.shells_at_rim(self, outline: Outline, rim: Rim, edit allowed: Budget) -> Set<u32> {
+  var shells = Set<u32>()
+  for edge in rim.half_edges {
+    (from, to) = (point_at(@model, edge), point_at(@model, next(edge)))
+    near = Rod(from, to, outline.tolerance)
+    @tree.search(
+      edit allowed,
+      bounds => near.may_hit(bounds),
+      id => {
+        other = Facet.of(@model.points_of(@obstacles[id].corners)) else return true
+        if other.meets(from, to) or other.is_beside(from, outline.tolerance) {
+          shells.add(@obstacles[id].shell)
+        }
+
+        true
+      },
+      visit_steps: 32,
+    )
+  }
+
+  shells
 }
 
 // Whether a patch cuts a shell that its rim doesn't. If the rim does too, the two parts already
