@@ -6,13 +6,28 @@
   of a buried shell with both sides of every face. Rule 8 would keep the core. But such a shell has
   to come back once, and then it's a hollow, which rule 2 protects. So the core is dropped as
   duplicates, as it always was. A core that's split differently, or is several parts, is kept.
-- **How much damage should touching parts survive?** A part that has lost about a third of its
-  surface looks like a patch of a larger one, so it's welded to what it meets.
+- **How much damage should touching parts survive?** A part that has lost about a quarter of its
+  surface looks like a patch of a larger one, so it's welded to what it meets. Loose parts go wrong
+  with much less, and often silently, as README.md says. A new kind of problem could at least warn
+  that walls were guessed at.
+- **Is a wide crack right round a part a break, or a hinge's gap?** It's taken for a gap, even within
+  the caller's `weld_distance`, so both sides are capped. That can fill a pipe, with no problem
+  reported. Trusting the caller's distance would mend those, and fuse a hinge that has no walls left.
+- **Is an outward shell inside a solid a hollow that's inside out, or a buried part?** It's made a
+  hollow, by rule 2, so a buried eyeball becomes a void, against rule 7. Only its flips are reported.
+  It could be reported as unsure too, or left as it is.
+- **Should a hollow that just pokes out of its solid be filled?** It isn't sealed, so it's turned into
+  a solid, however little it pokes out. It could be left as it is, and reported.
+- **Should two holes that face each other be capped?** A pipe that has lost a whole sloped ring, or its
+  whole bore, is also a solid that has lost two discs. It's capped, which plugs the bore with no
+  problem reported. One that has lost its whole outside comes back as its bore. Reporting such pairs
+  would leave more holes open.
 
 ## Rules that must always hold
 1. A mesh is called watertight only if every edge joins exactly two faces that agree about which
    side is out.
-2. A sealed hollow stays hollow, however many parts make up the wall around it.
+2. A sealed hollow stays hollow, however many parts make up the wall around it, and even where
+   that wall passes through itself.
 3. The halves of a hinge are never joined across their gap, by a weld or by a patch, within the
    limits that README.md gives.
 4. No input crashes or hangs the application.
@@ -20,7 +35,7 @@
 6. No corner of the model moves farther than the welding distance.
 7. A sound model comes back exactly as it was.
 8. Undamaged parts come back as the same solid, however they touch and in whatever order their
-   triangles come. README.md gives a known bug in this.
+   triangles come.
 9. Damaged parts that are held together by their own vertex numbers keep their own walls, within the
    limits that README.md gives.
 10. The twins are right, and every number in the result is safe to index by.
@@ -40,8 +55,8 @@
   take its place.
 - A patch adds no vertices, so it's flat across a hole in a curved surface.
 - A hole is left open if its patch would cut a surface that its rim doesn't already cut.
-- A missing flat ring, such as the end of a pipe, is reported and not patched. A missing sloped ring
-  isn't recognized, so its two edges are treated as two holes.
+- A missing flat ring, such as the end of a pipe, is reported and not patched. But a post that it
+  cuts loose from a face may be closed as a part of its own.
 - A nearly flat open sheet is kept and reported. It's dropped only if each of its vertices is at one
   of a solid's, within the welding distance.
 - If holes cut a model into pieces that touch only at vertices, each piece is closed by itself.
