@@ -1,3 +1,4 @@
+import graph { UnionFind }
 import random
 import /meshmend { Options }
 import /src/report { Report }
@@ -69,10 +70,31 @@ fn spindle() -> Shape {
   shape
 }
 
+// How many pieces, besides the main one, its holes have cut off that are too wide to be scraps.
+fn Shape.wide_islands(self) -> Int {
+  var pieces = UnionFind(), owners = Map<(u32, u32), Size>(), sizes = Map<Int, Int>()
+  for number, [a, b, c] in @triangles {
+    for (from, to) in [(a, b), (b, c), (c, a)] {
+      _ = pieces.union(number, owners.get_or_insert((min(from, to), max(from, to)), number))
+    }
+  }
+
+  for piece in pieces.labels(@triangles.size) { sizes.increment(piece) }
+  sizes.count((_, needles) => needles > 12) - 1
+}
+
 test "holes between slivers are closed without crowding an edge" (seed: u32) {
   var rng = random.new(seed)
-  repaired = spindle().without(_ => rng.chance(0.05)).soup().repaired(weld_distance: 0.02)
-  expect repaired.is_watertight
+  holed = spindle().without(_ => rng.chance(0.05))
+  leaks = holed.soup().repaired(weld_distance: 0.02).problems.filter(problem => problem.is_a_leak())
+  expect leaks.size <= holed.wide_islands() and leaks.all(leak => leak is :open_sheet(_))
+}
+
+test "a wide, nearly flat island among slivers is kept and reported" {
+  var rng = random.new(3608607706)
+  holed = spindle().without(_ => rng.chance(0.05))
+  expect holed.wide_islands() == 1
+  expect holed.soup().repaired(weld_distance: 0.02).problems is [:open_sheet(_)]
 }
 
 test "a sliver between two curved pieces is dropped, and a slit isn't taken for a bore" {
