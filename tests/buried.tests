@@ -112,10 +112,6 @@ fn slab_middles(all: [Brick], axis: Int) -> List<F64> {
   List.filled_by(planes.size - 1, slab => (planes[slab] + planes[slab + 1]) / 2)
 }
 
-fn Brick.has(self, point: [F64]) -> Bool {
-  [0, 1, 2].all(axis => @low[axis] < point[axis] < @high[axis])
-}
-
 // Returns the least number of sides, from 0 to 2, on which the parts cover a spot of the shell. The
 // bricks' planes divide space into cells that are wholly covered or not, and this visits them all.
 fn fewest_covered_sides(shell: Brick, parts: [Brick]) -> Int {

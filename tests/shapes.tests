@@ -45,6 +45,10 @@ pub fn Brick.shape(self) -> Shape {
   block(at(@low[0], @low[1], @low[2]), at(@high[0], @high[1], @high[2]))
 }
 
+pub fn Brick.has(self, point: [F64]) -> Bool {
+  [0, 1, 2].all(axis => @low[axis] < point[axis] < @high[axis])
+}
+
 // Cuts the cube from 0 to 12 into bricks whose sides are multiples of 3.
 pub fn bricks(cuts: Int, edit rng: Rng) -> List<Brick> {
   var pieces: List<Brick> = [Brick { low: [0.0; 3], high: [12.0; 3] }]
