@@ -13,11 +13,6 @@
 - **Is a wide crack right round a part a break, or a hinge's gap?** It's taken for a gap, even within
   the caller's `weld_distance`, so both sides are capped. That can fill a pipe, with no problem
   reported. Trusting the caller's distance would mend those, and fuse a hinge that has no walls left.
-- **Is an outward shell inside a solid a hollow that's inside out, or a buried part?** It's made a
-  hollow, by rule 2, so a buried eyeball becomes a void, against rule 7. Only its flips are reported.
-  It could be reported as unsure too, or left as it is.
-- **Should a hollow that just pokes out of its solid be filled?** It isn't sealed, so it's turned into
-  a solid, however little it pokes out. It could be left as it is, and reported.
 - **Should two holes that face each other be capped?** A pipe that has lost a whole sloped ring, or its
   whole bore, is also a solid that has lost two discs. It's capped, which plugs the bore with no
   problem reported. One that has lost its whole outside comes back as its bore. Reporting such pairs
@@ -33,7 +28,8 @@
 4. No input crashes or hangs the application.
 5. Every change is in the report, and a mesh that isn't watertight comes with a reason.
 6. No corner of the model moves farther than the welding distance.
-7. A sound model comes back exactly as it was.
+7. A sound model comes back exactly as it was. But a buried part that touches nothing is made a
+   hollow, and reported.
 8. Undamaged parts come back as the same solid, however they touch and in whatever order their
    triangles come.
 9. Damaged parts that are held together by their own vertex numbers keep their own walls, within the
@@ -62,6 +58,9 @@
 - If holes cut a model into pieces that touch only at vertices, each piece is closed by itself.
 - A shell that has a leaking wall around it keeps its facing relative to that wall, and is reported.
 - A shell whose tip just pokes out of a larger one is a solid, but may be reported as unsure.
+- A hollow that pokes out of its solid is filled, however little it pokes out, and is reported.
+- A shell that's mostly inside several solids is reported if it's turned relative to those that hold
+  most of that. A face that only lies against a solid isn't inside it.
 - A shell that's flush with the outside of one larger part counts as buried. One that takes several
   parts to cover has to be covered on both sides.
 - If only some of those parts are inside out, a shell that faces inward is left so, and one that

@@ -26,7 +26,7 @@ pub fn Cover.new(nesting: Nesting, shell: Int, widest_move: F64) -> Cover {
 
 // A buried shell is covered on both sides. A part that others only touch all round is bare on its
 // inside, and one that's a copy of another is bare on its outside.
-fn Cover.both_sides(self) -> [F64; 2] { [2.0 * @tolerance, -2.0 * @tolerance] }
+pub fn Cover.both_sides(self) -> [F64; 2] { [2.0 * @tolerance, -2.0 * @tolerance] }
 
 // Returns the shells that cover a few spots on this one, or nothing if one of those is in the open.
 // That's a quick way to rule out most shells.

@@ -8,6 +8,7 @@ import ./progress
 import ./ranges
 import ./report { Report }
 import ./surface { Surface }
+import ./turns { Turns }
 import ./weld
 
 pub fn turn_shells(edit surface: Surface, max_steps: Int, edit report: Report) {
@@ -49,6 +50,7 @@ fn decide(nested: Nesting, max_steps: Int, edit report: Report) -> List<Bool> {
   // A wall can be smaller than what it encloses, and so be decided after it. Until then it's taken
   // to be exposed.
   var must_turn = bulks.map(would_turn_if_exposed), allowed = Budget(max_steps)
+  var unreported = List<Int>()
   for shell in order {
     faces_inward = bulks[shell].volume < 0.0
     if bulks[shell].form is :one_sided { continue }
@@ -87,7 +89,14 @@ fn decide(nested: Nesting, max_steps: Int, edit report: Report) -> List<Bool> {
 
     if is_unsure {
       report.problems.push(:unsure_if_hollow(nested.surface.shells[shell].faces[0]))
+    } else if bulks[shell].form is :closed {
+      unreported.push(shell)
     }
+  }
+
+  if order.any(shell => must_turn[shell] != must_turn[order[0]]) {
+    guesses = Turns(nested, must_turn, widest_move).warnings(unreported, placed, max_steps)
+    report.warn(guesses, nested.surface.model.faces.size)
   }
 
   must_turn

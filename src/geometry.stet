@@ -23,6 +23,8 @@ pub fn Facet.of(corners: [Point; 3]) -> Facet? {
   Facet { corners, area_vector, normal: try area_vector.normalize() }
 }
 
+pub fn Facet.area(self) -> F64 { @area_vector.length() }
+
 // How far a point is in front of the plane.
 pub fn Facet.height_of(self, point: Point) -> F64 { (point - @corners[0]).dot(@normal) }
 

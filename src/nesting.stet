@@ -77,7 +77,7 @@ pub fn Nesting.placement(self, shell: Int, edit budget: Budget) -> Placement fai
   for sample in 0..sample_count {
     [a, b, c] = @sampled_face(shell, sample)
     ray = Ray(a + (b - a) * 0.31 + (c - a) * 0.37, direction_of(sample))
-    around = @shells_around(ray, shell, @bulks[shell].size, edit budget) else continue
+    around = @shells_around(ray, shell, @bulks[shell].size, _ => true, edit budget) else continue
     if around.is_empty() and not @has_leaks { return :exposed }
 
     rays += 1
@@ -109,7 +109,8 @@ pub fn Nesting.shells_holding(self, point: Point, inner: Int, edit budget: Budge
     fails Exhausted {
   var cups = Set<Int>(), rays = 0, cupped_rays = 0
   for sample in 0..sample_count {
-    around = @shells_around(Ray(point, direction_of(sample)), inner, 0.0, edit budget) else continue
+    ray = Ray(point, direction_of(sample))
+    around = @shells_around(ray, inner, 0.0, _ => true, edit budget) else continue
     closed = around.filter(other => @is_closed(other))
     if not closed.is_empty() or not @has_leaks { return closed }
 
@@ -122,13 +123,39 @@ pub fn Nesting.shells_holding(self, point: Point, inner: Int, edit budget: Budge
   if 4 * cupped_rays >= rays { cups.keys() } else { [] }
 }
 
+// Returns the shells that a point is inside, apart from `inner`, by one ray that stops at the edge
+// of `reach`. So it's right only about the shells that lie within that.
+pub fn Nesting.shells_holding_within(
+  self,
+  reach: Bounds,
+  point: Point,
+  inner: Int,
+  edit budget: Budget,
+) -> List<Int> fails Exhausted {
+  for sample in 0..sample_count {
+    ray = Ray(point, direction_of(sample))
+    around = @shells_around(ray, inner, 0.0, bounds => bounds.overlaps(reach), edit budget)
+    if around is some(shells) { return shells }
+  }
+
+  // Every ray grazes, so the point is on a surface.
+  []
+}
+
 // Returns the other shells that the ray starts inside, leaving out closed ones that are no larger
 // than `size`. Returns none if it grazes one of them.
-fn Nesting.shells_around(self, ray: Ray, inner: Int, size: F64, edit budget: Budget) -> List<Int>? {
+fn Nesting.shells_around(
+  self,
+  ray: Ray,
+  inner: Int,
+  size: F64,
+  is_in_reach: fn(Bounds) -> Bool,
+  edit budget: Budget,
+) -> List<Int>? {
   var depths = Map<Int, Int>(), is_grazing = false, tested = 0
   @faces.search(
     edit budget,
-    bounds => ray.may_hit(bounds),
+    bounds => is_in_reach(bounds) and ray.may_hit(bounds),
     face => {
       shell: Int = @shell_of_face[face]
       is_too_small = @is_closed(shell) and @bulks[shell].size <= size

@@ -1,6 +1,7 @@
 // What a repair tells its caller.
 
 import ./mesh { Point, Triangle }
+import ./ranges
 
 pub type DropReason =
   // It names a vertex that isn't in the list.
@@ -48,7 +49,7 @@ pub type HoleReason =
 // A hole that was left open, and a triangle on its rim.
 pub data Hole { triangle: u32, edge_count: u32, reason: HoleReason }
 
-// One thing that's still wrong. Vertices and triangles have their numbers in the result.
+// One thing that's still wrong, or may be. Vertices and triangles have their numbers in the result.
 pub type Problem =
   // There are no triangles left.
   | empty
@@ -63,16 +64,18 @@ pub type Problem =
   | crowded_edge(u32)
   // This triangle's shell is closed, but has no thickness.
   | no_volume(u32)
-  // This triangle's shell could be a hollow or a solid, so it was left as whichever it seemed to
-  // be. It's inside a shell that leaks, it's buried and touches another, it only just pokes out, or
-  // there were too many to test.
+  // This triangle's shell could be a hollow or a solid, so it was made whichever it seemed to be.
+  // It's inside a shell that leaks, it's buried and touches another, it only just pokes out, it was
+  // turned relative to the solid that holds most of it, or there were too many to test.
   | unsure_if_hollow(u32)
+  // Looking for the repair's guesses would have taken too long, so some may not be reported.
+  | checking_gave_up
 
 // Whether it's a reason for a mesh not to be watertight.
 pub fn Problem.is_a_leak(self) -> Bool {
   match self {
     :empty | :hole(_) | :open_sheet(_) | :one_sided(_) | :crowded_edge(_) => true
-    :welding_gave_up | :no_volume(_) | :unsure_if_hollow(_) => false
+    :welding_gave_up | :no_volume(_) | :unsure_if_hollow(_) | :checking_gave_up => false
   }
 }
 
@@ -92,4 +95,15 @@ pub spec fn Report.adds_to(self, before: Report) -> Bool {
 
 pub fn Report.dropped(edit self, triangle: u32, reason: DropReason) {
   @changes.push(:dropped_triangle(DroppedTriangle { triangle, reason }))
+}
+
+// Adds warnings about a model that has `count` triangles. Giving up is reported only once.
+pub fn Report.warn(edit self, warnings: [Problem], count: Int) {
+  proved require ranges.report_fits(self, count)
+  claim ranges.report_fits(self, count)
+
+  for warning in warnings {
+    if not ranges.problem_fits(warning, count) { panic("a warning names the model's triangles") }
+    if warning is not :checking_gave_up or not @problems.has(warning) { @problems.push(warning) }
+  }
 }

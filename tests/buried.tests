@@ -35,7 +35,7 @@ test "a rod that's buried in two parts stays a rod" {
 
 test "a shell that's out in the open between two parts is a solid" {
   repaired = walls(19, 21).plus(rod().inside_out()).repaired()
-  expect is_solid(repaired, 5096)
+  expect holds(repaired, 5096) and repaired.problems == [:unsure_if_hollow(24)]
   expect repaired.changes.size == 12
   expect repaired.changes.all(change => change is :flipped_triangle(24..=35))
 }

@@ -7,6 +7,7 @@ import /src/mesh { no_source }
 import /src/outcome { Repaired }
 import ./cells { in_patches }
 import ./shapes { Shape, at, coil, gridded_block, is_solid, pipe, shape_of, torus }
+import ./warnings { but_for_turns }
 
 // It lies between the balls of radius 0.6 and 1.
 fn lump(edit rng: Rng) -> Shape {
@@ -78,7 +79,7 @@ test "a sound model comes back exactly as it was, however its shells nest" (seed
 fn expect_hollows_are_kept(seed: u32) {
   var rng = random.new(seed)
   design = hollow_design(edit rng)
-  repaired = design.damaged(1e-5, edit rng).shuffled(edit rng).repaired()
+  repaired = but_for_turns(design.damaged(1e-5, edit rng).shuffled(edit rng).repaired())
   expect is_solid(repaired, design.volume(), tolerance: 1e-5 * design.area())
 
   // A small shell could face the wrong way within that tolerance.
@@ -139,7 +140,7 @@ fn do_both_sides_count_once(seed: u32) -> Bool {
   var given = design.renumbered(edit rng).plus(design.inside_out().renumbered(edit rng))
   if rng.chance(0.5) { given = given.shuffled(edit rng) }
 
-  repaired = given.repaired()
+  repaired = but_for_turns(given.repaired())
   is_solid(repaired, design.volume()) and repaired.triangles.size == design.triangles.size
 }
 
@@ -203,7 +204,7 @@ fn expect_hinge_stays_free(seed: u32) {
   // A hole that's narrower than the welding distance may be cut and welded shut, and not patched.
   was_cut = repaired.changes.any(change => change is :cut_triangle(_))
   (design, widest_move) = (one.plus(other), if was_cut { repaired.weld_distance } else { gap / 10 })
-  expect is_solid(repaired, design.volume(), tolerance: widest_move * design.area())
+  expect is_solid(but_for_turns(repaired), design.volume(), tolerance: widest_move * design.area())
   expect shape_of(repaired).solid_parts() == design.solid_parts()
 }
 

@@ -3,6 +3,7 @@ import /src/holes
 import /src/report { PatchedHole, Report }
 import /src/surface { Surface }
 import ./shapes { Shape, at, circle, cube, is_solid, shape_of, torus, wall }
+import ./warnings { but_for_turns }
 
 test "a missing side is patched, and the patch is reported" {
   side = each(0..6)
@@ -39,7 +40,7 @@ test "an uneven hole in a curved surface is patched" {
 
 test "a hollow whose walls both have holes stays hollow" {
   holed = cube(0, 10).plus(cube(2, 8)).without(number => number % 12 < 2)
-  expect is_solid(holed.repaired(), 1000 - 216)
+  expect is_solid(but_for_turns(holed.repaired()), 1000 - 216)
 }
 
 test "a flat sheet isn't given a second skin" {

@@ -3,6 +3,7 @@ import /src/facing
 import /src/report { Report }
 import /src/surface { Surface }
 import ./shapes { Shape, at, block, coil, cube, is_solid }
+import ./warnings { but_for_turns }
 
 fn hollow_cube() -> Shape { cube(0, 10).plus(cube(2, 8).inside_out()) }
 
@@ -20,7 +21,7 @@ test "a hollow stays hollow, whichever of its walls is inside out" {
 test "a solid in a hollow in a solid keeps all three, however it's wound" (seed: u32) {
   var rng = random.new(seed)
   rattle = cube(4, 6).plus(hollow_cube()).flipped(_ => rng.chance(0.5)).soup()
-  expect is_solid(rattle.repaired(), 1000 - 216 + 8)
+  expect is_solid(but_for_turns(rattle.repaired()), 1000 - 216 + 8)
 }
 
 test "a part that overlaps another, or copies it, isn't taken for a hollow" {
@@ -77,6 +78,13 @@ test "a hollow stays hollow inside a shell that leaks" {
 test "a hollow stays hollow when the budget runs out" {
   (shape, report) = turned(each(hollow_cube(), hollow_cube().inside_out()), 0)
   expect shape == hollow_cube() and report.problems == [:unsure_if_hollow(12)]
+}
+
+test "a hollow is never filled in silence, whatever the budget" {
+  poking = cube(0, 10).plus(block(at(2, 2, 2), at(8, 8, 10.1)).inside_out())
+  reports = List.filled_by(24, power => turned(poking, 1 << power).1.problems)
+  expect reports.all(problems => problems is [:unsure_if_hollow(12)] | [:checking_gave_up])
+  expect reports.has([:checking_gave_up])
 }
 
 test "a hollow stays hollow when the wall around it has fallen to pieces" {

@@ -79,7 +79,7 @@ fn expect_leaks_are_explained(repaired: Repaired) {
         _ = open_edges.swap_remove(shell_of[at])
       }
       :crowded_edge(at) | :no_volume(at) | :unsure_if_hollow(at) => expect at < shell_of.size
-      :empty | :welding_gave_up => {}
+      :empty | :welding_gave_up | :checking_gave_up => {}
     }
   }
 

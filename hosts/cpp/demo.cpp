@@ -30,6 +30,7 @@ static std::string describe(const meshmend::Problem &problem) {
     case meshmend_Problem_crowded_edge: return "an edge with too many faces" + at(problem.crowded_edge);
     case meshmend_Problem_no_volume: return "a part with no volume" + at(problem.no_volume);
     case meshmend_Problem_unsure_if_hollow: return "a part that may be a hollow" + at(problem.unsure_if_hollow);
+    case meshmend_Problem_checking_gave_up: return "too much to check for guesses";
   }
   return "another problem";
 }

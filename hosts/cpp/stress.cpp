@@ -35,10 +35,19 @@ static meshmend::Repaired run(const char *name, const Mesh &mesh, std::optional<
   return repaired;
 }
 
-static void expect_solid(const char *name, const Mesh &mesh, double expected) {
+// How many of a model's shells are turned relative to the solid around them. One that has half of
+// its area flipped can be taken either way.
+struct Turned {
+  size_t least = 0, most = 0;
+};
+
+static void expect_solid(const char *name, const Mesh &mesh, double expected, Turned turned = {}) {
   const auto repaired = run(name, mesh);
   const double found = volume(repaired.mesh);
-  if (repaired.is_watertight && repaired.problems.empty() && std::abs(found / expected - 1) < 1e-3) return;
+  const size_t warnings = repaired.problems.size();
+  bool is_as_expected = repaired.is_watertight && turned.least <= warnings && warnings <= turned.most;
+  for (const auto &problem : repaired.problems) is_as_expected &= problem.kind == meshmend_Problem_unsure_if_hollow;
+  if (is_as_expected && std::abs(found / expected - 1) < 1e-3) return;
   std::printf("FAILED: expected a solid of volume %g, and got %g\n", expected, found);
   std::exit(1);
 }
@@ -57,15 +66,15 @@ static void large_models() {
   Mesh hollow = outer;
   add(hollow, inner);
   const double wall = volume(outer) - volume(inner);
-  expect_solid("hollow ball", hollow, wall);
-  expect_solid("  as a soup, flipped and holed", damaged(hollow, {0, 0.5, 0.01}, rng), wall);
-  expect_solid("  and cracked on every edge", damaged(hollow, {0.0002, 0.5, 0.01}, rng), wall);
+  expect_solid("hollow ball", hollow, wall, {1, 1});
+  expect_solid("  as a soup, flipped and holed", damaged(hollow, {0, 0.5, 0.01}, rng), wall, {0, 1});
+  expect_solid("  and cracked on every edge", damaged(hollow, {0.0002, 0.5, 0.01}, rng), wall, {0, 1});
 
   Mesh foam = tetrahedron({0, 0, 0}, 1000);
   for (uint32_t i = 0; i < size / 4; i++) {
     add(foam, tetrahedron({double(i % 100), double(i / 100 % 100), double(i / 10'000)}, 0.25));
   }
-  expect_solid("foam", foam, 8e9 / 3 - size / 4 / 24.0);
+  expect_solid("foam", foam, 8e9 / 3 - size / 4 / 24.0, {size / 4, size / 4});
   expect_solid("cone with no base", cone({0, 0, 900}, circle({0, 0, 0}, 900, size / 10)), M_PI * 243e6);
 }
 

@@ -120,8 +120,15 @@ static void a_damaged_hollow_stays_hollow(std::mt19937 &rng) {
   Mesh hollow = ball({0, 0, 0}, 20, 24);
   add(hollow, inside_out(ball({0, 0, 0}, 18, 24)));
   const auto repaired = repair(damaged(hollow, {0.002, 0.5, 0.02}, rng));
-  EXPECT(repaired.is_watertight && is_watertight(repaired.mesh) && repaired.problems.empty());
+  EXPECT(repaired.is_watertight && is_watertight(repaired.mesh));
   EXPECT(std::abs(volume(repaired.mesh) / volume(hollow) - 1) < 0.01);
+
+  // With half of each ball flipped, the inner one may count as turned relative to the outer.
+  for (const auto &problem : repaired.problems) {
+    EXPECT(repaired.problems.size() == 1 && problem.kind == meshmend_Problem_unsure_if_hollow);
+    const Point corner = repaired.mesh.vertices[repaired.mesh.triangles.at(problem.unsure_if_hollow)[0]];
+    EXPECT(std::hypot(corner.x, corner.y, corner.z) < 19);
+  }
 }
 
 static void a_damaged_hinge_keeps_its_gap(std::mt19937 &rng) {
