@@ -49,6 +49,9 @@ pub type HoleReason =
 // A hole that was left open, and a triangle on its rim.
 pub data Hole { triangle: u32, edge_count: u32, reason: HoleReason }
 
+// A triangle of each of two patches.
+pub data PatchPair { smaller: u32, larger: u32 }
+
 // One thing that's still wrong, or may be. Vertices and triangles have their numbers in the result.
 pub type Problem =
   // There are no triangles left.
@@ -70,12 +73,15 @@ pub type Problem =
   | unsure_if_hollow(u32)
   // Looking for the repair's guesses would have taken too long, so some may not be reported.
   | checking_gave_up
+  // Two patches lie one close over the other, so they may seal an opening or cut a part in two.
+  | paired_patches(PatchPair)
 
 // Whether it's a reason for a mesh not to be watertight.
 pub fn Problem.is_a_leak(self) -> Bool {
   match self {
     :empty | :hole(_) | :open_sheet(_) | :one_sided(_) | :crowded_edge(_) => true
     :welding_gave_up | :no_volume(_) | :unsure_if_hollow(_) | :checking_gave_up => false
+    :paired_patches(_) => false
   }
 }
 

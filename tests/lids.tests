@@ -1,9 +1,10 @@
 // Openings that are closed by two patches, one over the other.
 
+import random
 import /src/outcome { Repaired }
 import /src/report { PatchedHole }
 import ./cells { middle_of }
-import ./shapes { Shape, at, block, cube, gridded_block, is_solid, lathed, shape_of }
+import ./shapes { Brick, Shape, at, block, cube, gridded_block, is_solid, lathed, shape_of }
 
 // It has no side from its last point to its first.
 fn spun(line: [(F64, F64)]) -> Shape {
@@ -14,8 +15,14 @@ fn patches_of(repaired: Repaired) -> List<PatchedHole> {
   repaired.changes.filter_map(change => if change is :patched_hole(patch) { patch } else { none })
 }
 
+fn PatchedHole.has(self, triangle: u32) -> Bool {
+  @first_triangle <= triangle < @first_triangle + @triangle_count
+}
+
 fn has_just_a_pair(repaired: Repaired) -> Bool {
-  repaired.is_watertight and patches_of(repaired).size == 2 and repaired.problems.size == 1
+  [:paired_patches(pair)] = repaired.problems else return false
+  named = patches_of(repaired).map(patch => [pair.smaller, pair.larger].count(n => patch.has(n)))
+  repaired.is_watertight and named == [1, 1]
 }
 
 test "a cup that has lost its sloped lip is sealed, and reported" {
@@ -46,4 +53,57 @@ test "patches that are far apart or side by side are no pair" {
 
   repaired = each(cube(0, 10).without(number => number >= 8), pricked).repaired()
   expect is_solid(repaired, 1000) and patches_of(repaired).size == 2
+}
+
+// The missing top or bottom of a brick.
+data Opening { brick: Brick, height: F64 }
+
+fn Opening.side(self, axis: Int) -> F64 { @brick.high[axis] - @brick.low[axis] }
+fn Opening.area(self) -> F64 { @side(0) * @side(1) }
+
+// Whether two openings make a pair, with each threshold eased by this factor.
+fn are_a_pair(one: Opening, other: Opening, ease: F64) -> Bool {
+  smaller = if one.area() < other.area() { one } else { other }
+  common = [0, 1].map(axis => {
+    low = max(one.brick.low[axis], other.brick.low[axis])
+    max(min(one.brick.high[axis], other.brick.high[axis]) - low, 0.0)
+  })
+
+  ease * common[0] * common[1] > smaller.area() / 2
+    and (one.height - other.height).abs() < ease * min(smaller.side(0), smaller.side(1)) / 2
+}
+
+// Bricks of any proportions are piled with gaps between them, and each loses its top and bottom.
+fn expect_pairs_are_reported(seed: u32) {
+  var rng = random.new(seed), pile = Shape { vertices: [], triangles: [] }
+  var openings = List<Opening>(), height = 0.0
+  for _ in 0..rng.between(1, 4) {
+    low = [3.0 * rng.float(), 3.0 * rng.float(), height + 0.05 + 3.0 * rng.float()]
+    height = low[2] + 0.5 + 5.0 * rng.float()
+    brick = Brick { low, high: [4.0 + 20.0 * rng.float(), 4.0 + 10.0 * rng.float(), height] }
+    is_reversed = rng.chance(0.3)
+    pile = pile.plus(brick.shape().without(number => number >= 8).flipped(_ => is_reversed))
+    openings.extend([Opening { brick, height: low[2] }, Opening { brick, height }])
+  }
+
+  scale = [1e-3, 1.0, 1e3][rng.below(3)]
+  if rng.chance(0.7) { pile = pile.askew(edit rng) }
+  repaired = pile.moved(point => point * scale).shuffled(edit rng).repaired()
+
+  // Each opening has four vertices in a row.
+  named = repaired.problems.map(problem => {
+    :paired_patches(pair) = problem else panic("there's no other problem")
+    [pair.smaller, pair.larger].map(number => Int(repaired.triangles[number][0] / 4)).sorted()
+  })
+
+  for later, one in openings {
+    for earlier, other in openings[..later] {
+      count = named.count(pair => pair == [earlier, later])
+      expect Int(are_a_pair(one, other, 0.9)) <= count <= Int(are_a_pair(one, other, 1.1))
+    }
+  }
+}
+
+test "two patches are reported just when most of one lies close over the other" (seed: u32) {
+  expect_pairs_are_reported(seed)
 }

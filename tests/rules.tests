@@ -79,6 +79,9 @@ fn expect_leaks_are_explained(repaired: Repaired) {
         _ = open_edges.swap_remove(shell_of[at])
       }
       :crowded_edge(at) | :no_volume(at) | :unsure_if_hollow(at) => expect at < shell_of.size
+      :paired_patches(pair) => {
+        expect [pair.smaller, pair.larger].all(at => repaired.triangle_sources[at] == no_source)
+      }
       :empty | :welding_gave_up | :checking_gave_up => {}
     }
   }
