@@ -10,13 +10,6 @@
   surface looks like a patch of a larger one, so it's welded to what it meets. Loose parts go wrong
   with much less, and often silently, as README.md says. A new kind of problem could at least warn
   that walls were guessed at.
-- **Is a wide crack right round a part a break, or a hinge's gap?** It's taken for a gap, even within
-  the caller's `weld_distance`, so both sides are capped. That can fill a pipe, with no problem
-  reported. Trusting the caller's distance would mend those, and fuse a hinge that has no walls left.
-- **Should two holes that face each other be capped?** A pipe that has lost a whole sloped ring, or its
-  whole bore, is also a solid that has lost two discs. It's capped, which plugs the bore with no
-  problem reported. One that has lost its whole outside comes back as its bore. Reporting such pairs
-  would leave more holes open.
 
 ## Rules that must always hold
 1. A mesh is called watertight only if every edge joins exactly two faces that agree about which
@@ -53,6 +46,12 @@
 - A hole is left open if its patch would cut a surface that its rim doesn't already cut.
 - A missing flat ring, such as the end of a pipe, is reported and not patched. But a post that it
   cuts loose from a face may be closed as a part of its own.
+- A crack right round a part that's wider than the default welding distance is taken for a gap, even
+  within the caller's distance. Both sides are capped, and reported if they're a pair.
+- Two holes that face each other are capped. So a long pipe that has lost its whole bore is plugged
+  with no warning, and one that has lost its whole outside comes back as its bore.
+- Whether two patches are a pair is measured along the way that the smaller one faces on the whole.
+  Its width is that of the narrowest strip that holds it, as it's seen from there.
 - A nearly flat open sheet is kept and reported. It's dropped only if each of its vertices is at one
   of a solid's, within the welding distance.
 - If holes cut a model into pieces that touch only at vertices, each piece is closed by itself.

@@ -2,6 +2,7 @@
 
 import ./facing
 import ./holes
+import ./lids
 import ./mesh { Point, Triangle, no_source }
 import ./outcome { Repaired }
 import ./report { Input, Report }
@@ -26,5 +27,6 @@ pub fn run(
   surface = scraps.drop_all(surface, distance, max_steps, edit report)
   surface = holes.patch_all(surface, distance, max_steps, edit report)
   facing.turn_shells(edit surface, max_steps, edit report)
+  report.warn(lids.warnings(surface.model, report.changes, max_steps), surface.model.faces.size)
   outcome.finish(surface, vertices.size, report)
 }

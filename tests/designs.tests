@@ -7,7 +7,7 @@ import /src/mesh { no_source }
 import /src/outcome { Repaired }
 import ./cells { in_patches }
 import ./shapes { Shape, at, coil, gridded_block, is_solid, pipe, shape_of, torus }
-import ./warnings { but_for_turns }
+import ./warnings { but_for_pairs, but_for_turns }
 
 // It lies between the balls of radius 0.6 and 1.
 fn lump(edit rng: Rng) -> Shape {
@@ -79,7 +79,8 @@ test "a sound model comes back exactly as it was, however its shells nest" (seed
 fn expect_hollows_are_kept(seed: u32) {
   var rng = random.new(seed)
   design = hollow_design(edit rng)
-  repaired = but_for_turns(design.damaged(1e-5, edit rng).shuffled(edit rng).repaired())
+  given = design.damaged(1e-5, edit rng).shuffled(edit rng)
+  repaired = but_for_pairs(but_for_turns(given.repaired()))
   expect is_solid(repaired, design.volume(), tolerance: 1e-5 * design.area())
 
   // A small shell could face the wrong way within that tolerance.
@@ -204,7 +205,8 @@ fn expect_hinge_stays_free(seed: u32) {
   // A hole that's narrower than the welding distance may be cut and welded shut, and not patched.
   was_cut = repaired.changes.any(change => change is :cut_triangle(_))
   (design, widest_move) = (one.plus(other), if was_cut { repaired.weld_distance } else { gap / 10 })
-  expect is_solid(but_for_turns(repaired), design.volume(), tolerance: widest_move * design.area())
+  tolerance = widest_move * design.area()
+  expect is_solid(but_for_pairs(but_for_turns(repaired)), design.volume(), tolerance)
   expect shape_of(repaired).solid_parts() == design.solid_parts()
 }
 

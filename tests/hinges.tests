@@ -1,6 +1,7 @@
 import random
 import /src/outcome { Repaired }
 import ./shapes { Shape, at, block, is_solid, pipe, shape_of, torus }
+import ./warnings { but_for_pairs, but_for_the_pair }
 
 // Two blocks, 10 long in x. The walls of their gap are triangles 2 and 3, and 12 and 13.
 fn hinge(gap: F64, width: F64 = 10, height: F64 = 10) -> Shape {
@@ -44,7 +45,7 @@ fn expect_holed_walls_stay_apart(seed: u32) {
   var rng = random.new(seed)
   (width, height) = [(10.0, 10.0), (100.0, 2.0)][rng.below(2)]
   holed = hinge(0.2, width, height).without(number => number is 2 | 3 | 12 | 13 and rng.chance(0.6))
-  repaired = each(holed, holed.cracked(0.04, edit rng)).repaired(weld_distance: 1.0)
+  repaired = but_for_pairs(each(holed, holed.cracked(0.04, edit rng)).repaired(weld_distance: 1.0))
   expect is_solid(repaired, 19.8 * width * height, tolerance: 80) and has_a_gap_at_zero(repaired)
 }
 
@@ -58,13 +59,13 @@ test "a patch with one narrow crack isn't taken for a part" {
 
 test "they stay apart across a hairline gap, if any of its walls is left" {
   missing = each([2], [2, 3], [3], List<Int>()) + each([12], [13], List<Int>())
-  repaired = hinge(0.001).without(number => missing.has(number)).repaired()
+  repaired = but_for_pairs(hinge(0.001).without(number => missing.has(number)).repaired())
   expect is_solid(repaired, 1999.9) and has_a_gap_at_zero(repaired)
 }
 
 test "two thin leaves stay apart when one has lost its whole wall" {
   leaves = hinge(0.2, 100, 100).without(number => number is 2 | 3 | 12)
-  repaired = leaves.repaired(weld_distance: 1.0)
+  repaired = but_for_the_pair(leaves.repaired(weld_distance: 1.0))
   expect is_solid(repaired, 198_000) and has_a_gap_at_zero(repaired)
 }
 
@@ -80,7 +81,7 @@ test "the halves stay apart whichever triangle the one with a wall has lost, at 
   for lost in 12..24 {
     holed = whole.without(number => number is 2 | 3 or number == lost)
     for given in [holed, holed.soup()] {
-      repaired = given.repaired(weld_distance: 2.0 * gap)
+      repaired = but_for_pairs(given.repaired(weld_distance: 2.0 * gap))
       expect is_solid(repaired, whole.volume()) and has_a_gap_at_zero(repaired)
     }
   }
@@ -109,7 +110,8 @@ test "two rings with holes across a gap stay apart" (seed: u32) {
 test "two ends with no wall left are welded across a hairline, and otherwise capped" {
   (gap, parts) = each((0.001, 1), (0.2, 2))
   ends = hinge(gap).without(number => number is 2 | 3 | 12 | 13)
-  repaired = ends.repaired(weld_distance: each(none, 1.0))
+  var repaired = ends.repaired(weld_distance: each(none, 1.0))
+  if parts == 2 { repaired = but_for_the_pair(repaired) }
   expect is_solid(repaired, 2000.0 - 100.0 * gap, tolerance: 0.2)
   expect shape_of(repaired).solid_parts() == parts
 }

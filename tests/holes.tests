@@ -3,7 +3,7 @@ import /src/holes
 import /src/report { PatchedHole, Report }
 import /src/surface { Surface }
 import ./shapes { Shape, at, circle, cube, is_solid, shape_of, torus, wall }
-import ./warnings { but_for_turns }
+import ./warnings { but_for_pairs, but_for_the_pair, but_for_turns }
 
 test "a missing side is patched, and the patch is reported" {
   side = each(0..6)
@@ -27,7 +27,7 @@ test "a patch follows a concave outline, with no overlaps and no slivers" {
     (1.0, 6.0),
     (0.0, 6.0),
   ]
-  repaired = wall(ell, 0, 2).repaired()
+  repaired = but_for_pairs(wall(ell, 0, 2).repaired())
   expect is_solid(repaired, 22) and shape_of(repaired).area().is_near(48 + 22, 1e-9)
   expect shape_of(repaired).areas().all(area => area > 0.1)
 }
@@ -40,7 +40,7 @@ test "an uneven hole in a curved surface is patched" {
 
 test "a hollow whose walls both have holes stays hollow" {
   holed = cube(0, 10).plus(cube(2, 8)).without(number => number % 12 < 2)
-  expect is_solid(but_for_turns(holed.repaired()), 1000 - 216)
+  expect is_solid(but_for_the_pair(but_for_turns(holed.repaired())), 1000 - 216)
 }
 
 test "a flat sheet isn't given a second skin" {
@@ -74,7 +74,7 @@ fn area_inside(outline: [(F64, F64)]) -> F64 {
 // Returns whether both ends of a prism are capped exactly, with no overlaps and no empty triangles.
 fn is_capped_exactly(outline: [(F64, F64)]) -> Bool {
   sides = wall(outline, 0, 1)
-  repaired = sides.repaired()
+  repaired = but_for_the_pair(sides.repaired())
   is_solid(repaired, area_inside(outline))
     and (shape_of(repaired).area() - sides.area() - 2.0 * area_inside(outline)).abs() < 1e-6
     and shape_of(repaired).areas().all(area => area > 1e-9)
@@ -101,7 +101,11 @@ test "a long rim with straight sides is capped" {
 
 test "a long, wavy rim is capped" {
   wavy = wall(circle(10, 600), 0, 10).moved(p => at(p.x, p.y, p.z + (p.x / 2).sin()))
-  expect is_solid(wavy.repaired(), 3141, tolerance: 100)
+
+  // Its caps are just half their width apart, so they may be a pair.
+  var repaired = wavy.repaired()
+  if not repaired.problems.is_empty() { repaired = but_for_the_pair(repaired) }
+  expect is_solid(repaired, 3141, tolerance: 100)
 }
 
 test "a long rim that keeps crossing itself is left open" {

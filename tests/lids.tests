@@ -1,29 +1,18 @@
 // Openings that are closed by two patches, one over the other.
 
 import random
+import /src/lids
 import /src/outcome { Repaired }
-import /src/report { PatchedHole }
 import ./cells { middle_of }
 import ./shapes { Brick, Shape, at, block, cube, gridded_block, is_solid, lathed, shape_of }
+import ./warnings { but_for_the_pair, patches_of }
 
 // It has no side from its last point to its first.
 fn spun(line: [(F64, F64)]) -> Shape {
   lathed(line, 24).without(number => number / 48 == line.size - 1)
 }
 
-fn patches_of(repaired: Repaired) -> List<PatchedHole> {
-  repaired.changes.filter_map(change => if change is :patched_hole(patch) { patch } else { none })
-}
-
-fn PatchedHole.has(self, triangle: u32) -> Bool {
-  @first_triangle <= triangle < @first_triangle + @triangle_count
-}
-
-fn has_just_a_pair(repaired: Repaired) -> Bool {
-  [:paired_patches(pair)] = repaired.problems else return false
-  named = patches_of(repaired).map(patch => [pair.smaller, pair.larger].count(n => patch.has(n)))
-  repaired.is_watertight and named == [1, 1]
-}
+fn has_just_a_pair(repaired: Repaired) -> Bool { but_for_the_pair(repaired).is_watertight }
 
 test "a cup that has lost its sloped lip is sealed, and reported" {
   cup = spun([(0, 0), (20, 0), (20, 40)]).plus(spun([(18, 39.5), (18, 2), (0, 2)]))
@@ -106,4 +95,9 @@ fn expect_pairs_are_reported(seed: u32) {
 
 test "two patches are reported just when most of one lies close over the other" (seed: u32) {
   expect_pairs_are_reported(seed)
+}
+
+test "looking for pairs says so if it gives up" {
+  repaired = snapped_bar().repaired(weld_distance: 0.2)
+  expect lids.warnings(shape_of(repaired).model(), repaired.changes, 20) == [:checking_gave_up]
 }

@@ -4,6 +4,7 @@
 import random { Rng }
 import ./cells { in_patches, lattice, outside_of }
 import ./shapes { Shape, at, block, bricks, cube, is_solid, pipe, shape_of, torus }
+import ./warnings { but_for_pairs }
 
 fn two_cubes() -> Shape { cube(0, 10).plus(block(at(10, 0, 0), at(20, 10, 10))) }
 
@@ -33,7 +34,7 @@ test "two blocks are mended whichever triangle each has lost, however they touch
   pair = cube(0, 10).plus(second)
   for lost in 0..144 {
     holed = pair.without(number => number == lost / 12 or number == 12 + lost % 12)
-    expect is_solid(holed.repaired(), pair.volume())
+    expect is_solid(but_for_pairs(holed.repaired()), pair.volume())
   }
 }
 

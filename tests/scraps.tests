@@ -1,6 +1,7 @@
 import random
 import /src/report { DroppedTriangle }
 import ./shapes { at, block, cube, is_solid, shape_of, torus }
+import ./warnings { but_for_pairs }
 
 test "holes that touch at a vertex are patched one by one" {
   var rng = random.new(1)
@@ -27,7 +28,8 @@ test "a near copy of a triangle is dropped" (seed: u32) {
 test "parts that touch wall to wall keep their material" (seed: u32) {
   var rng = random.new(seed)
   pair = cube(0, 10).plus(block(at(10, 0, 0), at(20, 10, 10))).flipped(_ => rng.chance(0.5))
-  expect is_solid(each(pair.soup(), pair.cracked(0.001, edit rng)).repaired(), 2000, tolerance: 1)
+  repaired = each(pair.soup(), pair.cracked(0.001, edit rng)).repaired()
+  expect is_solid(but_for_pairs(repaired), 2000, tolerance: 1)
 }
 
 test "a model with cracks, flips and missing triangles is made solid" (seed: u32) {

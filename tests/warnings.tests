@@ -2,8 +2,9 @@
 // A test that then expects no problems still fails on a needless warning.
 
 import graph { UnionFind }
-import /src/mesh { no_source }
+import /src/mesh { Point, no_source }
 import /src/outcome { Repaired }
+import /src/report { PatchPair, PatchedHole }
 import ./shapes { Shape, shape_of }
 
 // Leaves out the warning on a shell that's in material, and was turned relative to a solid there.
@@ -50,4 +51,75 @@ fn flipped_share(repaired: Repaired, shell_of: [Size], shell: Int) -> F64 {
   }
 
   flipped / total
+}
+
+pub fn patches_of(repaired: Repaired) -> List<PatchedHole> {
+  repaired.changes.filter_map(change => if change is :patched_hole(patch) { patch } else { none })
+}
+
+fn has(patch: PatchedHole, triangle: Int) -> Bool {
+  patch.first_triangle <= triangle < patch.first_triangle + patch.triangle_count
+}
+
+// Takes out the one problem, which has to name each of the only two patches.
+pub fn but_for_the_pair(take repaired: Repaired) -> Repaired {
+  [:paired_patches(pair)] = repaired.problems else panic("the one problem is a pair")
+  named = patches_of(repaired).map(patch => [pair.smaller, pair.larger].count(n => has(patch, n)))
+  expect named == [1, 1]
+  Repaired { ..repaired, problems: [] }
+}
+
+// Leaves out the warning on two patches that lie one close over the other, or nearly do.
+pub fn but_for_pairs(take repaired: Repaired) -> Repaired {
+  repaired.problems = repaired.problems.filter(problem => {
+    not (problem is :paired_patches(pair) and may_be_a_pair(repaired, pair))
+  })
+
+  repaired
+}
+
+fn may_be_a_pair(repaired: Repaired, pair: PatchPair) -> Bool {
+  [smaller, larger] = [pair.smaller, pair.larger].map(triangle => {
+    patch = patches_of(repaired).first_where(patch => has(patch, triangle)) else never
+    List.filled_by(patch.triangle_count, n => {
+      shape_of(repaired).corner_points(patch.first_triangle + n)
+    })
+  }) else never
+
+  var facing = Point.zero()
+  for [a, b, c] in smaller { facing += (b - a).cross(c - a) }
+  normal = facing.normalize_or_zero()
+  step = normal * (0.55 * width_of(smaller.flat_map(corners => copy corners[..]), normal))
+
+  var lead = 0.0
+  for [a, b, c] in smaller {
+    for n in 0..64 {
+      spot = a.mix(b.mix(c, (F64(n % 8) + 0.5) / 8), ((F64(n / 8) + 0.5) / 8).sqrt())
+      is_over = larger.any(corners => pierces(spot - step, spot + step, corners))
+      lead += (b - a).cross(c - a).dot(normal).abs() * if is_over { 0.6 } else { -0.4 }
+    }
+  }
+
+  lead > 0.0 and smaller != larger
+}
+
+fn width_of(points: [Point], normal: Point) -> F64 {
+  var least = F64.infinity()
+  for from in points {
+    for to in points {
+      across = (to - from).cross(normal).normalize() else continue
+      heights = points.map(point => point.dot(across)).sorted_by(height => height)
+      least = min(least, heights[heights.size - 1] - heights[0])
+    }
+  }
+
+  least
+}
+
+fn pierces(from: Point, to: Point, corners: [Point; 3]) -> Bool {
+  [a, b, c] = corners.map(corner => corner - from) else never
+  (line, normal) = (to - from, (b - a).cross(c - a))
+  turns = [a.cross(b), b.cross(c), c.cross(a)].map(side => side.dot(line))
+  0.0 <= a.dot(normal) / line.dot(normal) <= 1.0
+    and (turns.all(turn => turn >= 0.0) or turns.all(turn => turn <= 0.0))
 }
