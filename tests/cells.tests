@@ -93,3 +93,32 @@ pub fn in_patches(shape: Shape, count: Size, edit rng: Rng) -> Shape {
 
   patches
 }
+
+// How the two squares are split where cubes touch.
+pub type Diagonals = same | crossing | random
+
+// Cubes of side 10, `count` each way. They're numbered along x, then y, then z.
+pub fn stack(count: Int, diagonals: Diagonals, edit rng: Rng) -> Shape {
+  var shape = Shape { vertices: [], triangles: [] }
+  for n in 0..count * count * count {
+    var part = cube(0, 10)
+    for side in 0..6 {
+      is_recut = match diagonals {
+        :same => false
+        :crossing => side % 2 == 0
+        :random => rng.chance(0.5)
+      }
+
+      if is_recut {
+        ([a, b, c], [_, _, d]) = (part.triangles[2 * side], part.triangles[2 * side + 1])
+        part.triangles[2 * side] = [a, b, d]
+        part.triangles[2 * side + 1] = [b, c, d]
+      }
+    }
+
+    corner = at(F64(n % count), F64(n / count % count), F64(n / count / count)) * 10
+    shape = shape.plus(part.moved(point => point + corner))
+  }
+
+  shape
+}

@@ -1,41 +1,12 @@
 // Parts that touch face to face, and whose vertex numbers don't say which wall is whose.
 
-import random { Rng }
+import random
 import /src/outcome { Repaired }
 import /src/report { Report }
 import /src/surface { Surface }
 import /src/weld
-import ./cells { in_patches, lattice, middle_of, outside_of, touching_parts }
+import ./cells { Diagonals, in_patches, lattice, middle_of, outside_of, stack, touching_parts }
 import ./shapes { Brick, Shape, at, block, bricks, circle, cube, is_solid, shape_of }
-
-// How the two squares are split where cubes touch.
-type Diagonals = same | crossing | random
-
-// Cubes of side 10, `count` each way. They're numbered along x, then y, then z.
-fn stack(count: Int, diagonals: Diagonals, edit rng: Rng) -> Shape {
-  var shape = Shape { vertices: [], triangles: [] }
-  for n in 0..count * count * count {
-    var part = cube(0, 10)
-    for side in 0..6 {
-      is_recut = match diagonals {
-        :same => false
-        :crossing => side % 2 == 0
-        :random => rng.chance(0.5)
-      }
-
-      if is_recut {
-        ([a, b, c], [_, _, d]) = (part.triangles[2 * side], part.triangles[2 * side + 1])
-        part.triangles[2 * side] = [a, b, d]
-        part.triangles[2 * side + 1] = [b, c, d]
-      }
-    }
-
-    corner = at(F64(n % count), F64(n / count % count), F64(n / count / count)) * 10
-    shape = shape.plus(part.moved(point => point + corner))
-  }
-
-  shape
-}
 
 // Whether it holds this much, and nothing had to be patched or turned over.
 fn is_intact(repaired: Repaired, volume: F64) -> Bool {
