@@ -19,8 +19,8 @@ pub fn problem_fits(problem: Problem, count: Int) -> Bool {
     :empty | :welding_gave_up | :checking_gave_up => true
     :paired_patches(pair) => max(pair.smaller, pair.larger) < count
     :hole(hole) => hole.triangle < count
-    :open_sheet(at) | :one_sided(at) | :crowded_edge(at) | :no_volume(at) | :unsure_if_hollow(at) =>
-      at < count
+    :open_sheet(at) | :one_sided(at) | :crowded_edge(at) | :no_volume(at) => at < count
+    :unsure_if_hollow(at) | :guessed_walls(at) => at < count
   }
 }
 

@@ -75,13 +75,16 @@ pub type Problem =
   | checking_gave_up
   // Two patches lie one close over the other, so they may seal an opening or cut a part in two.
   | paired_patches(PatchPair)
+  // This triangle is where parts touch, and its shell was mended for holes, cracks or winding. So
+  // it was a guess which walls are whose, and the shell may have gained or lost material.
+  | guessed_walls(u32)
 
 // Whether it's a reason for a mesh not to be watertight.
 pub fn Problem.is_a_leak(self) -> Bool {
   match self {
     :empty | :hole(_) | :open_sheet(_) | :one_sided(_) | :crowded_edge(_) => true
     :welding_gave_up | :no_volume(_) | :unsure_if_hollow(_) | :checking_gave_up => false
-    :paired_patches(_) => false
+    :paired_patches(_) | :guessed_walls(_) => false
   }
 }
 

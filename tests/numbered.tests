@@ -38,14 +38,6 @@ test "two blocks are mended whichever triangle each has lost, however they touch
   }
 }
 
-// Gives a corner a vertex of its own, which opens a crack along its two edges.
-fn Shape.slit(take self, width: F64, edit rng: Rng) -> Shape {
-  edit corner = @triangles[rng.below(@triangles.size)][rng.below(3)]
-  @vertices.push(@vertices[corner] + at(rng.float(), rng.float(), rng.float()) * width)
-  corner = u32(@vertices.size - 1)
-  self
-}
-
 fn damaged(part: Shape, edit rng: Rng) -> Shape {
   (lost, flipped_share) = (rng.below(part.triangles.size), [0.0, 0.3, 1.0][rng.below(3)])
   broken = match rng.below(4) {

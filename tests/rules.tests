@@ -17,6 +17,9 @@ pub fn expect_rules_hold(given: Shape, repaired: Repaired) {
   expect_vertices_are_reported(given, repaired, reported)
   expect_triangles_are_reported(given, repaired, reported)
   expect_patches_are_reported(repaired)
+  expect not repaired.changes.is_empty() or not repaired.problems.any(problem => {
+    problem is :guessed_walls(_) | :paired_patches(_) | :checking_gave_up
+  })
 }
 
 // How many times each change is in the report.
@@ -82,6 +85,7 @@ fn expect_leaks_are_explained(repaired: Repaired) {
       :paired_patches(pair) => {
         expect [pair.smaller, pair.larger].all(at => repaired.triangle_sources[at] == no_source)
       }
+      :guessed_walls(at) => expect repaired.triangle_sources[at] != no_source
       :empty | :welding_gave_up | :checking_gave_up => {}
     }
   }
@@ -210,7 +214,7 @@ fn expect_pieces_make_up(whole: [Point; 3], pieces: [Triangle], heirs: [Heir], r
     <= 4.0 * (widest + rounding) * perimeter + underflow
 }
 
-fn distance_to(point: Point, from: Point, to: Point) -> F64 {
+pub fn distance_to(point: Point, from: Point, to: Point) -> F64 {
   share = (point - from).dot(to - from) / (to - from).length_squared()
   (point - from.mix(to, if share > 0.0 { min(share, 1.0) } else { 0.0 })).length()
 }

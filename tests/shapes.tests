@@ -272,6 +272,14 @@ pub fn Shape.cracked(self, width: F64, edit rng: Rng) -> Shape {
   })
 }
 
+// Gives a corner a vertex of its own, which opens a crack along its two edges.
+pub fn Shape.slit(take self, width: F64, edit rng: Rng) -> Shape {
+  edit corner = @triangles[rng.below(@triangles.size)][rng.below(3)]
+  @vertices.push(@vertices[corner] + at(rng.float(), rng.float(), rng.float()) * width)
+  corner = u32(@vertices.size - 1)
+  self
+}
+
 pub fn Shape.plus(self, other: Shape) -> Shape {
   shift = u32(@vertices.size)
   Shape {

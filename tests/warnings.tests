@@ -5,6 +5,7 @@ import graph { UnionFind }
 import /src/mesh { Point, no_source }
 import /src/outcome { Repaired }
 import /src/report { PatchPair, PatchedHole }
+import ./rules
 import ./shapes { Shape, shape_of }
 
 // Leaves out the warning on a shell that's in material, and was turned relative to a solid there.
@@ -122,4 +123,20 @@ fn pierces(from: Point, to: Point, corners: [Point; 3]) -> Bool {
   turns = [a.cross(b), b.cross(c), c.cross(a)].map(side => side.dot(line))
   0.0 <= a.dot(normal) / line.dot(normal) <= 1.0
     and (turns.all(turn => turn >= 0.0) or turns.all(turn => turn <= 0.0))
+}
+
+// Whether more than two triangles meet somewhere along a triangle's sides, but for cracks.
+pub fn is_at_a_fork(given: Shape, triangle: Int) -> Bool {
+  own = given.corner_points(triangle)
+  all = List.filled_by(given.triangles.size, number => given.corner_points(number))
+  for n in 0..3 * 12 {
+    spot = own[n % 3].mix(own[(n + 1) % 3], (F64(n / 3) + 0.4) / 12)
+    met = all.filter(([a, b, c]) => {
+      [(a, b), (b, c), (c, a)].any(((from, to)) => rules.distance_to(spot, from, to) < 0.002)
+    })
+
+    if Set.of(met.map(corners => corners.map(mesh.place_of).sorted())).size > 2 { return true }
+  }
+
+  false
 }

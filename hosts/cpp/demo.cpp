@@ -33,6 +33,7 @@ static std::string describe(const meshmend::Problem &problem) {
     case meshmend_Problem_checking_gave_up: return "too much to check for guesses";
     case meshmend_Problem_paired_patches:
       return "a patch" + at(problem.paired_patches.smaller) + " over another" + at(problem.paired_patches.larger);
+    case meshmend_Problem_guessed_walls: return "walls that were guessed at" + at(problem.guessed_walls);
   }
   return "another problem";
 }
