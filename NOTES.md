@@ -1,15 +1,12 @@
 # Notes
 
 ## Open questions about the spec
-- **Is a core that exactly fills a hollow a part, or the hollow's second side?** If one core has the
-  very same triangles as the hollow, and they're loose or share its vertices, the input is also that
-  of a buried shell with both sides of every face. Rule 8 would keep the core. But such a shell has
-  to come back once, and then it's a hollow, which rule 2 protects. So the core is dropped as
-  duplicates, as it always was. A core that's split differently, or is several parts, is kept.
-- **How much damage should touching parts survive?** A part that has lost about a quarter of its
-  surface looks like a patch of a larger one, so it's welded to what it meets. Loose parts go wrong
-  with much less, and often silently, as README.md says. A new kind of problem could at least warn
-  that walls were guessed at.
+- **Do parts touch if they share only a stretch of an edge?** They're taken to, since a small block
+  on the corner of a large one goes wrong as often as two cubes do. A stretch counts only if the edges
+  are creases or rims, since searching along smooth ones would slow every repair.
+- **Are touching parts undamaged if they have both sides of every face?** Where they differ in size,
+  the repair often drops a wall as a duplicate and patches the hole, and now and then gets the wrong
+  volume. That's reported as guessed walls, though nothing was missing.
 
 ## Rules that must always hold
 1. A mesh is called watertight only if every edge joins exactly two faces that agree about which
@@ -28,9 +25,20 @@
 9. Damaged parts that are held together by their own vertex numbers keep their own walls, within the
    limits that README.md gives.
 10. The twins are right, and every number in the result is safe to index by.
+11. A repair says so if it guesses at the walls of parts that touch, turns a shell relative to the
+    solid around it, or lays one patch close over another. If it gives up looking, it says that.
+12. Those warnings change nothing else in the result, and a model with no changes gets none of them.
 
 ## Other rules
 - Only open edges are welded, so a closed part is never joined to anything.
+- A core that exactly fills a hollow with the very same triangles is dropped as duplicates, if they're
+  loose or share the hollow's vertices. One that's split differently, or is several parts, is kept.
+- A part that has lost about a quarter of its surface is welded to the parts that it touches.
+- Guessed walls are reported once for each mended shell that touches, and not for its sound
+  neighbors. Cutting a T-junction or dropping a scrap counts as mending, but dropping a copy doesn't.
+- They're left out only if the whole model is closed by its own numbers, or is merely inside out.
+- Cracked parts touch if they're within three times as far as welding moved their corners there. So
+  a near copy of a triangle touches its part, and so may slivers that are no wider than their cracks.
 - Holes in two numbered parts aren't welded if a wall is left between them, or if they have three
   edges or fewer in common and much of their rims is unmatched.
 - A cut triangle's pieces are flipped together, so no weld may crowd an edge at their corners.

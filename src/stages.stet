@@ -1,6 +1,7 @@
 // Takes a model through each stage of a repair.
 
 import ./facing
+import ./guesses
 import ./holes
 import ./lids
 import ./mesh { Point, Triangle, no_source }
@@ -27,6 +28,9 @@ pub fn run(
   surface = scraps.drop_all(surface, distance, max_steps, edit report)
   surface = holes.patch_all(surface, distance, max_steps, edit report)
   facing.turn_shells(edit surface, max_steps, edit report)
-  report.warn(lids.warnings(surface.model, report.changes, max_steps), surface.model.faces.size)
+
+  count = surface.model.faces.size
+  report.warn(guesses.warnings(surface, triangles, report.changes, max_steps), count)
+  report.warn(lids.warnings(surface.model, report.changes, max_steps), count)
   outcome.finish(surface, vertices.size, report)
 }

@@ -1,7 +1,9 @@
 // Damaged parts that touch, whose walls a repair has to guess at.
 
 import random { Rng }
+import /src/guesses
 import /src/outcome { Repaired }
+import /src/surface { Surface }
 import ./cells { Diagonals, in_patches, stack }
 import ./shapes { Shape, at, block, bricks, cube, gridded_block, is_solid, shape_of }
 import ./warnings { is_at_a_fork }
@@ -29,6 +31,25 @@ test "eight undamaged cubes have no problem" (seed: u32) {
   var rng = random.new(seed)
   whole = stack(2, :random, edit rng)
   expect is_solid(each(whole, whole.soup()).shuffled(edit rng).repaired(), 8000)
+}
+
+test "touching parts aren't reported if their numbers close them, or they're merely inside out" {
+  given = each(two_cubes().flipped(number => number == 0), two_cubes().inside_out().soup())
+  expect is_solid(given.repaired(), 2000)
+}
+
+test "a part doesn't touch itself where a sliver of no width lies along an edge" {
+  var shape = cube(0, 10)
+  shape.vertices.push(at(0, 0, 4))
+  shape.triangles[0] = [0, 8, 6]
+  shape.triangles.extend([[8, 4, 6], [0, 4, 8]])
+  expect is_solid(shape.without(number => number == 3).soup().repaired(), 1000)
+}
+
+test "looking for guessed walls says so if it gives up, and still finds those on one edge" {
+  given = two_cubes().without(number => number == 0).flipped(number => number == 0)
+  problems = guesses.warnings(Surface(given.model()), given.triangles, [], 0)
+  expect problems is [:guessed_walls(0..=10), :checking_gave_up]
 }
 
 // Blocks that fill the box from 0 to 12, or two that share only an edge or only stretches of edges.

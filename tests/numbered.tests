@@ -4,7 +4,7 @@
 import random { Rng }
 import ./cells { in_patches, lattice, outside_of }
 import ./shapes { Shape, at, block, bricks, cube, is_solid, pipe, shape_of, torus }
-import ./warnings { but_for_pairs }
+import ./warnings { but_for_guesses, but_for_pairs }
 
 fn two_cubes() -> Shape { cube(0, 10).plus(block(at(10, 0, 0), at(20, 10, 10))) }
 
@@ -18,8 +18,9 @@ test "a cube that has lost part of a side doesn't take the wall of one that has 
   given.triangles[13] = [12, 14, 10]
   expect given.corner_points(5) == lost[0] and given.corner_points(12) == lost[1]
 
-  repaired = given.without(number => number is 5 | 12).repaired()
-  expect is_solid(repaired, 2000)
+  holed = given.without(number => number is 5 | 12)
+  repaired = holed.repaired()
+  expect is_solid(but_for_guesses(repaired, holed), 2000)
   expect repaired.changes.size == 2 and repaired.changes.all(change => change is :patched_hole(_))
 }
 
@@ -34,7 +35,7 @@ test "two blocks are mended whichever triangle each has lost, however they touch
   pair = cube(0, 10).plus(second)
   for lost in 0..144 {
     holed = pair.without(number => number == lost / 12 or number == 12 + lost % 12)
-    expect is_solid(but_for_pairs(holed.repaired()), pair.volume())
+    expect is_solid(but_for_pairs(but_for_guesses(holed.repaired(), holed)), pair.volume())
   }
 }
 
@@ -124,11 +125,13 @@ test "a patch isn't blocked by a part that it only touches at a point" {
   for lost in 0..144 {
     alone = block(at(0, 0, 0), at(6, 12, 9)).without(n => n == lost / 12 or n == lost % 12)
     holed = alone.plus(pair.without(number => number < 12))
-    expect is_solid(holed.repaired(), shape_of(alone.repaired()).volume() + 108.0)
+    repaired = but_for_guesses(holed.repaired(), holed)
+    expect is_solid(repaired, shape_of(alone.repaired()).volume() + 108.0)
   }
 }
 
 test "a hole that lies in another part's larger one isn't taken for a bore" {
   lost = each([1, 7, 9, 13], [0, 4, 10, 12])
-  expect is_solid(two_cubes().without(number => lost.has(number)).repaired(), 2000)
+  holed = two_cubes().without(number => lost.has(number))
+  expect is_solid(but_for_guesses(holed.repaired(), holed), 2000)
 }

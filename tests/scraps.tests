@@ -1,7 +1,7 @@
 import random
 import /src/report { DroppedTriangle }
 import ./shapes { at, block, cube, is_solid, shape_of, torus }
-import ./warnings { but_for_pairs }
+import ./warnings { but_for_guesses, but_for_pairs }
 
 test "holes that touch at a vertex are patched one by one" {
   var rng = random.new(1)
@@ -21,15 +21,16 @@ test "a triangle that has lost all three neighbors is replaced by the patch" {
 test "a near copy of a triangle is dropped" (seed: u32) {
   var rng = random.new(seed), shape = cube(0, 10)
   shape.triangles.push(shape.triangles[rng.below(12)])
-  repaired = shape.cracked(0.001, edit rng).repaired()
+  given = shape.cracked(0.001, edit rng)
+  repaired = but_for_guesses(given.repaired(), given)
   expect is_solid(repaired, 1000, tolerance: 1) and repaired.triangles.size == 12
 }
 
 test "parts that touch wall to wall keep their material" (seed: u32) {
   var rng = random.new(seed)
   pair = cube(0, 10).plus(block(at(10, 0, 0), at(20, 10, 10))).flipped(_ => rng.chance(0.5))
-  repaired = each(pair.soup(), pair.cracked(0.001, edit rng)).repaired()
-  expect is_solid(but_for_pairs(repaired), 2000, tolerance: 1)
+  given = each(pair.soup(), pair.cracked(0.001, edit rng))
+  expect is_solid(but_for_pairs(but_for_guesses(given.repaired(), given)), 2000, tolerance: 1)
 }
 
 test "a model with cracks, flips and missing triangles is made solid" (seed: u32) {

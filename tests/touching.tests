@@ -1,10 +1,12 @@
 import random
 import ./shapes { Shape, at, block, cube, is_solid, shape_of }
+import ./warnings { but_for_guesses }
 
 test "parts that touch along an edge come out as two solids" (seed: u32) {
   var rng = random.new(seed)
   pair = cube(0, 10).plus(block(at(10, 10, 0), at(20, 20, 10))).flipped(_ => rng.chance(0.5))
-  repaired = each(pair.soup(), pair.cracked(0.001, edit rng)).repaired()
+  given = each(pair.soup(), pair.cracked(0.001, edit rng))
+  repaired = but_for_guesses(given.repaired(), given)
   expect is_solid(repaired, 2000, tolerance: 1) and shape_of(repaired).solid_parts() == 2
 }
 
@@ -55,5 +57,6 @@ expect random_voxels_are_closed(2887256934) and random_voxels_are_closed(4294901
 test "two edges that are close by chance don't join parts that touch" {
   var rng = random.new(1879148888)
   pair = cube(0, 10).plus(block(at(10, 10, 0), at(20, 20, 10))).flipped(_ => rng.chance(0.5))
-  expect is_solid(pair.cracked(0.001, edit rng).repaired(), 2000, tolerance: 1)
+  given = pair.cracked(0.001, edit rng)
+  expect is_solid(but_for_guesses(given.repaired(), given), 2000, tolerance: 1)
 }

@@ -125,6 +125,15 @@ fn pierces(from: Point, to: Point, corners: [Point; 3]) -> Bool {
     and (turns.all(turn => turn >= 0.0) or turns.all(turn => turn <= 0.0))
 }
 
+// Leaves out the guessed walls of a damaged shape, if they're named where parts touch.
+pub fn but_for_guesses(take repaired: Repaired, given: Shape) -> Repaired {
+  repaired.problems = repaired.problems.filter(problem => {
+    not (problem is :guessed_walls(at) and is_at_a_fork(given, repaired.triangle_sources[at]))
+  })
+
+  repaired
+}
+
 // Whether more than two triangles meet somewhere along a triangle's sides, but for cracks.
 pub fn is_at_a_fork(given: Shape, triangle: Int) -> Bool {
   own = given.corner_points(triangle)
