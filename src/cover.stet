@@ -11,7 +11,7 @@ pub type Cover {
   shell: Int,
   // A point that's this near to another shell isn't out in the open. Parts that were made to touch
   // may have been parted by twice as much.
-  tolerance: F64,
+  pub readonly tolerance: F64,
 }
 
 // `widest_move` is the farthest that welding has moved a corner.

@@ -57,7 +57,9 @@ pub fn Turns.warnings(self, shells: [Int], placed: [Placement], max_steps: Int) 
 fn Turns.is_a_guess(self, shell: Int, placed: Placement, edit budget: Budget) -> Bool {
   if placed is :nested(around) { return @is_turned_against(shell, @solids_among(around)) }
 
-  near = @shells_near(@boxes[shell], shell, edit budget)
+  // A solid whose box only touches this one's can't hold any of it.
+  inner_box = @boxes[shell].widened(-Cover(@nesting, shell, @widest_move).tolerance)
+  near = @shells_near(inner_box, shell, edit budget)
   if not @is_turned_against(shell, near.filter(other => not @is_hollow(other))) { return false }
 
   model = @nesting.surface.model
