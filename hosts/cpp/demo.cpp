@@ -1,4 +1,4 @@
-// Damages a hollow ball and a hinge, repairs them, and prints what a printing application would show.
+// Damages a few models, repairs them, and prints what a printing application would show.
 #include <cstdio>
 #include <map>
 #include <string>
@@ -33,7 +33,7 @@ static std::string describe(const meshmend::Problem &problem) {
     case meshmend_Problem_checking_gave_up: return "too much to check for guesses";
     case meshmend_Problem_paired_patches:
       return "a patch" + at(problem.paired_patches.smaller) + " over another" + at(problem.paired_patches.larger);
-    case meshmend_Problem_guessed_walls: return "walls that were guessed at" + at(problem.guessed_walls);
+    case meshmend_Problem_guessed_walls: return "guessed walls" + at(problem.guessed_walls);
   }
   return "another problem";
 }
@@ -47,7 +47,7 @@ static void show(const char *name, const meshmend::Mesh &mesh, const meshmend::O
     std::map<std::string, size_t> counts;
     for (const auto &change : repaired.changes) counts[describe(change)]++;
     for (const auto &[what, count] : counts) std::printf("  %6zu %s\n", count, what.c_str());
-    for (const auto &problem : repaired.problems) std::printf("  not fixed: %s\n", describe(problem).c_str());
+    for (const auto &problem : repaired.problems) std::printf("  problem: %s\n", describe(problem).c_str());
   } catch (const meshmend::Error &error) {
     std::printf("%s: not repaired: %s\n", name, error.what());
   }
@@ -65,5 +65,8 @@ int main() {
   meshmend::Options generous;
   generous.weld_distance = 0.5;
   show("A cracked hinge", shapes::damaged(shapes::hinge(0.2), {0.02, 0.3, 0}, rng), generous);
+  show("Two open cubes that touch", shapes::damaged(shapes::open_cubes(), {}, rng));
+  show("A head with a buried eye", shapes::head_with_an_eye());
+  show("A bar with a crack round it", shapes::snapped_bar(), generous);
   show("A lone triangle", {{{0, 0, 0}, {1, 0, 0}, {0, 1, 0}}, {{0, 1, 2}}});
 }

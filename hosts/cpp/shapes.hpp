@@ -87,6 +87,33 @@ inline Mesh hinge(double gap) {
   return mesh;
 }
 
+// A block without one of its sides, which are numbered in the order -x, +x, -y, +y, -z, +z.
+inline Mesh open_block(Point low, Point high, int side) {
+  Mesh mesh = block(low, high);
+  mesh.triangles.erase(mesh.triangles.begin() + 2 * side, mesh.triangles.begin() + 2 * side + 2);
+  return mesh;
+}
+
+// Two cubes that share a wall, and have each lost a side.
+inline Mesh open_cubes() {
+  Mesh mesh = open_block({0, 0, 0}, {10, 10, 10}, 5);
+  add(mesh, open_block({10, 0, 0}, {20, 10, 10}, 3));
+  return mesh;
+}
+
+// A bar with a crack of 0.05 right round it.
+inline Mesh snapped_bar() {
+  Mesh mesh = open_block({0, 0, 0}, {10, 10, 20}, 5);
+  add(mesh, open_block({0, 0, 20.05}, {10, 10, 40}, 4));
+  return mesh;
+}
+
+inline Mesh head_with_an_eye() {
+  Mesh mesh = block({0, 0, 0}, {10, 10, 10});
+  add(mesh, block({4, 4, 4}, {6, 6, 6}));
+  return mesh;
+}
+
 inline Mesh inside_out(Mesh mesh) {
   for (auto &triangle : mesh.triangles) std::swap(triangle[1], triangle[2]);
   return mesh;

@@ -60,6 +60,14 @@ static void expect_same_volume(const char *name, const Mesh &mesh, std::optional
   std::exit(1);
 }
 
+static void expect_to_give_up(const char *name, const Mesh &mesh) {
+  for (const auto &problem : run(name, mesh).problems) {
+    if (problem.kind == meshmend_Problem_checking_gave_up) return;
+  }
+  std::puts("FAILED: expected checking_gave_up");
+  std::exit(1);
+}
+
 static void large_models() {
   const auto steps = uint32_t(std::sqrt(size / 4));
   const Mesh outer = ball({0, 0, 0}, 50, steps), inner = ball({0, 0, 0}, 45, steps);
@@ -152,9 +160,23 @@ static void hostile_models() {
   run("T-junctions all on one line", needles);
 }
 
+// There are too many pairs to try in each of these, and the report has to say so.
+static void models_that_are_slow_to_check() {
+  Mesh plates, bars;
+  for (uint32_t i = 0; i < size / 8; i++) {
+    Mesh plate = block({0, 0, 2.0 * i}, {1e6, 1e6, 2.0 * i + 1});
+    plate.triangles.resize(8);  // It has no top or bottom.
+    add(plates, plate);
+  }
+  for (uint32_t i = 0; i < size / 12; i++) add(bars, block({double(i), 0, 0}, {double(i + size), 1, 1}));
+  expect_to_give_up("patches over patches", plates);
+  expect_to_give_up("edges along edges", damaged(bars, {0, 0.1, 0}, rng));
+}
+
 int main(int count, char **arguments) {
   size = count > 1 ? uint32_t(std::atol(arguments[1])) : 50'000;
   large_models();
   hostile_models();
   models_of_many_parts();
+  models_that_are_slow_to_check();
 }

@@ -1,4 +1,5 @@
 // Calls the built library as a printing application would.
+#include <algorithm>
 #include <cstdio>
 #include <cstdlib>
 #include <map>
@@ -76,6 +77,25 @@ static void the_report_reaches_the_caller() {
   EXPECT(!repaired.is_watertight && repaired.changes.size() == 1 && repaired.problems.size() == 1);
   EXPECT(repaired.changes[0].kind == meshmend_Change_dropped_triangle);
   EXPECT(repaired.changes[0].dropped_triangle.reason == meshmend_DropReason_missing_vertex);
+}
+
+static meshmend::Problem only_warning(const meshmend::Repaired &repaired) {
+  EXPECT(repaired.is_watertight && repaired.problems.size() == 1);
+  return repaired.problems[0];
+}
+
+static void each_guess_reaches_the_caller(std::mt19937 &rng) {
+  const auto walls = only_warning(repair(damaged(open_cubes(), {}, rng)));
+  EXPECT(walls.kind == meshmend_Problem_guessed_walls && walls.guessed_walls < 20);
+
+  const auto eye = only_warning(repair(head_with_an_eye()));
+  EXPECT(eye.kind == meshmend_Problem_unsure_if_hollow && eye.unsure_if_hollow / 12 == 1);
+
+  // The patches are triangles 20 and 21, and 22 and 23.
+  const auto pair = only_warning(repair(snapped_bar(), {0.2, 0}));
+  EXPECT(pair.kind == meshmend_Problem_paired_patches);
+  const auto [first, second] = std::minmax(pair.paired_patches.smaller, pair.paired_patches.larger);
+  EXPECT(first / 2 == 10 && second / 2 == 11);
 }
 
 static void running_out_of_memory_is_an_exception() {
@@ -177,5 +197,6 @@ int main() {
   for (int i = 0; i < 200; i++) a_damaged_hinge_keeps_its_gap(rng);
   for (int i = 0; i < 2000; i++) corrupt_bytes_get_a_true_verdict(rng);
   threads_get_the_same_answer(rng);
+  each_guess_reaches_the_caller(rng);
   std::puts("The C++ tests passed.");
 }
