@@ -1,7 +1,6 @@
 // Finds the shells that were mended where parts touch. The input doesn't say whose each wall there
 // is, so the repair can only guess.
 
-import arrays
 import ./forks
 import ./half_edges { no_twin }
 import ./mesh { Face, Model, Place, Triangle, no_source, place_of }
@@ -92,7 +91,8 @@ fn is_only_turned(surface: Surface, given: [Triangle], changes: [Change]) -> Boo
 type Side = [Place; 3]
 
 fn side_of(corners: Triangle, model: Model) -> Side {
-  [a, b, c] = arrays.map(model.points_of(corners), place_of)
+  [first, second, third] = model.points_of(corners)
+  (a, b, c) = (place_of(first), place_of(second), place_of(third))
   min([a, b, c], min([b, c, a], [c, a, b]))
 }
 
