@@ -2,8 +2,8 @@
 
 ## Open questions about the spec
 - **Do parts touch if they share only a stretch of an edge?** They're taken to, since a small block
-  on the corner of a large one goes wrong as often as two cubes do. A stretch counts only if the edges
-  are creases or rims, since searching along smooth ones would slow every repair.
+  on the corner of a large one goes wrong as two cubes do. A stretch counts only if the edges are
+  creases or rims, since searching along smooth ones would slow every repair.
 - **Are touching parts undamaged if they have both sides of every face?** Where they differ in size,
   the repair often drops a wall as a duplicate and patches the hole, and now and then gets the wrong
   volume. That's reported as guessed walls, though nothing was missing.
