@@ -1,12 +1,14 @@
 # Notes
 
 ## Open questions about the spec
-- **Do parts touch if they share only a stretch of an edge?** They're taken to, since a small block
-  on the corner of a large one goes wrong as two cubes do. A stretch counts only if the edges are
-  creases or rims, since searching along smooth ones would slow every repair.
-- **Are touching parts undamaged if they have both sides of every face?** Where they differ in size,
-  the repair often drops a wall as a duplicate and patches the hole, and now and then gets the wrong
-  volume. That's reported as guessed walls, though nothing was missing.
+- **Is a hole in a part's flat face an inner rim of the larger hole that it lies in?** It's taken not
+  to be. The ticket would leave both open, since their patch would lie on that face, but rule 9 has
+  each part get its own patch, as before.
+- **Is a bore's rim an outer rim, if the face that was lost around it isn't quite flat?** It's taken
+  not to be, since a patch from there to a flush pin would join a hinge, against rule 3. They stay
+  open as before. So does a shallow pocket that has lost its floor and the wall behind that.
+- **What if a bridge would give an edge a third face?** The ticket gives no reason for that, as when
+  the two ends of a plain tube are bridged. It's refused as `tangled`.
 
 ## Rules that must always hold
 1. A mesh is called watertight only if every edge joins exactly two faces that agree about which
@@ -14,7 +16,7 @@
 2. A sealed hollow stays hollow, however many parts make up the wall around it, and even where
    that wall passes through itself.
 3. The halves of a hinge are never joined across their gap, by a weld or by a patch, within the
-   limits that README.md gives.
+   limits that README.md gives. Only a bridge that was asked for may join them, or open a hollow.
 4. No input crashes or hangs the application.
 5. Every change is in the report, and a mesh that isn't watertight comes with a reason.
 6. No corner of the model moves farther than the welding distance.
@@ -26,10 +28,19 @@
    limits that README.md gives.
 10. The twins are right, and every number in the result is safe to index by.
 11. A repair says so if it guesses at the walls of parts that touch, turns a shell relative to the
-    solid around it, or lays one patch close over another. If it gives up looking, it says that.
+    solid around it or to the outer rim of its patch, or lays one patch close over another. If it
+    gives up looking, it says that. A bridge is no guess.
 12. Those warnings change nothing else in the result, and a model with no changes gets none of them.
+13. A flat patch never covers a bore, a mouth or a hinge's gap whose rim is within it, and never
+    lies on faces that are there.
+14. Each bridge that's asked for is either built between just its two rims, or reported and changes
+    nothing else.
+15. The same model and welding distance give the same rims in the same order, whatever the bridges.
 
 ## Other rules
+- Parts touch if they share only a stretch of an edge, but only if the edges are creases or rims.
+- Touching parts of different sizes that have both sides of every face get guessed walls, though
+  nothing was missing.
 - Only open edges are welded, so a closed part is never joined to anything.
 - A core that exactly fills a hollow with the very same triangles is dropped as duplicates, if they're
   loose or share the hollow's vertices. One that's split differently, or is several parts, is kept.
@@ -52,12 +63,25 @@
   take its place.
 - A patch adds no vertices, so it's flat across a hole in a curved surface.
 - A hole is left open if its patch would cut a surface that its rim doesn't already cut.
-- A missing flat ring, such as the end of a pipe, is reported and not patched. But a post that it
-  cuts loose from a face may be closed as a part of its own.
+- A slit that's left where a triangle was cut for nothing is patched, whatever it lies against.
+- Rims are in one plane if a slab of twice the welding distance holds them, and the inner one comes
+  within that distance of the outer one's plane. So no flat patch crosses a wider gap.
+- Two rims touch if they're within the welding distance, or a thousandth of the outer one's size if
+  that's less. They also do if they're farther out of one plane than they are apart within it.
+- If each rim inside another touches it, they're patched one by one or left open as a ring.
+- Of rims that lie on each other, such as a bore's and a tight pin's, a flat patch takes the one in
+  its outer rim's shell, or else one that it needn't turn.
+- A flat hole stays open if its inner rims cross or meet each other, or another rim reaches into it.
+  That goes for a sheet's outline too, so an open part that stands on a sheet stays open.
+- Flat patches are laid before the others, and a patch that would cut one is the one that's refused.
+- No patch is laid over a rim that a bridge or a flat patch has closed.
+- A sheet that's joined to other shells is a sheet only if they make one together.
+- A bridge is the band that bends least. It may lie against other surfaces.
+- The bridges share one allowance of steps, and none may take more than half of what's left.
 - A crack right round a part that's wider than the default welding distance is taken for a gap, even
   within the caller's distance. Both sides are capped, and reported if they're a pair.
-- Two holes that face each other are capped. So a long pipe that has lost its whole bore is plugged
-  with no warning, and one that has lost its whole outside comes back as its bore.
+- Two holes that face each other are capped, unless they're bridged. So a long pipe that has lost
+  its whole bore is plugged with no warning, and one that has lost its outside comes back as its bore.
 - Whether two patches are a pair is measured along the way that the smaller one faces on the whole.
   Its width is that of the narrowest strip that holds it, as it's seen from there.
 - A nearly flat open sheet is kept and reported. It's dropped only if each of its vertices is at one
