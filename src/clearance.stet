@@ -7,7 +7,7 @@ import ./bulk
 import ./geometry { Facet, Rod }
 import ./half_edges { end, face_of, next, point_at, rise, start }
 import ./holes { Plan }
-import ./mesh { Model, Point, Triangle, area_vector_of_loop }
+import ./mesh { Model, Point, Triangle, area_vector_of, area_vector_of_loop }
 import ./rims { Rim }
 import ./surface { Surface }
 
@@ -114,11 +114,22 @@ fn vertex_tree(model: Model) -> BoxTree {
 }
 
 fn Scene.blocks(self, number: Int, plan: Plan, patch: [Triangle], edit allowed: Budget) -> Bool {
-  if @cuts_a_new_shell(number, plan, patch, edit allowed) { return true }
-
   outline = @outlines[number]
+  if @cuts_a_new_shell(number, plan, patch, edit allowed) {
+    return not @mends_a_cut(outline, patch)
+  }
+
   piercing = @shells_through_vertices(outline, patch, edit allowed)
   not (piercing.is_empty() or @shells_at_rim(outline, plan.rim, edit allowed).has_all(piercing))
+}
+
+// Whether a patch only fills the slit along a triangle that was cut for nothing, by the edge of a
+// part that lies against it. Its slivers may face any way, but they reach no farther than its rim.
+fn Scene.mends_a_cut(self, outline: Outline, patch: [Triangle]) -> Bool {
+  var area = 0.0
+  for corners in patch { area += area_vector_of(@model.points_of(corners)).length() }
+  area <= outline.tolerance * outline.size
+    and patch.any(corners => corners.any(corner => @model.is_added(corner)))
 }
 
 // Returns the other shells that have vertices on a patch, and go on from them to both sides of it.

@@ -53,19 +53,16 @@ fn repaired_with_cracked_walls(seed: u32) -> Repaired {
   var rng = random.new(seed)
   around = block(at(0, 0, 0), at(20, 10, 10)).plus(block(at(20, -1, -1), at(40, 11, 11)))
   repaired = around.plus(rod().inside_out()).cracked(0.002, edit rng).repaired()
-  expect shape_of(repaired).volume().is_near(4880 - 1296, 2)
+  expect repaired.is_watertight and shape_of(repaired).volume().is_near(4880 - 1296, 2)
   repaired
 }
 
 test "a hollow stays hollow when cracks have parted the walls around it" (seed: u32) {
-  repaired = repaired_with_cracked_walls(seed)
-
-  // The smaller wall's diagonal lies along the larger's, and may cut it by chance.
-  was_cut = repaired.changes.any(change => change is :cut_triangle(12 | 13))
-  expect repaired.is_watertight or was_cut
+  _ = repaired_with_cracked_walls(seed)
 }
 
-test "a wall that's cut by the one against it is reported" {
+// The smaller wall's diagonal lies along the larger's, and cuts it by chance.
+test "a wall that's cut by the one against it is mended, and reported" {
   repaired = repaired_with_cracked_walls(65664)
   expect repaired.changes.has(:cut_triangle(13))
   expect repaired.problems.any(problem => problem is :guessed_walls(_))
