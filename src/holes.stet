@@ -7,13 +7,13 @@ import ./ears
 import ./half_edges { end, face_of, start }
 import ./mesh { Face, Model, Triangle, no_source }
 import ./progress
-import ./report { Hole, HoleReason, PatchedHole, Report }
+import ./report { Hole, HoleReason, ListedRim, PatchedHole, Report }
 import ./rims { Rim }
 import ./surface { Surface }
 import ./triangulate { Joined, Post, pair }
 
-// What's to be done about one hole.
-pub data Plan { rim: Rim, verdict: Verdict }
+// What's to be done about one hole. `place` is its rim's in the report.
+pub data Plan { place: Int, rim: Rim, verdict: Verdict }
 pub type Verdict = patch(List<Triangle>) | leave(HoleReason)
 
 pub fn patch_all(
@@ -25,22 +25,17 @@ pub fn patch_all(
   proved require progress.is_settled(surface.model, report)
   claim progress.is_settled(result.model, report)
 
-  var open_rims = List<Rim>()
-  for shell in surface.shells {
-    shell_rims = rims.of(surface, shell)
-    if shell_rims.is_empty() { continue }
+  all = surface.shells.flat_map(shell => rims.of(surface, shell))
+  if all.is_empty() { return surface }
 
-    if bulk.of(surface, shell, shell_rims).form is :sheet {
-      report.problems.push(:open_sheet(shell.faces[0]))
-    } else {
-      open_rims.append(shell_rims)
-    }
-  }
+  report.rims =
+    all.map(rim => ListedRim { vertices: rim.vertices(surface.model), closed_by: :nothing })
 
-  if open_rims.is_empty() { return surface }
+  places = holes_among(all, surface, edit report)
+  if places.is_empty() { return surface }
 
   var allowed = Budget(max_steps)
-  var plans = plan_patches(surface, open_rims, edit allowed)
+  var plans = plan_patches(surface, all, places, edit allowed)
 
   // The check has a budget of its own, so that it can pass the patches that were found.
   allowed = Budget(max_steps)
@@ -51,18 +46,44 @@ pub fn patch_all(
   Surface(model)
 }
 
-fn plan_patches(surface: Surface, take open_rims: List<Rim>, edit allowed: Budget) -> List<Plan> {
-  // Small holes go first, so that a huge one can't use up their share of the budget.
-  open_rims.sort_by_int(rim => rim.half_edges.size)
+// Reports the open sheets, and returns the places of the other shells' rims.
+fn holes_among(all: [Rim], surface: Surface, edit report: Report) -> List<Int> {
+  proved require progress.is_settled(surface.model, report)
+  claim progress.is_settled(surface.model, report)
 
-  var joined = edges_between_rims(surface.model, open_rims), plans = List<Plan>()
-  for rim in take open_rims {
+  shell_of = surface.shell_of_each_face()
+  places = List.filled_by(all.size, place => place)
+  var found = List<Int>()
+  for number, own in places.group_by(place => shell_of[all[place].first_face()]) {
+    shell = surface.shells[number]
+    if bulk.of(surface, shell, own.map(place => all[place])).form is :sheet {
+      report.problems.push(:open_sheet(shell.faces[0]))
+    } else {
+      found.extend(own)
+    }
+  }
+
+  found
+}
+
+fn plan_patches(
+  surface: Surface,
+  all: [Rim],
+  take places: List<Int>,
+  edit allowed: Budget,
+) -> List<Plan> {
+  // Small holes go first, so that a huge one can't use up their share of the budget.
+  places.sort_by_int(place => all[place].half_edges.size)
+
+  var joined = edges_between_rims(surface.model, all), plans = List<Plan>()
+  for place in places {
+    rim = all[place]
     verdict = verdict_on(surface, rim, joined, edit allowed) catch _ { :leave(:too_complex) }
     if verdict is :patch(triangles) {
       for [a, b, c] in triangles { joined.extend([pair(a, b), pair(b, c), pair(c, a)]) }
     }
 
-    plans.push(Plan { rim, verdict })
+    plans.push(Plan { place, rim, verdict })
   }
 
   plans
@@ -104,10 +125,13 @@ fn carry_out(plan: Plan, edit model: Model, edit report: Report) {
 
   match plan.verdict {
     :patch(triangles) => {
-      report.changes.push(:patched_hole(PatchedHole {
+      patch = PatchedHole {
         first_triangle: u32(model.faces.size),
         triangle_count: u32(triangles.size),
-      }))
+      }
+
+      report.changes.push(:patched_hole(patch))
+      report.rims[plan.place].closed_by = :patch(patch)
 
       for corners in triangles { model.faces.push(Face { corners, source: no_source }) }
     }

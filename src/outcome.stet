@@ -8,7 +8,7 @@ import ./moves
 import ./pairing { are_twins, edges_of }
 import ./progress
 import ./ranges
-import ./report { Change, Input, Problem, Report }
+import ./report { Change, Input, ListedRim, Problem, Report }
 import ./surface { Surface }
 import ./watertight
 
@@ -29,6 +29,8 @@ pub data Repaired {
   weld_distance: F64,
   changes: List<Change>,
   problems: List<Problem>,
+  // Each rim that was left for patching, including an open sheet's.
+  rims: List<ListedRim>,
 }
 
 // Whether each number in it can be used as an index into the list that it refers to. The twins have
@@ -43,6 +45,7 @@ pub spec fn Repaired.is_in_range(self, input: Input) -> Bool {
     and every source in @triangle_sources { ranges.source_fits(source, input.triangles.size) }
     and every change in @changes { ranges.change_fits(change, input, @triangles.size) }
     and every problem in @problems { ranges.problem_fits(problem, @triangles.size) }
+    and every rim in @rims { ranges.rim_fits(rim, @vertices.size, @triangles.size) }
 }
 
 // Whether each corner of each triangle is within the welding distance of where it was given,
@@ -96,6 +99,7 @@ pub fn finish(surface: Surface, vertex_count: Size, take report: Report) -> Repa
   vertex_sources = kept.map(point => model.point_sources[point])
   report_unused(vertex_count, vertex_sources, edit report)
 
+  rims = renumbered_rims(report.rims, kept, triangles.size)
   if triangles.is_empty() { report.problems.push(:empty) }
 
   is_watertight = watertight.is_watertight(triangles)
@@ -113,6 +117,7 @@ pub fn finish(surface: Surface, vertex_count: Size, take report: Report) -> Repa
     weld_distance: report.weld_distance,
     changes: report.changes,
     problems: report.problems,
+    rims,
   }
 }
 
@@ -213,6 +218,21 @@ fn compacted(model: Model) -> (List<Size>, List<Triangle>) {
 spec fn are_used(corners: Triangle, is_used: [Bool]) -> Bool {
   [a, b, c] = corners
   max(a, max(b, c)) < is_used.size and is_used[a] and is_used[b] and is_used[c]
+}
+
+// `kept` is the points that are left, in order, and `count` is how many triangles there are.
+fn renumbered_rims(rims: [ListedRim], kept: [Size], count: Int) -> List<ListedRim> {
+  claim every rim in result { ranges.rim_fits(rim, kept.size, count) }
+
+  var listed = List<ListedRim>()
+  for rim in rims {
+    vertices = rim.vertices.map(vertex => u32(kept.partition_point(point => point < vertex)))
+    numbered = ListedRim { vertices, closed_by: rim.closed_by }
+    if not ranges.rim_fits(numbered, kept.size, count) { panic("a rim is part of the model") }
+    listed.push(numbered)
+  }
+
+  listed
 }
 
 fn renumbered(triangle: Triangle, numbers: [u32]) -> Triangle {

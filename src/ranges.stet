@@ -1,7 +1,7 @@
 // Says when the numbers in a model and its report are safe to index by, for the claims about them.
 
 import ./mesh { Model, no_source }
-import ./report { Change, Input, Problem, Report }
+import ./report { Change, Input, ListedRim, Problem, Report }
 
 // `count` is how many triangles the result has.
 pub spec fn change_fits(change: Change, input: Input, count: Int) -> Bool {
@@ -21,6 +21,13 @@ pub fn problem_fits(problem: Problem, count: Int) -> Bool {
     :hole(hole) => hole.triangle < count
     :open_sheet(at) | :one_sided(at) | :crowded_edge(at) | :no_volume(at) => at < count
     :unsure_if_hollow(at) | :guessed_walls(at) => at < count
+  }
+}
+
+pub fn rim_fits(rim: ListedRim, vertex_count: Int, count: Int) -> Bool {
+  rim.vertices.all(vertex => vertex < vertex_count) and match rim.closed_by {
+    :nothing => true
+    :patch(patch) => Int(patch.first_triangle) + Int(patch.triangle_count) <= count
   }
 }
 

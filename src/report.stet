@@ -88,6 +88,13 @@ pub fn Problem.is_a_leak(self) -> Bool {
   }
 }
 
+// What closed a rim. It's among the changes too.
+pub type Closure = nothing | patch(PatchedHole)
+
+// A loop of open edges that welding left. Its vertices have their numbers in the result, and are in
+// order round it, one way or the other.
+pub data ListedRim { vertices: List<u32>, closed_by: Closure }
+
 // What the caller gave.
 pub spec data Input { vertices: List<Point>, triangles: List<Triangle> }
 
@@ -96,6 +103,8 @@ pub data Report {
   weld_distance: F64 = 0.0,
   changes: List<Change> = [],
   problems: List<Problem> = [],
+  // Until the repair is finished, their vertices are the model's points.
+  rims: List<ListedRim> = [],
 }
 
 pub spec fn Report.adds_to(self, before: Report) -> Bool {

@@ -1,6 +1,6 @@
 // Finds the loops of open edges round a shell's holes.
 
-import ./half_edges { end, next, no_twin, point_at, start }
+import ./half_edges { end, face_of, next, no_twin, point_at, start }
 import ./mesh { Model, Point }
 import ./surface { Shell, Surface }
 
@@ -10,6 +10,12 @@ pub data Rim { half_edges: List<u32> }
 pub fn Rim.points(self, model: Model) -> List<Point> {
   @half_edges.map(half_edge => point_at(model, half_edge))
 }
+
+pub fn Rim.vertices(self, model: Model) -> List<u32> {
+  @half_edges.map(half_edge => start(model, half_edge))
+}
+
+pub fn Rim.first_face(self) -> Int { face_of(@half_edges[0]) }
 
 // A one-sided shell has no direction to follow, so it's given no rims.
 pub fn of(surface: Surface, shell: Shell) -> List<Rim> {

@@ -2,7 +2,7 @@ import random
 import /src/holes
 import /src/report { PatchedHole, Report }
 import /src/surface { Surface }
-import ./shapes { Shape, at, circle, cube, is_solid, shape_of, torus, wall }
+import ./shapes { Shape, at, circle, cube, is_solid, shape_of, spun, torus, wall }
 import ./warnings { but_for_pairs, but_for_the_pair, but_for_turns }
 
 test "a missing side is patched, and the patch is reported" {
@@ -10,6 +10,20 @@ test "a missing side is patched, and the patch is reported" {
   repaired = cube(0, 10).without(number => number / 2 == side).repaired()
   expect is_solid(repaired, 1000)
   expect repaired.changes == [:patched_hole(PatchedHole { first_triangle: 10, triangle_count: 2 })]
+}
+
+test "a rim is listed by the result's numbers, with the patch that closed it" {
+  unused = Shape { vertices: [at(5, 5, 5)], triangles: [] }
+  repaired = unused.plus(cube(0, 10).without(number => number >= 10)).repaired()
+  [rim] = repaired.rims else panic("there's one rim")
+  expect rim.vertices.sorted() == [4, 5, 6, 7]
+  expect rim.closed_by == :patch(PatchedHole { first_triangle: 10, triangle_count: 2 })
+}
+
+test "an open sheet's rims are listed, and nothing closes them" {
+  repaired = spun([(3, 0), (5, 0)]).repaired()
+  expect repaired.changes.is_empty() and repaired.problems == [:open_sheet(0)]
+  expect repaired.rims.map(rim => (rim.vertices.size, rim.closed_by)) == [(24, :nothing); 2]
 }
 
 test "a hole that bends round an edge gets the edge back" {

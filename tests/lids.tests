@@ -4,13 +4,8 @@ import random
 import /src/lids
 import /src/outcome { Repaired }
 import ./cells { middle_of }
-import ./shapes { Brick, Shape, at, block, cube, gridded_block, is_solid, lathed, shape_of }
+import ./shapes { Brick, Shape, at, block, cube, gridded_block, is_solid, shape_of, spun }
 import ./warnings { but_for_the_pair, patches_of }
-
-// It has no side from its last point to its first.
-fn spun(line: [(F64, F64)]) -> Shape {
-  lathed(line, 24).without(number => number / 48 == line.size - 1)
-}
 
 fn has_just_a_pair(repaired: Repaired) -> Bool { but_for_the_pair(repaired).is_watertight }
 

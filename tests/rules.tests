@@ -5,7 +5,7 @@ import graph { UnionFind }
 import /src/half_edges { no_twin }
 import /src/mesh { Point, Triangle, no_source }
 import /src/outcome { Repaired }
-import /src/report { Change, DropReason, WeldedVertex }
+import /src/report { Change, Closure, DropReason, WeldedVertex }
 import ./shapes { Shape }
 
 pub fn expect_rules_hold(given: Shape, repaired: Repaired) {
@@ -17,6 +17,7 @@ pub fn expect_rules_hold(given: Shape, repaired: Repaired) {
   expect_vertices_are_reported(given, repaired, reported)
   expect_triangles_are_reported(given, repaired, reported)
   expect_patches_are_reported(repaired)
+  expect_rims_are_listed(repaired)
   expect not repaired.changes.is_empty() or not repaired.problems.any(problem => {
     problem is :guessed_walls(_) | :paired_patches(_) | :checking_gave_up
   })
@@ -227,4 +228,46 @@ fn expect_patches_are_reported(repaired: Repaired) {
   }
 
   expect patches == repaired.triangle_sources.map(source => Int(source == no_source))
+}
+
+fn edge_of(from: u32, to: u32) -> (u32, u32) { (min(from, to), max(from, to)) }
+
+// The sides that only one of a run of triangles has.
+fn border_of(repaired: Repaired, first: Int, count: Int) -> List<(u32, u32)> {
+  var uses = Map<(u32, u32), Int>()
+  for half_edge in 3 * first..3 * (first + count) {
+    (from, to) = ends_of(repaired, half_edge)
+    uses.increment(edge_of(from, to))
+  }
+
+  uses.keys().filter(edge => uses[edge] == 1).sorted()
+}
+
+// Each patch's border is just the rims that name it, and the other rims are just the open edges.
+fn expect_rims_are_listed(repaired: Repaired) {
+  var edges = Map<Closure, List<(u32, u32)>>()
+  for rim in repaired.rims {
+    expect Set.of(rim.vertices).size == rim.vertices.size
+    for at, from in rim.vertices {
+      to = rim.vertices[(at + 1) % rim.vertices.size]
+      edges.get_or_insert(rim.closed_by, []).push(edge_of(from, to))
+    }
+  }
+
+  for change in repaired.changes {
+    :patched_hole(patch) = change else continue
+    listed = edges.swap_remove(:patch(patch)) else []
+    expect listed.sorted() == border_of(repaired, patch.first_triangle, patch.triangle_count)
+  }
+
+  var open = List<(u32, u32)>()
+  for half_edge, twin in repaired.twins {
+    (from, to) = ends_of(repaired, half_edge)
+    if twin == no_twin { open.push(edge_of(from, to)) }
+  }
+
+  // A one-sided shell has no rims.
+  listed = edges.swap_remove(:nothing) else []
+  expect edges.is_empty() and Set.of(open).has_all(Set.of(listed))
+  expect listed.sorted() == open.sorted() or repaired.problems.any(found => found is :one_sided(_))
 }

@@ -141,6 +141,11 @@ pub fn lathed(outline: [(F64, F64)], steps: Size) -> Shape {
   shape
 }
 
+// Turns a line about the z axis. It has no side from its last point to its first.
+pub fn spun(line: [(F64, F64)], steps: Size = 24) -> Shape {
+  lathed(line, steps).without(number => number / (2 * steps) == line.size - 1)
+}
+
 // A ring about the z axis, of 2 * steps * steps triangles.
 pub fn torus(radius: F64, thickness: F64, steps: Size) -> Shape {
   var shape = Shape { vertices: [], triangles: [] }
