@@ -38,8 +38,7 @@ fn Outline.new(model: Model, rim: Rim, shell: u32, volume: F64, distance: F64) -
     facing += model.area_vector(face_of(half_edge)).normalize_or_zero() / F64(points.size)
   }
 
-  // It has to cover rounding even if nothing is welded, and stay small if much is.
-  tolerance = distance.clamp(1e-9 * size, 1e-3 * size)
+  tolerance = geometry.tolerance_at(size, distance)
   is_a_flange = facing.dot(area_vector_of_loop(points).normalize_or_zero()) > 0.999
   Outline { shell, size, tolerance, lean, is_inside_out: volume < 0.0, is_a_flange }
 }

@@ -1,5 +1,6 @@
 // Where rays and segments meet triangles.
 
+import vectors { vec3 }
 import ./box_tree { Bounds }
 import ./mesh { Point, area_vector_of }
 
@@ -12,6 +13,33 @@ pub const file_rounding = 1e-6
 // How far that can move a point of a segment.
 pub fn blur_of(from: Point, to: Point) -> F64 {
   file_rounding * max(from.max_abs_component(), to.max_abs_component())
+}
+
+// Surfaces that are nearer than this only touch, at a hole of this size. It has to cover rounding
+// even if nothing is welded, and stay small if much is.
+pub fn tolerance_at(size: F64, weld_distance: F64) -> F64 {
+  weld_distance.clamp(rounding * size, 1e-3 * size)
+}
+
+// Three axes at right angles, of which z is `normal`.
+pub data Frame { origin: Point, across: Point, up: Point, normal: Point }
+
+// If `along` has no length, any axes will do.
+pub fn Frame.new(origin: Point, along: Point) -> Frame {
+  normal = along.normalize() else vec3(0.0, 0.0, 1.0)
+  across = normal.unit_perpendicular() else panic("a unit vector has a perpendicular")
+  Frame { origin, across, up: normal.cross(across), normal }
+}
+
+pub fn Frame.height_of(self, point: Point) -> F64 { (point - @origin).dot(@normal) }
+
+// Where a point is along its axes.
+pub fn Frame.locate(self, point: Point) -> Point {
+  vec3((point - @origin).dot(@across), (point - @origin).dot(@up), @height_of(point))
+}
+
+pub fn Frame.facet(self, corners: [Point; 3]) -> Facet? {
+  Facet.of([@locate(corners[0]), @locate(corners[1]), @locate(corners[2])])
 }
 
 // A triangle, with what's needed to measure from its plane.
@@ -64,6 +92,41 @@ pub fn Facet.cuts(self, other: Facet, tolerance: F64) -> Bool {
   @plane_divides(other, tolerance)
     and other.plane_divides(self, tolerance)
     and @shrunk(tolerance).touches(other)
+}
+
+// Whether two triangles are in one plane, and overlap there by more than the tolerance.
+pub fn Facet.lies_on(self, other: Facet, tolerance: F64) -> Bool {
+  @normal.dot(other.normal).abs() > 0.9
+    and (@is_level_with(other, tolerance) or other.is_level_with(self, tolerance))
+    and not (@has_beyond_a_side(other, tolerance) or other.has_beyond_a_side(self, tolerance))
+}
+
+fn Facet.is_level_with(self, other: Facet, tolerance: F64) -> Bool {
+  other.corners.all(corner => @height_of(corner).abs() <= tolerance)
+}
+
+fn Facet.has_beyond_a_side(self, other: Facet, tolerance: F64) -> Bool {
+  [0, 1, 2].any(side => {
+    from = @corners[side]
+    inward = @normal.cross(@corners[(side + 1) % 3] - from).normalize_or_zero()
+    other.corners.all(corner => (corner - from).dot(inward) <= tolerance)
+  })
+}
+
+// The box round as much of it as has a z between these two.
+pub fn Facet.bounds_between(self, low: F64, high: F64) -> Bounds {
+  var bounds = Bounds.empty()
+  for at, from in @corners {
+    to = @corners[(at + 1) % 3]
+    if low <= from.z <= high { bounds.include(Bounds.of([from])) }
+    for level in [low, high] {
+      if min(from.z, to.z) < level < max(from.z, to.z) {
+        bounds.include(Bounds.of([from.mix(to, (level - from.z) / (to.z - from.z))]))
+      }
+    }
+  }
+
+  bounds
 }
 
 // Moves each corner this far toward the middle, but no more than halfway.
