@@ -39,6 +39,10 @@ pub fn Bounds.overlaps(self, other: Bounds) -> Bool {
     & (other.low.z <= @high.z)
 }
 
+pub fn Bounds.holds(self, other: Bounds) -> Bool {
+  @low.min(other.low) == @low and @high.max(other.high) == @high
+}
+
 pub data Item { bounds: Bounds, id: Int }
 
 // A node's descendants come straight after it, and `after` is the first node past them.
