@@ -4,7 +4,8 @@ import ./budget { Budget }
 import ./bulk
 import ./clearance
 import ./ears
-import ./half_edges { end, face_of, start }
+import ./flats { FlatHole }
+import ./half_edges { end, face_of }
 import ./mesh { Face, Model, Triangle, no_source }
 import ./progress
 import ./report { Hole, HoleReason, ListedRim, PatchedHole, Report }
@@ -25,17 +26,20 @@ pub fn patch_all(
   proved require progress.is_settled(surface.model, report)
   claim progress.is_settled(result.model, report)
 
-  all = surface.shells.flat_map(shell => rims.of(surface, shell))
+  var all = surface.shells.flat_map(shell => rims.of(surface, shell))
   if all.is_empty() { return surface }
 
   report.rims =
     all.map(rim => ListedRim { vertices: rim.vertices(surface.model), closed_by: :nothing })
 
+  flat_holes = flats.plan_all(surface, all, open_places(report), distance, max_steps)
+  surface = close_flat_holes(surface, flat_holes, edit all, edit report)
+
   places = holes_among(all, surface, edit report)
   if places.is_empty() { return surface }
 
   var allowed = Budget(max_steps)
-  var plans = plan_patches(surface, all, places, edit allowed)
+  var plans = plan_patches(surface, all, places, flat_holes, edit allowed)
 
   // The check has a budget of its own, so that it can pass the patches that were found.
   allowed = Budget(max_steps)
@@ -46,15 +50,41 @@ pub fn patch_all(
   Surface(model)
 }
 
-// Reports the open sheets, and returns the places of the other shells' rims.
+fn open_places(report: Report) -> List<Int> {
+  List
+    .filled_by(report.rims.size, place => place)
+    .filter(place => report.rims[place].closed_by is :nothing)
+}
+
+fn close_flat_holes(
+  take surface: Surface,
+  flat_holes: [FlatHole],
+  edit all: [Rim],
+  edit report: Report,
+) -> Surface {
+  proved require progress.is_settled(surface.model, report)
+  claim progress.is_settled(result.model, report)
+
+  if not flat_holes.any(hole => hole.verdict is :patch(_)) { return surface }
+
+  report.warn(flats.warnings(flat_holes, surface, all), surface.model.faces.size)
+  var model = surface.into_model()
+  for hole in flat_holes {
+    :patch(triangles) = hole.verdict else continue
+    lay(triangles, hole.members.map(member => member.place), edit model, edit report)
+  }
+
+  rims.reconnect(model, edit all)
+}
+
+// Reports the open sheets, and returns the places of the other shells' open rims.
 fn holes_among(all: [Rim], surface: Surface, edit report: Report) -> List<Int> {
   proved require progress.is_settled(surface.model, report)
   claim progress.is_settled(surface.model, report)
 
   shell_of = surface.shell_of_each_face()
-  places = List.filled_by(all.size, place => place)
   var found = List<Int>()
-  for number, own in places.group_by(place => shell_of[all[place].first_face()]) {
+  for number, own in open_places(report).group_by(place => shell_of[all[place].first_face()]) {
     shell = surface.shells[number]
     if bulk.of(surface, shell, own.map(place => all[place])).form is :sheet {
       report.problems.push(:open_sheet(shell.faces[0]))
@@ -70,15 +100,24 @@ fn plan_patches(
   surface: Surface,
   all: [Rim],
   take places: List<Int>,
+  flat_holes: [FlatHole],
   edit allowed: Budget,
 ) -> List<Plan> {
   // Small holes go first, so that a huge one can't use up their share of the budget.
   places.sort_by_int(place => all[place].half_edges.size)
 
-  var joined = edges_between_rims(surface.model, all), plans = List<Plan>()
+  // The rims of a flat hole that's still open aren't patched one by one.
+  var verdicts = Map<Int, Verdict>()
+  for hole in flat_holes {
+    :leave(reason) = hole.verdict else continue
+    for member in hole.members { verdicts[member.place] = :leave(reason) }
+  }
+
+  var joined = rims.edges_between(surface.model, all), plans = List<Plan>()
   for place in places {
     rim = all[place]
-    verdict = verdict_on(surface, rim, joined, edit allowed) catch _ { :leave(:too_complex) }
+    verdict = verdicts.get(place)
+      else (verdict_on(surface, rim, joined, edit allowed) catch _ { :leave(:too_complex) })
     if verdict is :patch(triangles) {
       for [a, b, c] in triangles { joined.extend([pair(a, b), pair(b, c), pair(c, a)]) }
     }
@@ -89,24 +128,8 @@ fn plan_patches(
   plans
 }
 
-fn edges_between_rims(model: Model, open_rims: [Rim]) -> Joined {
-  var is_on_rim = List.filled(model.points.size, false), joined = Joined()
-  for rim in open_rims {
-    for half_edge in rim.half_edges { is_on_rim[start(model, half_edge)] = true }
-  }
-
-  for half_edge in 0..3 * model.faces.size {
-    (from, to) = (start(model, half_edge), end(model, half_edge))
-    if is_on_rim[from] and is_on_rim[to] { joined.add(pair(from, to)) }
-  }
-
-  joined
-}
-
 fn verdict_on(surface: Surface, rim: Rim, joined: Joined, edit allowed: Budget) -> Verdict {
-  if rim.half_edges.any(half_edge => surface.links.is_crowded[half_edge]) {
-    return :leave(:tangled)
-  }
+  if rim.is_crowded(surface) { return :leave(:tangled) }
 
   // A patch's faces run against the rim.
   posts = rim.half_edges.reversed().map(half_edge => Post {
@@ -124,21 +147,22 @@ fn carry_out(plan: Plan, edit model: Model, edit report: Report) {
   claim progress.is_settled(model, report)
 
   match plan.verdict {
-    :patch(triangles) => {
-      patch = PatchedHole {
-        first_triangle: u32(model.faces.size),
-        triangle_count: u32(triangles.size),
-      }
-
-      report.changes.push(:patched_hole(patch))
-      report.rims[plan.place].closed_by = :patch(patch)
-
-      for corners in triangles { model.faces.push(Face { corners, source: no_source }) }
-    }
+    :patch(triangles) => lay(triangles, [plan.place], edit model, edit report)
     :leave(reason) => report.problems.push(:hole(Hole {
       triangle: u32(face_of(plan.rim.half_edges[0])),
       edge_count: u32(plan.rim.half_edges.size),
       reason,
     }))
   }
+}
+
+// Adds a patch that closes the rims at these places.
+fn lay(triangles: [Triangle], places: [Int], edit model: Model, edit report: Report) {
+  proved require progress.is_settled(model, report)
+  claim progress.is_settled(model, report)
+
+  patch = PatchedHole { first_triangle: u32(model.faces.size), triangle_count: u32(triangles.size) }
+  report.changes.push(:patched_hole(patch))
+  for place in places { report.rims[place].closed_by = :patch(patch) }
+  for corners in triangles { model.faces.push(Face { corners, source: no_source }) }
 }

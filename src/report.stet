@@ -37,9 +37,11 @@ pub type Change =
   | patched_hole(PatchedHole)
 
 pub type HoleReason =
-  // Its rim is too twisted to span, or a patch would give some edge a third face.
+  // Its rim is too twisted to span, its rims cross, or a patch would give some edge a third face or
+  // make a shell one-sided.
   | tangled
-  // A patch would cut through another surface, such as the other half of a hinge.
+  // A patch would cut through another surface, such as the other half of a hinge. Or the hole has
+  // several rims, and its patch would lie on faces that are there.
   | blocked
   // It's the inner or outer edge of a flat ring, and a patch across it would plug the bore.
   | ring_shaped
@@ -69,7 +71,8 @@ pub type Problem =
   | no_volume(u32)
   // This triangle's shell could be a hollow or a solid, so it was made whichever it seemed to be.
   // It's inside a shell that leaks, it's buried and touches another, it only just pokes out, it was
-  // turned relative to the solid that holds most of it, or there were too many to test.
+  // turned relative to the solid that holds most of it, or there were too many to test. Or it was
+  // turned to join the shell that has the outer rim of a flat patch, and is now part of that.
   | unsure_if_hollow(u32)
   // Looking for the repair's guesses would have taken too long, so some may not be reported.
   | checking_gave_up

@@ -3,6 +3,7 @@
 import ./half_edges { end, face_of, next, no_twin, point_at, start }
 import ./mesh { Model, Point }
 import ./surface { Shell, Surface }
+import ./triangulate { Joined, pair }
 
 // Half-edges without twins, each starting where the last one ended. No vertex is passed twice.
 pub data Rim { half_edges: List<u32> }
@@ -16,6 +17,27 @@ pub fn Rim.vertices(self, model: Model) -> List<u32> {
 }
 
 pub fn Rim.first_face(self) -> Int { face_of(@half_edges[0]) }
+
+pub fn Rim.is_crowded(self, surface: Surface) -> Bool {
+  @half_edges.any(half_edge => surface.links.is_crowded[half_edge])
+}
+
+// Connects a model that has had spans added, which may turn shells over, and has the rims follow.
+pub fn reconnect(take model: Model, edit all: [Rim]) -> Surface {
+  claim result.model.is_turned_from(model)
+
+  were_flipped = all.map(rim => model.faces[rim.first_face()].is_flipped)
+  surface = Surface(model)
+  for at, edit rim in all {
+    if surface.model.faces[rim.first_face()].is_flipped == were_flipped[at] { continue }
+
+    // A face's first and last half-edges have changed places.
+    rim.half_edges.reverse()
+    for edit half_edge in rim.half_edges { half_edge = half_edge / 3 * 3 + (2 - half_edge % 3) }
+  }
+
+  surface
+}
 
 // A one-sided shell has no direction to follow, so it's given no rims.
 pub fn of(surface: Surface, shell: Shell) -> List<Rim> {
@@ -63,4 +85,19 @@ fn cut_into_loops(model: Model, border: [u32], edit rims: List<Rim>) {
     for passed in rim.half_edges { _ = positions.swap_remove(start(model, passed)) }
     rims.push(rim)
   }
+}
+
+// The model's edges that join two of the rims' vertices.
+pub fn edges_between(model: Model, open_rims: [Rim]) -> Joined {
+  var is_on_rim = List.filled(model.points.size, false), joined = Joined()
+  for rim in open_rims {
+    for half_edge in rim.half_edges { is_on_rim[start(model, half_edge)] = true }
+  }
+
+  for half_edge in 0..3 * model.faces.size {
+    (from, to) = (start(model, half_edge), end(model, half_edge))
+    if is_on_rim[from] and is_on_rim[to] { joined.add(pair(from, to)) }
+  }
+
+  joined
 }

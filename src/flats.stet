@@ -1,0 +1,212 @@
+// Plans the patches of flat holes that have several rims, such as the end of a pipe.
+
+import ./budget { Budget }
+import ./delaunay
+import ./half_edges { next, point_at, rise }
+import ./holes { Verdict }
+import ./joins { Joins, Member }
+import ./mesh { Model }
+import ./obstacles { Span }
+import ./outlines { Nest, Outline }
+import ./report { Problem }
+import ./rims { Rim }
+import ./surface { Surface }
+import ./geometry
+
+// The first member is the outer rim.
+pub data FlatHole { members: List<Member>, verdict: Verdict }
+
+// `places` is the rims that are still open. If it takes too long to find which are inside which,
+// they're all left to be patched one by one, which refuses any that would plug a bore.
+pub fn plan_all(
+  surface: Surface,
+  all: [Rim],
+  places: [Int],
+  distance: F64,
+  max_steps: Int,
+) -> List<FlatHole> {
+  var measured = places.map(place => Outline(surface.model, all[place], place, distance))
+  measured.sort_by(outline => outline.area)
+
+  var allowed = Budget(max_steps)
+  var groups = groups_of(surface, all, measured, edit allowed) catch _ { return [] }
+  if groups.is_empty() { return [] }
+
+  // Small holes go first, so that a huge one can't use up their share of the budget.
+  groups.sort_by_int(group => group.sum(number => measured[number].points.size))
+
+  allowed = Budget(max_steps)
+  var made = Joins(surface, all), found = List<FlatHole>()
+  for group in groups {
+    outer = measured[group[0]]
+    members = group.map(number => Member {
+      place: measured[number].place,
+      is_turned: number != group[0] and must_turn(measured[number], outer),
+    })
+
+    verdict = verdict_on(outer, members, edit made, edit allowed) catch _ { :leave(:too_complex) }
+    if verdict is :patch(triangles) { made.add(members, triangles) }
+    found.push(FlatHole { members, verdict })
+  }
+
+  found
+}
+
+// A shell that a patch turns relative to its outer rim's may have been a part. Each is named once.
+pub fn warnings(found: [FlatHole], surface: Surface, all: [Rim]) -> List<Problem> {
+  shell_of = surface.shell_of_each_face()
+  var turned = Set<u32>()
+  for hole in found {
+    for member in hole.members {
+      if member.is_turned and hole.verdict is :patch(_) {
+        turned.add(shell_of[all[member.place].first_face()])
+      }
+    }
+  }
+
+  turned.map(shell => Problem.unsure_if_hollow(surface.shells[shell].faces[0]))
+}
+
+// The two edges of a ring run opposite ways round it, if their shells agree.
+fn must_turn(inner: Outline, outer: Outline) -> Bool {
+  inner.frame.normal.dot(outer.frame.normal) > 0.0
+}
+
+// Returns the numbers of each hole's outlines, with the outer one first.
+fn groups_of(
+  surface: Surface,
+  all: [Rim],
+  measured: [Outline],
+  edit allowed: Budget,
+) -> List<List<Int>> {
+  tree = outlines.tree_of(measured)
+  nests = outlines.nests_of(measured, tree, edit allowed)
+  if nests.is_empty() { return [] }
+
+  var survey = Survey {
+    model: surface.model,
+    all,
+    measured,
+    shell_of_face: surface.shell_of_each_face(),
+    is_taken: measured.map(_ => false),
+  }
+
+  // A rim that's taken as an inner one can't be an outer one, so those inside it start afresh.
+  var groups = List<List<Int>>()
+  for number in reverse 0..measured.size {
+    for outer, inner in survey.share_out(nests.get(number) else continue, nests, edit allowed) {
+      if not inner.any(((_, is_clear)) => is_clear) { continue }
+
+      group = [outer] + inner.map(((other, _)) => other)
+      for member in group { survey.is_taken[member] = true }
+      groups.push(group)
+    }
+  }
+
+  groups
+}
+
+type Survey {
+  model: read Model,
+  all: [Rim],
+  measured: [Outline],
+  shell_of_face: List<u32>,
+  // Whether each outline is in a group.
+  is_taken: List<Bool>,
+}
+
+fn Survey.shell_of(self, outline: Outline) -> u32 {
+  @shell_of_face[@all[outline.place].first_face()]
+}
+
+// What it costs to weigh up an outer rim and an inner one, for each edge of the inner.
+const steps_per_edge = 16
+
+// Gives each free outline of a nest at most one from each nest inside it, and says whether that one
+// is clear of it.
+fn Survey.share_out(
+  self,
+  nest: Nest,
+  nests: Map<Int, Nest>,
+  edit allowed: Budget,
+) -> Map<Int, List<(Int, Bool)>> {
+  free = nest.own.filter(outer => not @is_taken[outer]).map(outer => {
+    (outer, has_a_face(@model, @all[@measured[outer].place], @measured[outer], :within))
+  })
+
+  var shares = Map<Int, List<(Int, Bool)>>()
+  for (largest, is_clear) in nest.inner {
+    var choices = List<((Bool, Bool, F64), Int, Int)>()
+    for inner in nests.get(largest)?.own else [largest] {
+      own = @measured[inner]
+      allowed.spend(steps_per_edge * own.points.size * free.size)
+
+      // A hole in a face that's there is that face's own, and not an edge of the hole around it.
+      is_in_a_face = has_a_face(@model, @all[own.place], own, :around)
+      for (outer, is_round_a_face) in free {
+        around = @measured[outer]
+        offset = around.offset_of(own) else continue
+        if is_in_a_face and not is_round_a_face { continue }
+
+        doubts = (@shell_of(own) != @shell_of(around), must_turn(own, around), offset)
+        choices.push((doubts, outer, inner))
+      }
+    }
+
+    choices.sort_by(choice => choice.0)
+    var chosen = Set<Int>()
+    for (_, outer, inner) in choices {
+      if chosen.has(outer) or chosen.has(inner) { continue }
+
+      chosen.extend([outer, inner])
+      shares.get_or_insert(outer, []).push((inner, is_clear))
+    }
+  }
+
+  shares
+}
+
+type Hand = within | around
+
+// A face counts as level unless it slopes by more than this.
+const least_slope = 0.05
+
+// Whether a face along a rim lies in its plane, on one hand of it.
+fn has_a_face(model: Model, rim: Rim, outline: Outline, hand: Hand) -> Bool {
+  rim.half_edges.any(edge => {
+    along = point_at(model, next(edge)) - point_at(model, edge)
+    inward = outline.frame.normal.cross(along).normalize_or_zero()
+    width = rise(model, edge).dot(if hand is :within { inward } else { -inward })
+    height = rise(model, edge).dot(outline.frame.normal).abs()
+    width > outline.tolerance and height <= min(least_slope * width, outline.slack)
+  })
+}
+
+fn verdict_on(
+  outer: Outline,
+  members: [Member],
+  edit made: Joins,
+  edit allowed: Budget,
+) -> Verdict {
+  model = made.surface.model
+  if has_a_face(model, made.all[outer.place], outer, :within) { return :leave(:blocked) }
+  if made.would_be_one_sided(members) { return :leave(:tangled) }
+
+  // The patch's faces run against the outer rim, so they face the other way from it.
+  frame = geometry.Frame(outer.frame.origin, -outer.frame.normal)
+  var loops = made.vertices_of(members)
+  for at, member in members {
+    if not member.is_turned { loops[at].reverse() }
+  }
+
+  triangles = delaunay.fill(loops, vertex => frame.locate(model.points[vertex]), edit allowed)
+    else return :leave(:tangled)
+  if made.would_crowd(members, triangles) { return :leave(:tangled) }
+
+  span = Span(model, triangles, frame, outer.tolerance)
+  if made.obstacles.lie_on(span, edit allowed) or made.obstacles.block(span, loops, edit allowed) {
+    return :leave(:blocked)
+  }
+
+  :patch(triangles)
+}

@@ -1,0 +1,78 @@
+// Keeps track of the spans that join several rims, so that each new one can be tested against the
+// model and those before it.
+
+import graph { UnionFind }
+import ./mesh { Triangle }
+import ./obstacles { Obstacles }
+import ./rims { Rim }
+import ./surface { Surface }
+import ./triangulate { Joined, pair }
+
+// One of a span's rims, by its place in the report. A span's faces run against a rim, unless the
+// rim's shell has to be turned over to agree with them.
+pub data Member { place: Int, is_turned: Bool }
+
+pub type Joins {
+  pub readonly surface: read Surface,
+  pub readonly all: [Rim],
+  pub readonly obstacles: Obstacles,
+  shell_of_face: List<u32>,
+  joined: Joined,
+  // The sets of shells' sides that spans hold together. Shell s has a front, 2s, and a back,
+  // 2s + 1.
+  sides: UnionFind = UnionFind(),
+}
+
+pub fn Joins.new(surface: Surface, all: [Rim]) -> Joins {
+  from surface, all
+
+  Joins {
+    surface,
+    all,
+    obstacles: Obstacles(surface),
+    shell_of_face: surface.shell_of_each_face(),
+    joined: rims.edges_between(surface.model, all),
+  }
+}
+
+pub fn Joins.shell_of(self, place: Int) -> Int { @shell_of_face[@all[place].first_face()] }
+
+pub fn Joins.vertices_of(self, members: [Member]) -> List<List<u32>> {
+  members.map(member => @all[member.place].vertices(@surface.model))
+}
+
+// The side of its shell that a span's front leads to.
+fn Joins.side_of(self, member: Member) -> Int {
+  2 * @shell_of(member.place) + Int(member.is_turned)
+}
+
+// Whether a span would join some shell's front to its own back.
+pub fn Joins.would_be_one_sided(edit self, members: [Member]) -> Bool {
+  var fronts = Set<Int>()
+  for member in members { fronts.add(@sides.find(@side_of(member))) }
+  members.any(member => fronts.has(@sides.find(@side_of(member) ^ 1)))
+}
+
+// Whether a span would leave an edge with more than two faces.
+pub fn Joins.would_crowd(self, members: [Member], triangles: [Triangle]) -> Bool {
+  if members.any(member => @all[member.place].is_crowded(@surface)) { return true }
+
+  var uses = Map<(u32, u32), Int>()
+  for [a, b, c] in triangles {
+    for edge in [pair(a, b), pair(b, c), pair(c, a)] { uses.increment(edge) }
+  }
+
+  // The rims' edges are those that it has once.
+  uses.any((edge, count) => count > 2 or (count == 2 and @joined.has(edge)))
+}
+
+pub fn Joins.add(edit self, members: [Member], triangles: [Triangle]) {
+  for member in members {
+    (first, side) = (@side_of(members[0]), @side_of(member))
+    _ = @sides.union(first, side)
+    _ = @sides.union(first ^ 1, side ^ 1)
+  }
+
+  for [a, b, c] in triangles { @joined.extend([pair(a, b), pair(b, c), pair(c, a)]) }
+  @obstacles.add(triangles)
+}
