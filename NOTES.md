@@ -4,9 +4,9 @@
 - **Is a hole in a part's flat face an inner rim of the larger hole that it lies in?** It's taken not
   to be. The ticket would leave both open, since their patch would lie on that face, but rule 9 has
   each part get its own patch, as before.
-- **Is a bore's rim an outer rim, if the face that was lost around it isn't quite flat?** It's taken
-  not to be, since a patch from there to a flush pin would join a hinge, against rule 3. They stay
-  open as before. So does a shallow pocket that has lost its floor and the wall behind that.
+- **Is a bore's rim an outer rim, if the face that was lost around it isn't flat?** It's taken not to
+  be, since a patch from there to a flush pin would join a hinge, against rule 3. They stay open as
+  before. But a countersunk bore looks just like a pocket that has lost its floor, and gets the patch.
 - **What if a bridge would give an edge a third face?** The ticket gives no reason for that, as when
   the two ends of a plain tube are bridged. It's refused as `tangled`.
 

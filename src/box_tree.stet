@@ -66,6 +66,8 @@ pub fn BoxTree.new(take items: List<Item>) -> BoxTree {
   tree
 }
 
+pub fn BoxTree.bounds(self) -> Bounds { @nodes[0].bounds }
+
 fn BoxTree.add_node(edit self, from: Size, to: Size, depth: Int) {
   decreases to - from
 

@@ -5,7 +5,7 @@ import ./box_tree { Bounds, BoxTree, Item }
 import ./budget { Budget, Exhausted }
 import ./bulk
 import ./geometry { Facet, Rod }
-import ./half_edges { end, face_of, next, point_at, rise, start }
+import ./half_edges { end, face_of, next, point_at, start }
 import ./holes { Plan }
 import ./mesh { Model, Point, Triangle, area_vector_of, area_vector_of_loop }
 import ./rims { Rim }
@@ -32,9 +32,9 @@ data Outline {
 fn Outline.new(model: Model, rim: Rim, shell: u32, volume: F64, distance: F64) -> Outline {
   points = rim.points(model)
   size = Bounds.of(points).diagonal()
-  var lean = Point.zero(), facing = Point.zero()
+  lean = rim.lean(model)
+  var facing = Point.zero()
   for half_edge in rim.half_edges {
-    lean += rise(model, half_edge).normalize_or_zero() / F64(points.size)
     facing += model.area_vector(face_of(half_edge)).normalize_or_zero() / F64(points.size)
   }
 

@@ -1,17 +1,20 @@
 // Plans the patches of flat holes that have several rims, such as the end of a pipe.
 
+import ./box_tree { BoxTree }
 import ./budget { Budget }
 import ./delaunay
 import ./half_edges { next, point_at, rise }
 import ./holes { Verdict }
 import ./joins { Joins, Member }
 import ./mesh { Model }
+import ./mouths { Mouths }
 import ./obstacles { Span }
 import ./outlines { Nest, Outline }
 import ./report { Problem }
 import ./rims { Rim }
+import ./shadows { Shadow }
 import ./surface { Surface }
-import ./geometry
+import ./geometry { Frame, Rod }
 
 // The first member is the outer rim.
 pub data FlatHole { members: List<Member>, verdict: Verdict }
@@ -36,6 +39,7 @@ pub fn plan_all(
   groups.sort_by_int(group => group.sum(number => measured[number].points.size))
 
   allowed = Budget(max_steps)
+  others = Mouths(surface.model, all, List.filled_by(all.size, place => place))
   var made = Joins(surface, all), found = List<FlatHole>()
   for group in groups {
     outer = measured[group[0]]
@@ -44,7 +48,10 @@ pub fn plan_all(
       is_turned: number != group[0] and must_turn(measured[number], outer),
     })
 
-    verdict = verdict_on(outer, members, edit made, edit allowed) catch _ { :leave(:too_complex) }
+    verdict = verdict_on(outer, members, others, edit made, edit allowed) catch _ {
+      :leave(:too_complex)
+    }
+
     if verdict is :patch(triangles) { made.add(members, triangles) }
     found.push(FlatHole { members, verdict })
   }
@@ -98,6 +105,8 @@ fn groups_of(
       if not inner.any(((_, is_clear)) => is_clear) { continue }
 
       group = [outer] + inner.map(((other, _)) => other)
+      if survey.is_round_a_gap(group, tree, edit allowed) { continue }
+
       for member in group { survey.is_taken[member] = true }
       groups.push(group)
     }
@@ -166,6 +175,43 @@ fn Survey.share_out(
   shares
 }
 
+// Whether a group's outer rim may be the inner edge of a lost face that wasn't flat, or lost more
+// than that face. Then the space inside it is a bore, and another shell there is a pin.
+fn Survey.is_round_a_gap(self, group: [Int], tree: BoxTree, edit allowed: Budget) -> Bool {
+  own = @measured[group[0]]
+  if group.all(member => @shell_of(@measured[member]) == @shell_of(own)) { return false }
+
+  // Its walls lead along this frame's z.
+  slope = @all[own.place].lean(@model).dot(own.frame.normal)
+  if slope.abs() <= least_slope { return false }
+  frame = Frame(own.frame.origin, own.frame.normal * slope)
+
+  far = own.points[0] + frame.normal * tree.bounds().diagonal()
+  along_walls = Rod(own.points[0], far, own.slack)
+  var near = List<Int>()
+  tree.search(
+    edit allowed,
+    bounds => along_walls.may_hit(bounds),
+    other => {
+      if @measured[other].area > own.area and not @is_taken[other] { near.push(other) }
+      true
+    },
+  )
+
+  // That face's outer edge is round it, and has walls that lead the same way. One that's wholly
+  // short of the plane leaves room for a floor, so it doesn't count.
+  near.any(other => {
+    around = @measured[other]
+    allowed.spend(steps_per_edge * around.points.size)
+    (first, last) = outlines.heights_of(around.points, frame)
+    last >= -own.slack
+      and (first <= own.slack or @shell_of(around) == @shell_of(own))
+      and @all[around.place].lean(@model).dot(frame.normal) > least_slope
+      and own.fit_in(Shadow(frame, [copy around.points], edit allowed), own.tolerance, edit allowed)
+        is :clear
+  })
+}
+
 type Hand = within | around
 
 // A face counts as level unless it slopes by more than this.
@@ -185,6 +231,7 @@ fn has_a_face(model: Model, rim: Rim, outline: Outline, hand: Hand) -> Bool {
 fn verdict_on(
   outer: Outline,
   members: [Member],
+  others: Mouths,
   edit made: Joins,
   edit allowed: Budget,
 ) -> Verdict {
@@ -193,7 +240,7 @@ fn verdict_on(
   if made.would_be_one_sided(members) { return :leave(:tangled) }
 
   // The patch's faces run against the outer rim, so they face the other way from it.
-  frame = geometry.Frame(outer.frame.origin, -outer.frame.normal)
+  frame = Frame(outer.frame.origin, -outer.frame.normal)
   var loops = made.vertices_of(members)
   for at, member in members {
     if not member.is_turned { loops[at].reverse() }
@@ -202,6 +249,10 @@ fn verdict_on(
   triangles = delaunay.fill(loops, vertex => frame.locate(model.points[vertex]), edit allowed)
     else return :leave(:tangled)
   if made.would_crowd(members, triangles) { return :leave(:tangled) }
+
+  if others.are_under(triangles, outer, members.map(member => member.place), edit allowed) {
+    return :leave(:ring_shaped)
+  }
 
   span = Span(model, triangles, frame, outer.tolerance)
   if made.obstacles.lie_on(span, edit allowed) or made.obstacles.block(span, loops, edit allowed) {

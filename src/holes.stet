@@ -7,8 +7,9 @@ import ./ears
 import ./flats { FlatHole }
 import ./half_edges { end, face_of }
 import ./mesh { Face, Model, Triangle, no_source }
+import ./mouths { Mouths }
 import ./progress
-import ./report { Hole, HoleReason, ListedRim, PatchedHole, Report }
+import ./report { Closure, Hole, HoleReason, ListedRim, PatchedHole, Report }
 import ./rims { Rim }
 import ./surface { Surface }
 import ./triangulate { Joined, Post, pair }
@@ -44,17 +45,21 @@ pub fn patch_all(
   // The check has a budget of its own, so that it can pass the patches that were found.
   allowed = Budget(max_steps)
   clearance.veto(edit plans, surface, distance, edit allowed)
+  closed = places_where(report, closure => closure is not :nothing)
+  mouths.veto(edit plans, Mouths(surface.model, all, closed), distance, edit allowed)
 
   var model = surface.into_model()
   for plan in plans { carry_out(plan, edit model, edit report) }
   Surface(model)
 }
 
-fn open_places(report: Report) -> List<Int> {
+fn places_where(report: Report, is_wanted: fn(Closure) -> Bool) -> List<Int> {
   List
     .filled_by(report.rims.size, place => place)
-    .filter(place => report.rims[place].closed_by is :nothing)
+    .filter(place => is_wanted(report.rims[place].closed_by))
 }
+
+fn open_places(report: Report) -> List<Int> { places_where(report, closure => closure is :nothing) }
 
 fn close_flat_holes(
   take surface: Surface,

@@ -72,7 +72,7 @@ pub fn Outline.offset_of(self, inner: Outline) -> F64? {
 
 // Rims that are farther out of one plane than they're apart in it are more likely the two sides of
 // a gap than the two edges of a face, so they count as touching.
-fn Outline.clearance(self, offset: F64) -> F64 { max(@tolerance, offset) }
+pub fn Outline.clearance(self, offset: F64) -> F64 { max(@tolerance, offset) }
 
 // Whether the two are the same but for the clearance, given that the other is inside it.
 fn Outline.is_filled_by(self, inner: Outline, clearance: F64) -> Bool {

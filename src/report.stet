@@ -43,7 +43,7 @@ pub type HoleReason =
   // A patch would cut through another surface, such as the other half of a hinge. Or the hole has
   // several rims, and its patch would lie on faces that are there.
   | blocked
-  // It's the inner or outer edge of a flat ring, and a patch across it would plug the bore.
+  // A patch would cover another rim, or plug the bore of a ring that couldn't be laid between them.
   | ring_shaped
   // Patching it would have taken too long.
   | too_complex

@@ -1,6 +1,6 @@
 // Finds the loops of open edges round a shell's holes.
 
-import ./half_edges { end, face_of, next, no_twin, point_at, start }
+import ./half_edges { end, face_of, next, no_twin, point_at, rise, start }
 import ./mesh { Model, Point }
 import ./surface { Shell, Surface }
 import ./triangulate { Joined, pair }
@@ -17,6 +17,16 @@ pub fn Rim.vertices(self, model: Model) -> List<u32> {
 }
 
 pub fn Rim.first_face(self) -> Int { face_of(@half_edges[0]) }
+
+// The mean direction in which the faces along it lead away.
+pub fn Rim.lean(self, model: Model) -> Point {
+  var lean = Point.zero()
+  for half_edge in @half_edges {
+    lean += rise(model, half_edge).normalize_or_zero() / F64(@half_edges.size)
+  }
+
+  lean
+}
 
 pub fn Rim.is_crowded(self, surface: Surface) -> Bool {
   @half_edges.any(half_edge => surface.links.is_crowded[half_edge])

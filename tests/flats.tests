@@ -4,8 +4,9 @@ import math
 import random
 import /src/mesh { Point, no_source }
 import /src/outcome { Repaired }
+import /src/report { HoleReason }
 import ./shapes { Shape, at, block, cube, is_solid, shape_of, spun }
-import ./warnings { patches_of }
+import ./warnings { but_for_pairs, but_for_the_pair, patches_of }
 
 fn patch_sizes(repaired: Repaired) -> List<Int> {
   patches_of(repaired).map(patch => Int(patch.triangle_count))
@@ -71,8 +72,8 @@ test "a plate with four bores gets one patch" {
   expect is_one_solid(repaired, 1008) and patches_of(repaired).size == 1
 }
 
-fn knuckle_and_pin(pin: F64 = 2.0) -> Shape {
-  spun([(2.3, 10), (2.3, 0), (5, 0), (5, 10)]).plus(spun([(0, 0), (pin, 0), (pin, 10)]))
+fn knuckle_and_pin() -> Shape {
+  spun([(2.3, 10), (2.3, 0), (5, 0), (5, 10)]).plus(spun([(0, 0), (2, 0), (2, 10)]))
 }
 
 // How many of the patches' triangles hold a point.
@@ -96,4 +97,84 @@ test "a flat island is joined to the face that it was part of" {
   island = cube(4, 6).moved(point => point + at(0, 0, 4)).without(number => number < 10)
   repaired = cube(0, 10).topless().plus(island).repaired()
   expect is_one_solid(repaired, 1000) and patch_sizes(repaired) == [8]
+}
+
+fn reasons(repaired: Repaired) -> List<HoleReason> {
+  repaired.problems.filter_map(problem => if problem is :hole(hole) { hole.reason } else { none })
+}
+
+test "a knuckle keeps its own bore round a pin that all but fills it" {
+  (knuckle, pin) = (topless_pipe(), spun([(0, -2), (2.995, -2), (2.995, 10)]))
+  repaired = each(knuckle.plus(pin), pin.plus(knuckle)).repaired(weld_distance: 0.01)
+  expect is_solid(repaired, 496.93 + 334.31, tolerance: 0.01) and patch_sizes(repaired) == [48, 22]
+}
+
+test "a pipe that has snapped in two gets both ends, though the weld is wider than the crack" {
+  upper = spun([(5, 10.05), (5, 20), (3, 20), (3, 10.05)])
+  repaired = but_for_the_pair(topless_pipe().plus(upper).repaired(weld_distance: 0.2))
+  expect is_solid(repaired, 991.38, tolerance: 0.01) and shape_of(repaired).solid_parts() == 2
+}
+
+test "no patch joins a knuckle to its pin, whichever other triangle is missing" {
+  lost = each(0..216)
+  repaired = knuckle_and_pin().without(number => number == lost).repaired()
+  expect shape_of(repaired).solid_parts() == 2
+}
+
+test "no patch joins a pin to a knuckle that has lost a chamfered top" {
+  knuckle = spun([(2.3, 10), (2.3, 0), (5, 0), (5, 9.5)])
+  repaired = knuckle.plus(spun([(0, 0), (2, 0), (2, 10)])).repaired()
+  expect shape_of(repaired).solid_parts() == 2 and patches_over(repaired, at(2.15, 0, 10)) == 0
+}
+
+test "a pocket with a post in it gets its floor, even if the wall behind that is lost too" {
+  cup = spun([(8, 0), (8, 9), (6, 9), (6, 3)]).plus(spun([(2, 3), (2, 7), (0, 7)]))
+  whole = spun([(0, 0), (8, 0), (8, 9), (6, 9), (6, 3), (2, 3), (2, 7), (0, 7)])
+  expect is_solid(but_for_the_pair(cup.repaired()), whole.volume())
+}
+
+test "a flat patch doesn't cover a rim that's only partly in its plane" {
+  // The second post has also lost a triangle of its side.
+  repaired = plate_with_posts().without(number => number == 21).repaired()
+  expect reasons(repaired) == [:ring_shaped, :ring_shaped] and patch_sizes(repaired) == [3]
+}
+
+test "a patch of one rim doesn't cover a bore that has been given its ring" {
+  pipe = spun([(5, 3), (5, 9), (3, 9), (3, 3)]).moved(point => point + at(5, 5, 0))
+  repaired = block(at(0, 0, 0), at(20, 10, 3)).topless().plus(pipe).repaired()
+  expect reasons(repaired) == [:ring_shaped] and patch_sizes(repaired) == [48]
+}
+
+test "a flat hole stays open if its patch would cut a part or lie on one" {
+  repaired = plate_with_posts().plus(block(at(9, 4, each(2.0, 3.0)), at(11, 6, 5))).repaired()
+  expect repaired.changes.is_empty() and reasons(repaired) == [:blocked; 3]
+}
+
+test "it's closed if its rim already cuts that part" {
+  repaired = plate_with_posts().plus(block(at(9, -1, 2), at(11, 6, 5))).repaired()
+  expect is_solid(repaired, 760 + 42)
+}
+
+test "it stays open if its inner rims cross" {
+  repaired = plate_with_posts().plus(block(at(6, 6, 3), at(8, 8, 5)).bottomless()).repaired()
+  expect repaired.changes.is_empty() and reasons(repaired) == [:tangled; 4]
+}
+
+test "it stays open if its patch would make a shell one-sided" {
+  // The top of the bore is mirrored, so that it runs the same way round as the outside.
+  twisted = topless_pipe()
+    .moved(p => if p.z == 10.0 and p.xy().length() < 4.0 { at(-p.x, p.y, p.z) } else { p })
+  expect reasons(twisted.repaired()) == [:tangled; 2]
+}
+
+test "a hole in the bottom of a part is its own, though it lies in another part's larger one" {
+  post = block(at(6, 1, 10), at(9, 3, 15)).without(number => number == 8)
+  repaired = cube(0, 10).without(number => number == 10).plus(post).repaired()
+  expect is_solid(but_for_pairs(repaired), 1030) and shape_of(repaired).solid_parts() == 2
+}
+
+test "a cup's rims are in one plane only within the welding distance" {
+  cup = spun([(0, 0), (20, 0), (20, 40)]).plus(spun([(18, 39.5), (18, 2), (0, 2)]))
+  expect is_one_solid(cup.repaired(weld_distance: 0.6), 11396.32)
+  expect patch_sizes(cup.repaired(weld_distance: 0.4)) == [22, 22]
 }
