@@ -110,6 +110,14 @@ pub fn circle(radius: F64, steps: Size) -> List<(F64, F64)> {
   })
 }
 
+// An outline whose corners are between 3 and 10 from the origin.
+pub fn jagged(steps: Size, edit rng: Rng) -> List<(F64, F64)> {
+  circle(1, steps).map(((x, y)) => {
+    radius = 3.0 + 7.0 * rng.float()
+    (x * radius, y * radius)
+  })
+}
+
 // A pipe about the z axis. The ring at its top is its last 2 * steps triangles.
 pub fn pipe(inner: F64, outer: F64, height: F64, steps: Size) -> Shape {
   var shape =
