@@ -5,7 +5,7 @@ import ./src/half_edges { no_twin }
 import ./src/mesh { Point, Triangle }
 import ./src/outcome { Repaired }
 import ./src/pairing { are_twins, edges_of }
-import ./src/report { Input }
+import ./src/report { Bridge, Input }
 import ./src/stages
 import ./src/watertight
 
@@ -24,6 +24,8 @@ pub data Options {
   // The widest crack to weld, in the model's units. Keep it below the narrowest gap in the design.
   // If it's none, it's chosen from the model's size.
   weld_distance: F64? = none,
+  // The bands to build between rims, in order. Any that can't be built is reported.
+  bridges: List<Bridge> = [],
 }
 
 fn Options.are_valid(self) -> Bool {
@@ -35,6 +37,8 @@ fn Options.are_valid(self) -> Bool {
 // allowed in the two lists.
 export fn repair(vertices: [Point], triangles: [Triangle], options: Options) -> Repaired
     fails Refusal {
+  spec input = Input { vertices, triangles, bridges: options.bridges }
+
   claim terminates
   claim fails
     == (max(vertices.size, triangles.size) > 50_000_000
@@ -47,7 +51,7 @@ export fn repair(vertices: [Point], triangles: [Triangle], options: Options) -> 
   // The caller can follow the twins, and index by any other number.
   claim if succeeds { are_twins(edges_of(result.triangles), result.twins) }
   claim if succeeds { not (result.is_watertight and result.twins.has(no_twin)) }
-  claim if succeeds { result.is_in_range(Input { vertices, triangles }) }
+  claim if succeeds { result.is_in_range(input) }
 
   // No leak and no lost triangle goes unreported.
   claim if succeeds {
@@ -57,7 +61,7 @@ export fn repair(vertices: [Point], triangles: [Triangle], options: Options) -> 
   claim if succeeds { result.accounts_for(triangles.size) }
 
   // The corners of an uncut triangle move no farther than the caller allows.
-  claim if succeeds { result.stays_near(Input { vertices, triangles }) }
+  claim if succeeds { result.stays_near(input) }
   claim if succeeds {
     options.weld_distance is none or options.weld_distance == result.weld_distance
   }
@@ -65,5 +69,11 @@ export fn repair(vertices: [Point], triangles: [Triangle], options: Options) -> 
   if vertices.size > max_count or triangles.size > max_count { fail :too_large }
   if not options.are_valid() { fail :bad_weld_distance }
 
-  stages.run(vertices, triangles, options.weld_distance, budget.steps_for(u32(triangles.size)))
+  stages.run(
+    vertices,
+    triangles,
+    options.weld_distance,
+    budget.steps_for(u32(triangles.size)),
+    options.bridges,
+  )
 }

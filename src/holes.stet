@@ -1,5 +1,6 @@
-// Patches holes, and says why it leaves any open.
+// Bridges and patches holes, and says why it leaves any open.
 
+import ./bridges { Answer }
 import ./budget { Budget }
 import ./bulk
 import ./clearance
@@ -9,7 +10,9 @@ import ./half_edges { end, face_of }
 import ./mesh { Face, Model, Triangle, no_source }
 import ./mouths { Mouths }
 import ./progress
-import ./report { Closure, Hole, HoleReason, ListedRim, PatchedHole, Report }
+import ./report {
+  Bridge, BuiltBridge, Closure, Hole, HoleReason, ListedRim, PatchedHole, RefusedBridge, Report,
+}
 import ./rims { Rim }
 import ./surface { Surface }
 import ./triangulate { Joined, Post, pair }
@@ -23,15 +26,19 @@ pub fn patch_all(
   distance: F64,
   max_steps: Int,
   edit report: Report,
+  asked: [Bridge] = [],
 ) -> Surface {
+  proved require asked.size == report.input.bridges.size
   proved require progress.is_settled(surface.model, report)
   claim progress.is_settled(result.model, report)
 
   var all = surface.shells.flat_map(shell => rims.of(surface, shell))
-  if all.is_empty() { return surface }
-
   report.rims =
     all.map(rim => ListedRim { vertices: rim.vertices(surface.model), closed_by: :nothing })
+
+  answers = bridges.plan_all(surface, all, asked, distance, max_steps)
+  surface = build_bridges(surface, asked, answers, edit all, edit report)
+  if all.is_empty() { return surface }
 
   flat_holes = flats.plan_all(surface, all, open_places(report), distance, max_steps)
   surface = close_flat_holes(surface, flat_holes, edit all, edit report)
@@ -60,6 +67,44 @@ fn places_where(report: Report, is_wanted: fn(Closure) -> Bool) -> List<Int> {
 }
 
 fn open_places(report: Report) -> List<Int> { places_where(report, closure => closure is :nothing) }
+
+fn build_bridges(
+  take surface: Surface,
+  asked: [Bridge],
+  answers: [Answer],
+  edit all: [Rim],
+  edit report: Report,
+) -> Surface {
+  proved require progress.is_settled(surface.model, report)
+  proved require answers.size == report.input.bridges.size
+  claim progress.is_settled(result.model, report)
+
+  for place, answer in answers {
+    :refuse(reason) = answer else continue
+    report.problems.push(:refused_bridge(RefusedBridge { place: u32(place), reason }))
+  }
+
+  if not answers.any(answer => answer is :build(_)) { return surface }
+
+  var model = surface.into_model()
+  for place, answer in answers {
+    :build(triangles) = answer else continue
+    bridge = BuiltBridge {
+      place: u32(place),
+      first_triangle: u32(model.faces.size),
+      triangle_count: u32(triangles.size),
+    }
+
+    report.changes.push(:built_bridge(bridge))
+    for rim in [asked[place].one, asked[place].other] {
+      report.rims[rim].closed_by = :bridge(bridge)
+    }
+
+    for corners in triangles { model.faces.push(Face { corners, source: no_source }) }
+  }
+
+  rims.reconnect(model, edit all)
+}
 
 fn close_flat_holes(
   take surface: Surface,

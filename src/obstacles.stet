@@ -52,6 +52,21 @@ fn Span.each_near(self, other: Facet, edit budget: Budget, visit: fn(Int, Facet)
   )
 }
 
+// Whether two of its triangles pass through each other, or lie on each other.
+pub fn Span.cuts_itself(self, edit budget: Budget) -> Bool fails Exhausted {
+  var is_found = false
+  for later, other in @facets {
+    @each_near(other, edit budget, (number, own) => {
+      is_found = number < later and (own.cuts(other, @tolerance) or own.lies_on(other, @tolerance))
+      not is_found
+    })
+
+    if is_found { break }
+  }
+
+  is_found
+}
+
 data Obstacle { corners: Triangle, shell: u32 }
 
 pub type Obstacles {

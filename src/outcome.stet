@@ -44,7 +44,9 @@ pub spec fn Repaired.is_in_range(self, input: Input) -> Bool {
     and @triangle_sources.size == @triangles.size
     and every source in @triangle_sources { ranges.source_fits(source, input.triangles.size) }
     and every change in @changes { ranges.change_fits(change, input, @triangles.size) }
-    and every problem in @problems { ranges.problem_fits(problem, @triangles.size) }
+    and every problem in @problems {
+      ranges.problem_fits(problem, @triangles.size, input.bridges.size)
+    }
     and every rim in @rims { ranges.rim_fits(rim, @vertices.size, @triangles.size) }
 }
 

@@ -11,29 +11,33 @@ pub spec fn change_fits(change: Change, input: Input, count: Int) -> Bool {
     :dropped_vertex(vertex) | :split_vertex(vertex) => vertex < input.vertices.size
     :welded_vertex(weld) => max(weld.vertex, weld.into) < input.vertices.size
     :patched_hole(patch) => Int(patch.first_triangle) + Int(patch.triangle_count) <= count
+    :built_bridge(bridge) => bridge.place < input.bridges.size
+      and Int(bridge.first_triangle) + Int(bridge.triangle_count) <= count
   }
 }
 
-pub fn problem_fits(problem: Problem, count: Int) -> Bool {
+pub fn problem_fits(problem: Problem, count: Int, bridge_count: Int) -> Bool {
   match problem {
     :empty | :welding_gave_up | :checking_gave_up => true
     :paired_patches(pair) => max(pair.smaller, pair.larger) < count
     :hole(hole) => hole.triangle < count
     :open_sheet(at) | :one_sided(at) | :crowded_edge(at) | :no_volume(at) => at < count
     :unsure_if_hollow(at) | :guessed_walls(at) => at < count
+    :refused_bridge(refused) => refused.place < bridge_count
   }
 }
 
 pub fn rim_fits(rim: ListedRim, vertex_count: Int, count: Int) -> Bool {
   rim.vertices.all(vertex => vertex < vertex_count) and match rim.closed_by {
     :nothing => true
+    :bridge(bridge) => Int(bridge.first_triangle) + Int(bridge.triangle_count) <= count
     :patch(patch) => Int(patch.first_triangle) + Int(patch.triangle_count) <= count
   }
 }
 
 pub spec fn report_fits(report: Report, count: Int) -> Bool {
   every change in report.changes { change_fits(change, report.input, count) }
-    and every problem in report.problems { problem_fits(problem, count) }
+    and every problem in report.problems { problem_fits(problem, count, report.input.bridges.size) }
 }
 
 pub spec fn source_fits(source: u32, count: Int) -> Bool { source < count or source == no_source }

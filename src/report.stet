@@ -21,6 +21,12 @@ pub data WeldedVertex { vertex: u32, into: u32 }
 // A run of new triangles, by their numbers in the result.
 pub data PatchedHole { first_triangle: u32, triangle_count: u32 }
 
+// A band that the caller asks for, by the places of its two rims in the result's list.
+pub data Bridge { one: u32, other: u32 }
+
+// A bridge's place in the request, and its run of new triangles by their numbers in the result.
+pub data BuiltBridge { place: u32, first_triangle: u32, triangle_count: u32 }
+
 // One thing that was changed. Vertices and triangles have their numbers in the input.
 pub type Change =
   | dropped_triangle(DroppedTriangle)
@@ -35,6 +41,7 @@ pub type Change =
   // Its last two corners were swapped.
   | flipped_triangle(u32)
   | patched_hole(PatchedHole)
+  | built_bridge(BuiltBridge)
 
 pub type HoleReason =
   // Its rim is too twisted to span, its rims cross, or a patch would give some edge a third face or
@@ -53,6 +60,28 @@ pub data Hole { triangle: u32, edge_count: u32, reason: HoleReason }
 
 // A triangle of each of two patches.
 pub data PatchPair { smaller: u32, larger: u32 }
+
+pub type BridgeReason =
+  // One of its places is past the end of the list of rims.
+  | no_such_rim
+  | same_rim
+  // Its two rims have a vertex in common.
+  | shared_vertex
+  // An earlier bridge has closed one of its rims.
+  | already_closed
+  // It would pass through itself, or lie on itself.
+  | cuts_itself
+  // It would cut an earlier bridge, or a surface that its rims don't already cut.
+  | blocked
+  // Its rims are joined already, in such a way that their shell would be like a Möbius strip.
+  | one_sided
+  // It would give some edge a third face, as it would if the wall between its rims is still there.
+  | tangled
+  // Building it would have taken too long.
+  | too_complex
+
+// A bridge's place in the request, and why it wasn't built.
+pub data RefusedBridge { place: u32, reason: BridgeReason }
 
 // One thing that's still wrong, or may be. Vertices and triangles have their numbers in the result.
 pub type Problem =
@@ -81,28 +110,30 @@ pub type Problem =
   // This triangle is where parts touch, and its shell was mended for holes, cracks or winding. So
   // it was a guess which walls are whose, and the shell may have gained or lost material.
   | guessed_walls(u32)
+  // The rest of the repair is as if this bridge hadn't been asked for.
+  | refused_bridge(RefusedBridge)
 
 // Whether it's a reason for a mesh not to be watertight.
 pub fn Problem.is_a_leak(self) -> Bool {
   match self {
     :empty | :hole(_) | :open_sheet(_) | :one_sided(_) | :crowded_edge(_) => true
     :welding_gave_up | :no_volume(_) | :unsure_if_hollow(_) | :checking_gave_up => false
-    :paired_patches(_) | :guessed_walls(_) => false
+    :paired_patches(_) | :guessed_walls(_) | :refused_bridge(_) => false
   }
 }
 
 // What closed a rim. It's among the changes too.
-pub type Closure = nothing | patch(PatchedHole)
+pub type Closure = nothing | patch(PatchedHole) | bridge(BuiltBridge)
 
 // A loop of open edges that welding left. Its vertices have their numbers in the result, and are in
 // order round it, one way or the other.
 pub data ListedRim { vertices: List<u32>, closed_by: Closure }
 
 // What the caller gave.
-pub spec data Input { vertices: List<Point>, triangles: List<Triangle> }
+pub spec data Input { vertices: List<Point>, triangles: List<Triangle>, bridges: List<Bridge> }
 
 pub data Report {
-  input: ProofOnly<Input> = proof_only(Input { vertices: [], triangles: [] }),
+  input: ProofOnly<Input> = proof_only(Input { vertices: [], triangles: [], bridges: [] }),
   weld_distance: F64 = 0.0,
   changes: List<Change> = [],
   problems: List<Problem> = [],
@@ -124,7 +155,7 @@ pub fn Report.warn(edit self, warnings: [Problem], count: Int) {
   claim ranges.report_fits(self, count)
 
   for warning in warnings {
-    if not ranges.problem_fits(warning, count) { panic("a warning names the model's triangles") }
+    if not ranges.problem_fits(warning, count, 0) { panic("a warning names the model's triangles") }
     if warning is not :checking_gave_up or not @problems.has(warning) { @problems.push(warning) }
   }
 }

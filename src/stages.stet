@@ -6,7 +6,7 @@ import ./holes
 import ./lids
 import ./mesh { Point, Triangle, no_source }
 import ./outcome { Repaired }
-import ./report { Input, Report }
+import ./report { Bridge, Input, Report }
 import ./scraps
 import ./screen
 import ./surface { Surface }
@@ -18,15 +18,16 @@ pub fn run(
   triangles: [Triangle],
   weld_distance: F64?,
   max_steps: Int,
+  bridges: [Bridge] = [],
 ) -> Repaired {
   require max(vertices.size, triangles.size) < no_source
 
-  var report = Report { input: proof_only(Input { vertices, triangles }) }
+  var report = Report { input: proof_only(Input { vertices, triangles, bridges }) }
   model = screen.usable_model(vertices, triangles, edit report)
   distance = weld_distance else weld.default_distance(model)
   var surface = Surface(weld.weld(model, distance, max_steps, edit report))
   surface = scraps.drop_all(surface, distance, max_steps, edit report)
-  surface = holes.patch_all(surface, distance, max_steps, edit report)
+  surface = holes.patch_all(surface, distance, max_steps, edit report, bridges)
   facing.turn_shells(edit surface, max_steps, edit report)
 
   count = surface.model.faces.size

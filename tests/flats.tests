@@ -5,20 +5,12 @@ import random
 import /src/mesh { Point, no_source }
 import /src/outcome { Repaired }
 import /src/report { HoleReason }
-import ./shapes { Shape, at, block, cube, is_solid, shape_of, spun }
+import ./shapes { Shape, at, block, cube, is_one_solid, is_solid, shape_of, spun }
 import ./warnings { but_for_pairs, but_for_the_pair, patches_of }
 
 fn patch_sizes(repaired: Repaired) -> List<Int> {
   patches_of(repaired).map(patch => Int(patch.triangle_count))
 }
-
-// The volume is to two decimals.
-fn is_one_solid(repaired: Repaired, volume: F64, tolerance: F64 = 0.005) -> Bool {
-  is_solid(repaired, volume, tolerance) and shape_of(repaired).solid_parts() == 1
-}
-
-fn Shape.topless(self) -> Shape { @without(number => number is 10 | 11) }
-fn Shape.bottomless(self) -> Shape { @without(number => number is 8 | 9) }
 
 fn topless_pipe() -> Shape { spun([(3, 10), (3, 0), (5, 0), (5, 10)]) }
 

@@ -5,10 +5,10 @@ import graph { UnionFind }
 import /src/half_edges { no_twin }
 import /src/mesh { Point, Triangle, no_source }
 import /src/outcome { Repaired }
-import /src/report { Change, Closure, DropReason, WeldedVertex }
+import /src/report { Bridge, Change, Closure, DropReason, WeldedVertex }
 import ./shapes { Shape }
 
-pub fn expect_rules_hold(given: Shape, repaired: Repaired) {
+pub fn expect_rules_hold(given: Shape, repaired: Repaired, bridges: [Bridge] = []) {
   var reported = Reported()
   for change in repaired.changes { reported.increment(change) }
 
@@ -18,6 +18,7 @@ pub fn expect_rules_hold(given: Shape, repaired: Repaired) {
   expect_triangles_are_reported(given, repaired, reported)
   expect_patches_are_reported(repaired)
   expect_rims_are_listed(repaired)
+  expect_bridges_are_answered(repaired, bridges)
   expect not repaired.changes.is_empty() or not repaired.problems.any(problem => {
     problem is :guessed_walls(_) | :paired_patches(_) | :checking_gave_up
   })
@@ -87,7 +88,7 @@ fn expect_leaks_are_explained(repaired: Repaired) {
         expect [pair.smaller, pair.larger].all(at => repaired.triangle_sources[at] == no_source)
       }
       :guessed_walls(at) => expect repaired.triangle_sources[at] != no_source
-      :empty | :welding_gave_up | :checking_gave_up => {}
+      :empty | :welding_gave_up | :checking_gave_up | :refused_bridge(_) => {}
     }
   }
 
@@ -220,11 +221,20 @@ pub fn distance_to(point: Point, from: Point, to: Point) -> F64 {
   (point - from.mix(to, if share > 0.0 { min(share, 1.0) } else { 0.0 })).length()
 }
 
+// What a change closed rims with, and its first triangle and their count.
+fn run_of(change: Change) -> (Closure, Int, Int)? {
+  match change {
+    :patched_hole(patch) => (:patch(patch), patch.first_triangle, patch.triangle_count)
+    :built_bridge(bridge) => (:bridge(bridge), bridge.first_triangle, bridge.triangle_count)
+    else => none
+  }
+}
+
 fn expect_patches_are_reported(repaired: Repaired) {
   var patches = List.filled(repaired.triangles.size, 0)
   for change in repaired.changes {
-    :patched_hole(patch) = change else continue
-    for at in 0..patch.triangle_count { patches[patch.first_triangle + at] += 1 }
+    (_, first, count) = run_of(change) else continue
+    for at in first..first + count { patches[at] += 1 }
   }
 
   expect patches == repaired.triangle_sources.map(source => Int(source == no_source))
@@ -243,7 +253,8 @@ fn border_of(repaired: Repaired, first: Int, count: Int) -> List<(u32, u32)> {
   uses.keys().filter(edge => uses[edge] == 1).sorted()
 }
 
-// Each patch's border is just the rims that name it, and the other rims are just the open edges.
+// The border of each patch or bridge is just the rims that name it, and the other rims are just the
+// open edges.
 fn expect_rims_are_listed(repaired: Repaired) {
   var edges = Map<Closure, List<(u32, u32)>>()
   for rim in repaired.rims {
@@ -255,9 +266,8 @@ fn expect_rims_are_listed(repaired: Repaired) {
   }
 
   for change in repaired.changes {
-    :patched_hole(patch) = change else continue
-    listed = edges.swap_remove(:patch(patch)) else []
-    expect listed.sorted() == border_of(repaired, patch.first_triangle, patch.triangle_count)
+    (closure, first, count) = run_of(change) else continue
+    expect (edges.swap_remove(closure) else []).sorted() == border_of(repaired, first, count)
   }
 
   var open = List<(u32, u32)>()
@@ -270,4 +280,28 @@ fn expect_rims_are_listed(repaired: Repaired) {
   listed = edges.swap_remove(:nothing) else []
   expect edges.is_empty() and Set.of(open).has_all(Set.of(listed))
   expect listed.sorted() == open.sorted() or repaired.problems.any(found => found is :one_sided(_))
+}
+
+// Each is either built between just its two rims, with a triangle for each edge, or reported.
+fn expect_bridges_are_answered(repaired: Repaired, bridges: [Bridge]) {
+  var answers = bridges.map(_ => 0)
+  for problem in repaired.problems {
+    if problem is :refused_bridge(refused) { answers[refused.place] += 1 }
+  }
+
+  for change in repaired.changes {
+    :built_bridge(built) = change else continue
+    answers[built.place] += 1
+
+    ends = [bridges[built.place].one, bridges[built.place].other].map(place => repaired.rims[place])
+    expect repaired.rims.count(rim => rim.closed_by == :bridge(built)) == 2
+    expect ends.all(rim => rim.closed_by == :bridge(built))
+    expect built.triangle_count == ends.sum(rim => rim.vertices.size)
+    for number in built.first_triangle..built.first_triangle + built.triangle_count {
+      counts = ends.map(rim => repaired.triangles[number].count(corner => rim.vertices.has(corner)))
+      expect counts.sorted() == [1, 2]
+    }
+  }
+
+  expect answers.all(count => count == 1)
 }

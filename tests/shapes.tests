@@ -7,6 +7,7 @@ import vectors { vec3 }
 import /meshmend
 import /src/mesh { Face, Model, Point, Triangle }
 import /src/outcome { Repaired }
+import /src/report { Bridge }
 import ./rules
 
 pub data Shape { vertices: List<Point>, triangles: List<Triangle> }
@@ -227,6 +228,10 @@ pub fn Shape.without(self, is_chosen: fn(Int) -> Bool) -> Shape {
   Shape { vertices: @vertices, triangles: kept }
 }
 
+// These two are for a block.
+pub fn Shape.topless(self) -> Shape { @without(number => number is 10 | 11) }
+pub fn Shape.bottomless(self) -> Shape { @without(number => number is 8 | 9) }
+
 pub fn Shape.moved(self, to: fn(Point) -> Point) -> Shape {
   Shape { vertices: @vertices.map(to), triangles: @triangles }
 }
@@ -357,6 +362,11 @@ pub fn is_solid(repaired: Repaired, volume: F64, tolerance: F64 = 1e-6) -> Bool 
     and (shape_of(repaired).volume() - volume).abs() <= tolerance
 }
 
+// The volume is to two decimals.
+pub fn is_one_solid(repaired: Repaired, volume: F64, tolerance: F64 = 0.005) -> Bool {
+  is_solid(repaired, volume, tolerance) and shape_of(repaired).solid_parts() == 1
+}
+
 // For the tests of a single stage.
 pub fn Shape.model(self) -> Model {
   Model {
@@ -367,12 +377,15 @@ pub fn Shape.model(self) -> Model {
 }
 
 // Repairs it, and expects the rules that hold for any input.
-pub fn Shape.repaired(self, weld_distance: F64? = none) -> Repaired {
-  repaired = meshmend.repair(@vertices, @triangles, meshmend.Options { weld_distance }) catch _ {
+pub fn Shape.repaired(self, weld_distance: F64? = none, bridges: [Bridge] = []) -> Repaired {
+  repaired = meshmend.repair(@vertices, @triangles, meshmend.Options {
+    weld_distance,
+    bridges,
+  }) catch _ {
     panic("the repair was refused")
   }
 
   expect weld_distance is none or weld_distance == repaired.weld_distance
-  rules.expect_rules_hold(self, repaired)
+  rules.expect_rules_hold(self, repaired, bridges)
   repaired
 }

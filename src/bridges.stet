@@ -1,0 +1,119 @@
+// Plans the bridges that the caller asks for, and says why any can't be built.
+
+import ./bands { Band }
+import ./box_tree { Bounds }
+import ./budget { Budget }
+import ./geometry { Frame }
+import ./joins { Joins, Member }
+import ./mesh { Model, Triangle }
+import ./obstacles { Span }
+import ./report { Bridge, BridgeReason }
+import ./rims { Rim }
+import ./surface { Surface }
+import ./triangulate { pair }
+
+pub type Answer = build(List<Triangle>) | refuse(BridgeReason)
+
+// Returns an answer for each bridge.
+pub fn plan_all(
+  surface: Surface,
+  all: [Rim],
+  asked: [Bridge],
+  distance: F64,
+  max_steps: Int,
+) -> List<Answer> {
+  claim result.size == asked.size
+
+  if asked.is_empty() { return [] }
+
+  var made = Joins(surface, all), is_closed = all.map(_ => false), steps_left = max_steps
+  var answers = List<Answer>(), refused = Map<(u32, u32), BridgeReason>()
+  for bridge in asked {
+    ends = pair(bridge.one, bridge.other)
+    if (plain_refusal(ends, is_closed) else refused.get(ends)) is some(reason) {
+      answers.push(:refuse(reason))
+      continue
+    }
+
+    // One that takes too long leaves some steps for the rest.
+    var allowed = Budget(steps_left / 2)
+    steps_left -= allowed.steps_left
+    answer = try_out(ends, distance, edit made, edit allowed) catch _ { :refuse(:too_complex) }
+    steps_left += allowed.steps_left
+
+    match answer {
+      :build(_) => for place in [ends.0, ends.1] { is_closed[place] = true }
+      :refuse(reason) => refused[ends] = reason
+    }
+
+    answers.push(answer)
+  }
+
+  answers
+}
+
+// The lower place comes first.
+fn plain_refusal(ends: (u32, u32), is_closed: [Bool]) -> BridgeReason? {
+  if ends.1 >= is_closed.size { return :no_such_rim }
+  if ends.0 == ends.1 { return :same_rim }
+  if is_closed[ends.0] or is_closed[ends.1] { return :already_closed }
+  none
+}
+
+// What it costs to measure a band, for each of its triangles.
+const steps_per_triangle = 64
+
+// Adds the bridge to `made` if it can be built.
+fn try_out(ends: (u32, u32), distance: F64, edit made: Joins, edit allowed: Budget) -> Answer {
+  model = made.surface.model
+  (first, second) = (made.all[ends.0], made.all[ends.1])
+  allowed.spend(steps_per_triangle * (first.half_edges.size + second.half_edges.size))
+
+  (one, other) = (first.vertices(model), second.vertices(model))
+  if Set.of(one).has_any(Set.of(other)) { return :refuse(:shared_vertex) }
+  if first.is_crowded(made.surface) or second.is_crowded(made.surface) { return :refuse(:tangled) }
+
+  size = min(Bounds.of(first.points(model)).diagonal(), Bounds.of(second.points(model)).diagonal())
+  (band, span) =
+    band_between(model, one, other, size, distance, edit allowed) else return :refuse(:cuts_itself)
+
+  members = [
+    Member { place: ends.0, is_turned: false },
+    Member { place: ends.1, is_turned: band.is_turned },
+  ]
+  if made.would_be_one_sided(members) { return :refuse(:one_sided) }
+  if made.would_crowd(members, band.triangles) { return :refuse(:tangled) }
+  if made.obstacles.block(span, [one, other], edit allowed) { return :refuse(:blocked) }
+
+  made.add(members, band.triangles)
+  :build(band.triangles)
+}
+
+// Returns none if the band would cut itself. `size` is the smaller rim's.
+fn band_between(
+  model: Model,
+  one: [u32],
+  other: [u32],
+  size: F64,
+  distance: F64,
+  edit allowed: Budget,
+) -> (Band, Span)? {
+  origin = bands.middle_of(model.points, one)
+  axis = bands.middle_of(model.points, other) - origin
+  facing = mesh.area_vector_of_loop(one.map(vertex => model.points[vertex]))
+  frame = Frame(origin, if axis.length() > size / 100 { axis } else { facing })
+
+  // Loops in one plane may match by chance, and then their quads can overlap.
+  for must_match in [true, false] {
+    band = if must_match {
+      bands.matching(model.points, one, other) else continue
+    } else {
+      bands.smoothest(model.points, one, other, edit allowed)
+    }
+
+    span = Span(model, band.triangles, frame, geometry.tolerance_at(size, distance))
+    if not span.cuts_itself(edit allowed) { return (band, span) }
+  }
+
+  none
+}
