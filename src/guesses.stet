@@ -64,11 +64,25 @@ fn dropped_as(reason: DropReason, changes: [Change]) -> List<u32> {
 fn mended_shells(surface: Surface, given: [Triangle], changes: [Change]) -> List<Bool> {
   model = surface.model
   copies = Set.of(dropped_as(:duplicate, changes).map(source => side_of(given[source], model)))
+  is_bridge = bridge_faces(model, changes)
   surface.shells.map(shell => shell.faces.any(at => {
+    if is_bridge[at] { return false }
+
     face = model.faces[at]
     is_reshaped(face, model, given)
       or (face.is_flipped and not copies.has(side_of(face.corners, model)))
   }))
+}
+
+// Returns whether each face is in a bridge. The caller chose those, so they're no guess.
+fn bridge_faces(model: Model, changes: [Change]) -> List<Bool> {
+  var is_bridge = model.faces.map(_ => false)
+  for change in changes {
+    :built_bridge(bridge) = change else continue
+    for at in 0..bridge.triangle_count { is_bridge[bridge.first_triangle + at] = true }
+  }
+
+  is_bridge
 }
 
 // Whether a face is a patch or a piece, or has had a corner moved.
@@ -79,12 +93,22 @@ fn is_reshaped(face: Face, model: Model, given: [Triangle]) -> Bool {
   model.points_of(face.corners).any(point => not before.has(point))
 }
 
-// Whether each part is closed by its own vertex numbers, or all are merely inside out. The changes
-// don't have the flips yet.
+// Whether each part is closed by its own vertex numbers and bridges, or all are merely inside out.
+// The changes don't have the flips yet.
 fn is_only_turned(surface: Surface, given: [Triangle], changes: [Change]) -> Bool {
   model = surface.model
-  (changes.is_empty() and not surface.links.twins.has(no_twin))
-    or model.faces.all(face => face.is_flipped and not is_reshaped(face, model, given))
+  if changes.all(change => change is :built_bridge(_)) and not surface.links.twins.has(no_twin) {
+    return true
+  }
+
+  is_bridge = bridge_faces(model, changes)
+  for at, face in model.faces {
+    if not is_bridge[at] and (not face.is_flipped or is_reshaped(face, model, given)) {
+      return false
+    }
+  }
+
+  true
 }
 
 // It's the same for triangles that have the same three places and face the same way.

@@ -77,3 +77,9 @@ test "a bridge that would cut a part is reported, and changes nothing else" {
     and patches_of(plain).size == 2
     and shape_of(plain).solid_parts() == 3
 }
+
+test "a bridge on a part that touches another is no guess at its walls" {
+  given = parted_bar().plus(block(at(10, 0, 0), at(20, 5, 5)))
+  expect given.repaired().problems.any(problem => problem is :guessed_walls(_))
+  expect is_solid(each(given, given.soup(), given.inside_out().soup()).bridged(), 4250)
+}
