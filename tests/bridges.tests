@@ -1,8 +1,13 @@
 // Bands that are built between two rims on request.
 
+import random { Rng }
+import /src/mesh { Point }
 import /src/outcome { Repaired }
-import /src/report { Bridge, BridgeReason, BuiltBridge }
-import ./shapes { Shape, at, block, cube, is_one_solid, is_solid, shape_of, spun }
+import /src/report { Bridge, BridgeReason }
+import /src/stages
+import ./shapes {
+  Shape, at, block, circle, cube, is_one_solid, is_solid, jagged, lathed, shape_of, spun,
+}
 import ./warnings { but_for_the_pair, patches_of }
 
 fn Shape.bridged(self, pairs: [(u32, u32)] = [(0, 1)]) -> Repaired {
@@ -82,4 +87,156 @@ test "a bridge on a part that touches another is no guess at its walls" {
   given = parted_bar().plus(block(at(10, 0, 0), at(20, 5, 5)))
   expect given.repaired().problems.any(problem => problem is :guessed_walls(_))
   expect is_solid(each(given, given.soup(), given.inside_out().soup()).bridged(), 4250)
+}
+
+// Returns the reason why the one bridge isn't built, which has to change nothing else.
+fn Shape.refusal(self, one: u32 = 0, other: u32 = 1) -> BridgeReason {
+  repaired = @bridged([(one, other)])
+  [(0, reason)] = refusals(repaired) else panic("it's refused")
+  expect but_for_refusals(repaired) == @repaired()
+  reason
+}
+
+expect cube(0, 10).refusal() == :no_such_rim
+expect Shape { vertices: [], triangles: [] }.refusal(0xffff_ffff, 0) == :no_such_rim
+expect cube(0, 10).without(number => number is 0 | 4).refusal() == :shared_vertex
+
+test "the ends of a tube aren't bridged, since its wall is there" {
+  expect spun([(5, 0), (5, 10)]).refusal() == :tangled
+}
+
+test "rims that are side by side in one plane aren't bridged" {
+  second = block(at(20, 0, 0), at(30, 10, 10))
+  expect cube(0, 10).topless().plus(second.topless()).refusal() == :cuts_itself
+}
+
+test "a bridge doesn't make a shell one-sided" {
+  boreless = spun([(3, 0), (5, 0), (5, 10), (3, 10)])
+  mirrored = boreless.moved(p => if p.z == 10.0 { at(-p.x, p.y, p.z) } else { p })
+  expect mirrored.refusal() == :one_sided
+}
+
+test "a bridge doesn't cut its own shell, at a ring of its edges or between two" {
+  dent: List<(F64, F64)> = each([(1, 5)], [(3, 4), (1, 5), (3, 6)])
+  expect spun([(3, 0), (5, 0)] + dent + [(5, 10), (3, 10)]).refusal() == :blocked
+}
+
+test "a bridge may lie against a part, or cut one that a rim does" {
+  against = each(block(at(10, -5, 22), at(15, 15, 28)), block(at(5, 4, 15), at(15, 6, 25)))
+  expect is_solid(parted_bar().plus(against).bridged(), 4000.0 + against.volume())
+}
+
+test "a bridge doesn't cut an earlier one, and nor does a patch" {
+  across = parted_bar().moved(p => at(p.z - 20.0, p.y / 2 + 2.0, p.x / 2 + 22.0))
+  wide = across.moved(p => at(3.0 * p.x - 10.0, p.y, p.z))
+  expect refusals(parted_bar().plus(wide).bridged([(2, 3), (0, 1)])) == [(1, :blocked)]
+
+  tray = spun([(0, -10), (30, -10), (30, 25)])
+  expect parted_bar()
+    .plus(tray)
+    .bridged().problems
+    .any(problem => { problem is :hole(hole) and hole.reason is :blocked })
+}
+
+// The places of the rims that are this near the z axis.
+fn rims_within(repaired: Repaired, radius: F64) -> List<u32> {
+  List.filled_by(repaired.rims.size, place => u32(place)).filter(place => {
+    repaired.vertices[repaired.rims[place].vertices[0]].xy().length() < radius
+  })
+}
+
+test "a patch doesn't cover a bore that a bridge has carried on" {
+  pipes = spun([(3, 10), (3, 0), (5, 0), (5, 10)]).plus(spun([(5, 20), (5, 30), (3, 30), (3, 20)]))
+  [lower, upper] = rims_within(pipes.repaired(), 4) else panic("the bore has two rims")
+  repaired = pipes.bridged([(lower, upper)])
+  expect built(repaired) == [(0, 48)] and patches_of(repaired).is_empty()
+}
+
+test "a bridge may join a hinge, and then no patch does" {
+  pin = spun([(0, 0), (2, 0), (2, 10)])
+  given = spun([(2.3, 10), (2.3, 0), (5, 0), (5, 10)]).plus(each(pin, pin.inside_out()))
+  plain = given.repaired()
+  [bore, top] = rims_within(plain, 4) else panic("two rims are inside the knuckle's outer one")
+  repaired = given.bridged([(bore, top)])
+  expect built(repaired) == [(0, 48)] and shape_of(repaired).solid_parts() == 1
+  expect repaired.problems is [:hole(_)] and patches_of(repaired).is_empty()
+}
+
+test "a bridge that would take too long is reported, and leaves steps for the next" {
+  discs = spun([(0, 0), (5, 0)], steps: 500).plus(spun([(5, 10), (0, 10)], steps: 499))
+  given = discs.plus(parted_bar().moved(point => point + at(20, 0, 0)))
+  asked = [Bridge { one: 0, other: 1 }, Bridge { one: 2, other: 3 }]
+  repaired = stages.run(given.vertices, given.triangles, none, 400_000, asked)
+  expect refusals(repaired) == [(0, :too_complex)] and built(repaired) == [(1, 8)]
+}
+
+test "whichever band a turned part has lost, a bridge brings it back" (seed: u32) {
+  var rng = random.new(seed)
+  outline = jagged(rng.between(4, 9), edit rng).map(((x, y)) => (x + 12.0, y))
+  (steps, lost) = (rng.between(3, 30), rng.below(outline.size))
+  whole = lathed(outline, steps)
+  var given = whole.without(number => number / (2 * steps) == lost).flipped(_ => rng.chance(0.5))
+  given = given.askew(edit rng).shuffled(edit rng)
+  repaired = each(given, given.cracked(0.001, edit rng)).bridged()
+  expect is_solid(repaired, whole.volume(), tolerance: 0.001 * whole.area())
+}
+
+// A flat fan whose rim is smooth or jagged.
+fn disc(is_jagged: Bool, edit rng: Rng) -> Shape {
+  (steps, stretch) = (rng.between(3, 40), 0.3 + rng.float())
+  outline = if not is_jagged {
+    circle(3.0 + 7.0 * rng.float(), steps)
+  } else {
+    jagged(steps, edit rng)
+  }
+
+  (tilt, turn) = (0.6 * rng.float(), 7.0 * rng.float())
+  rim = outline.map(((x, y)) => {
+    (across, up) =
+      (x * turn.cos() - y * stretch * turn.sin(), x * turn.sin() + y * stretch * turn.cos())
+    at(across * tilt.cos(), up, across * tilt.sin())
+  })
+
+  triangles = List.filled_by(steps, step => [u32(step), u32((step + 1) % steps), u32(steps)])
+  Shape { vertices: rim + [Point.zero()], triangles }
+}
+
+// Whether some edge passes well through a triangle.
+fn Shape.passes_through_itself(self) -> Bool {
+  edges =
+    @triangles.flat_map(([a, b, c]) => [(a, b), (b, c), (c, a)].filter(((from, to)) => from < to))
+  @triangles.any(pierced => {
+    [a, b, c] = pierced.map(corner => @vertices[corner]) else never
+    normal = (b - a).cross(c - a).normalize_or_zero()
+    edges.any(((from, to)) => {
+      (first, last) = ((@vertices[from] - a).dot(normal), (@vertices[to] - a).dot(normal))
+      point = @vertices[from].mix(@vertices[to], first / (first - last))
+      min(first, last) < -0.05
+        and max(first, last) > 0.05
+        and [(a, b), (b, c), (c, a)].all(((p, q)) => {
+          (q - p).normalize_or_zero().cross(point - p).dot(normal) > 0.05
+        })
+    })
+  })
+}
+
+fn repaired_discs(are_jagged: [Bool; 2], edit rng: Rng) -> Repaired {
+  shift = at(5.0 * rng.normal(), 5.0 * rng.normal(), [20.0, 200.0][rng.below(2)])
+  upper = disc(are_jagged[1], edit rng).moved(point => point + shift)
+  given = disc(are_jagged[0], edit rng).plus(upper).flipped(_ => rng.chance(0.5))
+  given.askew(edit rng).shuffled(edit rng).bridged()
+}
+
+test "convex rims are bridged, whatever their sizes, shapes and tilts" (seed: u32) {
+  var rng = random.new(seed)
+  repaired = repaired_discs([false, false], edit rng)
+  expect repaired.is_watertight and repaired.problems.is_empty()
+  expect not shape_of(repaired).passes_through_itself()
+}
+
+test "a bridge between jagged rims doesn't cut itself" (seed: u32) {
+  var rng = random.new(seed)
+  repaired = repaired_discs([true, true], edit rng)
+  expect repaired.problems.is_empty() or refusals(repaired) == [(0, :cuts_itself)]
+  expect not shape_of(repaired).passes_through_itself()
 }

@@ -2,9 +2,12 @@
 
 import random { Rng }
 import /src/mesh { Point, Triangle }
+import /src/report { Bridge, BuiltBridge }
 import /src/stages
 import ./rules { expect_rules_hold }
-import ./shapes { Shape, at, bricks, circle, cube, gridded_block, mobius_strip, pipe, torus, wall }
+import ./shapes {
+  Shape, at, bricks, circle, cube, gridded_block, lathed, mobius_strip, pipe, torus, wall,
+}
 
 type Small = u32 where it < 12
 
@@ -108,11 +111,53 @@ test "triangles that are cut, moved and flipped are all accounted for" (seed: u3
   try_mangled_junctions(seed)
 }
 
+fn any_bridges(rims: Int, edit rng: Rng) -> List<Bridge> {
+  List.filled_by(rng.below(8), _ => {
+    Bridge { one: u32(rng.below(rims + 1)), other: u32(rng.below(rims + 1)) }
+  })
+}
+
+// Bands that are turned on a small grid, so that rims are often in one plane or at one place.
+fn turned_bands(edit rng: Rng) -> Shape {
+  outline = List.filled_by(rng.between(2, 9), _ => (F64(rng.below(6)), F64(rng.below(3))))
+  (steps, lost) = (rng.between(3, 6), outline.map(_ => rng.chance(0.4)))
+  var shape = lathed(outline, steps).without(number => lost[number / (2 * steps)])
+  if rng.chance(0.3) { mangle(edit shape, edit rng) }
+  shape
+}
+
+test "any bridges leave the rims as they were, and those that are refused change nothing" (
+  seed: u32,
+) {
+  var rng = random.new(seed)
+  shape = if rng.chance(0.5) { mangled_model(edit rng) } else { turned_bands(edit rng) }
+  distance = distances[rng.below(distances.size)]
+  plain = shape.repaired(distance)
+  asked = any_bridges(plain.rims.size, edit rng)
+  var bridged = shape.repaired(distance, asked)
+  expect bridged.rims.map(rim => rim.vertices) == plain.rims.map(rim => rim.vertices)
+
+  var built = List<Bridge>()
+  for edit change in bridged.changes {
+    :built_bridge(bridge) = change else continue
+    built.push(asked[bridge.place])
+    change = :built_bridge(BuiltBridge { ..bridge, place: u32(built.size - 1) })
+  }
+
+  again = shape.repaired(distance, built)
+  expect again.triangles == bridged.triangles and again.changes == bridged.changes
+  expect again.problems == bridged.problems.filter(problem => problem is not :refused_bridge(_))
+}
+
 fn try_giving_up(seed: u32) {
   var rng = random.new(seed)
   shape = mangled_model(edit rng)
   (distance, max_steps) = (distances[rng.below(distances.size)], rng.below(1 << rng.between(6, 17)))
   expect_rules_hold(shape, stages.run(shape.vertices, shape.triangles, distance, max_steps))
+
+  asked = any_bridges(4, edit rng)
+  bridged = stages.run(shape.vertices, shape.triangles, distance, max_steps, asked)
+  expect_rules_hold(shape, bridged, asked)
 }
 
 test "the rules hold wherever the stages give up" (seed: u32) { try_giving_up(seed) }
