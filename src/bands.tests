@@ -1,5 +1,5 @@
 import random { Rng }
-import /tests/shapes { Shape, at, circle, jagged }
+import /tests/shapes { Shape, at, circle, divided, jagged }
 
 // A band's shape, whichever way the second loop is listed and wherever it starts.
 fn band_of(low: [Point], high: [Point], edit rng: Rng) -> Shape {
@@ -10,7 +10,7 @@ fn band_of(low: [Point], high: [Point], edit rng: Rng) -> Shape {
 
   var allowed = Budget(10_000 * (low.size + high.size))
   band = matching(low + high, one, other)
-    else (smoothest(low + high, one, other, edit allowed) catch _ { panic("it's quick") })
+    else (best(low + high, one, other, :smooth, edit allowed) catch _ { panic("it's quick") })
   expect band.triangles.size == low.size + high.size and band.is_turned != is_reversed
   Shape { vertices: low + high, triangles: band.triangles }
 }
@@ -24,19 +24,6 @@ fn wall_area(low: [Point], high: [Point]) -> F64 {
   }
 
   wall.area()
-}
-
-// Adds vertices along some of its sides.
-fn divided(points: [Point], edit rng: Rng) -> List<Point> {
-  var finer = List<Point>()
-  for step, from in points {
-    pieces = if rng.chance(0.3) { rng.between(2, 4) } else { 1 }
-    for piece in 0..pieces {
-      finer.push(from.mix(points[(step + 1) % points.size], F64(piece) / F64(pieces)))
-    }
-  }
-
-  finer
 }
 
 fn is_the_lost_wall(seed: u32) -> Bool {

@@ -5,7 +5,7 @@ import ./box_tree { Bounds }
 import ./budget { Budget }
 import ./geometry { Frame }
 import ./joins { Joins, Member }
-import ./mesh { Model, Triangle }
+import ./mesh { Model, Point, Triangle, area_vector_of_loop }
 import ./obstacles { Span }
 import ./report { Bridge, BridgeReason }
 import ./rims { Rim }
@@ -73,47 +73,51 @@ fn try_out(ends: (u32, u32), distance: F64, edit made: Joins, edit allowed: Budg
   if Set.of(one).has_any(Set.of(other)) { return :refuse(:shared_vertex) }
   if first.is_crowded(made.surface) or second.is_crowded(made.surface) { return :refuse(:tangled) }
 
-  size = min(Bounds.of(first.points(model)).diagonal(), Bounds.of(second.points(model)).diagonal())
-  (band, span) =
-    band_between(model, one, other, size, distance, edit allowed) else return :refuse(:cuts_itself)
-
+  site = Site(first.points(model), second.points(model), distance)
+  band = site.band(model, one, other, edit allowed) else return :refuse(:cuts_itself)
   members = [
     Member { place: ends.0, is_turned: false },
     Member { place: ends.1, is_turned: band.is_turned },
   ]
   if made.would_be_one_sided(members) { return :refuse(:one_sided) }
   if made.would_crowd(members, band.triangles) { return :refuse(:tangled) }
-  if made.obstacles.block(span, [one, other], edit allowed) { return :refuse(:blocked) }
+  if made.obstacles.block(site.span(model, band), [one, other], edit allowed) {
+    return :refuse(:blocked)
+  }
 
   made.add(members, band.triangles)
   :build(band.triangles)
 }
 
-// Returns none if the band would cut itself. `size` is the smaller rim's.
-fn band_between(
-  model: Model,
-  one: [u32],
-  other: [u32],
-  size: F64,
-  distance: F64,
-  edit allowed: Budget,
-) -> (Band, Span)? {
-  origin = bands.middle_of(model.points, one)
-  axis = bands.middle_of(model.points, other) - origin
-  facing = mesh.area_vector_of_loop(one.map(vertex => model.points[vertex]))
-  frame = Frame(origin, if axis.length() > size / 100 { axis } else { facing })
+// Where a bridge would go.
+data Site { frame: Frame, tolerance: F64 }
 
-  // Loops in one plane may match by chance, and then their quads can overlap.
-  for must_match in [true, false] {
-    band = if must_match {
-      bands.matching(model.points, one, other) else continue
-    } else {
-      bands.smoothest(model.points, one, other, edit allowed)
-    }
+fn Site.new(one: [Point], other: [Point], distance: F64) -> Site {
+  size = min(Bounds.of(one).diagonal(), Bounds.of(other).diagonal())
+  origin = bands.middle_of(one)
+  axis = bands.middle_of(other) - origin
+  Site {
+    frame: Frame(origin, if axis.length() > size / 100 { axis } else { area_vector_of_loop(one) }),
+    tolerance: geometry.tolerance_at(size, distance),
+  }
+}
 
-    span = Span(model, band.triangles, frame, geometry.tolerance_at(size, distance))
-    if not span.cuts_itself(edit allowed) { return (band, span) }
+fn Site.span(self, model: Model, band: Band) -> Span {
+  Span(model, band.triangles, @frame, @tolerance)
+}
+
+// Returns the best band that doesn't cut itself, if there's one.
+fn Site.band(self, model: Model, one: [u32], other: [u32], edit allowed: Budget) -> Band? {
+  if bands.matching(model.points, one, other) is some(wall) {
+    if not @span(model, wall).cuts_itself(edit allowed) { return wall }
   }
 
-  none
+  var choices: List<Band> = [bands.best(model.points, one, other, :smooth, edit allowed)]
+  if bands.suits(choices[0], model.points, one, other) {
+    smooth = choices.remove(0)
+    if not @span(model, smooth).cuts_itself(edit allowed) { return smooth }
+  }
+
+  choices.insert(0, bands.best(model.points, one, other, :direct, edit allowed))
+  choices.first_where(band => not @span(model, band).cuts_itself(edit allowed))
 }

@@ -1,12 +1,12 @@
 // Bands that are built between two rims on request.
 
 import random { Rng }
-import /src/mesh { Point }
+import /src/mesh { Point, no_source }
 import /src/outcome { Repaired }
 import /src/report { Bridge, BridgeReason }
 import /src/stages
 import ./shapes {
-  Shape, at, block, circle, cube, is_one_solid, is_solid, jagged, lathed, shape_of, spun,
+  Shape, at, block, circle, cube, divided, is_one_solid, is_solid, jagged, lathed, shape_of, spun,
 }
 import ./warnings { but_for_the_pair, patches_of }
 
@@ -181,6 +181,12 @@ test "whichever band a turned part has lost, a bridge brings it back" (seed: u32
   expect is_solid(repaired, whole.volume(), tolerance: 0.001 * whole.area())
 }
 
+fn fan(rim: [Point], hub: Point) -> Shape {
+  steps = rim.size
+  triangles = List.filled_by(steps, step => [u32(step), u32((step + 1) % steps), u32(steps)])
+  Shape { vertices: rim + [hub], triangles }
+}
+
 // A flat fan whose rim is smooth or jagged.
 fn disc(is_jagged: Bool, edit rng: Rng) -> Shape {
   (steps, stretch) = (rng.between(3, 40), 0.3 + rng.float())
@@ -197,8 +203,7 @@ fn disc(is_jagged: Bool, edit rng: Rng) -> Shape {
     at(across * tilt.cos(), up, across * tilt.sin())
   })
 
-  triangles = List.filled_by(steps, step => [u32(step), u32((step + 1) % steps), u32(steps)])
-  Shape { vertices: rim + [Point.zero()], triangles }
+  fan(rim, Point.zero())
 }
 
 // Whether some edge passes well through a triangle.
@@ -239,4 +244,37 @@ test "a bridge between jagged rims doesn't cut itself" (seed: u32) {
   repaired = repaired_discs([true, true], edit rng)
   expect repaired.problems.is_empty() or refusals(repaired) == [(0, :cuts_itself)]
   expect not shape_of(repaired).passes_through_itself()
+}
+
+test "jagged rims are nearly always bridged" {
+  var rng = random.new(1)
+  expect List
+    .filled_by(100, _ => repaired_discs([true, true], edit rng))
+    .all(one => one.is_watertight)
+}
+
+test "a bridge from a star to a circle isn't twisted" {
+  (points, height) = (each(5, 12, 40), each(2.0, 10.0, 100.0))
+  var star = spun([(0, 0), (10, 0)], steps: 2 * points)
+  for number, edit vertex in star.vertices {
+    if number % 2 == 1 { vertex = vertex * 0.4 }
+  }
+
+  repaired = star.plus(spun([(7, height), (0, height)], steps: 48)).bridged()
+  expect repaired.is_watertight
+  for number, source in repaired.triangle_sources {
+    [a, b, c] =
+      shape_of(repaired).corner_points(number).map(p => p.xy().normalize_or_zero()) else never
+    expect source != no_source or min(a.dot(b), a.dot(c)) > 0.8
+  }
+}
+
+test "an upright wall comes back, however its rims' sides are divided" (seed: u32) {
+  var rng = random.new(seed)
+  (outline, height) = (jagged(rng.between(3, 20), edit rng), [0.5, 10.0, 200.0][rng.below(3)])
+  ends = [0.0, height].map(
+    z => fan(divided(outline.map(((x, y)) => at(x, y, z)), edit rng), at(0, 0, z))
+  )
+  repaired = ends[0].plus(ends[1]).askew(edit rng).bridged()
+  expect is_solid(repaired, 3.0 * ends[1].volume(), tolerance: 1e-5 * ends[1].volume())
 }

@@ -119,6 +119,19 @@ pub fn jagged(steps: Size, edit rng: Rng) -> List<(F64, F64)> {
   })
 }
 
+// Adds vertices along some of a loop's sides.
+pub fn divided(points: [Point], edit rng: Rng) -> List<Point> {
+  var finer = List<Point>()
+  for step, from in points {
+    pieces = if rng.chance(0.3) { rng.between(2, 4) } else { 1 }
+    for piece in 0..pieces {
+      finer.push(from.mix(points[(step + 1) % points.size], F64(piece) / F64(pieces)))
+    }
+  }
+
+  finer
+}
+
 // A pipe about the z axis. The ring at its top is its last 2 * steps triangles.
 pub fn pipe(inner: F64, outer: F64, height: F64, steps: Size) -> Shape {
   var shape =
