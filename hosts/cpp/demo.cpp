@@ -15,6 +15,7 @@ static std::string describe(const meshmend::Change &change) {
     case meshmend_Change_cut_triangle: return "triangles cut";
     case meshmend_Change_flipped_triangle: return "triangles flipped";
     case meshmend_Change_patched_hole: return "holes patched";
+    case meshmend_Change_built_bridge: return "bridges built";
   }
   return "other changes";
 }
@@ -34,6 +35,7 @@ static std::string describe(const meshmend::Problem &problem) {
     case meshmend_Problem_paired_patches:
       return "a patch" + at(problem.paired_patches.smaller) + " over another" + at(problem.paired_patches.larger);
     case meshmend_Problem_guessed_walls: return "guessed walls" + at(problem.guessed_walls);
+    case meshmend_Problem_refused_bridge: return "bridge " + std::to_string(problem.refused_bridge.place) + " wasn't built";
   }
   return "another problem";
 }
@@ -53,6 +55,28 @@ static void show(const char *name, const meshmend::Mesh &mesh, const meshmend::O
   }
 }
 
+// The place of a rim that was closed by the patch that has this triangle.
+static uint32_t rim_of(const meshmend::Repaired &repaired, uint32_t triangle) {
+  for (uint32_t place = 0;; place++) {
+    const meshmend::Closure closure = repaired.rims.at(place).closed_by;
+    if (closure.kind == meshmend_Closure_patch && closure.patch.first_triangle <= triangle &&
+        triangle < closure.patch.first_triangle + closure.patch.triangle_count) {
+      return place;
+    }
+  }
+}
+
+// Answers each pair of patches with a bridge. An application would draw the two rims, and ask first.
+static meshmend::Options with_pairs_bridged(const meshmend::Repaired &repaired) {
+  meshmend::Options options;
+  for (const auto &problem : repaired.problems) {
+    if (problem.kind != meshmend_Problem_paired_patches) continue;
+    const auto pair = problem.paired_patches;
+    options.bridges.push_back({rim_of(repaired, pair.smaller), rim_of(repaired, pair.larger)});
+  }
+  return options;
+}
+
 int main() {
   std::mt19937 rng(1);
   const shapes::Damage damage{/*crack_width=*/0.002, /*flipped_share=*/0.3, /*missing_share=*/0.02};
@@ -68,5 +92,10 @@ int main() {
   show("Two open cubes that touch", shapes::damaged(shapes::open_cubes(), {}, rng));
   show("A head with a buried eye", shapes::head_with_an_eye());
   show("A bar with a crack round it", shapes::snapped_bar(), generous);
+  show("A pipe without its top", shapes::spun({{3, 10}, {3, 0}, {5, 0}, {5, 10}}));
+
+  const meshmend::Mesh cup = shapes::lipless_cup();
+  show("A cup without its lip", cup);
+  show("The same cup, with that warning answered", cup, with_pairs_bridged(meshmend::repair(cup)));
   show("A lone triangle", {{{0, 0, 0}, {1, 0, 0}, {0, 1, 0}}, {{0, 1, 2}}});
 }

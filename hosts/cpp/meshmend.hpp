@@ -22,6 +22,8 @@ using Point = meshmend_Vec3F64;
 using Triangle = std::array<uint32_t, 3>;  // Counterclockwise, seen from outside.
 using Change = meshmend_Change;
 using Problem = meshmend_Problem;
+using Bridge = meshmend_Bridge;  // Two places in `Repaired::rims`.
+using Closure = meshmend_Closure;
 
 struct Mesh {
   std::vector<Point> vertices;
@@ -34,6 +36,14 @@ struct Options {
   std::optional<double> weld_distance;
   // The most bytes that the library may allocate for this repair, or 0 for no limit.
   size_t memory_limit = 0;
+  // The bands to build between rims, in order. Any that can't be built is reported.
+  std::vector<Bridge> bridges = {};
+};
+
+// A loop of open edges that was left for patching.
+struct Rim {
+  std::vector<uint32_t> vertices;  // In order round it, by their numbers in the result.
+  Closure closed_by;               // Nothing, a patch or a bridge.
 };
 
 struct Repaired {
@@ -47,6 +57,8 @@ struct Repaired {
   double weld_distance = 0;  // The one that was used. No corner was moved farther.
   std::vector<Change> changes;
   std::vector<Problem> problems;
+  // The same mesh and welding distance always give the same rims, whatever bridges are asked for.
+  std::vector<Rim> rims;
 };
 
 // The repair didn't finish. All of its memory has been freed, and the library can be called again.
@@ -80,6 +92,8 @@ inline Repaired repair(const Mesh &mesh, const Options &options = {}) try {
 
   meshmend_Options settings{};
   settings.weld_distance = {options.weld_distance.has_value(), options.weld_distance.value_or(0)};
+  // A list with no capacity is only read, and stays the caller's.
+  settings.bridges = {const_cast<Bridge *>(options.bridges.data()), options.bridges.size(), 0};
 
   detail::Heap owner;
   owner.heap.limit = options.memory_limit;
@@ -112,6 +126,10 @@ inline Repaired repair(const Mesh &mesh, const Options &options = {}) try {
   repaired.weld_distance = made.weld_distance;
   repaired.changes = detail::to_vector(made.changes);
   repaired.problems = detail::to_vector(made.problems);
+  repaired.rims.reserve(made.rims.size);
+  for (size_t i = 0; i < made.rims.size; i++) {
+    repaired.rims.push_back({detail::to_vector(made.rims.data[i].vertices), made.rims.data[i].closed_by});
+  }
   return repaired;
 } catch (const std::bad_alloc &) {
   // The heap has been freed by now, which leaves room for the message.

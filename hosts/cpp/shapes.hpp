@@ -80,6 +80,24 @@ inline Mesh block(Point low, Point high) {
   return mesh;
 }
 
+// Turns a line of radii and heights about the z axis. It faces to the right of the way that it runs.
+inline Mesh spun(const std::vector<std::pair<double, double>> &line, uint32_t steps = 24) {
+  Mesh mesh;
+  for (const auto &[radius, height] : line) add(mesh, {circle({0, 0, height}, radius, steps), {}});
+  for (uint32_t here = 0; here + steps < mesh.vertices.size(); here++) {
+    const uint32_t beside = here / steps * steps + (here + 1) % steps;
+    add_quad(mesh, here, beside, beside + steps, here + steps);
+  }
+  return mesh;
+}
+
+// A cup that has lost its sloped lip.
+inline Mesh lipless_cup() {
+  Mesh mesh = spun({{0, 0}, {20, 0}, {20, 40}});
+  add(mesh, spun({{18, 39.5}, {18, 2}, {0, 2}}));
+  return mesh;
+}
+
 // Two cubes of 10, with a gap at x = 0.
 inline Mesh hinge(double gap) {
   Mesh mesh = block({-10 - gap / 2, 0, 0}, {-gap / 2, 10, 10});
@@ -105,6 +123,26 @@ inline Mesh open_cubes() {
 inline Mesh snapped_bar() {
   Mesh mesh = open_block({0, 0, 0}, {10, 10, 20}, 5);
   add(mesh, open_block({0, 0, 20.05}, {10, 10, 40}, 4));
+  return mesh;
+}
+
+// A plate that's 3 thick and has lost its top. Each cell is 10 by 10, with a bore of 4 by 4.
+inline Mesh topless_plate(uint32_t columns, uint32_t rows) {
+  Mesh mesh;
+  auto quad = [&](Point a, Point b, Point c, Point d) { add(mesh, {{a, b, c, d}, {{0, 1, 2}, {0, 2, 3}}}); };
+  auto wall = [&](Point a, Point b) { quad(a, b, {b.x, b.y, 3}, {a.x, a.y, 3}); };
+  for (uint32_t cell = 0; cell < columns * rows; cell++) {
+    const uint32_t column = cell % columns, row = cell / columns;
+    auto corner = [&](int at, double reach) {
+      return Point{10.0 * column + 5 + ((at + 1) & 2 ? reach : -reach), 10.0 * row + 5 + (at & 2 ? reach : -reach), 0};
+    };
+    const bool is_outside[] = {row == 0, column + 1 == columns, row + 1 == rows, column == 0};
+    for (int side = 0; side < 4; side++) {
+      quad(corner(side, 5), corner(side, 2), corner(side + 1, 2), corner(side + 1, 5));
+      wall(corner(side + 1, 2), corner(side, 2));
+      if (is_outside[side]) wall(corner(side, 5), corner(side + 1, 5));
+    }
+  }
   return mesh;
 }
 

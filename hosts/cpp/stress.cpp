@@ -17,13 +17,14 @@ static uint32_t size;
 
 static Point anywhere() { return {100 * draw(rng), 100 * draw(rng), 100 * draw(rng)}; }
 
-static meshmend::Repaired run(const char *name, const Mesh &mesh, std::optional<double> weld = {}) {
+static meshmend::Repaired run(const char *name, const Mesh &mesh, std::optional<double> weld = {},
+                              const std::vector<meshmend::Bridge> &bridges = {}) {
   std::printf("%-34s %8zu triangles ", name, mesh.triangles.size());
   std::fflush(stdout);
 
   // The limits are many times what's needed, and far below what quadratic work would take.
   alarm(60 + size / 5'000);
-  meshmend::Options options{weld, 50'000'000 + 4'000 * mesh.triangles.size()};
+  meshmend::Options options{weld, 50'000'000 + 4'000 * mesh.triangles.size(), bridges};
   const auto start = std::chrono::steady_clock::now();
   auto repaired = meshmend::repair(mesh, options);
   const std::chrono::duration<double> took = std::chrono::steady_clock::now() - start;
@@ -173,10 +174,57 @@ static void models_that_are_slow_to_check() {
   expect_to_give_up("edges along edges", damaged(bars, {0, 0.1, 0}, rng));
 }
 
+static Mesh tilted(Mesh mesh) {
+  for (auto &p : mesh.vertices) p = {(2 * p.x - p.y + 2 * p.z) / 3, (2 * p.x + 2 * p.y - p.z) / 3, (2 * p.y - p.x + 2 * p.z) / 3};
+  return mesh;
+}
+
+static void expect_bridged(const char *name, const Mesh &mesh, const std::vector<meshmend::Bridge> &bridges,
+                           double expected) {
+  const auto repaired = run(name, mesh, {}, bridges);
+  const double found = volume(repaired.mesh);
+  if (repaired.is_watertight && repaired.problems.empty() && std::abs(found / expected - 1) < 1e-3) return;
+  std::printf("FAILED: expected a solid of volume %g, and got %g\n", expected, found);
+  std::exit(1);
+}
+
+static void holes_of_many_rims() {
+  const auto cells = uint32_t(std::sqrt(size / 16));
+  expect_solid("plate of bores with no top", topless_plate(cells, cells), 252.0 * cells * cells);
+  expect_solid("  tilted and cracked", damaged(tilted(topless_plate(cells, cells)), {0.001, 0, 0}, rng), 252.0 * cells * cells);
+  expect_solid("  in one row", topless_plate(size / 20, 1), 252.0 * (size / 20));
+
+  const uint32_t steps = size / 100;
+  const double pipe = M_PI * 16e7;
+  expect_solid("fine pipe with no top", tilted(spun({{300, 1000}, {300, 0}, {500, 0}, {500, 1000}}, steps)), pipe);
+  expect_bridged("  with its bore bridged", tilted(spun({{300, 0}, {500, 0}, {500, 1000}, {300, 1000}}, steps)), {{0, 1}}, pipe);
+
+  Mesh cones = cone({0, 0, 1100}, circle({0, 0, 1000}, 500, steps));
+  add(cones, cone({0, 0, -100}, circle({0, 0, 0}, 500, steps + 7)));
+  expect_bridged("fine cones, bridged", tilted(cones), {{0, 1}}, M_PI * 25e4 * (1000 + 200 / 3.0));
+
+  Mesh bars;
+  std::vector<meshmend::Bridge> joints, any_two;
+  for (uint32_t i = 0; i < size / 20; i++) {
+    const double x = 2 * (i % 200), y = 2 * (i / 200);
+    add(bars, open_block({x, y, 0}, {x + 1, y + 1, 1}, 5));
+    add(bars, open_block({x, y, 2}, {x + 1, y + 1, 3}, 4));
+    joints.push_back({2 * i, 2 * i + 1});
+  }
+  expect_bridged("parted bars, each bridged", bars, joints, 3.0 * joints.size());
+  for (uint32_t i = 0; i < size; i++) any_two.push_back({uint32_t(rng() % (size / 10)), uint32_t(rng() % (size / 10))});
+  run("  bridged at random", bars, {}, any_two);
+
+  Mesh pipes;
+  for (uint32_t i = 0; i < size / 24; i++) add(pipes, spun({{2 * i + 1, 1}, {2 * i + 1, 0}, {2 * i + 2, 0}, {2 * i + 2, 1}}, 4));
+  run("pipes within pipes, with no tops", pipes);
+}
+
 int main(int count, char **arguments) {
   size = count > 1 ? uint32_t(std::atol(arguments[1])) : 50'000;
   large_models();
   hostile_models();
   models_of_many_parts();
   models_that_are_slow_to_check();
+  holes_of_many_rims();
 }

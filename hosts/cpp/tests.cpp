@@ -63,6 +63,9 @@ static void follow_the_numbers(const Mesh &given, const meshmend::Repaired &repa
     const Point now = mesh.vertices.at(vertex), before = given.vertices.at(source);
     EXPECT(now.x == before.x && now.y == before.y && now.z == before.z);
   }
+  for (const auto &rim : repaired.rims) {
+    for (uint32_t vertex : rim.vertices) EXPECT(vertex < mesh.vertices.size());
+  }
 }
 
 static void a_sound_model_comes_back_as_it_was() {
@@ -96,6 +99,34 @@ static void each_guess_reaches_the_caller(std::mt19937 &rng) {
   EXPECT(pair.kind == meshmend_Problem_paired_patches);
   const auto [first, second] = std::minmax(pair.paired_patches.smaller, pair.paired_patches.larger);
   EXPECT(first / 2 == 10 && second / 2 == 11);
+}
+
+static void rims_and_bridges_reach_the_caller() {
+  const auto sealed = repair(lipless_cup());
+  EXPECT(only_warning(sealed).kind == meshmend_Problem_paired_patches && sealed.rims.size() == 2);
+
+  meshmend::Options options;
+  options.bridges = {{0, 7}, {1, 0}};
+  const auto bridged = repair(lipless_cup(), options);
+  const auto refused = only_warning(bridged);
+  EXPECT(refused.kind == meshmend_Problem_refused_bridge && refused.refused_bridge.place == 0);
+  EXPECT(refused.refused_bridge.reason == meshmend_BridgeReason_no_such_rim);
+  EXPECT(std::abs(volume(bridged.mesh) - 11396.32) < 0.005 && bridged.rims.size() == 2);
+  for (size_t place : {0, 1}) {
+    const auto &before = sealed.rims[place], &after = bridged.rims[place];
+    EXPECT(before.vertices.size() == 24 && before.vertices == after.vertices);
+    EXPECT(before.closed_by.kind == meshmend_Closure_patch && before.closed_by.patch.triangle_count == 22);
+    EXPECT(after.closed_by.kind == meshmend_Closure_bridge && after.closed_by.bridge.place == 1);
+    EXPECT(after.closed_by.bridge.triangle_count == 48);
+  }
+}
+
+static void a_plate_with_many_bores_gets_one_patch(uint32_t cells, double expected) {
+  const auto repaired = repair(topless_plate(cells, cells));
+  EXPECT(repaired.is_watertight && repaired.problems.empty() && repaired.rims.size() == cells * cells + 1);
+  EXPECT(std::abs(volume(repaired.mesh) - expected) < 0.005);
+  auto is_a_patch = [](const meshmend::Change &change) { return change.kind == meshmend_Change_patched_hole; };
+  EXPECT(std::count_if(repaired.changes.begin(), repaired.changes.end(), is_a_patch) == 1);
 }
 
 static void running_out_of_memory_is_an_exception() {
@@ -170,7 +201,9 @@ static void corrupt_bytes_get_a_true_verdict(std::mt19937 &rng) {
     flip_a_bit(mesh.vertices.data(), mesh.vertices.size() * sizeof(Point), rng);
     flip_a_bit(mesh.triangles.data(), mesh.triangles.size() * sizeof(meshmend::Triangle), rng);
   }
-  const auto repaired = repair(mesh);
+  meshmend::Options options;
+  for (auto count = rng() % 3; count > 0; count--) options.bridges.push_back({uint32_t(rng() % 9), uint32_t(rng() % 9)});
+  const auto repaired = repair(mesh, options);
   EXPECT(repaired.is_watertight == is_watertight(repaired.mesh));
   EXPECT(repaired.is_watertight || !repaired.problems.empty());
   follow_the_numbers(mesh, repaired);
@@ -198,5 +231,8 @@ int main() {
   for (int i = 0; i < 2000; i++) corrupt_bytes_get_a_true_verdict(rng);
   threads_get_the_same_answer(rng);
   each_guess_reaches_the_caller(rng);
+  rims_and_bridges_reach_the_caller();
+  a_plate_with_many_bores_gets_one_patch(2, 1008);
+  a_plate_with_many_bores_gets_one_patch(100, 2'520'000);
   std::puts("The C++ tests passed.");
 }
