@@ -150,14 +150,16 @@ fn Survey.share_out(
       own = @measured[inner]
       allowed.spend(steps_per_edge * own.points.size * free.size)
 
-      // A hole in a face that's there is that face's own, and not an edge of the hole around it.
+      // A hole in a face that's there is that face's own, and not an edge of a hole around it. It's
+      // only paired with that face's outline, so that the rims inside it start afresh.
       is_in_a_face = has_a_face(@model, @all[own.place], own, :around)
       for (outer, is_round_a_face) in free {
         around = @measured[outer]
         offset = around.offset_of(own) else continue
-        if is_in_a_face and not is_round_a_face { continue }
+        is_foreign = @shell_of(own) != @shell_of(around)
+        if is_in_a_face and (is_foreign or not is_round_a_face) { continue }
 
-        doubts = (@shell_of(own) != @shell_of(around), must_turn(own, around), offset)
+        doubts = (is_foreign, must_turn(own, around), offset)
         choices.push((doubts, outer, inner))
       }
     }

@@ -170,3 +170,15 @@ test "a cup's rims are in one plane only within the welding distance" {
   expect is_one_solid(cup.repaired(weld_distance: 0.6), 11396.32)
   expect patch_sizes(cup.repaired(weld_distance: 0.4)) == [22, 22]
 }
+
+test "such a hole is patched even if it lies on a sheet" {
+  ground = cube(0, 10).without(number => number != 10)
+  post = block(at(6, 1, 10), at(9, 3, 15)).without(number => number == 8)
+  repaired = ground.plus(post).repaired()
+  expect repaired.problems == [:open_sheet(0)] and patch_sizes(repaired) == [1]
+}
+
+test "a washer with no thickness isn't joined to the pin in its hole" {
+  repaired = spun([(3, 10), (5, 10)]).plus(spun([(0, 0), (2, 0), (2, 10)])).repaired()
+  expect repaired.problems == [:open_sheet(0)] and patch_sizes(repaired) == [22]
+}
