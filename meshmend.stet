@@ -5,6 +5,7 @@ import ./src/half_edges { no_twin }
 import ./src/mesh { Point, Triangle }
 import ./src/outcome { Repaired }
 import ./src/pairing { are_twins, edges_of }
+import ./src/progress { are_answered }
 import ./src/report { Bridge, Input }
 import ./src/stages
 import ./src/watertight
@@ -37,7 +38,7 @@ fn Options.are_valid(self) -> Bool {
 // allowed in the two lists.
 export fn repair(vertices: [Point], triangles: [Triangle], options: Options) -> Repaired
     fails Refusal {
-  spec input = Input { vertices, triangles, bridges: options.bridges }
+  spec input = Input { vertices, triangles, bridge_count: options.bridges.size }
 
   claim terminates
   claim fails
@@ -59,6 +60,11 @@ export fn repair(vertices: [Point], triangles: [Triangle], options: Options) -> 
   }
 
   claim if succeeds { result.accounts_for(triangles.size) }
+
+  // Each bridge that's asked for is built or reported.
+  claim if succeeds {
+    are_answered(options.bridges.size, result.changes, result.problems)
+  }
 
   // The corners of an uncut triangle move no farther than the caller allows.
   claim if succeeds { result.stays_near(input) }

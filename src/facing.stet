@@ -14,6 +14,7 @@ import ./weld
 pub fn turn_shells(edit surface: Surface, max_steps: Int, edit report: Report) {
   proved require progress.is_settled(surface.model, report)
   claim progress.is_settled(surface.model, report)
+  claim report.adds_to(old report)
 
   bulks = bulk.of_each(surface)
   must_turn = if bulks.size > 1 and bulks.any(measured => measured.has_an_inside()) {
@@ -38,6 +39,7 @@ fn would_turn_if_exposed(measured: Bulk) -> Bool {
 fn decide(nested: Nesting, max_steps: Int, edit report: Report) -> List<Bool> {
   proved require ranges.report_fits(report, nested.surface.model.faces.size)
   claim ranges.report_fits(report, nested.surface.model.faces.size)
+  claim report.adds_to(old report)
 
   bulks = nested.bulks
   var order = List.filled_by(bulks.size, shell => shell)

@@ -28,9 +28,10 @@ pub fn patch_all(
   edit report: Report,
   asked: [Bridge] = [],
 ) -> Surface {
-  proved require asked.size == report.input.bridges.size
+  proved require asked.size == report.input.bridge_count
   proved require progress.is_settled(surface.model, report)
   claim progress.is_settled(result.model, report)
+  claim progress.are_answered(report.input.bridge_count, report.changes, report.problems)
 
   var all = surface.shells.flat_map(shell => rims.of(surface, shell))
   report.rims =
@@ -61,9 +62,8 @@ pub fn patch_all(
 }
 
 fn places_where(report: Report, is_wanted: fn(Closure) -> Bool) -> List<Int> {
-  List
-    .filled_by(report.rims.size, place => place)
-    .filter(place => is_wanted(report.rims[place].closed_by))
+  places = List.filled_by(report.rims.size, place => place)
+  places.filter(place => is_wanted(report.rims[place].closed_by))
 }
 
 fn open_places(report: Report) -> List<Int> { places_where(report, closure => closure is :nothing) }
@@ -76,10 +76,16 @@ fn build_bridges(
   edit report: Report,
 ) -> Surface {
   proved require progress.is_settled(surface.model, report)
-  proved require answers.size == report.input.bridges.size
+  proved require answers.size == report.input.bridge_count
   claim progress.is_settled(result.model, report)
+  claim progress.are_answered(report.input.bridge_count, report.changes, report.problems)
 
   for place, answer in answers {
+    invariant progress.is_settled(surface.model, report)
+    invariant every done in 0..place {
+      answers[done] is :build(_) or progress.was_refused(done, report.problems)
+    }
+
     :refuse(reason) = answer else continue
     report.problems.push(:refused_bridge(RefusedBridge { place: u32(place), reason }))
   }
@@ -88,22 +94,37 @@ fn build_bridges(
 
   var model = surface.into_model()
   for place, answer in answers {
+    invariant progress.is_settled(model, report)
+    invariant every at, other in answers {
+      other is :build(_) or progress.was_refused(at, report.problems)
+    }
+
+    invariant every done in 0..place {
+      answers[done] is :refuse(_) or progress.was_built(done, report.changes)
+    }
+
     :build(triangles) = answer else continue
-    bridge = BuiltBridge {
-      place: u32(place),
-      first_triangle: u32(model.faces.size),
-      triangle_count: u32(triangles.size),
-    }
-
-    report.changes.push(:built_bridge(bridge))
-    for rim in [asked[place].one, asked[place].other] {
-      report.rims[rim].closed_by = :bridge(bridge)
-    }
-
-    for corners in triangles { model.faces.push(Face { corners, source: no_source }) }
+    build(triangles, u32(place), asked[place], edit model, edit report)
   }
 
   rims.reconnect(model, edit all)
+}
+
+// Adds the bridge that has this place in the request.
+fn build(triangles: [Triangle], place: u32, ends: Bridge, edit model: Model, edit report: Report) {
+  proved require progress.is_settled(model, report) and place < report.input.bridge_count
+  claim progress.is_settled(model, report)
+  claim report.adds_to(old report) and progress.was_built(place, report.changes)
+
+  bridge = BuiltBridge {
+    place,
+    first_triangle: u32(model.faces.size),
+    triangle_count: u32(triangles.size),
+  }
+
+  report.changes.push(:built_bridge(bridge))
+  for rim in [ends.one, ends.other] { report.rims[rim].closed_by = :bridge(bridge) }
+  for corners in triangles { model.faces.push(Face { corners, source: no_source }) }
 }
 
 fn close_flat_holes(
@@ -114,6 +135,7 @@ fn close_flat_holes(
 ) -> Surface {
   proved require progress.is_settled(surface.model, report)
   claim progress.is_settled(result.model, report)
+  claim report.adds_to(old report)
 
   if not flat_holes.any(hole => hole.verdict is :patch(_)) { return surface }
 
@@ -131,6 +153,7 @@ fn close_flat_holes(
 fn holes_among(all: [Rim], surface: Surface, edit report: Report) -> List<Int> {
   proved require progress.is_settled(surface.model, report)
   claim progress.is_settled(surface.model, report)
+  claim report.adds_to(old report)
 
   shell_of = surface.shell_of_each_face()
   var found = List<Int>()
@@ -195,6 +218,7 @@ fn carry_out(plan: Plan, edit model: Model, edit report: Report) {
   require face_of(plan.rim.half_edges[0]) < model.faces.size
   proved require progress.is_settled(model, report)
   claim progress.is_settled(model, report)
+  claim report.adds_to(old report)
 
   match plan.verdict {
     :patch(triangles) => lay(triangles, [plan.place], edit model, edit report)
@@ -210,6 +234,7 @@ fn carry_out(plan: Plan, edit model: Model, edit report: Report) {
 fn lay(triangles: [Triangle], places: [Int], edit model: Model, edit report: Report) {
   proved require progress.is_settled(model, report)
   claim progress.is_settled(model, report)
+  claim report.adds_to(old report)
 
   patch = PatchedHole { first_triangle: u32(model.faces.size), triangle_count: u32(triangles.size) }
   report.changes.push(:patched_hole(patch))

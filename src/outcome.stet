@@ -6,7 +6,7 @@ import ./half_edges { no_twin }
 import ./mesh { Model, Point, Triangle, no_source }
 import ./moves
 import ./pairing { are_twins, edges_of }
-import ./progress
+import ./progress { are_answered }
 import ./ranges
 import ./report { Change, Input, ListedRim, Problem, Report }
 import ./surface { Surface }
@@ -45,7 +45,7 @@ pub spec fn Repaired.is_in_range(self, input: Input) -> Bool {
     and every source in @triangle_sources { ranges.source_fits(source, input.triangles.size) }
     and every change in @changes { ranges.change_fits(change, input, @triangles.size) }
     and every problem in @problems {
-      ranges.problem_fits(problem, @triangles.size, input.bridges.size)
+      ranges.problem_fits(problem, @triangles.size, input.bridge_count)
     }
     and every rim in @rims { ranges.rim_fits(rim, @vertices.size, @triangles.size) }
 }
@@ -76,6 +76,8 @@ pub spec fn Repaired.accounts_for(self, count: Int) -> Bool {
 pub fn finish(surface: Surface, vertex_count: Size, take report: Report) -> Repaired {
   proved require progress.is_settled(surface.model, report)
   proved require vertex_count == report.input.vertices.size
+  proved require are_answered(report.input.bridge_count, report.changes, report.problems)
+  claim are_answered(report.input.bridge_count, result.changes, result.problems)
   claim result.accounts_for(report.input.triangles.size)
   claim result.is_in_range(report.input)
   claim result.stays_near(report.input) and identical(result.weld_distance, report.weld_distance)
@@ -162,6 +164,7 @@ fn report_unused(vertex_count: Size, vertex_sources: [u32], edit report: Report)
 fn report_tangles(surface: Surface, edit report: Report) {
   proved require ranges.all_fit(surface.model, report)
   claim ranges.all_fit(surface.model, report)
+  claim report.adds_to(old report)
 
   for shell in surface.shells {
     if shell.is_one_sided { report.problems.push(:one_sided(shell.faces[0])) }

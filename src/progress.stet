@@ -4,7 +4,7 @@
 import ./mesh { Face, Model }
 import ./moves
 import ./ranges
-import ./report { Change, Report }
+import ./report { Change, Problem, Report }
 
 pub spec fn is_screened(model: Model, report: Report) -> Bool {
   ranges.all_fit_early(model, report)
@@ -37,4 +37,17 @@ pub spec fn was_dropped(triangle: Int, changes: [Change]) -> Bool {
   any change in changes {
     change is :dropped_triangle(dropped) and dropped.triangle == triangle
   }
+}
+
+// Whether each of this many bridges is reported as built or as refused.
+pub spec fn are_answered(count: Int, changes: [Change], problems: [Problem]) -> Bool {
+  every place in 0..count { was_built(place, changes) or was_refused(place, problems) }
+}
+
+pub spec fn was_built(place: Int, changes: [Change]) -> Bool {
+  any change in changes { change is :built_bridge(bridge) and bridge.place == place }
+}
+
+pub spec fn was_refused(place: Int, problems: [Problem]) -> Bool {
+  any problem in problems { problem is :refused_bridge(bridge) and bridge.place == place }
 }

@@ -11,7 +11,7 @@ pub spec fn change_fits(change: Change, input: Input, count: Int) -> Bool {
     :dropped_vertex(vertex) | :split_vertex(vertex) => vertex < input.vertices.size
     :welded_vertex(weld) => max(weld.vertex, weld.into) < input.vertices.size
     :patched_hole(patch) => Int(patch.first_triangle) + Int(patch.triangle_count) <= count
-    :built_bridge(bridge) => bridge.place < input.bridges.size
+    :built_bridge(bridge) => bridge.place < input.bridge_count
       and Int(bridge.first_triangle) + Int(bridge.triangle_count) <= count
   }
 }
@@ -37,7 +37,7 @@ pub fn rim_fits(rim: ListedRim, vertex_count: Int, count: Int) -> Bool {
 
 pub spec fn report_fits(report: Report, count: Int) -> Bool {
   every change in report.changes { change_fits(change, report.input, count) }
-    and every problem in report.problems { problem_fits(problem, count, report.input.bridges.size) }
+    and every problem in report.problems { problem_fits(problem, count, report.input.bridge_count) }
 }
 
 pub spec fn source_fits(source: u32, count: Int) -> Bool { source < count or source == no_source }

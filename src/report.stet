@@ -130,10 +130,10 @@ pub type Closure = nothing | patch(PatchedHole) | bridge(BuiltBridge)
 pub data ListedRim { vertices: List<u32>, closed_by: Closure }
 
 // What the caller gave.
-pub spec data Input { vertices: List<Point>, triangles: List<Triangle>, bridges: List<Bridge> }
+pub spec data Input { vertices: List<Point>, triangles: List<Triangle>, bridge_count: Size }
 
 pub data Report {
-  input: ProofOnly<Input> = proof_only(Input { vertices: [], triangles: [], bridges: [] }),
+  input: ProofOnly<Input> = proof_only(Input { vertices: [], triangles: [], bridge_count: 0 }),
   weld_distance: F64 = 0.0,
   changes: List<Change> = [],
   problems: List<Problem> = [],
@@ -143,6 +143,7 @@ pub data Report {
 
 pub spec fn Report.adds_to(self, before: Report) -> Bool {
   every change in before.changes { @changes.has(change) }
+    and every problem in before.problems { @problems.has(problem) }
 }
 
 pub fn Report.dropped(edit self, triangle: u32, reason: DropReason) {
@@ -153,6 +154,7 @@ pub fn Report.dropped(edit self, triangle: u32, reason: DropReason) {
 pub fn Report.warn(edit self, warnings: [Problem], count: Int) {
   proved require ranges.report_fits(self, count)
   claim ranges.report_fits(self, count)
+  claim @adds_to(old self)
 
   for warning in warnings {
     if not ranges.problem_fits(warning, count, 0) { panic("a warning names the model's triangles") }

@@ -22,7 +22,10 @@ pub fn run(
 ) -> Repaired {
   require max(vertices.size, triangles.size) < no_source
 
-  var report = Report { input: proof_only(Input { vertices, triangles, bridges }) }
+  var report = Report {
+    input: proof_only(Input { vertices, triangles, bridge_count: bridges.size }),
+  }
+
   model = screen.usable_model(vertices, triangles, edit report)
   distance = weld_distance else weld.default_distance(model)
   var surface = Surface(weld.weld(model, distance, max_steps, edit report))
