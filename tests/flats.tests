@@ -1,11 +1,14 @@
 // Flat holes that have several rims.
 
 import math
-import random
+import random { Rng }
+import /src/stages
 import /src/mesh { Point, no_source }
 import /src/outcome { Repaired }
 import /src/report { HoleReason }
-import ./shapes { Shape, at, block, cube, is_one_solid, is_solid, shape_of, spun }
+import ./shapes {
+  Shape, at, block, circle, cube, is_one_solid, is_solid, jagged, shape_of, spun, wall,
+}
 import ./warnings { but_for_pairs, but_for_the_pair, patches_of }
 
 fn patch_sizes(repaired: Repaired) -> List<Int> {
@@ -181,4 +184,63 @@ test "such a hole is patched even if it lies on a sheet" {
 test "a washer with no thickness isn't joined to the pin in its hole" {
   repaired = spun([(3, 10), (5, 10)]).plus(spun([(0, 0), (2, 0), (2, 10)])).repaired()
   expect repaired.problems == [:open_sheet(0)] and patch_sizes(repaired) == [22]
+}
+
+// Part of a model whose whole face at z = 0 is missing, and what it should come back as.
+data Design { given: Shape, volume: F64, patches: Int, rims: Int }
+
+// A prism that's open at z = 0, and closed by a fan round `hub`. It faces as a post, a pocket or a
+// flat island would.
+fn prism(outline: [(F64, F64)], hub: Point) -> Shape {
+  var shape = wall(outline, 0, hub.z).without(_ => hub.z == 0.0)
+  shape.vertices.push(hub)
+  count = u32(2 * outline.size)
+  for step in 0..count by 2 { shape.triangles.push([step + 1, (step + 3) % count, count]) }
+  shape
+}
+
+// A jagged block whose top has posts, pockets and islands, with more such blocks loose in the
+// pockets.
+fn machined(x: F64, y: F64, scale: F64, depth: F64, edit rng: Rng) -> Design {
+  outline = jagged(rng.between(6, 14), edit rng).map(((a, b)) => (x + a * scale, y + b * scale))
+  body = prism(outline, at(x, y, -depth)).inside_out()
+  var design = Design { given: body, volume: body.volume(), patches: 1, rims: 1 }
+  for (across, up) in [(-1.0, -1.0), (-1.0, 1.0), (1.0, -1.0), (1.0, 1.0)] {
+    if rng.chance(0.3) { continue }
+
+    hub = at(x + across * scale, y + up * scale, [depth, 0.0, -0.8 * depth][rng.below(3)])
+    rim = circle(0.9 * scale, rng.between(5, 30)).map(((a, b)) => (hub.x + a, hub.y + b))
+    feature = prism(rim, hub)
+    design.given = design.given.plus(feature)
+    design.volume += feature.volume()
+    design.rims += 1
+    if hub.z < 0.0 and scale > 1.0 and rng.chance(0.5) {
+      inner = machined(hub.x, hub.y, scale / 15, 0.6 * depth, edit rng)
+      design.given = design.given.plus(inner.given)
+      design.volume += inner.volume
+      design.patches += inner.patches
+      design.rims += inner.rims
+    }
+  }
+
+  design
+}
+
+test "a lost face comes back round any posts, pockets and islands, however they nest" (seed: u32) {
+  var rng = random.new(seed)
+  design = machined(0, 0, 10, 20, edit rng)
+  is_inside_out = rng.chance(0.3)
+  given = design.given.flipped(_ => is_inside_out).askew(edit rng).shuffled(edit rng)
+  repaired = each(given, given.cracked(0.001, edit rng)).repaired()
+  expect is_solid(repaired, design.volume, tolerance: 0.0005 * given.area())
+  expect repaired.rims.size == design.rims and patches_of(repaired).size == design.patches
+  expect shape_of(repaired).solid_parts() == design.patches
+}
+
+test "a hinge's gap isn't covered, wherever the stages give up" {
+  given = knuckle_and_pin()
+  for steps in 0..60_000 by 500 {
+    repaired = stages.run(given.vertices, given.triangles, none, steps)
+    expect patches_over(repaired, at(2.15, 0, 10)) == 0
+  }
 }
