@@ -76,8 +76,12 @@
 - Flat patches are laid before the others, and a patch that would cut one is the one that's refused.
 - No patch is laid over a rim that a bridge or a flat patch has closed.
 - A sheet that's joined to other shells is a sheet only if they make one together.
-- A bridge is the band that bends least. It may lie against other surfaces.
-- The bridges share one allowance of steps, and none may take more than half of what's left.
+- If it takes too long to find which rims are inside which, they're all patched one by one, or left
+  open as rings.
+- A bridge between convex rims is the band that bends least. Between unlike concave ones it joins
+  the vertices that are nearest, as if the rims had one middle and size. It may lie against a surface.
+- The bridges share one allowance of steps, and none may take more than half of what's left. So many
+  costly ones, even if they're refused, can leave later ones `too_complex`.
 - A crack right round a part that's wider than the default welding distance is taken for a gap, even
   within the caller's distance. Both sides are capped, and reported if they're a pair.
 - Two holes that face each other are capped, unless they're bridged. So a long pipe that has lost
