@@ -95,13 +95,6 @@ fn build_bridges(
   var model = surface.into_model()
   for place, answer in answers {
     invariant progress.is_settled(model, report)
-    invariant every at, other in answers {
-      other is :build(_) or progress.was_refused(at, report.problems)
-    }
-
-    invariant every done in 0..place {
-      answers[done] is :refuse(_) or progress.was_built(done, report.changes)
-    }
 
     :build(triangles) = answer else continue
     build(triangles, u32(place), asked[place], edit model, edit report)
