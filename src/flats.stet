@@ -3,7 +3,8 @@
 import ./box_tree { BoxTree }
 import ./budget { Budget }
 import ./delaunay
-import ./half_edges { next, point_at, rise }
+import ./geometry { Frame, Rod }
+import ./half_edges { next, point_at, previous }
 import ./holes { Verdict }
 import ./joins { Joins, Member }
 import ./mesh { Model }
@@ -14,7 +15,6 @@ import ./report { Problem }
 import ./rims { Rim }
 import ./shadows { Shadow }
 import ./surface { Surface }
-import ./geometry { Frame, Rod }
 
 // The first member is the outer rim.
 pub data FlatHole { members: List<Member>, verdict: Verdict }
@@ -140,7 +140,8 @@ fn Survey.share_out(
   edit allowed: Budget,
 ) -> Map<Int, List<(Int, Bool)>> {
   free = nest.own.filter(outer => not @is_taken[outer]).map(outer => {
-    (outer, has_a_face(@model, @all[@measured[outer].place], @measured[outer], :within))
+    around = @measured[outer]
+    (outer, has_a_face(@model, @all[around.place], around, around, :within))
   })
 
   var shares = Map<Int, List<(Int, Bool)>>()
@@ -152,7 +153,7 @@ fn Survey.share_out(
 
       // A hole in a face that's there is that face's own, and not an edge of a hole around it. It's
       // only paired with that face's outline, so that the rims inside it start afresh.
-      is_in_a_face = has_a_face(@model, @all[own.place], own, :around)
+      is_in_a_face = has_a_face(@model, @all[own.place], own, @measured[nest.own[0]], :around)
       for (outer, is_round_a_face) in free {
         around = @measured[outer]
         offset = around.offset_of(own) else continue
@@ -219,14 +220,16 @@ type Hand = within | around
 // A face counts as level unless it slopes by more than this.
 const least_slope = 0.05
 
-// Whether a face along a rim lies in its plane, on one hand of it.
-fn has_a_face(model: Model, rim: Rim, outline: Outline, hand: Hand) -> Bool {
+// Whether a face along a rim lies in an outline's plane, on one hand of the rim. That outline may
+// be a larger one, since a rim that's no wider than its cracks doesn't say which way it faces.
+fn has_a_face(model: Model, rim: Rim, own: Outline, level: Outline, hand: Hand) -> Bool {
+  is_on_the_left = (hand is :within) == (own.frame.normal.dot(level.frame.normal) > 0.0)
+  up = if is_on_the_left { level.frame.normal } else { -level.frame.normal }
   rim.half_edges.any(edge => {
     along = point_at(model, next(edge)) - point_at(model, edge)
-    inward = outline.frame.normal.cross(along).normalize_or_zero()
-    width = rise(model, edge).dot(if hand is :within { inward } else { -inward })
-    height = rise(model, edge).dot(outline.frame.normal).abs()
-    width > outline.tolerance and height <= min(least_slope * width, outline.slack)
+    to_apex = point_at(model, previous(edge)) - point_at(model, edge)
+    width = to_apex.dot(up.cross(along).normalize_or_zero())
+    width > own.tolerance and to_apex.dot(up).abs() <= min(least_slope * width, level.slack)
   })
 }
 
@@ -238,7 +241,7 @@ fn verdict_on(
   edit allowed: Budget,
 ) -> Verdict {
   model = made.surface.model
-  if has_a_face(model, made.all[outer.place], outer, :within) { return :leave(:blocked) }
+  if has_a_face(model, made.all[outer.place], outer, outer, :within) { return :leave(:blocked) }
   if made.would_be_one_sided(members) { return :leave(:tangled) }
 
   // The patch's faces run against the outer rim, so they face the other way from it.

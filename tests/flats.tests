@@ -181,6 +181,13 @@ test "such a hole is patched even if it lies on a sheet" {
   expect repaired.problems == [:open_sheet(0)] and patch_sizes(repaired) == [1]
 }
 
+test "so is one that's only a speck, and faces askew" {
+  var post = spun([(1e-3, 10), (1, 10), (1, 15), (0, 15)], steps: 3).moved(p => p + at(7, 3, 0))
+  post.vertices[0].z += 1e-3
+  repaired = cube(0, 10).without(number => number == 10).plus(post).repaired()
+  expect repaired.is_watertight and patch_sizes(repaired) == [1, 1]
+}
+
 test "a washer with no thickness isn't joined to the pin in its hole" {
   repaired = spun([(3, 10), (5, 10)]).plus(spun([(0, 0), (2, 0), (2, 10)])).repaired()
   expect repaired.problems == [:open_sheet(0)] and patch_sizes(repaired) == [22]
