@@ -1,14 +1,14 @@
 # Notes
 
 ## Open questions about the spec
-- **Is a hole in a part's flat face an inner rim of the larger hole that it lies in?** It's taken not
-  to be. The ticket would leave both open, since their patch would lie on that face, but rule 9 has
-  each part get its own patch, as before.
-- **Is a bore's rim an outer rim, if the face that was lost around it isn't flat?** It's taken not to
-  be, since a patch from there to a flush pin would join a hinge, against rule 3. They stay open as
-  before. But a countersunk bore looks just like a pocket that has lost its floor, and gets the patch.
-- **What if a bridge would give an edge a third face?** The ticket gives no reason for that, as when
-  the two ends of a plain tube are bridged. It's refused as `tangled`.
+- **Is a small sealed hollow a speck?** It's taken not to be, since sweeping it away would fill it,
+  against rule 2. It goes only with the solid around it. So a crumb that's buried in the model, which
+  the repair makes a hollow, stays too.
+- **Is a small part loose if it touches or overlaps another?** It's taken not to be, though it's a
+  shell of its own. Otherwise a model that's built of small bricks would vanish, against rules 2 and
+  8. Such parts are measured together. A small sheet is no part, and goes whatever it touches.
+- **What if finding the specks would take too long?** The ticket gives no problem for that. Those in
+  doubt are kept, and it's reported as `sweeping_gave_up`.
 
 ## Rules that must always hold
 1. A mesh is called watertight only if every edge joins exactly two faces that agree about which
@@ -20,10 +20,10 @@
 4. No input crashes or hangs the application.
 5. Every change is in the report, and a mesh that isn't watertight comes with a reason.
 6. No corner of the model moves farther than the welding distance.
-7. A sound model comes back exactly as it was. But a buried part that touches nothing is made a
-   hollow, and reported.
+7. A sound model comes back exactly as it was, but for its specks. A buried part that touches
+   nothing is made a hollow, and reported.
 8. Undamaged parts come back as the same solid, however they touch and in whatever order their
-   triangles come.
+   triangles come, unless that whole solid is a speck.
 9. Damaged parts that are held together by their own vertex numbers keep their own walls, within the
    limits that README.md gives.
 10. The twins are right, and every number in the result is safe to index by.
@@ -35,9 +35,19 @@
     lies on faces that are there.
 14. Each bridge that's asked for is either built between just its two rims, or reported and changes
     nothing else.
-15. The same model and welding distance give the same rims in the same order, whatever the bridges.
+15. The same model, welding distance and speck size give the same rims in the same order, whatever
+    the bridges.
+16. A speck size of 0 sweeps nothing away, and changes nothing else.
+17. Every triangle that's swept away is reported, and none of them is from a piece that reaches the
+    speck size. The pieces are those that the repair would give with no bridges.
+18. A speck has no patch, rim or problem in the result.
 
 ## Other rules
+- A speck's welds, splits and cuts aren't reported, so all of its own vertices are dropped. Its
+  triangles that were already dropped, as duplicates or scraps, keep that reason.
+- A piece is measured after welding. The rest is patched as if the specks weren't there.
+- A small part isn't loose if 32-bit rounding or the model's own cracks could have made its gap, up
+  to a tenth of its diagonal.
 - Parts touch if they share only a stretch of an edge, but only if the edges are creases or rims.
 - Touching parts of different sizes that have both sides of every face get guessed walls, though
   nothing was missing.
@@ -71,6 +81,10 @@
 - If each rim inside another touches it, they're patched one by one or left open as a ring.
 - Of rims that lie on each other, such as a bore's and a tight pin's, a flat patch takes the one in
   its outer rim's shell, or else one that it needn't turn.
+- A hole in a part's flat face isn't an inner rim of a larger hole that it lies in. Each part gets
+  its own patch.
+- A bore's rim isn't an outer rim if the face that was lost around it isn't flat, so it isn't patched
+  to a flush pin. But a countersunk one looks like a pocket that has lost its floor, and is.
 - A flat hole stays open if its inner rims cross or meet each other, or another rim reaches into it.
   That goes for a sheet's outline too, so an open part that stands on a sheet stays open.
 - Flat patches are laid before the others, and a patch that would cut one is the one that's refused.
@@ -80,6 +94,7 @@
   open as rings.
 - A bridge between convex rims is the band that bends least. Between unlike concave ones it joins
   the vertices that are nearest, as if the rims had one middle and size. It may lie against a surface.
+- A bridge that would give an edge a third face, as between a plain tube's ends, is `tangled`.
 - The bridges share one allowance of steps, and none may take more than half of what's left. So many
   costly ones, even if they're refused, can leave later ones `too_complex`.
 - A crack right round a part that's wider than the default welding distance is taken for a gap, even
