@@ -20,6 +20,8 @@ pub type Refusal =
   | too_large
   // The welding distance is negative, infinite or not a number.
   | bad_weld_distance
+  // The speck size is negative, infinite or not a number.
+  | bad_speck_size
 
 pub data Options {
   // The widest crack to weld, in the model's units. Keep it below the narrowest gap in the design.
@@ -27,12 +29,11 @@ pub data Options {
   weld_distance: F64? = none,
   // The bands to build between rims, in order. Any that can't be built is reported.
   bridges: List<Bridge> = [],
+  // A loose piece is dropped if it measures less than this along each axis, in the model's units.
+  speck_size: F64 = 0.0,
 }
 
-fn Options.are_valid(self) -> Bool {
-  distance = @weld_distance else return true
-  0.0 <= distance < F64.infinity()
-}
+fn is_a_length(number: F64) -> Bool { 0.0 <= number < F64.infinity() }
 
 // Repairs a model, and reports each change and each thing that's still wrong. Any numbers are
 // allowed in the two lists.
@@ -43,7 +44,9 @@ export fn repair(vertices: [Point], triangles: [Triangle], options: Options) -> 
   claim terminates
   claim fails
     == (max(vertices.size, triangles.size) > 50_000_000
-      or (options.weld_distance is some(distance) and (distance < 0.0 or not distance.is_finite())))
+      or (options.weld_distance is some(distance) and (distance < 0.0 or not distance.is_finite()))
+      or options.speck_size < 0.0
+      or not options.speck_size.is_finite())
   claim if succeeds {
     result.is_watertight
       == (result.triangles.size > 0 and watertight.every_edge_is_sealed(result.triangles))
@@ -73,7 +76,11 @@ export fn repair(vertices: [Point], triangles: [Triangle], options: Options) -> 
   }
 
   if vertices.size > max_count or triangles.size > max_count { fail :too_large }
-  if not options.are_valid() { fail :bad_weld_distance }
+  if options.weld_distance is some(distance) and not is_a_length(distance) {
+    fail :bad_weld_distance
+  }
+
+  if not is_a_length(options.speck_size) { fail :bad_speck_size }
 
   stages.run(
     vertices,
@@ -81,5 +88,6 @@ export fn repair(vertices: [Point], triangles: [Triangle], options: Options) -> 
     options.weld_distance,
     budget.steps_for(u32(triangles.size)),
     options.bridges,
+    options.speck_size,
   )
 }

@@ -14,6 +14,8 @@ pub type DropReason =
   | duplicate
   // It's in a scrap that was left over from welding, with every corner at a solid's vertex.
   | scrap
+  // It's in a loose piece that measures less than the speck size along each axis.
+  | speck
 
 pub data DroppedTriangle { triangle: u32, reason: DropReason }
 pub data WeldedVertex { vertex: u32, into: u32 }

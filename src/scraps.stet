@@ -23,7 +23,7 @@ pub fn drop_all(
   edit report: Report,
 ) -> Surface {
   proved require progress.is_welded(surface.model, report)
-  claim progress.is_settled(result.model, report)
+  claim progress.is_welded(result.model, report)
 
   bulks = bulk.of_each(surface)
   if not bulks.any(is_patch) { return surface }

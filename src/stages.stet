@@ -9,6 +9,7 @@ import ./outcome { Repaired }
 import ./report { Bridge, Input, Report }
 import ./scraps
 import ./screen
+import ./specks
 import ./surface { Surface }
 import ./weld
 
@@ -19,6 +20,7 @@ pub fn run(
   weld_distance: F64?,
   max_steps: Int,
   bridges: [Bridge] = [],
+  speck_size: F64 = 0.0,
 ) -> Repaired {
   require max(vertices.size, triangles.size) < no_source
 
@@ -30,6 +32,7 @@ pub fn run(
   distance = weld_distance else weld.default_distance(model)
   var surface = Surface(weld.weld(model, distance, max_steps, edit report))
   surface = scraps.drop_all(surface, distance, max_steps, edit report)
+  surface = specks.sweep(surface, speck_size, distance, max_steps, edit report)
   surface = holes.patch_all(surface, distance, max_steps, edit report, bridges)
   facing.turn_shells(edit surface, max_steps, edit report)
 

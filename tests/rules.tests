@@ -8,7 +8,12 @@ import /src/outcome { Repaired }
 import /src/report { Bridge, Change, Closure, DropReason, WeldedVertex }
 import ./shapes { Shape }
 
-pub fn expect_rules_hold(given: Shape, repaired: Repaired, bridges: [Bridge] = []) {
+pub fn expect_rules_hold(
+  given: Shape,
+  repaired: Repaired,
+  bridges: [Bridge] = [],
+  speck_size: F64 = 0.0,
+) {
   var reported = Reported()
   for change in repaired.changes { reported.increment(change) }
 
@@ -19,8 +24,17 @@ pub fn expect_rules_hold(given: Shape, repaired: Repaired, bridges: [Bridge] = [
   expect_patches_are_reported(repaired)
   expect_rims_are_listed(repaired)
   expect_bridges_are_answered(repaired, bridges)
+  expect speck_size > 0.0 or swept(repaired).is_empty()
   expect not repaired.changes.is_empty() or not repaired.problems.any(problem => {
     problem is :guessed_walls(_) | :paired_patches(_) | :checking_gave_up
+  })
+}
+
+// The triangles that were dropped as specks.
+pub fn swept(repaired: Repaired) -> List<u32> {
+  repaired.changes.filter_map(change => {
+    :dropped_triangle(dropped) = change else return none
+    if dropped.reason is :speck { dropped.triangle } else { none }
   })
 }
 
@@ -183,7 +197,8 @@ fn could_be_dropped(given: Shape, triangle: Int, reason: DropReason) -> Bool {
     return reason is :bad_coordinate
   }
 
-  if a == b or b == c or c == a { reason is :collapsed } else { reason is :duplicate | :scrap }
+  if a == b or b == c or c == a { return reason is :collapsed }
+  reason is :duplicate | :scrap | :speck
 }
 
 // Smaller areas than this have lost their digits.

@@ -390,15 +390,21 @@ pub fn Shape.model(self) -> Model {
 }
 
 // Repairs it, and expects the rules that hold for any input.
-pub fn Shape.repaired(self, weld_distance: F64? = none, bridges: [Bridge] = []) -> Repaired {
+pub fn Shape.repaired(
+  self,
+  weld_distance: F64? = none,
+  bridges: [Bridge] = [],
+  speck_size: F64 = 0.0,
+) -> Repaired {
   repaired = meshmend.repair(@vertices, @triangles, meshmend.Options {
     weld_distance,
     bridges,
+    speck_size,
   }) catch _ {
     panic("the repair was refused")
   }
 
   expect weld_distance is none or weld_distance == repaired.weld_distance
-  rules.expect_rules_hold(self, repaired, bridges)
+  rules.expect_rules_hold(self, repaired, bridges, speck_size)
   repaired
 }

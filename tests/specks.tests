@@ -1,0 +1,103 @@
+// Loose pieces that are smaller than the speck size.
+
+import random
+import /meshmend { Options }
+import /src/outcome { Repaired }
+import /src/report { Bridge }
+import ./rules { swept }
+import ./shapes { Shape, at, block, cube, gridded_block, is_one_solid, is_solid, shape_of }
+import ./warnings { patches_of }
+
+fn crumb() -> Shape { block(at(30, 0, 0), at(30.5, 0.5, 0.5)) }
+
+fn stray() -> Shape {
+  Shape { vertices: [at(20, 0, 0), at(20.3, 0, 0), at(20, 0.3, 0)], triangles: [[0, 1, 2]] }
+}
+
+fn littered() -> Shape { cube(0, 10).plus(stray()).plus(crumb()) }
+
+fn numbers(from: u32, to: u32) -> List<u32> { List.filled_by(to - from, n => from + u32(n)) }
+
+fn dropped_vertices(repaired: Repaired) -> List<u32> {
+  repaired.changes.filter_map(change => if change is :dropped_vertex(at) { at } else { none })
+}
+
+test "a stray triangle and a crumb are swept away" {
+  repaired = littered().repaired(speck_size: 1)
+  expect is_solid(repaired, 1000) and shape_of(repaired) == cube(0, 10) and repaired.rims.is_empty()
+  expect swept(repaired) == numbers(12, 25) and dropped_vertices(repaired) == numbers(8, 19)
+  expect repaired.changes.size == 13 + 11
+}
+
+test "nothing is swept away by default" {
+  repaired = littered().repaired(speck_size: each(0.0, -0.0))
+  expect shape_of(repaired) == littered() and repaired.problems == [:open_sheet(12)]
+  expect meshmend.repair(littered().vertices, littered().triangles, Options {}) == repaired
+}
+
+test "a piece that just reaches the size stays" {
+  repaired = littered().repaired(speck_size: 0.5)
+  expect is_solid(repaired, 1000.125) and repaired.triangles.size == 24 and swept(repaired) == [12]
+}
+
+test "a piece is measured along each axis, and not by its diagonal" {
+  long = each(at(0.1, 0.1, 5), at(0.1, 5, 0.1), at(5, 0.1, 0.1))
+  given = cube(0, 10)
+    .plus(block(at(20, 0, 0), at(20, 0, 0) + long))
+    .plus(block(at(30, 0, 0), at(30.9, 0.9, 0.9)))
+  repaired = given.repaired(speck_size: 1)
+  expect is_solid(repaired, 1000.05) and swept(repaired) == numbers(24, 36)
+}
+
+test "a model that comes as tiny loose triangles isn't a heap of specks" {
+  var rng = random.new(each(1, 2, 3))
+  fine = gridded_block(at(0, 0, 0), at(10, 10, 10), [20; 6])
+  repaired = fine.shuffled(edit rng).cracked(0.0005, edit rng).repaired(speck_size: 1)
+  expect is_solid(repaired, 1000, tolerance: 0.2) and repaired.triangles.size == 4800
+  expect swept(repaired).is_empty()
+}
+
+test "a speck has no rim or patch" {
+  repaired = crumb().topless().plus(cube(0, 10).topless()).repaired(speck_size: 1)
+  expect is_solid(repaired, 1000) and swept(repaired) == numbers(0, 10) and repaired.rims.size == 1
+  expect patches_of(repaired).map(patch => patch.triangle_count) == [2]
+}
+
+test "bridges go by the rims that are left" {
+  given = stray()
+    .plus(block(at(0, 0, 0), at(10, 10, 20)).topless())
+    .plus(block(at(0, 0, 30), at(10, 10, 40)).bottomless())
+  repaired = given.repaired(bridges: [Bridge { one: 0, other: 1 }], speck_size: 1)
+  expect is_one_solid(repaired, 4000) and repaired.rims.size == 2
+  expect repaired.rims.all(rim => rim.closed_by is :bridge(built) and built.triangle_count == 8)
+}
+
+test "a model that's all specks is empty" {
+  repaired = crumb().repaired(speck_size: 1)
+  expect repaired.triangles.is_empty() and not repaired.is_watertight
+  expect repaired.problems == [:empty]
+}
+
+test "a size that's negative or not finite is refused" {
+  options = Options { speck_size: each(-1.0, F64.infinity(), F64.nan()) }
+  expect meshmend.repair(crumb().vertices, crumb().triangles, options) fails :bad_speck_size
+}
+
+test "the default welding distance comes from the specks too" {
+  distance = littered().repaired(speck_size: 1).weld_distance
+  expect distance == littered().repaired().weld_distance
+  expect distance > cube(0, 10).repaired().weld_distance
+}
+
+test "a small post or island that a flat patch joins to the model is no speck" {
+  post = block(at(4, 4, 10), at(4.5, 4.5, 10.5)).bottomless()
+  island = block(at(7, 7, 9), at(7.5, 7.5, 10)).without(number => number < 10)
+  repaired = cube(0, 10).topless().plus(post).plus(island).plus(crumb()).repaired(speck_size: 1)
+  expect is_one_solid(repaired, 1000.125) and swept(repaired) == numbers(22, 34)
+}
+
+test "a hole that a speck was in the way of is patched" {
+  given = cube(0, 10).topless().plus(stray().moved(p => at(p.x - 15.0, 4, p.y + 9.9)))
+  expect given.repaired().problems.any(problem => problem is :hole(_))
+  expect is_solid(given.repaired(speck_size: 1), 1000)
+}
