@@ -4,7 +4,7 @@
 import ./forks
 import ./half_edges { no_twin }
 import ./mesh { Face, Model, Place, Triangle, no_source, place_of }
-import ./report { Change, DropReason, Problem }
+import ./report { Change, DroppedTriangle, Problem, dropped_as }
 import ./surface { Surface }
 
 // `given` is the caller's triangles. Each shell is named at most once.
@@ -52,13 +52,6 @@ pub fn warnings(
   found
 }
 
-fn dropped_as(reason: DropReason, changes: [Change]) -> List<u32> {
-  changes.filter_map(change => {
-    :dropped_triangle(dropped) = change else return none
-    if dropped.reason == reason { dropped.triangle } else { none }
-  })
-}
-
 // Returns whether each shell was patched, cut, welded across a crack or flipped. Where a face was
 // given with its back and the wrong one was kept, its flip mends nothing.
 fn mended_shells(surface: Surface, given: [Triangle], changes: [Change]) -> List<Bool> {
@@ -97,9 +90,7 @@ fn is_reshaped(face: Face, model: Model, given: [Triangle]) -> Bool {
 // The changes don't have the flips yet.
 fn is_only_turned(surface: Surface, given: [Triangle], changes: [Change]) -> Bool {
   model = surface.model
-  if changes.all(change => change is :built_bridge(_)) and not surface.links.twins.has(no_twin) {
-    return true
-  }
+  if changes.all(was_asked_for) and not surface.links.twins.has(no_twin) { return true }
 
   is_bridge = bridge_faces(model, changes)
   for at, face in model.faces {
@@ -109,6 +100,10 @@ fn is_only_turned(surface: Surface, given: [Triangle], changes: [Change]) -> Boo
   }
 
   true
+}
+
+fn was_asked_for(change: Change) -> Bool {
+  change is :built_bridge(_) | :dropped_triangle(DroppedTriangle { reason: :speck, .. })
 }
 
 // It's the same for triangles that have the same three places and face the same way.

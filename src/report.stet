@@ -45,6 +45,14 @@ pub type Change =
   | patched_hole(PatchedHole)
   | built_bridge(BuiltBridge)
 
+// The triangles that were dropped for a reason.
+pub fn dropped_as(reason: DropReason, changes: [Change]) -> List<u32> {
+  changes.filter_map(change => {
+    :dropped_triangle(dropped) = change else return none
+    if dropped.reason == reason { dropped.triangle } else { none }
+  })
+}
+
 pub type HoleReason =
   // Its rim is too twisted to span, its rims cross, or a patch would give some edge a third face or
   // make a shell one-sided.

@@ -1,13 +1,16 @@
 // Sweeps away the loose pieces that are smaller than the caller's speck size.
 
 import ./holes
+import ./mesh { Model, Triangle }
 import ./pieces { Pieces }
 import ./progress
-import ./report { Report }
+import ./report { Report, dropped_as }
 import ./surface { Surface }
 
+// `given` is the caller's triangles.
 pub fn sweep(
   take surface: Surface,
+  given: [Triangle],
   size: F64,
   distance: F64,
   max_steps: Int,
@@ -24,6 +27,7 @@ pub fn sweep(
 
   var model = surface.into_model()
   model.drop_faces(is_speck, :speck, edit report)
+  forget_mending(model, given, edit report)
   Surface(model)
 }
 
@@ -41,4 +45,26 @@ fn find(
   count = surface.model.faces.size
   surface = holes.patch_all(surface, distance, max_steps, edit report)
   copy Pieces(surface, size).small_faces()[..count]
+}
+
+// Takes the specks' welds, splits and cuts out of the report, since none of them is in the result.
+// `model` is what's left.
+fn forget_mending(model: Model, given: [Triangle], edit report: Report) {
+  var is_swept = given.map(_ => false), is_gone = model.points.map(_ => false)
+  for triangle in dropped_as(:speck, report.changes) {
+    is_swept[triangle] = true
+    for corner in given[triangle] { is_gone[corner] = true }
+  }
+
+  for face in model.faces {
+    for corner in given[face.source] { is_gone[corner] = false }
+    for corner in face.corners { is_gone[model.source_of(corner) else continue] = false }
+  }
+
+  report.changes.retain(change => match change {
+    :welded_vertex(weld) => not (is_gone[weld.vertex] or is_gone[weld.into])
+    :split_vertex(vertex) => not is_gone[vertex]
+    :cut_triangle(triangle) => not is_swept[triangle]
+    else => true
+  })
 }

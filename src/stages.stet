@@ -32,7 +32,7 @@ pub fn run(
   distance = weld_distance else weld.default_distance(model)
   var surface = Surface(weld.weld(model, distance, max_steps, edit report))
   surface = scraps.drop_all(surface, distance, max_steps, edit report)
-  surface = specks.sweep(surface, speck_size, distance, max_steps, edit report)
+  surface = specks.sweep(surface, triangles, speck_size, distance, max_steps, edit report)
   surface = holes.patch_all(surface, distance, max_steps, edit report, bridges)
   facing.turn_shells(edit surface, max_steps, edit report)
 

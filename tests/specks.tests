@@ -101,3 +101,26 @@ test "a hole that a speck was in the way of is patched" {
   expect given.repaired().problems.any(problem => problem is :hole(_))
   expect is_solid(given.repaired(speck_size: 1), 1000)
 }
+
+test "a speck's welds and cuts aren't reported, and all of its vertices are dropped" (seed: u32) {
+  var rng = random.new(seed)
+  ragged = gridded_block(at(30, 0, 0), at(30.5, 0.5, 0.5), [1, 2, 3, 1, 2, 4])
+  speck = each(crumb().soup(), ragged.flipped(_ => rng.chance(0.5)).cracked(0.0001, edit rng))
+  repaired = cube(0, 10).plus(speck).repaired(speck_size: 1)
+  expect dropped_vertices(repaired) == numbers(8, u32(8 + speck.vertices.size))
+  expect swept(repaired) == numbers(12, u32(12 + speck.triangles.size))
+  expect repaired.changes.size == speck.vertices.size + speck.triangles.size
+}
+
+test "a stray that shares a vertex with the model leaves it that vertex" {
+  whisker = stray().moved(point => point - at(10, 0, 0))
+  given = each(whisker.plus(cube(0, 10)), cube(0, 10).plus(whisker))
+  repaired = each(given, given.shared_by_place(), given.soup()).repaired(speck_size: 1)
+  expect is_solid(repaired, 1000) and repaired.vertices.size == 8 and swept(repaired).size == 1
+}
+
+test "sweeping is no guess at the walls of parts that touch" {
+  pair = cube(0, 10).plus(block(at(10, 0, 0), at(20, 10, 10))).flipped(number => number == 0)
+  expect is_solid(pair.repaired(), 2000)
+  expect is_solid(pair.plus(each(crumb(), crumb().topless().soup())).repaired(speck_size: 1), 2000)
+}
