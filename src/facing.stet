@@ -11,16 +11,21 @@ import ./surface { Surface }
 import ./turns { Turns }
 import ./weld
 
-pub fn turn_shells(edit surface: Surface, max_steps: Int, edit report: Report) {
+// Returns where each shell lies among the others.
+pub fn turn_shells(
+  edit surface: Surface,
+  max_steps: Int,
+  edit report: Report,
+) -> ignorable List<Placement> {
   proved require progress.is_settled(surface.model, report)
   claim progress.is_settled(surface.model, report)
   claim report.adds_to(old report)
 
   bulks = bulk.of_each(surface)
-  must_turn = if bulks.size > 1 and bulks.any(measured => measured.has_an_inside()) {
+  (must_turn, placed) = if bulks.size > 1 and bulks.any(measured => measured.has_an_inside()) {
     decide(Nesting(surface, bulks), max_steps, edit report)
   } else {
-    bulks.map(would_turn_if_exposed)
+    (bulks.map(would_turn_if_exposed), bulks.map(_ => Placement.exposed))
   }
 
   for shell, measured in bulks {
@@ -29,14 +34,16 @@ pub fn turn_shells(edit surface: Surface, max_steps: Int, edit report: Report) {
       report.problems.push(:no_volume(surface.shells[shell].faces[0]))
     }
   }
+
+  placed
 }
 
 fn would_turn_if_exposed(measured: Bulk) -> Bool {
   measured.form is :open | :closed and measured.volume < 0.0
 }
 
-// Returns whether to turn each shell.
-fn decide(nested: Nesting, max_steps: Int, edit report: Report) -> List<Bool> {
+// Returns whether to turn each shell, and where it lies.
+fn decide(nested: Nesting, max_steps: Int, edit report: Report) -> (List<Bool>, List<Placement>) {
   proved require ranges.report_fits(report, nested.surface.model.faces.size)
   claim ranges.report_fits(report, nested.surface.model.faces.size)
   claim report.adds_to(old report)
@@ -101,7 +108,7 @@ fn decide(nested: Nesting, max_steps: Int, edit report: Report) -> List<Bool> {
     report.warn(guesses, nested.surface.model.faces.size)
   }
 
-  must_turn
+  (must_turn, placed)
 }
 
 // Whether the space inside all the shells `around` is filled, or none if they don't settle it. The

@@ -21,6 +21,15 @@ pub type Placement =
   // It has leaks around it, or couldn't be tested. This is the largest of the shells around it.
   | entangled(Int)
 
+// The shell that it's directly inside, or one that's around it if that isn't known.
+pub fn Placement.holder(self) -> Int? {
+  match self {
+    :exposed => none
+    :nested(around) | :buried(around) => around[0]
+    :touching(outer) | :entangled(outer) => outer
+  }
+}
+
 // A ray is cast each way along each of these, so a plane that passes a shell stops only half of
 // them. They're askew, so as to miss the edges of a regular model.
 const axes: List<Point> = [

@@ -2,7 +2,9 @@
 
 import graph { UnionFind }
 import ./box_tree { Bounds }
+import ./bulk { Bulk }
 import ./mesh { no_source }
+import ./nesting { Placement }
 import ./surface { Shell, Surface }
 
 // Shells are given by their numbers.
@@ -57,6 +59,13 @@ fn Pieces.join(edit self, one: Int, other: Int) {
 fn Pieces.is_small(edit self, shell: Int) -> Bool {
   bounds = @bounds[@joined.find(shell)]
   (bounds.high - bounds.low).max_abs_component() < @size
+}
+
+// A hollow is part of the solid around it. The shells have to have been turned the right way.
+pub fn Pieces.join_hollows(edit self, bulks: [Bulk], placed: [Placement]) {
+  for shell, measured in bulks {
+    if measured.volume < 0.0 and placed[shell].holder() is some(outer) { @join(shell, outer) }
+  }
 }
 
 // Returns whether each face is in a small piece.

@@ -1,5 +1,7 @@
 // Sweeps away the loose pieces that are smaller than the caller's speck size.
 
+import ./bulk
+import ./facing
 import ./holes
 import ./mesh { Model, Triangle }
 import ./pieces { Pieces }
@@ -31,8 +33,8 @@ pub fn sweep(
   Surface(model)
 }
 
-// Returns whether each face is in a speck. A flat patch can join a small shell to a large one, so
-// this goes on with a copy of the repair, and measures what comes of that.
+// Returns whether each face is in a speck. A small shell may turn out to be a hollow, or be joined
+// to a large one by a flat patch. So this goes on with a copy of the repair, and measures that.
 fn find(
   take surface: Surface,
   size: F64,
@@ -44,7 +46,11 @@ fn find(
 
   count = surface.model.faces.size
   surface = holes.patch_all(surface, distance, max_steps, edit report)
-  copy Pieces(surface, size).small_faces()[..count]
+  placed = facing.turn_shells(edit surface, max_steps, edit report)
+
+  var found = Pieces(surface, size)
+  found.join_hollows(bulk.of_each(surface), placed)
+  copy found.small_faces()[..count]
 }
 
 // Takes the specks' welds, splits and cuts out of the report, since none of them is in the result.

@@ -124,3 +124,31 @@ test "sweeping is no guess at the walls of parts that touch" {
   expect is_solid(pair.repaired(), 2000)
   expect is_solid(pair.plus(each(crumb(), crumb().topless().soup())).repaired(speck_size: 1), 2000)
 }
+
+test "a small sealed hollow stays hollow, however it's given" {
+  bubble = cube(4, 4.5).inside_out()
+  model = cube(0, 10).plus(each(bubble, bubble.topless()))
+  given = each(model, model.inside_out(), model.soup()).plus(each(crumb(), crumb().inside_out()))
+  repaired = given.plus(stray()).repaired(speck_size: 1)
+  expect is_solid(repaired, 999.875) and swept(repaired).size == 13
+}
+
+test "a buried crumb is still made a hollow, and reported" {
+  given = cube(0, 10).plus(cube(4, 4.5))
+  expect given.repaired(speck_size: 1) == given.repaired()
+  expect given.repaired().problems == [:unsure_if_hollow(12)]
+}
+
+test "a hollow speck goes with its hollow" {
+  speck = cube(4, 4.5).plus(each(cube(4.1, 4.4), cube(4.1, 4.4).inside_out()))
+  model = each(cube(20, 30), cube(0, 10).plus(cube(2, 8).inside_out()))
+  repaired = model.plus(speck).repaired(speck_size: 1)
+  expect shape_of(repaired) == model and repaired.problems.is_empty()
+}
+
+test "a crumb in a small hollow and a stray in a solid are specks" {
+  model = cube(0, 10).plus(cube(4, 4.5).inside_out())
+  given = model.plus(cube(4.1, 4.4)).plus(stray().moved(point => point + at(-13, 7, 7)))
+  repaired = given.repaired(speck_size: 1)
+  expect shape_of(repaired) == model and repaired.problems.is_empty()
+}
