@@ -191,6 +191,43 @@ pub fn Facet.split_by(self, other: Facet) -> List<Facet> {
   pieces
 }
 
+// Whether a slab that's wider than `gap` fits between two triangles. It tries each way that can
+// part their faces or sides, so two whose corners are a little farther apart than that may be
+// missed.
+pub fn are_apart(one: [Point; 3], other: [Point; 3], gap: F64) -> Bool {
+  for corners in [one, other] {
+    normal = area_vector_of(corners)
+    if are_apart_along(normal, one, other, gap) { return true }
+
+    for side in sides_of(corners) {
+      if [side, side.cross(normal)].any(axis => are_apart_along(axis, one, other, gap)) {
+        return true
+      }
+    }
+  }
+
+  sides_of(one).any(side => {
+    sides_of(other).any(across => are_apart_along(side.cross(across), one, other, gap))
+  })
+}
+
+fn sides_of(corners: [Point; 3]) -> [Point; 3] {
+  [a, b, c] = corners
+  [b - a, c - b, a - c]
+}
+
+fn are_apart_along(axis: Point, one: [Point; 3], other: [Point; 3], gap: F64) -> Bool {
+  unit = axis.normalize() else return false
+  ((low, high), (first, last)) = (reach_along(unit, one), reach_along(unit, other))
+  max(first - high, low - last) > gap
+}
+
+// The least and the greatest.
+fn reach_along(axis: Point, corners: [Point; 3]) -> (F64, F64) {
+  (a, b, c) = (corners[0].dot(axis), corners[1].dot(axis), corners[2].dot(axis))
+  (min(a, min(b, c)), max(a, max(b, c)))
+}
+
 // A segment with a thickness.
 pub type Rod { middle: Point, half: Point, radius: F64 }
 

@@ -1,9 +1,11 @@
 // Gathers shells into the pieces that a print would come apart into, and finds the small ones.
 
 import graph { UnionFind }
-import ./box_tree { Bounds }
+import ./box_tree { Bounds, BoxTree, Item }
+import ./budget { Budget }
 import ./bulk { Bulk }
-import ./mesh { no_source }
+import ./geometry
+import ./mesh { Model, no_source }
 import ./nesting { Placement }
 import ./surface { Shell, Surface }
 
@@ -16,6 +18,9 @@ pub type Pieces {
   joined: UnionFind = UnionFind(),
   // Each piece's box is at the shell that `joined` finds for it.
   bounds: List<Bounds>,
+  // The shells whose neighbors weren't looked for, so that their pieces may be larger than they
+  // seem.
+  in_doubt: List<Int> = [],
 }
 
 // Begins with the shells that share a vertex, or a triangle of the input.
@@ -68,8 +73,91 @@ pub fn Pieces.join_hollows(edit self, bulks: [Bulk], placed: [Placement]) {
   }
 }
 
-// Returns whether each face is in a small piece.
+// Parts that touch or overlap print as one. A small sheet is no part, and holds on to nothing.
+// `widest_move` is the farthest that welding has moved a corner. Returns false if it gave up.
+pub fn Pieces.join_touching(edit self, bulks: [Bulk], widest_move: F64, max_steps: Int) -> Bool {
+  var parts = List<Int>(), faces = List<u32>()
+  for shell, measured in bulks {
+    if @is_small(shell) and not measured.has_an_inside() { continue }
+
+    parts.push(shell)
+    faces.extend(@surface.shells[shell].faces)
+  }
+
+  // Simple shells go first, so that a huge one can't use up their share of the budget.
+  parts.sort_by_int(shell => @surface.shells[shell].faces.size)
+
+  tree = tree_of(@surface.model, faces, 0.0)
+  var allowed = Budget(max_steps)
+  for shell in parts {
+    if not @is_small(shell) { continue }
+    @join_neighbors(shell, tree, widest_move, edit allowed) catch _ { @in_doubt.push(shell) }
+  }
+
+  @in_doubt.is_empty()
+}
+
+fn tree_of(model: Model, faces: [u32], margin: F64) -> BoxTree {
+  BoxTree(faces.map(id => Item { bounds: Bounds.of(model.corner_points(id)).widened(margin), id }))
+}
+
+// However rough the model is, a gap of this share of a shell's diagonal was meant.
+const widest_parting = 0.1
+
+// What it costs to find whether two faces are apart.
+const steps_per_test = 32
+
+// Joins a shell to those that it touches, until its piece isn't small.
+fn Pieces.join_neighbors(
+  edit self,
+  shell: Int,
+  tree: BoxTree,
+  widest_move: F64,
+  edit allowed: Budget,
+) {
+  (model, bounds) = (@surface.model, bounds_of(@surface, @surface.shells[shell]))
+  doubt = geometry.blur_of(bounds.low, bounds.high) + widest_move
+  gap = min(2.0 * doubt, widest_parting * bounds.diagonal())
+  reach = bounds.widened(gap)
+  var near = List<Int>()
+  tree.search(
+    edit allowed,
+    box => box.overlaps(reach),
+    face => {
+      if @shell_of_face[face] != shell { near.push(face) }
+      true
+    },
+  )
+
+  if near.is_empty() { return }
+
+  own = tree_of(model, @surface.shells[shell].faces, gap)
+  for face in near {
+    other = @shell_of_face[face]
+    if @joined.find(other) == @joined.find(shell) { continue }
+
+    corners = model.corner_points(face)
+    around = Bounds.of(corners)
+    var is_apart = true
+    own.search(
+      edit allowed,
+      box => box.overlaps(around),
+      id => {
+        is_apart = geometry.are_apart(model.corner_points(id), corners, gap)
+        is_apart
+      },
+      visit_steps: steps_per_test,
+    )
+
+    if not is_apart { @join(shell, other) }
+    if not @is_small(shell) { return }
+  }
+}
+
+// Returns whether each face is in a piece that's known to be small.
 pub fn Pieces.small_faces(take self) -> List<Bool> {
-  is_small = List.filled_by(@bounds.size, shell => @is_small(shell))
-  @shell_of_face.map(shell => is_small[shell])
+  var is_small = List.filled_by(@bounds.size, shell => @is_small(shell))
+  piece_of = @joined.labels(@bounds.size)
+  for shell in @in_doubt { is_small[piece_of[shell]] = false }
+  @shell_of_face.map(shell => is_small[piece_of[shell]])
 }

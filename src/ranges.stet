@@ -18,7 +18,7 @@ pub spec fn change_fits(change: Change, input: Input, count: Int) -> Bool {
 
 pub fn problem_fits(problem: Problem, count: Int, bridge_count: Int) -> Bool {
   match problem {
-    :empty | :welding_gave_up | :checking_gave_up => true
+    :empty | :welding_gave_up | :checking_gave_up | :sweeping_gave_up => true
     :paired_patches(pair) => max(pair.smaller, pair.larger) < count
     :hole(hole) => hole.triangle < count
     :open_sheet(at) | :one_sided(at) | :crowded_edge(at) | :no_volume(at) => at < count

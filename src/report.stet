@@ -122,13 +122,15 @@ pub type Problem =
   | guessed_walls(u32)
   // The rest of the repair is as if this bridge hadn't been asked for.
   | refused_bridge(RefusedBridge)
+  // Finding which small parts touch others would have taken too long, so specks may be left.
+  | sweeping_gave_up
 
 // Whether it's a reason for a mesh not to be watertight.
 pub fn Problem.is_a_leak(self) -> Bool {
   match self {
     :empty | :hole(_) | :open_sheet(_) | :one_sided(_) | :crowded_edge(_) => true
     :welding_gave_up | :no_volume(_) | :unsure_if_hollow(_) | :checking_gave_up => false
-    :paired_patches(_) | :guessed_walls(_) | :refused_bridge(_) => false
+    :paired_patches(_) | :guessed_walls(_) | :refused_bridge(_) | :sweeping_gave_up => false
   }
 }
 

@@ -8,6 +8,7 @@ import ./pieces { Pieces }
 import ./progress
 import ./report { Report, dropped_as }
 import ./surface { Surface }
+import ./weld
 
 // `given` is the caller's triangles.
 pub fn sweep(
@@ -24,7 +25,8 @@ pub fn sweep(
   // The later stages can only make a piece larger.
   if size == 0.0 or not Pieces(surface, size).small_faces().has(true) { return surface }
 
-  is_speck = find(surface, size, distance, max_steps, report)
+  (is_speck, is_complete) = find(surface, size, distance, max_steps, report)
+  if not is_complete { report.problems.push(:sweeping_gave_up) }
   if not is_speck.has(true) { return surface }
 
   var model = surface.into_model()
@@ -33,24 +35,27 @@ pub fn sweep(
   Surface(model)
 }
 
-// Returns whether each face is in a speck. A small shell may turn out to be a hollow, or be joined
-// to a large one by a flat patch. So this goes on with a copy of the repair, and measures that.
+// Returns whether each face is in a speck, and whether it found them all. A small shell may turn
+// out to be a hollow, or be joined to a large one by a flat patch. So this goes on with a copy of
+// the repair, and measures what comes of that.
 fn find(
   take surface: Surface,
   size: F64,
   distance: F64,
   max_steps: Int,
   take report: Report,
-) -> List<Bool> {
+) -> (List<Bool>, Bool) {
   proved require progress.is_settled(surface.model, report)
 
   count = surface.model.faces.size
   surface = holes.patch_all(surface, distance, max_steps, edit report)
   placed = facing.turn_shells(edit surface, max_steps, edit report)
 
+  bulks = bulk.of_each(surface)
   var found = Pieces(surface, size)
-  found.join_hollows(bulk.of_each(surface), placed)
-  copy found.small_faces()[..count]
+  found.join_hollows(bulks, placed)
+  is_complete = found.join_touching(bulks, weld.widest_move(surface.model, report), max_steps)
+  (copy found.small_faces()[..count], is_complete)
 }
 
 // Takes the specks' welds, splits and cuts out of the report, since none of them is in the result.

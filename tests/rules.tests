@@ -102,7 +102,7 @@ fn expect_leaks_are_explained(repaired: Repaired) {
         expect [pair.smaller, pair.larger].all(at => repaired.triangle_sources[at] == no_source)
       }
       :guessed_walls(at) => expect repaired.triangle_sources[at] != no_source
-      :empty | :welding_gave_up | :checking_gave_up | :refused_bridge(_) => {}
+      :empty | :welding_gave_up | :checking_gave_up | :sweeping_gave_up | :refused_bridge(_) => {}
     }
   }
 

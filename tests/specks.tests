@@ -4,8 +4,9 @@ import random
 import /meshmend { Options }
 import /src/outcome { Repaired }
 import /src/report { Bridge }
-import ./rules { swept }
-import ./shapes { Shape, at, block, cube, gridded_block, is_one_solid, is_solid, shape_of }
+import /src/stages
+import ./rules { expect_rules_hold, swept }
+import ./shapes { Shape, at, block, bricks, cube, gridded_block, is_one_solid, is_solid, shape_of }
 import ./warnings { patches_of }
 
 fn crumb() -> Shape { block(at(30, 0, 0), at(30.5, 0.5, 0.5)) }
@@ -151,4 +152,63 @@ test "a crumb in a small hollow and a stray in a solid are specks" {
   given = model.plus(cube(4.1, 4.4)).plus(stray().moved(point => point + at(-13, 7, 7)))
   repaired = given.repaired(speck_size: 1)
   expect shape_of(repaired) == model and repaired.problems.is_empty()
+}
+
+test "a model that's built of small bricks stays, with the hollow that they seal" (seed: u32) {
+  var rng = random.new(seed), wall = Shape { vertices: [], triangles: [] }
+  for n in 0..27 {
+    step = at(F64(n % 3), F64(n / 3 % 3), F64(n / 9)) / 2
+    if n != 13 { wall = wall.plus(cube(0, 0.5).moved(point => point + step)) }
+  }
+
+  given = each(wall, wall.soup(), wall.shared_by_place()).plus(crumb()).shuffled(edit rng)
+  repaired = given.repaired(speck_size: 1)
+  expect is_solid(repaired, 3.25) and swept(repaired).size == 12
+}
+
+test "a small part stays if it touches the model or sticks out of it, at any angle" (seed: u32) {
+  var rng = random.new(seed)
+  low = each(at(4, 4, 10), at(4, 4, 9.8), at(4, 10, 10), at(10, 10, 10))
+  given = cube(0, 10).plus(block(low, low + 0.5)).askew(edit rng)
+  expect given.repaired(speck_size: 1) == given.repaired()
+
+  cracked = given.cracked(0.001, edit rng)
+  expect cracked.repaired(speck_size: 1) == cracked.repaired()
+}
+
+test "so does one that only lies across it, with no corner near the other's faces" (seed: u32) {
+  var rng = random.new(seed)
+  rail = block(at(0, 0, 0), at(10, 0.1, 0.1))
+  given = rail.plus(block(at(4, -0.2, 0.1), at(4.1, 0.3, 0.2))).askew(edit rng)
+  expect swept(given.repaired(speck_size: 1)).is_empty()
+}
+
+test "a crumb that's just clear of the model goes, however wide the weld" (seed: u32) {
+  var rng = random.new(seed)
+  low = each(at(4, 4, 10.001), at(4, 10.001, 10), at(10.001, 10.001, 10.001))
+  given = cube(0, 10).plus(block(low, low + 0.5)).askew(edit rng)
+  expect swept(given.repaired(each(none, 0.5), speck_size: 1)) == numbers(12, 24)
+}
+
+test "parts that touch are measured together" (seed: u32) {
+  var rng = random.new(seed), whole = Shape { vertices: [], triangles: [] }
+  for brick in bricks(6, edit rng) { whole = whole.plus(brick.shape()) }
+  expect whole.repaired(speck_size: 12) == whole.repaired()
+  expect whole.repaired(speck_size: 12.001).problems == [:empty]
+}
+
+test "small parts that couldn't be checked stay, and that's reported" {
+  var given = littered()
+  for layer in 1..=40 {
+    given = given.plus(cube(-5.0 - F64(layer) / 100, -5.0 + F64(layer) / 100))
+  }
+
+  given = given.plus(block(at(4, 4, 10), at(4.5, 4.5, 10.5)))
+  expect swept(given.repaired(speck_size: 1)) == numbers(12, 25 + 40 * 12)
+
+  repaired = stages.run(given.vertices, given.triangles, none, 50_000, speck_size: 1)
+  expect_rules_hold(given, repaired, speck_size: 1)
+  expect swept(repaired)[..13] == numbers(12, 25) and repaired.problems.has(:sweeping_gave_up)
+  expect not repaired.problems.has(:welding_gave_up) and repaired.is_watertight
+  expect repaired.triangle_sources.last_items(12) == numbers(25 + 40 * 12, 37 + 40 * 12)
 }

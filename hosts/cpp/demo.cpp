@@ -32,6 +32,7 @@ static std::string describe(const meshmend::Problem &problem) {
     case meshmend_Problem_no_volume: return "a part with no volume" + at(problem.no_volume);
     case meshmend_Problem_unsure_if_hollow: return "a part that may be a hollow" + at(problem.unsure_if_hollow);
     case meshmend_Problem_checking_gave_up: return "too much to check for guesses";
+    case meshmend_Problem_sweeping_gave_up: return "too much to check for specks";
     case meshmend_Problem_paired_patches:
       return "a patch" + at(problem.paired_patches.smaller) + " over another" + at(problem.paired_patches.larger);
     case meshmend_Problem_guessed_walls: return "guessed walls" + at(problem.guessed_walls);
