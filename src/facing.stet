@@ -64,7 +64,7 @@ fn decide(nested: Nesting, max_steps: Int, edit report: Report) -> (List<Bool>, 
     faces_inward = bulks[shell].volume < 0.0
     if bulks[shell].form is :one_sided { continue }
 
-    var is_unsure = placed[shell] is :entangled(_) | :buried(_) | :touching(_)
+    var is_unsure = placed[shell] is :entangled(_) | :untested(_) | :buried(_) | :touching(_)
     must_turn[shell] = match placed[shell] {
       :exposed => faces_inward
       // What's inside a solid is a hollow, and what's inside a hollow is a solid.
@@ -79,7 +79,7 @@ fn decide(nested: Nesting, max_steps: Int, edit report: Report) -> (List<Bool>, 
         }
       }
       // The rest could be either, so each goes on being what it was to the walls around it.
-      :entangled(outer) => must_turn[outer]
+      :entangled(outer) | :untested(outer) => must_turn[outer]
       :buried(walls) => {
         outer_walls = walls.filter(wall => placed[wall] is :exposed)
         turns_with(
@@ -127,15 +127,14 @@ fn turns_with(walls: [Int], must_turn: [Bool], faces_inward: Bool) -> Bool {
   if faces_inward { turned == walls.size } else { 2 * turned >= walls.size }
 }
 
-// Places the shells in `order`, which has the largest first. Any that the budget doesn't reach
-// count as entangled with the largest.
+// Places the shells in `order`, which has the largest first.
 fn placements(nested: Nesting, order: [Int], widest_move: F64, max_steps: Int) -> List<Placement> {
   var placed = List<Placement>.filled(nested.bulks.size, :exposed)
 
   // The full test of a cover has a budget of its own, so that one shell can't use up the others'.
   var allowed = Budget(max_steps), allowed_for_covers = Budget(max_steps)
   for shell in order {
-    fallback: Placement = if shell == order[0] { :exposed } else { :entangled(order[0]) }
+    fallback: Placement = if shell == order[0] { :exposed } else { :untested(order[0]) }
     placed[shell] = nested.placement(shell, edit allowed) catch _ { fallback }
     if placed[shell] is not :exposed or nested.bulks[shell].form is not :closed { continue }
 

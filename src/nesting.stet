@@ -18,13 +18,15 @@ pub type Placement =
   | touching(Int)
   // It takes smaller shells to cover it. These are some of the shells that do.
   | buried(List<Int>)
-  // It has leaks around it, or couldn't be tested. This is the largest of the shells around it.
+  // It has leaks around it. This is the largest of the shells around it.
   | entangled(Int)
+  // Testing it would have taken too long. This is the largest shell of all.
+  | untested(Int)
 
 // The shell that it's directly inside, or one that's around it if that isn't known.
 pub fn Placement.holder(self) -> Int? {
   match self {
-    :exposed => none
+    :exposed | :untested(_) => none
     :nested(around) | :buried(around) => around[0]
     :touching(outer) | :entangled(outer) => outer
   }

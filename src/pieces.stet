@@ -18,8 +18,7 @@ pub type Pieces {
   joined: UnionFind = UnionFind(),
   // Each piece's box is at the shell that `joined` finds for it.
   bounds: List<Bounds>,
-  // The shells whose neighbors weren't looked for, so that their pieces may be larger than they
-  // seem.
+  // The shells that may be joined to others, if there had been time to look.
   in_doubt: List<Int> = [],
 }
 
@@ -69,13 +68,15 @@ fn Pieces.is_small(edit self, shell: Int) -> Bool {
 // A hollow is part of the solid around it. The shells have to have been turned the right way.
 pub fn Pieces.join_hollows(edit self, bulks: [Bulk], placed: [Placement]) {
   for shell, measured in bulks {
-    if measured.volume < 0.0 and placed[shell].holder() is some(outer) { @join(shell, outer) }
+    if measured.volume >= 0.0 { continue }
+    if placed[shell] is :untested(_) { @in_doubt.push(shell) }
+    if placed[shell].holder() is some(outer) { @join(shell, outer) }
   }
 }
 
 // Parts that touch or overlap print as one. A small sheet is no part, and holds on to nothing.
-// `widest_move` is the farthest that welding has moved a corner. Returns false if it gave up.
-pub fn Pieces.join_touching(edit self, bulks: [Bulk], widest_move: F64, max_steps: Int) -> Bool {
+// `widest_move` is the farthest that welding has moved a corner.
+pub fn Pieces.join_touching(edit self, bulks: [Bulk], widest_move: F64, max_steps: Int) {
   var parts = List<Int>(), faces = List<u32>()
   for shell, measured in bulks {
     if @is_small(shell) and not measured.has_an_inside() { continue }
@@ -93,8 +94,6 @@ pub fn Pieces.join_touching(edit self, bulks: [Bulk], widest_move: F64, max_step
     if not @is_small(shell) { continue }
     @join_neighbors(shell, tree, widest_move, edit allowed) catch _ { @in_doubt.push(shell) }
   }
-
-  @in_doubt.is_empty()
 }
 
 fn tree_of(model: Model, faces: [u32], margin: F64) -> BoxTree {
@@ -153,6 +152,9 @@ fn Pieces.join_neighbors(
     if not @is_small(shell) { return }
   }
 }
+
+// Whether a piece that seems small may not be.
+pub fn Pieces.has_doubts(edit self) -> Bool { (copy @in_doubt).any(shell => @is_small(shell)) }
 
 // Returns whether each face is in a piece that's known to be small.
 pub fn Pieces.small_faces(take self) -> List<Bool> {

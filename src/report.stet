@@ -122,7 +122,7 @@ pub type Problem =
   | guessed_walls(u32)
   // The rest of the repair is as if this bridge hadn't been asked for.
   | refused_bridge(RefusedBridge)
-  // Finding which small parts touch others would have taken too long, so specks may be left.
+  // Finding which small shells are loose would have taken too long, so specks may be left.
   | sweeping_gave_up
 
 // Whether it's a reason for a mesh not to be watertight.

@@ -54,7 +54,8 @@ fn find(
   bulks = bulk.of_each(surface)
   var found = Pieces(surface, size)
   found.join_hollows(bulks, placed)
-  is_complete = found.join_touching(bulks, weld.widest_move(surface.model, report), max_steps)
+  found.join_touching(bulks, weld.widest_move(surface.model, report), max_steps)
+  is_complete = not found.has_doubts()
   (copy found.small_faces()[..count], is_complete)
 }
 

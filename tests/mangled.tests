@@ -4,6 +4,7 @@ import random { Rng }
 import /src/mesh { Point, Triangle }
 import /src/report { Bridge, BuiltBridge }
 import /src/stages
+import ./litter { expect_just_specks_went, littered }
 import ./rules { expect_rules_hold }
 import ./shapes {
   Shape, at, bricks, circle, cube, gridded_block, lathed, mobius_strip, pipe, torus, wall,
@@ -161,3 +162,40 @@ fn try_giving_up(seed: u32) {
 }
 
 test "the rules hold wherever the stages give up" (seed: u32) { try_giving_up(seed) }
+
+const speck_sizes = [1e-300, 0.5, 2.0, 6.0, 11.0, 1e300]
+
+test "a mangled model loses just its specks, whatever the bridges" (seed: u32) {
+  var rng = random.new(seed)
+  model = if rng.chance(0.5) { mangled_model(edit rng) } else { turned_bands(edit rng) }
+  var shape = littered(model, edit rng)
+  if rng.chance(0.5) { mangle(edit shape, edit rng) }
+
+  (distance, size) =
+    (distances[rng.below(distances.size)], speck_sizes[rng.below(speck_sizes.size)])
+  repaired = shape.repaired(distance, speck_size: size)
+  expect_just_specks_went(shape.repaired(distance), repaired, size)
+
+  bridged = shape.repaired(distance, any_bridges(repaired.rims.size, edit rng), size)
+  expect rules.swept(bridged) == rules.swept(repaired)
+  expect bridged.rims.map(rim => rim.vertices) == repaired.rims.map(rim => rim.vertices)
+}
+
+fn try_giving_up_on_specks(seed: u32) {
+  var rng = random.new(seed)
+  shape = littered(mangled_model(edit rng), edit rng)
+  (size, max_steps) = (speck_sizes[rng.below(speck_sizes.size)], rng.below(1 << rng.between(6, 17)))
+  repaired = stages.run(shape.vertices, shape.triangles, none, max_steps, speck_size: size)
+  expect_rules_hold(shape, repaired, speck_size: size)
+  expect_just_specks_went(
+    stages.run(shape.vertices, shape.triangles, none, max_steps),
+    repaired,
+    size,
+  )
+}
+
+test "only specks go, wherever the stages give up" (seed: u32) { try_giving_up_on_specks(seed) }
+
+test "a crumb that's kept for want of time to place it is reported" {
+  try_giving_up_on_specks(4294902272)
+}
