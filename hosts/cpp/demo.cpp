@@ -8,7 +8,8 @@
 
 static std::string describe(const meshmend::Change &change) {
   switch (change.kind) {
-    case meshmend_Change_dropped_triangle: return "triangles dropped";
+    case meshmend_Change_dropped_triangle:
+      return change.dropped_triangle.reason == meshmend_DropReason_speck ? "triangles swept away" : "triangles dropped";
     case meshmend_Change_dropped_vertex: return "unused vertices dropped";
     case meshmend_Change_welded_vertex: return "vertices welded";
     case meshmend_Change_split_vertex: return "vertices split";
@@ -98,5 +99,10 @@ int main() {
   const meshmend::Mesh cup = shapes::lipless_cup();
   show("A cup without its lip", cup);
   show("The same cup, with that warning answered", cup, with_pairs_bridged(meshmend::repair(cup)));
+
+  meshmend::Options sweeping;
+  sweeping.speck_size = 1;
+  show("A block with a stray triangle and a crumb", shapes::littered_block());
+  show("The same block, with a speck size of 1", shapes::littered_block(), sweeping);
   show("A lone triangle", {{{0, 0, 0}, {1, 0, 0}, {0, 1, 0}}, {{0, 1, 2}}});
 }

@@ -38,6 +38,8 @@ struct Options {
   size_t memory_limit = 0;
   // The bands to build between rims, in order. Any that can't be built is reported.
   std::vector<Bridge> bridges = {};
+  // A loose piece is dropped if it measures less than this along each axis, in the model's units.
+  double speck_size = 0;
 };
 
 // A loop of open edges that was left for patching.
@@ -57,13 +59,13 @@ struct Repaired {
   double weld_distance = 0;  // The one that was used. No corner was moved farther.
   std::vector<Change> changes;
   std::vector<Problem> problems;
-  // The same mesh and welding distance always give the same rims, whatever bridges are asked for.
+  // The same mesh, welding distance and speck size always give the same rims, whatever the bridges.
   std::vector<Rim> rims;
 };
 
 // The repair didn't finish. All of its memory has been freed, and the library can be called again.
 struct Error : std::runtime_error {
-  enum Kind { too_large, bad_weld_distance, out_of_memory, internal } kind;
+  enum Kind { too_large, bad_weld_distance, out_of_memory, internal, bad_speck_size } kind;
   Error(Kind kind, const std::string &message) : std::runtime_error(message), kind(kind) {}
 };
 
@@ -94,6 +96,7 @@ inline Repaired repair(const Mesh &mesh, const Options &options = {}) try {
   settings.weld_distance = {options.weld_distance.has_value(), options.weld_distance.value_or(0)};
   // A list with no capacity is only read, and stays the caller's.
   settings.bridges = {const_cast<Bridge *>(options.bridges.data()), options.bridges.size(), 0};
+  settings.speck_size = options.speck_size;
 
   detail::Heap owner;
   owner.heap.limit = options.memory_limit;
@@ -107,6 +110,9 @@ inline Repaired repair(const Mesh &mesh, const Options &options = {}) try {
   if (answer.kind == meshmend_RepairedOrRefusal_failed) {
     if (answer.failed == meshmend_Refusal_bad_weld_distance) {
       throw Error(Error::bad_weld_distance, "the welding distance must be finite, and not negative");
+    }
+    if (answer.failed == meshmend_Refusal_bad_speck_size) {
+      throw Error(Error::bad_speck_size, "the speck size must be finite, and not negative");
     }
     throw Error(Error::too_large, "more than meshmend_max_count vertices or triangles");
   }

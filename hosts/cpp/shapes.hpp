@@ -152,6 +152,14 @@ inline Mesh head_with_an_eye() {
   return mesh;
 }
 
+// A block of 10, with a stray triangle and a crumb beside it.
+inline Mesh littered_block() {
+  Mesh mesh = block({0, 0, 0}, {10, 10, 10});
+  add(mesh, {{{20, 0, 0}, {20.3, 0, 0}, {20, 0.3, 0}}, {{0, 1, 2}}});
+  add(mesh, block({30, 0, 0}, {30.5, 0.5, 0.5}));
+  return mesh;
+}
+
 inline Mesh inside_out(Mesh mesh) {
   for (auto &triangle : mesh.triangles) std::swap(triangle[1], triangle[2]);
   return mesh;

@@ -18,13 +18,13 @@ static uint32_t size;
 static Point anywhere() { return {100 * draw(rng), 100 * draw(rng), 100 * draw(rng)}; }
 
 static meshmend::Repaired run(const char *name, const Mesh &mesh, std::optional<double> weld = {},
-                              const std::vector<meshmend::Bridge> &bridges = {}) {
+                              const std::vector<meshmend::Bridge> &bridges = {}, double speck_size = 0) {
   std::printf("%-34s %8zu triangles ", name, mesh.triangles.size());
   std::fflush(stdout);
 
   // The limits are many times what's needed, and far below what quadratic work would take.
   alarm(60 + size / 5'000);
-  meshmend::Options options{weld, 50'000'000 + 4'000 * mesh.triangles.size(), bridges};
+  meshmend::Options options{weld, 50'000'000 + 4'000 * mesh.triangles.size(), bridges, speck_size};
   const auto start = std::chrono::steady_clock::now();
   auto repaired = meshmend::repair(mesh, options);
   const std::chrono::duration<double> took = std::chrono::steady_clock::now() - start;
@@ -220,6 +220,44 @@ static void holes_of_many_rims() {
   run("pipes within pipes, with no tops", pipes);
 }
 
+static void expect_swept(const char *name, const Mesh &mesh, double expected) {
+  const auto repaired = run(name, mesh, {}, {}, 1);
+  const double found = volume(repaired.mesh);
+  if (repaired.is_watertight && repaired.problems.empty() && std::abs(found / expected - 1) < 1e-6) return;
+  std::printf("FAILED: expected a solid of volume %g, and got %g\n", expected, found);
+  std::exit(1);
+}
+
+static void models_with_specks() {
+  auto cell = [](uint32_t i) { return Point{double(i % 100), double(i / 100 % 100), double(i / 10'000)}; };
+  const Mesh model = ball({-60, 0, 0}, 50, uint32_t(std::sqrt(size / 4)));
+  Mesh dusty = model;
+  for (uint32_t i = 0; i < size / 7; i++) {
+    Mesh speck = tetrahedron(cell(i), 0.25);
+    speck.triangles.resize(1 + i % 4);
+    add(dusty, speck);
+  }
+  expect_swept("ball in a cloud of specks", dusty, volume(model));
+  expect_swept("  as a soup", damaged(dusty, {}, rng), volume(model));
+
+  Mesh foam = tetrahedron({0, 0, 0}, 1000), bricks;
+  for (uint32_t i = 0; i < size / 4; i++) add(foam, inside_out(tetrahedron(cell(i), 0.25)));
+  expect_swept("foam of small hollows", foam, volume(foam));
+  for (uint32_t i = 0; i < size / 12; i++) {
+    const Point low{cell(i).x / 16, cell(i).y / 16, cell(i).z / 16};
+    add(bricks, block(low, {low.x + 0.0625, low.y + 0.0625, low.z + 0.0625}));
+  }
+  expect_swept("slab of small bricks", bricks, volume(bricks));
+
+  Mesh onion, pile, cups;
+  for (uint32_t i = 0; i < size / 4; i++) add(onion, tetrahedron({0, 0, 0}, 1 + i));
+  for (uint32_t i = 0; i < size / 4; i++) add(pile, tetrahedron(anywhere(), 50 + 50 * draw(rng)));
+  for (uint32_t i = 0; i < size / 64; i++) add(cups, cone(anywhere(), circle(anywhere(), 20, 64)));
+  run("specks within specks", onion, {}, {}, 1e9);
+  run("overlapping specks", pile, {}, {}, 1e9);
+  run("overlapping holes, some small", cups, {}, {}, 50);
+}
+
 int main(int count, char **arguments) {
   size = count > 1 ? uint32_t(std::atol(arguments[1])) : 50'000;
   large_models();
@@ -227,4 +265,5 @@ int main(int count, char **arguments) {
   models_of_many_parts();
   models_that_are_slow_to_check();
   holes_of_many_rims();
+  models_with_specks();
 }

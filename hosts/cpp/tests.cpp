@@ -1,5 +1,6 @@
 // Calls the built library as a printing application would.
 #include <algorithm>
+#include <chrono>
 #include <cstdio>
 #include <cstdlib>
 #include <map>
@@ -129,6 +130,47 @@ static void a_plate_with_many_bores_gets_one_patch(uint32_t cells, double expect
   EXPECT(std::count_if(repaired.changes.begin(), repaired.changes.end(), is_a_patch) == 1);
 }
 
+static meshmend::Options sweeping(double speck_size) {
+  meshmend::Options options;
+  options.speck_size = speck_size;
+  return options;
+}
+
+static size_t count_swept(const meshmend::Repaired &repaired) {
+  return std::count_if(repaired.changes.begin(), repaired.changes.end(), [](const meshmend::Change &change) {
+    return change.kind == meshmend_Change_dropped_triangle && change.dropped_triangle.reason == meshmend_DropReason_speck;
+  });
+}
+
+static void specks_are_swept_away_on_request() {
+  const auto plain = repair(littered_block()), swept = repair(littered_block(), sweeping(1));
+  EXPECT(!plain.is_watertight && plain.mesh.triangles.size() == 25);
+  EXPECT(swept.is_watertight && swept.problems.empty() && swept.mesh.triangles.size() == 12);
+  EXPECT(count_swept(swept) == 13 && swept.changes.size() == 13 + 11);
+}
+
+static void ten_thousand_crumbs_take_a_few_seconds_at_most() {
+  const Mesh model = block({0, 0, 0}, {10, 10, 10});
+  Mesh mesh = model;
+  for (int i = 0; i < 100; i++) {
+    for (int j = 0; j < 100; j++) add(mesh, block({30.0 + 2 * i, 2.0 * j, 0}, {30.5 + 2 * i, 0.5 + 2 * j, 0.5}));
+  }
+  const auto start = std::chrono::steady_clock::now();
+  const auto repaired = repair(mesh, sweeping(1));
+  EXPECT(std::chrono::steady_clock::now() - start < std::chrono::seconds(5));
+  EXPECT(repaired.is_watertight && repaired.problems.empty() && count_swept(repaired) == 120'000);
+  EXPECT(repaired.mesh.triangles == model.triangles && repaired.mesh.vertices.size() == 8);
+}
+
+static void a_bad_speck_size_is_an_exception(double size) {
+  try {
+    repair(littered_block(), sweeping(size));
+    EXPECT(false);
+  } catch (const Error &error) {
+    EXPECT(error.kind == Error::bad_speck_size);
+  }
+}
+
 static void running_out_of_memory_is_an_exception() {
   const Mesh mesh = ball({0, 0, 0}, 10, 200);
   meshmend::Options options;
@@ -195,13 +237,13 @@ static void flip_a_bit(void *data, size_t size, std::mt19937 &rng) {
   static_cast<unsigned char *>(data)[rng() % size] ^= 1 << rng() % 8;
 }
 
-static void corrupt_bytes_get_a_true_verdict(std::mt19937 &rng) {
+static void corrupt_bytes_get_a_true_verdict(std::mt19937 &rng, double speck_size = 0) {
   Mesh mesh = damaged(ball({0, 0, 0}, 20, 6), {0.001 * (rng() % 2), 0.5, 0.05}, rng);
   for (auto flips = rng() % 20; flips > 0; flips--) {
     flip_a_bit(mesh.vertices.data(), mesh.vertices.size() * sizeof(Point), rng);
     flip_a_bit(mesh.triangles.data(), mesh.triangles.size() * sizeof(meshmend::Triangle), rng);
   }
-  meshmend::Options options;
+  meshmend::Options options = sweeping(speck_size);
   for (auto count = rng() % 3; count > 0; count--) options.bridges.push_back({uint32_t(rng() % 9), uint32_t(rng() % 9)});
   const auto repaired = repair(mesh, options);
   EXPECT(repaired.is_watertight == is_watertight(repaired.mesh));
@@ -234,5 +276,9 @@ int main() {
   rims_and_bridges_reach_the_caller();
   a_plate_with_many_bores_gets_one_patch(2, 1008);
   a_plate_with_many_bores_gets_one_patch(100, 2'520'000);
+  specks_are_swept_away_on_request();
+  ten_thousand_crumbs_take_a_few_seconds_at_most();
+  for (double size : {-1.0, double(INFINITY), double(NAN)}) a_bad_speck_size_is_an_exception(size);
+  for (int i = 0; i < 2000; i++) corrupt_bytes_get_a_true_verdict(rng, /*speck_size=*/rng() % 50);
   std::puts("The C++ tests passed.");
 }
