@@ -28,10 +28,10 @@ pub fn patch_all(
   edit report: Report,
   asked: [Bridge] = [],
 ) -> Surface {
-  proved require asked.size == report.input.bridge_count
+  proved require asked.size <= report.input.bridge_count
   proved require progress.is_settled(surface.model, report)
   claim progress.is_settled(result.model, report)
-  claim progress.are_answered(report.input.bridge_count, report.changes, report.problems)
+  claim progress.are_answered(asked.size, report.changes, report.problems)
 
   var all = surface.shells.flat_map(shell => rims.of(surface, shell))
   report.rims =
@@ -76,9 +76,9 @@ fn build_bridges(
   edit report: Report,
 ) -> Surface {
   proved require progress.is_settled(surface.model, report)
-  proved require answers.size == report.input.bridge_count
+  proved require answers.size <= report.input.bridge_count
   claim progress.is_settled(result.model, report)
-  claim progress.are_answered(report.input.bridge_count, report.changes, report.problems)
+  claim progress.are_answered(answers.size, report.changes, report.problems)
 
   for place, answer in answers {
     invariant progress.is_settled(surface.model, report)

@@ -21,6 +21,7 @@ pub fn sweep(
 ) -> Surface {
   proved require progress.is_welded(surface.model, report)
   claim progress.is_settled(result.model, report)
+  claim if size == 0.0 { identical(result, surface) and identical(report, old report) }
 
   // The later stages can only make a piece larger.
   if size == 0.0 or not Pieces(surface, size).small_faces().has(true) { return surface }
@@ -62,13 +63,19 @@ fn find(
 // Takes the specks' welds, splits and cuts out of the report, since none of them is in the result.
 // `model` is what's left.
 fn forget_mending(model: Model, given: [Triangle], edit report: Report) {
+  proved require progress.is_welded(model, report)
+  claim progress.is_welded(model, report)
+
   var is_swept = given.map(_ => false), is_gone = model.points.map(_ => false)
   for triangle in dropped_as(:speck, report.changes) {
     is_swept[triangle] = true
     for corner in given[triangle] { is_gone[corner] = true }
   }
 
-  for face in model.faces {
+  for at, face in model.faces {
+    invariant every done in 0..at { is_swept.get(model.faces[done].source) == false }
+
+    is_swept[face.source] = false
     for corner in given[face.source] { is_gone[corner] = false }
     for corner in face.corners { is_gone[model.source_of(corner) else continue] = false }
   }
