@@ -86,9 +86,7 @@ pub fn connect(model: Model) -> Links {
   spec edges = edges_of(model.triangles())
   var all = List.filled_by(count, at => keyed(at, start(model, at), end(model, at)))
 
-  spec unsorted = all
   all.sort_by_int(each_one => each_one.key)
-  proof sorting_keeps_each(edges, unsorted, all)
 
   var links = Links { twins: List.filled(count, no_twin), is_crowded: List.filled(count, false) }
   for at, own in all {

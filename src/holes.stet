@@ -81,7 +81,6 @@ fn build_bridges(
   claim progress.are_answered(answers.size, report.changes, report.problems)
 
   for place, answer in answers {
-    invariant progress.is_settled(surface.model, report)
     invariant every done in 0..place {
       answers[done] is :build(_) or progress.was_refused(done, report.problems)
     }

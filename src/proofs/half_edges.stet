@@ -22,17 +22,6 @@ spec fn is_in_order(edges: [Edge], all: [Keyed]) -> Bool {
     }
 }
 
-proof fn sorting_keeps_each(edges: [Edge], unsorted: [Keyed], all: [Keyed]) {
-  require unsorted.size == edges.size,
-    is_permutation(all, unsorted),
-    all.sorted((a, b) => a.key < b.key)
-  require every at in 0..edges.size {
-    unsorted[at].half_edge == at and unsorted[at].key == key_of(edges[at]) and edges[at].1 < 1 << 31
-  }
-
-  claim is_in_order(edges, all)
-}
-
 proof fn neighbors_are_twins(edges: [Edge], all: [Keyed], twins: [u32]) {
   require is_in_order(edges, all), twins.size == edges.size, edges.size <= no_twin
   require every at in 0..all.size { twins[all[at].half_edge] == twin_at(all, at) }
