@@ -4,7 +4,7 @@ import graph { UnionFind }
 import ./box_tree { Bounds, BoxTree, Item }
 import ./budget { Budget }
 import ./bulk { Bulk }
-import ./geometry
+import ./geometry { Facet }
 import ./mesh { Model, no_source }
 import ./nesting { Placement }
 import ./surface { Shell, Surface }
@@ -128,6 +128,8 @@ fn Pieces.join_neighbors(
     },
   )
 
+  // A long face that's askew has a box far larger than itself.
+  near.retain(face => Facet.of(model.corner_points(face))?.plane_divides_box(reach, 0.0) != false)
   if near.is_empty() { return }
 
   own = tree_of(model, @surface.shells[shell].faces, gap)

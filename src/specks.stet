@@ -72,6 +72,7 @@ fn forget_mending(model: Model, given: [Triangle], edit report: Report) {
     for corner in given[triangle] { is_gone[corner] = true }
   }
 
+  // What's kept has the last word, since a speck may have shared a vertex with it.
   for at, face in model.faces {
     invariant every done in 0..at { is_swept.get(model.faces[done].source) == false }
 

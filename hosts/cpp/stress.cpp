@@ -240,6 +240,12 @@ static void models_with_specks() {
   expect_swept("ball in a cloud of specks", dusty, volume(model));
   expect_swept("  as a soup", damaged(dusty, {}, rng), volume(model));
 
+  // Each crumb is in the boxes of many long, thin faces.
+  const Mesh pipe = spun({{300, 1000}, {300, 0}, {500, 0}, {500, 1000}, {300, 1000}}, 1000);
+  Mesh crumby = pipe;
+  for (const Point &at : circle({0, 0, 500}, 502, 2000)) add(crumby, block(at, {at.x + 0.5, at.y + 0.5, at.z + 0.5}));
+  expect_swept("crumbs round a tilted pipe", tilted(crumby), volume(pipe));
+
   Mesh foam = tetrahedron({0, 0, 0}, 1000), bricks;
   for (uint32_t i = 0; i < size / 4; i++) add(foam, inside_out(tetrahedron(cell(i), 0.25)));
   expect_swept("foam of small hollows", foam, volume(foam));
