@@ -45,7 +45,8 @@
 ## Other rules
 - A speck's welds, splits and cuts aren't reported, so all of its own vertices are dropped. Its
   triangles that were already dropped, as duplicates or scraps, keep that reason.
-- A piece is measured after welding. The rest is patched as if the specks weren't there.
+- A piece is measured after welding. The rest is patched as if the specks weren't there. But a small
+  post goes too, if a speck was in the way of the flat patch that would have joined it.
 - A small part isn't loose if 32-bit rounding or the model's own cracks could have made its gap, up
   to a tenth of its diagonal.
 - Parts touch if they share only a stretch of an edge, but only if the edges are creases or rims.
