@@ -254,7 +254,9 @@ static void models_with_specks() {
     add(bricks, block(low, {low.x + 0.0625, low.y + 0.0625, low.z + 0.0625}));
   }
   expect_swept("slab of small bricks", bricks, volume(bricks));
+}
 
+static void hostile_specks() {
   Mesh onion, pile, cups;
   for (uint32_t i = 0; i < size / 4; i++) add(onion, tetrahedron({0, 0, 0}, 1 + i));
   for (uint32_t i = 0; i < size / 4; i++) add(pile, tetrahedron(anywhere(), 50 + 50 * draw(rng)));
@@ -272,4 +274,7 @@ int main(int count, char **arguments) {
   models_that_are_slow_to_check();
   holes_of_many_rims();
   models_with_specks();
+
+  // These take seconds at any size, so they're left to slow/million.sh.
+  if (count > 1) hostile_specks();
 }
