@@ -1,5 +1,104 @@
 # Reviews
 
+## 2027-01-07, a second look: T-junctions, patches and the host
+Five more bugs were found, all through meshmend.hpp. Each gives a wrong result that's watertight and
+has **no problem reported**. None is in what's proved, and the code is as the review below found it.
+
+**Tried,** with a caller that isn't committed:
+- Boxes and turned parts whose faces are each divided their own way, alone, as hinges and as thin
+  walls, with welding distances on both sides of the gap.
+- Long slits, round holes, concave bases and scattered losses, with each patch's area compared with
+  what was lost, and a separate search for triangles that a patch crosses.
+- Beads and pillars in hollows, hollows that touch, and 3,000 heaps of overlapping boxes, each
+  loose, shuffled, numbered by place and inside out. All came back as the same solid.
+- The host: 3,500 calls under memory limits from 1 byte up, eight threads at once, a 128 KB stack and
+  denormals flushed to zero. Each call gave the usual result, or threw `out_of_memory` at its limit.
+- Size: 2 million triangles, sound or damaged, took 4 to 10 s. A ring of 50 million, the most that's
+  allowed, took 152 s and 10 GB.
+
+In bugs 1 and 2, a box faces outward, and each of its sides has its own vertices. "+x 1×5" means that
+the side of greatest x is cut into 1 by 5 equal rectangles, along its two axes in the order x, y, z.
+Each rectangle is two triangles, and a side that isn't named is one rectangle. So the only damage is
+T-junctions, with no width. All three models come back right with the default welding distance.
+
+### Bug 1. A hinge is welded shut, and one half is turned inside out
+**Input,** with a welding distance of 0.5:
+- The box (0,0,0)–(10,10,10), with -x 1×3, +x 1×5, -y 5×4, -z 4×1 and +z 4×1.
+- The box (10.4,0,0)–(20.4,10,10), with -x 1×2.
+
+**Right:** two shells, and a volume of 2000. A hinge is never welded across its gap (SPEC.md, rule 3).
+README.md allows a weld that's wider than the gap if the cracks are under a fifth of it and the holes
+are few. This one has no open cracks and no holes.
+
+**Got:** one shell, with a volume of **3.33**. The halves are joined, 74 triangles are flipped, and
+the first box is inside out. It's the same if vertices at one place share a number.
+
+With each side cut at random, up to 6×6, 41 of 40,000 such hinges were over 40% out in volume with no
+problem. With a gap of 0.2 and up to 10×10, 30 of 2,000 were joined, 4 of them with no problem.
+
+### Bug 2. A single box with T-junctions comes back doubled, or with much of it gone
+**Input,** with a welding distance of 0.5. Each is a model by itself.
+- The box (0,0,0)–(10,10,10), with -x 6×5, +x 6×5, -y 6×6, +y 6×6, -z 5×1 and +z 1×5.
+- The plate (0,0,0)–(10,10,0.4), with +x 1×3, +y 4×4, -z 3×1 and +z 3×1.
+
+**Right:** one shell each, with volumes of 1000 and 40. Nothing is missing, and nothing has to move.
+
+**Got:** the box is two shells that fill nearly the same space, with a volume of **1969**. It has no
+gap or thin wall for the weld to be too wide for. The plate's volume is **22.2**, or 24.4 with the
+other diagonals. Both go wrong as shuffled loose triangles too. Cut at random, about 1 box in 10,000
+and 1 plate in 300 did so. A hollow that's 0.2 thick also lost 44% of its space in this way.
+
+### Bug 3. A thin slit is patched into a deep cut, or a shelf
+**Input,** with the default options: a rod of 200 sides, made by turning the line (radius, z) = (0,0),
+(10,0), (10,10), (10,10.1), (10,20), (0,20) about the z axis. Take away the half of the band between
+z = 10 and 10.1 that has y > 0.
+
+**Right:** the strip comes back, with an area of 3.14, as it does with 48 sides. That takes no new
+vertex, so README.md's warning that a patch is flat doesn't explain the result.
+
+**Got:** one patch with an area of **248**. It leaves a cut like a saw's, which reaches in to a radius
+of 4.6. With 96 sides its area is 52.
+
+Take a cup of 200 sides, with radii of 10 and 9. The same slit on its inside becomes a shelf that
+reaches in to a radius of 4.3. On its outside it's left open, as `blocked`. With 48 sides both are right.
+
+### Bug 4. A flat patch spills out of its hole, and across a slot
+**Input,** with the default options: a fork with no base. Its outline at z = 0 is (0,0), (20,0),
+(20,20), (10.5,20), (10.5,5), (9.5,5), (9.5,20), (0,20). Its top, at z = 2, is that outline with each
+side moved in by 0.5, so its walls slope.
+
+**Right:** a patch of just the outline, with an area of 385, as it gets if the walls are upright.
+
+**Got:** a patch with an area of 415. It covers the slot twice, facing down and facing up, so a web of
+no thickness joins the two prongs. Put the free tongue (9.7,5.2,0)–(10.3,30,2) in the slot, and the
+base is left open as `blocked`, though the right patch is clear of it. The base of a pyramid that's 5
+high, on a five-pointed star with radii of 10 and 7, spills too: 270 for 206.
+
+### Bug 5. A patch passes through its own part
+**Input,** with the default options: a pipe of 48 sides, with radii of 3 and 6 and z from 0 to 10.
+Both walls have a ring of vertices at each whole z, and one vertex of each ring is on the +x side of
+the axis. Take away each triangle that has a corner within 5.5 of (3,0,1).
+
+**Right:** a patch that cuts nothing, or a hole that's reported. NOTES.md says that a hole is left
+open if its patch would cut a surface that its rim doesn't, and this rim cuts nothing.
+
+**Got:** the patch crosses what's left of the bore, in 12 pairs of triangles. It's shallow, and little
+volume is affected. Of 235 such bites that gave no problem, 58 did it, and 2 with 24 sides.
+
+### For the owner to decide
+1. **A wider weld makes curved seams worse.** Take a hollow ball, with radii of 10 and 8, whose four
+   half shells have unlike numbers of sides, from 32 to 131. Of 200, 32 leak at the default distance,
+   149 at 0.05 and 199 at 0.2. A solid ball is nearly always capped into two at 0.2. All are reported.
+   Should a crack right round a part be welded, if the caller's distance covers it?
+2. **A cup that has lost its whole inside is filled,** with no problem: 50,185 for 11,568. The input
+   can't show that, but README.md's list of unreported wrong repairs names only pipes.
+3. **A thin part that has lost one flat face stays open,** as an `open_sheet`. That happens to a plate
+   of 100 by 100 by 1, and a coin that's 40 across and 0.5 thick. A plate that's 2 thick is patched.
+4. **A hole in the outside of a thin hollow ball stays open,** as `blocked`, since a flat patch would
+   cut the hollow. With a radius of 20 and a wall of 0.4, a hole that's 10 across is enough.
+5. **A thread with a 64 KB stack can't repair even a small model.** It gets the error `internal`.
+   README.md says to use a worker thread, but not how much stack that needs.
+
 ## 2027-01-07, after specks were added
 Three bugs were found, all through meshmend.hpp. None is in what's proved.
 
