@@ -1,5 +1,6 @@
 import random { Rng }
-import ./shapes { Shape, at, gridded_block, is_solid, shape_of }
+import /src/outcome { Repaired }
+import ./shapes { Shape, at, gridded_block, is_one_solid, is_solid, shape_of, tiled_block }
 
 fn random_steps(edit rng: Rng, most: Int = 4) -> [Int; 6] {
   var steps = [0; 6]
@@ -74,4 +75,38 @@ test "the halves of a hinge stay apart when their sides have different grids" (s
   pair = left.plus(right)
   repaired = each(pair, pair.cracked(0.01, edit rng)).repaired(weld_distance: 0.3)
   expect is_solid(repaired, 1980, tolerance: 10) and shape_of(repaired).solid_parts() == 2
+}
+
+// It's tried as it is, and as shuffled loose triangles.
+fn repaired_widely(given: Shape) -> Repaired {
+  var rng = random.new(1)
+  each(given, given.soup().shuffled(edit rng)).repaired(weld_distance: 0.5)
+}
+
+test "a hinge with T-junctions stays free under a weld that's wider than its gap" {
+  diagonal = each(false, true)
+  (left, right) = (
+    [(1, 3), (1, 5), (5, 4), (1, 1), (4, 1), (4, 1)],
+    [(1, 2), (1, 1), (1, 1), (1, 1), (1, 1), (1, 1)],
+  )
+
+  repaired = repaired_widely(
+    tiled_block(at(0, 0, 0), at(10, 10, 10), left, diagonal)
+      .plus(tiled_block(at(10.4, 0, 0), at(20.4, 10, 10), right, diagonal))
+  )
+
+  expect is_solid(repaired, 2000) and shape_of(repaired).solid_parts() == 2
+  expect not repaired.changes.any(change => change is :flipped_triangle(_))
+}
+
+test "a box with T-junctions isn't doubled by a wide weld" {
+  tiles = [(6, 5), (6, 5), (6, 6), (6, 6), (5, 1), (1, 5)]
+  given = tiled_block(at(0, 0, 0), at(10, 10, 10), tiles, each(false, true))
+  expect is_one_solid(repaired_widely(given), 1000, tolerance: 1e-6)
+}
+
+test "a plate with T-junctions keeps its volume under a weld that's wider than it's thick" {
+  tiles = [(1, 1), (1, 3), (1, 1), (4, 4), (3, 1), (3, 1)]
+  given = tiled_block(at(0, 0, 0), at(10, 10, 0.4), tiles, each(false, true))
+  expect is_one_solid(repaired_widely(given), 40, tolerance: 1e-6)
 }

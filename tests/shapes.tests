@@ -92,6 +92,38 @@ pub fn gridded_block(low: Point, high: Point, steps: [Int; 6]) -> Shape {
   shape
 }
 
+// The same, with a side cut into equal rectangles along its two axes, in the order x, y, z.
+pub fn tiled_block(
+  low: Point,
+  high: Point,
+  tiles: [(Int, Int); 6],
+  has_other_diagonal: Bool = false,
+) -> Shape {
+  var shape = Shape { vertices: [], triangles: [] }
+  for side, (rows, columns) in tiles {
+    var tiled = Shape { vertices: [], triangles: [] }
+    for i in 0..=rows {
+      for j in 0..=columns {
+        var shares: List<F64> = [F64(i) / F64(rows), F64(j) / F64(columns)]
+        shares.insert(side / 2, F64(side % 2))
+        tiled.vertices.push(low + (high - low) * at(shares[0], shares[1], shares[2]))
+        if i == rows or j == columns { continue }
+
+        (a, b) = (i * (columns + 1) + j, (i + 1) * (columns + 1) + j)
+        if has_other_diagonal {
+          tiled.add_quad(b, b + 1, a + 1, a)
+        } else {
+          tiled.add_quad(a, b, b + 1, a + 1)
+        }
+      }
+    }
+
+    shape = shape.plus(tiled.flipped(_ => side is 0 | 3 | 4))
+  }
+
+  shape
+}
+
 // An upright prism on an outline that runs counterclockwise, with no top or bottom.
 pub fn wall(outline: [(F64, F64)], bottom: F64, top: F64) -> Shape {
   var shape = Shape { vertices: [], triangles: [] }
