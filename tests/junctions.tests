@@ -1,6 +1,9 @@
 import random { Rng }
+import /src/mesh { Point }
 import /src/outcome { Repaired }
-import ./shapes { Shape, at, gridded_block, is_one_solid, is_solid, shape_of, tiled_block }
+import ./shapes {
+  Shape, at, block, bricks, gridded_block, is_one_solid, is_solid, pipe, shape_of, tiled_block,
+}
 
 fn random_steps(edit rng: Rng, most: Int = 4) -> [Int; 6] {
   var steps = [0; 6]
@@ -109,4 +112,78 @@ test "a plate with T-junctions keeps its volume under a weld that's wider than i
   tiles = [(1, 1), (1, 3), (1, 1), (4, 4), (3, 1), (3, 1)]
   given = tiled_block(at(0, 0, 0), at(10, 10, 0.4), tiles, each(false, true))
   expect is_one_solid(repaired_widely(given), 40, tolerance: 1e-6)
+}
+
+fn any_tiled_block(low: Point, high: Point, edit rng: Rng) -> Shape {
+  var tiles = [(1, 1); 6]
+  for edit side in tiles { side = (rng.between(1, 7), rng.between(1, 7)) }
+  tiled_block(low, high, tiles, rng.chance(0.5))
+}
+
+// Returns a model with T-junctions and a narrow gap or a thin wall, and how many shells it has.
+fn narrow_design(gap: F64, edit rng: Rng) -> (Shape, Int) {
+  is_tiled = rng.chance(0.5)
+  (low, high) = (at(0, 0, 0), at(10, 10, 10))
+  (boxes, has_a_hollow) = match rng.below(4) {
+    0 => (copy [(low, at(10, 10, gap))][..], false)
+    1 => (copy [(low, high), (at(10.0 + gap, 0, 0), at(20, 10, 10))][..], false)
+    2 => (copy [(low, high), (low + at(gap, gap, gap), high - at(gap, gap, gap))][..], true)
+    else => {
+      steps = rng.between(3, 9)
+      knuckle = pipe(3, 5, 10, steps).plus(pipe(1, 3.0 - gap, 10, steps))
+      return (knuckle.with_junctions(100, edit rng), 2)
+    }
+  }
+
+  var design = Shape { vertices: [], triangles: [] }
+  for number, (from, to) in boxes {
+    part = if is_tiled {
+      any_tiled_block(from, to, edit rng)
+    } else {
+      block(from, to).with_junctions(20, edit rng)
+    }
+
+    design = design.plus(part.flipped(_ => has_a_hollow and number == 1))
+  }
+
+  (design, boxes.size)
+}
+
+fn numbered_any_way(shape: Shape, edit rng: Rng) -> Shape {
+  match rng.below(3) {
+    0 => shape
+    1 => shape.soup().shuffled(edit rng)
+    else => shape.shared_by_place().shuffled(edit rng)
+  }
+}
+
+const wide_enough: List<F64?> = [none, 0.05, 0.5, 1e9]
+
+// Whether it has the same surface, facing the same way, with nothing added or taken away.
+fn is_the_same_solid(given: Shape, repaired: Repaired) -> Bool {
+  is_solid(repaired, given.volume(), tolerance: 0.01)
+    and shape_of(repaired).area().is_near(given.area(), 0.01)
+    and not repaired.changes.any(change => {
+      change is :flipped_triangle(_) | :dropped_triangle(_) | :patched_hole(_)
+    })
+}
+
+test "a model with only T-junctions is the same solid, however wide the weld" (seed: u32) {
+  var rng = random.new(seed)
+  (design, shells) = narrow_design([0.4, 0.2, 0.001][rng.below(3)], edit rng)
+  given = numbered_any_way(if rng.chance(0.5) { design.askew(edit rng) } else { design }, edit rng)
+  repaired = given.repaired(wide_enough[rng.below(wide_enough.size)])
+  expect is_the_same_solid(given, repaired) and shape_of(repaired).solid_parts() == shells
+}
+
+test "so is one whose parts touch" (seed: u32) {
+  var rng = random.new(seed), design = Shape { vertices: [], triangles: [] }
+  for brick in bricks(4, edit rng) {
+    design = design.plus(brick.shape().with_junctions(rng.below(12), edit rng))
+  }
+
+  given = numbered_any_way(design, edit rng)
+  repaired = given.repaired(wide_enough[rng.below(wide_enough.size)])
+  expect repaired.problems.all(problem => problem is :guessed_walls(_))
+  expect is_the_same_solid(given, Repaired { ..repaired, problems: [] })
 }

@@ -343,6 +343,24 @@ pub fn Shape.slit(take self, width: F64, edit rng: Rng) -> Shape {
   self
 }
 
+// Cuts triangles in two at a point on one side, and leaves their neighbors as they are. Some of the
+// points are very near to a corner.
+pub fn Shape.with_junctions(take self, count: Int, edit rng: Rng) -> Shape {
+  for _ in 0..count {
+    (number, side) = (rng.below(@triangles.size), rng.below(3))
+    [a, b, c] = [0, 1, 2].map(step => @triangles[number][(side + step) % 3]) else never
+    share = [0.5, 0.25, 1.0 / 16, 1.0 / 256][rng.below(4)]
+    if (@vertices[b] - @vertices[a]).length() < 1.0 { continue }
+
+    (from, to) = if rng.chance(0.5) { (a, b) } else { (b, a) }
+    @vertices.push(@vertices[from].mix(@vertices[to], share))
+    @triangles[number] = [a, u32(@vertices.size - 1), c]
+    @triangles.push([u32(@vertices.size - 1), b, c])
+  }
+
+  self
+}
+
 pub fn Shape.plus(self, other: Shape) -> Shape {
   shift = u32(@vertices.size)
   Shape {
