@@ -41,6 +41,8 @@
 17. Every triangle that's swept away is reported, and none of them is from a piece that reaches the
     speck size. The pieces are those that the repair would give with no bridges.
 18. A speck has no patch, rim or problem in the result.
+19. A model whose only damage is T-junctions comes back as the same solid, with its hinges free, at
+    the default welding distance or any wider one. README.md gives the limit for parts that touch.
 
 ## Other rules
 - A speck's welds, splits and cuts aren't reported, so all of its own vertices are dropped. Its
@@ -64,6 +66,9 @@
 - Holes in two numbered parts aren't welded if a wall is left between them, or if they have three
   edges or fewer in common and much of their rims is unmatched.
 - A cut triangle's pieces are flipped together, so no weld may crowd an edge at their corners.
+- Open edges that lie right along each other and leave nothing over are cut at each other's vertices,
+  however close together those are. They may be apart by 32-bit rounding, or under a wider weld by a
+  quarter of the default distance. Any other vertex within twice the weld of an edge's end cuts nothing.
 - A welded vertex takes the place of one of the caller's. Nothing is averaged or smoothed.
 - An edge isn't welded across more than a quarter of its length, whatever the welding distance is.
 - Slivers that are no wider than the cracks between them may be left unmended, and reported.

@@ -3,7 +3,7 @@
 
 import ./forks
 import ./half_edges { no_twin }
-import ./mesh { Face, Model, Place, Triangle, no_source, place_of }
+import ./mesh { Face, Model, Side, Triangle, no_source, side_of }
 import ./report { Change, DroppedTriangle, Problem, dropped_as }
 import ./surface { Surface }
 
@@ -104,15 +104,6 @@ fn is_only_turned(surface: Surface, given: [Triangle], changes: [Change]) -> Boo
 
 fn was_asked_for(change: Change) -> Bool {
   change is :built_bridge(_) | :dropped_triangle(DroppedTriangle { reason: :speck, .. })
-}
-
-// It's the same for triangles that have the same three places and face the same way.
-type Side = [Place; 3]
-
-fn side_of(corners: Triangle, model: Model) -> Side {
-  [first, second, third] = model.points_of(corners)
-  (a, b, c) = (place_of(first), place_of(second), place_of(third))
-  min([a, b, c], min([b, c, a], [c, a, b]))
 }
 
 // Exact copies count once, whichever way they're wound.

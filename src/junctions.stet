@@ -6,10 +6,13 @@ import ./budget { Budget, Exhausted }
 import ./geometry { Rod }
 import ./half_edges { next, point_at, previous }
 import ./matches { Match, Survey, clear_lead, reach }
-import ./mesh { Face, Model, Triangle }
+import ./mesh { Face, Model, Point, Triangle }
 import ./progress
 import ./report { Report }
 import ./seams { Seams, corner_of, edge_of, far_end }
+
+// A place at which a half-edge is to be cut.
+pub data Notch { edge: Int, point: Point }
 
 pub data Cut {
   edge: Int,
@@ -36,8 +39,8 @@ fn Cut.could_be_rounding(self, model: Model) -> Bool {
 // and as another on the same edges.
 const widest_kin = 4.0
 
-// Returns the cuts in order of their edges, and along each.
-pub fn find(stitched: Seams, survey: Survey, edit budget: Budget) -> List<Cut> fails Exhausted {
+// Returns the notches in order of their edges, and along each.
+pub fn find(stitched: Seams, survey: Survey, edit budget: Budget) -> List<Notch> fails Exhausted {
   var candidates = nearest_cuts(stitched, survey.best_widths, edit budget)
   var narrowest = Map<Int, F64>()
   for cut in candidates {
@@ -64,7 +67,10 @@ pub fn find(stitched: Seams, survey: Survey, edit budget: Budget) -> List<Cut> f
     if not is_repeat { cuts.push(cut) }
   }
 
-  cuts
+  cuts.map(cut => {
+    (from, to) = (stitched.point_of(2 * cut.edge), stitched.point_of(2 * cut.edge + 1))
+    Notch { edge: cut.edge, point: from.mix(to, cut.along / (to - from).length()) }
+  })
 }
 
 // No more than this share of an edge, at each end, goes unsearched.
@@ -114,11 +120,24 @@ const least_width = 1e-9
 fn cut_by(stitched: Seams, edge: Int, end: Int) -> Cut? {
   if stitched.fans.of[corner_of(end)] == stitched.fans.of[previous(edge)] { return none }
 
-  from = point_at(stitched.model, edge)
-  line = point_at(stitched.model, next(edge)) - from
-  (to_end, to_far_end) = (stitched.point_of(end) - from, stitched.point_of(far_end(end)) - from)
-  length = line.length()
+  (from, to) = (stitched.point_of(2 * edge), stitched.point_of(2 * edge + 1))
   limit = min(reach(stitched, 2 * edge), reach(stitched, end))
+  (along, width) =
+    try beside(from, to, stitched.point_of(end), stitched.point_of(far_end(end)), limit)
+  Cut {
+    edge,
+    cutter: edge_of(end),
+    along,
+    width: max(width, least_width * (to - from).length()),
+    margin: 2.0 * limit,
+  }
+}
+
+// Returns how far along an edge a vertex is, and the farthest that its own edge to `onward` gets
+// from that one. Returns none if that's over the limit, or it's within twice the limit of an end.
+pub fn beside(from: Point, to: Point, vertex: Point, onward: Point, limit: F64) -> (F64, F64)? {
+  (line, to_end, to_far_end) = (to - from, vertex - from, onward - from)
+  length = line.length()
   (along, far_along) = (to_end.dot(line) / length, to_far_end.dot(line) / length)
   if not (2.0 * limit < along < length - 2.0 * limit) { return none }
 
@@ -127,27 +146,26 @@ fn cut_by(stitched: Seams, edge: Int, end: Int) -> Cut? {
   share = if last == far_along { 1.0 } else { (last - along) / (far_along - along) }
   to_last = to_end.mix(to_far_end, share)
   width = max(to_end.cross(line).length(), to_last.cross(line).length()) / length
-  if not (width <= limit) { return none }
-
-  Cut {
-    edge,
-    cutter: edge_of(end),
-    along,
-    width: max(width, least_width * length),
-    margin: 2.0 * limit,
-  }
+  if width <= limit { (along, width) } else { none }
 }
 
-// Returns the model with a new point at each cut, and each cut face replaced by its pieces.
-pub fn cut_faces(take model: Model, cuts: [Cut], edit report: Report) -> Model {
+// Returns the model with a new point at each notch, and each cut face replaced by its pieces. An
+// edge's notches have to be in order along it.
+pub fn cut_faces(take model: Model, notches: [Notch], edit report: Report) -> Model {
   proved require progress.is_screened(model, report)
   claim progress.is_screened(result, report)
 
   var added = Map<Int, List<u32>>()
-  for cut in cuts {
-    (from, to) = (point_at(model, cut.edge), point_at(model, next(cut.edge)))
-    point = model.add_point(from.mix(to, cut.along / (to - from).length()))
-    added.get_or_insert(cut.edge, []).push(point)
+  for notch in notches {
+    added.get_or_insert(notch.edge, []).push(model.add_point(notch.point))
+  }
+
+  // A piece may be cut again, and its triangle is still reported once.
+  var reported = Set<u32>()
+  for change in report.changes {
+    invariant every source in reported { report.changes.has(:cut_triangle(source)) }
+
+    if change is :cut_triangle(source) { reported.add(source) }
   }
 
   var faces = List<Face>(), pieces = List<Triangle>()
@@ -163,7 +181,7 @@ pub fn cut_faces(take model: Model, cuts: [Cut], edit report: Report) -> Model {
       is_cut = true
     }
 
-    if is_cut { report.changes.push(:cut_triangle(face.source)) }
+    if is_cut and not reported.has(face.source) { report.changes.push(:cut_triangle(face.source)) }
     for corners in pieces { faces.push(Face { ..face, corners }) }
     prove faces[faces.size - 1].source == face.source
   }

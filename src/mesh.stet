@@ -108,6 +108,15 @@ pub fn Model.points_of(self, corners: Triangle) -> [Point; 3] {
 
 pub fn Model.corner_points(self, face: Int) -> [Point; 3] { @points_of(@faces[face].corners) }
 
+// It's the same for triangles that have the same three places and face the same way.
+pub type Side = [Place; 3]
+
+pub fn side_of(corners: Triangle, model: Model) -> Side {
+  [first, second, third] = model.points_of(corners)
+  (a, b, c) = (place_of(first), place_of(second), place_of(third))
+  min([a, b, c], min([b, c, a], [c, a, b]))
+}
+
 // Points out of the face's front, and is as long as its area.
 pub fn Model.area_vector(self, face: Int) -> Point { area_vector_of(@corner_points(face)) }
 

@@ -6,7 +6,7 @@ import ./budget { Budget, Exhausted }
 import ./bulk
 import ./geometry
 import ./half_edges { Keyed, end, face_of, keyed, next, no_twin, previous, start }
-import ./mesh { Model, Point }
+import ./mesh { Face, Model, Point }
 import ./spares { Candidate }
 import ./walls { Walls }
 import ./wedges
@@ -22,24 +22,28 @@ pub type Role =
 
 pub data Parts {
   roles: List<Role>,
-  // The corners of whole parts that should become one vertex have the same number here. It's
-  // indexed by the input's corners, so it stays right when other faces are dropped or cut.
-  fans: List<u32?>,
+  // The corners of whole parts that should become one vertex have the same number here. It goes by
+  // the faces themselves, so it stays right when others are dropped or cut.
+  fans: Map<Face, [u32; 3]>,
 }
 
 pub fn Parts.unsettled(model: Model) -> Parts {
-  Parts { roles: List.filled(model.faces.size, :unsettled), fans: [] }
+  Parts { roles: List.filled(model.faces.size, :unsettled), fans: Map() }
 }
 
 pub fn Parts.fan_at(self, model: Model, corner: Int) -> u32? {
-  try @fans.get(3 * Int(model.faces[face_of(corner)].source) + corner % 3)
+  (try @fans.get(model.faces[face_of(corner)]))[corner % 3]
 }
 
 // `places` has a number for each point, which is the same for all at one place. `is_alone` has
 // whether each face's numbers are known not to tie it to a part.
-pub fn find(model: Model, places: [u32], is_alone: [Bool], edit budget: Budget) -> Parts
-    fails Exhausted {
-  var edges = Edges(model, places)
+pub fn find(
+  model: Model,
+  places: [u32],
+  take edges: Edges,
+  is_alone: [Bool],
+  edit budget: Budget,
+) -> Parts fails Exhausted {
   if edges.forks.is_empty() { return Parts.unsettled(model) }
 
   // A clump is all the parts that share edges.
@@ -95,18 +99,18 @@ table role(is_forked: Bool, is_needed: Bool, is_open: Bool) -> Role {
 }
 
 // A model's edges, by the places of their ends.
-data Edges {
+pub data Edges {
   // Only faces that agree about which side is out are twins.
   twins: List<u32>,
   // The half-edges of each edge where more than two walls meet.
   forks: List<List<u32>> = [],
   // The same for each other edge that has more than two faces.
   repeated: List<List<u32>> = [],
-  // A half-edge of each edge that has more of them one way than the other, which shows damage.
-  uneven: List<u32> = [],
+  // The half-edges of each edge that has more of them one way than the other, which shows damage.
+  uneven: List<Keyed> = [],
 }
 
-fn Edges.new(model: Model, places: [u32]) -> Edges {
+pub fn Edges.new(model: Model, places: [u32]) -> Edges {
   var edges = Edges { twins: List.filled(3 * model.faces.size, no_twin) }
   all = List.filled_by(edges.twins.size, at => {
     keyed(at, places[start(model, at)], places[end(model, at)])
@@ -115,7 +119,7 @@ fn Edges.new(model: Model, places: [u32]) -> Edges {
   half_edges.each_edge(all, edge => {
     from = places[start(model, edge[0].half_edge)]
     if 2 * edge.count(side => places[start(model, side.half_edge)] == from) != edge.size {
-      edges.uneven.push(edge[0].half_edge)
+      edges.uneven.extend(edge)
     }
 
     if edge.size == 2 { edges.join(model, places, edge) }
@@ -142,7 +146,8 @@ fn Edges.add_crowded(edit self, model: Model, places: [u32], take edge: List<u32
 }
 
 // Joins the half-edges of a crowded edge that the caller's numbering pairs, and returns the rest.
-// It pairs no face that `is_free`.
+// It pairs no face that `is_free`, except at a point that was added, which holds its pieces
+// together.
 fn Edges.pair_by_number(
   edit self,
   model: Model,
@@ -150,8 +155,12 @@ fn Edges.pair_by_number(
   edge: [u32],
   is_free: [Bool],
 ) -> List<u32> {
-  var rest = edge.filter(at => is_free[face_of(at)])
-  in_parts = edge.filter(at => not is_free[face_of(at)])
+  var rest = List<u32>(), in_parts = List<u32>()
+  for at in edge {
+    is_at_a_cut = model.is_added(start(model, at)) or model.is_added(end(model, at))
+    if is_free[face_of(at)] and not is_at_a_cut { rest.push(at) } else { in_parts.push(at) }
+  }
+
   half_edges.each_edge(in_parts.map(at => keyed(at, start(model, at), end(model, at))), same => {
     if same.size == 2 {
       @join(model, places, same)
@@ -165,11 +174,12 @@ fn Edges.pair_by_number(
 
 // Returns whether each face is in a patch, whose numbers don't say which part it belongs to. That's
 // a piece that numbers hold together, and that encloses nothing though its clump is undamaged.
-fn faces_in_patches(model: Model, places: [u32], clumps: [Size], uneven: [u32]) -> List<Bool> {
+fn faces_in_patches(model: Model, places: [u32], clumps: [Size], uneven: [Keyed]) -> List<Bool> {
   twins = half_edges.connect(model).twins
   pieces = groups_of(twins, [])
   (is_open, is_flat) = (open_groups(model, places, twins, pieces), flat_groups(model, pieces))
-  damaged = Set.of(uneven.map(at => clumps[face_of(at)]))
+  damaged =
+    Set.of(uneven.chunks_by(side => side.key).map(edge => clumps[face_of(edge[0].half_edge)]))
   List.filled_by(pieces.size, face => {
     (is_flat[pieces[face]] or is_open[pieces[face]]) and not damaged.has(clumps[face])
   })
@@ -252,7 +262,12 @@ fn candidates(
 
 // Where a part touches itself along an edge, two pairs of faces can have the same fan at each end,
 // which would give that edge four faces. Changing their partners splits both fans.
-fn fans_of(model: Model, roles: [Role], edit twins: [u32], edit budget: Budget) -> List<u32?> {
+fn fans_of(
+  model: Model,
+  roles: [Role],
+  edit twins: [u32],
+  edit budget: Budget,
+) -> Map<Face, [u32; 3]> {
   var fans = List.filled(twins.size, no_twin), rising = List<Keyed>()
   for corner in 0..twins.size {
     if roles[face_of(corner)] is :whole and fans[corner] == no_twin {
@@ -281,15 +296,14 @@ fn fans_of(model: Model, roles: [Role], edit twins: [u32], edit budget: Budget) 
     }
   })
 
-  var by_source = List<u32?>()
+  var by_face = Map<Face, [u32; 3]>()
   for at, face in model.faces {
-    by_source.grow_to(3 * Int(face.source), none)
-    for fan in fans[3 * at..3 * at + 3] {
-      by_source.push(if fan == no_twin { none } else { fan })
+    if roles[at] is :whole {
+      by_face[face] = [fans[3 * at], fans[3 * at + 1], fans[3 * at + 2]]
     }
   }
 
-  by_source
+  by_face
 }
 
 // Names all the corners of a closed fan after one of them.

@@ -4,11 +4,12 @@ import ./borders { Borders }
 import ./box_tree { Bounds }
 import ./budget { Budget }
 import ./cracks
+import ./flush
 import ./half_edges { Keyed, keyed, next, start }
 import ./junctions
 import ./matches { Match }
 import ./mesh { Model, Place, Point, Triangle, place_of }
-import ./parts { Parts, Role }
+import ./parts { Edges, Parts, Role }
 import ./pinches
 import ./progress
 import ./report { Report }
@@ -44,10 +45,23 @@ pub fn weld(take model: Model, distance: F64, max_steps: Int, edit report: Repor
   claim progress.is_welded(result, report) and identical(report.weld_distance, distance)
 
   report.weld_distance = distance
-  places = places_of(model.points)
-  is_alone = faces_alone(model, places)
+  var places = places_of(model.points)
+  var is_alone = faces_alone(model, places), edges = Edges(model, places)
+
+  // A model that has only flush T-junctions is sound from here on. If it takes too long to look for
+  // them, they're left to be found among the cracks.
   var allowed = Budget(max_steps), gave_up = false
-  touching = parts.find(model, places, is_alone, edit allowed) catch _ {
+  notches = flush.find(model, places, edges.uneven, distance, edit allowed) catch _ { [] }
+  if not notches.is_empty() {
+    sources = model.faces.map(face => face.source)
+    model = junctions.cut_faces(model, notches, edit report)
+    is_alone = model.faces.map(face => is_alone[sources.partition_point(at => at < face.source)])
+    places = places_of(model.points)
+    edges = Edges(model, places)
+  }
+
+  allowed = Budget(max_steps)
+  touching = parts.find(model, places, edges, is_alone, edit allowed) catch _ {
     gave_up = true
     Parts.unsettled(model)
   }

@@ -42,8 +42,9 @@ struct Turned {
   size_t least = 0, most = 0;
 };
 
-static void expect_solid(const char *name, const Mesh &mesh, double expected, Turned turned = {}) {
-  const auto repaired = run(name, mesh);
+static void expect_solid(const char *name, const Mesh &mesh, double expected, Turned turned = {},
+                         std::optional<double> weld = {}) {
+  const auto repaired = run(name, mesh, weld);
   const double found = volume(repaired.mesh);
   const size_t warnings = repaired.problems.size();
   bool is_as_expected = repaired.is_watertight && turned.least <= warnings && warnings <= turned.most;
@@ -85,6 +86,21 @@ static void large_models() {
   }
   expect_solid("foam", foam, 8e9 / 3 - size / 4 / 24.0, {size / 4, size / 4});
   expect_solid("cone with no base", cone({0, 0, 900}, circle({0, 0, 0}, 900, size / 10)), M_PI * 243e6);
+}
+
+// Each long, thin side is divided its own way, and has hundreds of others within the weld.
+static void model_with_t_junctions() {
+  const auto outline = circle({0, 0, 0}, 10, size / 10);
+  Mesh rod = cone({0, 0, 100}, circle({0, 0, 100}, 10, size / 10));
+  add(rod, inside_out(cone({0, 0, 0}, outline)));
+  for (size_t i = 0; i < outline.size(); i++) {
+    const Point a = outline[i], b = outline[(i + 1) % outline.size()];
+    for (int step = 0, steps = 2 + i % 5; step < steps; step++) {
+      const double low = 100.0 * step / steps, high = 100.0 * (step + 1) / steps;
+      add(rod, {{{a.x, a.y, low}, {b.x, b.y, low}, {b.x, b.y, high}, {a.x, a.y, high}}, {{0, 1, 2}, {0, 2, 3}}});
+    }
+  }
+  expect_solid("rod with T-junctions, wide weld", rod, volume(rod), {}, 5);
 }
 
 static void models_of_many_parts() {
@@ -269,6 +285,7 @@ static void hostile_specks() {
 int main(int count, char **arguments) {
   size = count > 1 ? uint32_t(std::atol(arguments[1])) : 50'000;
   large_models();
+  model_with_t_junctions();
   hostile_models();
   models_of_many_parts();
   models_that_are_slow_to_check();

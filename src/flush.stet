@@ -1,0 +1,186 @@
+// Finds the T-junctions where open edges lie right along each other, and leave nothing over. Those
+// can be cut however near together their vertices are, and then match exactly. So a wide welding
+// distance has no say in how they're joined.
+
+import graph { UnionFind }
+import ./box_tree { Bounds, BoxTree, Item }
+import ./budget { Budget, Exhausted }
+import ./geometry { Rod }
+import ./half_edges { Keyed, end, face_of, keyed, next, point_at, previous, start }
+import ./junctions { Notch }
+import ./mesh { Model, Place, Point, Side, place_of, side_of }
+import ./weld
+
+// The open half-edges between two places.
+data Line { from: Point, to: Point, half_edges: List<u32> }
+
+fn Line.length(self) -> F64 { (@to - @from).length() }
+
+// Line n has the ends 2n and 2n + 1.
+fn point_of(lines: [Line], end_number: Int) -> Point {
+  if end_number % 2 == 0 { lines[end_number / 2].from } else { lines[end_number / 2].to }
+}
+
+// One line's end, `cutter`, is partway along another that it runs beside.
+data Junction { line: Int, cutter: Int, along: F64, width: F64 }
+
+type Search {
+  model: read Model,
+  lines: List<Line>,
+  ends: BoxTree,
+  is_settled: List<Bool>,
+  // A heap of edges on one line could need a notch for each two of them, so they're counted.
+  room: Budget,
+  notches: List<Notch> = [],
+  // Each face that has a notch, with its place.
+  notched: Set<(Int, Place)> = Set(),
+}
+
+// There's room for one notch for each open half-edge, and this many more for parts that touch.
+const spare_notches = 10_000
+
+// Closer fits are tried first, so that a sliver's two sides aren't taken for one line. These are
+// shares of a line's reach.
+const fits = [1e-6, 1.0 / 64, 1.0 / 16, 1.0 / 4, 1.0]
+
+// `uneven` is the half-edges of the edges that aren't closed, keyed and sorted by their `places`.
+pub fn find(
+  model: Model,
+  places: [u32],
+  uneven: [Keyed],
+  distance: F64,
+  edit budget: Budget,
+) -> List<Notch> fails Exhausted {
+  if uneven.is_empty() or is_cracked_all_over(model, places) { return [] }
+
+  lines = uneven.chunks_by(side => side.key).map(edge => line_of(model, edge))
+  ends = BoxTree(List.filled_by(2 * lines.size, id => {
+    Item { bounds: Bounds.of([point_of(lines, id)]), id }
+  }))
+
+  room = Budget(uneven.size + spare_notches)
+  var search = Search { model, is_settled: lines.map(_ => false), lines, ends, room }
+  hairline = weld.default_distance(model)
+  limit = min(distance, hairline)
+  search.settle(line => min(geometry.blur_of(line.from, line.to), limit), fits, edit budget)
+
+  // Under a wide weld, a crack of up to a quarter of the default distance counts as flush too.
+  if distance > hairline { search.settle(_ => hairline, fits[..4], edit budget) }
+  search.notches
+}
+
+// Whether no two corners are at one place.
+fn is_cracked_all_over(model: Model, places: [u32]) -> Bool {
+  var is_met = places.map(_ => false)
+  not model.faces.any(face => face.corners.any(at => replace(edit is_met[places[at]], true)))
+}
+
+// It leaves out the half-edges that the caller's numbers pair, as they do in a sound part.
+fn line_of(model: Model, edge: [Keyed]) -> Line {
+  var open = edge.map(side => side.half_edge)
+  if edge.size > 2 {
+    numbered = open.map(at => keyed(at, start(model, at), end(model, at)))
+    open.clear()
+    half_edges.each_edge(numbered, same => {
+      if same is [a, b] and start(model, a.half_edge) == end(model, b.half_edge) { return }
+      for side in same { open.push(side.half_edge) }
+    })
+  }
+
+  Line { from: point_at(model, open[0]), to: point_at(model, next(open[0])), half_edges: open }
+}
+
+// Notches the runs that are flush, to within one of these shares of each line's reach. A *run* is
+// all the lines that overlap, one after another.
+fn Search.settle(edit self, reach_of: fn(Line) -> F64, shares: [F64], edit budget: Budget) {
+  reaches = @lines.map(line => min(reach_of(line), line.length() / 4))
+  var found = @junctions(reaches, edit budget)
+  for share in shares {
+    found.retain(junction => not (@is_settled[junction.line] or @is_settled[junction.cutter / 2]))
+    close = found.filter(junction => junction.width <= share * reaches[junction.line])
+    var runs = UnionFind()
+    for junction in close { _ = runs.union(junction.line, junction.cutter / 2) }
+    for _, own in close.group_by(junction => runs.find(junction.line)) {
+      run = Set.of(own.flat_map(junction => copy [junction.line, junction.cutter / 2][..])).keys()
+      if not @is_flush(run, reaches) { continue }
+
+      for line in run { @is_settled[line] = true }
+      for on_one in own.chunks_by(junction => junction.line) { @notch(on_one, reaches) }
+    }
+  }
+}
+
+// Returns them in order of their lines, and along each.
+fn Search.junctions(self, reaches: [F64], edit budget: Budget) -> List<Junction> {
+  var found = List<Junction>()
+  for number, line in @lines {
+    if @is_settled[number] { continue }
+
+    // The ends are left out, since thousands of edges may meet at one.
+    inset = 2.0 * reaches[number] / line.length()
+    near = Rod(line.from.mix(line.to, inset), line.to.mix(line.from, inset), reaches[number])
+    first = found.size
+    @ends.search(
+      edit budget,
+      bounds => near.may_hit(bounds),
+      cutter => {
+        (point, onward) = (point_of(@lines, cutter), point_of(@lines, cutter ^ 1))
+        reach = min(reaches[number], (onward - point).length() / 4)
+        (along, width) = junctions.beside(line.from, line.to, point, onward, reach) else return true
+        found.push(Junction { line: number, cutter, along, width })
+        true
+      },
+    )
+
+    // Each notch has a line that ends there from either hand.
+    if found.size > 2 * @room.steps_left { fail Exhausted {} }
+    found[first..].sort_by(junction => junction.along)
+  }
+
+  found
+}
+
+// Whether every stretch of a run has an even number of half-edges, which it does if their ends all
+// come in pairs.
+fn Search.is_flush(self, run: [Int], reaches: [F64]) -> Bool {
+  way = (@lines[run[0]].to - @lines[run[0]].from).normalize_or_zero()
+  var ends = List<F64>(), reach = 0.0, faces = Set<Side>()
+  for number in run {
+    line = @lines[number]
+    reach = max(reach, reaches[number])
+    for edge in line.half_edges {
+      ends.extend([line.from.dot(way), line.to.dot(way)])
+
+      // A face that comes up twice is a sliver, or has a copy that has to be dropped whole.
+      if not faces.add(side_of(@model.faces[face_of(edge)].corners, @model)) { return false }
+    }
+  }
+
+  ends.sorted_by(along => along).chunks(2).all(pair => pair[1] - pair[0] <= 2.0 * reach)
+}
+
+// Notches a line's half-edges at its junctions, which have to be in order along it.
+fn Search.notch(edit self, found: [Junction], reaches: [F64]) {
+  number = found[0].line
+  var points = List<Point>(), last = -F64.infinity()
+  for junction in found {
+    if junction.along - last <= 2.0 * min(reaches[number], reaches[junction.cutter / 2]) {
+      continue
+    }
+
+    points.push(point_of(@lines, junction.cutter))
+    last = junction.along
+  }
+
+  for edge in @lines[number].half_edges {
+    @room.spend(points.size)
+    is_forward = point_at(@model, edge) == @lines[number].from
+    for point in if is_forward { copy points } else { points.reversed() } {
+      // No piece may have two corners at one place, as a sliver's could.
+      is_new = point != point_at(@model, previous(edge))
+      if is_new and @notched.add((face_of(edge), place_of(point))) {
+        @notches.push(Notch { edge, point })
+      }
+    }
+  }
+}
