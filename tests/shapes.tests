@@ -5,7 +5,7 @@ import math { tau }
 import random { Rng }
 import vectors { vec3 }
 import /meshmend
-import /src/mesh { Face, Model, Point, Triangle }
+import /src/mesh { Face, Model, Point, Triangle, no_source }
 import /src/outcome { Repaired }
 import /src/report { Bridge }
 import ./rules
@@ -416,6 +416,11 @@ pub fn Shape.solid_parts(self) -> Int {
 
 pub fn shape_of(repaired: Repaired) -> Shape {
   Shape { vertices: repaired.vertices, triangles: repaired.triangles }
+}
+
+// The triangles that a repair added.
+pub fn added(repaired: Repaired) -> Shape {
+  shape_of(repaired).without(number => repaired.triangle_sources[number] != no_source)
 }
 
 // Whether a repair left nothing wrong, and its result holds this much material.

@@ -1,0 +1,51 @@
+// Flat holes of one rim, whose walls slope.
+
+import ./shapes { Shape, added, at, block, circle, is_solid, shape_of, wall }
+
+fn faces_down(patch: Shape) -> Bool {
+  patch.triangles.all(([a, b, c]) => {
+    (patch.vertices[b] - patch.vertices[a]).cross(patch.vertices[c] - patch.vertices[a]).z < 0.0
+  })
+}
+
+// It has no base, and its top is its outline with each side moved in by 0.5.
+fn fork() -> Shape {
+  var shape =
+    wall([(0, 0), (20, 0), (20, 20), (10.5, 20), (10.5, 5), (9.5, 5), (9.5, 20), (0, 20)], 0, 2)
+  top: List<(F64, F64)> = [
+    (0.5, 0.5),
+    (19.5, 0.5),
+    (19.5, 19.5),
+    (11, 19.5),
+    (11, 4.5),
+    (9, 4.5),
+    (9, 19.5),
+    (0.5, 19.5),
+  ]
+  for step, (x, y) in top { shape.vertices[2 * step + 1] = at(x, y, 2) }
+  for [a, b, c, d] in [[1, 3, 9, 11], [3, 5, 7, 9], [1, 11, 13, 15]] { shape.add_quad(a, b, c, d) }
+  shape
+}
+
+test "a fork with sloped walls gets its base, with no web across its slot" {
+  has_a_tongue = each(false, true)
+  tongue = block(at(9.7, 5.2, 0), at(10.3, 30, 2)).without(_ => not has_a_tongue)
+  repaired = fork().plus(tongue).repaired()
+  expect is_solid(repaired, fork().plus(tongue).volume())
+  expect shape_of(repaired).solid_parts() == 1 + Int(has_a_tongue)
+  expect added(repaired).triangles.size == 6 and faces_down(added(repaired))
+  expect added(repaired).area().is_near(385, 1e-9)
+}
+
+test "a pyramid on a star gets just the star for its base" {
+  var pyramid = Shape { vertices: [], triangles: [] }
+  for step, (x, y) in circle(1, 10) {
+    radius = if step % 2 == 0 { 10.0 } else { 7.0 }
+    pyramid.vertices.push(at(x * radius, y * radius, 0))
+    pyramid.triangles.push([u32(step), u32((step + 1) % 10), 10])
+  }
+
+  pyramid.vertices.push(at(0, 0, 5))
+  repaired = pyramid.repaired()
+  expect is_solid(repaired, pyramid.volume()) and added(repaired).area().is_near(205.72, 0.005)
+}
