@@ -1,6 +1,8 @@
 // Flat holes of one rim, whose walls slope.
 
-import ./shapes { Shape, added, at, block, circle, is_solid, shape_of, wall }
+import random { Rng }
+import /src/mesh { Point }
+import ./shapes { Shape, added, at, block, circle, divided, is_solid, jagged, shape_of, wall }
 
 fn faces_down(patch: Shape) -> Bool {
   patch.triangles.all(([a, b, c]) => {
@@ -48,4 +50,41 @@ test "a pyramid on a star gets just the star for its base" {
   pyramid.vertices.push(at(0, 0, 5))
   repaired = pyramid.repaired()
   expect is_solid(repaired, pyramid.volume()) and added(repaired).area().is_near(205.72, 0.005)
+}
+
+// A part with no base, on an outline that has to be all in sight from the origin. Its walls lead to
+// the same outline at another scale.
+fn drafted(outline: [Point], scale: F64, height: F64) -> Shape {
+  var shape = wall(outline.map(point => (point.x, point.y)), 0, height).moved(point => {
+    if point.z == 0.0 { point } else { at(point.x * scale, point.y * scale, height) }
+  })
+
+  shape.vertices.push(at(0, 0, height))
+  count = u32(2 * outline.size)
+  for step in 0..count by 2 { shape.triangles.push([step + 1, (step + 3) % count, count]) }
+  shape
+}
+
+fn area_inside(outline: [Point]) -> F64 {
+  var area = 0.0
+  for step, from in outline { area += from.cross(outline[(step + 1) % outline.size]).z / 2 }
+  area
+}
+
+fn any_outline(edit rng: Rng) -> List<Point> {
+  steps = [rng.between(5, 16), rng.between(5, 100)][rng.below(2)]
+  corners = jagged(steps, edit rng).map(((x, y)) => at(x, y, 0))
+  if rng.chance(0.5) { divided(corners, edit rng) } else { corners }
+}
+
+// A patch has at least the area that its rim encloses, and more if it covers anything else.
+test "a flat patch covers just what its rim encloses, however the walls slope" (seed: u32) {
+  var rng = random.new(seed)
+  outline = any_outline(edit rng)
+  part = drafted(outline, 0.1 + 1.5 * rng.float(), 3.0 + 5.0 * rng.float())
+  turned = part.askew(edit rng).shuffled(edit rng)
+  given = [part, part.inside_out(), turned, turned.soup()][rng.below(4)]
+  repaired = given.repaired([none, 0.0, 0.5][rng.below(3)])
+  expect is_solid(repaired, part.volume(), tolerance: 0.001)
+  expect added(repaired).area().is_near(area_inside(outline), 0.001)
 }
