@@ -43,6 +43,7 @@
 18. A speck has no patch, rim or problem in the result.
 19. A model whose only damage is T-junctions comes back as the same solid, with its hinges free, at
     the default welding distance or any wider one. README.md gives the limit for parts that touch.
+20. The patch of a hole whose rims are flat covers what they enclose just once, and nothing else.
 
 ## Other rules
 - A speck's welds, splits and cuts aren't reported, so all of its own vertices are dropped. Its
@@ -78,6 +79,8 @@
 - Kept vertices and triangles stay in order, and new ones come after them. A cut triangle's pieces
   take its place.
 - A patch adds no vertices, so it's flat across a hole in a curved surface.
+- A flat hole is left open if an edge of the model lies across it, and every patch would spill out.
+  A flat rim that crosses itself has no one inside, and gets the patch of least area.
 - A hole is left open if its patch would cut a surface that its rim doesn't already cut.
 - A slit that's left where a triangle was cut for nothing is patched, whatever it lies against.
 - Rims are in one plane if a slab of twice the welding distance holds them, and the inner one comes

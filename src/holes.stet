@@ -4,11 +4,12 @@ import ./bridges { Answer }
 import ./budget { Budget }
 import ./bulk
 import ./clearance
-import ./ears
 import ./flats { FlatHole }
 import ./half_edges { end, face_of }
 import ./mesh { Face, Model, Triangle, no_source }
 import ./mouths { Mouths }
+import ./outlines { Outline }
+import ./patches
 import ./progress
 import ./report {
   Bridge, BuiltBridge, Closure, Hole, HoleReason, ListedRim, PatchedHole, RefusedBridge, Report,
@@ -48,7 +49,7 @@ pub fn patch_all(
   if places.is_empty() { return surface }
 
   var allowed = Budget(max_steps)
-  var plans = plan_patches(surface, all, places, flat_holes, edit allowed)
+  var plans = plan_patches(surface, all, places, flat_holes, distance, edit allowed)
 
   // The check has a budget of its own, so that it can pass the patches that were found.
   allowed = Budget(max_steps)
@@ -166,6 +167,7 @@ fn plan_patches(
   all: [Rim],
   take places: List<Int>,
   flat_holes: [FlatHole],
+  distance: F64,
   edit allowed: Budget,
 ) -> List<Plan> {
   // Small holes go first, so that a huge one can't use up their share of the budget.
@@ -181,8 +183,12 @@ fn plan_patches(
   var joined = rims.edges_between(surface.model, all), plans = List<Plan>()
   for place in places {
     rim = all[place]
+    outline = Outline(surface.model, rim, place, distance)
     verdict = verdicts.get(place)
-      else (verdict_on(surface, rim, joined, edit allowed) catch _ { :leave(:too_complex) })
+      else (verdict_on(surface, rim, outline, joined, edit allowed) catch _ {
+        :leave(:too_complex)
+      })
+
     if verdict is :patch(triangles) {
       for [a, b, c] in triangles { joined.extend([pair(a, b), pair(b, c), pair(c, a)]) }
     }
@@ -193,7 +199,13 @@ fn plan_patches(
   plans
 }
 
-fn verdict_on(surface: Surface, rim: Rim, joined: Joined, edit allowed: Budget) -> Verdict {
+fn verdict_on(
+  surface: Surface,
+  rim: Rim,
+  outline: Outline,
+  joined: Joined,
+  edit allowed: Budget,
+) -> Verdict {
   if rim.is_crowded(surface) { return :leave(:tangled) }
 
   // A patch's faces run against the rim.
@@ -203,7 +215,8 @@ fn verdict_on(surface: Surface, rim: Rim, joined: Joined, edit allowed: Budget) 
     beyond: surface.model.area_vector(face_of(half_edge)).normalize_or_zero(),
   })
 
-  :patch(ears.fill(posts, joined, edit allowed) else return :leave(:tangled))
+  found = patches.choose(surface.model, posts, outline, joined, edit allowed)
+  :patch(found else return :leave(:tangled))
 }
 
 fn carry_out(plan: Plan, edit model: Model, edit report: Report) {

@@ -55,15 +55,8 @@ pub fn Joins.would_be_one_sided(edit self, members: [Member]) -> Bool {
 
 // Whether a span would leave an edge with more than two faces.
 pub fn Joins.would_crowd(self, members: [Member], triangles: [Triangle]) -> Bool {
-  if members.any(member => @all[member.place].is_crowded(@surface)) { return true }
-
-  var uses = Map<(u32, u32), Int>()
-  for [a, b, c] in triangles {
-    for edge in [pair(a, b), pair(b, c), pair(c, a)] { uses.increment(edge) }
-  }
-
-  // The rims' edges are those that it has once.
-  uses.any((edge, count) => count > 2 or (count == 2 and @joined.has(edge)))
+  members.any(member => @all[member.place].is_crowded(@surface))
+    or triangulate.repeats_an_edge(triangles, @joined)
 }
 
 pub fn Joins.add(edit self, members: [Member], triangles: [Triangle]) {

@@ -139,7 +139,8 @@ pub fn beside(from: Point, to: Point, vertex: Point, onward: Point, limit: F64) 
   (line, to_end, to_far_end) = (to - from, vertex - from, onward - from)
   length = line.length()
   (along, far_along) = (to_end.dot(line) / length, to_far_end.dot(line) / length)
-  if not (2.0 * limit < along < length - 2.0 * limit) { return none }
+  margin = max(2.0 * limit, least_width * length)
+  if not (margin < along < length - margin) { return none }
 
   // Past the edge's end, the slightest tilt would take its line far from a long cutter.
   last = far_along.clamp(0.0, length)

@@ -1,7 +1,9 @@
 // Flat holes of one rim, whose walls slope.
 
+import math
 import random { Rng }
 import /src/mesh { Point }
+import /src/report { Hole }
 import ./shapes { Shape, added, at, block, circle, divided, is_solid, jagged, shape_of, wall }
 
 fn faces_down(patch: Shape) -> Bool {
@@ -65,10 +67,10 @@ fn drafted(outline: [Point], scale: F64, height: F64) -> Shape {
   shape
 }
 
-fn area_inside(outline: [Point]) -> F64 {
-  var area = 0.0
-  for step, from in outline { area += from.cross(outline[(step + 1) % outline.size]).z / 2 }
-  area
+fn area_inside(rim: [Point]) -> F64 {
+  var area = Point.zero()
+  for step, from in rim { area += from.cross(rim[(step + 1) % rim.size]) / 2 }
+  area.length()
 }
 
 fn any_outline(edit rng: Rng) -> List<Point> {
@@ -78,13 +80,40 @@ fn any_outline(edit rng: Rng) -> List<Point> {
 }
 
 // A patch has at least the area that its rim encloses, and more if it covers anything else.
-test "a flat patch covers just what its rim encloses, however the walls slope" (seed: u32) {
+fn expect_just_the_base_is_covered(seed: u32) {
   var rng = random.new(seed)
-  outline = any_outline(edit rng)
-  part = drafted(outline, 0.1 + 1.5 * rng.float(), 3.0 + 5.0 * rng.float())
+  part = drafted(any_outline(edit rng), 0.1 + 1.5 * rng.float(), 3.0 + 5.0 * rng.float())
   turned = part.askew(edit rng).shuffled(edit rng)
   given = [part, part.inside_out(), turned, turned.soup()][rng.below(4)]
   repaired = given.repaired([none, 0.0, 0.5][rng.below(3)])
-  expect is_solid(repaired, part.volume(), tolerance: 0.001)
-  expect added(repaired).area().is_near(area_inside(outline), 0.001)
+  rims = repaired.rims.map(rim => rim.vertices.map(vertex => repaired.vertices[vertex]))
+  expect added(repaired).area().is_near(math.sum(rims.map(rim => area_inside(rim))), 0.001)
+
+  // A wide weld closes the outline's narrow notches first, which changes the volume and may be a
+  // guess.
+  expect repaired.is_watertight
+  expect repaired.weld_distance == 0.5 or is_solid(repaired, part.volume(), tolerance: 0.001)
+}
+
+test "a flat patch covers just what its rim encloses, however the walls slope" (seed: u32) {
+  expect_just_the_base_is_covered(seed)
+}
+
+test "with no welding, a straight side of its rim isn't cut at its own vertices" {
+  expect_just_the_base_is_covered(each(332, 343, 2041782353))
+}
+
+test "a base that's a little warped doesn't spill either" {
+  warped = fork().moved(point => at(point.x, point.y, point.z + point.x * point.y / 1000))
+  expect faces_down(added(warped.repaired()))
+}
+
+test "a base that could only be patched by spilling is left open" {
+  // The valley of its roof runs along the only diagonal that's inside it.
+  dart = Shape {
+    vertices: [at(0, 0, 0), at(10, -8, 0), at(6, 0, 0), at(10, 8, 0), at(6, -3, 5), at(6, 3, 5)],
+    triangles: [[0, 1, 4], [1, 2, 4], [2, 0, 4], [0, 2, 5], [2, 3, 5], [3, 0, 5]],
+  }
+
+  expect dart.repaired().problems is [:hole(Hole { reason: :tangled, .. })]
 }
