@@ -1,6 +1,7 @@
 // Long, narrow holes in curved walls.
 
-import ./shapes { Shape, added, is_one_solid, spun }
+import random
+import ./shapes { Shape, added, at, is_one_solid, lathed, spun }
 
 fn rod(steps: Size) -> Shape {
   spun([(0, 0), (10, 0), (10, 10), (10, 10.1), (10, 20), (0, 20)], steps)
@@ -30,4 +31,28 @@ test "so is one inside a cup, or outside it" {
   (band, area) = each((6, 2.83), (2, 3.14))
   repaired = cup.slit_band(band, 100, 200).repaired()
   expect is_one_solid(repaired, 1448.04) and added(repaired).area().is_near(area, 0.005)
+}
+
+fn expect_the_strip_comes_back(seed: u32) {
+  var rng = random.new(seed)
+  (steps, width) = (rng.between(12, [60, 400][rng.below(2)]), [0.02, 0.1, 0.5][rng.below(3)])
+  (slope, wave) = ([0.0, rng.float() - 0.5][rng.below(2)], [0.0, 2.0 * rng.float()][rng.below(2)])
+
+  // It's a pipe, whose walls may slope. Its second and sixth bands are narrow, and may rise and
+  // fall.
+  heights = [-5.0, 0.0, width, 5.0]
+  outline =
+    heights.map(z => (10.0 + slope * z, z)) + heights.reversed().map(z => (9.0 + slope * z, z))
+  whole = lathed(outline, steps).moved(p => at(p.x, p.y, p.z + wave * p.x * p.y / 100))
+  holed = whole.slit_band([1, 5][rng.below(2)], rng.between(1, steps - 1), steps)
+
+  given = if rng.chance(0.5) { holed.askew(edit rng).shuffled(edit rng).soup() } else { holed }
+  repaired = given.repaired()
+  lost = whole.area() - holed.area()
+  expect is_one_solid(repaired, whole.volume(), tolerance: 0.01 * lost + 0.001)
+  expect (added(repaired).area() - lost).abs() <= 0.002 * lost
+}
+
+test "a slit gets its strip back, however finely it's divided and however far it runs" (seed: u32) {
+  expect_the_strip_comes_back(seed)
 }
