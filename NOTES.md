@@ -79,6 +79,7 @@
 - Kept vertices and triangles stay in order, and new ones come after them. A cut triangle's pieces
   take its place.
 - A patch adds no vertices, so it's flat across a hole in a curved surface.
+- A long, narrow hole is closed across its width, unless it goes right round and so has two rims.
 - A flat hole is left open if an edge of the model lies across it, and every patch would spill out.
   A flat rim that crosses itself has no one inside, and gets the patch of least area.
 - A hole is left open if its patch would cut a surface that its rim doesn't already cut.

@@ -8,7 +8,7 @@ import ./mesh { Point, Triangle, area_vector_of, area_vector_of_loop }
 import ./triangulate { Joined, Post, pair }
 
 // A loop this short is spanned whole.
-const short_loop = 64
+pub const short_loop = 64
 
 // A loop that crosses itself when it's seen face on may run out of ears. If more than this is left
 // of it then, it's given up on.

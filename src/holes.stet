@@ -9,7 +9,7 @@ import ./half_edges { end, face_of }
 import ./mesh { Face, Model, Triangle, no_source }
 import ./mouths { Mouths }
 import ./outlines { Outline }
-import ./patches
+import ./patches { Site }
 import ./progress
 import ./report {
   Bridge, BuiltBridge, Closure, Hole, HoleReason, ListedRim, PatchedHole, RefusedBridge, Report,
@@ -215,7 +215,7 @@ fn verdict_on(
     beyond: surface.model.area_vector(face_of(half_edge)).normalize_or_zero(),
   })
 
-  found = patches.choose(surface.model, posts, outline, joined, edit allowed)
+  found = Site(surface.model, posts, outline, joined).patch(edit allowed)
   :patch(found else return :leave(:tangled))
 }
 

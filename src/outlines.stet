@@ -74,14 +74,18 @@ pub fn Outline.offset_of(self, inner: Outline) -> F64? {
 // a gap than the two edges of a face, so they count as touching.
 pub fn Outline.clearance(self, offset: F64) -> F64 { max(@tolerance, offset) }
 
-// Whether the two are the same but for the clearance, given that the other is inside it.
-fn Outline.is_filled_by(self, inner: Outline, clearance: F64) -> Bool {
+pub fn Outline.length(self) -> F64 {
   var length = 0.0
-  for at, point in inner.points {
-    length += (inner.points[(at + 1) % inner.points.size] - point).length()
+  for at, point in @points {
+    length += (@points[(at + 1) % @points.size] - point).length()
   }
 
-  @area - inner.area <= clearance * length
+  length
+}
+
+// Whether the two are the same but for the clearance, given that the other is inside it.
+fn Outline.is_filled_by(self, inner: Outline, clearance: F64) -> Bool {
+  @area - inner.area <= clearance * inner.length()
 }
 
 // Where a rim lies in another's shadow.

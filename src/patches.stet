@@ -1,5 +1,5 @@
-// Chooses the patch for a hole of one rim. The smoothest one suits most holes, but it may spill out
-// of a flat one to line up with sloped walls.
+// Chooses the patch for a hole of one rim. The smoothest one suits most holes. But it may spill out
+// of a flat one to line up with sloped walls, and it misses the way across a long slit.
 
 import math
 import ./budget { Budget, Exhausted }
@@ -7,66 +7,101 @@ import ./delaunay
 import ./ears
 import ./geometry { Frame }
 import ./mesh { Model, Triangle, area_vector_of }
+import ./obstacles { Span }
 import ./outlines { Outline }
+import ./slits
 import ./triangulate { Joined, Post }
+
+pub type Site { model: read Model, posts: [Post], outline: read Outline, joined: read Joined }
+
+// `posts` runs against the outline.
+pub fn Site.new(model: Model, posts: [Post], outline: Outline, joined: Joined) -> Site {
+  from model, posts, outline, joined
+
+  Site { model, posts, outline, joined }
+}
+
+// Returns none if the rim is too tangled.
+pub fn Site.patch(self, edit budget: Budget) -> List<Triangle>? fails Exhausted {
+  if @is_flat() { return @smooth_patch(edit budget) }
+  if @posts.size <= ears.short_loop { return @short_patch(edit budget) }
+
+  across = slits.fill(@posts, @joined, edit budget) else return @smooth_patch(edit budget)
+  if @is_a_slit(@area_of(across)) { return across }
+  if @smooth_patch(edit budget) is some(smooth) { return @smaller(smooth, across) }
+
+  span = Span(@model, across, @outline.frame, @tolerance())
+  if span.cuts_itself(edit budget) { none } else { across }
+}
+
+// A hole is surely a slit if its mean width is no more than this share of its size.
+const widest_slit = 0.025
+
+fn Site.is_a_slit(self, area: F64) -> Bool {
+  2.0 * area <= widest_slit * @outline.bounds.diagonal() * @outline.length()
+}
+
+// A smooth patch may have this many times the area of a slit, as it does if it gives back an edge.
+const most_excess = 1.5
+
+// A rim this short may be round the two faces of a thin plate's lost corner.
+const corner_loop = 6
+
+fn Site.short_patch(self, edit budget: Budget) -> List<Triangle>? {
+  smooth = try @smooth_patch(edit budget)
+  if @posts.size <= corner_loop or not @is_a_slit(@outline.area) { return smooth }
+
+  across = try triangulate.span(triangulate.bare(@posts), @joined, edit budget)
+  least = @area_of(across)
+  if @is_a_slit(least) and @area_of(smooth) > most_excess * least { across } else { smooth }
+}
+
+fn Site.tolerance(self) -> F64 {
+  max(@outline.tolerance, geometry.blur_of(@outline.bounds.low, @outline.bounds.high))
+}
+
+fn Site.is_flat(self) -> Bool { @outline.thickness <= 2.0 * @tolerance() }
 
 // A rim that's no thicker than this share of its size is only warped.
 const most_warp = 0.05
 
-// Returns none if the rim is too tangled. `posts` runs against the outline.
-pub fn choose(
-  model: Model,
-  posts: [Post],
-  outline: Outline,
-  joined: Joined,
-  edit budget: Budget,
-) -> List<Triangle>? fails Exhausted {
-  smooth = ears.fill(copy posts, joined, edit budget)
-  if outline.thickness > max(2.0 * outline.slack, most_warp * outline.bounds.diagonal()) {
-    return smooth
-  }
+fn Site.smooth_patch(self, edit budget: Budget) -> List<Triangle>? {
+  smooth = ears.fill(copy @posts, @joined, edit budget)
+  size = @outline.bounds.diagonal()
+  if @outline.thickness > max(2.0 * @outline.slack, most_warp * size) { return smooth }
 
   // In a rim that isn't quite flat, a triangle that stands on edge may be a wall that was lost.
-  frame = Frame(outline.frame.origin, -outline.frame.normal)
-  tolerance = max(outline.tolerance, geometry.blur_of(outline.bounds.low, outline.bounds.high))
-  is_flat = outline.thickness <= 2.0 * tolerance
-  if smooth is some(found) and all_face(found, model, frame, if is_flat { 0.5 } else { -0.5 }) {
+  frame = Frame(@outline.frame.origin, -@outline.frame.normal)
+  if smooth is some(found) and @all_face(found, frame, if @is_flat() { 0.5 } else { -0.5 }) {
     return smooth
   }
 
-  ring = posts.map(post => post.vertex)
-  level = delaunay.fill([ring], vertex => frame.locate(model.points[vertex]), edit budget)
-  if level is some(found) and not triangulate.repeats_an_edge(found, joined) {
-    return if is_flat { level } else { smaller(smooth, level, model) }
+  ring = @posts.map(post => post.vertex)
+  level = delaunay.fill([ring], vertex => frame.locate(@model.points[vertex]), edit budget)
+  if level is some(found) and not triangulate.repeats_an_edge(found, @joined) {
+    return if smooth is some(other) and not @is_flat() { @smaller(other, found) } else { found }
   }
 
-  if not is_flat or smooth is none { return smooth }
+  if not @is_flat() { return smooth }
 
   // The rim meets itself, or the model has an edge across it. If that forces a spill, it stays
   // open.
-  least = try smaller(smooth, ears.fill(triangulate.bare(posts), joined, edit budget), model)
-  spill = area_of(least, model) - outline.area
-  if level is none or spill <= tolerance * outline.bounds.diagonal() { least } else { none }
+  least = @smaller(try smooth, try ears.fill(triangulate.bare(@posts), @joined, edit budget))
+  if level is none or @area_of(least) - @outline.area <= @tolerance() * size { least } else { none }
 }
 
 // Whether each triangle's normal has more than this much along a frame's z.
-fn all_face(triangles: [Triangle], model: Model, frame: Frame, least: F64) -> Bool {
+fn Site.all_face(self, triangles: [Triangle], frame: Frame, least: F64) -> Bool {
   triangles.all(corners => {
-    area_vector_of(model.points_of(corners)).normalize_or_zero().dot(frame.normal) > least
+    area_vector_of(@model.points_of(corners)).normalize_or_zero().dot(frame.normal) > least
   })
 }
 
-fn area_of(triangles: [Triangle], model: Model) -> F64 {
-  math.sum(triangles.map(corners => area_vector_of(model.points_of(corners)).length()))
+fn Site.area_of(self, triangles: [Triangle]) -> F64 {
+  math.sum(triangles.map(corners => area_vector_of(@model.points_of(corners)).length()))
 }
 
 // The patch that has less area, or the first if they're alike.
-fn smaller(
-  take one: List<Triangle>?,
-  take other: List<Triangle>?,
-  model: Model,
-) -> List<Triangle>? {
-  some(first) = one else return other
-  some(second) = other else return one
-  if area_of(second, model) < (1.0 - 1e-9) * area_of(first, model) { other } else { one }
+fn Site.smaller(self, take one: List<Triangle>, take other: List<Triangle>) -> List<Triangle> {
+  if @area_of(other) < (1.0 - 1e-9) * @area_of(one) { other } else { one }
 }

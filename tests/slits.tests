@@ -1,7 +1,7 @@
 // Long, narrow holes in curved walls.
 
 import random
-import ./shapes { Shape, added, at, is_one_solid, lathed, spun }
+import ./shapes { Shape, added, at, is_one_solid, lathed, shape_of, spun }
 
 fn rod(steps: Size) -> Shape {
   spun([(0, 0), (10, 0), (10, 10), (10, 10.1), (10, 20), (0, 20)], steps)
@@ -31,6 +31,30 @@ test "so is one inside a cup, or outside it" {
   (band, area) = each((6, 2.83), (2, 3.14))
   repaired = cup.slit_band(band, 100, 200).repaired()
   expect is_one_solid(repaired, 1448.04) and added(repaired).area().is_near(area, 0.005)
+}
+
+test "so is one in a low step, though the faces beside it are level" {
+  steps = each(16, 24, 200)
+  stepped = spun([(0, -3), (13, -3), (13, 0), (10, 0), (10, 0.1), (0, 0.1)], steps)
+  holed = stepped.slit_band(3, steps / 2, steps)
+  expect added(holed.repaired()).area().is_near(stepped.area() - holed.area(), 1e-9)
+}
+
+test "a slit that branches is closed across each arm" {
+  line = [(0.0, 0.0)] + List.filled_by(41, row => (10.0, F64(row) / 10)) + [(0.0, 4.0)]
+  holed = spun(line, 120).without(number => {
+    (row, step) = (number / 240, number / 2 % 120)
+    (row == 5 and step < 100) or (step == 30 and 5 < row < 35)
+  })
+
+  repaired = holed.repaired()
+  expect is_one_solid(repaired, spun(line, 120).volume())
+  expect shape_of(repaired).area().is_near(spun(line, 120).area(), 1e-6)
+}
+
+test "a slit's two ends aren't joined, though they're nearer than its sides" {
+  repaired = rod(1000).slit_band(2, 999, 1000).repaired()
+  expect is_one_solid(repaired, rod(1000).volume()) and added(repaired).area().is_near(6.28, 0.005)
 }
 
 fn expect_the_strip_comes_back(seed: u32) {

@@ -103,6 +103,14 @@ static void model_with_t_junctions() {
   expect_solid("rod with T-junctions, wide weld", rod, volume(rod), {}, 5);
 }
 
+static void model_with_a_slit() {
+  const uint32_t steps = size / 8;
+  Mesh ring = spun({{9, 0}, {10, 0}, {10, 0.1}, {9, 0.1}, {9, 0}}, steps);
+  const double whole = volume(ring);
+  ring.triangles.erase(ring.triangles.begin() + 2 * steps, ring.triangles.begin() + 2 * (steps + steps * 9 / 10));
+  expect_solid("fine ring with a slit", ring, whole);
+}
+
 static void models_of_many_parts() {
   const auto count = uint32_t(std::cbrt(size / 12));
   Mesh stack;
@@ -286,6 +294,7 @@ int main(int count, char **arguments) {
   size = count > 1 ? uint32_t(std::atol(arguments[1])) : 50'000;
   large_models();
   model_with_t_junctions();
+  model_with_a_slit();
   hostile_models();
   models_of_many_parts();
   models_that_are_slow_to_check();
