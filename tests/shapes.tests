@@ -281,6 +281,12 @@ pub fn Shape.moved(self, to: fn(Point) -> Point) -> Shape {
   Shape { vertices: @vertices.map(to), triangles: @triangles }
 }
 
+// Turns it about the x axis.
+pub fn Shape.tilted(self, degrees: F64) -> Shape {
+  (cos, sin) = (degrees.to_radians().cos(), degrees.to_radians().sin())
+  @moved(point => at(point.x, point.y * cos - point.z * sin, point.y * sin + point.z * cos))
+}
+
 // Turns it about a random axis, and rounds it to 32-bit floats as a file would.
 pub fn Shape.askew(self, edit rng: Rng) -> Shape {
   axis = at(rng.normal(), rng.normal(), rng.normal()).normalize_or_zero()
