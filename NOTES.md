@@ -44,10 +44,13 @@
 19. A model whose only damage is T-junctions comes back as the same solid, with its hinges free, at
     the default welding distance or any wider one. README.md gives the limit for parts that touch.
 20. The patch of a hole whose rims are flat covers what they enclose just once, and nothing else.
+21. Sweeping never fills a hollow in a solid that stays.
 
 ## Other rules
 - A speck's welds, splits and cuts aren't reported, so all of its own vertices are dropped. Its
   triangles that were already dropped, as duplicates or scraps, keep that reason.
+- A small shell that's sealed in a solid stays whichever way it faces, even if it touches another. If
+  there's no time to find what's around it, or welding gave up, it stays with `sweeping_gave_up`.
 - A piece is measured after welding. The rest is patched as if the specks weren't there. But a small
   post goes too, if a speck was in the way of the flat patch that would have joined it.
 - A small part isn't loose if 32-bit rounding or the model's own cracks could have made its gap, up

@@ -11,9 +11,10 @@ import ./surface { Surface }
 import ./turns { Turns }
 import ./weld
 
-// Returns where each shell lies among the others.
+// Returns where each shell lies among the others. `bulks` has the measure of each.
 pub fn turn_shells(
   edit surface: Surface,
+  bulks: [Bulk],
   max_steps: Int,
   edit report: Report,
 ) -> ignorable List<Placement> {
@@ -21,7 +22,6 @@ pub fn turn_shells(
   claim progress.is_settled(surface.model, report)
   claim report.adds_to(old report)
 
-  bulks = bulk.of_each(surface)
   (must_turn, placed) = if bulks.size > 1 and bulks.any(measured => measured.has_an_inside()) {
     decide(Nesting(surface, bulks), max_steps, edit report)
   } else {
@@ -113,7 +113,7 @@ fn decide(nested: Nesting, max_steps: Int, edit report: Report) -> (List<Bool>, 
 
 // Whether the space inside all the shells `around` is filled, or none if they don't settle it. The
 // smallest decides, unless it's part of a larger hollow's wall.
-fn is_material(around: [Int], hollows: [Int], placed: [Placement]) -> Bool? {
+pub fn is_material(around: [Int], hollows: [Int], placed: [Placement]) -> Bool? {
   if placed[around[0]] is not :exposed { return not hollows.has(around[0]) }
   if 2 * hollows.size >= around.size { return false }
 

@@ -4,9 +4,10 @@ import graph { UnionFind }
 import ./box_tree { Bounds, BoxTree, Item }
 import ./budget { Budget }
 import ./bulk { Bulk }
+import ./facing
 import ./geometry { Facet }
 import ./mesh { Model, no_source }
-import ./nesting { Placement }
+import ./nesting { Nesting, Placement }
 import ./surface { Shell, Surface }
 
 // Shells are given by their numbers.
@@ -65,6 +66,17 @@ fn Pieces.is_small(edit self, shell: Int) -> Bool {
   (bounds.high - bounds.low).max_abs_component() < @size
 }
 
+// Measures each shell. A small sheet is about to go, so it's taken to enclose nothing. Otherwise a
+// cloud of them would pass for a wall that leaks.
+pub fn Pieces.bulks(edit self) -> List<Bulk> {
+  var bulks = bulk.of_each(@surface)
+  for shell, edit measured in bulks {
+    if measured.form is :sheet and @is_small(shell) { measured.form = :flat }
+  }
+
+  bulks
+}
+
 // A hollow is part of the solid around it. The shells have to have been turned the right way.
 pub fn Pieces.join_hollows(edit self, bulks: [Bulk], placed: [Placement]) {
   for shell, measured in bulks {
@@ -72,6 +84,60 @@ pub fn Pieces.join_hollows(edit self, bulks: [Bulk], placed: [Placement]) {
     if placed[shell] is :untested(_) { @in_doubt.push(shell) }
     if placed[shell].holder() is some(outer) { @join(shell, outer) }
   }
+}
+
+// A small shell that faces outward may still be a hollow, if it or the shell around it was only
+// left as it was given. So this looks at what's around each one that isn't known to be in the open.
+pub fn Pieces.join_enclosed(edit self, bulks: [Bulk], placed: [Placement], max_steps: Int) {
+  unsure = List.filled_by(bulks.size, shell => shell).filter(shell => {
+    placed[shell] is not :exposed and bulks[shell].volume >= 0.0 and @is_small(shell)
+  })
+
+  if unsure.is_empty() { return }
+
+  nested = Nesting(@surface, bulks)
+  var allowed = Budget(max_steps)
+  for shell in unsure {
+    around = @shells_around(shell, placed[shell], nested, edit allowed) catch _ {
+      @in_doubt.push(shell)
+      continue
+    }
+
+    if around.any(other => placed[other] is :untested(_))
+        or (placed[shell] is :untested(_) and around.any(other => bulks[other].is_cup())) {
+      @in_doubt.push(shell)
+    } else if is_in_a_solid(around, bulks, placed) {
+      @join(shell, around[0])
+    }
+  }
+}
+
+// Returns the shells of other pieces that hold one, smallest first.
+fn Pieces.shells_around(
+  edit self,
+  shell: Int,
+  placed: Placement,
+  nested: Nesting,
+  edit allowed: Budget,
+) -> List<Int> {
+  if placed is :nested(around) { return around }
+
+  nested.shells_holding(nested.sampled_face(shell, 0)[0], shell, edit allowed)
+    .filter(other => @joined.find(other) != @joined.find(shell))
+    .sorted_by(other => nested.bulks[other].size)
+}
+
+// A shell that faces inward is a solid that's still inside out, unless another has an inside to
+// hold it.
+fn is_in_a_solid(around: [Int], bulks: [Bulk], placed: [Placement]) -> Bool {
+  hollows = around.filter(shell => {
+    bulks[shell].volume < 0.0
+      and placed[shell].holder() is some(outer)
+      and bulks[outer].has_an_inside()
+  })
+
+  around.any(shell => bulks[shell].form is :closed)
+    and facing.is_material(around, hollows, placed) == true
 }
 
 // Parts that touch or overlap print as one. A small sheet is no part, and holds on to nothing.

@@ -1,6 +1,5 @@
 // Sweeps away the loose pieces that are smaller than the caller's speck size.
 
-import ./bulk
 import ./facing
 import ./holes
 import ./mesh { Model, Triangle }
@@ -48,14 +47,19 @@ fn find(
 ) -> (List<Bool>, Bool) {
   proved require progress.is_settled(surface.model, report)
 
+  // What welding didn't get to may be part of anything.
   count = surface.model.faces.size
-  surface = holes.patch_all(surface, distance, max_steps, edit report)
-  placed = facing.turn_shells(edit surface, max_steps, edit report)
+  if report.problems.has(:welding_gave_up) { return (List.filled(count, false), false) }
 
-  bulks = bulk.of_each(surface)
+  surface = holes.patch_all(surface, distance, max_steps, edit report)
+  given_bulks = Pieces(surface, size).bulks()
+  placed = facing.turn_shells(edit surface, given_bulks, max_steps, edit report)
+
   var found = Pieces(surface, size)
+  bulks = found.bulks()
   found.join_hollows(bulks, placed)
   found.join_touching(bulks, weld.widest_move(surface.model, report), max_steps)
+  found.join_enclosed(bulks, placed, max_steps)
   is_complete = not found.has_doubts()
   (copy found.small_faces()[..count], is_complete)
 }

@@ -1,5 +1,6 @@
 // Takes a model through each stage of a repair.
 
+import ./bulk
 import ./facing
 import ./guesses
 import ./holes
@@ -34,7 +35,7 @@ pub fn run(
   surface = scraps.drop_all(surface, distance, max_steps, edit report)
   surface = specks.sweep(surface, triangles, speck_size, distance, max_steps, edit report)
   surface = holes.patch_all(surface, distance, max_steps, edit report, bridges)
-  facing.turn_shells(edit surface, max_steps, edit report)
+  facing.turn_shells(edit surface, bulk.of_each(surface), max_steps, edit report)
 
   count = surface.model.faces.size
   report.warn(guesses.warnings(surface, triangles, report.changes, max_steps), count)

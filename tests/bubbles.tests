@@ -75,3 +75,20 @@ test "no hollow is swept away, however it's wound, whatever is near and wherever
 ) {
   expect_the_hollow_stays(seed)
 }
+
+test "a crumb beside that can is still swept away" {
+  set_time_limit(120s)
+  repaired = fine_can().plus(block(at(9, 9, 5), at(9.5, 9.5, 5.5))).repaired(speck_size: 1)
+  expect swept(repaired).size == 12 and not repaired.problems.has(:sweeping_gave_up)
+}
+
+test "a crumb that's inside out in a cloud of strays is swept away with them" {
+  var given = cube(0, 10).plus(block(at(23.2, 3.2, 3.3), at(23.7, 3.7, 3.8)).inside_out())
+  for n in 0..343 {
+    corner = at(F64(20 + n % 7), F64(n / 7 % 7), F64(n / 49))
+    vertices = [corner, corner + at(0.9, 0, 0), corner + at(0, 0.9, 0)]
+    given = given.plus(Shape { vertices, triangles: [[0, 1, 2]] })
+  }
+
+  expect is_solid(given.repaired(speck_size: 1), 1000)
+}

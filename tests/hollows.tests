@@ -1,4 +1,5 @@
 import random
+import /src/bulk
 import /src/facing
 import /src/report { Report }
 import /src/surface { Surface }
@@ -65,7 +66,7 @@ test "a hollow with a strut across it keeps both" {
 
 fn turned(shape: Shape, steps: Int) -> (Shape, Report) {
   var surface = Surface(shape.model()), report = Report {}
-  facing.turn_shells(edit surface, steps, edit report)
+  facing.turn_shells(edit surface, bulk.of_each(surface), steps, edit report)
   (Shape { ..shape, triangles: surface.model.faces.map(face => face.corners) }, report)
 }
 
