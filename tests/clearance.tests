@@ -1,7 +1,7 @@
 import random
 import /src/outcome { Repaired }
-import /src/report { HoleReason }
-import ./shapes { Shape, at, block, circle, cube, is_solid, lathed, pipe, shape_of, wall }
+import /src/report { Bridge, HoleReason }
+import ./shapes { Shape, at, block, circle, cube, is_solid, lathed, pipe, shape_of, spun, wall }
 import ./warnings { patches_of }
 
 fn reasons(repaired: Repaired) -> List<HoleReason> {
@@ -102,4 +102,21 @@ test "a pocket that a missing ring has cut loose isn't sealed" {
   lost = each(3, 4)
   holed = dish.without(number => number / 32 == lost)
   expect is_solid(each(holed, holed.inside_out()).repaired(), dish.volume())
+}
+
+fn boreless_knuckle() -> Shape { spun([(2.3, 0), (5, 0), (5, 10), (2.3, 10)]) }
+fn pin_from(low: F64, high: F64) -> Shape { spun([(0, low), (2, low), (2, high), (0, high)]) }
+
+test "a pin that's longer by a hair is reported if its knuckle is capped over it" {
+  given = boreless_knuckle().plus(pin_from(-0.0001, 10.0001))
+  expect given.repaired().problems is [:unsure_if_hollow(144..=239)]
+
+  bridged = given.repaired(bridges: [Bridge { one: 0, other: 1 }])
+  expect is_solid(bridged, 736.39, tolerance: 0.005) and shape_of(bridged).solid_parts() == 2
+}
+
+test "so is a flush one that's tilted and rounded" {
+  given =
+    boreless_knuckle().plus(pin_from(0, 10)).tilted(10).moved(point => point.to_f32().to_f64())
+  expect given.repaired().problems is [:unsure_if_hollow(144..=239)]
 }
