@@ -120,3 +120,25 @@ test "so is a flush one that's tilted and rounded" {
     boreless_knuckle().plus(pin_from(0, 10)).tilted(10).moved(point => point.to_f32().to_f64())
   expect given.repaired().problems is [:unsure_if_hollow(144..=239)]
 }
+
+fn expect_a_locked_pin_is_reported(seed: u32) {
+  var rng = random.new(seed)
+  [below, above] = [0, 1].map(_ => {
+    [0.0, 1.0, -1.0][rng.below(3)] * F64(10).pow(-1.0 - 6.0 * rng.float())
+  }) else never
+
+  pin = spun([(0, -below), (2, -below), (2, 10.0 + above), (0, 10.0 + above)], rng.between(3, 24))
+  is_inside_out = rng.chance(0.3)
+  design = boreless_knuckle().plus(pin).flipped(_ => is_inside_out)
+  given = if rng.chance(0.5) { design.askew(edit rng) } else { design }
+  repaired = given.repaired([none, 0.0, 0.1][rng.below(3)])
+  warnings = repaired.problems.count(problem => {
+    problem is :unsure_if_hollow(at) and repaired.triangle_sources[at] >= 144
+  })
+
+  expect warnings == 1 or (warnings == 0 and reasons(repaired).has(:blocked))
+}
+
+test "a knuckle is left open or its pin is reported, however nearly flush they are" (seed: u32) {
+  expect_a_locked_pin_is_reported(seed)
+}
