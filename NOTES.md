@@ -28,8 +28,9 @@
    limits that README.md gives.
 10. The twins are right, and every number in the result is safe to index by.
 11. A repair says so if it guesses at the walls of parts that touch, turns a shell relative to the
-    solid around it or to the outer rim of its patch, or lays one patch close over another. If it
-    gives up looking, it says that. A bridge is no guess.
+    solid around it or to the outer rim of its patch, lays one patch close over another, or lays one
+    over the flush end of a part that its rim is clear of. If it gives up looking, it says that. A
+    bridge is no guess.
 12. Those warnings change nothing else in the result, and a model with no changes gets none of them.
 13. A flat patch never covers a bore, a mouth or a hinge's gap whose rim is within it, and never
     lies on faces that are there.

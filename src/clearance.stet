@@ -1,5 +1,5 @@
 // Refuses patches that would change the design: those that cut through another surface, and those
-// that would plug a bore.
+// that would plug a bore. It also warns of those that shut another part in.
 
 import ./box_tree { Bounds, BoxTree, Item }
 import ./budget { Budget, Exhausted }
@@ -8,6 +8,7 @@ import ./geometry { Facet, Rod }
 import ./half_edges { end, face_of, next, point_at, start }
 import ./holes { Plan }
 import ./mesh { Model, Point, Triangle, area_vector_of, area_vector_of_loop }
+import ./report { Problem }
 import ./rims { Rim }
 import ./surface { Surface }
 
@@ -57,12 +58,15 @@ pub fn veto(edit plans: [Plan], surface: Surface, distance: F64, edit allowed: B
   scene = Scene(surface, plans, distance)
   for number, edit plan in plans {
     :patch(triangles) = plan.verdict else continue
-    cuts = scene.blocks(number, plan, triangles, edit allowed) catch _ {
+    found = scene.clearance_of(number, plan, triangles, edit allowed) catch _ {
       plan.verdict = :leave(:too_complex)
       continue
     }
 
-    if cuts { plan.verdict = :leave(:blocked) }
+    match found {
+      :blocked => plan.verdict = :leave(:blocked)
+      :clear(shut_in) => plan.shut_in = shut_in
+    }
   }
 
   for inner in 0..plans.size {
@@ -76,6 +80,16 @@ pub fn veto(edit plans: [Plan], surface: Surface, distance: F64, edit allowed: B
       plans[number].verdict = :leave(:ring_shaped)
     }
   }
+}
+
+// A part that a patch shuts in may have been free, as a pin is in a bore. Each is named once.
+pub fn warnings(plans: [Plan], surface: Surface) -> List<Problem> {
+  laid = plans.filter(plan => not plan.shut_in.is_empty() and plan.verdict is :patch(_))
+  Set.of(laid.flat_map(plan => copy plan.shut_in)).filter_map(number => {
+    shell = surface.shells[number]
+    if not bulk.of(surface, shell, rims.of(surface, shell)).has_an_inside() { return none }
+    Problem.unsure_if_hollow(shell.faces[0])
+  })
 }
 
 fn Scene.new(surface: Surface, plans: [Plan], distance: F64) -> Scene {
@@ -112,14 +126,27 @@ fn vertex_tree(model: Model) -> BoxTree {
   BoxTree(items)
 }
 
-fn Scene.blocks(self, number: Int, plan: Plan, patch: [Triangle], edit allowed: Budget) -> Bool {
+// A patch that's clear has the shells that it shuts in.
+type Clearance = blocked | clear(List<u32>)
+
+fn Scene.clearance_of(
+  self,
+  number: Int,
+  plan: Plan,
+  patch: [Triangle],
+  edit allowed: Budget,
+) -> Clearance {
   outline = @outlines[number]
   if @cuts_a_new_shell(number, plan, patch, edit allowed) {
-    return not @mends_a_cut(outline, patch)
+    return if @mends_a_cut(outline, patch) { :clear([]) } else { :blocked }
   }
 
-  piercing = @shells_through_vertices(outline, patch, edit allowed)
-  not (piercing.is_empty() or @shells_at_rim(outline, plan.rim, edit allowed).has_all(piercing))
+  // A shell that goes on to both sides passes through the patch, though no triangle may be cut.
+  (outside, inside) = @shells_from_vertices(outline, patch, edit allowed)
+  if inside.is_empty() { return :clear([]) }
+
+  apart = inside.difference(@shells_at_rim(outline, plan.rim, edit allowed))
+  if outside.has_any(apart) { :blocked } else { :clear(apart.keys()) }
 }
 
 // Whether a patch only fills the slit along a triangle that was cut for nothing, by the edge of a
@@ -131,14 +158,14 @@ fn Scene.mends_a_cut(self, outline: Outline, patch: [Triangle]) -> Bool {
     and patch.any(corners => corners.any(corner => @model.is_added(corner)))
 }
 
-// Returns the other shells that have vertices on a patch, and go on from them to both sides of it.
-// Such a shell passes through the patch, though none of its triangles may be cut.
-fn Scene.shells_through_vertices(
+// Returns the other shells that have vertices on a patch and go on from them to the outside of its
+// shell, and then those that go on to the inside.
+fn Scene.shells_from_vertices(
   self,
   outline: Outline,
   patch: [Triangle],
   edit allowed: Budget,
-) -> Set<u32> {
+) -> (Set<u32>, Set<u32>) {
   var above = Set<u32>(), below = Set<u32>()
   for corners in patch {
     own = Facet.of(@model.points_of(corners)) else continue
@@ -162,7 +189,7 @@ fn Scene.shells_through_vertices(
     }
   }
 
-  above.intersection(below)
+  if outline.is_inside_out { (below, above) } else { (above, below) }
 }
 
 // Returns the other shells' vertices that lie on a triangle of a hole's patch.

@@ -60,6 +60,10 @@ fn decide(nested: Nesting, max_steps: Int, edit report: Report) -> (List<Bool>, 
   // to be exposed.
   var must_turn = bulks.map(would_turn_if_exposed), allowed = Budget(max_steps)
   var unreported = List<Int>()
+  named = Set.of(report.problems.filter_map(problem => {
+    if problem is :unsure_if_hollow(face) { face } else { none }
+  }))
+
   for shell in order {
     faces_inward = bulks[shell].volume < 0.0
     if bulks[shell].form is :one_sided { continue }
@@ -96,8 +100,11 @@ fn decide(nested: Nesting, max_steps: Int, edit report: Report) -> (List<Bool>, 
       }
     }
 
+    // A patch may have had it reported already.
+    face = nested.surface.shells[shell].faces[0]
+    if named.has(face) { continue }
     if is_unsure {
-      report.problems.push(:unsure_if_hollow(nested.surface.shells[shell].faces[0]))
+      report.problems.push(:unsure_if_hollow(face))
     } else if bulks[shell].form is :closed {
       unreported.push(shell)
     }

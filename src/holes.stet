@@ -19,7 +19,14 @@ import ./surface { Surface }
 import ./triangulate { Joined, Post, pair }
 
 // What's to be done about one hole. `place` is its rim's in the report.
-pub data Plan { place: Int, rim: Rim, verdict: Verdict }
+pub data Plan {
+  place: Int,
+  rim: Rim,
+  verdict: Verdict,
+  // The other shells that end flush with its patch, and that it would shut in.
+  shut_in: List<u32> = [],
+}
+
 pub type Verdict = patch(List<Triangle>) | leave(HoleReason)
 
 pub fn patch_all(
@@ -57,6 +64,7 @@ pub fn patch_all(
   closed = places_where(report, closure => closure is not :nothing)
   mouths.veto(edit plans, Mouths(surface.model, all, closed), distance, edit allowed)
 
+  report.warn(clearance.warnings(plans, surface), surface.model.faces.size)
   var model = surface.into_model()
   for plan in plans { carry_out(plan, edit model, edit report) }
   Surface(model)

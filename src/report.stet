@@ -111,7 +111,8 @@ pub type Problem =
   // This triangle's shell could be a hollow or a solid, so it was made whichever it seemed to be.
   // It's inside a shell that leaks, it's buried and touches another, it only just pokes out, it was
   // turned relative to the solid that holds most of it, or there were too many to test. Or it was
-  // turned to join the shell that has the outer rim of a flat patch, and is now part of that.
+  // turned to join the shell that has the outer rim of a flat patch, and is now part of that. Or it
+  // ends flush with another shell's patch, which shuts it in.
   | unsure_if_hollow(u32)
   // Looking for the repair's guesses would have taken too long, so some may not be reported.
   | checking_gave_up
