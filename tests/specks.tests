@@ -120,6 +120,16 @@ test "a stray that shares a vertex with the model leaves it that vertex" {
   expect is_solid(repaired, 1000) and repaired.vertices.size == 8 and swept(repaired).size == 1
 }
 
+test "it leaves no split in the report, since the result has no copy of that vertex" {
+  var given = cube(0, 10)
+  given.vertices.extend([at(-0.3, 0, 0), at(-0.3, -0.3, 0)])
+  given.triangles.insert(each(12, 0), [0, 8, 9])
+  repaired = given.repaired(speck_size: 1)
+  expect is_solid(repaired, 1000) and repaired.triangles == cube(0, 10).triangles
+  expect swept(repaired).size == 1 and dropped_vertices(repaired) == [8, 9]
+  expect repaired.changes.size == 3
+}
+
 test "sweeping is no guess at the walls of parts that touch" {
   pair = cube(0, 10).plus(block(at(10, 0, 0), at(20, 10, 10))).flipped(number => number == 0)
   expect is_solid(pair.repaired(), 2000)
