@@ -21,6 +21,7 @@ pub fn expect_rules_hold(
   expect_leaks_are_explained(repaired)
   expect_vertices_are_reported(given, repaired, reported)
   expect_triangles_are_reported(given, repaired, reported)
+  expect_welds_were_made(given, repaired)
   expect_patches_are_reported(repaired)
   expect_rims_are_listed(repaired)
   expect_bridges_are_answered(repaired, bridges)
@@ -130,7 +131,24 @@ fn expect_vertices_are_reported(given: Shape, repaired: Repaired, reported: Repo
 
   for vertex, count in copies {
     expect reported.has(:dropped_vertex(u32(vertex))) == (count == 0 and not is_welded[vertex])
-    expect count <= 1 + (reported.get(:split_vertex(u32(vertex))) else 0)
+    expect (reported.get(:split_vertex(u32(vertex))) else 0) == max(count - 1, 0)
+  }
+}
+
+// Some triangle that had the one vertex has the other in the result.
+fn expect_welds_were_made(given: Shape, repaired: Repaired) {
+  var made = Set<WeldedVertex>()
+  for number, source in repaired.triangle_sources {
+    if source == no_source { break }
+    for vertex in given.triangles[source] {
+      for corner in repaired.triangles[number] {
+        made.add(WeldedVertex { vertex, into: repaired.vertex_sources[corner] })
+      }
+    }
+  }
+
+  for change in repaired.changes {
+    if change is :welded_vertex(weld) { expect made.has(weld) }
   }
 }
 
@@ -156,9 +174,9 @@ fn expect_triangles_are_reported(given: Shape, repaired: Repaired, reported: Rep
     own = pieces[number]
     expect drops[number] == Int(own.is_empty())
     expect (reported.get(:flipped_triangle(u32(number))) else 0) <= min(own.size, 1)
+    expect (reported.get(:cut_triangle(u32(number))) else 0) == Int(own.size > 1)
     if own.is_empty() { continue }
 
-    expect reported.has(:cut_triangle(u32(number))) == (own.size > 1)
     var heirs = List<Heir>()
     for side, vertex in triangle {
       candidates: List<u32> = if own is [whole] { [whole[side]] } else { corners_of(own) }
