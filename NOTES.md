@@ -18,7 +18,8 @@
 3. The halves of a hinge are never joined across their gap, by a weld or by a patch, within the
    limits that README.md gives. Only a bridge that was asked for may join them, or open a hollow.
 4. No input crashes or hangs the application.
-5. Every change is in the report, and a mesh that isn't watertight comes with a reason.
+5. Every change is in the report, each one there was made, and a mesh that isn't watertight comes
+   with a reason.
 6. No corner of the model moves farther than the welding distance.
 7. A sound model comes back exactly as it was, but for its specks. A buried part that touches
    nothing is made a hollow, and reported.
@@ -48,8 +49,8 @@
 21. Sweeping never fills a hollow in a solid that stays.
 
 ## Other rules
-- A speck's welds, splits and cuts aren't reported, so all of its own vertices are dropped. Its
-  triangles that were already dropped, as duplicates or scraps, keep that reason.
+- The welds, splits and cuts of a speck or a scrap aren't reported, so all of its own vertices are
+  dropped. A speck's triangles that were already dropped, as duplicates or scraps, keep that reason.
 - A small shell that's sealed in a solid stays whichever way it faces, even if it touches another. If
   there's no time to find what's around it, or welding gave up, it stays with `sweeping_gave_up`.
 - A piece is measured after welding. The rest is patched as if the specks weren't there. But a small

@@ -2,10 +2,11 @@
 
 import ./facing
 import ./holes
-import ./mesh { Model, Triangle }
+import ./mending
+import ./mesh { Triangle }
 import ./pieces { Pieces }
 import ./progress
-import ./report { Report, dropped_as }
+import ./report { Report }
 import ./surface { Surface }
 import ./weld
 
@@ -31,7 +32,8 @@ pub fn sweep(
 
   var model = surface.into_model()
   model.drop_faces(is_speck, :speck, edit report)
-  forget_mending(model, given, edit report)
+  mending.take_back_vertices(edit model, report)
+  mending.forget(:speck, model, given, edit report)
   Surface(model)
 }
 
@@ -62,33 +64,4 @@ fn find(
   found.join_enclosed(bulks, placed, max_steps)
   is_complete = not found.has_doubts()
   (copy found.small_faces()[..count], is_complete)
-}
-
-// Takes the specks' welds, splits and cuts out of the report, since none of them is in the result.
-// `model` is what's left.
-fn forget_mending(model: Model, given: [Triangle], edit report: Report) {
-  proved require progress.is_welded(model, report)
-  claim progress.is_welded(model, report)
-
-  var is_swept = given.map(_ => false), is_gone = model.points.map(_ => false)
-  for triangle in dropped_as(:speck, report.changes) {
-    is_swept[triangle] = true
-    for corner in given[triangle] { is_gone[corner] = true }
-  }
-
-  // What's kept has the last word, since a speck may have shared a vertex with it.
-  for at, face in model.faces {
-    invariant every done in 0..at { is_swept.get(model.faces[done].source) == false }
-
-    is_swept[face.source] = false
-    for corner in given[face.source] { is_gone[corner] = false }
-    for corner in face.corners { is_gone[model.source_of(corner) else continue] = false }
-  }
-
-  report.changes.retain(change => match change {
-    :welded_vertex(weld) => not (is_gone[weld.vertex] or is_gone[weld.into])
-    :split_vertex(vertex) => not is_gone[vertex]
-    :cut_triangle(triangle) => not is_swept[triangle]
-    else => true
-  })
 }

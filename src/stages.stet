@@ -5,6 +5,7 @@ import ./facing
 import ./guesses
 import ./holes
 import ./lids
+import ./mending
 import ./mesh { Point, Triangle, no_source }
 import ./outcome { Repaired }
 import ./report { Bridge, Input, Report }
@@ -40,5 +41,8 @@ pub fn run(
   count = surface.model.faces.size
   report.warn(guesses.warnings(surface, triangles, report.changes, max_steps), count)
   report.warn(lids.warnings(surface.model, report.changes, max_steps), count)
+
+  // A scrap's welds were needed until now, since they show how rough the model is.
+  mending.forget(:scrap, surface.model, triangles, edit report)
   outcome.finish(surface, vertices.size, report)
 }
