@@ -6,11 +6,11 @@ import ./budget { Budget, Exhausted }
 import ./delaunay
 import ./ears
 import ./geometry { Frame }
-import ./mesh { Model, Triangle, area_vector_of }
+import ./mesh { Model, Point, Triangle, area_vector_of }
 import ./obstacles { Span }
 import ./outlines { Outline }
 import ./slits
-import ./triangulate { Joined, Post }
+import ./triangulate { Joined, Post, pair }
 
 pub type Site { model: read Model, posts: [Post], outline: read Outline, joined: read Joined }
 
@@ -21,13 +21,16 @@ pub fn Site.new(model: Model, posts: [Post], outline: Outline, joined: Joined) -
   Site { model, posts, outline, joined }
 }
 
+// Two normals whose product is less than this face opposite ways.
+const backward = -0.5
+
 // Returns none if the rim is too tangled.
 pub fn Site.patch(self, edit budget: Budget) -> List<Triangle>? fails Exhausted {
   if @is_flat() { return @smooth_patch(edit budget) }
   if @posts.size <= ears.short_loop { return @short_patch(edit budget) }
 
   across = slits.fill(@posts, @joined, edit budget) else return @smooth_patch(edit budget)
-  if @is_a_slit(@area_of(across)) { return across }
+  if @is_a_slit(@area_of(across)) and not @folds(across) { return across }
   if @smooth_patch(edit budget) is some(smooth) { return @smaller(smooth, across) }
 
   span = Span(@model, across, @outline.frame, @tolerance())
@@ -39,6 +42,19 @@ const widest_slit = 0.025
 
 fn Site.is_a_slit(self, area: F64) -> Bool {
   2.0 * area <= widest_slit * @outline.bounds.diagonal() * @outline.length()
+}
+
+// Whether a patch doubles back at some edge, as it does where a rung has strayed out of the hole.
+fn Site.folds(self, triangles: [Triangle]) -> Bool {
+  var normals = Map<(u32, u32), Point>()
+  for [a, b, c] in triangles {
+    normal = @normal_of([a, b, c])
+    for edge in [pair(a, b), pair(b, c), pair(c, a)] {
+      if normals.get_or_insert(edge, normal).dot(normal) < backward { return true }
+    }
+  }
+
+  false
 }
 
 // A smooth patch may have this many times the area of a slit, as it does if it gives back an edge.
@@ -72,7 +88,8 @@ fn Site.smooth_patch(self, edit budget: Budget) -> List<Triangle>? {
 
   // In a rim that isn't quite flat, a triangle that stands on edge may be a wall that was lost.
   frame = Frame(@outline.frame.origin, -@outline.frame.normal)
-  if smooth is some(found) and @all_face(found, frame, if @is_flat() { 0.5 } else { -0.5 }) {
+  if smooth is some(found)
+      and @all_face(found, frame, if @is_flat() { -backward } else { backward }) {
     return smooth
   }
 
@@ -92,9 +109,11 @@ fn Site.smooth_patch(self, edit budget: Budget) -> List<Triangle>? {
 
 // Whether each triangle's normal has more than this much along a frame's z.
 fn Site.all_face(self, triangles: [Triangle], frame: Frame, least: F64) -> Bool {
-  triangles.all(corners => {
-    area_vector_of(@model.points_of(corners)).normalize_or_zero().dot(frame.normal) > least
-  })
+  triangles.all(corners => @normal_of(corners).dot(frame.normal) > least)
+}
+
+fn Site.normal_of(self, corners: Triangle) -> Point {
+  area_vector_of(@model.points_of(corners)).normalize_or_zero()
 }
 
 fn Site.area_of(self, triangles: [Triangle]) -> F64 {

@@ -117,3 +117,28 @@ test "a base that could only be patched by spilling is left open" {
 
   expect dart.repaired().problems is [:hole(Hole { reason: :tangled, .. })]
 }
+
+test "nor does a long, thin one that's rough" {
+  var rng = random.new(1), outline = List<(F64, F64)>()
+  corners = [
+    at(0, 0, 0),
+    at(40, 0, 0),
+    at(40, 0.5, 0),
+    at(1, 0.5, 0),
+    at(1, 0.6, 0),
+    at(40, 0.6, 0),
+    at(40, 1.1, 0),
+    at(0, 1.1, 0),
+  ]
+  for step, from in corners {
+    to = corners[(step + 1) % 8]
+    count = if (to - from).length() > 2.0 { 40 } else { 1 }
+    for part in 0..count {
+      outline.push((from.mix(to, F64(part) / F64(count)).x, from.y))
+    }
+  }
+
+  rough = wall(outline, 0, 10).moved(point => point + at(0, 0, 0.02 * rng.float()))
+  shadow = added(rough.repaired()).moved(point => at(point.x, point.y, 0))
+  expect shadow.area().is_near(2.0 * area_inside(corners), 1e-6)
+}

@@ -80,3 +80,17 @@ fn expect_the_strip_comes_back(seed: u32) {
 test "a slit gets its strip back, however finely it's divided and however far it runs" (seed: u32) {
   expect_the_strip_comes_back(seed)
 }
+
+test "a slit that doubles back isn't closed across the wall between its legs" {
+  rows = [0.0, 4.0, 4.1, 4.12, 4.22, 10.0]
+  whole = spun([(0.0, 0.0)] + rows.map(z => (10.0, z)) + [(0.0, 10.0)], 200)
+  length = each(25, 60, 150)
+  holed = whole.without(number => {
+    (row, step) = (number / 400, number / 2 % 200)
+    (row is 2 | 4 and step < length) or (row == 3 and step == 0)
+  })
+
+  repaired = holed.repaired()
+  expect is_one_solid(repaired, whole.volume())
+  expect shape_of(repaired).area().is_near(whole.area(), 1e-6)
+}
