@@ -3,12 +3,14 @@
 // distance has no say in how they're joined.
 
 import graph { UnionFind }
+import math
 import ./box_tree { Bounds, BoxTree, Item }
 import ./budget { Budget, Exhausted }
 import ./geometry { Rod }
 import ./half_edges { Keyed, end, face_of, keyed, next, point_at, previous, start }
 import ./junctions { Notch }
 import ./mesh { Model, Place, Point, Side, place_of, side_of }
+import ./parts { Edges }
 import ./weld
 
 // The open half-edges between two places.
@@ -39,33 +41,53 @@ type Search {
 // There's room for one notch for each open half-edge, and this many more for parts that touch.
 const spare_notches = 10_000
 
-// Closer fits are tried first, so that a sliver's two sides aren't taken for one line. These are
-// shares of a line's reach.
-const fits = [1e-6, 1.0 / 64, 1.0 / 16, 1.0 / 4, 1.0]
+// The lines of a run may be apart by this share of their reach.
+data Fit { share: F64, allows_slivers: Bool = true }
 
-// `uneven` is the half-edges of the edges that aren't closed, keyed and sorted by their `places`.
+// The loosest fit is tried first, or rounding would part the lines of an edge where parts touch.
+// But beside a sliver the closest is, so that its two sides aren't taken for one line.
+const rounding_fits = [
+  Fit { share: 1.0, allows_slivers: false },
+  Fit { share: 1e-6 },
+  Fit { share: 1.0 / 64 },
+  Fit { share: 1.0 / 16 },
+  Fit { share: 1.0 / 4 },
+  Fit { share: 1.0 },
+]
+
+// Under a wide weld, a crack of up to a quarter of the default distance counts as flush too.
+const hairline_fits = [Fit { share: 1.0 / 64 }, Fit { share: 1.0 / 16 }, Fit { share: 1.0 / 4 }]
+
+// A sliver is no wider than this many times the reach of its edge.
+const sliver_width = 64.0
+
+// `places` has a number for each point, which is the same for all at one place.
 pub fn find(
   model: Model,
   places: [u32],
-  uneven: [Keyed],
+  edges: Edges,
   distance: F64,
   edit budget: Budget,
 ) -> List<Notch> fails Exhausted {
-  if uneven.is_empty() or is_cracked_all_over(model, places) { return [] }
+  // If each edge has an even number of faces, some of them are only flipped.
+  uneven = edges.uneven.chunks_by(side => side.key)
+  if uneven.all(edge => edge.size % 2 == 0) or is_cracked_all_over(model, places) { return [] }
 
-  lines = uneven.chunks_by(side => side.key).map(edge => line_of(model, edge))
+  lines = uneven.map(edge => line_of(model, edge))
   ends = BoxTree(List.filled_by(2 * lines.size, id => {
     Item { bounds: Bounds.of([point_of(lines, id)]), id }
   }))
 
-  room = Budget(uneven.size + spare_notches)
+  room = Budget(edges.uneven.size + spare_notches)
   var search = Search { model, is_settled: lines.map(_ => false), lines, ends, room }
   hairline = weld.default_distance(model)
   limit = min(distance, hairline)
-  search.settle(line => min(geometry.blur_of(line.from, line.to), limit), fits, edit budget)
-
-  // Under a wide weld, a crack of up to a quarter of the default distance counts as flush too.
-  if distance > hairline { search.settle(_ => hairline, fits[..4], edit budget) }
+  search.settle(
+    line => min(geometry.blur_of(line.from, line.to), limit),
+    rounding_fits,
+    edit budget,
+  )
+  if distance > hairline { search.settle(_ => hairline, hairline_fits, edit budget) }
   search.notches
 }
 
@@ -90,19 +112,20 @@ fn line_of(model: Model, edge: [Keyed]) -> Line {
   Line { from: point_at(model, open[0]), to: point_at(model, next(open[0])), half_edges: open }
 }
 
-// Notches the runs that are flush, to within one of these shares of each line's reach. A *run* is
+// Notches the runs that are flush, by one of these fits. A *run* is
 // all the lines that overlap, one after another.
-fn Search.settle(edit self, reach_of: fn(Line) -> F64, shares: [F64], edit budget: Budget) {
+fn Search.settle(edit self, reach_of: fn(Line) -> F64, fits: [Fit], edit budget: Budget) {
   reaches = @lines.map(line => min(reach_of(line), line.length() / 4))
   var found = @junctions(reaches, edit budget)
-  for share in shares {
+  for fit in fits {
     found.retain(junction => not (@is_settled[junction.line] or @is_settled[junction.cutter / 2]))
-    close = found.filter(junction => junction.width <= share * reaches[junction.line])
+    close = found.filter(junction => junction.width <= fit.share * reaches[junction.line])
     var runs = UnionFind()
     for junction in close { _ = runs.union(junction.line, junction.cutter / 2) }
     for _, own in close.group_by(junction => runs.find(junction.line)) {
       run = Set.of(own.flat_map(junction => copy [junction.line, junction.cutter / 2][..])).keys()
       if not @is_flush(run, reaches) { continue }
+      if not fit.allows_slivers and run.any(line => @has_sliver(line, reaches[line])) { continue }
 
       for line in run { @is_settled[line] = true }
       for on_one in own.chunks_by(junction => junction.line) { @notch(on_one, reaches) }
@@ -144,19 +167,38 @@ fn Search.junctions(self, reaches: [F64], edit budget: Budget) -> List<Junction>
 // come in pairs.
 fn Search.is_flush(self, run: [Int], reaches: [F64]) -> Bool {
   way = (@lines[run[0]].to - @lines[run[0]].from).normalize_or_zero()
-  var ends = List<F64>(), reach = 0.0, faces = Set<Side>()
+  var starts = List<F64>(), finishes = List<F64>(), reach = 0.0, faces = Set<Side>()
   for number in run {
-    line = @lines[number]
     reach = max(reach, reaches[number])
-    for edge in line.half_edges {
-      ends.extend([line.from.dot(way), line.to.dot(way)])
+    for edge in @lines[number].half_edges {
+      starts.push(point_at(@model, edge).dot(way))
+      finishes.push(point_at(@model, next(edge)).dot(way))
 
       // A face that comes up twice is a sliver, or has a copy that has to be dropped whole.
       if not faces.add(side_of(@model.faces[face_of(edge)].corners, @model)) { return false }
     }
   }
 
-  ends.sorted_by(along => along).chunks(2).all(pair => pair[1] - pair[0] <= 2.0 * reach)
+  // Lines of two half-edges may be whole edges with a flipped face, unless they cancel out.
+  has_pairs = run.any(number => @lines[number].half_edges.size % 2 == 0)
+  if has_pairs and (math.sum(finishes) - math.sum(starts)).abs() > reach * F64(starts.size) {
+    return false
+  }
+
+  (starts + finishes)
+    .sorted_by(along => along)
+    .chunks(2)
+    .all(pair => pair[1] - pair[0] <= 2.0 * reach)
+}
+
+fn Search.has_sliver(self, number: Int, reach: F64) -> Bool {
+  line = @lines[number]
+  if line.length() <= sliver_width * reach { return true }
+
+  way = (line.to - line.from).normalize_or_zero()
+  line.half_edges.any(edge => {
+    (point_at(@model, previous(edge)) - line.from).cross(way).length() <= sliver_width * reach
+  })
 }
 
 // Notches a line's half-edges at its junctions, which have to be in order along it.

@@ -51,7 +51,7 @@ pub fn weld(take model: Model, distance: F64, max_steps: Int, edit report: Repor
   // A model that has only flush T-junctions is sound from here on. If it takes too long to look for
   // them, they're left to be found among the cracks.
   var allowed = Budget(max_steps), gave_up = false
-  notches = flush.find(model, places, edges.uneven, distance, edit allowed) catch _ { [] }
+  notches = flush.find(model, places, edges, distance, edit allowed) catch _ { [] }
   if not notches.is_empty() {
     sources = model.faces.map(face => face.source)
     model = junctions.cut_faces(model, notches, edit report)

@@ -215,6 +215,22 @@ test "so are bricks that touch" {
   expect repaired.problems.all(problem => problem is :guessed_walls(_))
 }
 
+test "so are two that are turned and rounded" {
+  var rng = random.new(each(0..30))
+  pair = any_tiled_block(at(0, 0, 0), at(12, 12, 6), edit rng)
+    .plus(any_tiled_block(at(0, 0, 6), at(12, 12, 12), edit rng))
+  repaired = pair.askew(edit rng).repaired()
+  expect repaired.is_watertight and shape_of(repaired).volume().is_near(1728, 0.001)
+}
+
+test "the flipped walls of unlike bricks aren't taken for T-junctions" {
+  halves = block(at(0, 0, 6), at(6, 12, 12)).plus(block(at(6, 0, 6), at(12, 12, 12)))
+  given = block(at(0, 0, 0), at(12, 12, 6)).plus(halves).flipped(number => number % 12 / 2 == 2)
+  repaired = given.soup().repaired()
+  expect is_the_whole_cube(repaired)
+  expect not repaired.changes.any(change => change is :cut_triangle(_))
+}
+
 fn is_right_or_reported(repaired: Repaired) -> Bool {
   is_the_whole_cube(repaired) or repaired.problems.any(problem => problem is :guessed_walls(_))
 }
