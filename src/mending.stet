@@ -14,17 +14,9 @@ pub fn forget(reason: DropReason, model: Model, given: [Triangle], edit report: 
     change is not :built_bridge(_) or report.changes.has(change)
   }
 
+  forget_cuts(model, given.size, edit report)
   dropped = dropped_as(reason, report.changes)
   if dropped.is_empty() { return }
-
-  var is_kept = given.map(_ => false)
-  for at, face in model.faces {
-    invariant every done in 0..at {
-      model.faces[done].source == no_source or is_kept.get(model.faces[done].source) == true
-    }
-
-    if face.source != no_source { is_kept[face.source] = true }
-  }
 
   var in_doubt = model.points.map(_ => false)
   for triangle in dropped {
@@ -35,11 +27,33 @@ pub fn forget(reason: DropReason, model: Model, given: [Triangle], edit report: 
   report.changes.retain(change => match change {
     :welded_vertex(weld) => not in_doubt[weld.vertex] or welds.has(weld)
     :split_vertex(vertex) => not in_doubt[vertex]
-    :cut_triangle(triangle) => is_kept[triangle]
     else => true
   })
 
   report_splits(model, in_doubt, edit report)
+}
+
+// Takes out the cuts of all the triangles that were dropped, since even a duplicate may have one.
+fn forget_cuts(model: Model, given_count: Int, edit report: Report) {
+  proved require progress.is_settled(model, report)
+  claim progress.is_settled(model, report) and identical(report.problems, old report.problems)
+  claim every change in old report.changes {
+    change is not :built_bridge(_) or report.changes.has(change)
+  }
+
+  var is_kept = List.filled(given_count, false)
+  for at, face in model.faces {
+    invariant every done in 0..at {
+      model.faces[done].source == no_source or is_kept.get(model.faces[done].source) == true
+    }
+
+    if face.source != no_source { is_kept[face.source] = true }
+  }
+
+  report.changes.retain(change => match change {
+    :cut_triangle(triangle) => is_kept[triangle]
+    else => true
+  })
 }
 
 // Returns what the wanted vertices may have been welded into, in the faces that had them.

@@ -196,6 +196,10 @@ test "so is one whose slivers are lost in the rounding" {
   expect_junctions_change_nothing(each(216, 2015, 16303, 30800))
 }
 
+test "a sliver that's cut and then dropped as a duplicate is reported only as dropped" {
+  expect_junctions_change_nothing(20137)
+}
+
 fn repaired_bricks(seed: u32) -> Repaired {
   var rng = random.new(seed), design = Shape { vertices: [], triangles: [] }
   for brick in bricks(4, edit rng) {
