@@ -59,7 +59,7 @@ const rounding_fits = [
 const hairline_fits = [Fit { share: 1.0 / 64 }, Fit { share: 1.0 / 16 }, Fit { share: 1.0 / 4 }]
 
 // A sliver is no wider than this many times the reach of its edge.
-const sliver_width = 64.0
+const sliver_width = 256.0
 
 // `places` has a number for each point, which is the same for all at one place.
 pub fn find(

@@ -193,7 +193,7 @@ test "a model with only T-junctions is the same solid, however wide the weld" (s
 }
 
 test "so is one whose slivers are lost in the rounding" {
-  expect_junctions_change_nothing(each(216, 2015, 16303, 30800))
+  expect_junctions_change_nothing(each(216, 1971, 2015, 16303, 30800))
 }
 
 test "a sliver that's cut and then dropped as a duplicate is reported only as dropped" {
