@@ -1,4 +1,6 @@
 // Calls the built library as a printing application would.
+#include <pthread.h>
+
 #include <algorithm>
 #include <chrono>
 #include <cstdio>
@@ -261,6 +263,24 @@ static void threads_get_the_same_answer(std::mt19937 &rng) {
   for (auto &thread : threads) thread.join();
 }
 
+// This is the stack that README.md asks for.
+static void a_small_stack_is_enough() {
+  pthread_attr_t attributes;
+  pthread_attr_init(&attributes);
+  EXPECT(pthread_attr_setstacksize(&attributes, 128 * 1024) == 0);
+  auto work = [](void *) -> void * {
+    std::mt19937 rng(2);
+    a_damaged_hollow_stays_hollow(rng);
+    rims_and_bridges_reach_the_caller();
+    specks_are_swept_away_on_request();
+    return nullptr;
+  };
+  pthread_t thread;
+  EXPECT(pthread_create(&thread, &attributes, work, nullptr) == 0);
+  pthread_join(thread, nullptr);
+  pthread_attr_destroy(&attributes);
+}
+
 int main() {
   std::mt19937 rng(1);
   a_sound_model_comes_back_as_it_was();
@@ -272,6 +292,7 @@ int main() {
   for (int i = 0; i < 200; i++) a_damaged_hinge_keeps_its_gap(rng);
   for (int i = 0; i < 2000; i++) corrupt_bytes_get_a_true_verdict(rng);
   threads_get_the_same_answer(rng);
+  a_small_stack_is_enough();
   each_guess_reaches_the_caller(rng);
   rims_and_bridges_reach_the_caller();
   a_plate_with_many_bores_gets_one_patch(2, 1008);
