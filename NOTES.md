@@ -1,14 +1,7 @@
 # Notes
 
 ## Open questions about the spec
-- **Is a small sealed hollow a speck?** It's taken not to be, since sweeping it away would fill it,
-  against rule 2. It goes only with the solid around it. So a crumb that's buried in the model, which
-  the repair makes a hollow, stays too.
-- **Is a small part loose if it touches or overlaps another?** It's taken not to be, though it's a
-  shell of its own. Otherwise a model that's built of small bricks would vanish, against rules 2 and
-  8. Such parts are measured together. A small sheet is no part, and goes whatever it touches.
-- **What if finding the specks would take too long?** The ticket gives no problem for that. Those in
-  doubt are kept, and it's reported as `sweeping_gave_up`.
+None.
 
 ## Rules that must always hold
 1. A mesh is called watertight only if every edge joins exactly two faces that agree about which
@@ -22,7 +15,7 @@
    with a reason.
 6. No corner of the model moves farther than the welding distance.
 7. A sound model comes back exactly as it was, but for its specks. A buried part that touches
-   nothing is made a hollow, and reported.
+   nothing is made a hollow, and reported. README.md gives the limit for slivers of no area.
 8. Undamaged parts come back as the same solid, however they touch and in whatever order their
    triangles come, unless that whole solid is a speck.
 9. Damaged parts that are held together by their own vertex numbers keep their own walls, within the
@@ -44,13 +37,15 @@
     speck size. The pieces are those that the repair would give with no bridges.
 18. A speck has no patch, rim or problem in the result.
 19. A model whose only damage is T-junctions comes back as the same solid, with its hinges free, at
-    the default welding distance or any wider one. README.md gives the limit for parts that touch.
+    the default welding distance or any wider one. README.md gives the limits for slivers and for
+    parts that touch.
 20. The patch of a hole whose rims are flat covers what they enclose just once, and nothing else.
 21. Sweeping never fills a hollow in a solid that stays.
 
 ## Other rules
 - The welds, splits and cuts of a speck or a scrap aren't reported, so all of its own vertices are
   dropped. A speck's triangles that were already dropped, as duplicates or scraps, keep that reason.
+  No triangle that's dropped is reported as cut.
 - A small shell that's sealed in a solid stays whichever way it faces, even if it touches another. If
   there's no time to find what's around it, or welding gave up, it stays with `sweeping_gave_up`.
 - A piece is measured after welding. The rest is patched as if the specks weren't there. But a small
@@ -72,9 +67,10 @@
 - Holes in two numbered parts aren't welded if a wall is left between them, or if they have three
   edges or fewer in common and much of their rims is unmatched.
 - A cut triangle's pieces are flipped together, so no weld may crowd an edge at their corners.
-- Open edges that lie right along each other and leave nothing over are cut at each other's vertices,
-  however close together those are. They may be apart by 32-bit rounding, or under a wider weld by a
-  quarter of the default distance. Any other vertex within twice the weld of an edge's end cuts nothing.
+- Open edges that lie right along each other and leave nothing over are cut at each other's
+  vertices, however close together those are. They may be apart by 32-bit rounding, or under a wider
+  weld by a quarter of the default distance. Any other vertex within twice the weld of an edge's end
+  cuts nothing.
 - A welded vertex takes the place of one of the caller's. Nothing is averaged or smoothed.
 - An edge isn't welded across more than a quarter of its length, whatever the welding distance is.
 - Slivers that are no wider than the cracks between them may be left unmended, and reported.
@@ -87,7 +83,8 @@
 - A long, narrow hole is closed across its width, unless it goes right round and so has two rims.
 - A flat hole is left open if an edge of the model lies across it, and every patch would spill out.
   A flat rim that crosses itself has no one inside, and gets the patch of least area.
-- A hole is left open if its patch would cut a surface that its rim doesn't already cut.
+- A hole is left open if its patch would cut a surface that its rim doesn't already cut. README.md
+  gives the limit for a large bite.
 - A slit that's left where a triangle was cut for nothing is patched, whatever it lies against.
 - Rims are in one plane if a slab of twice the welding distance holds them, and the inner one comes
   within that distance of the outer one's plane. So no flat patch crosses a wider gap.

@@ -1,5 +1,9 @@
 # Reviews
 
+**Since these reviews,** bugs 1 to 4 of the second look have been mended, and so have bugs 1 and 2 of
+the first. Each has tests. The owner settled all the rest as the program stands, and README.md gives
+them as limits.
+
 ## 2027-01-07, a second look: T-junctions, patches and the host
 Five more bugs were found, all through meshmend.hpp. Each gives a wrong result that's watertight and
 has **no problem reported**. None is in what's proved, and the code is as the review below found it.
