@@ -4,7 +4,10 @@ import math
 import random { Rng }
 import /src/mesh { Point }
 import /src/report { Hole }
-import ./shapes { Shape, added, at, block, circle, divided, is_solid, jagged, shape_of, wall }
+import ./rules { swept }
+import ./shapes {
+  Shape, added, at, block, circle, crumb, divided, is_one_solid, is_solid, jagged, shape_of, wall,
+}
 
 fn faces_down(patch: Shape) -> Bool {
   patch.triangles.all(([a, b, c]) => {
@@ -39,6 +42,13 @@ test "a fork with sloped walls gets its base, with no web across its slot" {
   expect shape_of(repaired).solid_parts() == 1 + Int(has_a_tongue)
   expect added(repaired).triangles.size == 6 and faces_down(added(repaired))
   expect added(repaired).area().is_near(385, 1e-9)
+}
+
+test "a fork of loose triangles that's inside out gets its base, and the crumb beside it goes" {
+  repaired = fork().inside_out().plus(crumb()).soup().repaired(speck_size: 1)
+  expect swept(repaired).size == 12 and swept(repaired).all(triangle => triangle >= 22)
+  expect repaired.changes.count(change => change is :flipped_triangle(_)) == 22
+  expect is_one_solid(repaired, 715.67) and added(repaired).area().is_near(385, 1e-9)
 }
 
 test "a pyramid on a star gets just the star for its base" {

@@ -3,7 +3,8 @@ import random
 import /meshmend { Options }
 import /src/report { Report }
 import /src/weld
-import ./shapes { Shape, at, circle, cube, is_solid, torus, wall }
+import ./shapes { Shape, at, circle, cube, is_solid, shape_of, torus, wall }
+import ./warnings { patches_of }
 
 test "a model that's cracked along every edge is welded whole" (seed: u32) {
   var rng = random.new(seed)
@@ -23,6 +24,37 @@ test "a wider crack is welded only if the caller asks" {
   cracked = cube(0, 10).cracked(0.3, edit rng)
   expect cracked.repaired().problems.size == 12 and cracked.repaired().changes.is_empty()
   expect is_solid(cracked.repaired(weld_distance: 0.3), 1000, tolerance: 50)
+}
+
+// A cube of 1 whose sides have their own vertices, and are each moved straight outward.
+fn burst_cube(move: F64) -> Shape {
+  var shape = Shape { vertices: [], triangles: [] }
+  for side, way in [
+    at(-1, 0, 0),
+    at(1, 0, 0),
+    at(0, -1, 0),
+    at(0, 1, 0),
+    at(0, 0, -1),
+    at(0, 0, 1),
+  ] {
+    square = cube(0, 1).without(number => number / 2 != side).shared_by_place()
+    shape = shape.plus(square.moved(point => point + way * move))
+  }
+
+  shape
+}
+
+test "a weld that's wider than the model closes cracks of under a quarter of an edge" {
+  repaired = burst_cube(0.1).repaired(weld_distance: 10)
+  expect repaired.is_watertight and repaired.problems.is_empty() and patches_of(repaired).is_empty()
+  expect repaired.vertices.size == 8 and repaired.triangles.size == 12
+  expect shape_of(repaired).solid_parts() == 1
+}
+
+test "no weld closes a crack of over a quarter of an edge" {
+  repaired = burst_cube(0.3).repaired(weld_distance: 10)
+  expect not repaired.is_watertight and repaired.changes.is_empty()
+  expect repaired.problems.size == 6 and repaired.problems.all(problem => problem is :open_sheet(_))
 }
 
 test "a bar that has snapped is welded back into one" {

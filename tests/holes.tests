@@ -2,7 +2,7 @@ import random
 import /src/holes
 import /src/report { PatchedHole, Report }
 import /src/surface { Surface }
-import ./shapes { Shape, at, circle, cube, is_solid, shape_of, spun, torus, wall }
+import ./shapes { Shape, at, block, circle, cube, is_solid, shape_of, spun, torus, wall }
 import ./warnings { but_for_pairs, but_for_the_pair, but_for_turns }
 
 test "a missing side is patched, and the patch is reported" {
@@ -60,6 +60,16 @@ test "a hollow whose walls both have holes stays hollow" {
 test "a flat sheet isn't given a second skin" {
   repaired = cube(0, 10).without(number => number >= 2).repaired()
   expect repaired.triangles.size == 2 and repaired.problems == [:open_sheet(0)]
+}
+
+test "a thin plate that has lost its bottom is patched, unless it's too thin to tell from a sheet" {
+  thicker = block(at(0, 0, 0), at(100, 100, 1.5)).bottomless().repaired()
+  expect is_solid(thicker, 15_000)
+  expect thicker.changes == [:patched_hole(PatchedHole { first_triangle: 10, triangle_count: 2 })]
+
+  thinner = block(at(0, 0, 0), at(100, 100, 1)).bottomless().repaired()
+  expect not thinner.is_watertight and thinner.changes.is_empty()
+  expect thinner.problems is [:open_sheet(_)]
 }
 
 test "a patch doesn't repeat an edge that the model has" {

@@ -1,9 +1,11 @@
 import random { Rng }
 import /src/mesh { Point }
 import /src/outcome { Repaired }
+import ./rules { swept }
 import ./shapes {
   Shape, at, block, bricks, gridded_block, is_one_solid, is_solid, pipe, shape_of, tiled_block,
 }
+import ./warnings { patches_of }
 
 fn random_steps(edit rng: Rng, most: Int = 4) -> [Int; 6] {
   var steps = [0; 6]
@@ -86,20 +88,28 @@ fn repaired_widely(given: Shape) -> Repaired {
   each(given, given.soup().shuffled(edit rng)).repaired(weld_distance: 0.5)
 }
 
+// Two cubes of 10, with a gap of 0.4.
+fn tiled_hinge(has_other_diagonal: Bool) -> Shape {
+  left = [(1, 3), (1, 5), (5, 4), (1, 1), (4, 1), (4, 1)]
+  right = [(1, 2), (1, 1), (1, 1), (1, 1), (1, 1), (1, 1)]
+  tiled_block(at(0, 0, 0), at(10, 10, 10), left, has_other_diagonal)
+    .plus(tiled_block(at(10.4, 0, 0), at(20.4, 10, 10), right, has_other_diagonal))
+}
+
 test "a hinge with T-junctions stays free under a weld that's wider than its gap" {
-  diagonal = each(false, true)
-  (left, right) = (
-    [(1, 3), (1, 5), (5, 4), (1, 1), (4, 1), (4, 1)],
-    [(1, 2), (1, 1), (1, 1), (1, 1), (1, 1), (1, 1)],
-  )
-
-  repaired = repaired_widely(
-    tiled_block(at(0, 0, 0), at(10, 10, 10), left, diagonal)
-      .plus(tiled_block(at(10.4, 0, 0), at(20.4, 10, 10), right, diagonal))
-  )
-
+  repaired = repaired_widely(tiled_hinge(each(false, true)))
   expect is_solid(repaired, 2000) and shape_of(repaired).solid_parts() == 2
-  expect not repaired.changes.any(change => change is :flipped_triangle(_))
+  expect not has_a_flip(repaired)
+}
+
+test "a hinge with T-junctions loses only the stray beside it to a wide weld and a speck size" {
+  hinge = tiled_hinge(each(false, true))
+  stray = Shape { vertices: [at(30, 0, 0), at(30.3, 0, 0), at(30, 0.3, 0)], triangles: [[0, 1, 2]] }
+  repaired = hinge.plus(stray).repaired(weld_distance: 0.5, speck_size: 1)
+  expect swept(repaired) == [u32(hinge.triangles.size)]
+  expect repaired.changes.count(change => change is :dropped_triangle(_)) == 1
+  expect not has_a_flip(repaired) and patches_of(repaired).is_empty()
+  expect is_solid(repaired, 2000) and shape_of(repaired).solid_parts() == 2
 }
 
 test "a box with T-junctions isn't doubled by a wide weld" {

@@ -1,5 +1,5 @@
 import /src/report { Change, DropReason, DroppedTriangle }
-import ./shapes { Shape, at, cube }
+import ./shapes { Shape, at, cube, is_solid, shape_of }
 
 fn dropped(triangle: u32, reason: DropReason) -> Change {
   :dropped_triangle(DroppedTriangle { triangle, reason })
@@ -42,4 +42,15 @@ test "a triangle with an impossible coordinate is dropped, and the rest are renu
   expect repaired.changes == [dropped(0, :bad_coordinate), :dropped_vertex(0)]
   expect repaired.triangles == cube(0, 10).triangles
   expect repaired.vertex_sources[0] == 1 and repaired.triangle_sources[0] == 1
+}
+
+test "vertices that no triangle uses are dropped, and have no say in the welding distance" {
+  var shape = cube(0, 10)
+  shape.vertices.extend([at(1_000_000, 0, 0), at(F64.nan(), 0, 0)])
+
+  repaired = shape.repaired()
+  expect is_solid(repaired, 1000) and shape_of(repaired) == cube(0, 10)
+  expect repaired.changes == [:dropped_vertex(8), :dropped_vertex(9)]
+  expect repaired.weld_distance == cube(0, 10).repaired().weld_distance
+  expect repaired.weld_distance.is_near(0.001732, 5e-7)
 }

@@ -40,6 +40,9 @@ pub fn block(low: Point, high: Point) -> Shape {
 
 pub fn cube(low: F64, high: F64) -> Shape { block(at(low, low, low), at(high, high, high)) }
 
+// It's well clear of `cube(0, 10)`, and below a speck size of 1.
+pub fn crumb() -> Shape { block(at(30, 0, 0), at(30.5, 0.5, 0.5)) }
+
 pub data Brick { low: [F64; 3], high: [F64; 3] }
 
 pub fn Brick.shape(self) -> Shape {

@@ -1,7 +1,9 @@
 // Long, narrow holes in curved walls.
 
 import random
-import ./shapes { Shape, added, at, is_one_solid, lathed, shape_of, spun }
+import /src/report { Bridge }
+import ./shapes { Shape, added, at, is_one_solid, is_solid, lathed, shape_of, spun }
+import ./warnings { but_for_the_pair }
 
 fn rod(steps: Size) -> Shape {
   spun([(0, 0), (10, 0), (10, 10), (10, 10.1), (10, 20), (0, 20)], steps)
@@ -38,6 +40,16 @@ test "so is one in a low step, though the faces beside it are level" {
   stepped = spun([(0, -3), (13, -3), (13, 0), (10, 0), (10, 0.1), (0, 0.1)], steps)
   holed = stepped.slit_band(3, steps / 2, steps)
   expect added(holed.repaired()).area().is_near(stepped.area() - holed.area(), 1e-9)
+}
+
+test "a slit right round a rod is capped on both sides and reported, unless it's bridged" {
+  parted = rod(200).slit_band(2, 200, 200)
+  capped = but_for_the_pair(parted.repaired())
+  expect is_solid(capped, 6250.74, tolerance: 0.005) and shape_of(capped).solid_parts() == 2
+
+  bridged = parted.repaired(bridges: [Bridge { one: 0, other: 1 }])
+  expect is_one_solid(bridged, 6282.15) and added(bridged).triangles.size == 400
+  expect bridged.rims.all(rim => rim.closed_by is :bridge(_))
 }
 
 test "a slit that branches is closed across each arm" {

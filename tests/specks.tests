@@ -3,13 +3,13 @@
 import random
 import /meshmend { Options }
 import /src/outcome { Repaired }
-import /src/report { Bridge }
+import /src/report { Bridge, DroppedTriangle }
 import /src/stages
 import ./rules { expect_rules_hold, swept }
-import ./shapes { Shape, at, block, bricks, cube, gridded_block, is_one_solid, is_solid, shape_of }
+import ./shapes {
+  Shape, at, block, bricks, crumb, cube, gridded_block, is_one_solid, is_solid, shape_of,
+}
 import ./warnings { patches_of }
-
-fn crumb() -> Shape { block(at(30, 0, 0), at(30.5, 0.5, 0.5)) }
 
 fn stray() -> Shape {
   Shape { vertices: [at(20, 0, 0), at(20.3, 0, 0), at(20, 0.3, 0)], triangles: [[0, 1, 2]] }
@@ -111,6 +111,32 @@ test "a speck's welds and cuts aren't reported, and all of its vertices are drop
   expect dropped_vertices(repaired) == numbers(8, u32(8 + speck.vertices.size))
   expect swept(repaired) == numbers(12, u32(12 + speck.triangles.size))
   expect repaired.changes.size == speck.vertices.size + speck.triangles.size
+}
+
+test "a speck's repeated triangle is dropped as a duplicate, and not as a speck" {
+  var given = cube(0, 10).plus(crumb())
+  given.triangles.push(given.triangles[12])
+  repaired = given.repaired(speck_size: 1)
+  expect is_solid(repaired, 1000) and shape_of(repaired) == cube(0, 10)
+  expect repaired.changes.has(:dropped_triangle(DroppedTriangle {
+    triangle: 24,
+    reason: :duplicate,
+  }))
+
+  expect swept(repaired) == numbers(12, 24) and dropped_vertices(repaired) == numbers(8, 16)
+}
+
+fn block_with_a_fin(length: F64) -> Shape {
+  vertices = [at(0, 0, 0), at(length, 0, 0), at(0, -0.3, -0.3)]
+  cube(0, 10).plus(Shape { vertices, triangles: [[0, 1, 2]] })
+}
+
+test "a fin along an edge of the model is a speck, unless it reaches the size" {
+  short = block_with_a_fin(0.5).repaired(speck_size: 1)
+  expect is_solid(short, 1000) and shape_of(short) == cube(0, 10) and swept(short) == [12]
+
+  long = block_with_a_fin(1).repaired(speck_size: 1)
+  expect not long.is_watertight and long.changes.is_empty() and long.problems == [:open_sheet(12)]
 }
 
 test "a stray that shares a vertex with the model leaves it that vertex" {
