@@ -106,6 +106,9 @@ fn partition(edit items: [Item], axis: Axis, cut: F64) -> Size {
   below
 }
 
+// What a visit costs if it does little but take note.
+pub const steps_per_visit = 8
+
 // Calls `visit` with the id of each item whose box passes `may_hold`, until it returns false.
 // `may_hold` has to pass any box that contains one that it passes. Each box costs a step, and each
 // visit costs `visit_steps`.
@@ -114,7 +117,7 @@ pub fn BoxTree.search(
   edit budget: Budget,
   may_hold: fn(Bounds) -> Bool,
   visit: fn(Int) -> Bool,
-  visit_steps: Size = 8,
+  visit_steps: Size = steps_per_visit,
 ) fails Exhausted {
   var at = 0
   for _ in @nodes {

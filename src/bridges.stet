@@ -6,7 +6,7 @@ import ./budget { Budget }
 import ./geometry { Frame }
 import ./joins { Joins, Member }
 import ./mesh { Model, Point, Triangle, area_vector_of_loop }
-import ./obstacles { Span }
+import ./spans { Span }
 import ./report { Bridge, BridgeReason }
 import ./rims { Rim }
 import ./surface { Surface }
@@ -81,7 +81,7 @@ fn try_out(ends: (u32, u32), distance: F64, edit made: Joins, edit allowed: Budg
   ]
   if made.would_be_one_sided(members) { return :refuse(:one_sided) }
   if made.would_crowd(members, band.triangles) { return :refuse(:tangled) }
-  if made.obstacles.block(site.span(model, band), [one, other], edit allowed) {
+  if made.obstacles.block_span(site.span(model, band), [one, other], edit allowed) {
     return :refuse(:blocked)
   }
 

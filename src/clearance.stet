@@ -4,16 +4,14 @@
 import ./box_tree { Bounds, BoxTree, Item }
 import ./budget { Budget, Exhausted }
 import ./bulk
-import ./geometry { Facet, Rod }
-import ./half_edges { end, face_of, next, point_at, start }
+import ./geometry { Facet }
+import ./half_edges { face_of, point_at, start }
 import ./holes { Plan }
 import ./mesh { Model, Point, Triangle, area_vector_of, area_vector_of_loop }
+import ./obstacles { Obstacle, Obstacles }
 import ./report { Problem }
 import ./rims { Rim }
 import ./surface { Surface }
-
-// A face of the model, or of a patch that's planned.
-data Obstacle { corners: Triangle, shell: u32, plan: Int? = none }
 
 // What's needed of a hole's rim.
 data Outline {
@@ -47,9 +45,7 @@ fn Outline.new(model: Model, rim: Rim, shell: u32, volume: F64, distance: F64) -
 type Scene {
   model: read Model,
   outlines: List<Outline>,
-  // The model's faces come first, in their order.
-  obstacles: List<Obstacle>,
-  tree: BoxTree,
+  obstacles: Obstacles,
   // The model's vertices. Each one's id is a corner that's at it.
   vertices: BoxTree,
 }
@@ -96,24 +92,17 @@ fn Scene.new(surface: Surface, plans: [Plan], distance: F64) -> Scene {
   from surface
 
   (shells, bulks) = (surface.shell_of_each_face(), bulk.of_each(surface))
-  var obstacles = List<Obstacle>(), outlines = List<Outline>()
-  for number, face in surface.model.faces {
-    obstacles.push(Obstacle { corners: face.corners, shell: shells[number] })
-  }
-
+  var planned = List<Obstacle>(), outlines = List<Outline>()
   for number, plan in plans {
     shell = shells[face_of(plan.rim.half_edges[0])]
     outlines.push(Outline(surface.model, plan.rim, shell, bulks[shell].volume, distance))
     if plan.verdict is :patch(triangles) {
-      for corners in triangles { obstacles.push(Obstacle { corners, shell, plan: number }) }
+      for corners in triangles { planned.push(Obstacle { corners, shell, plan: number }) }
     }
   }
 
-  tree = BoxTree(List.filled_by(obstacles.size, id => {
-    Item { bounds: Bounds.of(surface.model.points_of(obstacles[id].corners)), id }
-  }))
-
-  Scene { model: surface.model, outlines, obstacles, tree, vertices: vertex_tree(surface.model) }
+  obstacles = Obstacles(surface, planned)
+  Scene { model: surface.model, outlines, obstacles, vertices: vertex_tree(surface.model) }
 }
 
 fn vertex_tree(model: Model) -> BoxTree {
@@ -136,8 +125,8 @@ fn Scene.clearance_of(
   patch: [Triangle],
   edit allowed: Budget,
 ) -> Clearance {
-  outline = @outlines[number]
-  if @cuts_a_new_shell(number, plan, patch, edit allowed) {
+  (outline, rim) = (@outlines[number], plan.rim.vertices(@model))
+  if @obstacles.block_patch(patch, number, rim, outline.tolerance, edit allowed) {
     return if @mends_a_cut(outline, patch) { :clear([]) } else { :blocked }
   }
 
@@ -145,7 +134,8 @@ fn Scene.clearance_of(
   (outside, inside) = @shells_from_vertices(outline, patch, edit allowed)
   if inside.is_empty() { return :clear([]) }
 
-  apart = inside.difference(@shells_at_rim(outline, plan.rim, edit allowed))
+  at_rim = @obstacles.shells_at([rim], outline.tolerance, edit allowed, visit_steps: 32)
+  apart = inside.difference(at_rim)
   if outside.has_any(apart) { :blocked } else { :clear(apart.keys()) }
 }
 
@@ -171,11 +161,10 @@ fn Scene.shells_from_vertices(
     own = Facet.of(@model.points_of(corners)) else continue
     for vertex in @vertices_on(own, outline, edit allowed) {
       spot = Bounds.of([@model.points[vertex]])
-      @tree.search(
+      @obstacles.search(
         edit allowed,
         bounds => bounds.overlaps(spot),
-        id => {
-          obstacle = @obstacles[id]
+        obstacle => {
           if not obstacle.corners.has(vertex) { return true }
 
           for point in @model.points_of(obstacle.corners) {
@@ -201,7 +190,7 @@ fn Scene.vertices_on(self, own: Facet, outline: Outline, edit allowed: Budget) -
     bounds => bounds.overlaps(reach)
       and own.plane_divides_box(bounds.widened(outline.tolerance), 0.0),
     corner => {
-      is_foreign = @obstacles[face_of(corner)].shell != outline.shell
+      is_foreign = @obstacles.shell_of(face_of(corner)) != outline.shell
       if is_foreign and own.holds(point_at(@model, corner), outline.tolerance) {
         found.push(start(@model, corner))
       }
@@ -211,72 +200,6 @@ fn Scene.vertices_on(self, own: Facet, outline: Outline, edit allowed: Budget) -
   )
 
   found
-}
-
-// Returns the shells that a rim touches or passes through.
-fn Scene.shells_at_rim(self, outline: Outline, rim: Rim, edit allowed: Budget) -> Set<u32> {
-  var shells = Set<u32>()
-  for edge in rim.half_edges {
-    (from, to) = (point_at(@model, edge), point_at(@model, next(edge)))
-    near = Rod(from, to, outline.tolerance)
-    @tree.search(
-      edit allowed,
-      bounds => near.may_hit(bounds),
-      id => {
-        other = Facet.of(@model.points_of(@obstacles[id].corners)) else return true
-        if other.meets(from, to) or other.is_beside(from, outline.tolerance) {
-          shells.add(@obstacles[id].shell)
-        }
-
-        true
-      },
-      visit_steps: 32,
-    )
-  }
-
-  shells
-}
-
-// Whether a patch cuts a shell that its rim doesn't. If the rim does too, the two parts already
-// overlap, as a horn does with the head that it's stuck in, and the patch joins nothing new.
-fn Scene.cuts_a_new_shell(
-  self,
-  number: Int,
-  plan: Plan,
-  patch: [Triangle],
-  edit allowed: Budget,
-) -> Bool {
-  tolerance = @outlines[number].tolerance
-  rim_edges = Map.of(plan.rim.half_edges, edge => (end(@model, edge), start(@model, edge)))
-  var cut_by_patch = Set<u32>(), cut_by_rim = Set<u32>()
-  for corners in patch {
-    own = Facet.of(@model.points_of(corners)) else continue
-    reach = Bounds.of(own.corners)
-    @tree.search(
-      edit allowed,
-      bounds => bounds.overlaps(reach) and own.plane_divides_box(bounds, tolerance),
-      id => {
-        obstacle = @obstacles[id]
-        if obstacle.plan == number or obstacle.corners.any(corner => rim_edges.has(corner)) {
-          return true
-        }
-
-        other = Facet.of(@model.points_of(obstacle.corners)) else return true
-        if own.cuts(other, tolerance) { cut_by_patch.add(obstacle.shell) }
-        for side in 0..3 {
-          is_on_rim = rim_edges.get(corners[side]) == corners[(side + 1) % 3]
-          if is_on_rim and other.meets(own.corners[side], own.corners[(side + 1) % 3]) {
-            cut_by_rim.add(obstacle.shell)
-          }
-        }
-
-        true
-      },
-      visit_steps: 64,
-    )
-  }
-
-  not cut_by_rim.has_all(cut_by_patch)
 }
 
 // Returns a larger hole whose patch this one's rim lies in, as the mouth of a bore. They're then
@@ -316,14 +239,14 @@ fn Scene.patch_under(self, point: Point, inner: Int, edit allowed: Budget) -> In
   own = @outlines[inner]
   near = Bounds.of([point]).widened(own.tolerance)
   var found: Int? = none
-  @tree.search(
+  @obstacles.search(
     edit allowed,
     bounds => bounds.overlaps(near),
-    id => {
-      outer = @obstacles[id].plan else return true
+    obstacle => {
+      outer = obstacle.plan else return true
       if @outlines[outer].size <= own.size + 2.0 * own.tolerance { return true }
 
-      facet = Facet.of(@model.points_of(@obstacles[id].corners)) else return true
+      facet = Facet.of(@model.points_of(obstacle.corners)) else return true
 
       // The two edges of a ring don't meet, as those of holes in parts that touch may.
       if facet.corners.has(point) { return true }

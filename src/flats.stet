@@ -9,7 +9,7 @@ import ./holes { Verdict }
 import ./joins { Joins, Member }
 import ./mesh { Model }
 import ./mouths { Mouths }
-import ./obstacles { Span }
+import ./spans { Span }
 import ./outlines { Nest, Outline }
 import ./report { Problem }
 import ./rims { Rim }
@@ -260,7 +260,8 @@ fn verdict_on(
   }
 
   span = Span(model, triangles, frame, outer.tolerance)
-  if made.obstacles.lie_on(span, edit allowed) or made.obstacles.block(span, loops, edit allowed) {
+  if made.obstacles.lie_on(span, edit allowed)
+      or made.obstacles.block_span(span, loops, edit allowed) {
     return :leave(:blocked)
   }
 

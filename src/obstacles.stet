@@ -1,93 +1,60 @@
-// The surfaces that a span between several rims mustn't cut. Spans are added one at a time, and
-// each is then in the way of the rest.
+// The surfaces that are in the way of a new patch or bridge.
+//
+// One rule holds for all of them: they mustn't cut a shell that their rims don't. If a rim does,
+// the two parts already overlap, as a horn does with the head that it's stuck in, and nothing new
+// is joined. `block_span` tests that for a span between several rims, and `block_patch` for the
+// patch of one. They differ in these ways:
+// - A span may be a great many long slivers, so each face near it is looked up in the span's own
+//   frame. A patch may bend any way and has no such frame, so its triangles are looked up here.
+// - A span is blocked by the faces at its own rims too, since a bridge may lead back through its
+//   own wall. A patch isn't, since an uneven one runs close along them. README.md gives what that
+//   costs, as the limit for a large bite.
+// - A span's rims need only touch a shell, since they're only level to within a tolerance. A
+//   patch's rim has to meet one of the faces that the patch comes to.
+// - A shell can also pass through along its own edges, so that no triangle is cut. `block_span`
+//   looks for that too. For a patch it's left to clearance.stet, which has to know which side such
+//   a shell is on, to warn of one that's shut in.
 
 import ./box_tree { Bounds, BoxTree, Item }
 import ./budget { Budget, Exhausted }
-import ./geometry { Facet, Frame, Rod }
+import ./geometry { Facet, Rod }
 import ./mesh { Model, Triangle }
+import ./spans { Span, clear_of }
 import ./surface { Surface }
 
-// A flat patch or a bridge, as it lies in a frame whose z runs along the walls that it meets. Long
-// slivers have thin boxes there, however the model is turned.
-pub type Span {
-  frame: Frame,
-  facets: List<Facet>,
-  tree: BoxTree,
-  framed_bounds: Bounds,
-  bounds: Bounds,
-  // Surfaces that are nearer than this only touch.
-  tolerance: F64,
+// A face of the model, or of something that's to be added to it.
+pub data Obstacle {
+  corners: Triangle,
+  shell: u32,
+  // If it's in the patch of one rim, this is the number of that patch's plan.
+  plan: Int? = none,
 }
-
-// A surface passes through a span if it reaches this many tolerances to each side.
-const clear_of = 2.0
-
-pub fn Span.new(model: Model, triangles: [Triangle], frame: Frame, tolerance: F64) -> Span {
-  facets = triangles.filter_map(corners => frame.facet(model.points_of(corners)))
-  var items = List<Item>(), framed_bounds = Bounds.empty(), bounds = Bounds.empty()
-  for id, facet in facets {
-    items.push(Item { bounds: Bounds.of(facet.corners).widened(clear_of * tolerance), id })
-    framed_bounds.include(items[id].bounds)
-  }
-
-  for corners in triangles {
-    bounds.include(Bounds.of(model.points_of(corners)).widened(clear_of * tolerance))
-  }
-
-  Span { frame, facets, tree: BoxTree(items), framed_bounds, bounds, tolerance }
-}
-
-// Most faces that are tested against each other are soon found to be apart.
-const steps_per_test = 8
-
-// Calls `visit` with each of its facets that may touch another, and its number, until that returns
-// false.
-fn Span.each_near(self, other: Facet, edit budget: Budget, visit: fn(Int, Facet) -> Bool) {
-  reach = other.bounds_between(@framed_bounds.low.z, @framed_bounds.high.z)
-  @tree.search(
-    edit budget,
-    bounds => bounds.overlaps(reach),
-    id => visit(id, @facets[id]),
-    visit_steps: steps_per_test,
-  )
-}
-
-// Whether two of its triangles pass through each other, or lie on each other.
-pub fn Span.cuts_itself(self, edit budget: Budget) -> Bool fails Exhausted {
-  var is_found = false
-  for later, other in @facets {
-    @each_near(other, edit budget, (number, own) => {
-      is_found = number < later and (own.cuts(other, @tolerance) or own.lies_on(other, @tolerance))
-      not is_found
-    })
-
-    if is_found { break }
-  }
-
-  is_found
-}
-
-data Obstacle { corners: Triangle, shell: u32 }
 
 pub type Obstacles {
-  model: read Model,
+  pub readonly model: read Model,
+  // The model's faces come first, in their order.
   all: List<Obstacle> = [],
   // Each has over twice the items of the next, so they're few, and an item is seldom moved.
   trees: List<BoxTree> = [],
   shell_count: Int,
 }
 
-pub fn Obstacles.new(surface: Surface) -> Obstacles {
+// Begins with the model's faces, and those that are `planned`.
+pub fn Obstacles.new(surface: Surface, planned: [Obstacle] = []) -> Obstacles {
   from surface
 
   shell_of = surface.shell_of_each_face()
-  var found = Obstacles { model: surface.model, shell_count: surface.shells.size }
-  found.extend(List.filled_by(shell_of.size, face => {
+  var all = List.filled_by(shell_of.size, face => {
     Obstacle { corners: surface.model.faces[face].corners, shell: shell_of[face] }
-  }))
+  })
 
+  all.extend(planned)
+  var found = Obstacles { model: surface.model, shell_count: surface.shells.size }
+  found.extend(all)
   found
 }
+
+pub fn Obstacles.shell_of(self, face: Int) -> u32 { @all[face].shell }
 
 // A span counts as a shell of its own.
 pub fn Obstacles.add(edit self, triangles: [Triangle]) {
@@ -95,13 +62,12 @@ pub fn Obstacles.add(edit self, triangles: [Triangle]) {
   @shell_count += 1
 }
 
-fn Obstacles.extend(edit self, more: [Obstacle]) {
-  var items = List<Item>()
-  for obstacle in more {
-    items.push(Item { bounds: Bounds.of(@model.points_of(obstacle.corners)), id: @all.size })
-    @all.push(obstacle)
-  }
+fn Obstacles.extend(edit self, take more: List<Obstacle>) {
+  var items = List.filled_by(more.size, at => {
+    Item { bounds: Bounds.of(@model.points_of(more[at].corners)), id: @all.size + at }
+  })
 
+  @all.append(more)
   for last in reverse 0..@trees.size {
     if @trees[last].items.size > 2 * items.size { break }
     items.extend(@trees.remove(last).items)
@@ -110,14 +76,35 @@ fn Obstacles.extend(edit self, more: [Obstacle]) {
   @trees.push(BoxTree(items))
 }
 
-fn Obstacles.search(self, may_hold: fn(Bounds) -> Bool, edit budget: Budget) -> List<Obstacle> {
-  var found = List<Obstacle>()
+// Works as `BoxTree.search` does.
+pub fn Obstacles.search(
+  self,
+  edit budget: Budget,
+  may_hold: fn(Bounds) -> Bool,
+  visit: fn(Obstacle) -> Bool,
+  visit_steps: Size = box_tree.steps_per_visit,
+) fails Exhausted {
+  var goes_on = true
   for tree in @trees {
     tree.search(edit budget, may_hold, id => {
-      found.push(@all[id])
-      true
-    })
+      goes_on = visit(@all[id])
+      goes_on
+    }, visit_steps)
+
+    if not goes_on { return }
   }
+}
+
+fn Obstacles.near(self, span: Span, edit budget: Budget) -> List<Obstacle> {
+  var found = List<Obstacle>()
+  @search(
+    edit budget,
+    bounds => bounds.overlaps(span.bounds),
+    obstacle => {
+      found.push(obstacle)
+      true
+    },
+  )
 
   found
 }
@@ -125,7 +112,7 @@ fn Obstacles.search(self, may_hold: fn(Bounds) -> Bool, edit budget: Budget) -> 
 // Whether a span lies on any face.
 pub fn Obstacles.lie_on(self, span: Span, edit budget: Budget) -> Bool fails Exhausted {
   var is_found = false
-  for obstacle in @search(bounds => bounds.overlaps(span.bounds), edit budget) {
+  for obstacle in @near(span, edit budget) {
     other = span.frame.facet(@model.points_of(obstacle.corners)) else continue
     span.each_near(other, edit budget, (_, own) => {
       is_found = own.lies_on(other, span.tolerance)
@@ -139,11 +126,11 @@ pub fn Obstacles.lie_on(self, span: Span, edit budget: Budget) -> Bool fails Exh
 }
 
 // Whether a span cuts a shell that its rims don't. `rims` has their vertices, in order.
-pub fn Obstacles.block(self, span: Span, rims: [List<u32>], edit budget: Budget) -> Bool
+pub fn Obstacles.block_span(self, span: Span, rims: [List<u32>], edit budget: Budget) -> Bool
     fails Exhausted {
   on_a_rim = Set.of(rims.join([]))
   var cut = Set<u32>(), reached = Set<(u32, Int, Bool)>()
-  for obstacle in @search(bounds => bounds.overlaps(span.bounds), edit budget) {
+  for obstacle in @near(span, edit budget) {
     if cut.has(obstacle.shell) { continue }
 
     other = span.frame.facet(@model.points_of(obstacle.corners)) else continue
@@ -165,32 +152,88 @@ pub fn Obstacles.block(self, span: Span, rims: [List<u32>], edit budget: Budget)
     })
   }
 
-  not (cut.is_empty() or @shells_at(rims, on_a_rim, span.tolerance, edit budget).has_all(cut))
+  not (cut.is_empty() or @shells_at(rims, span.tolerance, edit budget, on_a_rim).has_all(cut))
 }
 
-// Returns the shells that some rims touch or pass through, other than where they're joined to them.
-fn Obstacles.shells_at(
+// Whether the patch of one rim cuts a shell that its rim doesn't. `plan` is its own plan's number,
+// and `rim` has the vertices in order.
+pub fn Obstacles.block_patch(
   self,
-  rims: [List<u32>],
-  on_a_rim: Set<u32>,
+  patch: [Triangle],
+  plan: Int,
+  rim: [u32],
   tolerance: F64,
   edit budget: Budget,
-) -> Set<u32> {
+) -> Bool fails Exhausted {
+  // A patch's faces run against its rim.
+  var rim_edges = Map<u32, u32>()
+  for at, vertex in rim { rim_edges[rim[(at + 1) % rim.size]] = vertex }
+
+  var cut_by_patch = Set<u32>(), cut_by_rim = Set<u32>()
+  for corners in patch {
+    own = Facet.of(@model.points_of(corners)) else continue
+    reach = Bounds.of(own.corners)
+    @search(
+      edit budget,
+      bounds => bounds.overlaps(reach) and own.plane_divides_box(bounds, tolerance),
+      obstacle => {
+        if obstacle.plan == plan or obstacle.corners.any(corner => rim_edges.has(corner)) {
+          return true
+        }
+
+        other = Facet.of(@model.points_of(obstacle.corners)) else return true
+        if own.cuts(other, tolerance) { cut_by_patch.add(obstacle.shell) }
+        for side in 0..3 {
+          is_on_rim = rim_edges.get(corners[side]) == corners[(side + 1) % 3]
+          if is_on_rim and other.meets(own.corners[side], own.corners[(side + 1) % 3]) {
+            cut_by_rim.add(obstacle.shell)
+          }
+        }
+
+        true
+      },
+      visit_steps: 64,
+    )
+  }
+
+  not cut_by_rim.has_all(cut_by_patch)
+}
+
+// Returns the shells that some rims touch or pass through. A rim always touches its own shell,
+// which would let a span cut that. So a face doesn't count just for being joined at a vertex in
+// `ignored`.
+pub fn Obstacles.shells_at(
+  self,
+  rims: [List<u32>],
+  tolerance: F64,
+  edit budget: Budget,
+  ignored: Set<u32> = Set(),
+  visit_steps: Size = box_tree.steps_per_visit,
+) -> Set<u32> fails Exhausted {
   var shells = Set<u32>()
   for rim in rims {
     for at, first in rim {
       last = rim[(at + 1) % rim.size]
       (from, to) = (@model.points[first], @model.points[last])
       near = Rod(from, to, tolerance)
-      for obstacle in @search(bounds => near.may_hit(bounds), edit budget) {
-        if obstacle.corners.has(first) or obstacle.corners.has(last) { continue }
+      @search(
+        edit budget,
+        bounds => near.may_hit(bounds),
+        obstacle => {
+          if [first, last].any(end => obstacle.corners.has(end) and ignored.has(end)) {
+            return true
+          }
 
-        other = Facet.of(@model.points_of(obstacle.corners)) else continue
-        is_apart = not obstacle.corners.any(corner => on_a_rim.has(corner))
-        if other.meets(from, to) or (is_apart and other.is_beside(from, tolerance)) {
-          shells.add(obstacle.shell)
-        }
-      }
+          other = Facet.of(@model.points_of(obstacle.corners)) else return true
+          is_apart = not obstacle.corners.any(corner => ignored.has(corner))
+          if other.meets(from, to) or (is_apart and other.is_beside(from, tolerance)) {
+            shells.add(obstacle.shell)
+          }
+
+          true
+        },
+        visit_steps,
+      )
     }
   }
 

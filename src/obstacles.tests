@@ -1,4 +1,5 @@
 import /tests/shapes { Shape, at, block, cube, spun }
+import ./geometry { Frame }
 
 // Where a square at z = 0, from 0 to 10, would be laid among other things.
 fn square_among(others: Shape) -> Surface {
@@ -10,7 +11,7 @@ fn square_among(others: Shape) -> Surface {
 fn verdicts(found: Obstacles) -> (Bool, Bool) {
   span = Span(found.model, [[0, 1, 2], [0, 2, 3]], Frame(at(0, 0, 0), at(0, 0, 1)), 1e-3)
   var allowed = Budget(1_000_000)
-  (found.block(span, [[0, 1, 2, 3]], edit allowed), found.lie_on(span, edit allowed)) catch _ {
+  (found.block_span(span, [[0, 1, 2, 3]], edit allowed), found.lie_on(span, edit allowed)) catch _ {
     panic("it's quick")
   }
 }

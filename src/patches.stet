@@ -7,7 +7,7 @@ import ./delaunay
 import ./ears
 import ./geometry { Frame }
 import ./mesh { Model, Point, Triangle, area_vector_of }
-import ./obstacles { Span }
+import ./spans { Span }
 import ./outlines { Outline }
 import ./slits
 import ./triangulate { Joined, Post, pair }
