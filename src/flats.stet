@@ -5,12 +5,12 @@ import ./budget { Budget }
 import ./delaunay
 import ./geometry { Frame, Rod }
 import ./half_edges { next, point_at, previous }
-import ./holes { Verdict }
 import ./joins { Joins, Member }
 import ./mesh { Model }
 import ./mouths { Mouths }
 import ./spans { Span }
 import ./outlines { Nest, Outline }
+import ./plans { Verdict }
 import ./report { Problem }
 import ./rims { Rim }
 import ./shadows { Shadow }

@@ -10,24 +10,14 @@ import ./mesh { Face, Model, Triangle, no_source }
 import ./mouths { Mouths }
 import ./outlines { Outline }
 import ./patches { Site }
+import ./plans { Plan, Verdict, obstacles_among }
 import ./progress
 import ./report {
-  Bridge, BuiltBridge, Closure, Hole, HoleReason, ListedRim, PatchedHole, RefusedBridge, Report,
+  Bridge, BuiltBridge, Closure, Hole, ListedRim, PatchedHole, RefusedBridge, Report,
 }
 import ./rims { Rim }
 import ./surface { Surface }
 import ./triangulate { Joined, Post, pair }
-
-// What's to be done about one hole. `place` is its rim's in the report.
-pub data Plan {
-  place: Int,
-  rim: Rim,
-  verdict: Verdict,
-  // The other shells that end flush with its patch, and that it would shut in.
-  shut_in: List<u32> = [],
-}
-
-pub type Verdict = patch(List<Triangle>) | leave(HoleReason)
 
 pub fn patch_all(
   take surface: Surface,
@@ -55,15 +45,8 @@ pub fn patch_all(
   places = holes_among(all, surface, edit report)
   if places.is_empty() { return surface }
 
-  var allowed = Budget(max_steps)
-  var plans = plan_patches(surface, all, places, flat_holes, distance, edit allowed)
-
-  // The check has a budget of its own, so that it can pass the patches that were found.
-  allowed = Budget(max_steps)
-  clearance.veto(edit plans, surface, distance, edit allowed)
-  closed = places_where(report, closure => closure is not :nothing)
-  mouths.veto(edit plans, Mouths(surface.model, all, closed), distance, edit allowed)
-
+  var plans = plan_patches(surface, all, places, flat_holes, distance, max_steps)
+  vet(edit plans, surface, all, places_where(report, closure => closure is not :nothing), max_steps)
   report.warn(clearance.warnings(plans, surface), surface.model.faces.size)
   var model = surface.into_model()
   for plan in plans { carry_out(plan, edit model, edit report) }
@@ -176,7 +159,7 @@ fn plan_patches(
   take places: List<Int>,
   flat_holes: [FlatHole],
   distance: F64,
-  edit allowed: Budget,
+  max_steps: Int,
 ) -> List<Plan> {
   // Small holes go first, so that a huge one can't use up their share of the budget.
   places.sort_by_int(place => all[place].half_edges.size)
@@ -188,7 +171,9 @@ fn plan_patches(
     for member in hole.members { verdicts[member.place] = :leave(reason) }
   }
 
+  (shell_of, bulks) = (surface.shell_of_each_face(), bulk.of_each(surface))
   var joined = rims.edges_between(surface.model, all), plans = List<Plan>()
+  var allowed = Budget(max_steps)
   for place in places {
     rim = all[place]
     outline = Outline(surface.model, rim, place, distance)
@@ -201,10 +186,21 @@ fn plan_patches(
       for [a, b, c] in triangles { joined.extend([pair(a, b), pair(b, c), pair(c, a)]) }
     }
 
-    plans.push(Plan { place, rim, verdict })
+    shell = shell_of[rim.first_face()]
+    plans.push(Plan { rim, outline, shell, is_inside_out: bulks[shell].volume < 0.0, verdict })
   }
 
   plans
+}
+
+// Refuses the patches that would change the design. `closed` is the rims that have a bridge or a
+// flat patch. It has a budget of its own, so that it can pass the patches that were found.
+fn vet(edit plans: [Plan], surface: Surface, all: [Rim], closed: [Int], max_steps: Int) {
+  obstacles = obstacles_among(plans, surface)
+  var allowed = Budget(max_steps)
+  clearance.veto_cuts(edit plans, obstacles, edit allowed)
+  mouths.veto_rings(edit plans, obstacles, edit allowed)
+  mouths.veto_covers(edit plans, Mouths(surface.model, all, closed), edit allowed)
 }
 
 fn verdict_on(
@@ -234,7 +230,7 @@ fn carry_out(plan: Plan, edit model: Model, edit report: Report) {
   claim report.adds_to(old report)
 
   match plan.verdict {
-    :patch(triangles) => lay(triangles, [plan.place], edit model, edit report)
+    :patch(triangles) => lay(triangles, [plan.outline.place], edit model, edit report)
     :leave(reason) => report.problems.push(:hole(Hole {
       triangle: u32(face_of(plan.rim.half_edges[0])),
       edge_count: u32(plan.rim.half_edges.size),

@@ -27,7 +27,7 @@ pub data Obstacle {
   corners: Triangle,
   shell: u32,
   // If it's in the patch of one rim, this is the number of that patch's plan.
-  plan: Int? = none,
+  plan: u32? = none,
 }
 
 pub type Obstacles {
@@ -160,7 +160,7 @@ pub fn Obstacles.block_span(self, span: Span, rims: [List<u32>], edit budget: Bu
 pub fn Obstacles.block_patch(
   self,
   patch: [Triangle],
-  plan: Int,
+  plan: u32,
   rim: [u32],
   tolerance: F64,
   edit budget: Budget,

@@ -13,6 +13,8 @@ pub data Outline {
   place: Int,
   points: List<Point>,
   bounds: Bounds,
+  // The diagonal of its box.
+  size: F64,
   area: F64,
   // It runs counterclockwise about this frame's z, and reaches equally far to each side.
   frame: Frame,
@@ -30,12 +32,14 @@ pub fn Outline.new(model: Model, rim: Rim, place: Int, distance: F64) -> Outline
   (low, high) = heights_of(points, frame)
   frame.origin += frame.normal * ((low + high) / 2)
 
-  tolerance = geometry.tolerance_at(bounds.diagonal(), distance)
+  size = bounds.diagonal()
+  tolerance = geometry.tolerance_at(size, distance)
   slack = max(distance, tolerance)
   Outline {
     place,
     points,
     bounds,
+    size,
     area: facing.length(),
     frame,
     thickness: high - low,
@@ -73,6 +77,9 @@ pub fn Outline.offset_of(self, inner: Outline) -> F64? {
 // Rims that are farther out of one plane than they're apart in it are more likely the two sides of
 // a gap than the two edges of a face, so they count as touching.
 pub fn Outline.clearance(self, offset: F64) -> F64 { max(@tolerance, offset) }
+
+// Whether an area is no more than that of a strip across it, as wide as its tolerance.
+pub fn Outline.is_negligible(self, area: F64) -> Bool { area <= @tolerance * @size }
 
 pub fn Outline.length(self) -> F64 {
   var length = 0.0

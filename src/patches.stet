@@ -41,7 +41,7 @@ pub fn Site.patch(self, edit budget: Budget) -> List<Triangle>? fails Exhausted 
 const widest_slit = 0.025
 
 fn Site.is_a_slit(self, area: F64) -> Bool {
-  2.0 * area <= widest_slit * @outline.bounds.diagonal() * @outline.length()
+  2.0 * area <= widest_slit * @outline.size * @outline.length()
 }
 
 // Whether a patch doubles back at some edge, as it does where a rung has strayed out of the hole.
@@ -83,7 +83,7 @@ const most_warp = 0.05
 
 fn Site.smooth_patch(self, edit budget: Budget) -> List<Triangle>? {
   smooth = ears.fill(copy @posts, @joined, edit budget)
-  size = @outline.bounds.diagonal()
+  size = @outline.size
   if @outline.thickness > max(2.0 * @outline.slack, most_warp * size) { return smooth }
 
   // In a rim that isn't quite flat, a triangle that stands on edge may be a wall that was lost.
