@@ -244,8 +244,7 @@ fn verdict_on(
   if has_a_face(model, made.all[outer.place], outer, outer, :within) { return :leave(:blocked) }
   if made.would_be_one_sided(members) { return :leave(:tangled) }
 
-  // The patch's faces run against the outer rim, so they face the other way from it.
-  frame = Frame(outer.frame.origin, -outer.frame.normal)
+  frame = outer.patch_frame()
   var loops = made.vertices_of(members)
   for at, member in members {
     if not member.is_turned { loops[at].reverse() }

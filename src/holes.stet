@@ -9,7 +9,7 @@ import ./half_edges { end, face_of }
 import ./mesh { Face, Model, Triangle, no_source }
 import ./mouths { Mouths }
 import ./outlines { Outline }
-import ./patches { Site }
+import ./patches { Opening }
 import ./plans { Plan, Verdict, obstacles_among }
 import ./progress
 import ./report {
@@ -219,7 +219,7 @@ fn verdict_on(
     beyond: surface.model.area_vector(face_of(half_edge)).normalize_or_zero(),
   })
 
-  found = Site(surface.model, posts, outline, joined).patch(edit allowed)
+  found = Opening(surface.model, posts, outline, joined).patch(edit allowed)
   :patch(found else return :leave(:tangled))
 }
 

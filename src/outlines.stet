@@ -78,6 +78,9 @@ pub fn Outline.offset_of(self, inner: Outline) -> F64? {
 // a gap than the two edges of a face, so they count as touching.
 pub fn Outline.clearance(self, offset: F64) -> F64 { max(@tolerance, offset) }
 
+// A patch's faces run against its rim, so they face the other way from it.
+pub fn Outline.patch_frame(self) -> Frame { Frame(@frame.origin, -@frame.normal) }
+
 // Whether an area is no more than that of a strip across it, as wide as its tolerance.
 pub fn Outline.is_negligible(self, area: F64) -> Bool { area <= @tolerance * @size }
 
