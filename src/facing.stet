@@ -3,13 +3,13 @@
 import ./budget { Budget }
 import ./bulk { Bulk }
 import ./cover { Cover }
+import ./distances
 import ./nesting { Nesting, Placement }
 import ./progress
 import ./ranges
 import ./report { Report }
 import ./surface { Surface }
 import ./turns { Turns }
-import ./weld
 
 // Returns where each shell lies among the others. `bulks` has the measure of each.
 pub fn turn_shells(
@@ -53,7 +53,7 @@ fn decide(nested: Nesting, max_steps: Int, edit report: Report) -> (List<Bool>, 
   order.retain(shell => bulks[shell].has_an_inside())
   order.sort_by(shell => -bulks[shell].size)
 
-  widest_move = weld.widest_move(nested.surface.model, report)
+  widest_move = distances.widest_move(nested.surface.model, report)
   placed = placements(nested, order, widest_move, max_steps)
 
   // A wall can be smaller than what it encloses, and so be decided after it. Until then it's taken

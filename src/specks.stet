@@ -1,5 +1,6 @@
 // Sweeps away the loose pieces that are smaller than the caller's speck size.
 
+import ./distances
 import ./facing
 import ./holes
 import ./mending
@@ -8,7 +9,6 @@ import ./pieces { Pieces }
 import ./progress
 import ./report { Report }
 import ./surface { Surface }
-import ./weld
 
 // `given` is the caller's triangles.
 pub fn sweep(
@@ -60,7 +60,7 @@ fn find(
   var found = Pieces(surface, size)
   bulks = found.bulks()
   found.join_hollows(bulks, placed)
-  found.join_touching(bulks, weld.widest_move(surface.model, report), max_steps)
+  found.join_touching(bulks, distances.widest_move(surface.model, report), max_steps)
   found.join_enclosed(bulks, placed, max_steps)
   is_complete = not found.has_doubts()
   (copy found.small_faces()[..count], is_complete)

@@ -1,6 +1,7 @@
 // Takes a model through each stage of a repair.
 
 import ./bulk
+import ./distances
 import ./facing
 import ./guesses
 import ./holes
@@ -31,7 +32,7 @@ pub fn run(
   }
 
   model = screen.usable_model(vertices, triangles, edit report)
-  distance = weld_distance else weld.default_distance(model)
+  distance = weld_distance else distances.default_distance(model)
   var surface = Surface(weld.weld(model, distance, max_steps, edit report))
   surface = scraps.drop_all(surface, distance, max_steps, edit report)
   surface = specks.sweep(surface, triangles, speck_size, distance, max_steps, edit report)

@@ -1,12 +1,13 @@
 // Joins a model's faces up, going from the surest evidence to the least sure.
 
 import ./borders { Borders }
-import ./box_tree { Bounds }
 import ./budget { Budget }
+import ./cracked_junctions
 import ./cracks
-import ./flush
+import ./cutting
+import ./distances
+import ./flush_junctions
 import ./half_edges { Keyed, keyed, next, start }
-import ./junctions
 import ./matches { Match }
 import ./mesh { Model, Place, Point, Triangle, place_of }
 import ./parts { Edges, Parts, Role }
@@ -15,30 +16,6 @@ import ./progress
 import ./report { Report }
 import ./seams { Seams }
 import ./walls
-
-// The default welding distance is this share of the model's diagonal, so that it suits any unit.
-// It's capped at a width, in millimeters, that no printer can leave open.
-const default_share = 1e-4
-const widest_default = 0.02
-
-pub fn default_distance(model: Model) -> F64 {
-  if model.faces.is_empty() { return 0.0 }
-
-  var bounds = Bounds.empty()
-  for face in 0..model.faces.size { bounds.include(Bounds.of(model.corner_points(face))) }
-  min(default_share * bounds.diagonal(), widest_default)
-}
-
-// The farthest that any corner was moved, which says how rough the model is.
-pub fn widest_move(model: Model, report: Report) -> F64 {
-  var widest = 0.0
-  for change in report.changes {
-    :welded_vertex(moved) = change else continue
-    widest = max(widest, (model.points[moved.vertex] - model.points[moved.into]).length())
-  }
-
-  widest
-}
 
 pub fn weld(take model: Model, distance: F64, max_steps: Int, edit report: Report) -> Model {
   proved require progress.is_screened(model, report)
@@ -51,10 +28,10 @@ pub fn weld(take model: Model, distance: F64, max_steps: Int, edit report: Repor
   // A model that has only flush T-junctions is sound from here on. If it takes too long to look for
   // them, they're left to be found among the cracks.
   var allowed = Budget(max_steps), gave_up = false
-  notches = flush.find(model, places, edges, distance, edit allowed) catch _ { [] }
+  notches = flush_junctions.find(model, places, edges, distance, edit allowed) catch _ { [] }
   if not notches.is_empty() {
     sources = model.faces.map(face => face.source)
-    model = junctions.cut_faces(model, notches, edit report)
+    model = cutting.cut_faces(model, notches, edit report)
     is_alone = model.faces.map(face => is_alone[sources.partition_point(at => at < face.source)])
     places = places_of(model.points)
     edges = Edges(model, places)
@@ -92,15 +69,15 @@ fn close_cracks(
   // T-junctions are cut before any crack is welded. Until then, an edge's best match could be
   // across a gap.
   var survey = matches.survey(stitched, edit allowed)
-  cuts = junctions.find(stitched, survey, edit allowed)
+  cuts = cracked_junctions.find(stitched, survey, edit allowed)
   if not cuts.is_empty() {
-    stitched = Seams(junctions.cut_faces(stitched.model, cuts, edit report), stitched.max_move)
+    stitched = Seams(cutting.cut_faces(stitched.model, cuts, edit report), stitched.max_move)
     allowed = Budget(max_steps)
     stitch_exact(edit stitched, places_of(stitched.model.points), touching, edit allowed)
     survey = matches.survey(stitched, edit allowed)
   }
 
-  hairline = default_distance(stitched.model)
+  hairline = distances.default_distance(stitched.model)
   cracks.weld_clear(edit stitched, survey.clear, hairline, edit allowed)
   cracks.zip_all(edit stitched, edit allowed)
   cracks.weld_contested(edit stitched, hairline, edit allowed)

@@ -6,12 +6,12 @@ import graph { UnionFind }
 import math
 import ./box_tree { Bounds, BoxTree, Item }
 import ./budget { Budget, Exhausted }
+import ./cutting { Notch }
+import ./distances
 import ./geometry { Rod }
 import ./half_edges { Keyed, end, face_of, keyed, next, point_at, previous, start }
-import ./junctions { Notch }
 import ./mesh { Model, Place, Point, Side, place_of, side_of }
 import ./parts { Edges }
-import ./weld
 
 // The open half-edges between two places.
 data Line { from: Point, to: Point, half_edges: List<u32> }
@@ -80,7 +80,7 @@ pub fn find(
 
   room = Budget(edges.uneven.size + spare_notches)
   var search = Search { model, is_settled: lines.map(_ => false), lines, ends, room }
-  hairline = weld.default_distance(model)
+  hairline = distances.default_distance(model)
   limit = min(distance, hairline)
   search.settle(
     line => min(geometry.blur_of(line.from, line.to), limit),
@@ -149,7 +149,7 @@ fn Search.junctions(self, reaches: [F64], edit budget: Budget) -> List<Junction>
       cutter => {
         (point, onward) = (point_of(@lines, cutter), point_of(@lines, cutter ^ 1))
         reach = min(reaches[number], (onward - point).length() / 4)
-        (along, width) = junctions.beside(line.from, line.to, point, onward, reach) else return true
+        (along, width) = cutting.beside(line.from, line.to, point, onward, reach) else return true
         found.push(Junction { line: number, cutter, along, width })
         true
       },
