@@ -1,4 +1,4 @@
-// Finds the T-junctions where open edges lie right along each other, and leave nothing over. Those
+// Cuts the T-junctions where open edges lie right along each other, and leave nothing over. Those
 // can be cut however near together their vertices are, and then match exactly. So a wide welding
 // distance has no say in how they're joined.
 
@@ -10,8 +10,10 @@ import ./cutting { Notch }
 import ./distances
 import ./geometry { Rod }
 import ./half_edges { Keyed, end, face_of, keyed, next, point_at, previous, start }
+import ./layout { Layout }
 import ./mesh { Model, Place, Point, Side, place_of, side_of }
-import ./parts { Edges }
+import ./progress
+import ./report { Report }
 
 // The open half-edges between two places.
 data Line { from: Point, to: Point, half_edges: List<u32> }
@@ -61,14 +63,25 @@ const hairline_fits = [Fit { share: 1.0 / 64 }, Fit { share: 1.0 / 16 }, Fit { s
 // A sliver is no wider than this many times the reach of its edge.
 const sliver_width = 256.0
 
-// `places` has a number for each point, which is the same for all at one place.
-pub fn find(
-  model: Model,
-  places: [u32],
-  edges: Edges,
+// A model that has only flush T-junctions is sound after this. If it takes too long to look for
+// them, they're left to be found among the cracks.
+pub fn cut_all(
+  take laid_out: Layout,
   distance: F64,
-  edit budget: Budget,
-) -> List<Notch> fails Exhausted {
+  max_steps: Int,
+  edit report: Report,
+) -> Layout {
+  proved require progress.is_screened(laid_out.model, report)
+  claim progress.is_screened(result.model, report)
+
+  var allowed = Budget(max_steps)
+  notches = find(laid_out, distance, edit allowed) catch _ { [] }
+  laid_out.cut_at(notches, edit report)
+}
+
+fn find(laid_out: Layout, distance: F64, edit budget: Budget) -> List<Notch> {
+  Layout { model, places, edges, .. } = laid_out
+
   // If each edge has an even number of faces, some of them are only flipped.
   uneven = edges.uneven.chunks_by(side => side.key)
   if uneven.all(edge => edge.size % 2 == 0) or is_cracked_all_over(model, places) { return [] }
@@ -112,8 +125,8 @@ fn line_of(model: Model, edge: [Keyed]) -> Line {
   Line { from: point_at(model, open[0]), to: point_at(model, next(open[0])), half_edges: open }
 }
 
-// Notches the runs that are flush, by one of these fits. A *run* is
-// all the lines that overlap, one after another.
+// Notches the runs that are flush, by one of these fits. A *run* is all the lines that overlap, one
+// after another.
 fn Search.settle(edit self, reach_of: fn(Line) -> F64, fits: [Fit], edit budget: Budget) {
   reaches = @lines.map(line => min(reach_of(line), line.length() / 4))
   var found = @junctions(reaches, edit budget)
@@ -163,32 +176,51 @@ fn Search.junctions(self, reaches: [F64], edit budget: Budget) -> List<Junction>
   found
 }
 
-// Whether every stretch of a run has an even number of half-edges, which it does if their ends all
-// come in pairs.
+// Whether a run's lines cover each other and leave nothing over, and it's safe to cut them.
 fn Search.is_flush(self, run: [Int], reaches: [F64]) -> Bool {
-  way = (@lines[run[0]].to - @lines[run[0]].from).normalize_or_zero()
-  var starts = List<F64>(), finishes = List<F64>(), reach = 0.0, faces = Set<Side>()
-  for number in run {
-    reach = max(reach, reaches[number])
-    for edge in @lines[number].half_edges {
-      starts.push(point_at(@model, edge).dot(way))
-      finishes.push(point_at(@model, next(edge)).dot(way))
+  if @has_a_face_twice(run) { return false }
 
-      // A face that comes up twice is a sliver, or has a copy that has to be dropped whole.
-      if not faces.add(side_of(@model.faces[face_of(edge)].corners, @model)) { return false }
+  // Lines of two half-edges may be whole edges with a flipped face, unless they cancel out.
+  ends = @ends_along(run, reaches)
+  may_be_flips = run.any(number => @lines[number].half_edges.size % 2 == 0)
+  (not may_be_flips or ends.cancel_out()) and ends.come_in_pairs()
+}
+
+// A face that comes up twice is a sliver, or has a copy that has to be dropped whole.
+fn Search.has_a_face_twice(self, run: [Int]) -> Bool {
+  var faces = Set<Side>()
+  run.any(number => @lines[number].half_edges.any(edge => {
+    not faces.add(side_of(@model.faces[face_of(edge)].corners, @model))
+  }))
+}
+
+// How far along a run each of its half-edges starts and finishes, and the widest reach of its
+// lines.
+data Ends { starts: List<F64> = [], finishes: List<F64> = [], reach: F64 = 0.0 }
+
+fn Search.ends_along(self, run: [Int], reaches: [F64]) -> Ends {
+  way = (@lines[run[0]].to - @lines[run[0]].from).normalize_or_zero()
+  var ends = Ends {}
+  for number in run {
+    ends.reach = max(ends.reach, reaches[number])
+    for edge in @lines[number].half_edges {
+      ends.starts.push(point_at(@model, edge).dot(way))
+      ends.finishes.push(point_at(@model, next(edge)).dot(way))
     }
   }
 
-  // Lines of two half-edges may be whole edges with a flipped face, unless they cancel out.
-  has_pairs = run.any(number => @lines[number].half_edges.size % 2 == 0)
-  if has_pairs and (math.sum(finishes) - math.sum(starts)).abs() > reach * F64(starts.size) {
-    return false
-  }
+  ends
+}
 
-  (starts + finishes)
-    .sorted_by(along => along)
-    .chunks(2)
-    .all(pair => pair[1] - pair[0] <= 2.0 * reach)
+// Whether the half-edges run as far one way as the other.
+fn Ends.cancel_out(self) -> Bool {
+  (math.sum(@finishes) - math.sum(@starts)).abs() <= @reach * F64(@starts.size)
+}
+
+// If they do, every stretch of the run has an even number of half-edges.
+fn Ends.come_in_pairs(self) -> Bool {
+  sorted = (@starts + @finishes).sorted_by(along => along)
+  sorted.chunks(2).all(pair => pair[1] - pair[0] <= 2.0 * @reach)
 }
 
 fn Search.has_sliver(self, number: Int, reach: F64) -> Bool {

@@ -3,8 +3,10 @@
 import ./bulk
 import ./distances
 import ./facing
+import ./flush_junctions
 import ./guesses
 import ./holes
+import ./layout { Layout }
 import ./lids
 import ./mending
 import ./mesh { Point, Triangle, no_source }
@@ -33,7 +35,8 @@ pub fn run(
 
   model = screen.usable_model(vertices, triangles, edit report)
   distance = weld_distance else distances.default_distance(model)
-  var surface = Surface(weld.weld(model, distance, max_steps, edit report))
+  cut = flush_junctions.cut_all(Layout(model), distance, max_steps, edit report)
+  var surface = Surface(weld.weld(cut, distance, max_steps, edit report))
   surface = scraps.drop_all(surface, distance, max_steps, edit report)
   surface = specks.sweep(surface, triangles, speck_size, distance, max_steps, edit report)
   surface = holes.patch_all(surface, distance, max_steps, edit report, bridges)

@@ -6,39 +6,24 @@ import ./cracked_junctions
 import ./cracks
 import ./cutting
 import ./distances
-import ./flush_junctions
 import ./half_edges { Keyed, keyed, next, start }
+import ./layout { Layout, places_of }
 import ./matches { Match }
-import ./mesh { Model, Place, Point, Triangle, place_of }
-import ./parts { Edges, Parts, Role }
+import ./mesh { Model, Triangle }
+import ./parts { Parts, Role }
 import ./pinches
 import ./progress
 import ./report { Report }
 import ./seams { Seams }
-import ./walls
 
-pub fn weld(take model: Model, distance: F64, max_steps: Int, edit report: Report) -> Model {
-  proved require progress.is_screened(model, report)
+pub fn weld(take laid_out: Layout, distance: F64, max_steps: Int, edit report: Report) -> Model {
+  proved require progress.is_screened(laid_out.model, report)
   claim progress.is_welded(result, report) and identical(report.weld_distance, distance)
 
   report.weld_distance = distance
-  var places = places_of(model.points)
-  var is_alone = faces_alone(model, places), edges = Edges(model, places)
-
-  // A model that has only flush T-junctions is sound from here on. If it takes too long to look for
-  // them, they're left to be found among the cracks.
-  var allowed = Budget(max_steps), gave_up = false
-  notches = flush_junctions.find(model, places, edges, distance, edit allowed) catch _ { [] }
-  if not notches.is_empty() {
-    sources = model.faces.map(face => face.source)
-    model = cutting.cut_faces(model, notches, edit report)
-    is_alone = model.faces.map(face => is_alone[sources.partition_point(at => at < face.source)])
-    places = places_of(model.points)
-    edges = Edges(model, places)
-  }
-
-  allowed = Budget(max_steps)
-  touching = parts.find(model, places, edges, is_alone, edit allowed) catch _ {
+  (places, is_alone) = (take laid_out.places, take laid_out.is_alone)
+  var model = take laid_out.model, allowed = Budget(max_steps), gave_up = false
+  touching = parts.find(model, places, take laid_out.edges, is_alone, edit allowed) catch _ {
     gave_up = true
     Parts.unsettled(model)
   }
@@ -102,27 +87,6 @@ fn stitch_exact(edit stitched: Seams, places: [u32], touching: Parts, edit allow
   }
 
   for found in by_place { stitched.stitch(found.one, found.other, edit allowed) }
-}
-
-// Returns, for each point, the first one that's at exactly the same place.
-fn places_of(points: [Point]) -> List<u32> {
-  var firsts = Map<Place, u32>(), places = List<u32>()
-  for at, point in points { places.push(firsts.get_or_insert(place_of(point), u32(at))) }
-  places
-}
-
-// Returns whether each face is alone, in that its vertex numbers don't tie it to a part. It is if
-// it has them to itself. In a model that has both sides, all are, or the backs would pass for
-// parts.
-fn faces_alone(model: Model, places: [u32]) -> List<Bool> {
-  if walls.are_all_mirrored(model, places) { return model.faces.map(_ => true) }
-
-  var uses = List.filled(model.points.size, u32(0))
-  for face in model.faces {
-    for corner in face.corners { uses[corner] += 1 }
-  }
-
-  model.faces.map(face => face.corners.all(corner => uses[corner] == 1))
 }
 
 // Drops each face that repeats another, whichever way it's wound. Two faces that are only at the

@@ -1,6 +1,7 @@
 import graph { UnionFind }
 import random
 import /meshmend { Options }
+import /src/layout { Layout }
 import /src/report { Report }
 import /src/weld
 import ./shapes { Shape, at, circle, cube, is_solid, shape_of, torus, wall }
@@ -77,7 +78,8 @@ test "a welding distance that's no distance is refused" {
 
 test "welding says so if it gives up" {
   var rng = random.new(1), report = Report {}
-  welded = weld.weld(cube(0, 10).cracked(0.001, edit rng).model(), 0.001, 100, edit report)
+  cracked = cube(0, 10).cracked(0.001, edit rng)
+  welded = weld.weld(Layout(cracked.model()), 0.001, 100, edit report)
   expect report.problems == [:welding_gave_up] and welded.faces.size == 12
 }
 

@@ -2,6 +2,7 @@
 
 import random
 import /src/outcome { Repaired }
+import /src/layout { Layout }
 import /src/report { Report }
 import /src/surface { Surface }
 import /src/weld
@@ -178,7 +179,7 @@ test "thin slices round one edge come back whole" {
 
   var rng = random.new(1), report = Report {}
   model = pie.shuffled(edit rng).model()
-  expect Surface(weld.weld(model, 0.0, 1_000_000, edit report)).shells.size == 7000
+  expect Surface(weld.weld(Layout(model), 0.0, 1_000_000, edit report)).shells.size == 7000
 }
 
 test "a stack that's wholly inside out is turned, and keeps its hollow" {
@@ -287,6 +288,6 @@ test "a hinge whose halves are stacks keeps its gap" {
 
 test "telling parts apart says so if it gives up" {
   var rng = random.new(1), report = Report {}
-  _ = weld.weld(stack(2, :same, edit rng).soup().model(), 0.0, 10, edit report)
+  _ = weld.weld(Layout(stack(2, :same, edit rng).soup().model()), 0.0, 10, edit report)
   expect report.problems == [:welding_gave_up]
 }
