@@ -1,6 +1,5 @@
 // Measures how much space a shell encloses, even if it has holes.
 
-import ./box_tree { Bounds }
 import ./mesh { Point, area_vector_of }
 import ./rims { Rim }
 import ./surface { Shell, Surface }
@@ -15,6 +14,9 @@ pub type Form =
   // It has no open edges, but encloses nothing.
   | flat
   | one_sided
+  // It's a sheet that's about to be swept away, so it's taken not to be there. Only the search for
+  // specks gives a shell this form.
+  | stray
 
 pub data Bulk {
   form: Form,
@@ -32,6 +34,9 @@ pub fn Bulk.has_an_inside(self) -> Bool { @form is :closed | :open | :one_sided 
 // Whether it has an inside, but may leak.
 pub fn Bulk.is_cup(self) -> Bool { @form is :open | :one_sided }
 
+// Whether it has open edges or only one side, so that a ray may find a way through.
+pub fn Bulk.may_leak(self) -> Bool { @is_cup() or @form is :sheet }
+
 // A shell with holes is a sheet if it's at least this open.
 pub const sheet_openness = 0.95
 
@@ -45,13 +50,12 @@ pub fn of_each(surface: Surface) -> List<Bulk> {
 pub fn of(surface: Surface, shell: Shell, shell_rims: [Rim]) -> Bulk {
   // Measuring from a point of the shell keeps the precision of a model that's far from the origin.
   origin = surface.model.corner_points(shell.faces[0])[0]
-  var area = 0.0, shadow = Point.zero(), volume = 0.0, bounds = Bounds.empty()
+  var area = 0.0, shadow = Point.zero(), volume = 0.0
   for face in shell.faces {
     corners = surface.model.corner_points(face)
     area += area_vector_of(corners).length()
     shadow += area_vector_of(corners)
     volume += cone_volume(origin, corners)
-    bounds.include(Bounds.of(corners))
   }
 
   for rim in shell_rims { volume += cap_volume(origin, rim.points(surface.model)) }
@@ -65,7 +69,7 @@ pub fn of(surface: Surface, shell: Shell, shell_rims: [Rim]) -> Bulk {
     if openness < sheet_openness { :open } else { :sheet }
   }
 
-  Bulk { form, volume, size: bounds.diagonal(), openness }
+  Bulk { form, volume, size: shell.bounds.diagonal(), openness }
 }
 
 pub fn cone_volume(tip: Point, base: [Point; 3]) -> F64 {

@@ -61,7 +61,7 @@ pub type Nesting {
 pub fn Nesting.new(surface: Surface, bulks: [Bulk]) -> Nesting {
   var items = List<Item>()
   for number, shell in surface.shells {
-    if bulks[number].form is :flat { continue }
+    if bulks[number].form is :flat | :stray { continue }
     for face in shell.faces {
       items.push(Item { bounds: Bounds.of(surface.model.corner_points(face)), id: face })
     }
@@ -72,7 +72,7 @@ pub fn Nesting.new(surface: Surface, bulks: [Bulk]) -> Nesting {
     bulks,
     shell_of_face: surface.shell_of_each_face(),
     faces: BoxTree(items),
-    has_leaks: bulks.any(measured => measured.form is not :closed | :flat),
+    has_leaks: bulks.any(measured => measured.may_leak()),
   }
 }
 

@@ -8,7 +8,7 @@ import ./facing
 import ./geometry { Facet }
 import ./mesh { Model, no_source }
 import ./nesting { Nesting, Placement }
-import ./surface { Shell, Surface }
+import ./surface { Surface }
 
 // Shells are given by their numbers.
 pub type Pieces {
@@ -28,7 +28,7 @@ pub fn Pieces.new(surface: Surface, size: F64) -> Pieces {
   from surface
 
   (model, shell_of) = (surface.model, surface.shell_of_each_face())
-  bounds = surface.shells.map(shell => bounds_of(surface, shell))
+  bounds = surface.shells.map(shell => shell.bounds)
   var pieces = Pieces { surface, size, shell_of_face: shell_of, bounds }
   var shell_at = List<u32?>.filled(model.points.size, none)
   for at, face in model.faces {
@@ -46,12 +46,6 @@ pub fn Pieces.new(surface: Surface, size: F64) -> Pieces {
   pieces
 }
 
-fn bounds_of(surface: Surface, shell: Shell) -> Bounds {
-  var bounds = Bounds.empty()
-  for face in shell.faces { bounds.include(Bounds.of(surface.model.corner_points(face))) }
-  bounds
-}
-
 fn Pieces.join(edit self, one: Int, other: Int) {
   (first, second) = (@joined.find(one), @joined.find(other))
   if not @joined.union(first, second) { return }
@@ -66,12 +60,12 @@ fn Pieces.is_small(edit self, shell: Int) -> Bool {
   (bounds.high - bounds.low).max_abs_component() < @size
 }
 
-// Measures each shell. A small sheet is about to go, so it's taken to enclose nothing. Otherwise a
-// cloud of them would pass for a wall that leaks.
+// Measures each shell, and marks the small sheets as strays. Otherwise a cloud of them would pass
+// for a wall that leaks.
 pub fn Pieces.bulks(edit self) -> List<Bulk> {
   var bulks = bulk.of_each(@surface)
   for shell, edit measured in bulks {
-    if measured.form is :sheet and @is_small(shell) { measured.form = :flat }
+    if measured.form is :sheet and @is_small(shell) { measured.form = :stray }
   }
 
   bulks
@@ -180,7 +174,7 @@ fn Pieces.join_neighbors(
   widest_move: F64,
   edit allowed: Budget,
 ) {
-  (model, bounds) = (@surface.model, bounds_of(@surface, @surface.shells[shell]))
+  (model, bounds) = (@surface.model, @surface.shells[shell].bounds)
   doubt = geometry.blur_of(bounds.low, bounds.high) + widest_move
   gap = min(2.0 * doubt, widest_parting * bounds.diagonal())
   reach = bounds.widened(gap)

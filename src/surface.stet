@@ -1,5 +1,6 @@
 // A model with its connectivity, divided into shells whose faces agree about which side is out.
 
+import ./box_tree { Bounds }
 import ./half_edges { Links, face_of, no_twin, start }
 import ./mesh { Model }
 import ./pairing { are_twins, edges_of }
@@ -7,6 +8,7 @@ import ./pairing { are_twins, edges_of }
 // A largest set of faces that are joined by their edges.
 pub data Shell {
   faces: List<u32>,
+  bounds: Bounds,
   // Whether it's like a Möbius strip, whose faces can't all agree.
   is_one_sided: Bool,
 }
@@ -44,10 +46,11 @@ pub fn Surface.new(take model: Model) -> Surface {
 fn Surface.explore(self, seed: Int, edit is_against_seed: [Bool?]) -> Shell {
   claim every face in result.faces { face < is_against_seed.size }
 
-  var shell = Shell { faces: [u32(seed)], is_one_sided: false }
+  var shell = Shell { faces: [u32(seed)], bounds: Bounds.empty(), is_one_sided: false }
   is_against_seed[seed] = false
   for done in 0..is_against_seed.size {
     face: Int = shell.faces.get(done) else break
+    shell.bounds.include(Bounds.of(@model.corner_points(face)))
     for half_edge in 3 * face..3 * face + 3 {
       twin = @links.twins[half_edge]
       if twin == no_twin { continue }

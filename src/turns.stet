@@ -15,7 +15,6 @@ pub type Turns {
   must_turn: [Bool],
   // The farthest that welding has moved a corner.
   widest_move: F64,
-  boxes: List<Bounds>,
   // The shells that have an inside and an outside.
   shells: BoxTree,
 }
@@ -23,16 +22,12 @@ pub type Turns {
 pub fn Turns.new(nesting: Nesting, must_turn: [Bool], widest_move: F64) -> Turns {
   from nesting, must_turn
 
-  var boxes = List.filled(must_turn.size, Bounds.empty()), items = List<Item>()
+  var items = List<Item>()
   for id, shell in nesting.surface.shells {
-    for face in shell.faces {
-      boxes[id].include(Bounds.of(nesting.surface.model.corner_points(face)))
-    }
-
-    if nesting.bulks[id].form is :closed | :open { items.push(Item { bounds: boxes[id], id }) }
+    if nesting.bulks[id].form is :closed | :open { items.push(Item { bounds: shell.bounds, id }) }
   }
 
-  Turns { nesting, must_turn, widest_move, boxes, shells: BoxTree(items) }
+  Turns { nesting, must_turn, widest_move, shells: BoxTree(items) }
 }
 
 // Looks at the closed shells that are given. `placed` has where each shell of the model lies.
@@ -58,13 +53,14 @@ fn Turns.is_a_guess(self, shell: Int, placed: Placement, edit budget: Budget) ->
   if placed is :nested(around) { return @is_turned_against(shell, @solids_among(around)) }
 
   // A solid whose box only touches this one's can't hold any of it.
-  inner_box = @boxes[shell].widened(-Cover(@nesting, shell, @widest_move).tolerance)
+  own = @nesting.surface.shells[shell]
+  inner_box = own.bounds.widened(-Cover(@nesting, shell, @widest_move).tolerance)
   near = @shells_near(inner_box, shell, edit budget)
   if not @is_turned_against(shell, near.filter(other => not @is_hollow(other))) { return false }
 
   model = @nesting.surface.model
-  faces = @nesting.surface.shells[shell].faces
-  poll = Poll(faces.filter_map(face => Facet.of(model.corner_points(face))), facet => facet.area())
+  poll =
+    Poll(own.faces.filter_map(face => Facet.of(model.corner_points(face))), facet => facet.area())
   poll.is_carried(spot => Vote.of(not @solids_around(spot, shell, edit budget).is_empty()))
     and poll.is_carried(spot => {
       solids = @solids_around(spot, shell, edit budget)
@@ -99,7 +95,7 @@ fn Turns.solids_at(self, point: Point, shell: Int, edit budget: Budget) -> List<
   if near.is_empty() { return [] }
 
   var reach = Bounds.empty()
-  for other in near { reach.include(@boxes[other]) }
+  for other in near { reach.include(@nesting.surface.shells[other].bounds) }
   holding = Set.of(@nesting.shells_holding_within(reach, point, shell, edit budget))
   @solids_among(near.filter(other => holding.has(other)))
 }
