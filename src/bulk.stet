@@ -29,6 +29,7 @@ pub data Bulk {
   openness: F64,
 }
 
+pub fn Bulk.faces_inward(self) -> Bool { @volume < 0.0 }
 pub fn Bulk.has_an_inside(self) -> Bool { @form is :closed | :open | :one_sided }
 
 // Whether it has an inside, but may leak.

@@ -187,7 +187,7 @@ fn plan_patches(
     }
 
     shell = shell_of[rim.first_face()]
-    plans.push(Plan { rim, outline, shell, is_inside_out: bulks[shell].volume < 0.0, verdict })
+    plans.push(Plan { rim, outline, shell, is_inside_out: bulks[shell].faces_inward(), verdict })
   }
 
   plans

@@ -4,8 +4,8 @@ import graph { UnionFind }
 import ./box_tree { Bounds, BoxTree, Item }
 import ./budget { Budget }
 import ./bulk { Bulk }
-import ./facing
 import ./geometry { Facet }
+import ./material
 import ./mesh { Model, no_source }
 import ./nesting { Nesting, Placement }
 import ./surface { Surface }
@@ -100,7 +100,7 @@ pub fn Pieces.join_enclosed(edit self, bulks: [Bulk], placed: [Placement], max_s
     if around.any(other => placed[other] is :untested(_))
         or (placed[shell] is :untested(_) and around.any(other => bulks[other].is_cup())) {
       @in_doubt.push(shell)
-    } else if is_in_a_solid(around, bulks, placed) {
+    } else if material.is_sealed_in_a_solid(around, bulks, placed) {
       @join(shell, around[0])
     }
   }
@@ -119,19 +119,6 @@ fn Pieces.shells_around(
   nested.shells_holding(nested.sampled_face(shell, 0)[0], shell, edit allowed)
     .filter(other => @joined.find(other) != @joined.find(shell))
     .sorted_by(other => nested.bulks[other].size)
-}
-
-// A shell that faces inward is a solid that's still inside out, unless another has an inside to
-// hold it.
-fn is_in_a_solid(around: [Int], bulks: [Bulk], placed: [Placement]) -> Bool {
-  hollows = around.filter(shell => {
-    bulks[shell].volume < 0.0
-      and placed[shell].holder() is some(outer)
-      and bulks[outer].has_an_inside()
-  })
-
-  around.any(shell => bulks[shell].form is :closed)
-    and facing.is_material(around, hollows, placed) == true
 }
 
 // Parts that touch or overlap print as one. A small sheet is no part, and holds on to nothing.

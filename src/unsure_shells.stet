@@ -1,16 +1,59 @@
-// Finds the shells that a repair turns relative to the solid around them. That makes a part into a
-// hollow, or a hollow into a part, and the input can't say whether that was meant.
+// Warns of the shells that may face the wrong way. Either where one lies leaves a doubt, or it's
+// turned relative to the solid around it. That makes a part into a hollow, or a hollow into a part,
+// and the input can't say whether that was meant.
 
 import ./box_tree { Bounds, BoxTree, Item }
 import ./budget { Budget }
 import ./cover { Cover }
+import ./facing { Turning }
 import ./geometry { Facet }
 import ./majority { Poll, Spot, Vote }
+import ./material
 import ./mesh { Point }
 import ./nesting { Nesting, Placement }
-import ./report { Problem }
+import ./ranges
+import ./report { Problem, Report }
+import ./surface { Surface }
 
-pub type Turns {
+// Looks at the shells in `order`, and names each at most once.
+pub fn warn(
+  nested: Nesting,
+  order: [Int],
+  turning: Turning,
+  widest_move: F64,
+  max_steps: Int,
+  edit report: Report,
+) {
+  proved require ranges.report_fits(report, nested.surface.model.faces.size)
+  claim ranges.report_fits(report, nested.surface.model.faces.size)
+  claim report.adds_to(old report)
+
+  unnamed = not_yet_named(order, nested.surface, report.problems)
+  for shell in unnamed {
+    if turning.is_unsure[shell] {
+      report.problems.push(:unsure_if_hollow(nested.surface.shells[shell].faces[0]))
+    }
+  }
+
+  // If all are turned or none is, each is what it was to the rest.
+  if order.all(shell => turning.must_turn[shell] == turning.must_turn[order[0]]) { return }
+
+  rest =
+    unnamed.filter(shell => not turning.is_unsure[shell] and nested.bulks[shell].form is :closed)
+  found = Turns(nested, turning.must_turn, widest_move).warnings(rest, turning.placed, max_steps)
+  report.warn(found, nested.surface.model.faces.size)
+}
+
+// Leaves out the shells that a patch has had reported already.
+fn not_yet_named(shells: [Int], surface: Surface, problems: [Problem]) -> List<Int> {
+  named = Set.of(problems.filter_map(problem => {
+    if problem is :unsure_if_hollow(face) { face } else { none }
+  }))
+
+  shells.filter(shell => not named.has(surface.shells[shell].faces[0]))
+}
+
+type Turns {
   nesting: read Nesting,
   must_turn: [Bool],
   // The farthest that welding has moved a corner.
@@ -19,7 +62,7 @@ pub type Turns {
   shells: BoxTree,
 }
 
-pub fn Turns.new(nesting: Nesting, must_turn: [Bool], widest_move: F64) -> Turns {
+fn Turns.new(nesting: Nesting, must_turn: [Bool], widest_move: F64) -> Turns {
   from nesting, must_turn
 
   var items = List<Item>()
@@ -31,7 +74,7 @@ pub fn Turns.new(nesting: Nesting, must_turn: [Bool], widest_move: F64) -> Turns
 }
 
 // Looks at the closed shells that are given. `placed` has where each shell of the model lies.
-pub fn Turns.warnings(self, shells: [Int], placed: [Placement], max_steps: Int) -> List<Problem> {
+fn Turns.warnings(self, shells: [Int], placed: [Placement], max_steps: Int) -> List<Problem> {
   var warnings = List<Problem>(), allowed = Budget(max_steps), gave_up = false
   for shell in shells {
     is_a_guess = @is_a_guess(shell, placed[shell], edit allowed) catch _ {
@@ -50,13 +93,17 @@ pub fn Turns.warnings(self, shells: [Int], placed: [Placement], max_steps: Int) 
 
 // Whether most of a shell is inside material, and it's turned relative to most of that.
 fn Turns.is_a_guess(self, shell: Int, placed: Placement, edit budget: Budget) -> Bool {
-  if placed is :nested(around) { return @is_turned_against(shell, @solids_among(around)) }
+  bulks = @nesting.bulks
+  if placed is :nested(around) {
+    return @is_turned_against(shell, material.solids_filling(around, bulks, @must_turn))
+  }
 
   // A solid whose box only touches this one's can't hold any of it.
   own = @nesting.surface.shells[shell]
   inner_box = own.bounds.widened(-Cover(@nesting, shell, @widest_move).tolerance)
   near = @shells_near(inner_box, shell, edit budget)
-  if not @is_turned_against(shell, near.filter(other => not @is_hollow(other))) { return false }
+  near_solids = near.filter(other => not material.is_hollow(other, bulks, @must_turn))
+  if not @is_turned_against(shell, near_solids) { return false }
 
   model = @nesting.surface.model
   poll =
@@ -70,11 +117,6 @@ fn Turns.is_a_guess(self, shell: Int, placed: Placement, edit budget: Budget) ->
 
 fn Turns.is_turned_against(self, shell: Int, solids: [Int]) -> Bool {
   solids.any(solid => @must_turn[solid] != @must_turn[shell])
-}
-
-// Whether a shell faces inward once it has been turned.
-fn Turns.is_hollow(self, shell: Int) -> Bool {
-  (@nesting.bulks[shell].volume < 0.0) != @must_turn[shell]
 }
 
 // Returns the solids whose material is on both sides of a spot on a shell. Where parts only touch,
@@ -97,19 +139,7 @@ fn Turns.solids_at(self, point: Point, shell: Int, edit budget: Budget) -> List<
   var reach = Bounds.empty()
   for other in near { reach.include(@nesting.surface.shells[other].bounds) }
   holding = Set.of(@nesting.shells_holding_within(reach, point, shell, edit budget))
-  @solids_among(near.filter(other => holding.has(other)))
-}
-
-// Returns the solids that fill the space inside all these shells. Each hollow empties one of the
-// largest.
-fn Turns.solids_among(self, around: [Int]) -> List<Int> {
-  var solids = around.filter(other => not @is_hollow(other))
-  solids.sort_by(solid => @nesting.bulks[solid].size)
-  for other in around {
-    if @is_hollow(other) { _ = solids.pop() }
-  }
-
-  solids
+  material.solids_filling(near.filter(other => holding.has(other)), @nesting.bulks, @must_turn)
 }
 
 // Returns the other shells whose boxes reach this one.
