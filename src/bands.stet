@@ -96,11 +96,11 @@ pub fn middle_of(ring: [Point]) -> Point {
   if length > 0.0 { ring[0] + total / length } else { ring[0] }
 }
 
-// How many steps have been taken along each loop.
-type Rung = (Int, Int)
+// A rung, by how many steps have been taken along each loop.
+type Steps = (Int, Int)
 
 // It goes once round each loop, and its last step is along the second.
-data Path { rungs: List<Rung>, cost: F64 }
+data Path { rungs: List<Steps>, cost: F64 }
 
 // Follows both loops forward, and returns the band and its cost.
 fn best_forward(
@@ -132,12 +132,12 @@ fn best_forward(
   (triangles, path.cost)
 }
 
-fn rotated(one: [u32], other: [u32], first: Rung) -> (List<u32>, List<u32>) {
+fn rotated(one: [u32], other: [u32], first: Steps) -> (List<u32>, List<u32>) {
   (one[first.0..] + one[..first.0], other[first.1..] + other[..first.1])
 }
 
 // Joins the vertices that reach farthest in one direction, as seen from one loop toward the other.
-fn outermost_rung(points: [Point], one: [u32], other: [u32]) -> Rung {
+fn outermost_rung(points: [Point], one: [u32], other: [u32]) -> Steps {
   middle = mean_of(points, one)
   axis = (mean_of(points, other) - middle).normalize_or_zero()
   offsets = one.map(vertex => points[vertex] - middle - axis * axis.dot(points[vertex] - middle))
@@ -249,7 +249,7 @@ fn path_within(
     choices.push(chosen)
   }
 
-  var rungs: List<Rung> = [(one.size, other.size)], is_along_other = true
+  var rungs: List<Steps> = [(one.size, other.size)], is_along_other = true
   for step in 0..one.size + other.size {
     (i, j) = rungs[step]
     rungs.push(if is_along_other { (i, j - 1) } else { (i - 1, j) })

@@ -10,7 +10,6 @@ import ./spans { Span }
 import ./report { Bridge, BridgeReason }
 import ./rims { Rim }
 import ./surface { Surface }
-import ./triangulate { pair }
 
 pub type Answer = build(List<Triangle>) | refuse(BridgeReason)
 
@@ -29,7 +28,7 @@ pub fn plan_all(
   var made = Joins(surface, all), is_closed = all.map(_ => false), steps_left = max_steps
   var answers = List<Answer>(), refused = Map<(u32, u32), BridgeReason>()
   for bridge in asked {
-    ends = pair(bridge.one, bridge.other)
+    ends = (min(bridge.one, bridge.other), max(bridge.one, bridge.other))
     if (plain_refusal(ends, is_closed) else refused.get(ends)) is some(reason) {
       answers.push(:refuse(reason))
       continue
@@ -73,15 +72,15 @@ fn try_out(ends: (u32, u32), distance: F64, edit made: Joins, edit allowed: Budg
   if Set.of(one).has_any(Set.of(other)) { return :refuse(:shared_vertex) }
   if first.is_crowded(made.surface) or second.is_crowded(made.surface) { return :refuse(:tangled) }
 
-  site = Site(first.points(model), second.points(model), distance)
-  band = site.band(model, one, other, edit allowed) else return :refuse(:cuts_itself)
+  crossing = Crossing(first.points(model), second.points(model), distance)
+  band = crossing.band(model, one, other, edit allowed) else return :refuse(:cuts_itself)
   members = [
     Member { place: ends.0, is_turned: false },
     Member { place: ends.1, is_turned: band.is_turned },
   ]
   if made.would_be_one_sided(members) { return :refuse(:one_sided) }
   if made.would_crowd(members, band.triangles) { return :refuse(:tangled) }
-  if made.obstacles.block_span(site.span(model, band), [one, other], edit allowed) {
+  if made.obstacles.block_span(crossing.span(model, band), [one, other], edit allowed) {
     return :refuse(:blocked)
   }
 
@@ -90,24 +89,24 @@ fn try_out(ends: (u32, u32), distance: F64, edit made: Joins, edit allowed: Budg
 }
 
 // Where a bridge would go.
-data Site { frame: Frame, tolerance: F64 }
+data Crossing { frame: Frame, tolerance: F64 }
 
-fn Site.new(one: [Point], other: [Point], distance: F64) -> Site {
+fn Crossing.new(one: [Point], other: [Point], distance: F64) -> Crossing {
   size = min(Bounds.of(one).diagonal(), Bounds.of(other).diagonal())
   origin = bands.middle_of(one)
   axis = bands.middle_of(other) - origin
-  Site {
+  Crossing {
     frame: Frame(origin, if axis.length() > size / 100 { axis } else { area_vector_of_loop(one) }),
     tolerance: geometry.tolerance_at(size, distance),
   }
 }
 
-fn Site.span(self, model: Model, band: Band) -> Span {
+fn Crossing.span(self, model: Model, band: Band) -> Span {
   Span(model, band.triangles, @frame, @tolerance)
 }
 
 // Returns the best band that doesn't cut itself, if there's one.
-fn Site.band(self, model: Model, one: [u32], other: [u32], edit allowed: Budget) -> Band? {
+fn Crossing.band(self, model: Model, one: [u32], other: [u32], edit allowed: Budget) -> Band? {
   if bands.matching(model.points, one, other) is some(wall) {
     if not @span(model, wall).cuts_itself(edit allowed) { return wall }
   }

@@ -2,14 +2,14 @@ import math
 import random
 import /tests/shapes { Shape, at, circle }
 
-type Outline = List<(F64, F64)>
+type Corners = List<(F64, F64)>
 
-fn square(x: F64, y: F64, side: F64) -> Outline {
+fn square(x: F64, y: F64, side: F64) -> Corners {
   [(x, y), (x + side, y), (x + side, y + side), (x, y + side)]
 }
 
 // The outlines all run counterclockwise, and the first is round the others.
-fn filled(outlines: [Outline]) -> Shape? {
+fn filled(outlines: [Corners]) -> Shape? {
   var vertices = List<Point>(), loops = List<List<u32>>()
   for number, outline in outlines {
     ring = List.filled_by(outline.size, step => u32(vertices.size + step))
@@ -22,7 +22,7 @@ fn filled(outlines: [Outline]) -> Shape? {
   Shape { vertices, triangles: try triangles }
 }
 
-fn area_of(outline: Outline) -> F64 {
+fn area_of(outline: Corners) -> F64 {
   var area = 0.0
   for step, (x, y) in outline {
     (next_x, next_y) = outline[(step + 1) % outline.size]
@@ -33,7 +33,7 @@ fn area_of(outline: Outline) -> F64 {
 }
 
 // The triangles have to face up, and cover the space just once.
-fn expect_it_is_filled(outlines: [Outline]) {
+fn expect_it_is_filled(outlines: [Corners]) {
   shape = filled(outlines) else panic("it can be filled")
   area = 2.0 * area_of(outlines[0]) - math.sum(outlines.map(area_of))
   expect shape.triangles.size == shape.vertices.size + 2 * outlines.size - 4
@@ -51,7 +51,7 @@ test "the space round a grid of squares is filled, though its points are in line
 }
 
 test "the space round jagged outlines is filled" (seed: u32) {
-  var rng = random.new(seed), outlines = List<Outline>()
+  var rng = random.new(seed), outlines = List<Corners>()
   for (x, y, radius) in [(0.0, 0.0, 40.0), (-6.0, 0.0, 1.0), (5.0, 5.0, 1.0), (5.0, -6.0, 1.0)] {
     outlines.push(circle(radius, rng.between(4, 40)).map(((across, up)) => {
       stretch = 0.5 + 4.0 * rng.float()

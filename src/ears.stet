@@ -4,8 +4,9 @@
 import vectors
 import ./box_tree { Bounds, BoxTree, Item }
 import ./budget { Budget, Exhausted }
+import ./edge_sets { EdgeSet, edge_key }
 import ./mesh { Point, Triangle, area_vector_of, area_vector_of_loop }
-import ./triangulate { Joined, Post, pair }
+import ./triangulate { Post }
 
 // A loop this short is spanned whole.
 pub const short_loop = 64
@@ -18,13 +19,13 @@ const longest_loop = 512
 const least_turn = 1e-6
 
 // Returns the patch's triangles, or none if the loop is too tangled.
-pub fn fill(take posts: List<Post>, joined: Joined, edit budget: Budget) -> List<Triangle>?
+pub fn fill(take posts: List<Post>, joined: EdgeSet, edit budget: Budget) -> List<Triangle>?
     fails Exhausted {
   if posts.size <= short_loop { return triangulate.span(posts, joined, edit budget) }
 
-  var outline = Outline(posts)
-  ears = outline.clip_ears(joined, edit budget)
-  rest = outline.remaining()
+  var polygon = Polygon(posts)
+  ears = polygon.clip_ears(joined, edit budget)
+  rest = polygon.remaining()
   if rest.size > longest_loop { return none }
   ears + try triangulate.span(rest, joined, edit budget)
 }
@@ -32,16 +33,16 @@ pub fn fill(take posts: List<Post>, joined: Joined, edit budget: Budget) -> List
 type Corner { post: Post, flat: Point, before: Int, after: Int, is_clipped: Bool = false }
 
 // A loop as a linked list, with each point's shadow on the plane that it faces.
-type Outline { corners: List<Corner> }
+type Polygon { corners: List<Corner> }
 
-fn Outline.new(posts: [Post]) -> Outline {
+fn Polygon.new(posts: [Post]) -> Polygon {
   origin = posts[0].point
   facing = area_vector_of_loop(posts.map(post => post.point))
 
   // A loop that faces nowhere gets a shadow with no size, and so has no ears.
   across = facing.unit_perpendicular() else Point.zero()
   up = facing.normalize_or_zero().cross(across)
-  Outline {
+  Polygon {
     corners: List.filled_by(posts.size, at => Corner {
       post: posts[at],
       flat: vectors.vec3(
@@ -55,11 +56,11 @@ fn Outline.new(posts: [Post]) -> Outline {
   }
 }
 
-fn Outline.remaining(self) -> List<Post> {
+fn Polygon.remaining(self) -> List<Post> {
   @corners.filter(corner => not corner.is_clipped).map(corner => corner.post)
 }
 
-fn Outline.clip_ears(edit self, joined: Joined, edit budget: Budget) -> List<Triangle> {
+fn Polygon.clip_ears(edit self, joined: EdgeSet, edit budget: Budget) -> List<Triangle> {
   // If anything is inside an ear, one of the corners that aren't convex is.
   var dents = List<Item>()
   for at, corner in @corners {
@@ -90,7 +91,7 @@ fn Outline.clip_ears(edit self, joined: Joined, edit budget: Budget) -> List<Tri
   ears
 }
 
-fn Outline.clip(edit self, at: Int) -> Triangle {
+fn Polygon.clip(edit self, at: Int) -> Triangle {
   (before, after) = (@corners[at].before, @corners[at].after)
   [a, b, c] = [@corners[before].post, @corners[at].post, @corners[after].post]
   @corners[before].post.beyond = area_vector_of([a.point, b.point, c.point]).normalize_or_zero()
@@ -100,19 +101,21 @@ fn Outline.clip(edit self, at: Int) -> Triangle {
   [a.vertex, b.vertex, c.vertex]
 }
 
-fn Outline.flat_corner(self, at: Int) -> [Point; 3] {
+fn Polygon.flat_corner(self, at: Int) -> [Point; 3] {
   [@corners[@corners[at].before].flat, @corners[at].flat, @corners[@corners[at].after].flat]
 }
 
-fn Outline.is_convex(self, at: Int) -> Bool {
+fn Polygon.is_convex(self, at: Int) -> Bool {
   [a, b, c] = @flat_corner(at)
   is_left_of(a, b, c)
 }
 
-fn Outline.is_ear(self, at: Int, obstacles: BoxTree, joined: Joined, edit budget: Budget) -> Bool {
+fn Polygon.is_ear(self, at: Int, obstacles: BoxTree, joined: EdgeSet, edit budget: Budget) -> Bool {
   (before, after) = (@corners[at].before, @corners[at].after)
   if not @is_convex(at) { return false }
-  if joined.has(pair(@corners[before].post.vertex, @corners[after].post.vertex)) { return false }
+  if joined.has(edge_key(@corners[before].post.vertex, @corners[after].post.vertex)) {
+    return false
+  }
 
   [a, b, c] = @flat_corner(at)
   reach = Bounds.of([a, b, c])

@@ -90,7 +90,7 @@ fn groups_of(
   nests = outlines.nests_of(measured, tree, edit allowed)
   if nests.is_empty() { return [] }
 
-  var survey = Survey {
+  var grouping = Grouping {
     model: surface.model,
     all,
     measured,
@@ -101,13 +101,13 @@ fn groups_of(
   // A rim that's taken as an inner one can't be an outer one, so those inside it start afresh.
   var groups = List<List<Int>>()
   for number in reverse 0..measured.size {
-    for outer, inner in survey.share_out(nests.get(number) else continue, nests, edit allowed) {
+    for outer, inner in grouping.share_out(nests.get(number) else continue, nests, edit allowed) {
       if not inner.any(((_, is_clear)) => is_clear) { continue }
 
       group = [outer] + inner.map(((other, _)) => other)
-      if survey.is_round_a_gap(group, tree, edit allowed) { continue }
+      if grouping.is_round_a_gap(group, tree, edit allowed) { continue }
 
-      for member in group { survey.is_taken[member] = true }
+      for member in group { grouping.is_taken[member] = true }
       groups.push(group)
     }
   }
@@ -115,7 +115,7 @@ fn groups_of(
   groups
 }
 
-type Survey {
+type Grouping {
   model: read Model,
   all: [Rim],
   measured: [Outline],
@@ -124,7 +124,7 @@ type Survey {
   is_taken: List<Bool>,
 }
 
-fn Survey.shell_of(self, outline: Outline) -> u32 {
+fn Grouping.shell_of(self, outline: Outline) -> u32 {
   @shell_of_face[@all[outline.place].first_face()]
 }
 
@@ -133,7 +133,7 @@ const steps_per_edge = 16
 
 // Gives each free outline of a nest at most one from each nest inside it, and says whether that one
 // is clear of it.
-fn Survey.share_out(
+fn Grouping.share_out(
   self,
   nest: Nest,
   nests: Map<Int, Nest>,
@@ -180,7 +180,7 @@ fn Survey.share_out(
 
 // Whether a group's outer rim may be the inner edge of a lost face that wasn't flat, or lost more
 // than that face. Then the space inside it is a bore, and another shell there is a pin.
-fn Survey.is_round_a_gap(self, group: [Int], tree: BoxTree, edit allowed: Budget) -> Bool {
+fn Grouping.is_round_a_gap(self, group: [Int], tree: BoxTree, edit allowed: Budget) -> Bool {
   own = @measured[group[0]]
   if group.all(member => @shell_of(@measured[member]) == @shell_of(own)) { return false }
 

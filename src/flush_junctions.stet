@@ -44,21 +44,25 @@ type Search {
 const spare_notches = 10_000
 
 // The lines of a run may be apart by this share of their reach.
-data Fit { share: F64, allows_slivers: Bool = true }
+data Leeway { share: F64, allows_slivers: Bool = true }
 
-// The loosest fit is tried first, or rounding would part the lines of an edge where parts touch.
-// But beside a sliver the closest is, so that its two sides aren't taken for one line.
-const rounding_fits = [
-  Fit { share: 1.0, allows_slivers: false },
-  Fit { share: 1e-6 },
-  Fit { share: 1.0 / 64 },
-  Fit { share: 1.0 / 16 },
-  Fit { share: 1.0 / 4 },
-  Fit { share: 1.0 },
+// The widest leeway is tried first, or rounding would part the lines of an edge where parts touch.
+// But beside a sliver the narrowest is, so that its two sides aren't taken for one line.
+const rounding_leeways = [
+  Leeway { share: 1.0, allows_slivers: false },
+  Leeway { share: 1e-6 },
+  Leeway { share: 1.0 / 64 },
+  Leeway { share: 1.0 / 16 },
+  Leeway { share: 1.0 / 4 },
+  Leeway { share: 1.0 },
 ]
 
 // Under a wide weld, a crack of up to a quarter of the default distance counts as flush too.
-const hairline_fits = [Fit { share: 1.0 / 64 }, Fit { share: 1.0 / 16 }, Fit { share: 1.0 / 4 }]
+const hairline_leeways = [
+  Leeway { share: 1.0 / 64 },
+  Leeway { share: 1.0 / 16 },
+  Leeway { share: 1.0 / 4 },
+]
 
 // A sliver is no wider than this many times the reach of its edge.
 const sliver_width = 256.0
@@ -97,10 +101,10 @@ fn find(laid_out: Layout, distance: F64, edit budget: Budget) -> List<Notch> {
   limit = min(distance, hairline)
   search.settle(
     line => min(geometry.blur_of(line.from, line.to), limit),
-    rounding_fits,
+    rounding_leeways,
     edit budget,
   )
-  if distance > hairline { search.settle(_ => hairline, hairline_fits, edit budget) }
+  if distance > hairline { search.settle(_ => hairline, hairline_leeways, edit budget) }
   search.notches
 }
 
@@ -125,20 +129,22 @@ fn line_of(model: Model, edge: [Keyed]) -> Line {
   Line { from: point_at(model, open[0]), to: point_at(model, next(open[0])), half_edges: open }
 }
 
-// Notches the runs that are flush, by one of these fits. A *run* is all the lines that overlap, one
-// after another.
-fn Search.settle(edit self, reach_of: fn(Line) -> F64, fits: [Fit], edit budget: Budget) {
+// Notches the runs that are flush, within one of these leeways. A *run* is all the lines that
+// overlap, one after another.
+fn Search.settle(edit self, reach_of: fn(Line) -> F64, leeways: [Leeway], edit budget: Budget) {
   reaches = @lines.map(line => min(reach_of(line), line.length() / 4))
   var found = @junctions(reaches, edit budget)
-  for fit in fits {
+  for leeway in leeways {
     found.retain(junction => not (@is_settled[junction.line] or @is_settled[junction.cutter / 2]))
-    close = found.filter(junction => junction.width <= fit.share * reaches[junction.line])
+    close = found.filter(junction => junction.width <= leeway.share * reaches[junction.line])
     var runs = UnionFind()
     for junction in close { _ = runs.union(junction.line, junction.cutter / 2) }
     for _, own in close.group_by(junction => runs.find(junction.line)) {
       run = Set.of(own.flat_map(junction => copy [junction.line, junction.cutter / 2][..])).keys()
       if not @is_flush(run, reaches) { continue }
-      if not fit.allows_slivers and run.any(line => @has_sliver(line, reaches[line])) { continue }
+      if not leeway.allows_slivers and run.any(line => @has_sliver(line, reaches[line])) {
+        continue
+      }
 
       for line in run { @is_settled[line] = true }
       for on_one in own.chunks_by(junction => junction.line) { @notch(on_one, reaches) }

@@ -4,6 +4,7 @@ import ./bridges { Answer }
 import ./budget { Budget }
 import ./bulk
 import ./clearance
+import ./edge_sets { EdgeSet, edge_keys }
 import ./flats { FlatHole }
 import ./half_edges { end, face_of }
 import ./mesh { Face, Model, Triangle, no_source }
@@ -17,7 +18,7 @@ import ./report {
 }
 import ./rims { Rim }
 import ./surface { Surface }
-import ./triangulate { Joined, Post, pair }
+import ./triangulate { Post }
 
 pub fn patch_all(
   take surface: Surface,
@@ -183,7 +184,7 @@ fn plan_patches(
       })
 
     if verdict is :patch(triangles) {
-      for [a, b, c] in triangles { joined.extend([pair(a, b), pair(b, c), pair(c, a)]) }
+      for corners in triangles { joined.extend(edge_keys(corners)) }
     }
 
     shell = shell_of[rim.first_face()]
@@ -207,7 +208,7 @@ fn verdict_on(
   surface: Surface,
   rim: Rim,
   outline: Outline,
-  joined: Joined,
+  joined: EdgeSet,
   edit allowed: Budget,
 ) -> Verdict {
   if rim.is_crowded(surface) { return :leave(:tangled) }

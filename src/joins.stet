@@ -2,11 +2,11 @@
 // model and those before it.
 
 import graph { UnionFind }
+import ./edge_sets { EdgeSet, edge_keys, repeats_an_edge }
 import ./mesh { Triangle }
 import ./obstacles { Obstacles }
 import ./rims { Rim }
 import ./surface { Surface }
-import ./triangulate { Joined, pair }
 
 // One of a span's rims, by its place in the report. A span's faces run against a rim, unless the
 // rim's shell has to be turned over to agree with them.
@@ -17,7 +17,7 @@ pub type Joins {
   pub readonly all: [Rim],
   pub readonly obstacles: Obstacles,
   shell_of_face: List<u32>,
-  joined: Joined,
+  joined: EdgeSet,
   // The sets of shells' sides that spans hold together. Shell s has a front, 2s, and a back,
   // 2s + 1.
   sides: UnionFind = UnionFind(),
@@ -56,7 +56,7 @@ pub fn Joins.would_be_one_sided(edit self, members: [Member]) -> Bool {
 // Whether a span would leave an edge with more than two faces.
 pub fn Joins.would_crowd(self, members: [Member], triangles: [Triangle]) -> Bool {
   members.any(member => @all[member.place].is_crowded(@surface))
-    or triangulate.repeats_an_edge(triangles, @joined)
+    or repeats_an_edge(triangles, @joined)
 }
 
 pub fn Joins.add(edit self, members: [Member], triangles: [Triangle]) {
@@ -66,6 +66,6 @@ pub fn Joins.add(edit self, members: [Member], triangles: [Triangle]) {
     _ = @sides.union(first ^ 1, side ^ 1)
   }
 
-  for [a, b, c] in triangles { @joined.extend([pair(a, b), pair(b, c), pair(c, a)]) }
+  for corners in triangles { @joined.extend(edge_keys(corners)) }
   @obstacles.add(triangles)
 }

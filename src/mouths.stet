@@ -20,16 +20,16 @@ import ./rims { Rim }
 import ./shadows { Shadow }
 
 // A point on a rim, and that rim's place in the report.
-data Spot { point: Point, place: Int }
+data RimPoint { point: Point, place: Int }
 
-pub type Mouths { model: read Model, all: [Rim], spots: List<Spot>, tree: BoxTree }
+pub type Mouths { model: read Model, all: [Rim], spots: List<RimPoint>, tree: BoxTree }
 
 // It knows only of the rims at these places.
 pub fn Mouths.new(model: Model, all: [Rim], places: [Int]) -> Mouths {
   from model, all
 
   spots = places.flat_map(place => {
-    outlines.spots_along(all[place].points(model)).map(point => Spot { point, place })
+    outlines.spots_along(all[place].points(model)).map(point => RimPoint { point, place })
   })
 
   items = List.filled_by(spots.size, id => Item { bounds: Bounds.of([spots[id].point]), id })
@@ -53,7 +53,7 @@ pub fn Mouths.are_under(
       edit budget,
       bounds => bounds.overlaps(reach),
       id => {
-        Spot { point, place } = @spots[id]
+        RimPoint { point, place } = @spots[id]
         if not skipped.has(place) and facet.holds(point, outer.slack) {
           found[id] = facet.height_of(point).abs()
         }

@@ -10,18 +10,19 @@ import math
 import ./budget { Budget, Exhausted }
 import ./delaunay
 import ./ears
+import ./edge_sets { EdgeKey, EdgeSet, edge_keys, repeats_an_edge }
 import ./geometry
 import ./mesh { Model, Point, Triangle, area_vector_of }
 import ./outlines { Outline }
 import ./slits
 import ./spans { Span }
-import ./triangulate { Joined, Post, pair }
+import ./triangulate { Post }
 
 // A hole that's to be patched.
-pub type Opening { model: read Model, posts: [Post], outline: read Outline, joined: read Joined }
+pub type Opening { model: read Model, posts: [Post], outline: read Outline, joined: read EdgeSet }
 
 // `posts` runs against the outline.
-pub fn Opening.new(model: Model, posts: [Post], outline: Outline, joined: Joined) -> Opening {
+pub fn Opening.new(model: Model, posts: [Post], outline: Outline, joined: EdgeSet) -> Opening {
   from model, posts, outline, joined
 
   Opening { model, posts, outline, joined }
@@ -92,7 +93,7 @@ fn Opening.patch_if_flat(self, edit budget: Budget) -> List<Triangle>? {
   if smooth is some(found) and @all_face(found, forward) { return smooth }
 
   level = @level(edit budget)
-  if level is some(found) and not triangulate.repeats_an_edge(found, @joined) { return level }
+  if level is some(found) and not repeats_an_edge(found, @joined) { return level }
 
   // With no level patch, the rim meets itself and has no one inside. Otherwise the model has an
   // edge across it, and if that forces a spill, it stays open.
@@ -110,7 +111,7 @@ fn Opening.patch_if_uneven(self, edit budget: Budget) -> List<Triangle>? {
   if smooth is some(found) and @all_face(found, backward) { return smooth }
 
   level = @level(edit budget) else return smooth
-  if triangulate.repeats_an_edge(level, @joined) { return smooth }
+  if repeats_an_edge(level, @joined) { return smooth }
   @smaller(smooth else return level, level)
 }
 
@@ -163,10 +164,10 @@ fn Opening.all_face(self, triangles: [Triangle], threshold: F64) -> Bool {
 
 // Whether a patch doubles back at some edge, as it does where a rung has strayed out of the hole.
 fn Opening.folds(self, triangles: [Triangle]) -> Bool {
-  var normals = Map<(u32, u32), Point>()
-  for [a, b, c] in triangles {
-    normal = @normal_of([a, b, c])
-    for edge in [pair(a, b), pair(b, c), pair(c, a)] {
+  var normals = Map<EdgeKey, Point>()
+  for corners in triangles {
+    normal = @normal_of(corners)
+    for edge in edge_keys(corners) {
       if normals.get_or_insert(edge, normal).dot(normal) < backward { return true }
     }
   }

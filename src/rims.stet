@@ -1,9 +1,9 @@
 // Finds the loops of open edges round a shell's holes.
 
+import ./edge_sets { EdgeSet, edge_key }
 import ./half_edges { end, face_of, next, no_twin, point_at, rise, start }
 import ./mesh { Model, Point }
 import ./surface { Shell, Surface }
-import ./triangulate { Joined, pair }
 
 // Half-edges without twins, each starting where the last one ended. No vertex is passed twice.
 pub data Rim { half_edges: List<u32> }
@@ -98,15 +98,15 @@ fn cut_into_loops(model: Model, border: [u32], edit rims: List<Rim>) {
 }
 
 // The model's edges that join two of the rims' vertices.
-pub fn edges_between(model: Model, open_rims: [Rim]) -> Joined {
-  var is_on_rim = List.filled(model.points.size, false), joined = Joined()
+pub fn edges_between(model: Model, open_rims: [Rim]) -> EdgeSet {
+  var is_on_rim = List.filled(model.points.size, false), joined = EdgeSet()
   for rim in open_rims {
     for half_edge in rim.half_edges { is_on_rim[start(model, half_edge)] = true }
   }
 
   for half_edge in 0..3 * model.faces.size {
     (from, to) = (start(model, half_edge), end(model, half_edge))
-    if is_on_rim[from] and is_on_rim[to] { joined.add(pair(from, to)) }
+    if is_on_rim[from] and is_on_rim[to] { joined.add(edge_key(from, to)) }
   }
 
   joined

@@ -3,8 +3,9 @@
 
 import ./budget { Budget, Exhausted }
 import ./ears
+import ./edge_sets { EdgeSet, edge_key }
 import ./mesh { Point, Triangle, area_vector_of }
-import ./triangulate { Joined, Post, pair }
+import ./triangulate { Post }
 
 // A piece this short isn't divided.
 const short_piece = 12
@@ -14,7 +15,8 @@ const short_piece = 12
 const widest_neck = 0.25
 
 // Returns none if the loop is nowhere narrow, or a piece is too tangled.
-pub fn fill(posts: [Post], joined: Joined, edit budget: Budget) -> List<Triangle>? fails Exhausted {
+pub fn fill(posts: [Post], joined: EdgeSet, edit budget: Budget) -> List<Triangle>?
+    fails Exhausted {
   var pending: List<(List<Post>, F64)> = [(triangulate.bare(posts), 0.0)]
   var triangles = List<Triangle>()
 
@@ -61,7 +63,7 @@ fn Loop.new(posts: [Post]) -> Loop {
 const tries = 7
 
 // Returns the rung with the least share, of a few. That tends to be near the middle of a slit.
-fn Loop.best_rung(self, joined: Joined, edit budget: Budget) -> Rung? {
+fn Loop.best_rung(self, joined: EdgeSet, edit budget: Budget) -> Rung? {
   budget.spend((tries + 2) * @posts.size)
 
   starts = List.filled_by(tries, number => (2 * number + 1) * @posts.size / (2 * tries))
@@ -72,7 +74,7 @@ fn Loop.best_rung(self, joined: Joined, edit budget: Budget) -> Rung? {
 }
 
 // Returns the best rung to a post where the loop comes back to its nearest.
-fn Loop.rung_from(self, from: Int, joined: Joined) -> Rung? {
+fn Loop.rung_from(self, from: Int, joined: EdgeSet) -> Rung? {
   count = @posts.size
   widths = List.filled_by(count, steps => {
     (@posts[(from + steps) % count].point - @posts[from].point).length()
@@ -88,7 +90,7 @@ fn Loop.rung_from(self, from: Int, joined: Joined) -> Rung? {
     rung = Rung { first, last, width, share: width / min(along, @lengths[count] - along) }
     if rung.share < (best?.share else 1.0)
         and @is_within(rung)
-        and not joined.has(pair(@posts[first].vertex, @posts[last].vertex)) {
+        and not joined.has(edge_key(@posts[first].vertex, @posts[last].vertex)) {
       best = rung
     }
   }

@@ -2,7 +2,8 @@
 
 import ./box_tree { Bounds }
 import ./budget { Budget, Exhausted }
-import ./mesh { Point, Triangle, area_vector_of }
+import ./edge_sets { EdgeSet, edge_key }
+import ./mesh { Point, area_vector_of }
 
 // One point of a loop, which runs the way that a patch's own faces do.
 pub data Post {
@@ -12,29 +13,14 @@ pub data Post {
   beyond: Point,
 }
 
-// The pairs of vertices that have an edge, lower number first. A patch mustn't give them another.
-pub type Joined = Set<(u32, u32)>
-
-pub fn pair(a: u32, b: u32) -> (u32, u32) { (min(a, b), max(a, b)) }
-
 // The same loop with no faces beyond it, so that its span is just the one of least area.
 pub fn bare(posts: [Post]) -> List<Post> {
   posts.map(post => Post { ..post, beyond: Point.zero() })
 }
 
-// Whether a span would give some edge a third face.
-pub fn repeats_an_edge(triangles: [Triangle], joined: Joined) -> Bool {
-  var uses = Map<(u32, u32), Int>()
-  for [a, b, c] in triangles {
-    for edge in [pair(a, b), pair(b, c), pair(c, a)] { uses.increment(edge) }
-  }
-
-  // The rims' edges are those that it has once.
-  uses.any((edge, count) => count > 2 or (count == 2 and joined.has(edge)))
-}
-
 // Returns the triangles of the smoothest small span, or none if each would repeat an edge.
-pub fn span(posts: [Post], joined: Joined, edit budget: Budget) -> List<[u32; 3]>? fails Exhausted {
+pub fn span(posts: [Post], joined: EdgeSet, edit budget: Budget) -> List<[u32; 3]>?
+    fails Exhausted {
   require posts.size >= 3
 
   count = posts.size
@@ -48,7 +34,7 @@ pub fn span(posts: [Post], joined: Joined, edit budget: Budget) -> List<[u32; 3]
     for first in 0..count - length {
       last = first + length
       var choice = Choice { cost: F64.infinity(), apex: 0 }
-      if length == count - 1 or not joined.has(pair(posts[first].vertex, posts[last].vertex)) {
+      if length == count - 1 or not joined.has(edge_key(posts[first].vertex, posts[last].vertex)) {
         for apex in first + 1..last {
           cost = best[first * count + apex].cost
             + best[apex * count + last].cost
