@@ -46,12 +46,12 @@ pub fn Bounds.holds(self, other: Bounds) -> Bool {
 pub data Item { bounds: Bounds, id: Int }
 
 // A node's descendants come straight after it, and `after` is the first node past them.
-data Node { bounds: Bounds, from: u32, to: u32, after: u32 }
+data TreeNode { bounds: Bounds, from: u32, to: u32, after: u32 }
 
 pub type BoxTree {
   // Neighbors in this list are near each other in space.
   pub readonly items: List<Item>,
-  nodes: List<Node>,
+  nodes: List<TreeNode>,
 }
 
 const leaf_size = 8
@@ -78,7 +78,7 @@ fn BoxTree.add_node(edit self, from: Size, to: Size, depth: Int) {
   }
 
   at = @nodes.size
-  @nodes.push(Node { bounds, from: u32(from), to: u32(to), after: 0 })
+  @nodes.push(TreeNode { bounds, from: u32(from), to: u32(to), after: 0 })
   if to - from > leaf_size {
     axis = (centers.high - centers.low).dominant_axis()
     below = partition(edit @items[from..to], axis, centers.center().component(axis))

@@ -41,7 +41,7 @@ pub fn plan_all(
     steps_left += allowed.steps_left
 
     match answer {
-      :build(_) => for place in [ends.0, ends.1] { is_closed[place] = true }
+      :build(_) => for rim_number in [ends.0, ends.1] { is_closed[rim_number] = true }
       :refuse(reason) => refused[ends] = reason
     }
 
@@ -51,7 +51,7 @@ pub fn plan_all(
   answers
 }
 
-// The lower place comes first.
+// The lower number comes first.
 fn plain_refusal(ends: (u32, u32), is_closed: [Bool]) -> BridgeReason? {
   if ends.1 >= is_closed.size { return :no_such_rim }
   if ends.0 == ends.1 { return :same_rim }
@@ -75,8 +75,8 @@ fn try_out(ends: (u32, u32), distance: F64, edit made: Joins, edit allowed: Budg
   crossing = Crossing(first.points(model), second.points(model), distance)
   band = crossing.band(model, one, other, edit allowed) else return :refuse(:cuts_itself)
   members = [
-    Member { place: ends.0, is_turned: false },
-    Member { place: ends.1, is_turned: band.is_turned },
+    Member { rim_number: ends.0, is_turned: false },
+    Member { rim_number: ends.1, is_turned: band.is_turned },
   ]
   if made.would_be_one_sided(members) { return :refuse(:one_sided) }
   if made.would_crowd(members, band.triangles) { return :refuse(:tangled) }

@@ -93,24 +93,24 @@ fn Turning.decide(edit self, nested: Nesting, order: [Int], widest_move: F64, ma
   for shell in order {
     if nested.bulks[shell].form is :one_sided { continue }
 
-    choice = @choice_for(shell, nested, widest_move, edit allowed)
-    @must_turn[shell] = choice.must_turn
-    @is_unsure[shell] = choice.is_unsure
+    decision = @decision_on(shell, nested, widest_move, edit allowed)
+    @must_turn[shell] = decision.must_turn
+    @is_unsure[shell] = decision.is_unsure
   }
 }
 
-data Choice { must_turn: Bool, is_unsure: Bool }
+data Decision { must_turn: Bool, is_unsure: Bool }
 
-fn sure(must_turn: Bool) -> Choice { Choice { must_turn, is_unsure: false } }
-fn unsure(must_turn: Bool) -> Choice { Choice { must_turn, is_unsure: true } }
+fn sure(must_turn: Bool) -> Decision { Decision { must_turn, is_unsure: false } }
+fn unsure(must_turn: Bool) -> Decision { Decision { must_turn, is_unsure: true } }
 
-fn Turning.choice_for(
+fn Turning.decision_on(
   self,
   shell: Int,
   nested: Nesting,
   widest_move: F64,
   edit allowed: Budget,
-) -> Choice {
+) -> Decision {
   faces_inward = nested.bulks[shell].faces_inward()
   match @placed[shell] {
     :exposed => sure(faces_inward)

@@ -19,16 +19,17 @@ import ./surface { Surface }
 // The first member is the outer rim.
 pub data FlatHole { members: List<Member>, verdict: Verdict }
 
-// `places` is the rims that are still open. If it takes too long to find which are inside which,
-// they're all left to be patched one by one, which refuses any that would plug a bore.
+// `open` has the numbers of the rims that are still open. If it takes too long to find which are
+// inside which, they're all left to be patched one by one, which refuses any that would plug a
+// bore.
 pub fn plan_all(
   surface: Surface,
   all: [Rim],
-  places: [Int],
+  open: [Int],
   distance: F64,
   max_steps: Int,
 ) -> List<FlatHole> {
-  var measured = places.map(place => Outline(surface.model, all[place], place, distance))
+  var measured = open.map(number => Outline(surface.model, all[number], number, distance))
   measured.sort_by(outline => outline.area)
 
   var allowed = Budget(max_steps)
@@ -39,12 +40,12 @@ pub fn plan_all(
   groups.sort_by_int(group => group.sum(number => measured[number].points.size))
 
   allowed = Budget(max_steps)
-  others = Mouths(surface.model, all, List.filled_by(all.size, place => place))
+  others = Mouths(surface.model, all, List.filled_by(all.size, number => number))
   var made = Joins(surface, all), found = List<FlatHole>()
   for group in groups {
     outer = measured[group[0]]
     members = group.map(number => Member {
-      place: measured[number].place,
+      rim_number: measured[number].rim_number,
       is_turned: number != group[0] and must_turn(measured[number], outer),
     })
 
@@ -66,7 +67,7 @@ pub fn warnings(found: [FlatHole], surface: Surface, all: [Rim]) -> List<Problem
   for hole in found {
     for member in hole.members {
       if member.is_turned and hole.verdict is :patch(_) {
-        turned.add(shell_of[all[member.place].first_face()])
+        turned.add(shell_of[all[member.rim_number].first_face()])
       }
     }
   }
@@ -125,7 +126,7 @@ type Grouping {
 }
 
 fn Grouping.shell_of(self, outline: Outline) -> u32 {
-  @shell_of_face[@all[outline.place].first_face()]
+  @shell_of_face[@all[outline.rim_number].first_face()]
 }
 
 // What it costs to weigh up an outer rim and an inner one, for each edge of the inner.
@@ -141,7 +142,7 @@ fn Grouping.share_out(
 ) -> Map<Int, List<(Int, Bool)>> {
   free = nest.own.filter(outer => not @is_taken[outer]).map(outer => {
     around = @measured[outer]
-    (outer, has_a_face(@model, @all[around.place], around, around, :within))
+    (outer, has_a_face(@model, @all[around.rim_number], around, around, :within))
   })
 
   var shares = Map<Int, List<(Int, Bool)>>()
@@ -153,7 +154,7 @@ fn Grouping.share_out(
 
       // A hole in a face that's there is that face's own, and not an edge of a hole around it. It's
       // only paired with that face's outline, so that the rims inside it start afresh.
-      is_in_a_face = has_a_face(@model, @all[own.place], own, @measured[nest.own[0]], :around)
+      is_in_a_face = has_a_face(@model, @all[own.rim_number], own, @measured[nest.own[0]], :around)
       for (outer, is_round_a_face) in free {
         around = @measured[outer]
         offset = around.offset_of(own) else continue
@@ -185,7 +186,7 @@ fn Grouping.is_round_a_gap(self, group: [Int], tree: BoxTree, edit allowed: Budg
   if group.all(member => @shell_of(@measured[member]) == @shell_of(own)) { return false }
 
   // Its walls lead along this frame's z.
-  slope = @all[own.place].lean(@model).dot(own.frame.normal)
+  slope = @all[own.rim_number].lean(@model).dot(own.frame.normal)
   if slope.abs() <= least_slope { return false }
   frame = Frame(own.frame.origin, own.frame.normal * slope)
 
@@ -209,7 +210,7 @@ fn Grouping.is_round_a_gap(self, group: [Int], tree: BoxTree, edit allowed: Budg
     (first, last) = outlines.heights_of(around.points, frame)
     last >= -own.slack
       and (first <= own.slack or @shell_of(around) == @shell_of(own))
-      and @all[around.place].lean(@model).dot(frame.normal) > least_slope
+      and @all[around.rim_number].lean(@model).dot(frame.normal) > least_slope
       and own.fit_in(Shadow(frame, [copy around.points], edit allowed), own.tolerance, edit allowed)
         is :clear
   })
@@ -241,7 +242,10 @@ fn verdict_on(
   edit allowed: Budget,
 ) -> Verdict {
   model = made.surface.model
-  if has_a_face(model, made.all[outer.place], outer, outer, :within) { return :leave(:blocked) }
+  if has_a_face(model, made.all[outer.rim_number], outer, outer, :within) {
+    return :leave(:blocked)
+  }
+
   if made.would_be_one_sided(members) { return :leave(:tangled) }
 
   frame = outer.patch_frame()
@@ -254,7 +258,7 @@ fn verdict_on(
     else return :leave(:tangled)
   if made.would_crowd(members, triangles) { return :leave(:tangled) }
 
-  if others.are_under(triangles, outer, members.map(member => member.place), edit allowed) {
+  if others.are_under(triangles, outer, members.map(member => member.rim_number), edit allowed) {
     return :leave(:ring_shaped)
   }
 

@@ -40,26 +40,27 @@ pub fn patch_all(
   surface = build_bridges(surface, asked, answers, edit all, edit report)
   if all.is_empty() { return surface }
 
-  flat_holes = flats.plan_all(surface, all, open_places(report), distance, max_steps)
+  flat_holes = flats.plan_all(surface, all, open_rims(report), distance, max_steps)
   surface = close_flat_holes(surface, flat_holes, edit all, edit report)
 
-  places = holes_among(all, surface, edit report)
-  if places.is_empty() { return surface }
+  open = holes_among(all, surface, edit report)
+  if open.is_empty() { return surface }
 
-  var plans = plan_patches(surface, all, places, flat_holes, distance, max_steps)
-  vet(edit plans, surface, all, places_where(report, closure => closure is not :nothing), max_steps)
+  var plans = plan_patches(surface, all, open, flat_holes, distance, max_steps)
+  vet(edit plans, surface, all, rims_where(report, closure => closure is not :nothing), max_steps)
   report.warn(clearance.warnings(plans, surface), surface.model.faces.size)
   var model = surface.into_model()
   for plan in plans { carry_out(plan, edit model, edit report) }
   Surface(model)
 }
 
-fn places_where(report: Report, is_wanted: fn(Closure) -> Bool) -> List<Int> {
-  places = List.filled_by(report.rims.size, place => place)
-  places.filter(place => is_wanted(report.rims[place].closed_by))
+// Returns their numbers, which are the same in `all` as in the report.
+fn rims_where(report: Report, is_wanted: fn(Closure) -> Bool) -> List<Int> {
+  numbers = List.filled_by(report.rims.size, number => number)
+  numbers.filter(number => is_wanted(report.rims[number].closed_by))
 }
 
-fn open_places(report: Report) -> List<Int> { places_where(report, closure => closure is :nothing) }
+fn open_rims(report: Report) -> List<Int> { rims_where(report, closure => closure is :nothing) }
 
 fn build_bridges(
   take surface: Surface,
@@ -128,13 +129,13 @@ fn close_flat_holes(
   var model = surface.into_model()
   for hole in flat_holes {
     :patch(triangles) = hole.verdict else continue
-    lay(triangles, hole.members.map(member => member.place), edit model, edit report)
+    lay(triangles, hole.members.map(member => member.rim_number), edit model, edit report)
   }
 
   rims.reconnect(model, edit all)
 }
 
-// Reports the open sheets, and returns the places of the other shells' open rims.
+// Reports the open sheets, and returns the numbers of the other shells' open rims.
 fn holes_among(all: [Rim], surface: Surface, edit report: Report) -> List<Int> {
   proved require progress.is_settled(surface.model, report)
   claim progress.is_settled(surface.model, report)
@@ -142,9 +143,9 @@ fn holes_among(all: [Rim], surface: Surface, edit report: Report) -> List<Int> {
 
   shell_of = surface.shell_of_each_face()
   var found = List<Int>()
-  for number, own in open_places(report).group_by(place => shell_of[all[place].first_face()]) {
-    shell = surface.shells[number]
-    if bulk.of(surface, shell, own.map(place => all[place])).form is :sheet {
+  for owner, own in open_rims(report).group_by(number => shell_of[all[number].first_face()]) {
+    shell = surface.shells[owner]
+    if bulk.of(surface, shell, own.map(number => all[number])).form is :sheet {
       report.problems.push(:open_sheet(shell.faces[0]))
     } else {
       found.extend(own)
@@ -157,28 +158,28 @@ fn holes_among(all: [Rim], surface: Surface, edit report: Report) -> List<Int> {
 fn plan_patches(
   surface: Surface,
   all: [Rim],
-  take places: List<Int>,
+  take open: List<Int>,
   flat_holes: [FlatHole],
   distance: F64,
   max_steps: Int,
 ) -> List<Plan> {
   // Small holes go first, so that a huge one can't use up their share of the budget.
-  places.sort_by_int(place => all[place].half_edges.size)
+  open.sort_by_int(number => all[number].half_edges.size)
 
   // The rims of a flat hole that's still open aren't patched one by one.
   var verdicts = Map<Int, Verdict>()
   for hole in flat_holes {
     :leave(reason) = hole.verdict else continue
-    for member in hole.members { verdicts[member.place] = :leave(reason) }
+    for member in hole.members { verdicts[member.rim_number] = :leave(reason) }
   }
 
   (shell_of, bulks) = (surface.shell_of_each_face(), bulk.of_each(surface))
   var joined = rims.edges_between(surface.model, all), plans = List<Plan>()
   var allowed = Budget(max_steps)
-  for place in places {
-    rim = all[place]
-    outline = Outline(surface.model, rim, place, distance)
-    verdict = verdicts.get(place)
+  for rim_number in open {
+    rim = all[rim_number]
+    outline = Outline(surface.model, rim, rim_number, distance)
+    verdict = verdicts.get(rim_number)
       else (verdict_on(surface, rim, outline, joined, edit allowed) catch _ {
         :leave(:too_complex)
       })
@@ -231,7 +232,7 @@ fn carry_out(plan: Plan, edit model: Model, edit report: Report) {
   claim report.adds_to(old report)
 
   match plan.verdict {
-    :patch(triangles) => lay(triangles, [plan.outline.place], edit model, edit report)
+    :patch(triangles) => lay(triangles, [plan.outline.rim_number], edit model, edit report)
     :leave(reason) => report.problems.push(:hole(Hole {
       triangle: u32(face_of(plan.rim.half_edges[0])),
       edge_count: u32(plan.rim.half_edges.size),
@@ -240,14 +241,14 @@ fn carry_out(plan: Plan, edit model: Model, edit report: Report) {
   }
 }
 
-// Adds a patch that closes the rims at these places.
-fn lay(triangles: [Triangle], places: [Int], edit model: Model, edit report: Report) {
+// Adds a patch that closes the rims that have these numbers.
+fn lay(triangles: [Triangle], rim_numbers: [Int], edit model: Model, edit report: Report) {
   proved require progress.is_settled(model, report)
   claim progress.is_settled(model, report)
   claim report.adds_to(old report)
 
   patch = PatchedHole { first_triangle: u32(model.faces.size), triangle_count: u32(triangles.size) }
   report.changes.push(:patched_hole(patch))
-  for place in places { report.rims[place].closed_by = :patch(patch) }
+  for rim_number in rim_numbers { report.rims[rim_number].closed_by = :patch(patch) }
   for corners in triangles { model.faces.push(Face { corners, source: no_source }) }
 }

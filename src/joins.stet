@@ -8,9 +8,9 @@ import ./obstacles { Obstacles }
 import ./rims { Rim }
 import ./surface { Surface }
 
-// One of a span's rims, by its place in the report. A span's faces run against a rim, unless the
+// One of a span's rims, by its number in the report. A span's faces run against a rim, unless the
 // rim's shell has to be turned over to agree with them.
-pub data Member { place: Int, is_turned: Bool }
+pub data Member { rim_number: Int, is_turned: Bool }
 
 pub type Joins {
   pub readonly surface: read Surface,
@@ -35,15 +35,17 @@ pub fn Joins.new(surface: Surface, all: [Rim]) -> Joins {
   }
 }
 
-pub fn Joins.shell_of(self, place: Int) -> Int { @shell_of_face[@all[place].first_face()] }
+pub fn Joins.shell_of(self, rim_number: Int) -> Int {
+  @shell_of_face[@all[rim_number].first_face()]
+}
 
 pub fn Joins.vertices_of(self, members: [Member]) -> List<List<u32>> {
-  members.map(member => @all[member.place].vertices(@surface.model))
+  members.map(member => @all[member.rim_number].vertices(@surface.model))
 }
 
 // The side of its shell that a span's front leads to.
 fn Joins.side_of(self, member: Member) -> Int {
-  2 * @shell_of(member.place) + Int(member.is_turned)
+  2 * @shell_of(member.rim_number) + Int(member.is_turned)
 }
 
 // Whether a span would join some shell's front to its own back.
@@ -55,7 +57,7 @@ pub fn Joins.would_be_one_sided(edit self, members: [Member]) -> Bool {
 
 // Whether a span would leave an edge with more than two faces.
 pub fn Joins.would_crowd(self, members: [Member], triangles: [Triangle]) -> Bool {
-  members.any(member => @all[member.place].is_crowded(@surface))
+  members.any(member => @all[member.rim_number].is_crowded(@surface))
     or repeats_an_edge(triangles, @joined)
 }
 

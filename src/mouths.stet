@@ -19,24 +19,24 @@ import ./plans { Plan }
 import ./rims { Rim }
 import ./shadows { Shadow }
 
-// A point on a rim, and that rim's place in the report.
-data RimPoint { point: Point, place: Int }
+// A point on a rim, and that rim's number in the report.
+data RimPoint { point: Point, rim_number: Int }
 
 pub type Mouths { model: read Model, all: [Rim], spots: List<RimPoint>, tree: BoxTree }
 
-// It knows only of the rims at these places.
-pub fn Mouths.new(model: Model, all: [Rim], places: [Int]) -> Mouths {
+// It knows only of the rims that have these numbers.
+pub fn Mouths.new(model: Model, all: [Rim], rim_numbers: [Int]) -> Mouths {
   from model, all
 
-  spots = places.flat_map(place => {
-    outlines.spots_along(all[place].points(model)).map(point => RimPoint { point, place })
+  spots = rim_numbers.flat_map(rim_number => {
+    outlines.spots_along(all[rim_number].points(model)).map(point => RimPoint { point, rim_number })
   })
 
   items = List.filled_by(spots.size, id => Item { bounds: Bounds.of([spots[id].point]), id })
   Mouths { model, all, spots, tree: BoxTree(items) }
 }
 
-// Whether a patch covers any part of another rim. `own` is the places of the rims that it closes,
+// Whether a patch covers any part of another rim. `own` is the numbers of the rims that it closes,
 // and a rim that only runs along those isn't covered.
 pub fn Mouths.are_under(
   self,
@@ -53,8 +53,8 @@ pub fn Mouths.are_under(
       edit budget,
       bounds => bounds.overlaps(reach),
       id => {
-        RimPoint { point, place } = @spots[id]
-        if not skipped.has(place) and facet.holds(point, outer.slack) {
+        RimPoint { point, rim_number } = @spots[id]
+        if not skipped.has(rim_number) and facet.holds(point, outer.slack) {
           found[id] = facet.height_of(point).abs()
         }
 
@@ -65,7 +65,7 @@ pub fn Mouths.are_under(
 
   if found.is_empty() { return false }
 
-  border = Shadow(outer.frame, own.map(place => @all[place].points(@model)), edit budget)
+  border = Shadow(outer.frame, own.map(number => @all[number].points(@model)), edit budget)
   found.any((id, offset) => {
     point = @spots[id].point
     not border.is_near(point, point, outer.clearance(offset), edit budget)
@@ -78,7 +78,12 @@ pub fn veto_covers(edit plans: [Plan], closed: Mouths, edit allowed: Budget) {
 
   for edit plan in plans {
     :patch(triangles) = plan.verdict else continue
-    covers = closed.are_under(triangles, plan.outline, [plan.outline.place], edit allowed) catch _ {
+    covers = closed.are_under(
+      triangles,
+      plan.outline,
+      [plan.outline.rim_number],
+      edit allowed,
+    ) catch _ {
       plan.verdict = :leave(:too_complex)
       continue
     }

@@ -9,8 +9,8 @@ import ./rims { Rim }
 import ./shadows { Shadow }
 
 pub data Outline {
-  // Its rim's place in the report.
-  place: Int,
+  // Its rim's number in the report.
+  rim_number: Int,
   points: List<Point>,
   bounds: Bounds,
   // The diagonal of its box.
@@ -25,7 +25,7 @@ pub data Outline {
   slack: F64,
 }
 
-pub fn Outline.new(model: Model, rim: Rim, place: Int, distance: F64) -> Outline {
+pub fn Outline.new(model: Model, rim: Rim, rim_number: Int, distance: F64) -> Outline {
   points = rim.points(model)
   (bounds, facing) = (Bounds.of(points), area_vector_of_loop(points))
   var frame = Frame(points[0], facing)
@@ -36,7 +36,7 @@ pub fn Outline.new(model: Model, rim: Rim, place: Int, distance: F64) -> Outline
   tolerance = geometry.tolerance_at(size, distance)
   slack = max(distance, tolerance)
   Outline {
-    place,
+    rim_number,
     points,
     bounds,
     size,

@@ -3,10 +3,10 @@ import ./surface { Surface }
 
 // Returns the nests of these cones' rims, which have to be in order of their areas.
 fn nests_among(cones: [Shape], distance: F64 = 0.01) -> Map<Int, Nest> {
-  found = List.filled_by(cones.size, place => {
-    surface = Surface(cones[place].shared_by_place().model())
+  found = List.filled_by(cones.size, number => {
+    surface = Surface(cones[number].shared_by_place().model())
     rim = rims.of(surface, surface.shells[0]).max_by(rim => rim.half_edges.size) else never
-    Outline(surface.model, rim, place, distance)
+    Outline(surface.model, rim, number, distance)
   })
 
   var allowed = Budget(1_000_000)

@@ -23,7 +23,7 @@ pub data WeldedVertex { vertex: u32, into: u32 }
 // A run of new triangles, by their numbers in the result.
 pub data PatchedHole { first_triangle: u32, triangle_count: u32 }
 
-// A band that the caller asks for, by the places of its two rims in the result's list.
+// A band that the caller asks for, by the numbers of its two rims in the result's list.
 pub data Bridge { one: u32, other: u32 }
 
 // A bridge's place in the request, and its run of new triangles by their numbers in the result.
@@ -72,7 +72,7 @@ pub data Hole { triangle: u32, edge_count: u32, reason: HoleReason }
 pub data PatchPair { smaller: u32, larger: u32 }
 
 pub type BridgeReason =
-  // One of its places is past the end of the list of rims.
+  // One of its numbers is past the end of the list of rims.
   | no_such_rim
   | same_rim
   // Its two rims have a vertex in common.

@@ -138,10 +138,10 @@ test "a bridge doesn't cut an earlier one, and nor does a patch" {
     .any(problem => { problem is :hole(hole) and hole.reason is :blocked })
 }
 
-// The places of the rims that are this near the z axis.
+// The numbers of the rims that are this near the z axis.
 fn rims_within(repaired: Repaired, radius: F64) -> List<u32> {
-  List.filled_by(repaired.rims.size, place => u32(place)).filter(place => {
-    repaired.vertices[repaired.rims[place].vertices[0]].xy().length() < radius
+  List.filled_by(repaired.rims.size, number => u32(number)).filter(number => {
+    repaired.vertices[repaired.rims[number].vertices[0]].xy().length() < radius
   })
 }
 

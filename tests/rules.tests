@@ -326,7 +326,7 @@ fn expect_bridges_are_answered(repaired: Repaired, bridges: [Bridge]) {
     :built_bridge(built) = change else continue
     answers[built.place] += 1
 
-    ends = [bridges[built.place].one, bridges[built.place].other].map(place => repaired.rims[place])
+    ends = [bridges[built.place].one, bridges[built.place].other].map(rim => repaired.rims[rim])
     expect repaired.rims.count(rim => rim.closed_by == :bridge(built)) == 2
     expect ends.all(rim => rim.closed_by == :bridge(built))
     expect built.triangle_count == ends.sum(rim => rim.vertices.size)

@@ -57,13 +57,13 @@ static void show(const char *name, const meshmend::Mesh &mesh, const meshmend::O
   }
 }
 
-// The place of a rim that was closed by the patch that has this triangle.
+// The number of a rim that was closed by the patch that has this triangle.
 static uint32_t rim_of(const meshmend::Repaired &repaired, uint32_t triangle) {
-  for (uint32_t place = 0;; place++) {
-    const meshmend::Closure closure = repaired.rims.at(place).closed_by;
+  for (uint32_t number = 0;; number++) {
+    const meshmend::Closure closure = repaired.rims.at(number).closed_by;
     if (closure.kind == meshmend_Closure_patch && closure.patch.first_triangle <= triangle &&
         triangle < closure.patch.first_triangle + closure.patch.triangle_count) {
-      return place;
+      return number;
     }
   }
 }

@@ -22,7 +22,7 @@ using Point = meshmend_Vec3F64;
 using Triangle = std::array<uint32_t, 3>;  // Counterclockwise, seen from outside.
 using Change = meshmend_Change;
 using Problem = meshmend_Problem;
-using Bridge = meshmend_Bridge;  // Two places in `Repaired::rims`.
+using Bridge = meshmend_Bridge;  // The numbers of two rims in `Repaired::rims`.
 using Closure = meshmend_Closure;
 
 struct Mesh {

@@ -115,8 +115,8 @@ static void rims_and_bridges_reach_the_caller() {
   EXPECT(refused.kind == meshmend_Problem_refused_bridge && refused.refused_bridge.place == 0);
   EXPECT(refused.refused_bridge.reason == meshmend_BridgeReason_no_such_rim);
   EXPECT(std::abs(volume(bridged.mesh) - 11396.32) < 0.005 && bridged.rims.size() == 2);
-  for (size_t place : {0, 1}) {
-    const auto &before = sealed.rims[place], &after = bridged.rims[place];
+  for (size_t number : {0, 1}) {
+    const auto &before = sealed.rims[number], &after = bridged.rims[number];
     EXPECT(before.vertices.size() == 24 && before.vertices == after.vertices);
     EXPECT(before.closed_by.kind == meshmend_Closure_patch && before.closed_by.patch.triangle_count == 22);
     EXPECT(after.closed_by.kind == meshmend_Closure_bridge && after.closed_by.bridge.place == 1);
