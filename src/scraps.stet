@@ -5,7 +5,7 @@
 import ./box_tree { Bounds, BoxTree, Item }
 import ./budget { Budget }
 import ./bulk { Bulk }
-import ./mending
+import ./leftovers
 import ./progress
 import ./report { Report }
 import ./surface { Shell, Surface }
@@ -50,7 +50,7 @@ pub fn drop_all(
 
   var model = surface.into_model()
   model.drop_faces(is_scrap, :scrap, edit report)
-  mending.take_back_vertices(edit model, report)
+  leftovers.take_back_vertices(edit model, report)
   Surface(model)
 }
 

@@ -3,7 +3,7 @@
 import ./distances
 import ./facing
 import ./holes
-import ./mending
+import ./leftovers
 import ./mesh { Triangle }
 import ./pieces { Pieces }
 import ./progress
@@ -32,8 +32,8 @@ pub fn sweep(
 
   var model = surface.into_model()
   model.drop_faces(is_speck, :speck, edit report)
-  mending.take_back_vertices(edit model, report)
-  mending.forget(:speck, model, given, edit report)
+  leftovers.take_back_vertices(edit model, report)
+  leftovers.forget(:speck, model, given, edit report)
   Surface(model)
 }
 

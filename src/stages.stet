@@ -4,11 +4,11 @@ import ./bulk
 import ./distances
 import ./facing
 import ./flush_junctions
-import ./guesses
+import ./guessed_walls
 import ./holes
 import ./layout { Layout }
-import ./lids
-import ./mending
+import ./paired_patches
+import ./leftovers
 import ./mesh { Point, Triangle, no_source }
 import ./outcome { Repaired }
 import ./report { Bridge, Input, Report }
@@ -43,10 +43,10 @@ pub fn run(
   facing.turn_shells(edit surface, bulk.of_each(surface), max_steps, edit report)
 
   count = surface.model.faces.size
-  report.warn(guesses.warnings(surface, triangles, report.changes, max_steps), count)
-  report.warn(lids.warnings(surface.model, report.changes, max_steps), count)
+  report.warn(guessed_walls.warnings(surface, triangles, report.changes, max_steps), count)
+  report.warn(paired_patches.warnings(surface.model, report.changes, max_steps), count)
 
   // A scrap's welds were needed until now, since they show how rough the model is.
-  mending.forget(:scrap, surface.model, triangles, edit report)
+  leftovers.forget(:scrap, surface.model, triangles, edit report)
   outcome.finish(surface, vertices.size, report)
 }

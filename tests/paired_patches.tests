@@ -1,7 +1,7 @@
 // Openings that are closed by two patches, one over the other.
 
 import random
-import /src/lids
+import /src/paired_patches
 import /src/outcome { Repaired }
 import ./cells { middle_of }
 import ./shapes { Brick, Shape, at, block, cube, gridded_block, is_solid, shape_of, spun }
@@ -94,5 +94,6 @@ test "two patches are reported just when most of one lies close over the other" 
 
 test "looking for pairs says so if it gives up" {
   repaired = snapped_bar().repaired(weld_distance: 0.2)
-  expect lids.warnings(shape_of(repaired).model(), repaired.changes, 20) == [:checking_gave_up]
+  expect paired_patches.warnings(shape_of(repaired).model(), repaired.changes, 20)
+    == [:checking_gave_up]
 }

@@ -1,7 +1,7 @@
 // Damaged parts that touch, whose walls a repair has to guess at.
 
 import random { Rng }
-import /src/guesses
+import /src/guessed_walls
 import /src/outcome { Repaired }
 import /src/surface { Surface }
 import ./cells { Diagonals, in_patches, stack }
@@ -48,7 +48,7 @@ test "a part doesn't touch itself where a sliver of no width lies along an edge"
 
 test "looking for guessed walls says so if it gives up, and still finds those on one edge" {
   given = two_cubes().without(number => number == 0).flipped(number => number == 0)
-  problems = guesses.warnings(Surface(given.model()), given.triangles, [], 0)
+  problems = guessed_walls.warnings(Surface(given.model()), given.triangles, [], 0)
   expect problems is [:guessed_walls(0..=10), :checking_gave_up]
 }
 

@@ -1,4 +1,5 @@
-// Keeps the report true when triangles are dropped after they've been welded, split or cut.
+// Clears up after triangles that are dropped once they've been welded, split or cut, so that the
+// report stays true and the caller's vertices keep their order.
 
 import ./mesh { Face, Model, Point, Triangle, no_source }
 import ./progress
