@@ -1,14 +1,14 @@
 // Mends cracked, inside-out triangle models for printing.
 
-import ./src/budget
-import ./src/half_edges { no_twin }
-import ./src/mesh { Point, Triangle }
-import ./src/outcome { Repaired }
-import ./src/pairing { are_twins, edges_of }
-import ./src/progress { are_answered }
+import ./src/claims/pairing { are_twins, edges_of }
+import ./src/claims/progress { are_answered }
+import ./src/common/budget
+import ./src/finishing/outcome { Repaired }
+import ./src/finishing/watertight
+import ./src/model/half_edges { no_twin }
+import ./src/model/mesh { Point, Triangle }
 import ./src/report { Bridge, Input }
 import ./src/stages
-import ./src/watertight
 
 // The most vertices, and the most triangles, that a model may have. It leaves room in 32 bits to
 // number all that a repair can add.

@@ -1,7 +1,7 @@
 // What a repair tells its caller.
 
-import ./mesh { Point, Triangle }
-import ./ranges
+import /src/claims/ranges
+import /src/model/mesh { Point, Triangle }
 
 pub type DropReason =
   // It names a vertex that isn't in the list.

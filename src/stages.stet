@@ -1,22 +1,22 @@
 // Takes a model through each stage of a repair.
 
-import ./bulk
-import ./distances
-import ./facing
-import ./flush_junctions
-import ./guessed_walls
-import ./holes
-import ./layout { Layout }
-import ./paired_patches
-import ./leftovers
-import ./mesh { Point, Triangle, no_source }
-import ./outcome { Repaired }
+import /src/closing/holes
+import /src/finishing/outcome { Repaired }
+import /src/model/bulk
+import /src/model/distances
+import /src/model/mesh { Point, Triangle, no_source }
+import /src/model/surface { Surface }
+import /src/screening/screen
+import /src/sweeping/leftovers
+import /src/sweeping/scraps
+import /src/sweeping/specks
+import /src/turning/facing
+import /src/warning/guessed_walls
+import /src/warning/paired_patches
+import /src/welding/flush_junctions
+import /src/welding/layout { Layout }
+import /src/welding/weld
 import ./report { Bridge, Input, Report }
-import ./scraps
-import ./screen
-import ./specks
-import ./surface { Surface }
-import ./weld
 
 // Each stage gives up after `max_steps`.
 pub fn run(

@@ -2,7 +2,7 @@
 
 import math
 import random { Rng }
-import /src/mesh { Point }
+import /src/model/mesh { Point }
 import /src/report { Hole }
 import ./rules { swept }
 import ./shapes {

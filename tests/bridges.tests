@@ -1,8 +1,8 @@
 // Bands that are built between two rims on request.
 
 import random { Rng }
-import /src/mesh { Point, no_source }
-import /src/outcome { Repaired }
+import /src/finishing/outcome { Repaired }
+import /src/model/mesh { Point, no_source }
 import /src/report { Bridge, BridgeReason }
 import /src/stages
 import ./shapes {

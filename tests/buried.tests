@@ -1,8 +1,8 @@
 // Shells that run through several parts.
 
 import random
-import /src/outcome { Repaired }
-import ./shapes { Brick, Shape, at, block, bricks, cube, gridded_block, is_solid, shape_of }
+import /src/finishing/outcome { Repaired }
+import ./shapes { Brick, Shape, at, block, bricks, cube, gridded_block, shape_of }
 
 // Two boxes along x, from 0 to `left_end` and from `right_start` to 40.
 fn walls(left_end: F64, right_start: F64) -> Shape {

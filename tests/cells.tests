@@ -1,7 +1,7 @@
 // Makes parts that touch, out of the cells of a lattice.
 
 import random { Rng }
-import /src/mesh { Point }
+import /src/model/mesh { Point }
 import ./shapes { Shape, at, bricks, cube }
 
 // A cell's faces, each of which runs counterclockwise from outside.

@@ -1,5 +1,5 @@
 import random
-import /src/outcome { Repaired }
+import /src/finishing/outcome { Repaired }
 import /src/report { Bridge, HoleReason }
 import ./shapes { Shape, at, block, circle, cube, is_solid, lathed, pipe, shape_of, spun, wall }
 import ./warnings { patches_of }

@@ -1,9 +1,9 @@
 import graph { UnionFind }
 import random
 import /meshmend { Options }
-import /src/layout { Layout }
 import /src/report { Report }
-import /src/weld
+import /src/welding/layout { Layout }
+import /src/welding/weld
 import ./shapes { Shape, at, circle, cube, is_solid, shape_of, torus, wall }
 import ./warnings { patches_of }
 

@@ -3,8 +3,8 @@
 import graph { UnionFind }
 import math { tau }
 import random { Rng }
-import /src/mesh { no_source }
-import /src/outcome { Repaired }
+import /src/finishing/outcome { Repaired }
+import /src/model/mesh { no_source }
 import ./cells { in_patches }
 import ./shapes { Shape, at, coil, gridded_block, is_solid, pipe, shape_of, torus }
 import ./warnings { but_for_pairs, but_for_turns }

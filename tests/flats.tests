@@ -2,10 +2,10 @@
 
 import math
 import random { Rng }
-import /src/stages
-import /src/mesh { Point, no_source }
-import /src/outcome { Repaired }
+import /src/finishing/outcome { Repaired }
+import /src/model/mesh { Point, no_source }
 import /src/report { HoleReason }
+import /src/stages
 import ./shapes {
   Shape, at, block, circle, cube, is_one_solid, is_solid, jagged, shape_of, spun, wall,
 }

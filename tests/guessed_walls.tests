@@ -1,9 +1,9 @@
 // Damaged parts that touch, whose walls a repair has to guess at.
 
 import random { Rng }
-import /src/guessed_walls
-import /src/outcome { Repaired }
-import /src/surface { Surface }
+import /src/finishing/outcome { Repaired }
+import /src/model/surface { Surface }
+import /src/warning/guessed_walls
 import ./cells { Diagonals, in_patches, stack }
 import ./shapes { Shape, at, block, bricks, cube, gridded_block, is_solid, shape_of }
 import ./warnings { is_at_a_fork }

@@ -1,5 +1,5 @@
 import random
-import /src/outcome { Repaired }
+import /src/finishing/outcome { Repaired }
 import ./shapes { Shape, at, block, is_solid, pipe, shape_of, torus }
 import ./warnings { but_for_pairs, but_for_the_pair }
 

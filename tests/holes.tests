@@ -1,7 +1,7 @@
 import random
-import /src/holes
+import /src/closing/holes
+import /src/model/surface { Surface }
 import /src/report { PatchedHole, Report }
-import /src/surface { Surface }
 import ./shapes { Shape, at, block, circle, cube, is_solid, shape_of, spun, torus, wall }
 import ./warnings { but_for_pairs, but_for_the_pair, but_for_turns }
 

@@ -1,8 +1,8 @@
 import random
-import /src/bulk
-import /src/facing
+import /src/model/bulk
+import /src/model/surface { Surface }
 import /src/report { Report }
-import /src/surface { Surface }
+import /src/turning/facing
 import ./shapes { Shape, at, block, coil, cube, is_solid }
 import ./warnings { but_for_turns }
 

@@ -1,6 +1,6 @@
 import random { Rng }
-import /src/mesh { Point }
-import /src/outcome { Repaired }
+import /src/finishing/outcome { Repaired }
+import /src/model/mesh { Point }
 import ./rules { swept }
 import ./shapes {
   Shape, at, block, bricks, gridded_block, is_one_solid, is_solid, pipe, shape_of, tiled_block,

@@ -2,8 +2,8 @@
 
 import graph { UnionFind }
 import random { Rng }
-import /src/mesh { Point, no_source }
-import /src/outcome { Repaired }
+import /src/finishing/outcome { Repaired }
+import /src/model/mesh { Point, no_source }
 import ./rules { swept }
 import ./shapes { Shape, at, block }
 

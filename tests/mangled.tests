@@ -1,7 +1,7 @@
 // Inputs with no design to respect, which are held only to the rules that every repair is.
 
 import random { Rng }
-import /src/mesh { Point, Triangle }
+import /src/model/mesh { Point, Triangle }
 import /src/report { Bridge, BuiltBridge }
 import /src/stages
 import ./litter { expect_just_specks_went, littered }

@@ -1,8 +1,8 @@
 // Openings that are closed by two patches, one over the other.
 
 import random
-import /src/paired_patches
-import /src/outcome { Repaired }
+import /src/finishing/outcome { Repaired }
+import /src/warning/paired_patches
 import ./cells { middle_of }
 import ./shapes { Brick, Shape, at, block, cube, gridded_block, is_solid, shape_of, spun }
 import ./warnings { but_for_the_pair, patches_of }

@@ -2,9 +2,9 @@
 // result. `Shape.repaired` holds every repair in the tests to them.
 
 import graph { UnionFind }
-import /src/half_edges { no_twin }
-import /src/mesh { Point, Triangle, no_source }
-import /src/outcome { Repaired }
+import /src/finishing/outcome { Repaired }
+import /src/model/half_edges { no_twin }
+import /src/model/mesh { Point, Triangle, no_source }
 import /src/report { Bridge, Change, Closure, DropReason, WeldedVertex }
 import ./shapes { Shape }
 

@@ -5,8 +5,8 @@ import math { tau }
 import random { Rng }
 import vectors { vec3 }
 import /meshmend
-import /src/mesh { Face, Model, Point, Triangle, no_source }
-import /src/outcome { Repaired }
+import /src/finishing/outcome { Repaired }
+import /src/model/mesh { Face, Model, Point, Triangle, no_source }
 import /src/report { Bridge }
 import ./rules
 

@@ -2,7 +2,7 @@
 
 import random
 import /meshmend { Options }
-import /src/outcome { Repaired }
+import /src/finishing/outcome { Repaired }
 import /src/report { Bridge, DroppedTriangle }
 import /src/stages
 import ./rules { expect_rules_hold, swept }

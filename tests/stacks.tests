@@ -1,11 +1,11 @@
 // Parts that touch face to face, and whose vertex numbers don't say which wall is whose.
 
 import random
-import /src/outcome { Repaired }
-import /src/layout { Layout }
+import /src/finishing/outcome { Repaired }
+import /src/model/surface { Surface }
 import /src/report { Report }
-import /src/surface { Surface }
-import /src/weld
+import /src/welding/layout { Layout }
+import /src/welding/weld
 import ./cells { Diagonals, in_patches, lattice, middle_of, outside_of, stack, touching_parts }
 import ./shapes { Brick, Shape, at, block, bricks, circle, cube, is_solid, shape_of }
 

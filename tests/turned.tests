@@ -1,7 +1,7 @@
 // Parts that a repair makes into hollows, and hollows that it makes into parts.
 
 import random { Rng }
-import /src/outcome { Repaired }
+import /src/finishing/outcome { Repaired }
 import ./shapes { Brick, Shape, at, block, cube, gridded_block, is_solid, shape_of }
 
 test "a buried part is made a hollow, and reported" {

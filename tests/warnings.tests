@@ -2,8 +2,8 @@
 // A test that then expects no problems still fails on a needless warning.
 
 import graph { UnionFind }
-import /src/mesh { Point, no_source }
-import /src/outcome { Repaired }
+import /src/finishing/outcome { Repaired }
+import /src/model/mesh { Point, no_source }
 import /src/report { PatchPair, PatchedHole }
 import ./rules
 import ./shapes { Shape, shape_of }
