@@ -6,7 +6,8 @@ import /src/model/mesh { Point }
 import /src/report { Hole }
 import ./rules { swept }
 import ./shapes {
-  Shape, added, at, block, circle, crumb, divided, is_one_solid, is_solid, jagged, shape_of, wall,
+  Shape, added, at, block, circle, crumb, divided, is_one_solid, is_solid, jagged, prism, shape_of,
+  wall,
 }
 
 fn faces_down(patch: Shape) -> Bool {
@@ -67,17 +68,12 @@ test "a pyramid on a star gets just the star for its base" {
 // A part with no base, on an outline that has to be all in sight from the origin. Its walls lead to
 // the same outline at another scale.
 fn drafted(outline: [Point], scale: F64, height: F64) -> Shape {
-  var shape = wall(outline.map(point => (point.x, point.y)), 0, height).moved(point => {
+  prism(outline.map(point => (point.x, point.y)), at(0, 0, height)).moved(point => {
     if point.z == 0.0 { point } else { at(point.x * scale, point.y * scale, height) }
   })
-
-  shape.vertices.push(at(0, 0, height))
-  count = u32(2 * outline.size)
-  for step in 0..count by 2 { shape.triangles.push([step + 1, (step + 3) % count, count]) }
-  shape
 }
 
-fn area_inside(rim: [Point]) -> F64 {
+fn area_spanned_by(rim: [Point]) -> F64 {
   var area = Point.zero()
   for step, from in rim { area += from.cross(rim[(step + 1) % rim.size]) / 2 }
   area.length()
@@ -97,7 +93,7 @@ fn expect_just_the_base_is_covered(seed: u32) {
   given = [part, part.inside_out(), turned, turned.soup()][rng.below(4)]
   repaired = given.repaired([none, 0.0, 0.5][rng.below(3)])
   rims = repaired.rims.map(rim => rim.vertices.map(vertex => repaired.vertices[vertex]))
-  expect added(repaired).area().is_near(math.sum(rims.map(rim => area_inside(rim))), 0.001)
+  expect added(repaired).area().is_near(math.sum(rims.map(rim => area_spanned_by(rim))), 0.001)
 
   // A wide weld closes the outline's narrow notches first, which changes the volume and may be a
   // guess.
@@ -150,5 +146,5 @@ test "nor does a long, thin one that's rough" {
 
   rough = wall(outline, 0, 10).moved(point => point + at(0, 0, 0.02 * rng.float()))
   shadow = added(rough.repaired()).moved(point => at(point.x, point.y, 0))
-  expect shadow.area().is_near(2.0 * area_inside(corners), 1e-6)
+  expect shadow.area().is_near(2.0 * area_spanned_by(corners), 1e-6)
 }

@@ -94,6 +94,24 @@ pub fn in_patches(shape: Shape, count: Size, edit rng: Rng) -> Shape {
   patches
 }
 
+// Which of a shape's triangles share vertices, and whether they keep their order.
+pub type Numbering = as_given | loose | by_place | patches(Size) | shuffled(Numbering)
+
+// Numbers a shape in one of these ways, drawn at random.
+pub fn renumbered(shape: Shape, ways: [Numbering], edit rng: Rng) -> Shape {
+  numbered(shape, ways[rng.below(ways.size)], edit rng)
+}
+
+fn numbered(shape: Shape, way: Numbering, edit rng: Rng) -> Shape {
+  match way {
+    :as_given => shape
+    :loose => shape.soup()
+    :by_place => shape.shared_by_place()
+    :patches(count) => in_patches(shape, count, edit rng)
+    :shuffled(first) => numbered(shape, first, edit rng).shuffled(edit rng)
+  }
+}
+
 // How the two squares are split where cubes touch.
 pub type Diagonals = same | crossing | random
 

@@ -1,12 +1,7 @@
 import random
-import /src/finishing/outcome { Repaired }
-import /src/report { Bridge, HoleReason }
+import /src/report { Bridge }
 import ./shapes { Shape, at, block, circle, cube, is_solid, lathed, pipe, shape_of, spun, wall }
-import ./warnings { patches_of }
-
-fn reasons(repaired: Repaired) -> List<HoleReason> {
-  repaired.problems.filter_map(problem => if problem is :hole(hole) { hole.reason } else { none })
-}
+import ./warnings { patches_of, reasons }
 
 // A pin that stands in a pipe, 0.2 from its bore. Triangles 32 to 63 are the bore.
 fn knuckle() -> Shape {

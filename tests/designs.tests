@@ -5,7 +5,7 @@ import math { tau }
 import random { Rng }
 import /src/finishing/outcome { Repaired }
 import /src/model/mesh { no_source }
-import ./cells { in_patches }
+import ./cells { Numbering, renumbered }
 import ./shapes { Shape, at, coil, gridded_block, is_solid, pipe, shape_of, torus }
 import ./warnings { but_for_pairs, but_for_turns }
 
@@ -131,14 +131,13 @@ test "hollows and solids are kept, however many times one shell wraps them" (see
   expect_coils_hold_what_they_did(seed)
 }
 
-fn Shape.renumbered(self, edit rng: Rng) -> Shape {
-  if rng.chance(0.2) { @soup() } else { in_patches(self, rng.between(1, 4), edit rng) }
-}
+const numberings: List<Numbering> = [:loose, :patches(1), :patches(2), :patches(3), :patches(4)]
 
 fn do_both_sides_count_once(seed: u32) -> Bool {
   var rng = random.new(seed)
   design = hollow_design(edit rng)
-  var given = design.renumbered(edit rng).plus(design.inside_out().renumbered(edit rng))
+  var given = renumbered(design, numberings, edit rng)
+    .plus(renumbered(design.inside_out(), numberings, edit rng))
   if rng.chance(0.5) { given = given.shuffled(edit rng) }
 
   repaired = but_for_turns(given.repaired())

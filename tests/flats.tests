@@ -4,12 +4,11 @@ import math
 import random { Rng }
 import /src/finishing/outcome { Repaired }
 import /src/model/mesh { Point, no_source }
-import /src/report { HoleReason }
 import /src/stages
 import ./shapes {
-  Shape, at, block, circle, cube, is_one_solid, is_solid, jagged, shape_of, spun, wall,
+  Shape, at, block, circle, cube, is_one_solid, is_solid, jagged, prism, shape_of, spun,
 }
-import ./warnings { but_for_pairs, but_for_the_pair, patches_of }
+import ./warnings { but_for_pairs, but_for_the_pair, patches_of, reasons }
 
 fn patch_sizes(repaired: Repaired) -> List<Int> {
   patches_of(repaired).map(patch => Int(patch.triangle_count))
@@ -92,10 +91,6 @@ test "a flat island is joined to the face that it was part of" {
   island = cube(4, 6).moved(point => point + at(0, 0, 4)).without(number => number < 10)
   repaired = cube(0, 10).topless().plus(island).repaired()
   expect is_one_solid(repaired, 1000) and patch_sizes(repaired) == [8]
-}
-
-fn reasons(repaired: Repaired) -> List<HoleReason> {
-  repaired.problems.filter_map(problem => if problem is :hole(hole) { hole.reason } else { none })
 }
 
 test "a knuckle keeps its own bore round a pin that all but fills it" {
@@ -195,16 +190,6 @@ test "a washer with no thickness isn't joined to the pin in its hole" {
 
 // Part of a model whose whole face at z = 0 is missing, and what it should come back as.
 data Design { given: Shape, volume: F64, patches: Int, rims: Int }
-
-// A prism that's open at z = 0, and closed by a fan round `hub`. It faces as a post, a pocket or a
-// flat island would.
-fn prism(outline: [(F64, F64)], hub: Point) -> Shape {
-  var shape = wall(outline, 0, hub.z).without(_ => hub.z == 0.0)
-  shape.vertices.push(hub)
-  count = u32(2 * outline.size)
-  for step in 0..count by 2 { shape.triangles.push([step + 1, (step + 3) % count, count]) }
-  shape
-}
 
 // A jagged block whose top has posts, pockets and islands, with more such blocks loose in the
 // pockets.

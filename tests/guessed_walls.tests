@@ -4,11 +4,9 @@ import random { Rng }
 import /src/finishing/outcome { Repaired }
 import /src/model/surface { Surface }
 import /src/warning/guessed_walls
-import ./cells { Diagonals, in_patches, stack }
-import ./shapes { Shape, at, block, bricks, cube, gridded_block, is_solid, shape_of }
+import ./cells { Diagonals, Numbering, renumbered, stack }
+import ./shapes { Shape, at, block, bricks, cube, gridded_block, is_solid, shape_of, two_cubes }
 import ./warnings { is_at_a_fork }
-
-fn two_cubes() -> Shape { cube(0, 10).plus(block(at(10, 0, 0), at(20, 10, 10))) }
 
 test "two loose cubes that have each lost a side are reported" {
   repaired = two_cubes().without(number => number is 10 | 11 | 18 | 19).soup().repaired()
@@ -84,23 +82,16 @@ fn lone_blocks(edit rng: Rng) -> Shape {
   }
 }
 
-fn Shape.renumbered(self, edit rng: Rng) -> Shape {
-  match rng.below(4) {
-    0 => @shared_by_place()
-    1 => in_patches(self, 3, edit rng)
-    else => @soup()
-  }
-}
-
+const numberings: List<Numbering> = [:by_place, :patches(3), :loose, :loose]
 const crack = 1e-3
 
 fn Shape.with_a_fault(self, edit rng: Rng) -> Shape {
   chosen = rng.below(@triangles.size)
   match rng.below(6) {
     0 => @without(number => number == chosen)
-    1 => @without(number => number == chosen).renumbered(edit rng)
+    1 => renumbered(@without(number => number == chosen), numberings, edit rng)
     2 => @flipped(number => number == chosen).soup()
-    3 => @slit(crack / 2, edit rng).renumbered(edit rng)
+    3 => renumbered(@slit(crack / 2, edit rng), numberings, edit rng)
     4 => @cracked(crack, edit rng)
     else => {
       is_cracked = List.filled_by(@triangles.size, number => number / 12 == chosen / 12)
@@ -123,7 +114,12 @@ fn expect_guesses_are_reported(seed: u32) {
   for number in 0..rng.between(1, 3) {
     (do_touch, is_damaged) = (rng.chance(0.6), rng.chance(0.6))
     design = if do_touch { touching_blocks(edit rng) } else { lone_blocks(edit rng) }
-    var group = if is_damaged { design.with_a_fault(edit rng) } else { design.renumbered(edit rng) }
+    var group = if is_damaged {
+      design.with_a_fault(edit rng)
+    } else {
+      renumbered(design, numberings, edit rng)
+    }
+
     if rng.chance(0.2) {
       // A back for each face would hide a flip. More than two bricks that have backs may lose
       // walls as duplicates and be patched, which is a guess.
@@ -166,7 +162,7 @@ fn is_right_or_reported(seed: u32) -> Bool {
   given = match rng.below(3) {
     0 => holed
     1 => holed.cracked(crack, edit rng)
-    else => holed.renumbered(edit rng)
+    else => renumbered(holed, numberings, edit rng)
   }
 
   repaired = given.flipped(_ => rng.chance(flipped_share)).shuffled(edit rng).repaired()

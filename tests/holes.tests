@@ -2,7 +2,9 @@ import random
 import /src/closing/holes
 import /src/model/surface { Surface }
 import /src/report { PatchedHole, Report }
-import ./shapes { Shape, at, block, circle, cube, is_solid, shape_of, spun, torus, wall }
+import ./shapes {
+  Shape, area_inside, at, block, circle, cube, is_solid, shape_of, spun, torus, wall,
+}
 import ./warnings { but_for_pairs, but_for_the_pair, but_for_turns }
 
 test "a missing side is patched, and the patch is reported" {
@@ -83,16 +85,6 @@ test "a hole that the budget doesn't cover is reported" {
   _ = holes.patch_all(Surface(wall(circle(5, 20), 0, 5).model()), 0.0, 100, edit report)
   expect report.problems.size == 2 and report.changes.is_empty()
   expect report.problems.all(problem => problem is :hole(hole) and hole.reason is :too_complex)
-}
-
-fn area_inside(outline: [(F64, F64)]) -> F64 {
-  var area = 0.0
-  for step, (x, y) in outline {
-    (next_x, next_y) = outline[(step + 1) % outline.size]
-    area += (x * next_y - next_x * y) / 2
-  }
-
-  area
 }
 
 // Returns whether both ends of a prism are capped exactly, with no overlaps and no empty triangles.

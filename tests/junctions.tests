@@ -1,6 +1,7 @@
 import random { Rng }
 import /src/finishing/outcome { Repaired }
 import /src/model/mesh { Point }
+import ./cells { Numbering, renumbered }
 import ./rules { swept }
 import ./shapes {
   Shape, at, block, bricks, gridded_block, is_one_solid, is_solid, pipe, shape_of, tiled_block,
@@ -159,14 +160,7 @@ fn narrow_design(gap: F64, edit rng: Rng) -> (Shape, Int) {
   (design, boxes.size)
 }
 
-fn numbered_any_way(shape: Shape, edit rng: Rng) -> Shape {
-  match rng.below(3) {
-    0 => shape
-    1 => shape.soup().shuffled(edit rng)
-    else => shape.shared_by_place().shuffled(edit rng)
-  }
-}
-
+const numberings: List<Numbering> = [:as_given, :shuffled(:loose), :shuffled(:by_place)]
 const wide_enough: List<F64?> = [none, 0.05, 0.5, 1e9]
 
 fn has_a_flip(repaired: Repaired) -> Bool {
@@ -186,7 +180,7 @@ fn expect_junctions_change_nothing(seed: u32) {
   var rng = random.new(seed)
   (design, shells) = narrow_design([0.4, 0.2, 0.001][rng.below(3)], edit rng)
   is_rounded = rng.chance(0.5)
-  given = numbered_any_way(if is_rounded { design.askew(edit rng) } else { design }, edit rng)
+  given = renumbered(if is_rounded { design.askew(edit rng) } else { design }, numberings, edit rng)
   repaired = given.repaired(wide_enough[rng.below(wide_enough.size)])
   made = shape_of(repaired)
   expect repaired.is_watertight and made.solid_parts() >= shells
@@ -216,7 +210,7 @@ fn repaired_bricks(seed: u32) -> Repaired {
     design = design.plus(brick.shape().with_junctions(rng.below(12), edit rng))
   }
 
-  numbered_any_way(design, edit rng).repaired(wide_enough[rng.below(wide_enough.size)])
+  renumbered(design, numberings, edit rng).repaired(wide_enough[rng.below(wide_enough.size)])
 }
 
 fn is_the_whole_cube(repaired: Repaired) -> Bool {

@@ -3,10 +3,8 @@
 
 import random { Rng }
 import ./cells { in_patches, lattice, outside_of }
-import ./shapes { Shape, at, block, bricks, cube, is_solid, pipe, shape_of, torus }
+import ./shapes { Shape, at, block, bricks, cube, is_solid, pipe, shape_of, torus, two_cubes }
 import ./warnings { but_for_guesses, but_for_pairs }
-
-fn two_cubes() -> Shape { cube(0, 10).plus(block(at(10, 0, 0), at(20, 10, 10))) }
 
 test "a cube that has lost part of a side doesn't take the wall of one that has lost its own" {
   pair = two_cubes()

@@ -1,6 +1,6 @@
 import random
 import /src/report { DroppedTriangle }
-import ./shapes { at, block, cube, is_solid, shape_of, torus }
+import ./shapes { cube, is_solid, shape_of, torus, two_cubes }
 import ./warnings { but_for_guesses, but_for_pairs }
 
 test "holes that touch at a vertex are patched one by one" {
@@ -28,7 +28,7 @@ test "a near copy of a triangle is dropped" (seed: u32) {
 
 test "parts that touch wall to wall keep their material" (seed: u32) {
   var rng = random.new(seed)
-  pair = cube(0, 10).plus(block(at(10, 0, 0), at(20, 10, 10))).flipped(_ => rng.chance(0.5))
+  pair = two_cubes().flipped(_ => rng.chance(0.5))
   given = each(pair.soup(), pair.cracked(0.001, edit rng))
   expect is_solid(but_for_pairs(but_for_guesses(given.repaired(), given)), 2000, tolerance: 1)
 }

@@ -40,6 +40,9 @@ pub fn block(low: Point, high: Point) -> Shape {
 
 pub fn cube(low: F64, high: F64) -> Shape { block(at(low, low, low), at(high, high, high)) }
 
+// They touch wall to wall.
+pub fn two_cubes() -> Shape { cube(0, 10).plus(block(at(10, 0, 0), at(20, 10, 10))) }
+
 // It's well clear of `cube(0, 10)`, and below a speck size of 1.
 pub fn crumb() -> Shape { block(at(30, 0, 0), at(30.5, 0.5, 0.5)) }
 
@@ -74,20 +77,24 @@ pub fn Shape.add_quad(edit self, a: Int, b: Int, c: Int, d: Int) {
   @triangles.push([u32(a), u32(c), u32(d)])
 }
 
-// A block whose sides share no vertices. Side n is a grid of `steps[n]` by `steps[n]` quads.
-pub fn gridded_block(low: Point, high: Point, steps: [Int; 6]) -> Shape {
-  plain = block(low, high)
+// A grid of quads, which faces the way that turns from its rows' direction to its columns'.
+fn grid(
+  rows: Int,
+  columns: Int,
+  point_at: fn(F64, F64) -> Point,
+  has_other_diagonal: Bool = false,
+) -> Shape {
   var shape = Shape { vertices: [], triangles: [] }
-  for side, count in steps {
-    [a, b, c] = plain.triangles[2 * side]
-    (across, up) = (plain.vertices[b] - plain.vertices[a], plain.vertices[c] - plain.vertices[b])
-    for i in 0..=count {
-      for j in 0..=count {
-        here = shape.vertices.size
-        shape.vertices.push(plain.vertices[a] + (across * F64(i) + up * F64(j)) / F64(count))
-        if i < count and j < count {
-          shape.add_quad(here, here + count + 1, here + count + 2, here + 1)
-        }
+  for i in 0..=rows {
+    for j in 0..=columns {
+      shape.vertices.push(point_at(F64(i), F64(j)))
+      if i == rows or j == columns { continue }
+
+      (a, b) = (i * (columns + 1) + j, (i + 1) * (columns + 1) + j)
+      if has_other_diagonal {
+        shape.add_quad(b, b + 1, a + 1, a)
+      } else {
+        shape.add_quad(a, b, b + 1, a + 1)
       }
     }
   }
@@ -95,7 +102,20 @@ pub fn gridded_block(low: Point, high: Point, steps: [Int; 6]) -> Shape {
   shape
 }
 
-// The same, with a side cut into equal rectangles along its two axes, in the order x, y, z.
+// A block whose sides share no vertices. Side n is a grid of `steps[n]` by `steps[n]` quads.
+pub fn gridded_block(low: Point, high: Point, steps: [Int; 6]) -> Shape {
+  var shape = Shape { vertices: [], triangles: [] }
+  for side, count in steps {
+    [a, b, c] = block(low, high).corner_points(2 * side)
+    shape = shape.plus(grid(count, count, (i, j) => a + ((b - a) * i + (c - b) * j) / F64(count)))
+  }
+
+  shape
+}
+
+// The same, with a side cut into equal rectangles along its two axes, in the order x, y, z. It
+// numbers and rounds its vertices differently, and the seeds that the tests keep depend on which is
+// used.
 pub fn tiled_block(
   low: Point,
   high: Point,
@@ -104,22 +124,11 @@ pub fn tiled_block(
 ) -> Shape {
   var shape = Shape { vertices: [], triangles: [] }
   for side, (rows, columns) in tiles {
-    var tiled = Shape { vertices: [], triangles: [] }
-    for i in 0..=rows {
-      for j in 0..=columns {
-        var shares: List<F64> = [F64(i) / F64(rows), F64(j) / F64(columns)]
-        shares.insert(side / 2, F64(side % 2))
-        tiled.vertices.push(low + (high - low) * at(shares[0], shares[1], shares[2]))
-        if i == rows or j == columns { continue }
-
-        (a, b) = (i * (columns + 1) + j, (i + 1) * (columns + 1) + j)
-        if has_other_diagonal {
-          tiled.add_quad(b, b + 1, a + 1, a)
-        } else {
-          tiled.add_quad(a, b, b + 1, a + 1)
-        }
-      }
-    }
+    tiled = grid(rows, columns, (i, j) => {
+      var shares: List<F64> = [i / F64(rows), j / F64(columns)]
+      shares.insert(side / 2, F64(side % 2))
+      low + (high - low) * at(shares[0], shares[1], shares[2])
+    }, has_other_diagonal)
 
     shape = shape.plus(tiled.flipped(_ => side is 0 | 3 | 4))
   }
@@ -139,11 +148,32 @@ pub fn wall(outline: [(F64, F64)], bottom: F64, top: F64) -> Shape {
   shape
 }
 
+// A prism that's open at z = 0, and closed by a fan round `hub`. It faces as a post, a pocket or a
+// flat island would.
+pub fn prism(outline: [(F64, F64)], hub: Point) -> Shape {
+  var shape = wall(outline, 0, hub.z).without(_ => hub.z == 0.0)
+  shape.vertices.push(hub)
+  count = u32(2 * outline.size)
+  for step in 0..count by 2 { shape.triangles.push([step + 1, (step + 3) % count, count]) }
+  shape
+}
+
 pub fn circle(radius: F64, steps: Size) -> List<(F64, F64)> {
   List.filled_by(steps, step => {
     angle = tau * F64(step) / F64(steps)
     (radius * angle.cos(), radius * angle.sin())
   })
+}
+
+// It's negative if the outline runs clockwise.
+pub fn area_inside(outline: [(F64, F64)]) -> F64 {
+  var area = 0.0
+  for step, (x, y) in outline {
+    (next_x, next_y) = outline[(step + 1) % outline.size]
+    area += (x * next_y - next_x * y) / 2
+  }
+
+  area
 }
 
 // An outline whose corners are between 3 and 10 from the origin.

@@ -7,7 +7,7 @@ import /src/report { Bridge, DroppedTriangle }
 import /src/stages
 import ./rules { expect_rules_hold, swept }
 import ./shapes {
-  Shape, at, block, bricks, crumb, cube, gridded_block, is_one_solid, is_solid, shape_of,
+  Shape, at, block, bricks, crumb, cube, gridded_block, is_one_solid, is_solid, shape_of, two_cubes,
 }
 import ./warnings { patches_of }
 
@@ -157,7 +157,7 @@ test "it leaves no split in the report, since the result has no copy of that ver
 }
 
 test "sweeping is no guess at the walls of parts that touch" {
-  pair = cube(0, 10).plus(block(at(10, 0, 0), at(20, 10, 10))).flipped(number => number == 0)
+  pair = two_cubes().flipped(number => number == 0)
   expect is_solid(pair.repaired(), 2000)
   expect is_solid(pair.plus(each(crumb(), crumb().topless().soup())).repaired(speck_size: 1), 2000)
 }

@@ -7,7 +7,7 @@ import /src/report { Report }
 import /src/welding/layout { Layout }
 import /src/welding/weld
 import ./cells { Diagonals, in_patches, lattice, middle_of, outside_of, stack, touching_parts }
-import ./shapes { Brick, Shape, at, block, bricks, circle, cube, is_solid, shape_of }
+import ./shapes { Brick, Shape, at, block, bricks, circle, cube, is_solid, shape_of, two_cubes }
 
 // Whether it holds this much, and nothing had to be patched or turned over.
 fn is_intact(repaired: Repaired, volume: F64) -> Bool {
@@ -235,7 +235,7 @@ test "cubes of a stack that have both sides of each face come back once" (seed: 
 }
 
 test "the back of half a part isn't made into another part" {
-  pair = cube(0, 10).plus(block(at(10, 0, 0), at(20, 10, 10)))
+  pair = two_cubes()
   backs = cube(0, 10).without(number => number / 2 is 1 | 3 | 5).inside_out()
   expect is_solid(pair.plus(backs).soup().repaired(), 2000)
 }

@@ -4,7 +4,7 @@
 import graph { UnionFind }
 import /src/finishing/outcome { Repaired }
 import /src/model/mesh { Point, no_source }
-import /src/report { PatchPair, PatchedHole }
+import /src/report { HoleReason, PatchPair, PatchedHole }
 import ./rules
 import ./shapes { Shape, shape_of }
 
@@ -56,6 +56,11 @@ fn flipped_share(repaired: Repaired, shell_of: [Size], shell: Int) -> F64 {
 
 pub fn patches_of(repaired: Repaired) -> List<PatchedHole> {
   repaired.changes.filter_map(change => if change is :patched_hole(patch) { patch } else { none })
+}
+
+// Why each hole was left open.
+pub fn reasons(repaired: Repaired) -> List<HoleReason> {
+  repaired.problems.filter_map(problem => if problem is :hole(hole) { hole.reason } else { none })
 }
 
 fn has(patch: PatchedHole, triangle: Int) -> Bool {

@@ -1,5 +1,5 @@
 import /src/report { DroppedTriangle }
-import ./shapes { at, block, cube, is_solid }
+import ./shapes { at, cube, is_solid, two_cubes }
 
 test "a soup of triangles is welded, whichever way each is wound" {
   soup = cube(0, 10).flipped(number => number % 2 == 0).soup()
@@ -27,7 +27,7 @@ test "a repeated triangle is dropped, whichever way it's wound" {
 }
 
 test "closed parts that touch wall to wall are left as they are" {
-  shape = cube(0, 10).plus(block(at(10, 0, 0), at(20, 10, 10)))
+  shape = two_cubes()
   repaired = shape.repaired()
   expect is_solid(repaired, 2000) and repaired.changes.is_empty()
 }

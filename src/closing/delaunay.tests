@@ -1,6 +1,6 @@
 import math
 import random
-import /tests/shapes { Shape, at, circle }
+import /tests/shapes { Shape, area_inside, at, circle }
 
 type Corners = List<(F64, F64)>
 
@@ -22,20 +22,10 @@ fn filled(outlines: [Corners]) -> Shape? {
   Shape { vertices, triangles: try triangles }
 }
 
-fn area_of(outline: Corners) -> F64 {
-  var area = 0.0
-  for step, (x, y) in outline {
-    (next_x, next_y) = outline[(step + 1) % outline.size]
-    area += (x * next_y - next_x * y) / 2
-  }
-
-  area
-}
-
 // The triangles have to face up, and cover the space just once.
 fn expect_it_is_filled(outlines: [Corners]) {
   shape = filled(outlines) else panic("it can be filled")
-  area = 2.0 * area_of(outlines[0]) - math.sum(outlines.map(area_of))
+  area = 2.0 * area_inside(outlines[0]) - math.sum(outlines.map(area_inside))
   expect shape.triangles.size == shape.vertices.size + 2 * outlines.size - 4
   expect shape.area().is_near(area, 1e-6) and (3.0 * shape.volume()).is_near(area, 1e-6)
   expect shape.areas().all(each_one => each_one > 1e-9)
