@@ -42,23 +42,25 @@ struct Turned {
   size_t least = 0, most = 0;
 };
 
-static void expect_solid(const char *name, const Mesh &mesh, double expected, Turned turned = {},
-                         std::optional<double> weld = {}) {
-  const auto repaired = run(name, mesh, weld);
+// How far a volume may be out, as a share of it.
+constexpr double roughly = 1e-3, exactly = 1e-6;
+
+// Expects a watertight mesh of this volume, whatever its problems.
+static void expect_volume(const meshmend::Repaired &repaired, double expected, double tolerance) {
   const double found = volume(repaired.mesh);
-  const size_t warnings = repaired.problems.size();
-  bool is_as_expected = repaired.is_watertight && turned.least <= warnings && warnings <= turned.most;
-  for (const auto &problem : repaired.problems) is_as_expected &= problem.kind == meshmend_Problem_unsure_if_hollow;
-  if (is_as_expected && std::abs(found / expected - 1) < 1e-3) return;
-  std::printf("FAILED: expected a solid of volume %g, and got %g\n", expected, found);
+  if (repaired.is_watertight && std::abs(found / expected - 1) < tolerance) return;
+  std::printf("FAILED: expected a watertight mesh of volume %g, and got %g\n", expected, found);
   std::exit(1);
 }
 
-static void expect_same_volume(const char *name, const Mesh &mesh, std::optional<double> designed = {}) {
-  const auto repaired = run(name, mesh);
-  const double expected = designed.value_or(volume(mesh)), found = volume(repaired.mesh);
-  if (repaired.is_watertight && std::abs(found / expected - 1) < 1e-6) return;
-  std::printf("FAILED: expected a volume of %g, and got %g\n", expected, found);
+// The same, with no problems but the warnings about shells that were turned.
+static void expect_solid(const meshmend::Repaired &repaired, double expected, double tolerance, Turned turned = {}) {
+  expect_volume(repaired, expected, tolerance);
+  const size_t warnings = repaired.problems.size();
+  bool is_as_expected = turned.least <= warnings && warnings <= turned.most;
+  for (const auto &problem : repaired.problems) is_as_expected &= problem.kind == meshmend_Problem_unsure_if_hollow;
+  if (is_as_expected) return;
+  std::printf("FAILED: expected %zu to %zu of unsure_if_hollow, and no other problem\n", turned.least, turned.most);
   std::exit(1);
 }
 
@@ -76,16 +78,16 @@ static void large_models() {
   Mesh hollow = outer;
   add(hollow, inner);
   const double wall = volume(outer) - volume(inner);
-  expect_solid("hollow ball", hollow, wall, {1, 1});
-  expect_solid("  as a soup, flipped and holed", damaged(hollow, {0, 0.5, 0.01}, rng), wall, {0, 1});
-  expect_solid("  and cracked on every edge", damaged(hollow, {0.0002, 0.5, 0.01}, rng), wall, {0, 1});
+  expect_solid(run("hollow ball", hollow), wall, roughly, {1, 1});
+  expect_solid(run("  as a soup, flipped and holed", damaged(hollow, {0, 0.5, 0.01}, rng)), wall, roughly, {0, 1});
+  expect_solid(run("  and cracked on every edge", damaged(hollow, {0.0002, 0.5, 0.01}, rng)), wall, roughly, {0, 1});
 
   Mesh foam = tetrahedron({0, 0, 0}, 1000);
   for (uint32_t i = 0; i < size / 4; i++) {
     add(foam, tetrahedron({double(i % 100), double(i / 100 % 100), double(i / 10'000)}, 0.25));
   }
-  expect_solid("foam", foam, 8e9 / 3 - size / 4 / 24.0, {size / 4, size / 4});
-  expect_solid("cone with no base", cone({0, 0, 900}, circle({0, 0, 0}, 900, size / 10)), M_PI * 243e6);
+  expect_solid(run("foam", foam), 8e9 / 3 - size / 4 / 24.0, roughly, {size / 4, size / 4});
+  expect_solid(run("cone with no base", cone({0, 0, 900}, circle({0, 0, 0}, 900, size / 10))), M_PI * 243e6, roughly);
 }
 
 // Each long, thin side is divided its own way, and has hundreds of others within the weld.
@@ -100,7 +102,7 @@ static void model_with_t_junctions() {
       add(rod, {{{a.x, a.y, low}, {b.x, b.y, low}, {b.x, b.y, high}, {a.x, a.y, high}}, {{0, 1, 2}, {0, 2, 3}}});
     }
   }
-  expect_solid("rod with T-junctions, wide weld", rod, volume(rod), {}, 5);
+  expect_solid(run("rod with T-junctions, wide weld", rod, 5), volume(rod), roughly);
 }
 
 static void model_with_a_slit() {
@@ -108,7 +110,7 @@ static void model_with_a_slit() {
   Mesh ring = spun({{9, 0}, {10, 0}, {10, 0.1}, {9, 0.1}, {9, 0}}, steps);
   const double whole = volume(ring);
   ring.triangles.erase(ring.triangles.begin() + 2 * steps, ring.triangles.begin() + 2 * (steps + steps * 9 / 10));
-  expect_solid("fine ring with a slit", ring, whole);
+  expect_solid(run("fine ring with a slit", ring), whole, roughly);
 }
 
 static void models_of_many_parts() {
@@ -118,24 +120,24 @@ static void models_of_many_parts() {
     const Point low{double(i % count), double(i / count % count), double(i / count / count)};
     add(stack, block(low, {low.x + 1, low.y + 1, low.z + 1}));
   }
-  expect_solid("stacked cubes", stack, volume(stack));
+  expect_solid(run("stacked cubes", stack), volume(stack), roughly);
   Mesh holed{stack.vertices, {}};
   for (size_t i = 0, lost = 0; i < stack.triangles.size(); i++) {
     if (i % 12 == 0) lost = i + rng() % 12;
     if (i != lost) holed.triangles.push_back(stack.triangles[i]);
   }
-  expect_same_volume("  each with a hole", holed, volume(stack));
+  expect_volume(run("  each with a hole", holed), volume(stack), exactly);
   std::shuffle(stack.triangles.begin(), stack.triangles.end(), rng);
-  expect_solid("  as a shuffled soup", damaged(stack, {}, rng), volume(stack));
+  expect_solid(run("  as a shuffled soup", damaged(stack, {}, rng)), volume(stack), roughly);
   add(stack, inside_out(block({0.5, 0.5, 0.5}, {count - 0.5, count - 0.5, count - 0.5})));
-  expect_same_volume("  with a hollow through them", damaged(stack, {}, rng));
+  expect_volume(run("  with a hollow through them", damaged(stack, {}, rng)), volume(stack), exactly);
 
   const auto steps = uint32_t(std::sqrt(size / 6));
   Mesh snowman = ball({0, 0, 0}, 10, steps), cavity = ball({0, 0, 0}, 4, steps);
   for (auto &point : cavity.vertices) point.z = 3 * point.z + 4.5;
   add(snowman, ball({0, 0, 12}, 7, steps));
   add(snowman, inside_out(cavity));
-  expect_same_volume("hollow snowman", snowman);
+  expect_volume(run("hollow snowman", snowman), volume(snowman), exactly);
 
   Mesh lobes{circle({0, 0, 0}, 10, size / 2), {}};
   add(lobes, {{{0, 0, -5}, {0, 0, 5}}, {}});
@@ -143,7 +145,7 @@ static void models_of_many_parts() {
     lobes.triangles.insert(lobes.triangles.end(),
                            {{low, i + 1, i}, {low, i, high}, {i, i + 1, high}, {low, high, i + 1}});
   }
-  expect_same_volume("every part on one edge", lobes);
+  expect_volume(run("every part on one edge", lobes), volume(lobes), exactly);
 }
 
 static void hostile_models() {
@@ -203,29 +205,23 @@ static Mesh tilted(Mesh mesh) {
   return mesh;
 }
 
-static void expect_bridged(const char *name, const Mesh &mesh, const std::vector<meshmend::Bridge> &bridges,
-                           double expected) {
-  const auto repaired = run(name, mesh, {}, bridges);
-  const double found = volume(repaired.mesh);
-  if (repaired.is_watertight && repaired.problems.empty() && std::abs(found / expected - 1) < 1e-3) return;
-  std::printf("FAILED: expected a solid of volume %g, and got %g\n", expected, found);
-  std::exit(1);
-}
-
 static void holes_of_many_rims() {
   const auto cells = uint32_t(std::sqrt(size / 16));
-  expect_solid("plate of bores with no top", topless_plate(cells, cells), 252.0 * cells * cells);
-  expect_solid("  tilted and cracked", damaged(tilted(topless_plate(cells, cells)), {0.001, 0, 0}, rng), 252.0 * cells * cells);
-  expect_solid("  in one row", topless_plate(size / 20, 1), 252.0 * (size / 20));
+  expect_solid(run("plate of bores with no top", topless_plate(cells, cells)), 252.0 * cells * cells, roughly);
+  expect_solid(run("  tilted and cracked", damaged(tilted(topless_plate(cells, cells)), {0.001, 0, 0}, rng)),
+               252.0 * cells * cells, roughly);
+  expect_solid(run("  in one row", topless_plate(size / 20, 1)), 252.0 * (size / 20), roughly);
 
   const uint32_t steps = size / 100;
   const double pipe = M_PI * 16e7;
-  expect_solid("fine pipe with no top", tilted(spun({{300, 1000}, {300, 0}, {500, 0}, {500, 1000}}, steps)), pipe);
-  expect_bridged("  with its bore bridged", tilted(spun({{300, 0}, {500, 0}, {500, 1000}, {300, 1000}}, steps)), {{0, 1}}, pipe);
+  expect_solid(run("fine pipe with no top", tilted(spun({{300, 1000}, {300, 0}, {500, 0}, {500, 1000}}, steps))),
+               pipe, roughly);
+  expect_solid(run("  with its bore bridged", tilted(spun({{300, 0}, {500, 0}, {500, 1000}, {300, 1000}}, steps)), {}, {{0, 1}}),
+               pipe, roughly);
 
   Mesh cones = cone({0, 0, 1100}, circle({0, 0, 1000}, 500, steps));
   add(cones, cone({0, 0, -100}, circle({0, 0, 0}, 500, steps + 7)));
-  expect_bridged("fine cones, bridged", tilted(cones), {{0, 1}}, M_PI * 25e4 * (1000 + 200 / 3.0));
+  expect_solid(run("fine cones, bridged", tilted(cones), {}, {{0, 1}}), M_PI * 25e4 * (1000 + 200 / 3.0), roughly);
 
   Mesh bars;
   std::vector<meshmend::Bridge> joints, any_two;
@@ -235,21 +231,13 @@ static void holes_of_many_rims() {
     add(bars, open_block({x, y, 2}, {x + 1, y + 1, 3}, 4));
     joints.push_back({2 * i, 2 * i + 1});
   }
-  expect_bridged("parted bars, each bridged", bars, joints, 3.0 * joints.size());
+  expect_solid(run("parted bars, each bridged", bars, {}, joints), 3.0 * joints.size(), roughly);
   for (uint32_t i = 0; i < size; i++) any_two.push_back({uint32_t(rng() % (size / 10)), uint32_t(rng() % (size / 10))});
   run("  bridged at random", bars, {}, any_two);
 
   Mesh pipes;
   for (uint32_t i = 0; i < size / 24; i++) add(pipes, spun({{2 * i + 1, 1}, {2 * i + 1, 0}, {2 * i + 2, 0}, {2 * i + 2, 1}}, 4));
   run("pipes within pipes, with no tops", pipes);
-}
-
-static void expect_swept(const char *name, const Mesh &mesh, double expected) {
-  const auto repaired = run(name, mesh, {}, {}, 1);
-  const double found = volume(repaired.mesh);
-  if (repaired.is_watertight && repaired.problems.empty() && std::abs(found / expected - 1) < 1e-6) return;
-  std::printf("FAILED: expected a solid of volume %g, and got %g\n", expected, found);
-  std::exit(1);
 }
 
 static void models_with_specks() {
@@ -261,23 +249,23 @@ static void models_with_specks() {
     speck.triangles.resize(1 + i % 4);
     add(dusty, speck);
   }
-  expect_swept("ball in a cloud of specks", dusty, volume(model));
-  expect_swept("  as a soup", damaged(dusty, {}, rng), volume(model));
+  expect_solid(run("ball in a cloud of specks", dusty, {}, {}, 1), volume(model), exactly);
+  expect_solid(run("  as a soup", damaged(dusty, {}, rng), {}, {}, 1), volume(model), exactly);
 
   // Each crumb is in the boxes of many long, thin faces.
   const Mesh pipe = spun({{300, 1000}, {300, 0}, {500, 0}, {500, 1000}, {300, 1000}}, 1000);
   Mesh crumby = pipe;
   for (const Point &at : circle({0, 0, 500}, 502, 2000)) add(crumby, block(at, {at.x + 0.5, at.y + 0.5, at.z + 0.5}));
-  expect_swept("crumbs round a tilted pipe", tilted(crumby), volume(pipe));
+  expect_solid(run("crumbs round a tilted pipe", tilted(crumby), {}, {}, 1), volume(pipe), exactly);
 
   Mesh foam = tetrahedron({0, 0, 0}, 1000), bricks;
   for (uint32_t i = 0; i < size / 4; i++) add(foam, inside_out(tetrahedron(cell(i), 0.25)));
-  expect_swept("foam of small hollows", foam, volume(foam));
+  expect_solid(run("foam of small hollows", foam, {}, {}, 1), volume(foam), exactly);
   for (uint32_t i = 0; i < size / 12; i++) {
     const Point low{cell(i).x / 16, cell(i).y / 16, cell(i).z / 16};
     add(bricks, block(low, {low.x + 0.0625, low.y + 0.0625, low.z + 0.0625}));
   }
-  expect_swept("slab of small bricks", bricks, volume(bricks));
+  expect_solid(run("slab of small bricks", bricks, {}, {}, 1), volume(bricks), exactly);
 }
 
 static void hostile_specks() {
