@@ -105,11 +105,11 @@ test "a flat patch covers just what its rim encloses, however the walls slope" (
   expect_just_the_base_is_covered(seed)
 }
 
-test "with no welding, a straight side of its rim isn't cut at its own vertices" {
+test "with no welding, a straight side of a base's rim isn't cut at its own vertices" {
   expect_just_the_base_is_covered(each(332, 343, 2041782353))
 }
 
-test "a base that's a little warped doesn't spill either" {
+test "the patch of a base that's a little warped doesn't spill" {
   warped = fork().moved(point => at(point.x, point.y, point.z + point.x * point.y / 1000))
   expect faces_down(added(warped.repaired()))
 }
@@ -124,7 +124,7 @@ test "a base that could only be patched by spilling is left open" {
   expect dart.repaired().problems is [:hole(Hole { reason: :tangled, .. })]
 }
 
-test "nor does a long, thin one that's rough" {
+test "the patch of a long, thin base that's rough doesn't spill" {
   var rng = random.new(1), outline = List<(F64, F64)>()
   corners = [
     at(0, 0, 0),

@@ -76,7 +76,7 @@ test "no hollow is swept away, however it's wound, whatever is near and wherever
   expect_the_hollow_stays(seed)
 }
 
-test "a crumb beside that can is still swept away" {
+test "a crumb beside a can that takes too long to place is still swept away" {
   set_time_limit(120s)
   repaired = fine_can().plus(block(at(9, 9, 5), at(9.5, 9.5, 5.5))).repaired(speck_size: 1)
   expect swept(repaired).size == 12 and not repaired.problems.has(:sweeping_gave_up)

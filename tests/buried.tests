@@ -23,7 +23,7 @@ test "a hollow through two parts that overlap or touch is left as it is, and rep
   expect repaired.problems == [:unsure_if_hollow(24)]
 }
 
-test "it stays hollow if the model is loose or inside out" {
+test "a hollow through two parts stays hollow if the model is loose or inside out" {
   shape = walls(21, 19).plus(rod().inside_out())
   expect holds(each(shape.soup(), shape.inside_out()).repaired(), 2904)
 }
@@ -40,7 +40,7 @@ test "a shell that's out in the open between two parts is a solid" {
   expect repaired.changes.all(change => change is :flipped_triangle(24..=35))
 }
 
-test "a narrow gap or a small window is enough to leave it in the open" {
+test "a narrow gap or a small window is enough to leave a shell in the open" {
   windowed = walls(19, 21)
     .plus(block(at(19, 0, 0), at(21, 7, 10)))
     .plus(block(at(19, 7, 0), at(21, 10, 4)))
@@ -83,7 +83,7 @@ test "a hollow stays hollow when one of its walls leaks" {
   expect repaired.problems.has(:unsure_if_hollow(18))
 }
 
-test "a loose piece in such a hollow is a solid, whichever way it faces" {
+test "a loose piece in a hollow through two parts is a solid, whichever way it faces" {
   shape = walls(21, 19).plus(rod().inside_out()).plus(cube(4, 6))
   (is_reversed, is_piece_reversed) = (each(false, true), each(false, true))
   damaged = shape.flipped(number => if number < 36 { is_reversed } else { is_piece_reversed })
@@ -91,7 +91,7 @@ test "a loose piece in such a hollow is a solid, whichever way it faces" {
   expect repaired.triangles == shape.triangles and repaired.problems == [:unsure_if_hollow(24)]
 }
 
-test "a piece where two parts and the hollow overlap is left as it is, and reported" {
+test "a piece where two parts and a hollow overlap is left as it is, and reported" {
   // It could be loose in the hollow, or a bubble in a part that reaches into the hollow.
   piece = block(at(19.5, 4, 4), at(20.5, 6, 6))
   shape = walls(21, 19).plus(rod().inside_out()).plus(each(piece, piece.inside_out()))
@@ -99,7 +99,7 @@ test "a piece where two parts and the hollow overlap is left as it is, and repor
   expect repaired.triangles == shape.triangles and repaired.problems.has(:unsure_if_hollow(36))
 }
 
-test "a bubble in the wall beside such a hollow is a hollow" {
+test "a bubble in the wall beside a hollow through two parts is a hollow" {
   shape = walls(21, 19).plus(rod().inside_out())
   expect holds(shape.plus(cube(0.5, 1.5)).repaired(), 2903)
 }

@@ -110,7 +110,7 @@ test "a pin that's longer by a hair is reported if its knuckle is capped over it
   expect is_solid(bridged, 736.39, tolerance: 0.005) and shape_of(bridged).solid_parts() == 2
 }
 
-test "so is a flush one that's tilted and rounded" {
+test "a flush pin that's tilted and rounded is reported if its knuckle is capped over it" {
   given =
     boreless_knuckle().plus(pin_from(0, 10)).tilted(10).moved(point => point.to_f32().to_f64())
   expect given.repaired().problems is [:unsure_if_hollow(144..=239)]

@@ -213,7 +213,7 @@ test "a hinge stays free if its cracks are a fifth of its gap, whatever its shap
   expect_hinge_stays_free(seed)
 }
 
-test "a half that's cracked all over isn't taken for two parts that touch" {
+test "half of a hinge that's cracked all over isn't taken for two parts that touch" {
   expect_hinge_stays_free(each(16431, 37368))
 }
 

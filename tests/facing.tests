@@ -10,7 +10,7 @@ test "each part is turned by itself" {
   expect is_solid(cube(0, 10).plus(cube(20, 22).inside_out()).repaired(), 1008)
 }
 
-test "size and distance from the origin don't matter" {
+test "a model is turned outward, whatever its size and its distance from the origin" {
   (scale, shift) = each((1e-30, 0.0), (1e30, 0.0), (1e-3, 1e9))
   shape = cube(0, 1).moved(point => point * scale + at(shift, shift, shift))
   expect shape.inside_out().repaired().triangles == shape.triangles

@@ -23,7 +23,7 @@ test "a pipe gets its top back" {
   expect closed_by == [(24, :patch(patches_of(repaired)[0])); 2]
 }
 
-test "so does one that's shuffled, tilted and cracked" (seed: u32) {
+test "a pipe that's shuffled, tilted and cracked gets its top back" (seed: u32) {
   var rng = random.new(seed)
   repaired = topless_pipe().askew(edit rng).shuffled(edit rng).cracked(0.001, edit rng).repaired()
   expect is_one_solid(repaired, 496.93, tolerance: 0.2) and patch_sizes(repaired) == [48]
@@ -140,17 +140,17 @@ test "a flat hole stays open if its patch would cut a part or lie on one" {
   expect repaired.changes.is_empty() and reasons(repaired) == [:blocked; 3]
 }
 
-test "it's closed if its rim already cuts that part" {
+test "a flat hole is closed if its rim already cuts the part that its patch would" {
   repaired = plate_with_posts().plus(block(at(9, -1, 2), at(11, 6, 5))).repaired()
   expect is_solid(repaired, 760 + 42)
 }
 
-test "it stays open if its inner rims cross" {
+test "a flat hole stays open if its inner rims cross" {
   repaired = plate_with_posts().plus(block(at(6, 6, 3), at(8, 8, 5)).bottomless()).repaired()
   expect repaired.changes.is_empty() and reasons(repaired) == [:tangled; 4]
 }
 
-test "it stays open if its patch would make a shell one-sided" {
+test "a flat hole stays open if its patch would make a shell one-sided" {
   // The top of the bore is mirrored, so that it runs the same way round as the outside.
   twisted = topless_pipe()
     .moved(p => if p.z == 10.0 and p.xy().length() < 4.0 { at(-p.x, p.y, p.z) } else { p })
@@ -169,14 +169,14 @@ test "a cup's rims are in one plane only within the welding distance" {
   expect patch_sizes(cup.repaired(weld_distance: 0.4)) == [22, 22]
 }
 
-test "such a hole is patched even if it lies on a sheet" {
+test "a hole in the bottom of a part is patched even if it lies on a sheet" {
   ground = cube(0, 10).without(number => number != 10)
   post = block(at(6, 1, 10), at(9, 3, 15)).without(number => number == 8)
   repaired = ground.plus(post).repaired()
   expect repaired.problems == [:open_sheet(0)] and patch_sizes(repaired) == [1]
 }
 
-test "so is one that's only a speck, and faces askew" {
+test "a tiny hole that faces askew is patched, though it lies in another part's larger one" {
   var post = spun([(1e-3, 10), (1, 10), (1, 15), (0, 15)], steps: 3).moved(p => p + at(7, 3, 0))
   post.vertices[0].z += 1e-3
   repaired = cube(0, 10).without(number => number == 10).plus(post).repaired()

@@ -22,20 +22,22 @@ test "the halves of a hinge stay apart, however narrow the gap is and however wi
   expect is_solid(repaired, 2000.0 - 100.0 * gap) and has_a_gap_at_zero(repaired)
 }
 
-test "they stay apart when every edge of both is cracked" (seed: u32) {
+test "the halves of a hinge stay apart when every edge of both is cracked" (seed: u32) {
   var rng = random.new(seed)
   repaired =
     hinge(0.2).flipped(_ => rng.chance(0.5)).cracked(0.04, edit rng).repaired(weld_distance: 1.0)
   expect is_solid(repaired, 1980, tolerance: 20) and has_a_gap_at_zero(repaired)
 }
 
-test "they stay apart when their cracks are nearly as wide as the gap" (seed: u32) {
+test "the halves of a hinge stay apart when their cracks are nearly as wide as the gap" (
+  seed: u32,
+) {
   var rng = random.new(seed)
   repaired = hinge(0.2).cracked(0.15, edit rng).repaired(weld_distance: 1.0)
   expect shape_of(repaired).solid_parts() == 2
 }
 
-test "a half whose narrowest cracks all lie together is still made whole" {
+test "half of a hinge is still made whole if its narrowest cracks all lie together" {
   var rng = random.new(3514741059)
   repaired = hinge(0.2).cracked(0.15, edit rng).repaired(weld_distance: 1.0)
   expect shape_of(repaired).solid_parts() == 2
@@ -49,7 +51,7 @@ fn expect_holed_walls_stay_apart(seed: u32) {
   expect is_solid(repaired, 19.8 * width * height, tolerance: 80) and has_a_gap_at_zero(repaired)
 }
 
-test "they stay apart whichever triangles the walls of the gap have lost" (seed: u32) {
+test "a hinge stays free whichever triangles the walls of its gap have lost" (seed: u32) {
   expect_holed_walls_stay_apart(seed)
 }
 
@@ -57,7 +59,7 @@ test "a patch with one narrow crack isn't taken for a part" {
   expect_holed_walls_stay_apart(1761957501)
 }
 
-test "they stay apart across a hairline gap, if any of its walls is left" {
+test "the halves of a hinge stay apart across a hairline gap, if any of its walls is left" {
   missing = each([2], [2, 3], [3], List<Int>()) + each([12], [13], List<Int>())
   repaired = but_for_pairs(hinge(0.001).without(number => missing.has(number)).repaired())
   expect is_solid(repaired, 1999.9) and has_a_gap_at_zero(repaired)
@@ -75,7 +77,7 @@ test "thin leaves stay apart across a hairline, when one has lost its wall and t
   expect is_solid(repaired, leaves.volume()) and has_a_gap_at_zero(repaired)
 }
 
-test "the halves stay apart whichever triangle the one with a wall has lost, at any thickness" {
+test "a hinge with one wall stays free whichever triangle that half has lost, at any thickness" {
   (gap, width, height) = (each(0.2, 1e-3), each(10.0, 40.0, 100.0), each(10.0, 100.0))
   whole = hinge(gap, width, height)
   for lost in 12..24 {

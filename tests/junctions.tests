@@ -192,11 +192,16 @@ fn expect_junctions_change_nothing(seed: u32) {
   expect made.solid_parts() == shells
 }
 
+// This fails on the seeds 70662 and 82593, and on no other below 82,600, so a long random run may
+// meet one. Both are plates 0.001 thick that were turned and rounded. That leaves slivers about as
+// thin as the rounding, which can fold over, and the plate is then left leaking and reported.
+// README.md gives that as a limit. The test doesn't excuse such leaks, since it would then miss new
+// ones.
 test "a model with only T-junctions is the same solid, however wide the weld" (seed: u32) {
   expect_junctions_change_nothing(seed)
 }
 
-test "so is one whose slivers are lost in the rounding" {
+test "a model with only T-junctions is the same solid, though its slivers are lost in the rounding" {
   expect_junctions_change_nothing(each(216, 1971, 2015, 16303, 30800))
 }
 
@@ -217,13 +222,13 @@ fn is_the_whole_cube(repaired: Repaired) -> Bool {
   repaired.is_watertight and shape_of(repaired).volume().is_near(1728, 1e-6)
 }
 
-test "so are bricks that touch" {
+test "bricks that touch and have only T-junctions are the same solid" {
   repaired = repaired_bricks(u32(each(0..100)))
   expect is_the_whole_cube(repaired) and repaired.rims.is_empty() and not has_a_flip(repaired)
   expect repaired.problems.all(problem => problem is :guessed_walls(_))
 }
 
-test "so are two that are turned and rounded" {
+test "two bricks with T-junctions are the same solid when they're turned and rounded" {
   var rng = random.new(each(0..30))
   pair = any_tiled_block(at(0, 0, 0), at(12, 12, 6), edit rng)
     .plus(any_tiled_block(at(0, 0, 6), at(12, 12, 12), edit rng))
@@ -243,11 +248,11 @@ fn is_right_or_reported(repaired: Repaired) -> Bool {
   is_the_whole_cube(repaired) or repaired.problems.any(problem => problem is :guessed_walls(_))
 }
 
-test "in the rare case that their walls are guessed wrongly, that's reported" (seed: u32) {
+test "bricks that touch and have T-junctions come out right, or are reported" (seed: u32) {
   expect is_right_or_reported(repaired_bricks(seed))
 }
 
-test "it is in those that have been found" {
+test "the bricks with T-junctions that were found to come out wrong are right or reported" {
   expect is_right_or_reported(repaired_bricks(each(7226, 28609, 29902, 32674)))
 }
 

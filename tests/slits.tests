@@ -19,12 +19,12 @@ test "a slit halfway round a rod is closed across its width" {
   expect is_one_solid(repaired, 6282.15) and added(repaired).area().is_near(3.14, 0.005)
 }
 
-test "so is one that goes most of the way round" {
+test "a slit most of the way round a rod is closed across its width" {
   repaired = rod(360).slit_band(2, 300, 360).repaired()
   expect is_one_solid(repaired, rod(360).volume()) and added(repaired).area().is_near(5.24, 0.005)
 }
 
-test "so is one inside a cup, or outside it" {
+test "a slit inside a cup, or outside it, is closed across its width" {
   cup = spun(
     [(0, 0), (10, 0), (10, 10), (10, 10.1), (10, 20), (9, 20), (9, 10.1), (9, 10), (9, 1), (0, 1)],
     200,
@@ -35,7 +35,7 @@ test "so is one inside a cup, or outside it" {
   expect is_one_solid(repaired, 1448.04) and added(repaired).area().is_near(area, 0.005)
 }
 
-test "so is one in a low step, though the faces beside it are level" {
+test "a slit in a low step is closed across its width, though the faces beside it are level" {
   steps = each(16, 24, 200)
   stepped = spun([(0, -3), (13, -3), (13, 0), (10, 0), (10, 0.1), (0, 0.1)], steps)
   holed = stepped.slit_band(3, steps / 2, steps)

@@ -146,7 +146,7 @@ test "a stray that shares a vertex with the model leaves it that vertex" {
   expect is_solid(repaired, 1000) and repaired.vertices.size == 8 and swept(repaired).size == 1
 }
 
-test "it leaves no split in the report, since the result has no copy of that vertex" {
+test "a stray that shares a vertex with the model leaves no split in the report" {
   var given = cube(0, 10)
   given.vertices.extend([at(-0.3, 0, 0), at(-0.3, -0.3, 0)])
   given.triangles.insert(each(12, 0), [0, 8, 9])
@@ -212,7 +212,7 @@ test "a small part stays if it touches the model or sticks out of it, at any ang
   expect cracked.repaired(speck_size: 1) == cracked.repaired()
 }
 
-test "so does one that only lies across it, with no corner near the other's faces" (seed: u32) {
+test "a small part stays if it lies across the model, with no corner near its faces" (seed: u32) {
   var rng = random.new(seed)
   rail = block(at(0, 0, 0), at(10, 0.1, 0.1))
   given = rail.plus(block(at(4, -0.2, 0.1), at(4.1, 0.3, 0.2))).askew(edit rng)

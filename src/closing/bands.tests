@@ -45,7 +45,7 @@ fn is_the_lost_wall(seed: u32) -> Bool {
   (band_of(low, high, edit rng).area() / wall_area(low, high)).is_near(1, 1e-9)
 }
 
-test "between matching loops it's the wall that was lost" (seed: u32) {
+test "a band between matching loops is the wall that was lost" (seed: u32) {
   expect is_the_lost_wall(seed)
 }
 
@@ -71,7 +71,7 @@ test "a long band between circles of unlike steps isn't twisted or pinched" {
   }
 }
 
-test "between loops in one plane it's flat, with no overlaps" {
+test "a band between loops in one plane is flat, with no overlaps" {
   var rng = random.new(1)
   square = [at(0, 0, 0), at(20, 0, 0), at(20, 20, 0), at(0, 20, 0)]
   bore = circle(2, 24).map(((x, y)) => at(x + 4.0, y + 5.0, 0))

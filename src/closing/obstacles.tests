@@ -24,11 +24,11 @@ test "a span is blocked by a part that passes through it, even at its own edges"
   expect verdicts_among(pin) == (true, false)
 }
 
-test "it isn't blocked by a part that its rim passes through too" {
+test "a span isn't blocked by a part that its rim passes through too" {
   expect verdicts_among(cube(-2, 2)) == (false, false)
 }
 
-test "it lies on a part that stands on it, and not on one that stands beside it or over it" {
+test "a span lies on a part that stands on it, and not on one that stands beside it or over it" {
   expect verdicts_among(block(at(2, 2, each(0.0, 5e-4, -5e-4)), at(4, 4, 2))) == (false, true)
   expect verdicts_among(block(at(10, 2, 0), at(14, 4, 2))) == (false, false)
   expect verdicts_among(block(at(2, 2, 0.01), at(4, 4, 2))) == (false, false)
