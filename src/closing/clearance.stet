@@ -75,6 +75,8 @@ fn Scene.clearance_of(
   (outside, inside) = @shells_from_vertices(plan, patch, edit allowed)
   if inside.is_empty() { return :clear([]) }
 
+  // Its visits cost more steps than a span's do, though the work is the same. Changing either would
+  // change where the stage gives up.
   at_rim = @obstacles.shells_at([rim], tolerance, edit allowed, visit_steps: 32)
   apart = inside.difference(at_rim)
   if outside.has_any(apart) { :blocked } else { :clear(apart.keys()) }
