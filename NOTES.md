@@ -61,6 +61,14 @@ README.md explains the words that these use, and gives the limits that they ment
 - A cut triangle's pieces are flipped together, so no weld may crowd an edge at their corners.
 
 ### Parts that touch
+- A wall belongs to the part behind it, and each part that closes by that rule is kept whole. What's
+  left is mended as one surface, in which walls at the same place count once.
+- Rule 8 is for closed parts that face outward and touch at exactly the same coordinates. They may be
+  split into triangles in any way, and be loose or numbered by part, by place or in patches. A space
+  that they seal stays empty.
+- A part that's given twice or with both sides of every face comes back once, if its triangles are
+  loose or the two share their vertices. A model that has both sides throughout comes back once
+  however it's numbered.
 - Closed parts that touch keep their walls, and each gets its own copies of the vertices. Parts that
   also overlap may be joined.
 - A set of touching parts that's wholly inside out is told apart as if it weren't.
@@ -73,23 +81,29 @@ README.md explains the words that these use, and gives the limits that they ment
   They're left out only if the whole model is closed by its own numbers, or is merely inside out.
 - For that warning, cracked parts touch if they're within three times as far as welding moved their
   corners there. So a near copy of a triangle touches its part, and so may slivers that are no wider
-  than their cracks. Parts also touch if they share only a stretch of a rim, as they do at a crease.
+  than their cracks. Parts also touch if they share only a stretch of a crease or a rim.
 
 ### Specks
-- A piece is measured after welding. The rest is patched as if the specks weren't there. But a small
-  post goes too, if a speck was in the way of the flat patch that would have joined it.
+- A piece may be open or closed, and is measured after welding. The rest is patched as if the specks
+  weren't there. A small post that a flat patch joins to its face stays, unless a speck was in the way
+  of that patch.
+- Small parts that touch or overlap are one piece, but a small sheet goes whatever it touches.
 - A small part isn't loose if 32-bit rounding or the model's own cracks could have made its gap, up
   to a tenth of its diagonal.
 - A small shell that's sealed in a solid stays whichever way it faces, even if it touches another.
+  That includes a buried crumb, which is made a hollow.
 - If welding gave up, every small shell stays, with `sweeping_gave_up`.
 - A speck's triangles that were already dropped, as duplicates or scraps, keep that reason.
 
 ### Open sheets
+- An open sheet's rims are listed too, with nothing that closed them.
 - A nearly flat open sheet is dropped as a scrap only if each of its vertices is at one of a solid's,
   within the welding distance.
 - A sheet that's joined to other shells is a sheet only if they make one together.
 
 ### Holes with one rim
+- A long, narrow hole is closed across its width, however finely the wall is divided and however far
+  it runs, unless it goes right round and so has two rims.
 - A flat hole is left open if an edge of the model lies across it, and every patch would spill out.
   A flat rim that crosses itself has no one inside, and gets the patch of least area.
 - A hole is left open if its patch would cut a surface that its rim doesn't already cut, within the
@@ -101,7 +115,10 @@ README.md explains the words that these use, and gives the limits that they ment
   Its width is that of the narrowest strip that holds it, as it's seen from there.
 
 ### Flat holes with several rims
-- Their patches are laid before the others, and a patch that would cut one is the one that's refused.
+- Where rims lie in one plane, one patch goes between the outer rim and those directly inside it, and
+  makes their shells one. A rim inside one of those starts a new patch, so a pin stays free in its
+  knuckle.
+- Such patches are laid before the others, and a patch that would cut one is the one that's refused.
 - Rims are in one plane if a slab of twice the welding distance holds them, and the inner one comes
   within that distance of the outer one's plane. So no flat patch crosses a wider gap.
 - Two rims touch if they're within the welding distance, or a thousandth of the outer one's size if
@@ -114,16 +131,25 @@ README.md explains the words that these use, and gives the limits that they ment
   its own patch.
 - A bore's rim isn't an outer rim if the face that was lost around it isn't flat, so it isn't patched
   to a flush pin. But a countersunk one looks like a pocket that has lost its floor, and is.
-- A flat hole stays open if another rim reaches into it. That goes for a sheet's outline too, so an
+- All of a flat hole's rims stay open, and are reported, if its patch would cut a surface, lie on one
+  or cover another rim, or if its inner rims cross or meet. That goes for a sheet's outline too, so an
   open part that stands on a sheet stays open.
 
 ### Bridges
+- Bridges are tried in order, before any patch. Each has a triangle for each edge of its rims, and no
+  new vertices. Between rims that match edge for edge, it's the wall that was lost.
+- A bridge that would give an edge a third face, as between a plain tube's ends, is `tangled`.
 - A bridge between convex rims is the band that bends least. Between unlike concave ones it joins
   the vertices that are nearest, as if the rims had one middle and size. It may lie against a surface.
 - The bridges share one allowance of steps, and none may take more than half of what's left. So many
   costly ones, even if they're refused, can leave later ones `too_complex`.
 
 ### Solids and hollows
+- A closed shell that's inside a solid and touches nothing is a hollow, whichever way it faces. It's
+  reported if that turns it relative to the solid.
+- A closed shell that touches others is buried if they cover it between them, however many and however
+  small they are. It keeps its facing relative to them, and is reported. One that's partly out in the
+  open is a solid.
 - A shell that has a leaking wall around it keeps its facing relative to that wall, and is reported.
 - A hollow that pokes out of its solid is filled, however little it pokes out, and is reported. A
   solid whose tip just pokes out of a larger one stays a solid, but may be reported as unsure.
